@@ -1,0 +1,401 @@
+"""Parses scripts with ast, and rewrites each tree in the few forms that syntax.stet declares."""
+import ast
+import warnings
+
+from stet import (
+    Argument, Attempt, Class, Forest, Form, Function, Handler, Literal, Loop, Node, Parameter,
+    ParameterKind, Parsed, Relation,
+)
+
+# Each operator's relation, and whether it's negated.
+RELATIONS = {
+    ast.Eq: (Relation.equal, False), ast.NotEq: (Relation.equal, True),
+    ast.Is: (Relation.same, False), ast.IsNot: (Relation.same, True),
+    ast.In: (Relation.member, False), ast.NotIn: (Relation.member, True),
+    ast.Lt: (Relation.less, False), ast.LtE: (Relation.at_most, False),
+    ast.Gt: (Relation.greater, False), ast.GtE: (Relation.at_least, False),
+}
+
+# No Python variable can have this name.
+TEMPORARY = "<temporary>"
+
+
+def parse(sources):
+    warnings.simplefilter("ignore")  # Python would warn of such things as "\d" in a string.
+    nodes, scripts = [], []
+    for script, source in enumerate(sources):
+        start = len(nodes)
+        try:
+            scripts.append(Parsed.tree(Lowering(script, nodes).block(ast.parse(source).body)))
+        except (SyntaxError, ValueError, RecursionError, MemoryError) as error:
+            # The error's message is left out, since it can quote the file, and that may be a
+            # settings file that was named by mistake.
+            del nodes[start:]
+            scripts.append(Parsed.invalid(getattr(error, "lineno", None) or 1))
+    return Forest(nodes, scripts)
+
+
+def literal_of(value):
+    """Returns None for a constant that has no Literal, such as a complex number."""
+    match value:
+        case None:
+            return Literal.null
+        case bool():
+            return Literal.boolean(value)
+        case int() if abs(value) < 2**63:
+            return Literal.integer(value)
+        case float():
+            return Literal.decimal(repr(value))
+        case str():
+            return Literal.text(value.encode(errors="replace").decode())
+        case bytes():
+            return Literal.text(value.decode(errors="replace"))
+
+
+def exception_name(node):
+    match node:
+        case ast.Call(func=inner):
+            return exception_name(inner)
+        case ast.Name(id=name) | ast.Attribute(attr=name):
+            return name
+    return ""
+
+
+def own_nodes(nodes):
+    """Yields these nodes and all below them, except what's inside a function or a class."""
+    pending = list(nodes)
+    while pending:
+        node = pending.pop()
+        yield node
+        if not isinstance(node, (ast.FunctionDef, ast.AsyncFunctionDef, ast.Lambda, ast.ClassDef)):
+            pending.extend(ast.iter_child_nodes(node))
+
+
+class Lowering(ast.NodeVisitor):
+    """Each method adds nodes to the forest, and returns the id of the topmost."""
+
+    def __init__(self, script, nodes):
+        self.script, self.nodes, self.line = script, nodes, 1
+
+    def add(self, form):
+        self.nodes.append(Node(self.script, self.line, form))
+        return len(self.nodes) - 1
+
+    def visit(self, node):
+        outer_line = self.line
+        self.line = getattr(node, "lineno", outer_line)
+        result = getattr(self, "visit_" + type(node).__name__, self.generic_visit)(node)
+        self.line = outer_line
+        return result
+
+    def each(self, nodes):
+        return [self.visit(node) for node in nodes]
+
+    def block(self, statements):
+        return self.steps(*self.each(statements))
+
+    def steps(self, *ids):
+        return self.add(Form.block(list(ids)))
+
+    def variable(self, name):
+        return self.add(Form.variable(name))
+
+    def constant(self, value):
+        literal = literal_of(value)
+        return self.add(Form.other([]) if literal is None else Form.literal(literal))
+
+    def unknown(self):
+        return self.add(Form.other([]))
+
+    def assign(self, name, value):
+        return self.add(Form.assignment([self.variable(name)], value))
+
+    def when(self, condition, yes):
+        return self.add(Form.branch(condition, yes, self.steps()))
+
+    def generic_visit(self, node):
+        children = ast.iter_child_nodes(node)
+        return self.add(Form.other(self.each(c for c in children if isinstance(c, ast.expr))))
+
+    # Expressions
+
+    def visit_Constant(self, node):
+        return self.constant(node.value)
+
+    def visit_Name(self, node):
+        return self.variable(node.id)
+
+    def visit_Attribute(self, node):
+        return self.add(Form.attribute(self.visit(node.value), node.attr))
+
+    def visit_Subscript(self, node):
+        return self.add(Form.subscript(self.visit(node.value), self.visit(node.slice)))
+
+    def item(self, node):
+        if isinstance(node, ast.Starred):
+            return Argument.starred(self.visit(node.value))
+        return Argument.plain(self.visit(node))
+
+    def visit_Call(self, node):
+        arguments = [self.item(argument) for argument in node.args]
+        for keyword in node.keywords:
+            value = self.visit(keyword.value)
+            arguments.append(
+                Argument.labeled(keyword.arg, value) if keyword.arg else Argument.double_starred(value))
+        return self.add(Form.call(self.visit(node.func), arguments))
+
+    def visit_List(self, node):
+        return self.add(Form.sequence([self.item(item) for item in node.elts]))
+
+    visit_Tuple = visit_Set = visit_List
+
+    def visit_Dict(self, node):
+        pairs = zip(node.keys, node.values)
+        return self.add(Form.dictionary([(k and self.visit(k), self.visit(v)) for k, v in pairs]))
+
+    def join(self, form, ids):
+        result = ids[0]
+        for following in ids[1:]:
+            result = self.add(form(result, following))
+        return result
+
+    def visit_BoolOp(self, node):
+        form = Form.both if isinstance(node.op, ast.And) else Form.either
+        return self.join(form, self.each(node.values))
+
+    def visit_Compare(self, node):
+        operands, tests = self.each([node.left, *node.comparators]), []
+        for left, operator, right in zip(operands, node.ops, operands[1:]):
+            relation, is_negated = RELATIONS[type(operator)]
+            test = self.add(Form.comparison(left, relation, right))
+            tests.append(self.add(Form.negation(test)) if is_negated else test)
+        return self.join(Form.both, tests)
+
+    def visit_UnaryOp(self, node):
+        match node:
+            case ast.UnaryOp(op=ast.Not()):
+                return self.add(Form.negation(self.visit(node.operand)))
+            case ast.UnaryOp(op=ast.USub(), operand=ast.Constant(value=int(n) | float(n))):
+                return self.constant(-n)
+        return self.generic_visit(node)
+
+    def visit_BinOp(self, node):
+        match node:
+            case ast.BinOp(op=ast.Add()):
+                return self.add(Form.plus(self.visit(node.left), self.visit(node.right)))
+            case ast.BinOp(op=ast.Mod(), left=ast.Constant(value=str(pattern))):
+                values = node.right.elts if isinstance(node.right, ast.Tuple) else [node.right]
+                return self.fill(pattern.split("%s"), "%" not in pattern.replace("%s", ""), values)
+        return self.generic_visit(node)
+
+    def fill(self, pieces, is_plain, values):
+        """Lowers `"a %s" % b` as if it were an f-string."""
+        if not is_plain or len(pieces) != len(values) + 1:
+            return self.add(Form.formatted([self.unknown(), *self.each(values)]))
+        parts = [self.constant(pieces[0])]
+        for value, piece in zip(values, pieces[1:]):
+            parts += [self.visit(value), self.constant(piece)]
+        return self.add(Form.formatted(parts))
+
+    def visit_JoinedStr(self, node):
+        return self.add(Form.formatted(self.each(node.values)))
+
+    def visit_FormattedValue(self, node):
+        if node.format_spec:
+            return self.generic_visit(node)
+        value = self.visit(node.value)
+        return value if node.conversion == -1 else self.add(Form.formatted([self.unknown(), value]))
+
+    def visit_IfExp(self, node):
+        return self.add(Form.branch(*self.each([node.test, node.body, node.orelse])))
+
+    def visit_NamedExpr(self, node):
+        return self.add(Form.assignment([self.visit(node.target)], self.visit(node.value)))
+
+    def comprehension(self, empty, body, generators):
+        for generator in reversed(generators):
+            for condition in reversed(generator.ifs):
+                body = self.when(self.visit(condition), body)
+            target, items = self.each([generator.target, generator.iter])
+            body = self.add(Form.repeat(Loop(target, items, body, self.steps(), [])))
+        start = self.assign(TEMPORARY, self.add(empty))
+        return self.add(Form.scoped(self.steps(start, body, self.variable(TEMPORARY))))
+
+    def visit_ListComp(self, node):
+        append = self.add(Form.attribute(self.variable(TEMPORARY), "append"))
+        body = self.add(Form.call(append, [self.item(node.elt)]))
+        return self.comprehension(Form.sequence([]), body, node.generators)
+
+    visit_SetComp = visit_GeneratorExp = visit_ListComp
+
+    def visit_DictComp(self, node):
+        entry = self.add(Form.subscript(self.variable(TEMPORARY), self.visit(node.key)))
+        body = self.add(Form.assignment([entry], self.visit(node.value)))
+        return self.comprehension(Form.dictionary([]), body, node.generators)
+
+    # Definitions
+
+    def parameters(self, arguments):
+        positional = arguments.posonlyargs + arguments.args
+        defaults = [None] * (len(positional) - len(arguments.defaults)) + arguments.defaults
+        groups = [
+            (ParameterKind.positional, positional, defaults),
+            (ParameterKind.extra_positional, [arguments.vararg], [None]),
+            (ParameterKind.keyword_only, arguments.kwonlyargs, arguments.kw_defaults),
+            (ParameterKind.extra_keywords, [arguments.kwarg], [None]),
+        ]
+        return [
+            Parameter(name.arg, kind, default and self.visit(default))
+            for kind, names, fallbacks in groups for name, default in zip(names, fallbacks) if name
+        ]
+
+    def visit_Lambda(self, node):
+        body = self.add(Form.leave_function(self.visit(node.body)))
+        return self.add(Form.function(Function("", self.parameters(node.args), body, False)))
+
+    def define(self, node, form):
+        definition = self.add(form)
+        for decorator in reversed(node.decorator_list):
+            definition = self.add(Form.decorated(self.visit(decorator), definition))
+        return self.assign(node.name, definition)
+
+    def visit_FunctionDef(self, node):
+        yields = any(isinstance(n, (ast.Yield, ast.YieldFrom)) for n in own_nodes(node.body))
+        function = Function(node.name, self.parameters(node.args), self.block(node.body), yields)
+        return self.define(node, Form.function(function))
+
+    visit_AsyncFunctionDef = visit_FunctionDef
+
+    def visit_ClassDef(self, node):
+        annotated = [line.target for line in node.body if isinstance(line, ast.AnnAssign)]
+        fields = [target.id for target in annotated if isinstance(target, ast.Name)]
+        definition = Class(node.name, self.each(node.bases), fields, self.block(node.body))
+        return self.define(node, Form.type_definition(definition))
+
+    def visit_Import(self, node):
+        steps = []
+        for alias in node.names:
+            module, top = self.add(Form.imported(alias.name, 0)), alias.name.split(".")[0]
+            if alias.asname or top == alias.name:
+                steps.append(self.assign(alias.asname or top, module))
+            else:
+                steps += [module, self.assign(top, self.add(Form.imported(top, 0)))]
+        return self.steps(*steps)
+
+    def visit_ImportFrom(self, node):
+        module = self.add(Form.imported(node.module or "", node.level))
+        return self.steps(*(
+            self.add(Form.import_all(module)) if alias.name == "*"
+            else self.assign(alias.asname or alias.name, self.add(Form.attribute(module, alias.name)))
+            for alias in node.names
+        ))
+
+    # Statements
+
+    def visit_Expr(self, node):
+        return self.visit(node.value)
+
+    visit_Await = visit_Expr
+
+    def visit_Assign(self, node):
+        return self.add(Form.assignment(self.each(node.targets), self.visit(node.value)))
+
+    def visit_AnnAssign(self, node):
+        return self.visit_NamedExpr(node) if node.value else self.steps()
+
+    def visit_AugAssign(self, node):
+        target, value = self.each([node.target, node.value])
+        is_sum = isinstance(node.op, ast.Add)
+        result = self.add(Form.plus(target, value) if is_sum else Form.other([target, value]))
+        return self.add(Form.assignment([target], result))
+
+    def visit_Delete(self, node):
+        return self.add(Form.assignment(self.each(node.targets), self.unknown()))
+
+    def visit_Global(self, node):
+        return self.add(Form.outer_names(node.names, isinstance(node, ast.Global)))
+
+    visit_Nonlocal = visit_Global
+
+    def visit_If(self, node):
+        return self.add(Form.branch(self.visit(node.test), self.block(node.body), self.block(node.orelse)))
+
+    def visit_Assert(self, node):
+        failure = self.add(Form.throw("AssertionError"))
+        return self.add(Form.branch(self.visit(node.test), self.steps(), failure))
+
+    def matches(self, pattern):
+        """Returns a test of whether the temporary variable matches the pattern."""
+        subject = self.variable(TEMPORARY)
+        match pattern:
+            case ast.MatchValue(value=value):
+                return self.add(Form.comparison(subject, Relation.equal, self.visit(value)))
+            case ast.MatchSingleton(value=value):
+                return self.add(Form.comparison(subject, Relation.same, self.constant(value)))
+            case ast.MatchOr(patterns=choices):
+                return self.join(Form.either, [self.matches(choice) for choice in choices])
+            case ast.MatchAs(pattern=inner, name=name):
+                test = self.matches(inner) if inner else self.constant(True)
+                return self.steps(self.assign(name, subject), test) if name else test
+        return self.add(Form.other([subject]))
+
+    def visit_Match(self, node):
+        rest = self.steps()
+        for case in reversed(node.cases):
+            test = self.matches(case.pattern)
+            if case.guard:
+                test = self.add(Form.both(test, self.visit(case.guard)))
+            rest = self.add(Form.branch(test, self.block(case.body), rest))
+        return self.steps(self.assign(TEMPORARY, self.visit(node.subject)), rest)
+
+    def loop(self, node, target, items, body):
+        names = (n for n in own_nodes(node.body) if isinstance(n, ast.Name))
+        changes = sorted({name.id for name in names if isinstance(name.ctx, ast.Store)})
+        return self.add(Form.repeat(Loop(target, items, body, self.block(node.orelse), changes)))
+
+    def visit_For(self, node):
+        return self.loop(node, self.visit(node.target), self.visit(node.iter), self.block(node.body))
+
+    visit_AsyncFor = visit_For
+
+    def visit_While(self, node):
+        turn = Form.branch(self.visit(node.test), self.block(node.body), self.add(Form.next_turn))
+        return self.loop(node, None, None, self.add(turn))
+
+    def visit_With(self, node):
+        entries = [
+            self.add(Form.assignment(
+                self.each([item.optional_vars] if item.optional_vars else []),
+                self.visit(item.context_expr)))
+            for item in node.items
+        ]
+        return self.steps(*entries, self.block(node.body))
+
+    visit_AsyncWith = visit_With
+
+    def visit_Try(self, node):
+        handlers = []
+        for handler in node.handlers:
+            types = handler.type.elts if isinstance(handler.type, ast.Tuple) else [handler.type]
+            handlers.append(Handler([exception_name(t) for t in types if t], self.block(handler.body)))
+        only_assigns = all(isinstance(line, (ast.Assign, ast.AnnAssign, ast.Return)) for line in node.body)
+        attempt = Attempt(self.block(node.body), only_assigns, handlers, self.block(node.orelse))
+        return self.steps(self.add(Form.attempt(attempt)), self.block(node.finalbody))
+
+    visit_TryStar = visit_Try
+
+    def visit_Return(self, node):
+        return self.add(Form.leave_function(self.visit(node.value) if node.value else self.constant(None)))
+
+    def visit_Break(self, node):
+        return self.add(Form.leave_loop)
+
+    def visit_Continue(self, node):
+        return self.add(Form.next_turn)
+
+    def visit_Raise(self, node):
+        name = exception_name(node.exc)
+        if name == "SystemExit":
+            arguments = [self.item(argument) for argument in getattr(node.exc, "args", [])]
+            return self.add(Form.call(self.variable("exit"), arguments))
+        return self.steps(*self.each([node.exc] if node.exc else []), self.add(Form.throw(name)))
