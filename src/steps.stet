@@ -1,0 +1,183 @@
+// What scripts do to a setting's text, and what Python would make of a given value. The same code
+// works out a default in a script and judges a value in a settings file, which Python never sees.
+import json
+import unicode
+import ./syntax { Literal }
+
+pub type Order = less | at_most | greater | at_least
+
+pub type Step =
+  | exists
+  | lower
+  | upper
+  | strip
+  | length
+  | to_integer
+  | to_number
+  | to_boolean
+  | parse_boolean  // distutils' strtobool
+  | parse_json
+  | negate
+  | is_digits
+  | one_of(List<Literal>)
+  | ordered(Order, Literal)
+  | starts_with(Text)
+  | ends_with(Text)
+  | contains(Text)
+  | split(Text)  // at whitespace, if the separator is empty
+  | each_part    // the steps after this apply to each part of a split
+
+// `unknown` is a value that has no Literal, such as a list.
+pub type Outcome = gives(Literal) | raises | unknown
+
+// Whether a setting is set, and true after these steps.
+pub data Test { name: Text, steps: List<Step> }
+
+// Returns none if that can't be told. `value` is none for a setting that isn't set.
+pub fn Test.passes(self, value: Str?) -> Bool? {
+  text = value else return false
+  :gives(literal) = run(@steps, :text(text)) else return none
+  is_true(literal)
+}
+
+pub fn is_true(literal: Literal) -> Bool {
+  match literal {
+    :null => false
+    :text(text) => not text.is_empty()
+    else => number_of(literal) != 0.0
+  }
+}
+
+// Python's `str`.
+pub fn text_of(literal: Literal) -> Text {
+  match literal {
+    :null => "None"
+    :boolean(is_on) => if is_on { "True" } else { "False" }
+    :integer(number) => "{number}"
+    :decimal(text) | :text(text) => text
+  }
+}
+
+fn number_of(literal: Literal) -> F64? {
+  match literal {
+    :boolean(is_on) => if is_on { 1.0 } else { 0.0 }
+    :integer(number) => F64(number)
+    :decimal(text) => text.to_float() else text.to_inf_or_nan()
+    :null | :text(_) => none
+  }
+}
+
+// Returns what a person means by a word such as "Yes" or "off".
+pub fn meaning(word: Str) -> Bool? {
+  match word.lower_ascii() {
+    "1" | "true" | "t" | "yes" | "y" | "on" | "enabled" => true
+    "0" | "false" | "f" | "no" | "n" | "off" | "disabled" => false
+    else => none
+  }
+}
+
+pub fn parts(text: Str, separator: Str) -> List<Text> {
+  if separator.is_empty() { return text.words().map(word => Text(word)) }
+  text.split_text(separator).map(part => Text(part))
+}
+
+pub fn run(steps: [Step], value: Literal) -> Outcome {
+  [first, ..] = steps else return :gives(value)
+  if steps is [:split(separator), :each_part, ..] and value is :text(text) {
+    // Scripts usually skip blank parts, so those get the benefit of the doubt.
+    is_bad = parts(text, separator)
+      .any(part => not part.is_blank() and run(steps[2..], :text(part)) is :raises)
+    return if is_bad { :raises } else { :unknown }
+  }
+
+  match apply(first, value) {
+    :gives(next) => run(steps[1..], next)
+    outcome => outcome
+  }
+}
+
+fn answer(is_so: Bool) -> Outcome { :gives(:boolean(is_so)) }
+
+pub fn apply(step: Step, value: Literal) -> Outcome {
+  match (step, value) {
+    (:exists, _) => answer(true)
+    (:to_boolean, _) => answer(is_true(value))
+    (:negate, _) => answer(not is_true(value))
+    (:one_of(choices), _) => answer(choices.any(choice => is_equal(value, choice)))
+    (:ordered(order, limit), _) => compare(value, order, limit)
+    (:to_integer, :integer(_)) => :gives(value)
+    (:to_integer, :boolean(is_on)) => :gives(:integer(if is_on { 1 } else { 0 }))
+    (:to_integer, :decimal(_)) => truncate(value)
+    (:to_number, :integer(_) | :boolean(_) | :decimal(_)) => :gives(value)
+    (_, :text(text)) => apply_to_text(step, text)
+    else => :raises
+  }
+}
+
+fn apply_to_text(step: Step, text: Str) -> Outcome {
+  match step {
+    :lower => :gives(:text(unicode.lower(text)))
+    :upper => :gives(:text(unicode.upper(text)))
+    :strip => :gives(:text(unicode.trim(text)))
+    :length => :gives(:integer(text.char_count()))
+    :to_integer | :to_number => parse_number(text, is_whole: step is :to_integer)
+    :parse_boolean => {
+      is_on = meaning(text) else return :raises
+      if text.size > "false".size { :raises } else { apply(:to_integer, :boolean(is_on)) }
+    }
+    :parse_json => parse_json(text)
+    :is_digits if text.is_ascii() =>
+      answer(not text.is_empty() and text.bytes.all(byte => byte.is_digit()))
+    :starts_with(start) => answer(text.starts_with(start))
+    :ends_with(end) => answer(text.ends_with(end))
+    :contains(piece) => answer(text.contains(piece))
+    else => :unknown
+  }
+}
+
+fn is_equal(a: Literal, b: Literal) -> Bool {
+  if (number_of(a), number_of(b)) is (some(x), some(y)) { x == y } else { a == b }
+}
+
+fn compare(value: Literal, order: Order, limit: Literal) -> Outcome {
+  if (value, limit) is (:text(_), :text(_)) { return :unknown }
+  (some(a), some(b)) = (number_of(value), number_of(limit)) else return :raises
+  answer(match order {
+    :less => a < b
+    :at_most => a <= b
+    :greater => a > b
+    :at_least => a >= b
+  })
+}
+
+fn truncate(value: Literal) -> Outcome {
+  number = number_of(value) else return :raises
+  if not number.is_finite() { return :raises }
+  :gives(:integer(number.trunc().to_int() else return :unknown))
+}
+
+// Python's `int` and `float` allow spaces around a number, and an underscore between two digits.
+// They also allow the digits of other scripts, which are refused here.
+fn parse_number(text: Str, is_whole: Bool) -> Outcome {
+  spelled = unicode.trim(text)
+  for at, byte in spelled.bytes {
+    is_between_digits =
+      0 < at < spelled.size - 1 and spelled[at - 1].is_digit() and spelled[at + 1].is_digit()
+    if byte == '_' and not is_between_digits { return :raises }
+  }
+
+  plain = spelled.replace("_", "")
+  if not is_whole {
+    if plain.to_float() is none and plain.to_inf_or_nan() is none { return :raises }
+    return :gives(:decimal(plain))
+  }
+
+  digits = plain.strip_prefix("-") else plain.trim_prefix("+")
+  if digits.is_empty() or not digits.bytes.all(byte => byte.is_digit()) { return :raises }
+  :gives(:integer(plain.to_int() else return :unknown))
+}
+
+fn parse_json(text: Str) -> Outcome {
+  _ = json.parse_with(text, json.Options { allow_duplicates: true }) catch _ { return :raises }
+  :unknown
+}
