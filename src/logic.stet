@@ -1,0 +1,170 @@
+// Conditions over true-or-false variables, as reduced, ordered binary decision diagrams. Two
+// conditions that mean the same have the same id, so `==` compares their meanings.
+
+pub type Condition = distinct Int
+
+// A later variable is nearer the root, so adding one to a condition takes constant time.
+pub type Variable = Int
+
+// Variables that all have the given values.
+pub type Cube = List<(Variable, Bool)>
+
+pub const no = Condition(0)
+pub const yes = Condition(1)
+
+// Some conditions take exponential room. These limits stop them before memory runs out.
+pub type TooComplex {}
+
+const max_decisions = 10_000_000
+const max_cubes = 10_000
+
+type Decision { variable: Variable, low: Condition, high: Condition }
+
+pub type Logic {
+  decisions: List<Decision>,
+  ids: Map<Decision, Condition> = Map(),
+  chosen: Map<(Condition, Condition, Condition), Condition> = Map(),
+  projections: Map<Condition, Condition> = Map(),
+  is_opaque: List<Bool> = [],
+}
+
+pub fn Logic.new() -> Logic {
+  Logic { decisions: [no, yes].map(leaf => Decision { variable: -1, low: leaf, high: leaf }) }
+}
+
+// An opaque variable stands for something that only the running script knows.
+pub fn Logic.add_variable(edit self, is_opaque: Bool) -> Variable {
+  @is_opaque.push(is_opaque)
+  @is_opaque.size - 1
+}
+
+fn Logic.top(self, condition: Condition) -> Variable { @decisions[Int(condition)].variable }
+
+// Returns the condition for when `variable` is false, and for when it's true. No later variable may
+// be in it.
+fn Logic.halves(self, condition: Condition, variable: Variable) -> (Condition, Condition) {
+  decision = @decisions[Int(condition)]
+  if decision.variable == variable { (decision.low, decision.high) } else { (condition, condition) }
+}
+
+fn Logic.decide(edit self, variable: Variable, low: Condition, high: Condition) -> Condition {
+  if low == high { return low }
+  decision = Decision { variable, low, high }
+  if @ids.get(decision) is some(id) { return id }
+  id = Condition(@decisions.size)
+  @decisions.push(decision)
+  @ids[decision] = id
+  id
+}
+
+pub fn Logic.holds(edit self, variable: Variable) -> Condition { @decide(variable, no, yes) }
+
+fn Logic.choose(edit self, test: Condition, then: Condition, otherwise: Condition) -> Condition {
+  if test == yes or then == otherwise { return then }
+  if test == no { return otherwise }
+  if otherwise == no and (then == yes or then == test) { return test }
+  if @chosen.get((test, then, otherwise)) is some(known) { return known }
+  if @chosen.size >= max_decisions { fail TooComplex {} }
+
+  variable = max(@top(test), max(@top(then), @top(otherwise)))
+  (test_low, test_high) = @halves(test, variable)
+  (then_low, then_high) = @halves(then, variable)
+  (otherwise_low, otherwise_high) = @halves(otherwise, variable)
+  low = @choose(test_low, then_low, otherwise_low)
+  high = @choose(test_high, then_high, otherwise_high)
+  choice = @decide(variable, low, high)
+  @chosen[(test, then, otherwise)] = choice
+  choice
+}
+
+pub fn Logic.both(edit self, a: Condition, b: Condition) -> Condition { @choose(a, b, no) }
+pub fn Logic.either(edit self, a: Condition, b: Condition) -> Condition { @choose(a, yes, b) }
+pub fn Logic.without(edit self, a: Condition, b: Condition) -> Condition { @choose(b, no, a) }
+pub fn Logic.opposite(edit self, a: Condition) -> Condition { @choose(a, no, yes) }
+
+pub fn Logic.of_cube(edit self, cube: Cube) -> Condition {
+  var all = yes
+  for (variable, value) in cube {
+    holds = @holds(variable)
+    all = if value { @both(all, holds) } else { @without(all, holds) }
+  }
+
+  all
+}
+
+// Returns where `condition` holds for some values of the opaque variables.
+pub fn Logic.project(edit self, condition: Condition) -> Condition {
+  if condition == no or condition == yes { return condition }
+  if @projections.get(condition) is some(known) { return known }
+  Decision { variable, low, high } = @decisions[Int(condition)]
+  (a, b) = (@project(low), @project(high))
+  projection = if @is_opaque[variable] { @either(a, b) } else { @decide(variable, a, b) }
+  @projections[condition] = projection
+  projection
+}
+
+// Returns where `condition` holds for some values of these variables.
+pub fn Logic.forget(edit self, condition: Condition, variables: [Variable]) -> Condition {
+  var done = Map<Condition, Condition>()
+  @forget_with(condition, variables, edit done)
+}
+
+fn Logic.forget_with(
+  edit self,
+  condition: Condition,
+  variables: [Variable],
+  edit done: Map<Condition, Condition>,
+) -> Condition {
+  Decision { variable, low, high } = @decisions[Int(condition)]
+  if variables.all(forgotten => forgotten > variable) { return condition }
+  if done.get(condition) is some(known) { return known }
+  (a, b) = (@forget_with(low, variables, edit done), @forget_with(high, variables, edit done))
+  rest = if variables.has(variable) { @either(a, b) } else { @decide(variable, a, b) }
+  done[condition] = rest
+  rest
+}
+
+// Returns what's left of `condition` once these variables are all false.
+pub fn Logic.assume_false(edit self, condition: Condition, variables: [Variable]) -> Condition {
+  all_false = @of_cube(variables.map(variable => (variable, false)))
+  @forget(@both(condition, all_false), variables)
+}
+
+// Returns the variables that `condition` depends on, in order.
+pub fn Logic.support(self, condition: Condition) -> List<Variable> {
+  var seen = Set.of([no, yes]), pending: List<Condition> = [condition], variables = Set<Variable>()
+  while pending.pop() is some(next) {
+    if seen.has(next) { continue }
+    seen.add(next)
+    Decision { variable, low, high } = @decisions[Int(next)]
+    variables.add(variable)
+    pending.extend([low, high])
+  }
+
+  variables.keys().sorted()
+}
+
+// Returns cubes that together include all of `lower` and stay within `upper`, which has to include
+// `lower`. None of them can be dropped or shortened. This is Minato and Morreale's algorithm.
+pub fn Logic.cover(edit self, lower: Condition, upper: Condition) -> List<Cube> {
+  @cover_and_union(lower, upper).0
+}
+
+fn Logic.cover_and_union(edit self, lower: Condition, upper: Condition) -> (List<Cube>, Condition) {
+  if lower == no { return ([], no) }
+  if upper == yes { return ([[]], yes) }
+
+  variable = max(@top(lower), @top(upper))
+  (lower_low, lower_high) = @halves(lower, variable)
+  (upper_low, upper_high) = @halves(upper, variable)
+  (if_false, low) = @cover_and_union(@without(lower_low, upper_high), upper_low)
+  (if_true, high) = @cover_and_union(@without(lower_high, upper_low), upper_high)
+  left = @either(@without(lower_low, low), @without(lower_high, high))
+  (regardless, rest) = @cover_and_union(left, @both(upper_low, upper_high))
+
+  cubes = regardless
+    + if_true.map(cube => cube + [(variable, true)])
+    + if_false.map(cube => cube + [(variable, false)])
+  if cubes.size > max_cubes { fail TooComplex {} }
+  (cubes, @either(@decide(variable, low, high), rest))
+}
