@@ -13,7 +13,7 @@ pub const no = Condition(0)
 pub const yes = Condition(1)
 
 // Some conditions take exponential room. These limits stop them before memory runs out.
-pub type TooComplex {}
+pub data TooComplex {}
 
 const max_decisions = 10_000_000
 const max_cubes = 10_000

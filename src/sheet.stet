@@ -1,0 +1,46 @@
+// What was learned from the scripts. Nothing here comes from a settings file.
+import ./steps { Test }
+
+pub data Place { script: Text, line: Int }
+
+pub Place is Ordered
+
+pub Place is Shown {
+  fn text(self) -> Text { "{@script}:{@line}" }
+}
+
+pub data Fact { test: Test, holds: Bool }
+
+pub table Reason | words: Str {
+  no_fallback    | "is read with no fallback"
+  bad_operand    | "would crash the script"
+  passed_on      | "would be passed on as None"
+  stops          | "would stop the script"
+}
+
+// The scripts can't cope without a setting when all of these facts about other settings are so.
+pub data Need { when: List<Fact>, place: Place, reason: Reason }
+
+pub data Setting { name: Text, places: List<Place> = [], needs: List<Need> = [] }
+
+pub type Requirement = required | conditional | optional
+
+pub fn Setting.requirement(self) -> Requirement {
+  claim (result is :optional) == @needs.is_empty()
+  claim (result is :required) == any need in @needs { need.when.is_empty() }
+
+  if @needs.is_empty() { return :optional }
+  if @needs.any(need => need.when.is_empty()) { :required } else { :conditional }
+}
+
+pub table GapKind | words: Str {
+  not_python      | "isn't valid Python 3, so the script was skipped"
+  computed_name   | "reads a setting whose name is only known when the script runs"
+  all_settings    | "uses the whole environment"
+  library         | "uses a library that reads settings by itself"
+}
+
+// A place where the scripts may read settings that the sheet lacks.
+pub data Gap { place: Place, kind: GapKind }
+
+pub data Sheet { settings: List<Setting>, gaps: List<Gap> }

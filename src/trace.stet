@@ -1,0 +1,44 @@
+// What a walk through the scripts saw, before any conclusions are drawn from it.
+import ./logic { Condition, Logic, Variable }
+import ./sheet { Gap, Place, Reason }
+import ./steps { Step, Test }
+
+// A position in `Trace.lookups`.
+pub type LookupId = Int
+
+// One visit to a lookup. `is_used` is true if its value goes anywhere but into tests and logs.
+pub data Lookup { name: Text, place: Place, is_used: Bool = false }
+
+// Something that goes wrong under this condition, if the setting is absent.
+pub data Fault { name: Text, when: Condition, place: Place, reason: Reason }
+
+pub data Trace {
+  logic: Logic,
+  tests: Map<Variable, Test> = Map(),
+  variables: Map<Text, List<Variable>> = Map(),  // those of each setting's tests
+  lookups: List<Lookup> = [],
+  faults: List<Fault> = [],
+  gaps: Set<Gap> = Set(),
+}
+
+// Returns the condition that a setting is set, and true after these steps.
+pub fn Trace.passes(edit self, name: Str, steps: List<Step>) -> Condition {
+  test = Test { name, steps }
+  if @variables_of(name).first_where(known => @tests[known] == test) is some(known) {
+    return @logic.holds(known)
+  }
+
+  variable = @logic.add_variable(is_opaque: false)
+  @tests[variable] = test
+  @variables.get_or_insert(name, []).push(variable)
+  @logic.holds(variable)
+}
+
+pub fn Trace.is_set(edit self, name: Str) -> Condition { @passes(name, [:exists]) }
+
+pub fn Trace.variables_of(self, name: Str) -> List<Variable> { @variables.get(name) else [] }
+
+// Returns what's left of `condition` if the setting is absent.
+pub fn Trace.if_absent(edit self, condition: Condition, name: Str) -> Condition {
+  @logic.assume_false(condition, @variables_of(name))
+}

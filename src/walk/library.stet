@@ -1,0 +1,56 @@
+// What's known about Python's built-in functions and standard library.
+part of walk
+
+table conversion(function: Str) -> Step? {
+  "int"                        => :to_integer
+  "float" or "decimal.Decimal" => :to_number
+  "bool"                       => :to_boolean
+  "distutils.util.strtobool"   => :parse_boolean
+  "json.loads"                 => :parse_json
+  "len"                        => :length
+  else                         => none
+}
+
+fn is_logging(method: Str) -> Bool {
+  method is "debug" | "info" | "warning" | "warn" | "error" | "exception" | "critical"
+}
+
+fn Walker.call_library(edit self, name: Str, arguments: Arguments) -> Value {
+  (owner, method) = match name.cut_last('.') {
+    (before, some(after)) => (before, after)
+    (whole, none) => ("", whole)
+  }
+
+  if is_environment(owner) { return @call_environment(method, arguments) }
+  if owner == "logging" and is_logging(method) { return @unknown() }
+  if conversion(name) is some(step) and arguments.positional is [value] {
+    return @apply(value, step)
+  }
+
+  match name {
+    "os.getenv" | "os.getenvb" => @call_environment("get", arguments)
+    "dotenv.dotenv_values" => @certain(:external(environment_copy))
+    "print" | "sys.stderr.write" | "sys.stdout.write" => @unknown()
+    else => @call_unknown(arguments)
+  }
+}
+
+fn text_step(method: Str, arguments: [Value]) -> Step? {
+  match (method, arguments) {
+    ("lower" | "casefold", []) => :lower
+    ("upper", []) => :upper
+    ("strip", []) => :strip
+    ("isdigit" | "isdecimal" | "isnumeric", []) => :is_digits
+    ("startswith", [start]) => :starts_with(try only_text(start))
+    ("endswith", [end]) => :ends_with(try only_text(end))
+    ("split", []) => :split("")
+    ("split", [separator]) => :split(try only_text(separator))
+    else => none
+  }
+}
+
+fn Walker.call_text_method(edit self, text: Case, method: Str, arguments: Arguments) -> Value {
+  if text_step(method, arguments.positional) is some(step) { return @apply_case(text, step) }
+  @escape_case(text)
+  @call_unknown(arguments)
+}

@@ -1,0 +1,73 @@
+// Reading the environment, and what goes wrong when a setting is absent.
+part of walk
+
+const environment = "os.environ"
+
+// A copy has the same settings, but writing to it doesn't change the original.
+const environment_copy = "os.environ.copy()"
+
+fn is_environment(name: Str) -> Bool {
+  name is "os.environb" or name == environment or name == environment_copy
+}
+
+// Calls `action` with each name that `key` may be.
+fn Walker.each_name(
+  edit self,
+  key: Value,
+  action: fn(edit Walker, Str) -> Value fails TooComplex,
+) -> Value {
+  @each_case(key, (walker, case) => {
+    if case.shape is :constant(:text(name)) { return action(edit walker, name) }
+    walker.escape_case(case)
+    walker.add_gap(:computed_name)
+    walker.unknown()
+  })
+}
+
+fn Walker.add_lookup(edit self, name: Str) -> LookupId {
+  @seen.lookups.push(Lookup { name, place: @place(@at) })
+  @seen.lookups.size - 1
+}
+
+// With no `fallback`, an absent setting raises KeyError.
+fn Walker.look_up(edit self, key: Value, fallback: Value?) -> Value {
+  @each_name(key, (walker, name) => walker.look_up_name(name, fallback))
+}
+
+fn Walker.look_up_name(edit self, name: Str, fallback: Value?) -> Value {
+  lookup = @add_lookup(name)
+  is_set = @seen.is_set(name)
+  var value = @within(@certain(:reading(lookup, [])), is_set)
+  absent = match fallback {
+    some(given) => given.map(case => Case { ..case, origin: case.origin else lookup })
+    none => @only_where(@without(@path, is_set), walker => walker.crash(lookup, :no_fallback))
+  }
+
+  @merge(edit value, @within(absent, @without(@path, is_set)))
+  value
+}
+
+// Python raises an exception here, because of what `origin` gave.
+fn Walker.crash(edit self, origin: LookupId?, reason: Reason) -> Value {
+  if origin is some(lookup) { @add_fault(lookup, reason) }
+  @certain(:unknown, origin)
+}
+
+fn Walker.add_fault(edit self, lookup: LookupId, reason: Reason) {
+  name = @seen.lookups[lookup].name
+  fault = Fault { name, when: @project(@path), place: @place(@at), reason }
+  @seen.faults.push(fault)
+}
+
+fn Walker.call_environment(edit self, method: Str, arguments: Arguments) -> Value {
+  key = arguments.get(0, "key") else @unknown()
+  match method {
+    "get" => @look_up(key, arguments.get(1, "default") else @constant(:null))
+    "pop" => @look_up(key, arguments.get(1, "default"))
+    "copy" => @certain(:external(environment_copy))
+    else => {
+      @add_gap(:all_settings)
+      @call_unknown(arguments)
+    }
+  }
+}

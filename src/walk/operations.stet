@@ -1,0 +1,111 @@
+// Attributes, subscripts, calls and conversions.
+part of walk
+
+// `has_more` is true after a `*` or `**` whose contents aren't known.
+type Arguments {
+  positional: List<Value> = [],
+  keywords: Map<Text, Value> = Map(),
+  has_more: Bool = false,
+}
+
+fn Arguments.get(self, position: Int, label: Str = "") -> Value? {
+  if @positional.get(position) is some(value) { return value }
+  try @keywords.get(label)
+}
+
+fn only_literal(value: Value) -> Literal? {
+  [Case { shape: :constant(literal), .. }] = value else return none
+  literal
+}
+
+fn only_text(value: Value) -> Text? {
+  :text(text) = try only_literal(value) else return none
+  text
+}
+
+fn Walker.evaluate_arguments(edit self, written: [Argument]) -> Arguments {
+  var arguments = Arguments {}
+  for argument in written {
+    match argument {
+      :plain(id) => arguments.positional.push(@evaluate(id))
+      :labeled(label, id) => arguments.keywords[label] = @evaluate(id)
+      :starred(id) | :double_starred(id) => {
+        @escape(@evaluate(id))
+        arguments.has_more = true
+      }
+    }
+  }
+
+  arguments
+}
+
+fn Walker.evaluate_call(edit self, callee: NodeId, written: [Argument]) -> Value {
+  forest = @forest
+  if forest.nodes[callee].form is :attribute(owner, name) {
+    (receiver, arguments) = (@evaluate(owner), @evaluate_arguments(written))
+    return @each_case(receiver, (walker, case) => walker.call_method(case, name, arguments))
+  }
+
+  @call(@evaluate(callee), @evaluate_arguments(written))
+}
+
+fn Walker.call(edit self, callee: Value, arguments: Arguments) -> Value fails TooComplex {
+  @each_case(callee, (walker, case) => match case.shape {
+    :external(name) => walker.call_library(name, arguments)
+    :constant(:null) => walker.crash(case.origin, :bad_operand)
+    else => walker.call_unknown(arguments)
+  })
+}
+
+fn Walker.call_method(edit self, receiver: Case, name: Str, arguments: Arguments) -> Value {
+  match receiver.shape {
+    :constant(:null) => @crash(receiver.origin, :bad_operand)
+    :constant(_) | :reading(_, _) => @call_text_method(receiver, name, arguments)
+    :unknown if is_logging(name) => @unknown()
+    else => @call(@attribute([receiver], name), arguments)
+  }
+}
+
+fn Walker.call_unknown(edit self, arguments: Arguments) -> Value {
+  for value in arguments.positional { @escape(value) }
+  for label, value in arguments.keywords {
+    // A child process gets the environment in any case, as in `subprocess.run(…, env=os.environ)`.
+    is_inherited =
+      label == "env" and value.all(case => case.shape is :external(name) and is_environment(name))
+    if not is_inherited { @escape(value) }
+  }
+
+  @unknown()
+}
+
+fn Walker.attribute(edit self, owner: Value, name: Str) -> Value {
+  @each_case(owner, (walker, case) => match case.shape {
+    :external(prefix) => walker.certain(:external("{prefix}.{name}"))
+    :constant(:null) => walker.crash(case.origin, :bad_operand)
+    else => walker.consume([[case]])
+  })
+}
+
+fn Walker.subscript(edit self, owner: Value, key: Value) -> Value {
+  @each_case(owner, (walker, case) => match case.shape {
+    :external(name) if is_environment(name) => walker.look_up(key, none)
+    :constant(:null) => walker.crash(case.origin, :bad_operand)
+    else => walker.consume([[case], key])
+  })
+}
+
+fn Walker.apply(edit self, value: Value, step: Step) -> Value {
+  @each_case(value, (walker, case) => walker.apply_case(case, step))
+}
+
+fn Walker.apply_case(edit self, case: Case, step: Step) -> Value {
+  match case.shape {
+    :constant(literal) => match steps.apply(step, literal) {
+      :gives(next) => @certain(:constant(next), case.origin)
+      :raises => @crash(case.origin, :bad_operand)
+      :unknown => @certain(:unknown, case.origin)
+    }
+    :reading(lookup, earlier) => @certain(:reading(lookup, earlier + [step]), case.origin)
+    else => @consume([[case]])
+  }
+}

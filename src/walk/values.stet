@@ -1,0 +1,137 @@
+// Values that depend on conditions, and the objects that hold them.
+part of walk
+
+type Shape =
+  | constant(Literal)
+  | reading(LookupId, List<Step>)  // a setting's text, after these steps
+  | external(Text)                 // something from outside the scripts, such as os.environ or int
+  | unknown
+
+// `origin` is the lookup for whose absent setting this value stands in.
+type Case { when: Condition, shape: Shape, origin: LookupId? = none }
+
+// No two cases hold at once. An expression's cases cover the whole path, but a variable's leave out
+// where it wasn't assigned.
+type Value = List<Case>
+
+type ObjectId = Int
+type ObjectKind = module
+type Object { kind: ObjectKind, slots: Map<Text, Value> = Map() }
+
+fn Walker.add_object(edit self, take object: Object) -> ObjectId {
+  @objects.push(object)
+  @objects.size - 1
+}
+
+fn Walker.both(edit self, a: Condition, b: Condition) -> Condition { @seen.logic.both(a, b) }
+fn Walker.either(edit self, a: Condition, b: Condition) -> Condition { @seen.logic.either(a, b) }
+fn Walker.without(edit self, a: Condition, b: Condition) -> Condition { @seen.logic.without(a, b) }
+fn Walker.project(edit self, a: Condition) -> Condition { @seen.logic.project(a) }
+
+fn Walker.certain(self, take shape: Shape, origin: LookupId? = none) -> Value {
+  [Case { when: @path, shape, origin }]
+}
+
+fn Walker.constant(self, literal: Literal) -> Value { @certain(:constant(literal)) }
+fn Walker.unknown(self) -> Value { @certain(:unknown) }
+
+fn Walker.merge(edit self, edit value: Value, take more: Value) {
+  for case in take more {
+    if case.when == no { continue }
+    match value.find_where(known => known.shape == case.shape and known.origin == case.origin) {
+      some(at) => value[at].when = @either(value[at].when, case.when)
+      none => value.push(case)
+    }
+  }
+}
+
+fn Walker.within(edit self, value: Value, condition: Condition) -> Value {
+  var kept = List<Case>()
+  for case in value {
+    when = @both(case.when, condition)
+    if when != no { kept.push(Case { ..case, when }) }
+  }
+
+  kept
+}
+
+fn Walker.coverage(edit self, value: Value) -> Condition {
+  var union = no
+  for case in value { union = @either(union, case.when) }
+  union
+}
+
+// Returns `value` on this path, with `fallback` wherever it has no case.
+fn Walker.or_else(edit self, value: Value, fallback: Value) -> Value {
+  var whole = @within(value, @path)
+  @merge(edit whole, @within(fallback, @without(@path, @coverage(whole))))
+  whole
+}
+
+fn Walker.or_unknown(edit self, value: Value) -> Value { @or_else(value, @unknown()) }
+
+// Returns `new` on this path, and `previous` elsewhere.
+fn Walker.overwrite(edit self, previous: Value, new: Value) -> Value {
+  var value = @within(new, @path)
+  if not previous.is_empty() { @merge(edit value, @within(previous, @without(yes, @path))) }
+  value
+}
+
+fn Walker.slot(self, object: ObjectId, name: Str) -> Value {
+  @objects[object].slots.get(name) else []
+}
+
+fn Walker.store(edit self, object: ObjectId, name: Str, value: Value) {
+  stored = @overwrite(@slot(object, name), value)
+  @objects[object].slots[name] = stored
+}
+
+// Runs `action` on the part of the path where `condition` holds, and then rejoins the rest.
+fn Walker.only_where(
+  edit self,
+  condition: Condition,
+  action: fn(edit Walker) -> Value fails TooComplex,
+) -> Value {
+  (inside, outside) = (@both(@path, condition), @without(@path, condition))
+  if inside == no { return [] }
+  @path = inside
+  value = action(edit self)
+  @path = @either(@path, outside)
+  value
+}
+
+fn Walker.each_case(
+  edit self,
+  value: Value,
+  action: fn(edit Walker, Case) -> Value fails TooComplex,
+) -> Value {
+  var results = List<Case>()
+  for case in value {
+    @merge(edit results, @only_where(case.when, walker => action(edit walker, case)))
+  }
+
+  results
+}
+
+// Hands a value to code that can't be followed, which can't be trusted to cope with None.
+fn Walker.escape(edit self, value: Value) fails TooComplex {
+  _ = @each_case(value, (walker, case) => {
+    walker.escape_case(case)
+    []
+  })
+}
+
+fn Walker.escape_case(edit self, case: Case) {
+  match case.shape {
+    :constant(:null) => if case.origin is some(lookup) { @add_fault(lookup, :passed_on) }
+    :reading(lookup, _) => @seen.lookups[lookup].is_used = true
+    :external(name) => if is_environment(name) { @add_gap(:all_settings) }
+    :constant(_) | :unknown => {}
+  }
+}
+
+// Stands for an operation that isn't understood.
+fn Walker.consume(edit self, operands: [Value]) -> Value {
+  for operand in operands { @escape(operand) }
+  @unknown()
+}

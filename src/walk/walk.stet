@@ -1,0 +1,106 @@
+// Follows scripts the way Python would run them, but for all settings at once.
+//
+// `path` is the condition under which the current line is reached, and a value lists what it may be
+// under each condition. So `os.getenv("A")` is A's text where A is set, and None where it isn't.
+// Whatever else the scripts depend on, such as files and the time, is an opaque variable.
+//
+// After a fault, the walk carries on as though nothing had happened. Otherwise each setting would
+// seem to be needed only when all those before it are set.
+part values, lookups, operations, library
+
+import ../logic { Condition, Logic, TooComplex, no, yes }
+import ../sheet { Gap, GapKind, Place, Reason }
+import ../steps { Step }
+import ../syntax { Argument, Forest, Literal, NodeId }
+import ../trace { Fault, Lookup, LookupId, Trace }
+
+// A helper is followed once for each call, which can take exponential time.
+const max_visits = 20_000_000
+
+type Walker {
+  forest: read Forest,
+  script_names: [Text],
+  seen: Trace,
+  objects: List<Object> = [],
+  scope: ObjectId = 0,
+  at: NodeId = 0,
+  path: Condition = yes,
+  visits: Int = 0,
+}
+
+pub fn walk(forest: Forest, script_names: [Text]) -> Trace {
+  var walker = Walker { forest, script_names, seen: Trace { logic: Logic.new() } }
+  for script, parsed in forest.scripts {
+    match parsed {
+      :tree(root) => walker.run_script(root)
+      :invalid(line) => walker.seen.gaps.add(Gap {
+        place: Place { script: script_names[script], line },
+        kind: :not_python,
+      })
+    }
+  }
+
+  walker.seen
+}
+
+fn Walker.run_script(edit self, root: NodeId) {
+  @path = yes
+  @scope = @add_object(Object { kind: :module })
+  _ = @evaluate(root)
+}
+
+fn Walker.place(self, id: NodeId) -> Place {
+  Place { script: @script_names[@forest.nodes[id].script], line: @forest.nodes[id].line }
+}
+
+fn Walker.add_gap(edit self, kind: GapKind) { @seen.gaps.add(Gap { place: @place(@at), kind }) }
+
+fn Walker.evaluate(edit self, id: NodeId) -> Value fails TooComplex {
+  if @path == no { return [] }
+  @visits += 1
+  if @visits > max_visits { fail TooComplex {} }
+
+  outer = replace(edit @at, id)
+  value = @evaluate_form(id)
+  @at = outer
+  value
+}
+
+fn Walker.evaluate_form(edit self, id: NodeId) -> Value {
+  forest = @forest
+  match forest.nodes[id].form {
+    :literal(literal) => @constant(literal)
+    :variable(name) => @read_variable(name)
+    :attribute(owner, name) => @attribute(@evaluate(owner), name)
+    :subscript(owner, key) => @subscript(@evaluate(owner), @evaluate(key))
+    :call(callee, arguments) => @evaluate_call(callee, arguments)
+    :imported(name, _) => @certain(:external(name))
+    :other(operands) => @consume(operands.map(operand => @evaluate(operand)))
+    :block(statements) => @run_block(statements)
+    :assignment(targets, source) => {
+      value = @evaluate(source)
+      for target in targets { @assign(target, value) }
+      value
+    }
+    else => @unknown()
+  }
+}
+
+fn Walker.run_block(edit self, statements: [NodeId]) -> Value {
+  var value = @unknown()
+  for statement in statements { value = @evaluate(statement) }
+  value
+}
+
+fn Walker.read_variable(edit self, name: Str) -> Value {
+  value = @objects[@scope].slots.get(name) else return @certain(:external(name))
+  @or_unknown(value)
+}
+
+fn Walker.assign(edit self, target: NodeId, value: Value) {
+  forest = @forest
+  match forest.nodes[target].form {
+    :variable(name) => @store(@scope, name, value)
+    else => @escape(value)
+  }
+}
