@@ -12,10 +12,10 @@ pub Place is Shown {
 pub data Fact { test: Test, holds: Bool }
 
 pub table Reason | words: Str {
-  no_fallback    | "is read with no fallback"
-  bad_operand    | "would crash the script"
-  passed_on      | "would be passed on as None"
-  stops          | "would stop the script"
+  no_fallback    | "has nothing to fall back on"
+  bad_operand    | "crashes"
+  passed_on      | "passes on None"
+  stops          | "stops with an error"
 }
 
 // The scripts can't cope without a setting when all of these facts about other settings are so.

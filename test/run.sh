@@ -3,5 +3,5 @@
 set -eu
 
 echo 'open("ran", "w")' > script.py
-"$PROGRAM" script.py
+"$PROGRAM" list script.py
 test ! -e ran

@@ -1,0 +1,83 @@
+// Puts the sheet into words for someone who doesn't read Python.
+import json
+import printf
+import ./sheet { Fact, Gap, Setting, Sheet }
+import ./steps { Order }
+import ./syntax { Literal }
+
+// Scripts and their names may hold line breaks or terminal escapes.
+pub fn as_lines(lines: [Text]) -> Text {
+  lines.map(line => printf.replace_control_chars(line) + "\n").join("")
+}
+
+fn literal_words(literal: Literal) -> Text {
+  if literal is :text(text) { json.encode(text) } else { steps.text_of(literal) }
+}
+
+// Returns a list such as `"a", "b" or "c"`.
+pub fn choice_words(choices: [Literal]) -> Text {
+  words = choices.map(literal_words)
+  last = words.last() else return "one of an empty list"
+  if words.size == 1 { last } else { "{words[..words.size - 1].join(", ")} or {last}" }
+}
+
+table order_words(order: Order) -> Str {
+  :less     => "less than"
+  :at_most  => "at most"
+  :greater  => "more than"
+  :at_least => "at least"
+}
+
+fn fact_words(fact: Fact) -> Text {
+  test = fact.test
+  subject = if test.steps.has(:length) { "the length of {test.name}" } else { test.name }
+  state = match test.steps.last() else :strip {
+    :exists => "set"
+    :one_of(choices) => choice_words(choices)
+    :ordered(order, limit) => "{order_words(order)} {literal_words(limit)}"
+    :starts_with(start) => "text that starts with {literal_words(:text(start))}"
+    :ends_with(end) => "text that ends with {literal_words(:text(end))}"
+    :contains(piece) => "text that contains {literal_words(:text(piece))}"
+    :is_digits => "all digits"
+    :to_integer | :to_number | :length => "a number other than 0"
+    :parse_boolean | :to_boolean | :parse_json => "on"
+    :negate => "off"
+    :lower | :upper | :strip | :split(_) | :each_part => "filled in"
+  }
+
+  "{subject} {if fact.holds { "is" } else { "isn't" }} {state}"
+}
+
+pub fn situation_words(facts: [Fact]) -> Text { facts.map(fact_words).join(" and ") }
+
+fn requirement_lines(setting: Setting) -> List<Text> {
+  if setting.requirement() is :optional { return ["Optional."] }
+  setting.needs.map(need => {
+    when = if need.when.is_empty() { "" } else { " when {situation_words(need.when)}" }
+    "Required{when}. Without it, {need.place} {need.reason.words}."
+  })
+}
+
+pub fn setting_lines(setting: Setting) -> List<Text> {
+  var lines = requirement_lines(setting)
+  lines.push("Read at {setting.places.map(place => place.text()).join(", ")}.")
+  lines
+}
+
+pub fn gap_lines(gaps: [Gap]) -> List<Text> {
+  if gaps.is_empty() { return [] }
+  var lines: List<Text> = ["The scripts may read more settings than were found:"]
+  lines + gaps.map(gap => "  {gap.place} {gap.kind.words}.")
+}
+
+pub fn listing(found: Sheet) -> Text {
+  var lines = List<Text>()
+  for setting in found.settings {
+    lines.push(setting.name)
+    lines.append(setting_lines(setting).map(line => "  {line}"))
+    lines.push("")
+  }
+
+  lines.push("Found {found.settings.size.with_noun("setting", "settings")}.")
+  as_lines(lines + gap_lines(found.gaps))
+}
