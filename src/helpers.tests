@@ -1,4 +1,5 @@
 // Helpers that the tests of several modules share.
+import ./describe
 import ./infer { Script }
 import ./sheet { Sheet }
 
@@ -10,7 +11,15 @@ pub fn sheet_of(source: Str) -> Sheet { sheet_of_all([("a.py", source)]) }
 
 // Says in one line what each setting's requirement is, and where the gaps are.
 pub fn summary(found: Sheet) -> Text {
-  settings = found.settings.map(setting => "{setting.name} {setting.requirement().name}")
+  settings = found.settings.map(setting => {
+    if setting.requirement() is not :conditional {
+      return "{setting.name} {setting.requirement().name}"
+    }
+
+    situations = setting.needs.map(need => describe.situation_words(need.when))
+    "{setting.name} when {situations.sorted().join(", or ").replace("\"", "'")}"
+  })
+
   (settings + found.gaps.map(gap => "{gap.kind.name} at {gap.place}")).join("; ")
 }
 

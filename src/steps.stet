@@ -135,7 +135,7 @@ fn apply_to_text(step: Step, text: Str) -> Outcome {
   }
 }
 
-fn is_equal(a: Literal, b: Literal) -> Bool {
+pub fn is_equal(a: Literal, b: Literal) -> Bool {
   if (number_of(a), number_of(b)) is (some(x), some(y)) { x == y } else { a == b }
 }
 

@@ -4,7 +4,6 @@ part of walk
 table conversion(function: Str) -> Step? {
   "int"                        => :to_integer
   "float" or "decimal.Decimal" => :to_number
-  "bool"                       => :to_boolean
   "distutils.util.strtobool"   => :parse_boolean
   "json.loads"                 => :parse_json
   "len"                        => :length
@@ -29,6 +28,7 @@ fn Walker.call_library(edit self, name: Str, arguments: Arguments) -> Value {
 
   match name {
     "os.getenv" | "os.getenvb" => @call_environment("get", arguments)
+    "bool" if arguments.positional is [value] => @apply_truth(value, :to_boolean)
     "dotenv.dotenv_values" => @certain(:external(environment_copy))
     "print" | "sys.stderr.write" | "sys.stdout.write" => @unknown()
     else => @call_unknown(arguments)

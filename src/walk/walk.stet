@@ -6,12 +6,12 @@
 //
 // After a fault, the walk carries on as though nothing had happened. Otherwise each setting would
 // seem to be needed only when all those before it are set.
-part values, lookups, operations, library
+part values, lookups, operations, library, branches
 
 import ../logic { Condition, Logic, TooComplex, no, yes }
 import ../sheet { Gap, GapKind, Place, Reason }
-import ../steps { Step }
-import ../syntax { Argument, Forest, Literal, NodeId }
+import ../steps { Order, Step }
+import ../syntax { Argument, Forest, Literal, NodeId, Relation }
 import ../trace { Fault, Lookup, LookupId, Trace }
 
 // A helper is followed once for each call, which can take exponential time.
@@ -74,6 +74,11 @@ fn Walker.evaluate_form(edit self, id: NodeId) -> Value {
     :attribute(owner, name) => @attribute(@evaluate(owner), name)
     :subscript(owner, key) => @subscript(@evaluate(owner), @evaluate(key))
     :call(callee, arguments) => @evaluate_call(callee, arguments)
+    :comparison(left, relation, right) => @compare(@evaluate(left), relation, @evaluate(right))
+    :both(left, right) => @short_circuit(left, right, keeps_true: false)
+    :either(left, right) => @short_circuit(left, right, keeps_true: true)
+    :negation(operand) => @apply_truth(@evaluate(operand), :negate)
+    :branch(condition, then, otherwise) => @run_branch(condition, then, otherwise)
     :imported(name, _) => @certain(:external(name))
     :other(operands) => @consume(operands.map(operand => @evaluate(operand)))
     :block(statements) => @run_block(statements)

@@ -1,0 +1,97 @@
+// Works out when each setting is required, in as few words as will do.
+import ./logic { Condition, Cube, Variable, no, yes }
+import ./sheet { Fact, Need }
+import ./steps { Test }
+import ./trace { Fault, Trace }
+
+// Each setting's faults, with conditions that are only about other settings.
+type Faults = Map<Text, List<Fault>>
+
+pub fn faults_by_name(edit seen: Trace) -> Faults {
+  var by_name = Faults()
+  for fault in copy seen.faults {
+    when = seen.if_absent(fault.when, fault.name)
+    if when != no {
+      by_name.get_or_insert(fault.name, []).push(Fault { ..fault, when })
+    }
+  }
+
+  by_name
+}
+
+pub fn of_setting(edit seen: Trace, faults: Faults, name: Str) -> List<Need> {
+  needed = when_needed(edit seen, faults, name)
+
+  // Where the settings are wrong anyway, it does no harm to ask for this one too. That turns
+  // "when the required setting A is set" into "always".
+  var allowed = needed
+  others = names_in(seen, needed)
+  for other in others {
+    also_needed = seen.if_absent(when_needed(edit seen, faults, other), name)
+    if others.has_all(names_in(seen, also_needed)) {
+      is_missing = seen.logic.without(also_needed, seen.passes(other, []))
+      allowed = seen.logic.either(allowed, is_missing)
+    }
+  }
+
+  var needs = List<Need>()
+  for cube in simplest_cover(edit seen, needed, allowed) {
+    situation = seen.logic.of_cube(cube)
+    fault = faults[name].first_where(fault => seen.logic.both(fault.when, situation) != no)
+      else panic("a cover has no needless cube")
+    needs.push(Need { when: facts(seen, cube), place: fault.place, reason: fault.reason })
+  }
+
+  needs.sorted_by(need => need.place)
+}
+
+fn when_needed(edit seen: Trace, faults: Faults, name: Str) -> Condition {
+  var union = no
+  if faults.get(name) is some(own) {
+    for fault in own { union = seen.logic.either(union, fault.when) }
+  }
+
+  union
+}
+
+fn tested_in(seen: Trace, condition: Condition) -> List<Variable> {
+  seen.logic.support(condition).filter(variable => seen.tests.has(variable))
+}
+
+fn names_in(seen: Trace, condition: Condition) -> Set<Text> {
+  Set.of(tested_in(seen, condition).map(variable => seen.tests[variable].name))
+}
+
+fn facts(seen: Trace, cube: Cube) -> List<Fact> {
+  cube.map(((variable, holds)) => Fact { test: seen.tests[variable], holds })
+}
+
+// Covers `lower` within `upper`, ignoring what can't happen, such as a setting with two values.
+fn simplest_cover(edit seen: Trace, lower: Condition, upper: Condition) -> List<Cube> {
+  var impossible = no
+  variables = Set.of(tested_in(seen, lower) + tested_in(seen, upper)).keys()
+  for _, related in variables.group_by(variable => seen.tests[variable].name) {
+    for a in related {
+      for b in related {
+        if a != b and implied(seen.tests[a], seen.tests[b]) is some(passes) {
+          impossible =
+            seen.logic.either(impossible, seen.logic.of_cube([(a, true), (b, not passes)]))
+        }
+      }
+    }
+  }
+
+  seen.logic.cover(seen.logic.without(lower, impossible), seen.logic.either(upper, impossible))
+}
+
+// Returns whether a value that passes `a` passes `b`, if that's the same for all such values.
+fn implied(a: Test, b: Test) -> Bool? {
+  if b.steps == [:exists] { return true }
+  if b.steps.is_empty() and a.passes("") == false { return true }
+
+  [.., :one_of(ours)] = a.steps else return none
+  [.., :one_of(theirs)] = b.steps else return none
+  if a.steps[..a.steps.size - 1] != b.steps[..b.steps.size - 1] { return none }
+  common = ours.count(choice => theirs.any(other => steps.is_equal(choice, other)))
+  if common == ours.size { true } else if common == 0 { false } else { none }
+}

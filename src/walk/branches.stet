@@ -1,0 +1,130 @@
+// Tests, comparisons and the branches that they choose between.
+part of walk
+
+// Returns a part of the path that depends on something that only the running script knows.
+fn Walker.maybe(edit self) -> Condition {
+  variable = @seen.logic.add_variable(is_opaque: true)
+  @both(@path, @seen.logic.holds(variable))
+}
+
+fn Walker.boolean(edit self, is_true: Condition) -> Value {
+  @or_else([Case { when: is_true, shape: :constant(:boolean(true)) }], @constant(:boolean(false)))
+}
+
+// Returns the part of the path where Python takes `value` to be true.
+fn Walker.truth(edit self, value: Value) -> Condition fails TooComplex {
+  var union = no
+  for case in @within(value, @path) {
+    is_true = match case.shape {
+      :constant(literal) => if steps.is_true(literal) { yes } else { no }
+      :reading(lookup, taken) => @truth_of_reading(lookup, taken)
+      else => @maybe()
+    }
+
+    union = @either(union, @both(case.when, is_true))
+  }
+
+  union
+}
+
+// Tests that mean the same should share a variable, so the last steps are simplified first.
+fn Walker.truth_of_reading(edit self, lookup: LookupId, taken: [Step]) -> Condition {
+  if taken.any(step => step is :split(_) | :parse_json) { return @maybe() }
+  earlier = taken.first_items(max(taken.size - 1, 0))
+  match taken.last() {
+    some(:to_boolean | :lower | :upper | :length) => @truth_of_reading(lookup, earlier)
+    some(:negate | :one_of([:text("")])) => @without(yes, @truth_of_reading(lookup, earlier))
+    else => @seen.passes(copy @seen.lookups[lookup].name, copy taken)
+  }
+}
+
+// Evaluates a node whose value only matters as true or false.
+fn Walker.decide(edit self, id: NodeId) -> Condition fails TooComplex {
+  forest = @forest
+  match forest.nodes[id].form {
+    :negation(operand) => {
+      is_true = @decide(operand)
+      @without(@path, is_true)
+    }
+    :both(left, right) => @decide_where(@decide(left), right)
+    :either(left, right) => {
+      first = @decide(left)
+      @either(first, @decide_where(@without(yes, first), right))
+    }
+    else => @truth(@evaluate(id))
+  }
+}
+
+fn Walker.decide_where(edit self, condition: Condition, id: NodeId) -> Condition {
+  @truth(@only_where(condition, walker => walker.boolean(walker.decide(id))))
+}
+
+fn Walker.run_branch(edit self, condition: NodeId, then: NodeId, otherwise: NodeId) -> Value {
+  is_true = @decide(condition)
+  var value = @only_where(is_true, walker => walker.evaluate(then))
+  @merge(edit value, @only_where(@without(yes, is_true), walker => walker.evaluate(otherwise)))
+  value
+}
+
+// `a or b` keeps `a` if it's true, and `a and b` keeps it if it's false.
+fn Walker.short_circuit(edit self, left: NodeId, right: NodeId, keeps_true: Bool) -> Value {
+  first = @evaluate(left)
+  is_true = @truth(first)
+  kept = if keeps_true { is_true } else { @without(@path, is_true) }
+  var value = @within(first, kept)
+  @merge(edit value, @only_where(@without(yes, kept), walker => walker.evaluate(right)))
+  value
+}
+
+// `not` and `bool` accept anything, and don't pass it on.
+fn Walker.apply_truth(edit self, value: Value, step: Step) -> Value {
+  @each_case(value, (walker, case) => {
+    if case.shape is :constant(_) | :reading(_, _) { return walker.apply_case(case, step) }
+    walker.apply(walker.boolean(walker.truth([case])), step)
+  })
+}
+
+fn Walker.compare(edit self, left: Value, relation: Relation, right: Value) -> Value {
+  @each_case(right, (walker, b) => match relation {
+    :member => walker.is_member(left, b)
+    :equal | :same => walker.each_case(left, (inner, a) => inner.is_equal(a, b))
+    :less => walker.is_ordered(left, b, :less, flipped: :greater)
+    :at_most => walker.is_ordered(left, b, :at_most, flipped: :at_least)
+    :greater => walker.is_ordered(left, b, :greater, flipped: :less)
+    :at_least => walker.is_ordered(left, b, :at_least, flipped: :at_most)
+  })
+}
+
+fn Walker.is_equal(edit self, a: Case, b: Case) -> Value {
+  match (a.shape, b.shape) {
+    (:unknown | :external(_), :constant(_)) | (:constant(_), :unknown | :external(_)) => @unknown()
+    (:constant(_), :constant(literal)) => @apply_case(a, :one_of([literal]))
+    (_, :constant(:null)) | (:constant(:null), _) => @constant(:boolean(false))
+    (:reading(_, _), :constant(literal)) => @apply_case(a, :one_of([literal]))
+    (:constant(literal), :reading(_, _)) => @apply_case(b, :one_of([literal]))
+    else => @consume([[a], [b]])
+  }
+}
+
+fn Walker.is_ordered(edit self, left: Value, b: Case, order: Order, flipped: Order) -> Value {
+  @each_case(left, (walker, a) => match (a.shape, b.shape) {
+    (_, :constant(:null)) => walker.crash(b.origin, :bad_operand)
+    (_, :constant(limit)) => walker.apply_case(a, :ordered(order, limit))
+    (:constant(limit), :reading(_, _)) => walker.apply_case(b, :ordered(flipped, limit))
+    else => walker.consume([[a], [b]])
+  })
+}
+
+fn Walker.is_member(edit self, item: Value, container: Case) -> Value {
+  match container.shape {
+    :external(name) if is_environment(name) => @each_name(item, (walker, key) => walker.is_set(key))
+    :constant(_) | :reading(_, _) if only_text(item) is some(piece) =>
+      @apply_case(container, :contains(piece))
+    else => @consume([item, [container]])
+  }
+}
+
+fn Walker.is_set(edit self, name: Str) -> Value {
+  _ = @add_lookup(name)
+  @boolean(@seen.is_set(name))
+}
