@@ -2,14 +2,14 @@
 import ./logic { Condition, Cube, Variable, no, yes }
 import ./sheet { Fact, Need }
 import ./steps { Test }
-import ./trace { Fault, Trace }
+import ./trace { Fault, Stop, Trace }
 
 // Each setting's faults, with conditions that are only about other settings.
 type Faults = Map<Text, List<Fault>>
 
 pub fn faults_by_name(edit seen: Trace) -> Faults {
   var by_name = Faults()
-  for fault in copy seen.faults {
+  for fault in faults_of_stops(edit seen) + seen.faults {
     when = seen.if_absent(fault.when, fault.name)
     if when != no {
       by_name.get_or_insert(fault.name, []).push(Fault { ..fault, when })
@@ -17,6 +17,38 @@ pub fn faults_by_name(edit seen: Trace) -> Faults {
   }
 
   by_name
+}
+
+// Returns each combination of tests that's enough to cause a stop.
+fn causes(edit seen: Trace, stop: Stop) -> List<Cube> {
+  if tested_in(seen, stop.path).is_empty() { return [] }
+  simplest_cover(edit seen, stop.path, seen.logic.either(stop.path, seen.logic.opposite(stop.base)))
+}
+
+fn faults_of_stops(edit seen: Trace) -> List<Fault> {
+  var faults = List<Fault>()
+  for stop in seen.stops.keys() {
+    for cause in causes(edit seen, stop) {
+      when = seen.logic.project(seen.logic.both(stop.path, seen.logic.of_cube(cause)))
+      for name in blamed(seen, cause) {
+        faults.push(Fault { name, when, place: stop.place, reason: :stops })
+      }
+    }
+  }
+
+  faults
+}
+
+// Returns the settings whose absence is to blame. Those that are only ever tested are blamed last,
+// since `if not dry_run and not token: raise` asks for a token, and not for a dry run.
+fn blamed(seen: Trace, cause: Cube) -> List<Text> {
+  tested = facts(seen, cause.filter(((variable, _)) => seen.tests.has(variable)))
+  absent = Set.of(tested.map(fact => fact.test.name))
+    .filter(name => not tested.any(fact => fact.test.name == name and fact.holds))
+    .keys()
+  used = absent.filter(name => seen.lookups.any(lookup => lookup.name == name and lookup.is_used))
+  is_certain = tested.size == cause.size
+  if used.is_empty() and is_certain { absent } else { used }
 }
 
 pub fn of_setting(edit seen: Trace, faults: Faults, name: Str) -> List<Need> {

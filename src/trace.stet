@@ -12,12 +12,16 @@ pub data Lookup { name: Text, place: Place, is_used: Bool = false }
 // Something that goes wrong under this condition, if the setting is absent.
 pub data Fault { name: Text, when: Condition, place: Place, reason: Reason }
 
+// The script stops with an error on `path`. The cause is what `path` adds to `base`.
+pub data Stop { path: Condition, base: Condition, place: Place }
+
 pub data Trace {
   logic: Logic,
   tests: Map<Variable, Test> = Map(),
   variables: Map<Text, List<Variable>> = Map(),  // those of each setting's tests
   lookups: List<Lookup> = [],
   faults: List<Fault> = [],
+  stops: Set<Stop> = Set(),
   gaps: Set<Gap> = Set(),
 }
 

@@ -61,8 +61,12 @@ fn Walker.decide_where(edit self, condition: Condition, id: NodeId) -> Condition
 
 fn Walker.run_branch(edit self, condition: NodeId, then: NodeId, otherwise: NodeId) -> Value {
   is_true = @decide(condition)
+  (outer_base, outer_nesting) = (@base, @nesting)
+  @enter_branch(is_true)
   var value = @only_where(is_true, walker => walker.evaluate(then))
   @merge(edit value, @only_where(@without(yes, is_true), walker => walker.evaluate(otherwise)))
+  @base = outer_base
+  @nesting = outer_nesting
   value
 }
 

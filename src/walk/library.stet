@@ -29,6 +29,9 @@ fn Walker.call_library(edit self, name: Str, arguments: Arguments) -> Value {
   match name {
     "os.getenv" | "os.getenvb" => @call_environment("get", arguments)
     "bool" if arguments.positional is [value] => @apply_truth(value, :to_boolean)
+    "exit" | "quit" | "sys.exit" | "os._exit" => @exit(arguments.get(0) else @constant(:null))
+    "argparse.ArgumentParser" => @certain(:external("argparse.ArgumentParser()"))
+    "argparse.ArgumentParser().error" | "os.abort" => @exit(@constant(:integer(2)))
     "dotenv.dotenv_values" => @certain(:external(environment_copy))
     "print" | "sys.stderr.write" | "sys.stdout.write" => @unknown()
     else => @call_unknown(arguments)

@@ -6,13 +6,13 @@
 //
 // After a fault, the walk carries on as though nothing had happened. Otherwise each setting would
 // seem to be needed only when all those before it are set.
-part values, lookups, operations, library, branches
+part values, lookups, operations, library, branches, stops
 
 import ../logic { Condition, Logic, TooComplex, no, yes }
 import ../sheet { Gap, GapKind, Place, Reason }
 import ../steps { Order, Step }
 import ../syntax { Argument, Forest, Literal, NodeId, Relation }
-import ../trace { Fault, Lookup, LookupId, Trace }
+import ../trace { Fault, Lookup, LookupId, Stop, Trace }
 
 // A helper is followed once for each call, which can take exponential time.
 const max_visits = 20_000_000
@@ -25,6 +25,8 @@ type Walker {
   scope: ObjectId = 0,
   at: NodeId = 0,
   path: Condition = yes,
+  base: Condition = yes,  // the path before the tests that would be to blame for a stop here
+  nesting: Nesting = :outside,
   visits: Int = 0,
 }
 
@@ -45,6 +47,7 @@ pub fn walk(forest: Forest, script_names: [Text]) -> Trace {
 
 fn Walker.run_script(edit self, root: NodeId) {
   @path = yes
+  @base = yes
   @scope = @add_object(Object { kind: :module })
   _ = @evaluate(root)
 }
@@ -79,6 +82,7 @@ fn Walker.evaluate_form(edit self, id: NodeId) -> Value {
     :either(left, right) => @short_circuit(left, right, keeps_true: true)
     :negation(operand) => @apply_truth(@evaluate(operand), :negate)
     :branch(condition, then, otherwise) => @run_branch(condition, then, otherwise)
+    :throw(_) => @throw()
     :imported(name, _) => @certain(:external(name))
     :other(operands) => @consume(operands.map(operand => @evaluate(operand)))
     :block(statements) => @run_block(statements)
@@ -93,7 +97,16 @@ fn Walker.evaluate_form(edit self, id: NodeId) -> Value {
 
 fn Walker.run_block(edit self, statements: [NodeId]) -> Value {
   var value = @unknown()
-  for statement in statements { value = @evaluate(statement) }
+  outer_base = @base
+  for statement in statements {
+    entry = @path
+    value = @evaluate(statement)
+
+    // After `if token: return token`, it's that test that leads to the next statement.
+    if @path != entry and @nesting is :outside { @base = entry }
+  }
+
+  @base = outer_base
   value
 }
 

@@ -1,0 +1,53 @@
+// Where a script stops itself, by raising an exception or exiting.
+part of walk
+
+fn Walker.add_stop(edit self, base: Condition) {
+  if @path != no {
+    @seen.stops.add(Stop { path: @path, base, place: @place(@at) })
+  }
+}
+
+fn Walker.throw(edit self) -> Value {
+  @add_stop(@base)
+  @unknown()
+}
+
+// Exiting with 0 is a way of coping, so that ends the path, and what follows it isn't needed.
+fn Walker.exit(edit self, code: Value) -> Value {
+  base = if code.size > 1 { @path } else { @base }
+  @each_case(code, (walker, case) => {
+    match case.shape {
+      :constant(:null | :integer(0) | :boolean(false)) => walker.path = no
+      :unknown => walker.add_stop_perhaps(base)
+      else => walker.add_stop(base)
+    }
+
+    walker.unknown()
+  })
+}
+
+fn Walker.add_stop_perhaps(edit self, base: Condition) {
+  whole = replace(edit @path, @maybe())
+  @add_stop(base)
+  @path = whole
+}
+
+// Where the current line is, among the `if` statements of its function.
+type Nesting = outside | in_test_of_settings | in_other_test
+
+// Decides whether a stop in either branch is caused by this test alone, or also by those around it.
+// In `if not token: if is_late(): raise`, the token is one of the causes.
+fn Walker.enter_branch(edit self, is_true: Condition) {
+  is_false = @without(@path, is_true)
+  if is_true == no or is_false == no { return }
+
+  is_about_settings = @project(is_true) != @project(is_false)
+  if @nesting is :outside or (is_about_settings and @nesting is :in_other_test) { @base = @path }
+  @nesting = if is_about_settings {
+    :in_test_of_settings
+  } else if @nesting is :outside {
+    :outside
+  } else {
+    :in_other_test
+  }
+}

@@ -1,0 +1,45 @@
+import ../helpers { needs }
+
+test "a setting is required if the script stops without it" {
+  source = each(
+    "if not os.getenv('A'): raise RuntimeError('set A')",
+    "if os.getenv('A') is None: sys.exit('set A')",
+    "if 'A' not in os.environ:\n  alert()\n  raise SystemExit(1)",
+    "assert os.getenv('A', '')",
+    "if os.getenv('A', 'changeme') == 'changeme': exit(1)",
+    "p = argparse.ArgumentParser()\nif not os.getenv('A'): p.error('set A')",
+    "if os.getenv('A'): sys.exit()\nsys.exit(1)",
+    "if ready():\n  if not os.getenv('A'): sys.exit(os.EX_CONFIG)",
+    "a = os.getenv('A')\nif a: send(a)\nelif not sys.stdin.isatty(): raise E",
+    "sys.exit(0 if os.getenv('A') else 1)",
+  )
+  expect needs(source) == "A required"
+}
+
+test "a clean exit copes, and what follows it is conditional" {
+  expect needs("if not os.getenv('SMS'): sys.exit(0)\nos.environ['T']")
+    == "SMS optional; T when SMS is filled in"
+}
+
+test "each setting in a test is blamed only for its own part" {
+  read = "a = os.getenv('A')\nb = os.getenv('B')\n"
+  expect needs(read + "if not a or not b: exit(1)") == "A required; B required"
+  expect needs(read + "if not a and not b: exit(1)")
+    == "A when B isn't filled in; B when A isn't filled in"
+  expect needs(read + "if a and not b: exit(1)") == "A optional; B when A is filled in"
+}
+
+test "a switch isn't blamed for what goes wrong while it's off" {
+  source = each(
+    "if not os.getenv('DRY'):\n  if not send(): raise E",
+    "if os.getenv('DRY'): exit()\nif not send(): raise E",
+    "if os.getenv('DRY'): exit()\nsys.exit(send())",
+  )
+  expect needs(source) == "DRY optional"
+  expect needs("t = os.getenv('T')\nif not os.getenv('DRY') and not t: raise E\nif t: send(t)")
+    == "DRY optional; T when DRY isn't filled in"
+}
+
+test "stopping at a bad value doesn't make a setting required" {
+  expect needs("if int(os.getenv('PORT', '25')) > 65535: raise E") == "PORT optional"
+}
