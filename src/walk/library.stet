@@ -29,6 +29,7 @@ fn Walker.call_library(edit self, name: Str, arguments: Arguments) -> Value {
   match name {
     "os.getenv" | "os.getenvb" => @call_environment("get", arguments)
     "bool" if arguments.positional is [value] => @apply_truth(value, :to_boolean)
+    "str" if arguments.positional is [value] => @to_text(value)
     "exit" | "quit" | "sys.exit" | "os._exit" => @exit(arguments.get(0) else @constant(:null))
     "argparse.ArgumentParser" => @certain(:external("argparse.ArgumentParser()"))
     "argparse.ArgumentParser().error" | "os.abort" => @exit(@constant(:integer(2)))
@@ -54,6 +55,7 @@ fn text_step(method: Str, arguments: [Value]) -> Step? {
 
 fn Walker.call_text_method(edit self, text: Case, method: Str, arguments: Arguments) -> Value {
   if text_step(method, arguments.positional) is some(step) { return @apply_case(text, step) }
+  if method == "format" { return @format_method(text, arguments) }
   @escape_case(text)
   @call_unknown(arguments)
 }

@@ -60,7 +60,7 @@ fn Walker.call(edit self, callee: Value, arguments: Arguments) -> Value fails To
 fn Walker.call_method(edit self, receiver: Case, name: Str, arguments: Arguments) -> Value {
   match receiver.shape {
     :constant(:null) => @crash(receiver.origin, :bad_operand)
-    :constant(_) | :reading(_, _) => @call_text_method(receiver, name, arguments)
+    :constant(_) | :reading(_, _) | :built(_) => @call_text_method(receiver, name, arguments)
     :unknown if is_logging(name) => @unknown()
     else => @call(@attribute([receiver], name), arguments)
   }

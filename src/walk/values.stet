@@ -4,6 +4,7 @@ part of walk
 type Shape =
   | constant(Literal)
   | reading(LookupId, List<Step>)  // a setting's text, after these steps
+  | built(List<Ingredient>)        // text that was put together from parts
   | external(Text)                 // something from outside the scripts, such as os.environ or int
   | unknown
 
@@ -125,6 +126,7 @@ fn Walker.escape_case(edit self, case: Case) {
   match case.shape {
     :constant(:null) => if case.origin is some(lookup) { @add_fault(lookup, :passed_on) }
     :reading(lookup, _) => @seen.lookups[lookup].is_used = true
+    :built(ingredients) => @escape_text(ingredients)
     :external(name) => if is_environment(name) { @add_gap(:all_settings) }
     :constant(_) | :unknown => {}
   }

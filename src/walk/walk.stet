@@ -6,7 +6,7 @@
 //
 // After a fault, the walk carries on as though nothing had happened. Otherwise each setting would
 // seem to be needed only when all those before it are set.
-part values, lookups, operations, library, branches, stops
+part values, lookups, operations, library, branches, stops, text
 
 import ../logic { Condition, Logic, TooComplex, no, yes }
 import ../sheet { Gap, GapKind, Place, Reason }
@@ -82,6 +82,8 @@ fn Walker.evaluate_form(edit self, id: NodeId) -> Value {
     :either(left, right) => @short_circuit(left, right, keeps_true: true)
     :negation(operand) => @apply_truth(@evaluate(operand), :negate)
     :branch(condition, then, otherwise) => @run_branch(condition, then, otherwise)
+    :plus(left, right) => @plus(@evaluate(left), @evaluate(right))
+    :formatted(parts) => @format(parts.map(part => @evaluate(part)))
     :throw(_) => @throw()
     :imported(name, _) => @certain(:external(name))
     :other(operands) => @consume(operands.map(operand => @evaluate(operand)))

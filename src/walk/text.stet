@@ -1,0 +1,90 @@
+// Joining text, as in `prefix + name` and f-strings, and adding numbers.
+part of walk
+
+// Beyond this many combinations, the result of joining two values is treated as unknown text.
+const max_combinations = 256
+
+// A lookup that went into some text. `when_none` is where it went in as "None".
+type Ingredient { lookup: LookupId, when_none: Condition }
+
+fn Walker.plus(edit self, left: Value, right: Value) -> Value {
+  @join(@refuse_none(left), @refuse_none(right))
+}
+
+fn Walker.refuse_none(edit self, value: Value) -> Value {
+  @each_case(value, (walker, case) => {
+    if case.shape is :constant(:null) { walker.crash(case.origin, :bad_operand) } else { [case] }
+  })
+}
+
+fn Walker.format(edit self, parts: [Value]) -> Value {
+  var text = @constant(:text(""))
+  for part in parts { text = @join(text, @to_text(part)) }
+  text
+}
+
+// `str(None)` doesn't crash, so the harm is only done if the text is then used.
+fn Walker.to_text(edit self, value: Value) -> Value {
+  @each_case(value, (walker, case) => match case.shape {
+    :constant(:null) if case.origin is some(lookup) =>
+      walker.certain(:built([Ingredient { lookup, when_none: walker.path }]), lookup)
+    :constant(literal) => walker.certain(:constant(:text(steps.text_of(literal))), case.origin)
+    :reading(_, _) | :built(_) => [case]
+    else => walker.unknown()
+  })
+}
+
+fn Walker.join(edit self, left: Value, right: Value) -> Value {
+  if only_text(left) == "" { return right }
+  if left.size * right.size > max_combinations { return @mix(left + right) }
+  @each_case(left, (outer, a) => outer.each_case(right, (walker, b) => walker.join_cases(a, b)))
+}
+
+fn Walker.join_cases(edit self, a: Case, b: Case) -> Value {
+  match (a.shape, b.shape) {
+    (:constant(:text(start)), :constant(:text(end))) => @constant(:text(start + end))
+    (:constant(:integer(x)), :constant(:integer(y))) if x.checked_add(y) is some(sum) =>
+      @constant(:integer(sum))
+    else => @mix([a, b])
+  }
+}
+
+// Returns unknown text that remembers which lookups went into it.
+fn Walker.mix(edit self, cases: [Case]) -> Value {
+  var when_none = Map<LookupId, Condition>()
+  for case in cases {
+    match case.shape {
+      :reading(lookup, _) => _ = when_none.get_or_insert(lookup, no)
+      :built(ingredients) => for ingredient in ingredients {
+        earlier = when_none.get(ingredient.lookup) else no
+        when_none[ingredient.lookup] = @either(earlier, ingredient.when_none)
+      }
+      else => {}
+    }
+  }
+
+  @certain(:built(when_none.map((lookup, when) => Ingredient { lookup, when_none: when })))
+}
+
+fn Walker.escape_text(edit self, ingredients: [Ingredient]) {
+  for ingredient in ingredients {
+    @seen.lookups[ingredient.lookup].is_used = true
+    _ = @only_where(ingredient.when_none, walker => walker.crash(ingredient.lookup, :passed_on))
+  }
+}
+
+// Stands for `pattern.format(…)`, of which only a plain `{}` is worked out.
+fn Walker.format_method(edit self, pattern: Case, arguments: Arguments) -> Value {
+  values = arguments.positional + arguments.keywords.values()
+  pieces = steps.parts(only_text([pattern]) else "\{", "\{}")
+  if pieces.size != values.size + 1 or pieces.any(piece => piece.has('{')) {
+    return @mix([pattern] + values.flat_map(value => @to_text(value)))
+  }
+
+  var text = @constant(:text(pieces[0]))
+  for at, value in values {
+    text = @join(@join(text, @to_text(value)), @constant(:text(pieces[at + 1])))
+  }
+
+  text
+}

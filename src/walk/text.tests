@@ -1,0 +1,29 @@
+import ../helpers { needs }
+
+test "a name may be put together from parts" {
+  name = each("p + '_A'", "f'\{p}_A'", "'%s_A' % p", "'\{}_\{}'.format(p, 'a').upper()")
+  expect needs("p = 'APP'\nos.environ[{name}]") == "APP_A required"
+  expect needs("os.environ[os.getenv('P', 'APP') + '_A']")
+    == "APP_A when P isn't set; P optional; computed_name at a.py:1"
+}
+
+test "text with None in it may be printed, but not used" {
+  text = each("f'https://\{a}/'", "'%s:%d' % (a, 1)", "'\{h}'.format(h=a)", "str(a)", "f'\{a!r}'")
+  expect needs("a = os.getenv('A')\nprint({text})") == "A optional"
+  expect needs("a = os.getenv('A')\nfetch({text})") == "A required"
+  expect needs("a = os.getenv('A')\nt = {text}\nif a: fetch(t)") == "A optional"
+}
+
+test "adding to None crashes at once" {
+  expect needs("print('a' + os.getenv('A'))") == "A required"
+}
+
+test "problems may be counted before the script stops" {
+  source = """
+    errors = 0
+    if not os.getenv('A'): errors += 1
+    if not os.getenv('B'): errors += 1
+    if errors > 0: exit(1)
+    """
+  expect needs(source) == "A required; B required"
+}
