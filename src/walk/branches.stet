@@ -18,6 +18,7 @@ fn Walker.truth(edit self, value: Value) -> Condition fails TooComplex {
     is_true = match case.shape {
       :constant(literal) => if steps.is_true(literal) { yes } else { no }
       :reading(lookup, taken) => @truth_of_reading(lookup, taken)
+      :function(_) => yes
       else => @maybe()
     }
 
@@ -101,7 +102,8 @@ fn Walker.compare(edit self, left: Value, relation: Relation, right: Value) -> V
 
 fn Walker.is_equal(edit self, a: Case, b: Case) -> Value {
   match (a.shape, b.shape) {
-    (:unknown | :external(_), :constant(_)) | (:constant(_), :unknown | :external(_)) => @unknown()
+    (:unknown | :argument | :external(_), :constant(_)) => @unknown()
+    (:constant(_), :unknown | :argument | :external(_)) => @unknown()
     (:constant(_), :constant(literal)) => @apply_case(a, :one_of([literal]))
     (_, :constant(:null)) | (:constant(:null), _) => @constant(:boolean(false))
     (:reading(_, _), :constant(literal)) => @apply_case(a, :one_of([literal]))

@@ -19,13 +19,17 @@ fn Walker.each_name(
   @each_case(key, (walker, case) => {
     if case.shape is :constant(:text(name)) { return action(edit walker, name) }
     walker.escape_case(case)
-    walker.add_gap(:computed_name)
+    if not (case.shape is :argument and walker.is_in_unused_helper) {
+      walker.add_gap(:computed_name)
+    }
+
     walker.unknown()
   })
 }
 
 fn Walker.add_lookup(edit self, name: Str) -> LookupId {
-  @seen.lookups.push(Lookup { name, place: @place(@at) })
+  for edit frame in @frames { frame.has_looked_up = true }
+  @seen.lookups.push(Lookup { name, place: @place_naming(name) })
   @seen.lookups.size - 1
 }
 
@@ -55,7 +59,7 @@ fn Walker.crash(edit self, origin: LookupId?, reason: Reason) -> Value {
 
 fn Walker.add_fault(edit self, lookup: LookupId, reason: Reason) {
   name = @seen.lookups[lookup].name
-  fault = Fault { name, when: @project(@path), place: @place(@at), reason }
+  fault = Fault { name, when: @project(@path), place: @place_naming(name), reason }
   @seen.faults.push(fault)
 }
 

@@ -51,6 +51,7 @@ fn Walker.evaluate_call(edit self, callee: NodeId, written: [Argument]) -> Value
 
 fn Walker.call(edit self, callee: Value, arguments: Arguments) -> Value fails TooComplex {
   @each_case(callee, (walker, case) => match case.shape {
+    :function(function) => walker.call_function(function, arguments)
     :external(name) => walker.call_library(name, arguments)
     :constant(:null) => walker.crash(case.origin, :bad_operand)
     else => walker.call_unknown(arguments)
@@ -61,7 +62,8 @@ fn Walker.call_method(edit self, receiver: Case, name: Str, arguments: Arguments
   match receiver.shape {
     :constant(:null) => @crash(receiver.origin, :bad_operand)
     :constant(_) | :reading(_, _) | :built(_) => @call_text_method(receiver, name, arguments)
-    :unknown if is_logging(name) => @unknown()
+    :argument if text_step(name, arguments.positional) is not none => [receiver]
+    :unknown | :argument if is_logging(name) => @unknown()
     else => @call(@attribute([receiver], name), arguments)
   }
 }
@@ -82,6 +84,7 @@ fn Walker.attribute(edit self, owner: Value, name: Str) -> Value {
   @each_case(owner, (walker, case) => match case.shape {
     :external(prefix) => walker.certain(:external("{prefix}.{name}"))
     :constant(:null) => walker.crash(case.origin, :bad_operand)
+    :function(_) => walker.unknown()
     else => walker.consume([[case]])
   })
 }
@@ -106,6 +109,7 @@ fn Walker.apply_case(edit self, case: Case, step: Step) -> Value {
       :unknown => @certain(:unknown, case.origin)
     }
     :reading(lookup, earlier) => @certain(:reading(lookup, earlier + [step]), case.origin)
+    :argument => [case]
     else => @consume([[case]])
   }
 }

@@ -18,7 +18,7 @@ fn Walker.exit(edit self, code: Value) -> Value {
   @each_case(code, (walker, case) => {
     match case.shape {
       :constant(:null | :integer(0) | :boolean(false)) => walker.path = no
-      :unknown => walker.add_stop_perhaps(base)
+      :unknown | :argument => walker.add_stop_perhaps(base)
       else => walker.add_stop(base)
     }
 

@@ -29,7 +29,7 @@ fn Walker.to_text(edit self, value: Value) -> Value {
     :constant(:null) if case.origin is some(lookup) =>
       walker.certain(:built([Ingredient { lookup, when_none: walker.path }]), lookup)
     :constant(literal) => walker.certain(:constant(:text(steps.text_of(literal))), case.origin)
-    :reading(_, _) | :built(_) => [case]
+    :reading(_, _) | :built(_) | :argument => [case]
     else => walker.unknown()
   })
 }
@@ -45,6 +45,7 @@ fn Walker.join_cases(edit self, a: Case, b: Case) -> Value {
     (:constant(:text(start)), :constant(:text(end))) => @constant(:text(start + end))
     (:constant(:integer(x)), :constant(:integer(y))) if x.checked_add(y) is some(sum) =>
       @constant(:integer(sum))
+    (:constant(_), :argument) | (:argument, :constant(_)) => @certain(:argument)
     else => @mix([a, b])
   }
 }

@@ -6,6 +6,8 @@ type Shape =
   | reading(LookupId, List<Step>)  // a setting's text, after these steps
   | built(List<Ingredient>)        // text that was put together from parts
   | external(Text)                 // something from outside the scripts, such as os.environ or int
+  | function(Callable)
+  | argument  // an unknown that came from a caller who can't be seen
   | unknown
 
 // `origin` is the lookup for whose absent setting this value stands in.
@@ -16,8 +18,14 @@ type Case { when: Condition, shape: Shape, origin: LookupId? = none }
 type Value = List<Case>
 
 type ObjectId = Int
-type ObjectKind = module
-type Object { kind: ObjectKind, slots: Map<Text, Value> = Map() }
+type ObjectKind = module | scope
+
+type Object {
+  kind: ObjectKind,
+  slots: Map<Text, Value> = Map(),
+  parent: ObjectId? = none,                  // the surrounding scope
+  outer_names: Map<Text, ObjectId> = Map(),  // where its global and nonlocal variables are
+}
 
 fn Walker.add_object(edit self, take object: Object) -> ObjectId {
   @objects.push(object)
@@ -128,7 +136,8 @@ fn Walker.escape_case(edit self, case: Case) {
     :reading(lookup, _) => @seen.lookups[lookup].is_used = true
     :built(ingredients) => @escape_text(ingredients)
     :external(name) => if is_environment(name) { @add_gap(:all_settings) }
-    :constant(_) | :unknown => {}
+    :function(function) => @call_back(function)
+    :constant(_) | :argument | :unknown => {}
   }
 }
 

@@ -6,12 +6,12 @@
 //
 // After a fault, the walk carries on as though nothing had happened. Otherwise each setting would
 // seem to be needed only when all those before it are set.
-part values, lookups, operations, library, branches, stops, text
+part values, lookups, operations, library, branches, stops, text, functions
 
 import ../logic { Condition, Logic, TooComplex, no, yes }
 import ../sheet { Gap, GapKind, Place, Reason }
 import ../steps { Order, Step }
-import ../syntax { Argument, Forest, Literal, NodeId, Relation }
+import ../syntax { Argument, Forest, Function, Literal, NodeId, Parameter, Relation }
 import ../trace { Fault, Lookup, LookupId, Stop, Trace }
 
 // A helper is followed once for each call, which can take exponential time.
@@ -27,6 +27,10 @@ type Walker {
   path: Condition = yes,
   base: Condition = yes,  // the path before the tests that would be to blame for a stop here
   nesting: Nesting = :outside,
+  frames: List<Frame> = [],
+  called: Set<NodeId> = Set(),
+  uncalled: Map<NodeId, Definition> = Map(),
+  is_in_unused_helper: Bool = false,
   visits: Int = 0,
 }
 
@@ -42,6 +46,7 @@ pub fn walk(forest: Forest, script_names: [Text]) -> Trace {
     }
   }
 
+  walker.run_uncalled()
   walker.seen
 }
 
@@ -84,6 +89,10 @@ fn Walker.evaluate_form(edit self, id: NodeId) -> Value {
     :branch(condition, then, otherwise) => @run_branch(condition, then, otherwise)
     :plus(left, right) => @plus(@evaluate(left), @evaluate(right))
     :formatted(parts) => @format(parts.map(part => @evaluate(part)))
+    :function(_) => @define_function(id)
+    :decorated(decorator, definition) => @decorate(@evaluate(decorator), @evaluate(definition))
+    :outer_names(names, is_global) => @declare_outer(names, is_global)
+    :leave_function(value) => @leave_function(@evaluate(value))
     :throw(_) => @throw()
     :imported(name, _) => @certain(:external(name))
     :other(operands) => @consume(operands.map(operand => @evaluate(operand)))
@@ -112,15 +121,10 @@ fn Walker.run_block(edit self, statements: [NodeId]) -> Value {
   value
 }
 
-fn Walker.read_variable(edit self, name: Str) -> Value {
-  value = @objects[@scope].slots.get(name) else return @certain(:external(name))
-  @or_unknown(value)
-}
-
 fn Walker.assign(edit self, target: NodeId, value: Value) {
   forest = @forest
   match forest.nodes[target].form {
-    :variable(name) => @store(@scope, name, value)
+    :variable(name) => @write_variable(name, value)
     else => @escape(value)
   }
 }

@@ -1,0 +1,203 @@
+// The scripts' own functions. Each call is followed into the function's body.
+part of walk
+
+type Callable { node: NodeId, closure: ObjectId }
+
+// `texts` are the text arguments, in capitals, any of which may be a setting's name.
+type Frame {
+  function: Callable,
+  site: NodeId,
+  texts: List<Text>,
+  returned: Value = [],
+  has_looked_up: Bool = false,
+}
+
+// A function, and the path on which it was defined.
+type Definition { function: Callable, when: Condition }
+
+fn function_at(forest: Forest, id: NodeId) -> read Function {
+  :function(function) = forest.nodes[id].form else panic("a callable's node is a function")
+  function
+}
+
+fn Walker.define_function(edit self, id: NodeId) -> Value {
+  forest = @forest
+
+  // Defaults are evaluated now, and kept in a scope between the function and its surroundings.
+  closure = @add_object(Object { kind: :scope, parent: @scope })
+  for parameter in function_at(forest, id).parameters {
+    if parameter.fallback is some(fallback) {
+      @store(closure, parameter.label, @evaluate(fallback))
+    }
+  }
+
+  function = Callable { node: id, closure }
+  if not @called.has(id) {
+    @uncalled[id] = Definition { function, when: @project(@path) }
+  }
+
+  @certain(:function(function))
+}
+
+// A library's decorator is assumed to leave the function as it is.
+fn Walker.decorate(edit self, decorator: Value, definition: Value) -> Value {
+  @each_case(decorator, (walker, case) => match case.shape {
+    :function(_) => walker.call([case], Arguments { positional: [definition] })
+    else => definition
+  })
+}
+
+fn Walker.call_function(edit self, function: Callable, arguments: Arguments) -> Value
+    fails TooComplex {
+  if @frames.any(frame => frame.function == function) { return @call_again(arguments) }
+  forest = @forest
+  definition = function_at(forest, function.node)
+  @called.add(function.node)
+  _ = @uncalled.swap_remove(function.node)
+
+  outer_scope = replace(edit @scope, @add_object(Object { kind: :scope, parent: function.closure }))
+  outer_nesting = replace(edit @nesting, :outside)
+  @frames.push(Frame { function, site: @at, texts: texts_in(arguments) })
+  @bind(definition.parameters, function.closure, arguments)
+  _ = @evaluate(definition.body)
+  _ = @leave_function(if definition.is_generator { @unknown() } else { @constant(:null) })
+
+  frame = @frames.pop() else panic("the frame was pushed above")
+  @path = @coverage(frame.returned)
+  @scope = outer_scope
+  @nesting = outer_nesting
+  if definition.is_generator { @unknown() } else { frame.returned }
+}
+
+// A recursive call isn't followed. It could read other settings, if it's given other names.
+fn Walker.call_again(edit self, arguments: Arguments) -> Value {
+  if not texts_in(arguments).is_empty() and @frames.last()?.has_looked_up == true {
+    @add_gap(:computed_name)
+  }
+
+  @call_unknown(arguments)
+}
+
+fn texts_in(arguments: Arguments) -> List<Text> {
+  cases = (arguments.positional + arguments.keywords.values()).flat_map(value => value)
+  cases.filter_map(case => only_text([case])?.upper_ascii()).filter(text => not text.is_empty())
+}
+
+fn Walker.bind(edit self, parameters: [Parameter], defaults: ObjectId, arguments: Arguments) {
+  for position, parameter in parameters {
+    label = parameter.label
+    value = match parameter.kind {
+      :positional | :keyword_only => {
+        given = arguments.get(if parameter.kind is :positional { position } else { -1 }, label)
+        given else @default_argument(@slot(defaults, label), arguments.has_more)
+      }
+      :extra_positional | :extra_keywords => @call_unknown(arguments)
+    }
+
+    @store(@scope, label, value)
+  }
+}
+
+fn Walker.default_argument(edit self, fallback: Value, may_be_given: Bool) -> Value {
+  is_left_out = if may_be_given { @maybe() } else { yes }
+  @or_else(@within(fallback, is_left_out), @certain(:argument))
+}
+
+fn Walker.leave_function(edit self, value: Value) -> Value {
+  // Python's parser lets this by, but not its compiler.
+  if @frames.is_empty() { return @unknown() }
+  returned = @overwrite(copy @frames[@frames.size - 1].returned, @or_unknown(value))
+  @frames[@frames.size - 1].returned = returned
+  @path = no
+  []
+}
+
+// Runs a function as a library would, with arguments that aren't known, and perhaps not at all.
+fn Walker.call_back(edit self, function: Callable) {
+  if @frames.any(frame => frame.function == function) { return }
+  (entry, outer_base) = (@path, replace(edit @base, @path))
+  @escape(@call_function(function, Arguments { has_more: true }))
+  @path = entry
+  @base = outer_base
+}
+
+// Any function may be called in a way that the walk can't see, so those that weren't are run last.
+// Those that nothing names, and those with few parameters, are the likeliest to call the others.
+fn Walker.run_uncalled(edit self) {
+  forest = @forest
+  named = names_in_use(forest)
+  while not @uncalled.is_empty() {
+    order = @uncalled.keys().sorted_by(id => {
+      (named.has(function_at(forest, id).title), function_at(forest, id).parameters.size, id)
+    })
+
+    for id in order {
+      Definition { function, when } = @uncalled.swap_remove(id) else continue
+      @path = when
+      @at = id
+      @is_in_unused_helper = not named.has(function_at(forest, id).title)
+      @call_back(function)
+    }
+  }
+}
+
+// A function with a decorator, or with a name such as __getattr__, is used without being named.
+fn names_in_use(forest: Forest) -> Set<Text> {
+  var names = Set<Text>(), defined = Set<NodeId>()
+  for node in forest.nodes {
+    if node.form is :assignment([target], _) { defined.add(target) }
+  }
+
+  for id, node in forest.nodes {
+    match node.form {
+      :variable(name) | :attribute(_, name) if not defined.has(id) or name.starts_with("__") =>
+        names.add(name)
+      :decorated(_, inner) if forest.nodes[inner].form is :function(function) =>
+        names.add(function.title)
+      else => {}
+    }
+  }
+
+  names
+}
+
+// Returns the line that names a setting: the call of a helper, and not the lookup inside it.
+fn Walker.place_naming(self, name: Str) -> Place {
+  capitals = name.upper_ascii()
+  var node = @at
+  for frame in reverse @frames {
+    if not frame.texts.any(text => capitals.contains(text)) { break }
+    node = frame.site
+  }
+
+  @place(node)
+}
+
+fn Walker.read_variable(edit self, name: Str) -> Value {
+  var next: ObjectId? = @scope
+  while next is some(scope) {
+    if @objects[scope].slots.has(name) { return @or_unknown(@slot(scope, name)) }
+    next = @objects[scope].parent
+  }
+
+  @certain(:external(name))
+}
+
+fn Walker.write_variable(edit self, name: Str, value: Value) {
+  @store(@objects[@scope].outer_names.get(name) else @scope, name, value)
+}
+
+// Stands for `global` and `nonlocal`.
+fn Walker.declare_outer(edit self, names: [Text], is_global: Bool) -> Value {
+  for name in names {
+    var scope = @scope
+    while @objects[scope].parent is some(parent) {
+      scope = parent
+      if not is_global and @objects[scope].slots.has(name) { break }
+    }
+
+    @objects[@scope].outer_names[name] = scope
+  }
+
+  @unknown()
+}
