@@ -18,6 +18,7 @@ fn Walker.truth(edit self, value: Value) -> Condition fails TooComplex {
     is_true = match case.shape {
       :constant(literal) => if steps.is_true(literal) { yes } else { no }
       :reading(lookup, taken) => @truth_of_reading(lookup, taken)
+      :object(id) if @objects[id].kind is :list | :dictionary => @is_filled(id)
       :function(_) => yes
       else => @maybe()
     }
@@ -126,6 +127,7 @@ fn Walker.is_member(edit self, item: Value, container: Case) -> Value {
     :external(name) if is_environment(name) => @each_name(item, (walker, key) => walker.is_set(key))
     :constant(_) | :reading(_, _) if only_text(item) is some(piece) =>
       @apply_case(container, :contains(piece))
+    :object(id) if @objects[id].kind is :list | :dictionary => @is_item(item, container)
     else => @consume([item, [container]])
   }
 }

@@ -91,7 +91,11 @@ fn Walker.bind(edit self, parameters: [Parameter], defaults: ObjectId, arguments
         given = arguments.get(if parameter.kind is :positional { position } else { -1 }, label)
         given else @default_argument(@slot(defaults, label), arguments.has_more)
       }
-      :extra_positional | :extra_keywords => @call_unknown(arguments)
+      :extra_positional => @new_list(Contents {
+        items: arguments.positional.last_items(max(arguments.positional.size - position, 0)),
+        others: if arguments.has_more { @certain(:argument) } else { [] },
+      })
+      :extra_keywords => @consume(arguments.keywords.values())
     }
 
     @store(@scope, label, value)

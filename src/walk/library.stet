@@ -30,6 +30,19 @@ fn Walker.call_library(edit self, name: Str, arguments: Arguments) -> Value {
     "os.getenv" | "os.getenvb" => @call_environment("get", arguments)
     "bool" if arguments.positional is [value] => @apply_truth(value, :to_boolean)
     "str" if arguments.positional is [value] => @to_text(value)
+    "list" | "tuple" | "set" | "frozenset" | "sorted" if arguments.keywords.is_empty() =>
+      @new_list(@contents(arguments.get(0) else []))
+    "any" if arguments.positional is [items] =>
+      @boolean(@any_item(@contents(items), (_, item) => item))
+    "all" if arguments.positional is [items] => {
+      has_false = @any_item(@contents(items), (walker, item) => walker.apply_truth(item, :negate))
+      @boolean(@without(@path, has_false))
+    }
+    "map" if arguments.positional is [function, items] => @map_items(function, @contents(items))
+    "isinstance" if arguments.positional is [value, _] => {
+      is_none = @truth(@compare(value, :same, @constant(:null)))
+      @boolean(@without(@maybe(), is_none))
+    }
     "exit" | "quit" | "sys.exit" | "os._exit" => @exit(arguments.get(0) else @constant(:null))
     "argparse.ArgumentParser" => @certain(:external("argparse.ArgumentParser()"))
     "argparse.ArgumentParser().error" | "os.abort" => @exit(@constant(:integer(2)))
@@ -57,5 +70,6 @@ fn Walker.call_text_method(edit self, text: Case, method: Str, arguments: Argume
   if text_step(method, arguments.positional) is some(step) { return @apply_case(text, step) }
   if method == "format" { return @format_method(text, arguments) }
   @escape_case(text)
-  @call_unknown(arguments)
+  unknown = @call_unknown(arguments)
+  if method == "join" { @certain(:built([])) } else { unknown }
 }

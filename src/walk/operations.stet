@@ -27,9 +27,19 @@ fn Walker.evaluate_arguments(edit self, written: [Argument]) -> Arguments {
   var arguments = Arguments {}
   for argument in written {
     match argument {
+      :plain(id) if arguments.has_more => @escape(@evaluate(id))  // Its position isn't known.
       :plain(id) => arguments.positional.push(@evaluate(id))
+      :starred(id) => {
+        value = @evaluate(id)
+        if value is [only] and @exact_items(only) is some(items) {
+          arguments.positional.append(items)
+        } else {
+          @escape(value)
+          arguments.has_more = true
+        }
+      }
       :labeled(label, id) => arguments.keywords[label] = @evaluate(id)
-      :starred(id) | :double_starred(id) => {
+      :double_starred(id) => {
         @escape(@evaluate(id))
         arguments.has_more = true
       }
@@ -64,6 +74,7 @@ fn Walker.call_method(edit self, receiver: Case, name: Str, arguments: Arguments
     :constant(_) | :reading(_, _) | :built(_) => @call_text_method(receiver, name, arguments)
     :argument if text_step(name, arguments.positional) is not none => [receiver]
     :unknown | :argument if is_logging(name) => @unknown()
+    :object(id) if @objects[id].kind is :list => @call_list_method(id, name, arguments)
     else => @call(@attribute([receiver], name), arguments)
   }
 }
@@ -93,7 +104,14 @@ fn Walker.subscript(edit self, owner: Value, key: Value) -> Value {
   @each_case(owner, (walker, case) => match case.shape {
     :external(name) if is_environment(name) => walker.look_up(key, none)
     :constant(:null) => walker.crash(case.origin, :bad_operand)
-    else => walker.consume([[case], key])
+    else => walker.item_at(case, key)
+  })
+}
+
+fn Walker.assign_item(edit self, owner: Value, key: Value, value: Value) {
+  _ = @each_case(owner, (walker, case) => {
+    if case.shape is :object(id) { walker.lose_track(id) }
+    walker.consume([key, value])
   })
 }
 
@@ -106,10 +124,16 @@ fn Walker.apply_case(edit self, case: Case, step: Step) -> Value {
     :constant(literal) => match steps.apply(step, literal) {
       :gives(next) => @certain(:constant(next), case.origin)
       :raises => @crash(case.origin, :bad_operand)
+      :unknown if (step, literal) is (:split(separator), :text(text)) => {
+        parts = steps.parts(text, separator).map(part => @constant(:text(part)))
+        @new_list(Contents { items: parts }).map(list => Case { ..list, origin: case.origin })
+      }
       :unknown => @certain(:unknown, case.origin)
     }
     :reading(lookup, earlier) => @certain(:reading(lookup, earlier + [step]), case.origin)
     :argument => [case]
+    :object(id) if step is :length and @objects[id].kind is :list | :dictionary =>
+      @count(@contents([case]))
     else => @consume([[case]])
   }
 }

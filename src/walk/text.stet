@@ -43,8 +43,19 @@ fn Walker.join(edit self, left: Value, right: Value) -> Value {
 fn Walker.join_cases(edit self, a: Case, b: Case) -> Value {
   match (a.shape, b.shape) {
     (:constant(:text(start)), :constant(:text(end))) => @constant(:text(start + end))
-    (:constant(:integer(x)), :constant(:integer(y))) if x.checked_add(y) is some(sum) =>
-      @constant(:integer(sum))
+    (:constant(:integer(x)), :constant(:integer(y))) if x.checked_add(y) is some(sum) => {
+      // In a loop over unknown items, this one addition stands for any number of them.
+      @or_unknown(
+        @within(@constant(:integer(sum)), if @objects_before_loop > 0 { @maybe() } else { yes })
+      )
+    }
+    (:object(_), _) | (_, :object(_)) => {
+      (first, second) = (@contents([a]), @contents([b]))
+      @new_list(Contents {
+        items: first.items + second.items,
+        others: first.others + second.others,
+      })
+    }
     (:constant(_), :argument) | (:argument, :constant(_)) => @certain(:argument)
     else => @mix([a, b])
   }

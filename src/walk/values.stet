@@ -6,6 +6,7 @@ type Shape =
   | reading(LookupId, List<Step>)  // a setting's text, after these steps
   | built(List<Ingredient>)        // text that was put together from parts
   | external(Text)                 // something from outside the scripts, such as os.environ or int
+  | object(ObjectId)
   | function(Callable)
   | argument  // an unknown that came from a caller who can't be seen
   | unknown
@@ -18,11 +19,14 @@ type Case { when: Condition, shape: Shape, origin: LookupId? = none }
 type Value = List<Case>
 
 type ObjectId = Int
-type ObjectKind = module | scope
+type ObjectKind = module | scope | list | dictionary
 
 type Object {
   kind: ObjectKind,
   slots: Map<Text, Value> = Map(),
+  items: List<Value> = [],
+  is_open: Bool = false,                     // whether it may hold more than is known
+  escaped: Condition = no,                   // where all that it now holds has escaped
   parent: ObjectId? = none,                  // the surrounding scope
   outer_names: Map<Text, ObjectId> = Map(),  // where its global and nonlocal variables are
 }
@@ -93,6 +97,7 @@ fn Walker.slot(self, object: ObjectId, name: Str) -> Value {
 fn Walker.store(edit self, object: ObjectId, name: Str, value: Value) {
   stored = @overwrite(@slot(object, name), value)
   @objects[object].slots[name] = stored
+  @objects[object].escaped = no
 }
 
 // Runs `action` on the part of the path where `condition` holds, and then rejoins the rest.
@@ -136,6 +141,7 @@ fn Walker.escape_case(edit self, case: Case) {
     :reading(lookup, _) => @seen.lookups[lookup].is_used = true
     :built(ingredients) => @escape_text(ingredients)
     :external(name) => if is_environment(name) { @add_gap(:all_settings) }
+    :object(id) => @escape_object(id)
     :function(function) => @call_back(function)
     :constant(_) | :argument | :unknown => {}
   }

@@ -6,12 +6,12 @@
 //
 // After a fault, the walk carries on as though nothing had happened. Otherwise each setting would
 // seem to be needed only when all those before it are set.
-part values, lookups, operations, library, branches, stops, text, functions
+part values, lookups, operations, library, branches, stops, text, functions, lists
 
 import ../logic { Condition, Logic, TooComplex, no, yes }
 import ../sheet { Gap, GapKind, Place, Reason }
 import ../steps { Order, Step }
-import ../syntax { Argument, Forest, Function, Literal, NodeId, Parameter, Relation }
+import ../syntax { Argument, Forest, Function, Literal, Loop, NodeId, Parameter, Relation }
 import ../trace { Fault, Lookup, LookupId, Stop, Trace }
 
 // A helper is followed once for each call, which can take exponential time.
@@ -31,6 +31,8 @@ type Walker {
   called: Set<NodeId> = Set(),
   uncalled: Map<NodeId, Definition> = Map(),
   is_in_unused_helper: Bool = false,
+  turns: List<Turn> = [],
+  objects_before_loop: Int = 0,  // how many there were when a loop over unknown items began
   visits: Int = 0,
 }
 
@@ -93,6 +95,16 @@ fn Walker.evaluate_form(edit self, id: NodeId) -> Value {
     :decorated(decorator, definition) => @decorate(@evaluate(decorator), @evaluate(definition))
     :outer_names(names, is_global) => @declare_outer(names, is_global)
     :leave_function(value) => @leave_function(@evaluate(value))
+    :sequence(items) => @evaluate_sequence(items)
+    :repeat(repeat) => @run_loop(repeat)
+    :leave_loop => @end_turn(leaves_loop: true)
+    :next_turn => @end_turn(leaves_loop: false)
+    :scoped(body) => {
+      outer = replace(edit @scope, @add_object(Object { kind: :scope, parent: @scope }))
+      value = @evaluate(body)
+      @scope = outer
+      value
+    }
     :throw(_) => @throw()
     :imported(name, _) => @certain(:external(name))
     :other(operands) => @consume(operands.map(operand => @evaluate(operand)))
@@ -121,10 +133,12 @@ fn Walker.run_block(edit self, statements: [NodeId]) -> Value {
   value
 }
 
-fn Walker.assign(edit self, target: NodeId, value: Value) {
+fn Walker.assign(edit self, target: NodeId, value: Value) fails TooComplex {
   forest = @forest
   match forest.nodes[target].form {
     :variable(name) => @write_variable(name, value)
+    :sequence(targets) => @unpack(targets, value)
+    :subscript(owner, key) => @assign_item(@evaluate(owner), @evaluate(key), value)
     else => @escape(value)
   }
 }

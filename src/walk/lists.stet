@@ -1,0 +1,258 @@
+// Lists, tuples and sets, and the loops over them. An item is only there where its cases hold, so
+// `[name for name in NAMES if not os.getenv(name)]` is empty just when all of them are set.
+part of walk
+
+// `others` stands for any number of further items, and is empty if all are known.
+type Contents { items: List<Value> = [], others: Value = [] }
+
+// Where the current turn of a loop has met a `break`, and where a `continue`.
+type Turn { left: Condition = no, skipped: Condition = no }
+
+fn Walker.new_list(edit self, take contents: Contents) -> Value {
+  id = @add_object(Object { kind: :list })
+  @extend(id, contents)
+  @certain(:object(id))
+}
+
+fn Walker.extend(edit self, list: ObjectId, contents: Contents) {
+  for item in contents.items {
+    present = @within(item, @path)
+    @objects[list].items.push(present)
+  }
+
+  @note_change(list)
+  if not contents.others.is_empty() {
+    @escape(contents.others)
+    @objects[list].is_open = true
+  }
+}
+
+fn Walker.note_change(edit self, id: ObjectId) {
+  @objects[id].escaped = no
+
+  // The walk makes one turn of a loop over unknown items, and that may stand for many.
+  if id < @objects_before_loop { @objects[id].is_open = true }
+}
+
+fn Walker.contents(edit self, value: Value) -> Contents {
+  var found = Contents {}
+  found.others = @each_case(value, (walker, case) => match case.shape {
+    :object(id) if walker.objects[id].kind is :list | :dictionary => {
+      found.items.append(walker.items_of(id))
+      if walker.objects[id].is_open { walker.unknown() } else { [] }
+    }
+    :reading(_, [.., :split(_)]) => walker.apply_case(case, :each_part)
+    :constant(:null) => walker.crash(case.origin, :bad_operand)
+    :argument => [case]
+    else => walker.consume([[case]])
+  })
+
+  found
+}
+
+// A dictionary's items are its keys.
+fn Walker.items_of(edit self, id: ObjectId) -> List<Value> {
+  var items = copy @objects[id].items
+  for key in @objects[id].slots.keys() {
+    items.push([Case { when: @coverage(@slot(id, key)), shape: :constant(:text(key)) }])
+  }
+
+  items.map(item => @within(item, @path)).filter(item => not item.is_empty())
+}
+
+// Returns a list's items, if each is sure to be at its position.
+fn Walker.exact_items(edit self, case: Case) -> List<Value>? {
+  :object(id) = case.shape else return none
+  if @objects[id].kind is not :list or @objects[id].is_open { return none }
+  items = @items_of(id)
+  if items.all(item => @coverage(item) == @path) { items } else { none }
+}
+
+fn Walker.evaluate_sequence(edit self, written: [Argument]) -> Value {
+  var all = Contents {}
+  for item in written {
+    match item {
+      :plain(id) => all.items.push(@evaluate(id))
+      :starred(id) => {
+        Contents { items, others } = @contents(@evaluate(id))
+        all.items.append(items)
+        all.others.append(others)
+      }
+      else => panic("a list has no keywords")
+    }
+  }
+
+  @new_list(all)
+}
+
+fn Walker.unpack(edit self, targets: [Argument], value: Value) {
+  _ = @each_case(value, (walker, case) => {
+    items = walker.exact_items(case) else []
+    is_exact = items.size == targets.size and targets.all(target => target is :plain(_))
+    if not is_exact { walker.escape_case(case) }
+    for at, target in targets {
+      (:plain(id) | :starred(id)) = target else panic("a list has no keywords")
+      walker.assign(id, if is_exact { items[at] } else { walker.unknown() })
+    }
+
+    []
+  })
+}
+
+fn Walker.item_at(edit self, list: Case, index: Value) -> Value {
+  if only_literal(index) is some(:integer(at))
+      and @exact_items(list) is some(items)
+      and items.get(if at < 0 { items.size + at } else { at }) is some(item) {
+    return item
+  }
+
+  @consume([[list], index])
+}
+
+fn Walker.call_list_method(edit self, list: ObjectId, method: Str, arguments: Arguments) -> Value {
+  match (method, copy arguments.positional) {
+    ("append" | "add", [item]) => @extend(list, Contents { items: [item] })
+    ("extend" | "update", [more]) => @extend(list, @contents(more))
+    ("copy", []) => return @new_list(@contents(@certain(:object(list))))
+    else => {
+      @lose_track(list)
+      _ = @call_unknown(arguments)
+    }
+  }
+
+  @unknown()
+}
+
+// Something has changed an object in a way that isn't followed.
+fn Walker.lose_track(edit self, id: ObjectId) {
+  @escape_object(id)
+  items = (copy @objects[id].items).map(item => @overwrite(item, []))
+  @objects[id].items = items
+  for key in @objects[id].slots.keys() { @store(id, key, []) }
+  @objects[id].is_open = true
+}
+
+fn Walker.escape_object(edit self, id: ObjectId) {
+  reach = @project(@path)
+  if @without(reach, @objects[id].escaped) == no { return }
+  escaped = @either(reach, @objects[id].escaped)
+  @objects[id].escaped = escaped
+  for value in @objects[id].items + @objects[id].slots.values() { @escape(value) }
+}
+
+// Returns where `test` is true of some item.
+fn Walker.any_item(
+  edit self,
+  contents: Contents,
+  test: fn(edit Walker, Value) -> Value fails TooComplex,
+) -> Condition {
+  var found = if contents.others.is_empty() {
+    no
+  } else {
+    @both(@maybe(), @coverage(contents.others))
+  }
+
+  for item in contents.items {
+    verdict = @only_where(@coverage(item), walker => test(edit walker, item))
+    found = @either(found, @truth(verdict))
+  }
+
+  found
+}
+
+fn Walker.is_filled(edit self, id: ObjectId) -> Condition {
+  @any_item(@contents(@certain(:object(id))), (walker, _) => walker.constant(:boolean(true)))
+}
+
+fn Walker.count(edit self, contents: Contents) -> Value {
+  var total = @constant(:integer(0))
+  for item in contents.items {
+    total = @join(total, @apply(@boolean(@coverage(item)), :to_integer))
+  }
+
+  if contents.others.is_empty() { total } else { @or_unknown(@within(total, @maybe())) }
+}
+
+fn Walker.is_item(edit self, wanted: Value, container: Case) -> Value {
+  contents = @contents([container])
+  literals = contents.items.filter_map(item => {
+    if @coverage(item) == @path { only_literal(item) } else { none }
+  })
+
+  is_plain = contents.others.is_empty() and literals.size == contents.items.size
+  if is_plain and wanted.all(case => case.shape is :constant(_) | :reading(_, _)) {
+    return @apply(wanted, :one_of(literals))
+  }
+
+  if not contents.others.is_empty() { @mark_used(wanted) }
+  @boolean(@any_item(contents, (walker, item) => walker.compare(wanted, :equal, item)))
+}
+
+fn Walker.mark_used(edit self, value: Value) {
+  for case in value {
+    if case.shape is :reading(lookup, _) { @seen.lookups[lookup].is_used = true }
+  }
+}
+
+// Stands for `map(function, items)`.
+fn Walker.map_items(edit self, function: Value, contents: Contents) -> Value {
+  items = (contents.items + [contents.others]).map(item => {
+    @only_where(@coverage(item), walker => walker.call(function, Arguments { positional: [item] }))
+  })
+
+  @new_list(Contents { items: items[..items.size - 1], others: items[items.size - 1] })
+}
+
+fn Walker.run_loop(edit self, repeat: Loop) -> Value {
+  contents = if repeat.items is some(items) {
+    @contents(@evaluate(items))
+  } else {
+    Contents { others: @unknown() }
+  }
+
+  var left = no
+  for item in contents.items { left = @either(left, @run_turn(repeat, item)) }
+  if not contents.others.is_empty() {
+    // An earlier turn may have changed these.
+    for name in repeat.changes {
+      _ = @only_where(@maybe(), walker => {
+        walker.write_variable(name, walker.unknown())
+        []
+      })
+    }
+
+    outer = replace(edit @objects_before_loop, @objects.size)
+    left = @either(left, @run_turn(repeat, @within(contents.others, @maybe())))
+    @objects_before_loop = outer
+  }
+
+  _ = @evaluate(repeat.otherwise)
+  @path = @either(@path, left)
+  @unknown()
+}
+
+// Runs the body where `item` is there, and returns where it left the loop.
+fn Walker.run_turn(edit self, repeat: Loop, item: Value) -> Condition {
+  @turns.push(Turn {})
+  _ = @only_where(@coverage(item), walker => {
+    if repeat.target is some(target) { walker.assign(target, item) }
+    walker.evaluate(repeat.body)
+  })
+
+  turn = @turns.pop() else panic("the turn was pushed above")
+  @path = @either(@path, turn.skipped)
+  turn.left
+}
+
+fn Walker.end_turn(edit self, leaves_loop: Bool) -> Value {
+  var turn = @turns.pop() else return @unknown()  // Only Python's compiler refuses a stray `break`.
+  if leaves_loop {
+    turn.left = @either(turn.left, @path)
+  } else {
+    turn.skipped = @either(turn.skipped, @path)
+  }
+
+  @turns.push(turn)
+  @path = no
+  []
+}
