@@ -134,5 +134,5 @@ fn Walker.is_member(edit self, item: Value, container: Case) -> Value {
 
 fn Walker.is_set(edit self, name: Str) -> Value {
   _ = @add_lookup(name)
-  @boolean(@seen.is_set(name))
+  @boolean(@either(@seen.is_set(name), @coverage(@slot(@supplied, name))))
 }

@@ -95,7 +95,10 @@ fn Walker.bind(edit self, parameters: [Parameter], defaults: ObjectId, arguments
         items: arguments.positional.last_items(max(arguments.positional.size - position, 0)),
         others: if arguments.has_more { @certain(:argument) } else { [] },
       })
-      :extra_keywords => @consume(arguments.keywords.values())
+      :extra_keywords => {
+        keywords = arguments.keywords.filter((name, _) => not parameters.any(p => p.label == name))
+        @new_dictionary(entries_in(Arguments { keywords, has_more: arguments.has_more }))
+      }
     }
 
     @store(@scope, label, value)

@@ -20,18 +20,19 @@ fn Walker.call_library(edit self, name: Str, arguments: Arguments) -> Value {
     (whole, none) => ("", whole)
   }
 
-  if is_environment(owner) { return @call_environment(method, arguments) }
+  if is_environment(owner) { return @call_environment(owner, method, arguments) }
   if owner == "logging" and is_logging(method) { return @unknown() }
   if conversion(name) is some(step) and arguments.positional is [value] {
     return @apply(value, step)
   }
 
   match name {
-    "os.getenv" | "os.getenvb" => @call_environment("get", arguments)
+    "os.getenv" | "os.getenvb" => @call_environment(environment, "get", arguments)
     "bool" if arguments.positional is [value] => @apply_truth(value, :to_boolean)
     "str" if arguments.positional is [value] => @to_text(value)
     "list" | "tuple" | "set" | "frozenset" | "sorted" if arguments.keywords.is_empty() =>
       @new_list(@contents(arguments.get(0) else []))
+    "dict" => @new_dictionary(entries_in(arguments))
     "any" if arguments.positional is [items] =>
       @boolean(@any_item(@contents(items), (_, item) => item))
     "all" if arguments.positional is [items] => {

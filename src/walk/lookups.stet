@@ -10,6 +10,10 @@ fn is_environment(name: Str) -> Bool {
   name is "os.environb" or name == environment or name == environment_copy
 }
 
+fn is_only_environment(value: Value) -> Bool {
+  value is [Case { shape: :external(name), .. }] and is_environment(name)
+}
+
 // Calls `action` with each name that `key` may be.
 fn Walker.each_name(
   edit self,
@@ -35,7 +39,21 @@ fn Walker.add_lookup(edit self, name: Str) -> LookupId {
 
 // With no `fallback`, an absent setting raises KeyError.
 fn Walker.look_up(edit self, key: Value, fallback: Value?) -> Value {
-  @each_name(key, (walker, name) => walker.look_up_name(name, fallback))
+  @each_name(key, (walker, name) => {
+    var value = walker.within(walker.slot(walker.supplied, name), walker.path)
+    is_external = walker.without(yes, walker.coverage(value))
+    walker.merge(
+      edit value,
+      walker.only_where(is_external, inner => inner.look_up_name(name, fallback)),
+    )
+    value
+  })
+}
+
+// The script sets a variable itself, so later lookups don't see the settings file.
+fn Walker.supply(edit self, key: Value, value: Value) {
+  text = @refuse_none(value)
+  if only_text(key) is some(name) { @store(@supplied, name, text) } else { @escape(text) }
 }
 
 fn Walker.look_up_name(edit self, name: Str, fallback: Value?) -> Value {
@@ -63,11 +81,17 @@ fn Walker.add_fault(edit self, lookup: LookupId, reason: Reason) {
   @seen.faults.push(fault)
 }
 
-fn Walker.call_environment(edit self, method: Str, arguments: Arguments) -> Value {
+fn Walker.call_environment(edit self, owner: Str, method: Str, arguments: Arguments) -> Value {
   key = arguments.get(0, "key") else @unknown()
   match method {
     "get" => @look_up(key, arguments.get(1, "default") else @constant(:null))
     "pop" => @look_up(key, arguments.get(1, "default"))
+    "setdefault" if arguments.get(1) is some(fallback) => {
+      value = @look_up(key, fallback)
+      if owner == environment { @supply(key, value) }
+      value
+    }
+    "update" => @call_unknown(arguments)
     "copy" => @certain(:external(environment_copy))
     else => {
       @add_gap(:all_settings)

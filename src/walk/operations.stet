@@ -39,10 +39,7 @@ fn Walker.evaluate_arguments(edit self, written: [Argument]) -> Arguments {
         }
       }
       :labeled(label, id) => arguments.keywords[label] = @evaluate(id)
-      :double_starred(id) => {
-        @escape(@evaluate(id))
-        arguments.has_more = true
-      }
+      :double_starred(id) => @spread_keywords(@evaluate(id), edit arguments)
     }
   }
 
@@ -75,6 +72,7 @@ fn Walker.call_method(edit self, receiver: Case, name: Str, arguments: Arguments
     :argument if text_step(name, arguments.positional) is not none => [receiver]
     :unknown | :argument if is_logging(name) => @unknown()
     :object(id) if @objects[id].kind is :list => @call_list_method(id, name, arguments)
+    :object(id) if @objects[id].kind is :dictionary => @call_dictionary_method(id, name, arguments)
     else => @call(@attribute([receiver], name), arguments)
   }
 }
@@ -83,9 +81,7 @@ fn Walker.call_unknown(edit self, arguments: Arguments) -> Value {
   for value in arguments.positional { @escape(value) }
   for label, value in arguments.keywords {
     // A child process gets the environment in any case, as in `subprocess.run(…, env=os.environ)`.
-    is_inherited =
-      label == "env" and value.all(case => case.shape is :external(name) and is_environment(name))
-    if not is_inherited { @escape(value) }
+    if not (label == "env" and is_only_environment(value)) { @escape(value) }
   }
 
   @unknown()
@@ -104,14 +100,24 @@ fn Walker.subscript(edit self, owner: Value, key: Value) -> Value {
   @each_case(owner, (walker, case) => match case.shape {
     :external(name) if is_environment(name) => walker.look_up(key, none)
     :constant(:null) => walker.crash(case.origin, :bad_operand)
+    :object(id) if walker.objects[id].kind is :dictionary => walker.required_entry(id, key)
     else => walker.item_at(case, key)
   })
 }
 
 fn Walker.assign_item(edit self, owner: Value, key: Value, value: Value) {
   _ = @each_case(owner, (walker, case) => {
-    if case.shape is :object(id) { walker.lose_track(id) }
-    walker.consume([key, value])
+    match case.shape {
+      :external(name) if name == environment => walker.supply(key, value)
+      :object(id) if walker.objects[id].kind is :dictionary => walker.put(id, key, value)
+      :object(id) if walker.objects[id].kind is :list => {
+        walker.lose_track(id)
+        walker.escape(value)
+      }
+      else => _ = walker.consume([key, value])
+    }
+
+    []
   })
 }
 

@@ -6,7 +6,7 @@
 //
 // After a fault, the walk carries on as though nothing had happened. Otherwise each setting would
 // seem to be needed only when all those before it are set.
-part values, lookups, operations, library, branches, stops, text, functions, lists
+part values, lookups, operations, library, branches, stops, text, functions, lists, dictionaries
 
 import ../logic { Condition, Logic, TooComplex, no, yes }
 import ../sheet { Gap, GapKind, Place, Reason }
@@ -23,6 +23,7 @@ type Walker {
   seen: Trace,
   objects: List<Object> = [],
   scope: ObjectId = 0,
+  supplied: ObjectId = 0,  // what the running script has put in its own environment
   at: NodeId = 0,
   path: Condition = yes,
   base: Condition = yes,  // the path before the tests that would be to blame for a stop here
@@ -55,6 +56,7 @@ pub fn walk(forest: Forest, script_names: [Text]) -> Trace {
 fn Walker.run_script(edit self, root: NodeId) {
   @path = yes
   @base = yes
+  @supplied = @add_object(Object { kind: :dictionary })
   @scope = @add_object(Object { kind: :module })
   _ = @evaluate(root)
 }
@@ -96,6 +98,8 @@ fn Walker.evaluate_form(edit self, id: NodeId) -> Value {
     :outer_names(names, is_global) => @declare_outer(names, is_global)
     :leave_function(value) => @leave_function(@evaluate(value))
     :sequence(items) => @evaluate_sequence(items)
+    :dictionary(entries) =>
+      @new_dictionary(entries.map(((key, value)) => (key.map(k => @evaluate(k)), @evaluate(value))))
     :repeat(repeat) => @run_loop(repeat)
     :leave_loop => @end_turn(leaves_loop: true)
     :next_turn => @end_turn(leaves_loop: false)
@@ -105,7 +109,7 @@ fn Walker.evaluate_form(edit self, id: NodeId) -> Value {
       @scope = outer
       value
     }
-    :throw(_) => @throw()
+    :throw(_) => @throw(@base)
     :imported(name, _) => @certain(:external(name))
     :other(operands) => @consume(operands.map(operand => @evaluate(operand)))
     :block(statements) => @run_block(statements)

@@ -1,0 +1,162 @@
+// Dictionaries, whose entries are followed if their keys are text that's known.
+part of walk
+
+fn Walker.dictionary_in(self, case: Case) -> ObjectId? {
+  :object(id) = case.shape else return none
+  if @objects[id].kind is :dictionary { id } else { none }
+}
+
+// Builds a dictionary from entries, of which one with no key is a whole `**dictionary`.
+fn Walker.new_dictionary(edit self, entries: [(Value?, Value)]) -> Value {
+  is_copy = entries.any(((key, value)) => key is none and is_only_environment(value))
+  if is_copy {
+    for (_, value) in entries {
+      if not is_only_environment(value) { @escape(value) }
+    }
+
+    return @certain(:external(environment_copy))
+  }
+
+  id = @add_object(Object { kind: :dictionary })
+  @update(id, entries)
+  @certain(:object(id))
+}
+
+fn Walker.update(edit self, id: ObjectId, entries: [(Value?, Value)]) {
+  for (key, value) in entries {
+    if key is some(known) { @put(id, known, value) } else { @put_all(id, value) }
+  }
+}
+
+// Returns the entries that `dict(…)` or `update(…)` is given.
+fn entries_in(arguments: Arguments) -> List<(Value?, Value)> {
+  var entries = List<(Value?, Value)>()
+  for value in arguments.positional { entries.push((none, value)) }
+  for label, value in arguments.keywords {
+    key: Value = [Case { when: yes, shape: :constant(:text(label)) }]
+    entries.push((key, value))
+  }
+
+  if arguments.has_more { entries.push((none, [Case { when: yes, shape: :unknown }])) }
+  entries
+}
+
+fn Walker.put(edit self, id: ObjectId, key: Value, value: Value) {
+  _ = @each_case(key, (walker, case) => {
+    if case.shape is :constant(:text(name)) {
+      walker.store(id, name, value)
+      return []
+    }
+
+    walker.lose_track(id)
+    walker.consume([[case], value])
+  })
+}
+
+fn Walker.put_all(edit self, id: ObjectId, source: Value) {
+  _ = @each_case(source, (walker, case) => {
+    other = walker.dictionary_in(case) else {
+      walker.objects[id].is_open = true
+      return walker.consume([[case]])
+    }
+
+    if walker.objects[other].is_open { walker.objects[id].is_open = true }
+    for key, value in copy walker.objects[other].slots {
+      _ = walker.only_where(walker.coverage(value), inner => {
+        inner.store(id, key, value)
+        []
+      })
+    }
+
+    []
+  })
+}
+
+// Returns what's stored under `key`, with no case where there's nothing.
+fn Walker.entry(edit self, id: ObjectId, key: Value) -> Value {
+  var found = @each_case(key, (walker, case) => match case.shape {
+    :constant(:text(name)) => walker.within(walker.slot(id, name), walker.path)
+    :constant(_) => []
+    :reading(_, _) => walker.entry_chosen_by(id, case)
+    else => walker.consume([[case], walker.certain(:object(id))])
+  })
+
+  // An unknown change may have added the entry, or replaced it.
+  if @objects[id].is_open {
+    is_changed = @maybe()
+    found = @within(found, @without(yes, is_changed))
+    @merge(edit found, @within(@unknown(), is_changed))
+  }
+
+  found
+}
+
+// Stands for a table such as `SENDERS[mode]`, whose keys are the setting's choices.
+fn Walker.entry_chosen_by(edit self, id: ObjectId, reading: Case) -> Value {
+  var found = List<Case>(), left = @path
+  for key, value in copy @objects[id].slots {
+    is_chosen = @both(left, @truth(@apply_case(reading, :one_of([:text(key)]))))
+    @merge(edit found, @within(value, is_chosen))
+    left = @without(left, is_chosen)
+  }
+
+  found
+}
+
+fn Walker.required_entry(edit self, id: ObjectId, key: Value) -> Value {
+  entry = @path
+  var found = @entry(id, key)
+  is_absent = if @objects[id].is_open { no } else { @without(@path, @coverage(found)) }
+  @merge(edit found, @only_where(is_absent, walker => walker.throw(entry)))
+  @or_unknown(found)
+}
+
+fn Walker.call_dictionary_method(
+  edit self,
+  id: ObjectId,
+  method: Str,
+  arguments: Arguments,
+) -> Value {
+  whole = @certain(:object(id))
+  fallback = arguments.get(1) else @constant(:null)
+  match method {
+    "get" if arguments.get(0) is some(key) => @or_else(@entry(id, key), fallback)
+    "setdefault" if arguments.get(0) is some(key) => {
+      value = @or_else(@entry(id, key), fallback)
+      @put(id, key, value)
+      value
+    }
+    "keys" => whole
+    "copy" => @new_dictionary([(none, whole)])
+    "values" | "items" => @list_entries(id, with_keys: method == "items")
+    "update" => {
+      @update(id, entries_in(arguments))
+      @unknown()
+    }
+    else => {
+      @lose_track(id)
+      @call_unknown(arguments)
+    }
+  }
+}
+
+fn Walker.list_entries(edit self, id: ObjectId, with_keys: Bool) -> Value {
+  var entries = Contents { others: if @objects[id].is_open { @unknown() } else { [] } }
+  for key, value in copy @objects[id].slots {
+    pair = Contents { items: [@constant(:text(key)), value] }
+    entries.items.push(if with_keys { @within(@new_list(pair), @coverage(value)) } else { value })
+  }
+
+  @new_list(entries)
+}
+
+// Stands for `f(**value)`.
+fn Walker.spread_keywords(edit self, value: Value, edit arguments: Arguments) {
+  if value is [only] and @dictionary_in(only) is some(id) {
+    for key, stored in copy @objects[id].slots { arguments.keywords[key] = @or_unknown(stored) }
+    if @objects[id].is_open { arguments.has_more = true }
+  } else {
+    @escape(value)
+    arguments.has_more = true
+  }
+}

@@ -1,0 +1,33 @@
+import ../helpers { needs, sheet_of_all, summary }
+
+test "each entry is followed by itself" {
+  build = each(
+    "c = \{'A': os.getenv('A'), 'B': os.getenv('B')}",
+    "c = dict(A=os.getenv('A'))\nc['B'] = os.getenv('B')",
+    "c = \{**\{n: os.getenv(n) for n in ['A', 'B']}}",
+    "def keep(**c): return c\nc = keep(A=os.getenv('A'), B=os.getenv('B'))",
+  )
+  expect needs(build + "\nsend(c['A'], c.get('B') or 'x')") == "A required; B optional"
+  expect needs(build + "\nsend(**c)") == "A required; B required"
+  expect needs(build + "\nif [k for k, v in c.items() if not v]: raise E")
+    == "A required; B required"
+}
+
+test "a setting may choose from a table" {
+  senders = "def sms(): os.environ['T']\ndef mail(): pass\nt = \{'sms': sms, 'mail': mail}\n"
+  expect needs(senders + "t[os.getenv('M', 'mail')]()") == "M optional; T when M is 'sms'"
+  expect needs(senders + "t[os.getenv('M')]()") == "M required; T when M is 'sms'"
+}
+
+test "a script may fill in its own environment" {
+  expect needs("os.environ.setdefault('A', 'x')\nos.environ['A']") == "A optional"
+  expect needs("if 'A' not in os.environ: os.environ['A'] = 'x'\nos.environ['A']") == "A optional"
+  expect needs("os.environ['A'] = 'x'\nos.environ['A']") == ""
+  expect needs("e = dict(os.environ)\ne['A'] = 'x'\nos.environ['A']") == "A required"
+  expect needs("os.environ['A']\nos.environ.setdefault('A', 'x')") == "A required"
+}
+
+test "that doesn't help another script" {
+  found = sheet_of_all([("a.py", "os.environ.setdefault('A', 'x')"), ("b.py", "os.environ['A']")])
+  expect summary(found) == "A required"
+}
