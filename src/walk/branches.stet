@@ -20,6 +20,7 @@ fn Walker.truth(edit self, value: Value) -> Condition fails TooComplex {
       :reading(lookup, taken) => @truth_of_reading(lookup, taken)
       :object(id) if @objects[id].kind is :list | :dictionary => @is_filled(id)
       :function(_) => yes
+      :object(_) => yes
       else => @maybe()
     }
 

@@ -1,7 +1,13 @@
 // The scripts' own functions. Each call is followed into the function's body.
 part of walk
 
-type Callable { node: NodeId, closure: ObjectId }
+type Callable {
+  node: NodeId,
+  closure: ObjectId,
+  owner: ObjectId?,  // the class that it was defined in
+  binding: Binding = :method,
+  receiver: ObjectId? = none,
+}
 
 // `texts` are the text arguments, in capitals, any of which may be a setting's name.
 type Frame {
@@ -24,14 +30,17 @@ fn Walker.define_function(edit self, id: NodeId) -> Value {
   forest = @forest
 
   // Defaults are evaluated now, and kept in a scope between the function and its surroundings.
-  closure = @add_object(Object { kind: :scope, parent: @scope })
+  // A method doesn't see its class's variables.
+  owner: ObjectId? = if @objects[@scope].kind is :class { @scope } else { none }
+  parent = if owner is none { some(@scope) } else { @objects[@scope].parent }
+  closure = @add_object(Object { kind: :scope, parent })
   for parameter in function_at(forest, id).parameters {
     if parameter.fallback is some(fallback) {
       @store(closure, parameter.label, @evaluate(fallback))
     }
   }
 
-  function = Callable { node: id, closure }
+  function = Callable { node: id, closure, owner }
   if not @called.has(id) {
     @uncalled[id] = Definition { function, when: @project(@path) }
   }
@@ -43,13 +52,21 @@ fn Walker.define_function(edit self, id: NodeId) -> Value {
 fn Walker.decorate(edit self, decorator: Value, definition: Value) -> Value {
   @each_case(decorator, (walker, case) => match case.shape {
     :function(_) => walker.call([case], Arguments { positional: [definition] })
+    :external(name) if binding_of(name) is some(binding) => walker.rebind(definition, binding)
     else => definition
   })
 }
 
+fn Walker.rebind(edit self, definition: Value, binding: Binding) -> Value {
+  [Case { shape: :function(plain), .. }] = definition else return definition
+  function = Callable { ..plain, binding }
+  if edit @uncalled.get(function.node) is some(waiting) { waiting.function = function }
+  @certain(:function(function))
+}
+
 fn Walker.call_function(edit self, function: Callable, arguments: Arguments) -> Value
     fails TooComplex {
-  if @frames.any(frame => frame.function == function) { return @call_again(arguments) }
+  if @is_running(function) { return @call_again(arguments) }
   forest = @forest
   definition = function_at(forest, function.node)
   @called.add(function.node)
@@ -58,7 +75,9 @@ fn Walker.call_function(edit self, function: Callable, arguments: Arguments) -> 
   outer_scope = replace(edit @scope, @add_object(Object { kind: :scope, parent: function.closure }))
   outer_nesting = replace(edit @nesting, :outside)
   @frames.push(Frame { function, site: @at, texts: texts_in(arguments) })
-  @bind(definition.parameters, function.closure, arguments)
+  var given = copy arguments
+  if function.receiver is some(receiver) { given.positional.insert(0, @certain(:object(receiver))) }
+  @bind(definition.parameters, function.closure, given)
   _ = @evaluate(definition.body)
   _ = @leave_function(if definition.is_generator { @unknown() } else { @constant(:null) })
 
@@ -67,6 +86,16 @@ fn Walker.call_function(edit self, function: Callable, arguments: Arguments) -> 
   @scope = outer_scope
   @nesting = outer_nesting
   if definition.is_generator { @unknown() } else { frame.returned }
+}
+
+// Two functions that one decorator made share a node, and may well call each other. But a function
+// can also make and call new copies of itself without end.
+fn Walker.is_running(self, function: Callable) -> Bool {
+  same_node = @frames.filter_map(frame => {
+    if frame.function.node == function.node { some(frame.function.closure) } else { none }
+  })
+
+  same_node.has(function.closure) or same_node.size >= 4
 }
 
 // A recursive call isn't followed. It could read other settings, if it's given other names.
@@ -121,7 +150,7 @@ fn Walker.leave_function(edit self, value: Value) -> Value {
 
 // Runs a function as a library would, with arguments that aren't known, and perhaps not at all.
 fn Walker.call_back(edit self, function: Callable) {
-  if @frames.any(frame => frame.function == function) { return }
+  if @is_running(function) { return }
   (entry, outer_base) = (@path, replace(edit @base, @path))
   @escape(@call_function(function, Arguments { has_more: true }))
   @path = entry
@@ -143,7 +172,11 @@ fn Walker.run_uncalled(edit self) {
       @path = when
       @at = id
       @is_in_unused_helper = not named.has(function_at(forest, id).title)
-      @call_back(function)
+      if function.owner is some(class) and function.binding is not :static_method {
+        @call_back_method(function, class)
+      } else {
+        @call_back(function)
+      }
     }
   }
 }

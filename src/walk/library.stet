@@ -33,6 +33,15 @@ fn Walker.call_library(edit self, name: Str, arguments: Arguments) -> Value {
     "list" | "tuple" | "set" | "frozenset" | "sorted" if arguments.keywords.is_empty() =>
       @new_list(@contents(arguments.get(0) else []))
     "dict" => @new_dictionary(entries_in(arguments))
+    "super" => @certain(:external("super()"))
+    "dataclasses.field" => @field_default(arguments)
+    "getattr" if arguments.positional is [object, key, ..] =>
+      @named_attribute(object, key, arguments.get(2))
+    "setattr"
+        if arguments.positional is [object, key, value] and only_text(key) is some(attribute) => {
+      @assign_attribute(object, attribute, value)
+      @unknown()
+    }
     "any" if arguments.positional is [items] =>
       @boolean(@any_item(@contents(items), (_, item) => item))
     "all" if arguments.positional is [items] => {

@@ -137,7 +137,13 @@ fn Walker.escape_object(edit self, id: ObjectId) {
   if @without(reach, @objects[id].escaped) == no { return }
   escaped = @either(reach, @objects[id].escaped)
   @objects[id].escaped = escaped
-  for value in @objects[id].items + @objects[id].slots.values() { @escape(value) }
+  for base in copy @objects[id].bases { @escape_object(base) }
+
+  // A library may call a function that's in a list, but seldom every method of an object.
+  has_methods = @objects[id].kind is :class | :module
+  for value in @objects[id].items + @objects[id].slots.values() {
+    @escape(value.filter(case => not (has_methods and case.shape is :function(_))))
+  }
 }
 
 // Returns where `test` is true of some item.

@@ -59,6 +59,7 @@ fn Walker.evaluate_call(edit self, callee: NodeId, written: [Argument]) -> Value
 fn Walker.call(edit self, callee: Value, arguments: Arguments) -> Value fails TooComplex {
   @each_case(callee, (walker, case) => match case.shape {
     :function(function) => walker.call_function(function, arguments)
+    :object(id) if walker.objects[id].kind is :class => walker.instantiate(id, arguments)
     :external(name) => walker.call_library(name, arguments)
     :constant(:null) => walker.crash(case.origin, :bad_operand)
     else => walker.call_unknown(arguments)
@@ -89,8 +90,10 @@ fn Walker.call_unknown(edit self, arguments: Arguments) -> Value {
 
 fn Walker.attribute(edit self, owner: Value, name: Str) -> Value {
   @each_case(owner, (walker, case) => match case.shape {
+    :external("super()") => walker.super_attribute(name)
     :external(prefix) => walker.certain(:external("{prefix}.{name}"))
     :constant(:null) => walker.crash(case.origin, :bad_operand)
+    :object(id) => walker.object_attribute(id, name)
     :function(_) => walker.unknown()
     else => walker.consume([[case]])
   })

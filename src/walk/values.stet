@@ -19,7 +19,7 @@ type Case { when: Condition, shape: Shape, origin: LookupId? = none }
 type Value = List<Case>
 
 type ObjectId = Int
-type ObjectKind = module | scope | list | dictionary
+type ObjectKind = module | scope | list | dictionary | class | instance
 
 type Object {
   kind: ObjectKind,
@@ -27,6 +27,9 @@ type Object {
   items: List<Value> = [],
   is_open: Bool = false,                     // whether it may hold more than is known
   escaped: Condition = no,                   // where all that it now holds has escaped
+  bases: List<ObjectId> = [],                // an instance's class, or a class's bases
+  fields: List<Text> = [],                   // a class's annotated attributes
+  instances: List<Case> = [],                // a class's instances, each with the path that made it
   parent: ObjectId? = none,                  // the surrounding scope
   outer_names: Map<Text, ObjectId> = Map(),  // where its global and nonlocal variables are
 }

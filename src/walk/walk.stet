@@ -6,12 +6,22 @@
 //
 // After a fault, the walk carries on as though nothing had happened. Otherwise each setting would
 // seem to be needed only when all those before it are set.
-part values, lookups, operations, library, branches, stops, text, functions, lists, dictionaries
+part values
+part lookups
+part operations
+part library
+part branches
+part stops
+part text
+part functions
+part lists
+part dictionaries
+part classes
 
 import ../logic { Condition, Logic, TooComplex, no, yes }
 import ../sheet { Gap, GapKind, Place, Reason }
 import ../steps { Order, Step }
-import ../syntax { Argument, Forest, Function, Literal, Loop, NodeId, Parameter, Relation }
+import ../syntax { Argument, Class, Forest, Function, Literal, Loop, NodeId, Parameter, Relation }
 import ../trace { Fault, Lookup, LookupId, Stop, Trace }
 
 // A helper is followed once for each call, which can take exponential time.
@@ -94,6 +104,7 @@ fn Walker.evaluate_form(edit self, id: NodeId) -> Value {
     :plus(left, right) => @plus(@evaluate(left), @evaluate(right))
     :formatted(parts) => @format(parts.map(part => @evaluate(part)))
     :function(_) => @define_function(id)
+    :type_definition(definition) => @define_class(definition)
     :decorated(decorator, definition) => @decorate(@evaluate(decorator), @evaluate(definition))
     :outer_names(names, is_global) => @declare_outer(names, is_global)
     :leave_function(value) => @leave_function(@evaluate(value))
@@ -143,6 +154,7 @@ fn Walker.assign(edit self, target: NodeId, value: Value) fails TooComplex {
     :variable(name) => @write_variable(name, value)
     :sequence(targets) => @unpack(targets, value)
     :subscript(owner, key) => @assign_item(@evaluate(owner), @evaluate(key), value)
+    :attribute(owner, name) => @assign_attribute(@evaluate(owner), name, value)
     else => @escape(value)
   }
 }

@@ -1,0 +1,141 @@
+// The scripts' own classes, and their instances.
+part of walk
+
+// How a function in a class is bound when it's looked up.
+type Binding = method | static_method | class_method | property
+
+table binding_of(decorator: Str) -> Binding? {
+  "staticmethod"                            => :static_method
+  "classmethod"                             => :class_method
+  "property" or "functools.cached_property" => :property
+  else                                      => none
+}
+
+fn Walker.define_class(edit self, definition: Class) -> Value {
+  var class = Object { kind: :class, parent: @scope }
+  for base in definition.bases.flat_map(base => @evaluate(base)) {
+    if base.shape is :object(id) {
+      class.bases.push(id)
+      class.fields.extend(@objects[id].fields)
+    }
+  }
+
+  for field in definition.fields { class.fields.push_unique(field) }
+  id = @add_object(class)
+  outer = replace(edit @scope, id)
+  _ = @evaluate(definition.body)
+  @scope = outer
+  @certain(:object(id))
+}
+
+// Returns an object's own attribute, or else its class's or a base's. There's no case where it has
+// none.
+fn Walker.member(edit self, id: ObjectId, name: Str) -> Value fails TooComplex {
+  own = @slot(id, name)
+  if @without(@path, @coverage(own)) == no { return @within(own, @path) }
+  @or_else(own, @inherited(id, name))
+}
+
+fn Walker.inherited(edit self, id: ObjectId, name: Str) -> Value {
+  var found = List<Case>()
+  for base in copy @objects[id].bases { found = @or_else(found, @member(base, name)) }
+  found
+}
+
+fn Walker.object_attribute(edit self, id: ObjectId, name: Str) -> Value {
+  found = @member(id, name)
+  if found.is_empty() and name == "__dict__" { @escape_object(id) }
+  is_from_class = @objects[id].kind is :class or not @objects[id].slots.has(name)
+  if is_from_class { @bind_to(id, found) } else { @or_unknown(found) }
+}
+
+fn Walker.bind_to(edit self, id: ObjectId, member: Value) -> Value {
+  is_instance = @objects[id].kind is :instance
+  @each_case(@or_unknown(member), (walker, case) => {
+    :function(function) = case.shape else return [case]
+    if function.receiver is not none { return [case] }
+    bound = Callable { ..function, receiver: id }
+    match function.binding {
+      :property if is_instance => walker.call_function(bound, Arguments {})
+      :method if is_instance => walker.certain(:function(bound))
+      :class_method => {
+        class = if is_instance { walker.objects[id].bases[0] } else { id }
+        walker.certain(:function(Callable { ..function, receiver: class }))
+      }
+      else => [case]
+    }
+  })
+}
+
+// Stands for `super().name`.
+fn Walker.super_attribute(edit self, name: Str) -> Value {
+  function = @frames.last()?.function else return @unknown()
+  (some(class), some(receiver)) = (function.owner, function.receiver) else return @unknown()
+  @bind_to(receiver, @inherited(class, name))
+}
+
+fn Walker.assign_attribute(edit self, owner: Value, name: Str, value: Value) {
+  _ = @each_case(owner, (walker, case) => {
+    if case.shape is :object(id) { walker.store(id, name, value) } else { walker.escape(value) }
+    []
+  })
+}
+
+fn Walker.instantiate(edit self, class: ObjectId, arguments: Arguments) -> Value {
+  id = @add_object(Object { kind: :instance, bases: [class] })
+  instance = @certain(:object(id))
+  @objects[class].instances.extend(instance)
+
+  fields = copy @objects[class].fields
+  if not @member(id, "__init__").is_empty() {
+    _ = @call(@object_attribute(id, "__init__"), arguments)
+  } else if fields.is_empty() and (arguments.positional.size + arguments.keywords.size) > 0 {
+    return @call_unknown(arguments)  // A library's class, such as Enum, takes them.
+  } else {
+    // It's a dataclass or a NamedTuple.
+    for position, field in fields {
+      if arguments.get(position, field) is some(value) { @store(id, field, value) }
+    }
+
+    _ = @call(@object_attribute(id, "__post_init__"), Arguments {})
+  }
+
+  instance
+}
+
+// Runs a method that wasn't seen to be called, on the instances that were seen to be made.
+fn Walker.call_back_method(edit self, function: Callable, class: ObjectId) {
+  if function.binding is :class_method {
+    return @call_back(Callable { ..function, receiver: class })
+  }
+
+  if @objects[class].instances.is_empty() { _ = @instantiate(class, Arguments { has_more: true }) }
+  if @called.has(function.node) { return }
+  _ = @each_case(copy @objects[class].instances, (walker, case) => {
+    if case.shape is :object(id) { walker.call_back(Callable { ..function, receiver: id }) }
+    []
+  })
+}
+
+// Stands for `dataclasses.field(…)`.
+fn Walker.field_default(edit self, arguments: Arguments) -> Value {
+  if arguments.keywords.get("default_factory") is some(factory) {
+    return @call(factory, Arguments {})
+  }
+
+  arguments.keywords.get("default") else @unknown()
+}
+
+// Stands for `getattr(owner, key, fallback)`.
+fn Walker.named_attribute(edit self, owner: Value, key: Value, fallback: Value?) -> Value {
+  name = only_text(key) else return @consume([owner, key, fallback else []])
+  @each_case(owner, (walker, case) => {
+    if fallback is some(given)
+        and case.shape is :object(id)
+        and walker.member(id, name).is_empty() {
+      return walker.or_unknown(walker.within(given, walker.maybe()))
+    }
+
+    walker.attribute([case], name)
+  })
+}
