@@ -61,6 +61,10 @@ def exception_name(node):
     return ""
 
 
+def gives_value(statement):
+    return isinstance(statement, (ast.Assign, ast.AnnAssign, ast.Return)) and statement.value is not None
+
+
 def own_nodes(nodes):
     """Yields these nodes and all below them, except what's inside a function or a class."""
     pending = list(nodes)
@@ -377,8 +381,9 @@ class Lowering(ast.NodeVisitor):
         handlers = []
         for handler in node.handlers:
             types = handler.type.elts if isinstance(handler.type, ast.Tuple) else [handler.type]
-            handlers.append(Handler([exception_name(t) for t in types if t], self.block(handler.body)))
-        only_assigns = all(isinstance(line, (ast.Assign, ast.AnnAssign, ast.Return)) for line in node.body)
+            exceptions = [exception_name(t) for t in types if t]
+            handlers.append(Handler(exceptions, self.block(handler.body), any(map(gives_value, handler.body))))
+        only_assigns = all(map(gives_value, node.body))
         attempt = Attempt(self.block(node.body), only_assigns, handlers, self.block(node.orelse))
         return self.steps(self.add(Form.attempt(attempt)), self.block(node.finalbody))
 

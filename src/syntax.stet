@@ -18,8 +18,8 @@ pub data Parameter { label: Text, kind: ParameterKind, fallback: NodeId? }
 pub data Function { title: Text, parameters: List<Parameter>, body: NodeId, is_generator: Bool }
 pub data Class { title: Text, bases: List<NodeId>, fields: List<Text>, body: NodeId }
 
-// A bare `except` has no exceptions.
-pub data Handler { exceptions: List<Text>, body: NodeId }
+// A bare `except` has no exceptions. `gives_value` is true if it assigns or returns a value.
+pub data Handler { exceptions: List<Text>, body: NodeId, gives_value: Bool }
 
 // `only_assigns` is true if the body does nothing but assign and return values.
 pub data Attempt { body: NodeId, only_assigns: Bool, handlers: List<Handler>, otherwise: NodeId }

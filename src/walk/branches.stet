@@ -116,7 +116,7 @@ fn Walker.is_equal(edit self, a: Case, b: Case) -> Value {
 
 fn Walker.is_ordered(edit self, left: Value, b: Case, order: Order, flipped: Order) -> Value {
   @each_case(left, (walker, a) => match (a.shape, b.shape) {
-    (_, :constant(:null)) => walker.crash(b.origin, :bad_operand)
+    (_, :constant(:null)) => walker.crash(b.origin, "TypeError")
     (_, :constant(limit)) => walker.apply_case(a, :ordered(order, limit))
     (:constant(limit), :reading(_, _)) => walker.apply_case(b, :ordered(flipped, limit))
     else => walker.consume([[a], [b]])

@@ -107,7 +107,7 @@ fn Walker.required_entry(edit self, id: ObjectId, key: Value) -> Value {
   entry = @path
   var found = @entry(id, key)
   is_absent = if @objects[id].is_open { no } else { @without(@path, @coverage(found)) }
-  @merge(edit found, @only_where(is_absent, walker => walker.throw(entry)))
+  @merge(edit found, @only_where(is_absent, walker => walker.throw("KeyError", entry)))
   @or_unknown(found)
 }
 

@@ -152,9 +152,11 @@ fn Walker.leave_function(edit self, value: Value) -> Value {
 fn Walker.call_back(edit self, function: Callable) {
   if @is_running(function) { return }
   (entry, outer_base) = (@path, replace(edit @base, @path))
+  outer_catchers = replace(edit @catchers, [])
   @escape(@call_function(function, Arguments { has_more: true }))
   @path = entry
   @base = outer_base
+  @catchers = outer_catchers
 }
 
 // Any function may be called in a way that the walk can't see, so those that weren't are run last.
@@ -216,7 +218,12 @@ fn Walker.place_naming(self, name: Str) -> Place {
 fn Walker.read_variable(edit self, name: Str) -> Value {
   var next: ObjectId? = @scope
   while next is some(scope) {
-    if @objects[scope].slots.has(name) { return @or_unknown(@slot(scope, name)) }
+    if @objects[scope].slots.has(name) {
+      (value, entry) = (@slot(scope, name), @path)
+      _ = @only_where(@without(entry, @coverage(value)), walker => walker.throw("NameError", entry))
+      return @or_unknown(value)
+    }
+
     next = @objects[scope].parent
   }
 

@@ -42,7 +42,7 @@ fn Walker.contents(edit self, value: Value) -> Contents {
       if walker.objects[id].is_open { walker.unknown() } else { [] }
     }
     :reading(_, [.., :split(_)]) => walker.apply_case(case, :each_part)
-    :constant(:null) => walker.crash(case.origin, :bad_operand)
+    :constant(:null) => walker.crash(case.origin, "TypeError")
     :argument => [case]
     else => walker.consume([[case]])
   })

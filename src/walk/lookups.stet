@@ -62,7 +62,7 @@ fn Walker.look_up_name(edit self, name: Str, fallback: Value?) -> Value {
   var value = @within(@certain(:reading(lookup, [])), is_set)
   absent = match fallback {
     some(given) => given.map(case => Case { ..case, origin: case.origin else lookup })
-    none => @only_where(@without(@path, is_set), walker => walker.crash(lookup, :no_fallback))
+    none => @only_where(@without(@path, is_set), walker => walker.crash(lookup, "KeyError"))
   }
 
   @merge(edit value, @within(absent, @without(@path, is_set)))
@@ -70,8 +70,10 @@ fn Walker.look_up_name(edit self, name: Str, fallback: Value?) -> Value {
 }
 
 // Python raises an exception here, because of what `origin` gave.
-fn Walker.crash(edit self, origin: LookupId?, reason: Reason) -> Value {
-  if origin is some(lookup) { @add_fault(lookup, reason) }
+fn Walker.crash(edit self, origin: LookupId?, exception: Str) -> Value {
+  if @is_caught(exception) { return [] }
+  reason: Reason = if exception == "KeyError" { :no_fallback } else { :bad_operand }
+  if origin is some(lookup) { @add_fault(lookup, reason) } else { @add_stop(@before_cases) }
   @certain(:unknown, origin)
 }
 

@@ -61,14 +61,14 @@ fn Walker.call(edit self, callee: Value, arguments: Arguments) -> Value fails To
     :function(function) => walker.call_function(function, arguments)
     :object(id) if walker.objects[id].kind is :class => walker.instantiate(id, arguments)
     :external(name) => walker.call_library(name, arguments)
-    :constant(:null) => walker.crash(case.origin, :bad_operand)
+    :constant(:null) => walker.crash(case.origin, "TypeError")
     else => walker.call_unknown(arguments)
   })
 }
 
 fn Walker.call_method(edit self, receiver: Case, name: Str, arguments: Arguments) -> Value {
   match receiver.shape {
-    :constant(:null) => @crash(receiver.origin, :bad_operand)
+    :constant(:null) => @crash(receiver.origin, "AttributeError")
     :constant(_) | :reading(_, _) | :built(_) => @call_text_method(receiver, name, arguments)
     :argument if text_step(name, arguments.positional) is not none => [receiver]
     :unknown | :argument if is_logging(name) => @unknown()
@@ -79,6 +79,7 @@ fn Walker.call_method(edit self, receiver: Case, name: Str, arguments: Arguments
 }
 
 fn Walker.call_unknown(edit self, arguments: Arguments) -> Value {
+  @note_risk(@path)
   for value in arguments.positional { @escape(value) }
   for label, value in arguments.keywords {
     // A child process gets the environment in any case, as in `subprocess.run(…, env=os.environ)`.
@@ -92,7 +93,7 @@ fn Walker.attribute(edit self, owner: Value, name: Str) -> Value {
   @each_case(owner, (walker, case) => match case.shape {
     :external("super()") => walker.super_attribute(name)
     :external(prefix) => walker.certain(:external("{prefix}.{name}"))
-    :constant(:null) => walker.crash(case.origin, :bad_operand)
+    :constant(:null) => walker.crash(case.origin, "AttributeError")
     :object(id) => walker.object_attribute(id, name)
     :function(_) => walker.unknown()
     else => walker.consume([[case]])
@@ -102,7 +103,7 @@ fn Walker.attribute(edit self, owner: Value, name: Str) -> Value {
 fn Walker.subscript(edit self, owner: Value, key: Value) -> Value {
   @each_case(owner, (walker, case) => match case.shape {
     :external(name) if is_environment(name) => walker.look_up(key, none)
-    :constant(:null) => walker.crash(case.origin, :bad_operand)
+    :constant(:null) => walker.crash(case.origin, "TypeError")
     :object(id) if walker.objects[id].kind is :dictionary => walker.required_entry(id, key)
     else => walker.item_at(case, key)
   })
@@ -132,7 +133,7 @@ fn Walker.apply_case(edit self, case: Case, step: Step) -> Value {
   match case.shape {
     :constant(literal) => match steps.apply(step, literal) {
       :gives(next) => @certain(:constant(next), case.origin)
-      :raises => @crash(case.origin, :bad_operand)
+      :raises => @crash(case.origin, if literal is :text(_) { "ValueError" } else { "TypeError" })
       :unknown if (step, literal) is (:split(separator), :text(text)) => {
         parts = steps.parts(text, separator).map(part => @constant(:text(part)))
         @new_list(Contents { items: parts }).map(list => Case { ..list, origin: case.origin })

@@ -7,8 +7,8 @@ fn Walker.add_stop(edit self, base: Condition) {
   }
 }
 
-fn Walker.throw(edit self, base: Condition) -> Value {
-  @add_stop(base)
+fn Walker.throw(edit self, exception: Str, base: Condition) -> Value {
+  if not @is_caught(exception) { @add_stop(base) }
   @unknown()
 }
 

@@ -13,7 +13,7 @@ fn Walker.plus(edit self, left: Value, right: Value) -> Value {
 
 fn Walker.refuse_none(edit self, value: Value) -> Value {
   @each_case(value, (walker, case) => {
-    if case.shape is :constant(:null) { walker.crash(case.origin, :bad_operand) } else { [case] }
+    if case.shape is :constant(:null) { walker.crash(case.origin, "TypeError") } else { [case] }
   })
 }
 
@@ -81,7 +81,10 @@ fn Walker.mix(edit self, cases: [Case]) -> Value {
 fn Walker.escape_text(edit self, ingredients: [Ingredient]) {
   for ingredient in ingredients {
     @seen.lookups[ingredient.lookup].is_used = true
-    _ = @only_where(ingredient.when_none, walker => walker.crash(ingredient.lookup, :passed_on))
+    _ = @only_where(ingredient.when_none, walker => {
+      walker.add_fault(ingredient.lookup, :passed_on)
+      []
+    })
   }
 }
 

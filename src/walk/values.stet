@@ -123,7 +123,9 @@ fn Walker.each_case(
   action: fn(edit Walker, Case) -> Value fails TooComplex,
 ) -> Value {
   var results = List<Case>()
+  entry = @path
   for case in value {
+    @before_cases = entry
     @merge(edit results, @only_where(case.when, walker => action(edit walker, case)))
   }
 
@@ -152,6 +154,7 @@ fn Walker.escape_case(edit self, case: Case) {
 
 // Stands for an operation that isn't understood.
 fn Walker.consume(edit self, operands: [Value]) -> Value {
+  @note_risk(@path)
   for operand in operands { @escape(operand) }
   @unknown()
 }

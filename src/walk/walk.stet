@@ -16,12 +16,14 @@ part text
 part functions
 part lists
 part dictionaries
-part classes
+part classes, exceptions
 
 import ../logic { Condition, Logic, TooComplex, no, yes }
 import ../sheet { Gap, GapKind, Place, Reason }
 import ../steps { Order, Step }
-import ../syntax { Argument, Class, Forest, Function, Literal, Loop, NodeId, Parameter, Relation }
+import ../syntax {
+  Argument, Attempt, Class, Forest, Function, Handler, Literal, Loop, NodeId, Parameter, Relation,
+}
 import ../trace { Fault, Lookup, LookupId, Stop, Trace }
 
 // A helper is followed once for each call, which can take exponential time.
@@ -37,11 +39,13 @@ type Walker {
   at: NodeId = 0,
   path: Condition = yes,
   base: Condition = yes,  // the path before the tests that would be to blame for a stop here
+  before_cases: Condition = yes,  // the path before it was split by the cases of a value
   nesting: Nesting = :outside,
   frames: List<Frame> = [],
   called: Set<NodeId> = Set(),
   uncalled: Map<NodeId, Definition> = Map(),
   is_in_unused_helper: Bool = false,
+  catchers: List<Catcher> = [],
   turns: List<Turn> = [],
   objects_before_loop: Int = 0,  // how many there were when a loop over unknown items began
   visits: Int = 0,
@@ -120,8 +124,12 @@ fn Walker.evaluate_form(edit self, id: NodeId) -> Value {
       @scope = outer
       value
     }
-    :throw(_) => @throw(@base)
-    :imported(name, _) => @certain(:external(name))
+    :attempt(_) => @run_attempt(id)
+    :throw(exception) => @throw(exception, @base)
+    :imported(name, _) => {
+      @note_risk(@path)
+      @certain(:external(name))
+    }
     :other(operands) => @consume(operands.map(operand => @evaluate(operand)))
     :block(statements) => @run_block(statements)
     :assignment(targets, source) => {
