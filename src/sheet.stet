@@ -37,7 +37,7 @@ pub table GapKind | words: Str {
   not_python      | "isn't valid Python 3, so the script was skipped"
   computed_name   | "reads a setting whose name is only known when the script runs"
   all_settings    | "uses the whole environment"
-  library         | "uses a library that reads settings by itself"
+  other_code      | "uses code that may read settings, and that isn't among the scripts"
 }
 
 // A place where the scripts may read settings that the sheet lacks.

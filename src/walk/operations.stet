@@ -94,6 +94,7 @@ fn Walker.attribute(edit self, owner: Value, name: Str) -> Value {
     :external("super()") => walker.super_attribute(name)
     :external(prefix) => walker.certain(:external("{prefix}.{name}"))
     :constant(:null) => walker.crash(case.origin, "AttributeError")
+    :object(id) if walker.objects[id].kind is :module => walker.module_attribute(id, name)
     :object(id) => walker.object_attribute(id, name)
     :function(_) => walker.unknown()
     else => walker.consume([[case]])

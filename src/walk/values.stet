@@ -25,11 +25,12 @@ type Object {
   kind: ObjectKind,
   slots: Map<Text, Value> = Map(),
   items: List<Value> = [],
-  is_open: Bool = false,                     // whether it may hold more than is known
-  escaped: Condition = no,                   // where all that it now holds has escaped
-  bases: List<ObjectId> = [],                // an instance's class, or a class's bases
-  fields: List<Text> = [],                   // a class's annotated attributes
-  instances: List<Case> = [],                // a class's instances, each with the path that made it
+  is_open: Bool = false,       // whether it may hold more than is known
+  escaped: Condition = no,     // where all that it now holds has escaped
+  bases: List<ObjectId> = [],  // an instance's class, or a class's bases
+  fields: List<Text> = [],     // a class's annotated attributes
+  instances: List<Case> = [],  // a class's instances, each with the path that made it
+  module_path: Text? = none,
   parent: ObjectId? = none,                  // the surrounding scope
   outer_names: Map<Text, ObjectId> = Map(),  // where its global and nonlocal variables are
 }

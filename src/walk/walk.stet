@@ -16,7 +16,7 @@ part text
 part functions
 part lists
 part dictionaries
-part classes, exceptions
+part classes, exceptions, imports
 
 import ../logic { Condition, Logic, TooComplex, no, yes }
 import ../sheet { Gap, GapKind, Place, Reason }
@@ -32,6 +32,7 @@ const max_visits = 20_000_000
 type Walker {
   forest: read Forest,
   script_names: [Text],
+  module_paths: Map<Text, Int?>,
   seen: Trace,
   objects: List<Object> = [],
   scope: ObjectId = 0,
@@ -45,6 +46,9 @@ type Walker {
   called: Set<NodeId> = Set(),
   uncalled: Map<NodeId, Definition> = Map(),
   is_in_unused_helper: Bool = false,
+  modules: Map<Text, Loaded> = Map(),
+  module_scopes: Map<Int, ObjectId> = Map(),  // each script's latest
+  imported_scripts: Set<Int> = Set(),
   catchers: List<Catcher> = [],
   turns: List<Turn> = [],
   objects_before_loop: Int = 0,  // how many there were when a loop over unknown items began
@@ -52,27 +56,17 @@ type Walker {
 }
 
 pub fn walk(forest: Forest, script_names: [Text]) -> Trace {
-  var walker = Walker { forest, script_names, seen: Trace { logic: Logic.new() } }
-  for script, parsed in forest.scripts {
-    match parsed {
-      :tree(root) => walker.run_script(root)
-      :invalid(line) => walker.seen.gaps.add(Gap {
-        place: Place { script: script_names[script], line },
-        kind: :not_python,
-      })
-    }
+  var walker = Walker {
+    forest,
+    script_names,
+    module_paths: module_paths(script_names),
+    seen: Trace { logic: Logic.new() },
   }
 
+  walker.run_programs()
+  walker.start_process()
   walker.run_uncalled()
   walker.seen
-}
-
-fn Walker.run_script(edit self, root: NodeId) {
-  @path = yes
-  @base = yes
-  @supplied = @add_object(Object { kind: :dictionary })
-  @scope = @add_object(Object { kind: :module })
-  _ = @evaluate(root)
 }
 
 fn Walker.place(self, id: NodeId) -> Place {
@@ -126,10 +120,8 @@ fn Walker.evaluate_form(edit self, id: NodeId) -> Value {
     }
     :attempt(_) => @run_attempt(id)
     :throw(exception) => @throw(exception, @base)
-    :imported(name, _) => {
-      @note_risk(@path)
-      @certain(:external(name))
-    }
+    :imported(name, level) => @import_module(name, level)
+    :import_all(source) => @import_all(@evaluate(source))
     :other(operands) => @consume(operands.map(operand => @evaluate(operand)))
     :block(statements) => @run_block(statements)
     :assignment(targets, source) => {
@@ -137,7 +129,6 @@ fn Walker.evaluate_form(edit self, id: NodeId) -> Value {
       for target in targets { @assign(target, value) }
       value
     }
-    else => @unknown()
   }
 }
 

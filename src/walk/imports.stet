@@ -1,0 +1,199 @@
+// Scripts that import each other. Each program is walked as its own process, with its own modules.
+part of walk
+
+// `ran` is where the module's code has been run.
+type Loaded { object: ObjectId, ran: Condition = no }
+
+fn reads_settings_itself(library: Str) -> Bool {
+  library is "decouple" | "environs" | "environ" | "envparse" | "dynaconf" | "pydantic_settings"
+    | "configargparse"
+}
+
+fn folder_of(path: Str) -> Str {
+  (folder, name) = path.cut_last('/')
+  if name is none { "" } else { folder }
+}
+
+fn inside(folder: Str, name: Str) -> Text {
+  if folder.is_empty() or name.is_empty() { folder + name } else { "{folder}/{name}" }
+}
+
+// Both a/b.py and a/b/__init__.py are the module a/b.
+fn module_path(script_name: Str) -> Str {
+  if script_name == "__init__.py" {
+    ""
+  } else {
+    script_name.trim_suffix(".py").trim_suffix("/__init__")
+  }
+}
+
+// A script that another imports only runs when it's imported, unless it tests for "__main__".
+fn Walker.run_programs(edit self) {
+  forest = @forest
+  var imported = Set<Text>(), has_main = Set<Int>()
+  for node in forest.nodes {
+    match node.form {
+      :imported(name, _) => imported.extend(steps.parts(name, "."))
+      :attribute(owner, name) if forest.nodes[owner].form is :imported(_, _) => imported.add(name)
+      :literal(:text("__main__")) => has_main.add(node.script)
+      else => {}
+    }
+  }
+
+  var others = List<Int>()
+  for script, name in @script_names {
+    path = module_path(name)
+    is_imported = imported.has(path.cut_last('/').1 else path)
+    if has_main.has(script) or not is_imported { @run_program(script) } else { others.push(script) }
+  }
+
+  for script in others {
+    if not @module_scopes.has(script) { @run_program(script) }
+  }
+}
+
+fn Walker.run_program(edit self, script: Int) {
+  @start_process()
+  @run_module(script, @add_object(Object { kind: :module }), "__main__")
+}
+
+fn Walker.start_process(edit self) {
+  @path = yes
+  @base = yes
+  @modules.clear()
+  @supplied = @add_object(Object { kind: :dictionary })
+}
+
+fn Walker.run_module(edit self, script: Int, object: ObjectId, name: Str) {
+  root = match @forest.scripts[script] {
+    :tree(root) => root
+    :invalid(line) => {
+      place = Place { script: @script_names[script], line }
+      return @seen.gaps.add(Gap { place, kind: :not_python })
+    }
+  }
+
+  @module_scopes[script] = object
+  outer_scope = replace(edit @scope, object)
+  outer_frames = replace(edit @frames, [])
+  outer_nesting = replace(edit @nesting, :outside)
+  outer_catchers = replace(edit @catchers, [])
+  outer_objects = replace(edit @objects_before_loop, 0)
+  @store(object, "__name__", @constant(:text(name)))
+  _ = @evaluate(root)
+  @scope = outer_scope
+  @frames = outer_frames
+  @nesting = outer_nesting
+  @catchers = outer_catchers
+  @objects_before_loop = outer_objects
+}
+
+fn Walker.import_module(edit self, name: Str, level: Int) -> Value {
+  @note_risk(@path)
+  folder = @import_root(name, level) else {
+    if level > 0 or reads_settings_itself(name.cut('.').0) { @add_gap(:other_code) }
+    return @certain(:external(name))
+  }
+
+  var path = folder
+  if name.is_empty() { return @load(path) }
+  var module = List<Case>()
+  for part in name.split('.') {
+    path = inside(path, part)
+    module = @load(path)
+  }
+
+  module
+}
+
+// Returns the folder among the scripts that a module's name starts from. Scripts often add to
+// sys.path, so if there's none around the importing script, any other will do.
+fn Walker.import_root(self, name: Str, level: Int) -> Text? {
+  relative = name.replace(".", "/")
+  importer = @script_names[@forest.nodes[@at].script]
+  var folder = folder_of(importer)
+  for _ in 1..level { folder = folder_of(folder) }
+  if level > 0 {
+    return if @module_paths.has(inside(folder, relative)) { Text(folder) } else { none }
+  }
+
+  if name.cut('.').0 is "os" | "sys" | "logging" | "json" | "argparse" | "dataclasses" {
+    return none
+  }
+
+  loop {
+    path = inside(folder, relative)
+    if @module_paths.has(path) and path != module_path(importer) { return Text(folder) }
+    if folder.is_empty() { break }
+    folder = folder_of(folder)
+  }
+
+  for path, script in @module_paths {
+    is_other_script = script is not none and path != module_path(importer)
+    if is_other_script and path.strip_suffix("/{relative}") is some(root) { return Text(root) }
+  }
+
+  none
+}
+
+// Returns each module's script. A folder is a module too, and may have none.
+fn module_paths(script_names: [Text]) -> Map<Text, Int?> {
+  var paths = Map<Text, Int?>()
+  for script, name in script_names {
+    paths[module_path(name)] = script
+    var folder = name[..]
+    while not folder.is_empty() {
+      folder = folder_of(folder)
+      _ = paths.get_or_insert(folder, none)
+    }
+  }
+
+  paths
+}
+
+// Runs a module for the settings that reach here, unless it has already been run for them.
+fn Walker.load(edit self, path: Str) -> Value fails TooComplex {
+  if not @modules.has(path) {
+    object = @add_object(Object { kind: :module, module_path: Text(path) })
+    @modules[path] = Loaded { object }
+  }
+
+  Loaded { object, ran } = @modules[path]
+  (entry, new) = (@path, @without(@project(@path), ran))
+  if new != no and @module_paths[path] is some(script) {
+    @modules[path] = Loaded { object, ran: @either(ran, new) }
+    @imported_scripts.add(script)
+    outer_base = replace(edit @base, new)
+    @path = new
+    @run_module(script, object, path)
+    @path = @without(entry, @without(new, @path))
+    @base = outer_base
+  }
+
+  @certain(:object(object))
+}
+
+fn Walker.module_attribute(edit self, id: ObjectId, name: Str) -> Value {
+  if not @objects[id].slots.has(name) and (copy @objects[id].module_path) is some(package) {
+    if @module_paths.has(inside(package, name)) { return @load(inside(package, name)) }
+  }
+
+  @or_unknown(@slot(id, name))
+}
+
+// Stands for `from module import *`.
+fn Walker.import_all(edit self, module: Value) -> Value {
+  @each_case(module, (walker, case) => {
+    match case.shape {
+      :object(id) => for name, value in copy walker.objects[id].slots {
+        if not name.starts_with("_") { walker.write_variable(name, walker.or_unknown(value)) }
+      }
+      :external("os") => for name in ["environ", "getenv"] {
+        walker.write_variable(name, walker.certain(:external("os.{name}")))
+      }
+      else => {}
+    }
+
+    walker.unknown()
+  })
+}
