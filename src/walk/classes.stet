@@ -14,6 +14,7 @@ table binding_of(decorator: Str) -> Binding? {
 fn Walker.define_class(edit self, definition: Class) -> Value {
   var class = Object { kind: :class, parent: @scope }
   for base in definition.bases.flat_map(base => @evaluate(base)) {
+    if base.shape is :external(name) and name.ends_with("BaseSettings") { @add_gap(:other_code) }
     if base.shape is :object(id) {
       class.bases.push(id)
       class.fields.extend(@objects[id].fields)

@@ -10,13 +10,7 @@ type Callable {
 }
 
 // `texts` are the text arguments, in capitals, any of which may be a setting's name.
-type Frame {
-  function: Callable,
-  site: NodeId,
-  texts: List<Text>,
-  returned: Value = [],
-  has_looked_up: Bool = false,
-}
+type Frame { function: Callable, site: NodeId, texts: List<Text>, returned: Value = [] }
 
 // A function, and the path on which it was defined.
 type Definition { function: Callable, when: Condition }
@@ -66,7 +60,7 @@ fn Walker.rebind(edit self, definition: Value, binding: Binding) -> Value {
 
 fn Walker.call_function(edit self, function: Callable, arguments: Arguments) -> Value
     fails TooComplex {
-  if @is_running(function) { return @call_again(arguments) }
+  if @is_running(function) { return @call_again(function, arguments) }
   forest = @forest
   definition = function_at(forest, function.node)
   @called.add(function.node)
@@ -99,10 +93,8 @@ fn Walker.is_running(self, function: Callable) -> Bool {
 }
 
 // A recursive call isn't followed. It could read other settings, if it's given other names.
-fn Walker.call_again(edit self, arguments: Arguments) -> Value {
-  if not texts_in(arguments).is_empty() and @frames.last()?.has_looked_up == true {
-    @add_gap(:computed_name)
-  }
+fn Walker.call_again(edit self, function: Callable, arguments: Arguments) -> Value {
+  if not texts_in(arguments).is_empty() and @helpers.has(function.node) { @add_gap(:computed_name) }
 
   @call_unknown(arguments)
 }
@@ -183,13 +175,19 @@ fn Walker.run_uncalled(edit self) {
   }
 }
 
-// A function with a decorator, or with a name such as __getattr__, is used without being named.
-fn names_in_use(forest: Forest) -> Set<Text> {
-  var names = Set<Text>(), defined = Set<NodeId>()
+fn assignment_targets(forest: Forest) -> Set<NodeId> {
+  var all = Set<NodeId>()
   for node in forest.nodes {
-    if node.form is :assignment([target], _) { defined.add(target) }
+    if node.form is :assignment(targets, _) { all.extend(targets) }
   }
 
+  all
+}
+
+// A function with a decorator, or with a name such as __getattr__, is used without being named.
+fn names_in_use(forest: Forest) -> Set<Text> {
+  var names = Set<Text>()
+  defined = assignment_targets(forest)
   for id, node in forest.nodes {
     match node.form {
       :variable(name) | :attribute(_, name) if not defined.has(id) or name.starts_with("__") =>

@@ -33,6 +33,7 @@ fn Walker.call_library(edit self, name: Str, arguments: Arguments) -> Value {
     "list" | "tuple" | "set" | "frozenset" | "sorted" if arguments.keywords.is_empty() =>
       @new_list(@contents(arguments.get(0) else []))
     "dict" => @new_dictionary(entries_in(arguments))
+    "os.path.expandvars" if arguments.positional is [text] => @expand_variables(text)
     "super" => @certain(:external("super()"))
     "dataclasses.field" => @field_default(arguments)
     "getattr" if arguments.positional is [object, key, ..] =>

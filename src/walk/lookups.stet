@@ -21,6 +21,7 @@ fn Walker.each_name(
   action: fn(edit Walker, Str) -> Value fails TooComplex,
 ) -> Value {
   @each_case(key, (walker, case) => {
+    for frame in walker.frames { walker.helpers.add(frame.function.node) }
     if case.shape is :constant(:text(name)) { return action(edit walker, name) }
     walker.escape_case(case)
     if not (case.shape is :argument and walker.is_in_unused_helper) {
@@ -32,7 +33,6 @@ fn Walker.each_name(
 }
 
 fn Walker.add_lookup(edit self, name: Str) -> LookupId {
-  for edit frame in @frames { frame.has_looked_up = true }
   @seen.lookups.push(Lookup { name, place: @place_naming(name) })
   @seen.lookups.size - 1
 }
@@ -100,4 +100,23 @@ fn Walker.call_environment(edit self, owner: Str, method: Str, arguments: Argume
       @call_unknown(arguments)
     }
   }
+}
+
+const name_characters = ascii_set_where(c => c is 'A'..='Z' | 'a'..='z' | '0'..='9' | '_')
+
+// Stands for `os.path.expandvars`, which leaves a `$NAME` as it is if the setting is absent.
+fn Walker.expand_variables(edit self, value: Value) -> Value {
+  var ingredients = copy value
+  for case in value {
+    :constant(:text(text)) = case.shape else continue
+    for piece in steps.parts(text, "$")[1..] {
+      rest = piece.trim_prefix("\{")
+      name = rest[..rest.skip(0, name_characters)]
+      if name.is_empty() { continue }
+      key = @within(@constant(:text(name)), case.when)
+      ingredients.append(@to_text(@look_up(key, @constant(:null))))
+    }
+  }
+
+  @mix(ingredients)
 }

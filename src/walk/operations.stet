@@ -82,6 +82,8 @@ fn Walker.call_unknown(edit self, arguments: Arguments) -> Value {
   @note_risk(@path)
   for value in arguments.positional { @escape(value) }
   for label, value in arguments.keywords {
+    if label is "envvar" | "env_var" { @add_gap(:other_code) }
+
     // A child process gets the environment in any case, as in `subprocess.run(…, env=os.environ)`.
     if not (label == "env" and is_only_environment(value)) { @escape(value) }
   }

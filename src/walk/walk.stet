@@ -16,7 +16,7 @@ part text
 part functions
 part lists
 part dictionaries
-part classes, exceptions, imports
+part classes, exceptions, imports, leftovers
 
 import ../logic { Condition, Logic, TooComplex, no, yes }
 import ../sheet { Gap, GapKind, Place, Reason }
@@ -33,6 +33,7 @@ type Walker {
   forest: read Forest,
   script_names: [Text],
   module_paths: Map<Text, Int?>,
+  is_reached: List<Bool>,
   seen: Trace,
   objects: List<Object> = [],
   scope: ObjectId = 0,
@@ -44,6 +45,7 @@ type Walker {
   nesting: Nesting = :outside,
   frames: List<Frame> = [],
   called: Set<NodeId> = Set(),
+  helpers: Set<NodeId> = Set(),  // the functions that have led to a lookup
   uncalled: Map<NodeId, Definition> = Map(),
   is_in_unused_helper: Bool = false,
   modules: Map<Text, Loaded> = Map(),
@@ -60,12 +62,15 @@ pub fn walk(forest: Forest, script_names: [Text]) -> Trace {
     forest,
     script_names,
     module_paths: module_paths(script_names),
+    is_reached: List.filled(forest.nodes.size, false),
     seen: Trace { logic: Logic.new() },
   }
 
   walker.run_programs()
   walker.start_process()
   walker.run_uncalled()
+  walker.run_unreached()
+  walker.escape_unused_variables()
   walker.seen
 }
 
@@ -80,6 +85,7 @@ fn Walker.evaluate(edit self, id: NodeId) -> Value fails TooComplex {
   @visits += 1
   if @visits > max_visits { fail TooComplex {} }
 
+  @is_reached[id] = true
   outer = replace(edit @at, id)
   value = @evaluate_form(id)
   @at = outer
