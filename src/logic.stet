@@ -3,7 +3,8 @@
 
 pub type Condition = distinct Int
 
-// A later variable is nearer the root, so adding one to a condition takes constant time.
+// An earlier variable is nearer the root. That keeps the diagrams small, since a script's earlier
+// tests decide which of its later ones matter.
 pub type Variable = Int
 
 // Variables that all have the given values.
@@ -25,11 +26,14 @@ pub type Logic {
   ids: Map<Decision, Condition> = Map(),
   chosen: Map<(Condition, Condition, Condition), Condition> = Map(),
   projections: Map<Condition, Condition> = Map(),
+  opaque_depths: List<Int> = [0, 0],  // of each decision
   is_opaque: List<Bool> = [],
 }
 
 pub fn Logic.new() -> Logic {
-  Logic { decisions: [no, yes].map(leaf => Decision { variable: -1, low: leaf, high: leaf }) }
+  Logic {
+    decisions: [no, yes].map(leaf => Decision { variable: Int.max_value(), low: leaf, high: leaf }),
+  }
 }
 
 // An opaque variable stands for something that only the running script knows.
@@ -38,10 +42,15 @@ pub fn Logic.add_variable(edit self, is_opaque: Bool) -> Variable {
   @is_opaque.size - 1
 }
 
+// Returns the most opaque variables that it can take to decide a condition.
+pub fn Logic.opaque_depth(self, condition: Condition) -> Int { @opaque_depths[Int(condition)] }
+
+pub fn Logic.work(self) -> Int { @chosen.size }
+
 fn Logic.top(self, condition: Condition) -> Variable { @decisions[Int(condition)].variable }
 
-// Returns the condition for when `variable` is false, and for when it's true. No later variable may
-// be in it.
+// Returns the condition for when `variable` is false, and for when it's true. No earlier variable
+// may be in it.
 fn Logic.halves(self, condition: Condition, variable: Variable) -> (Condition, Condition) {
   decision = @decisions[Int(condition)]
   if decision.variable == variable { (decision.low, decision.high) } else { (condition, condition) }
@@ -53,6 +62,8 @@ fn Logic.decide(edit self, variable: Variable, low: Condition, high: Condition) 
   if @ids.get(decision) is some(id) { return id }
   id = Condition(@decisions.size)
   @decisions.push(decision)
+  below = max(@opaque_depth(low), @opaque_depth(high))
+  @opaque_depths.push(if @is_opaque[variable] { below + 1 } else { below })
   @ids[decision] = id
   id
 }
@@ -66,7 +77,7 @@ fn Logic.choose(edit self, test: Condition, then: Condition, otherwise: Conditio
   if @chosen.get((test, then, otherwise)) is some(known) { return known }
   if @chosen.size >= max_decisions { fail TooComplex {} }
 
-  variable = max(@top(test), max(@top(then), @top(otherwise)))
+  variable = min(@top(test), min(@top(then), @top(otherwise)))
   (test_low, test_high) = @halves(test, variable)
   (then_low, then_high) = @halves(then, variable)
   (otherwise_low, otherwise_high) = @halves(otherwise, variable)
@@ -116,7 +127,7 @@ fn Logic.forget_with(
   edit done: Map<Condition, Condition>,
 ) -> Condition {
   Decision { variable, low, high } = @decisions[Int(condition)]
-  if variables.all(forgotten => forgotten > variable) { return condition }
+  if variables.all(forgotten => forgotten < variable) { return condition }
   if done.get(condition) is some(known) { return known }
   (a, b) = (@forget_with(low, variables, edit done), @forget_with(high, variables, edit done))
   rest = if variables.has(variable) { @either(a, b) } else { @decide(variable, a, b) }
@@ -154,7 +165,7 @@ fn Logic.cover_and_union(edit self, lower: Condition, upper: Condition) -> (List
   if lower == no { return ([], no) }
   if upper == yes { return ([[]], yes) }
 
-  variable = max(@top(lower), @top(upper))
+  variable = min(@top(lower), @top(upper))
   (lower_low, lower_high) = @halves(lower, variable)
   (upper_low, upper_high) = @halves(upper, variable)
   (if_false, low) = @cover_and_union(@without(lower_low, upper_high), upper_low)
@@ -163,8 +174,8 @@ fn Logic.cover_and_union(edit self, lower: Condition, upper: Condition) -> (List
   (regardless, rest) = @cover_and_union(left, @both(upper_low, upper_high))
 
   cubes = regardless
-    + if_true.map(cube => cube + [(variable, true)])
-    + if_false.map(cube => cube + [(variable, false)])
+    + if_true.map(cube => [(variable, true)] + cube)
+    + if_false.map(cube => [(variable, false)] + cube)
   if cubes.size > max_cubes { fail TooComplex {} }
   (cubes, @either(@decide(variable, low, high), rest))
 }

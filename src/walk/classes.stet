@@ -84,8 +84,8 @@ fn Walker.assign_attribute(edit self, owner: Value, name: Str, value: Value) {
 
 fn Walker.instantiate(edit self, class: ObjectId, arguments: Arguments) -> Value {
   id = @add_object(Object { kind: :instance, bases: [class] })
-  instance = @certain(:object(id))
-  @objects[class].instances.extend(instance)
+  (instance, reach) = (@certain(:object(id)), @project(@path))
+  _ = @objects[class].instances.get_or_insert((@at, reach), id)
 
   fields = copy @objects[class].fields
   if not @member(id, "__init__").is_empty() {
@@ -112,10 +112,12 @@ fn Walker.call_back_method(edit self, function: Callable, class: ObjectId) {
 
   if @objects[class].instances.is_empty() { _ = @instantiate(class, Arguments { has_more: true }) }
   if @called.has(function.node) { return }
-  _ = @each_case(copy @objects[class].instances, (walker, case) => {
-    if case.shape is :object(id) { walker.call_back(Callable { ..function, receiver: id }) }
-    []
-  })
+  for (_, reach), id in copy @objects[class].instances {
+    _ = @only_where(reach, walker => {
+      walker.call_back(Callable { ..function, receiver: id })
+      []
+    })
+  }
 }
 
 // Stands for `dataclasses.field(…)`.

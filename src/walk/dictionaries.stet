@@ -1,6 +1,9 @@
 // Dictionaries, whose entries are followed if their keys are text that's known.
 part of walk
 
+// A larger table is data, and not a list of a setting's choices.
+const max_choices = 32
+
 fn Walker.dictionary_in(self, case: Case) -> ObjectId? {
   :object(id) = case.shape else return none
   if @objects[id].kind is :dictionary { id } else { none }
@@ -77,7 +80,8 @@ fn Walker.entry(edit self, id: ObjectId, key: Value) -> Value {
   var found = @each_case(key, (walker, case) => match case.shape {
     :constant(:text(name)) => walker.within(walker.slot(id, name), walker.path)
     :constant(_) => []
-    :reading(_, _) => walker.entry_chosen_by(id, case)
+    :reading(_, _) if walker.objects[id].slots.size <= max_choices =>
+      walker.entry_chosen_by(id, case)
     else => walker.consume([[case], walker.certain(:object(id))])
   })
 

@@ -58,15 +58,47 @@ fn Walker.rebind(edit self, definition: Value, binding: Binding) -> Value {
   @certain(:function(function))
 }
 
+// Following every call takes exponential time, so a function that has taken this much work
+// without involving a setting is from then on treated like a library's.
+const max_idle_work = 50_000
+
 fn Walker.call_function(edit self, function: Callable, arguments: Arguments) -> Value
     fails TooComplex {
   if @is_running(function) { return @call_again(function, arguments) }
+  if @is_idle(function, arguments) { return @call_unknown(arguments) }
+
+  (work, sightings) = (@work(), @sightings)
+  value = @run_function(function, arguments)
+  idle = @idle_work.get(function.node) else some(0)
+  @idle_work[function.node] = if @sightings == sightings {
+    idle.map(sum => sum + @work() - work)
+  } else {
+    none
+  }
+
+  value
+}
+
+fn Walker.work(self) -> Int { @visits + @seen.logic.work() }
+
+fn Walker.is_idle(edit self, function: Callable, arguments: Arguments) -> Bool {
+  some(some(idle)) = @idle_work.get(function.node) else return false
+  idle > max_idle_work
+    // Otherwise it may stop the script because of a setting.
+    and @project(@base) == @project(@path)
+    and not (arguments.positional + arguments.keywords.values()).any(
+      value => @involves_settings(value)
+    )
+}
+
+fn Walker.run_function(edit self, function: Callable, arguments: Arguments) -> Value {
   forest = @forest
   definition = function_at(forest, function.node)
   @called.add(function.node)
   _ = @uncalled.swap_remove(function.node)
 
-  outer_scope = replace(edit @scope, @add_object(Object { kind: :scope, parent: function.closure }))
+  (locals, mark) = (@add_object(Object { kind: :scope, parent: function.closure }), @written.size)
+  outer_scope = replace(edit @scope, locals)
   outer_nesting = replace(edit @nesting, :outside)
   @frames.push(Frame { function, site: @at, texts: texts_in(arguments) })
   var given = copy arguments
@@ -76,6 +108,7 @@ fn Walker.call_function(edit self, function: Callable, arguments: Arguments) -> 
   _ = @leave_function(if definition.is_generator { @unknown() } else { @constant(:null) })
 
   frame = @frames.pop() else panic("the frame was pushed above")
+  @written.append(@written.split_off(mark).filter(((object, _)) => object != locals))
   @path = @coverage(frame.returned)
   @scope = outer_scope
   @nesting = outer_nesting

@@ -9,15 +9,19 @@ type Contents { items: List<Value> = [], others: Value = [] }
 type Turn { left: Condition = no, skipped: Condition = no }
 
 fn Walker.new_list(edit self, take contents: Contents) -> Value {
-  id = @add_object(Object { kind: :list })
+  id = @add_object(Object { kind: :list, depth: @seen.logic.opaque_depth(@path) })
   @extend(id, contents)
   @certain(:object(id))
 }
 
 fn Walker.extend(edit self, list: ObjectId, contents: Contents) {
   for item in contents.items {
-    present = @within(item, @path)
-    @objects[list].items.push(present)
+    present = @blur(item)
+    if @is_clutter(list, present) {
+      @objects[list].is_open = true
+    } else {
+      @objects[list].items.push(present)
+    }
   }
 
   @note_change(list)
@@ -158,9 +162,10 @@ fn Walker.any_item(
     @both(@maybe(), @coverage(contents.others))
   }
 
-  for item in contents.items {
+  for stored in contents.items {
+    item = @blur(stored)
     verdict = @only_where(@coverage(item), walker => test(edit walker, item))
-    found = @either(found, @truth(verdict))
+    found = @truth(@blur(@boolean(@either(found, @truth(verdict)))))
   }
 
   found
@@ -173,7 +178,7 @@ fn Walker.is_filled(edit self, id: ObjectId) -> Condition {
 fn Walker.count(edit self, contents: Contents) -> Value {
   var total = @constant(:integer(0))
   for item in contents.items {
-    total = @join(total, @apply(@boolean(@coverage(item)), :to_integer))
+    total = @blur(@join(total, @apply(@boolean(@coverage(@blur(item))), :to_integer)))
   }
 
   if contents.others.is_empty() { total } else { @or_unknown(@within(total, @maybe())) }
@@ -217,7 +222,7 @@ fn Walker.run_loop(edit self, repeat: Loop) -> Value {
   }
 
   var left = no
-  for item in contents.items { left = @either(left, @run_turn(repeat, item)) }
+  for item in contents.items { left = @either(left, @run_turn(repeat, @blur(item))) }
   if not contents.others.is_empty() {
     // An earlier turn may have changed these.
     for name in repeat.changes {

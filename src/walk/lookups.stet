@@ -33,6 +33,7 @@ fn Walker.each_name(
 }
 
 fn Walker.add_lookup(edit self, name: Str) -> LookupId {
+  @sightings += 1
   @seen.lookups.push(Lookup { name, place: @place_naming(name) })
   @seen.lookups.size - 1
 }

@@ -2,9 +2,9 @@
 part of walk
 
 fn Walker.add_stop(edit self, base: Condition) {
-  if @path != no {
-    @seen.stops.add(Stop { path: @path, base, place: @place(@at) })
-  }
+  if @path == no { return }
+  stop = Stop { path: @blurred_path(base), base, place: @place(@at) }
+  @seen.stops.add(stop)
 }
 
 fn Walker.throw(edit self, exception: Str, base: Condition) -> Value {

@@ -25,11 +25,12 @@ type Object {
   kind: ObjectKind,
   slots: Map<Text, Value> = Map(),
   items: List<Value> = [],
-  is_open: Bool = false,       // whether it may hold more than is known
-  escaped: Condition = no,     // where all that it now holds has escaped
+  depth: Int = 0,  // the opaque depth of the path that made a list
+  is_open: Bool = false,  // whether it may hold more than is known
+  escaped: Condition = no,  // where all that it now holds has escaped
   bases: List<ObjectId> = [],  // an instance's class, or a class's bases
-  fields: List<Text> = [],     // a class's annotated attributes
-  instances: List<Case> = [],  // a class's instances, each with the path that made it
+  fields: List<Text> = [],  // a class's annotated attributes
+  instances: Map<(NodeId, Condition), ObjectId> = Map(),  // a class's, by where they were made
   module_path: Text? = none,
   parent: ObjectId? = none,                  // the surrounding scope
   outer_names: Map<Text, ObjectId> = Map(),  // where its global and nonlocal variables are
@@ -102,6 +103,7 @@ fn Walker.store(edit self, object: ObjectId, name: Str, value: Value) {
   stored = @overwrite(@slot(object, name), value)
   @objects[object].slots[name] = stored
   @objects[object].escaped = no
+  @written.push((object, name))
 }
 
 // Runs `action` on the part of the path where `condition` holds, and then rejoins the rest.

@@ -16,7 +16,7 @@ part text
 part functions
 part lists
 part dictionaries
-part classes, exceptions, imports, leftovers
+part classes, exceptions, imports, leftovers, blur
 
 import ../logic { Condition, Logic, TooComplex, no, yes }
 import ../sheet { Gap, GapKind, Place, Reason }
@@ -51,9 +51,12 @@ type Walker {
   modules: Map<Text, Loaded> = Map(),
   module_scopes: Map<Int, ObjectId> = Map(),  // each script's latest
   imported_scripts: Set<Int> = Set(),
+  written: List<(ObjectId, Text)> = [],  // the slots that have been stored to
   catchers: List<Catcher> = [],
   turns: List<Turn> = [],
-  objects_before_loop: Int = 0,  // how many there were when a loop over unknown items began
+  objects_before_loop: Int = 0,          // how many there were when a loop over unknown items began
+  sightings: Int = 0,                    // of values that involve settings
+  idle_work: Map<NodeId, Int?> = Map(),  // spent in each function, until it involves a setting
   visits: Int = 0,
 }
 
@@ -87,9 +90,16 @@ fn Walker.evaluate(edit self, id: NodeId) -> Value fails TooComplex {
 
   @is_reached[id] = true
   outer = replace(edit @at, id)
+  mark = @written.size
   value = @evaluate_form(id)
+  if @forest.nodes[id].form is :branch(_, _, _) | :repeat(_) | :attempt(_) | :call(_, _) {
+    @settle(mark)
+  }
+
   @at = outer
-  value
+  blurred = @blur(value)
+  if @involves_settings(blurred) { @sightings += 1 }
+  blurred
 }
 
 fn Walker.evaluate_form(edit self, id: NodeId) -> Value {

@@ -1,0 +1,91 @@
+// Keeps conditions small. Exactly how a value depends on opaque variables can take exponential
+// room, and hardly matters. So a tangled value is replaced by one with the same possibilities for
+// each choice of settings, which can only make the walk more cautious.
+part of walk
+
+const max_extra_depth = 4
+const max_plain_cases = 8
+
+fn Walker.is_tangled(self, value: Value) -> Bool {
+  limit = @seen.logic.opaque_depth(@path) + value.size + max_extra_depth
+  value.size > max_plain_cases or value.any(case => @seen.logic.opaque_depth(case.when) > limit)
+}
+
+fn Walker.involves_settings(edit self, value: Value) -> Bool {
+  everywhere = @project(@path)
+  value.any(case => {
+    case.origin is not none
+      or case.shape is :reading(_, _) | :built([_, ..])
+      or @project(case.when) != everywhere
+  })
+}
+
+// A value that has nothing to do with settings is always blurred, so that old opaque variables
+// don't pile up in the path.
+fn Walker.blur(edit self, value: Value) -> Value {
+  inside = @within(value, @path)
+  if inside is [only] and only.when == @path { return inside }
+  if @involves_settings(inside) and not @is_tangled(inside) { return inside }
+  everywhere = @project(@path)
+  var possible = List<Case>()
+  for case in inside {
+    when = @project(case.when)
+    is_noise = inside.size > max_plain_cases and when == everywhere and @is_plain(case)
+    @merge(edit possible, [
+      Case { ..case, when, shape: if is_noise { :unknown } else { case.shape } },
+    ])
+  }
+
+  // Each case takes some of what's left, or all of it where nothing else is possible.
+  var later = List.filled(possible.size + 1, @project(@without(@path, @coverage(inside))))
+  for at, case in reverse possible { later[at] = @either(later[at + 1], case.when) }
+  var left = @path
+  for at in 0..possible.size {
+    is_chosen = @either(@maybe(), @without(yes, later[at + 1]))
+    when = @both(@both(left, possible[at].when), is_chosen)
+    possible[at].when = when
+    left = @without(left, when)
+  }
+
+  possible
+}
+
+fn Walker.is_plain(self, case: Case) -> Bool {
+  case.origin is none and match case.shape {
+    :constant(_) | :external(_) => true
+    :built(ingredients) => ingredients.is_empty()
+    else => false
+  }
+}
+
+// Blurs what has been stored since `mark`, now that the branches that stored it have rejoined.
+fn Walker.settle(edit self, mark: Int) {
+  for place in Set.of(@written.split_off(mark)) {
+    (object, name) = place
+    inside = @within(@slot(object, name), @path)
+    if @is_tangled(inside) {
+      stored = @overwrite(@slot(object, name), @blur(inside))
+      @objects[object].slots[name] = stored
+    }
+
+    @written.push(place)
+  }
+}
+
+// A long list stops keeping track of plain items that opaque tests decide on.
+fn Walker.is_clutter(edit self, list: ObjectId, item: Value) -> Bool {
+  @objects[list].items.size >= max_plain_cases
+    and @seen.logic.opaque_depth(@path) > @objects[list].depth
+    and item.all(case => @is_plain(case) or case.shape is :unknown)
+    and not @involves_settings(item)
+}
+
+// Returns this path, for a stop, with only a few opaque variables beyond those of `base`.
+fn Walker.blurred_path(edit self, base: Condition) -> Condition {
+  limit = @seen.logic.opaque_depth(base) + max_plain_cases
+  if @seen.logic.opaque_depth(@path) <= limit { return @path }
+  stopped = replace(edit @path, base)
+  blurred = @truth(@blur(@boolean(stopped)))
+  @path = stopped
+  blurred
+}
