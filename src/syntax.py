@@ -35,6 +35,11 @@ def parse(sources):
     return Forest(nodes, scripts)
 
 
+def valid_text(text):
+    """Replaces any lone surrogates, which Stet's text can't hold."""
+    return text.encode(errors="replace").decode()
+
+
 def literal_of(value):
     """Returns None for a constant that has no Literal, such as a complex number."""
     match value:
@@ -47,7 +52,7 @@ def literal_of(value):
         case float():
             return Literal.decimal(repr(value))
         case str():
-            return Literal.text(value.encode(errors="replace").decode())
+            return Literal.text(valid_text(value))
         case bytes():
             return Literal.text(value.decode(errors="replace"))
 
@@ -73,6 +78,11 @@ def own_nodes(nodes):
         yield node
         if not isinstance(node, (ast.FunctionDef, ast.AsyncFunctionDef, ast.Lambda, ast.ClassDef)):
             pending.extend(ast.iter_child_nodes(node))
+
+
+def texts_in(nodes):
+    constants = (node.value for node in own_nodes(nodes) if isinstance(node, ast.Constant))
+    return [valid_text(value) for value in constants if isinstance(value, str)]
 
 
 class Lowering(ast.NodeVisitor):
@@ -255,7 +265,7 @@ class Lowering(ast.NodeVisitor):
 
     def visit_Lambda(self, node):
         body = self.add(Form.leave_function(self.visit(node.body)))
-        return self.add(Form.function(Function("", self.parameters(node.args), body, False)))
+        return self.add(Form.function(Function("", self.parameters(node.args), body, False, texts_in([node.body]))))
 
     def define(self, node, form):
         definition = self.add(form)
@@ -265,7 +275,7 @@ class Lowering(ast.NodeVisitor):
 
     def visit_FunctionDef(self, node):
         yields = any(isinstance(n, (ast.Yield, ast.YieldFrom)) for n in own_nodes(node.body))
-        function = Function(node.name, self.parameters(node.args), self.block(node.body), yields)
+        function = Function(node.name, self.parameters(node.args), self.block(node.body), yields, texts_in(node.body))
         return self.define(node, Form.function(function))
 
     visit_AsyncFunctionDef = visit_FunctionDef

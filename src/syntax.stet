@@ -15,7 +15,15 @@ pub type Argument = plain(NodeId) | labeled(Text, NodeId) | starred(NodeId) | do
 pub type ParameterKind = positional | keyword_only | extra_positional | extra_keywords
 pub data Parameter { label: Text, kind: ParameterKind, fallback: NodeId? }
 
-pub data Function { title: Text, parameters: List<Parameter>, body: NodeId, is_generator: Bool }
+// `texts` lists the text literals in the body.
+pub data Function {
+  title: Text,
+  parameters: List<Parameter>,
+  body: NodeId,
+  is_generator: Bool,
+  texts: List<Text>,
+}
+
 pub data Class { title: Text, bases: List<NodeId>, fields: List<Text>, body: NodeId }
 
 // A bare `except` has no exceptions. `gives_value` is true if it assigns or returns a value.

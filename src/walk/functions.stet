@@ -236,10 +236,12 @@ fn names_in_use(forest: Forest) -> Set<Text> {
 
 // Returns the line that names a setting: the call of a helper, and not the lookup inside it.
 fn Walker.place_naming(self, name: Str) -> Place {
-  capitals = name.upper_ascii()
-  var node = @at
+  var written = name.upper_ascii(), node = @at
   for frame in reverse @frames {
-    if not frame.texts.any(text => capitals.contains(text)) { break }
+    own_texts = function_at(@forest, frame.function.node).texts
+    if own_texts.any(text => text.equals_no_case_ascii(written)) { break }
+    written =
+      frame.texts.filter(text => written.contains(text)).max_by(text => text.size) else break
     node = frame.site
   }
 

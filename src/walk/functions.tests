@@ -74,3 +74,8 @@ test "a helper that nothing uses isn't a gap, but one that's called unseen is" {
   expect needs("def f(n):\n  if not os.getenv(n): f('B')\nf('A')")
     == "A optional; computed_name at a.py:2"
 }
+
+test "an argument that only looks like part of the name isn't its place" {
+  found = sheet_of("def send(how):\n  os.environ['SMS_TOKEN']\nsend('sms')")
+  expect found.settings[0].places.map(place => place.line) == [2]
+}
