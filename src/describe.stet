@@ -1,7 +1,7 @@
 // Puts the sheet into words for someone who doesn't read Python.
 import json
 import printf
-import ./sheet { Fact, Gap, Setting, Sheet }
+import ./sheet { Default, Fact, Gap, Setting, Sheet }
 import ./steps { Order }
 import ./syntax { Literal }
 
@@ -58,8 +58,29 @@ fn requirement_lines(setting: Setting) -> List<Text> {
   })
 }
 
+pub fn default_words(default: Default) -> Text {
+  value = match default.fallback {
+    :literal(literal) => literal_words(literal)
+    :setting(name) => "the value of {name}"
+    :computed => "a value that the script works out"
+  }
+
+  "{value} at {default.place}"
+}
+
+fn default_line(default: Default) -> Text { "Default: {default_words(default)}." }
+
+fn default_lines(setting: Setting) -> List<Text> {
+  var lines = setting.defaults.map(default => default_line(default))
+  if setting.has_conflict() {
+    lines.push("These defaults conflict, so it's best to set a value.")
+  }
+
+  lines
+}
+
 pub fn setting_lines(setting: Setting) -> List<Text> {
-  var lines = requirement_lines(setting)
+  var lines = requirement_lines(setting) + default_lines(setting)
   lines.push("Read at {setting.places.map(place => place.text()).join(", ")}.")
   lines
 }

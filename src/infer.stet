@@ -1,7 +1,8 @@
 // Draws conclusions about each setting from a walk through the scripts.
 import ./needs
-import ./sheet { Setting, Sheet }
+import ./sheet { Default, Setting, Sheet }
 import ./syntax { Parser }
+import ./trace { Trace }
 import ./walk/walk
 
 pub data Script { name: Text, source: List<u8> }
@@ -13,9 +14,27 @@ pub fn infer(scripts: [Script]) -> Sheet {
   var settings = List<Setting>()
   for name, lookups in seen.lookups.group_by(lookup => lookup.name) {
     places = Set.of(lookups.map(lookup => lookup.place)).keys().sorted()
-    settings.push(Setting { name, places, needs: needs.of_setting(edit seen, faults, name) })
+    settings.push(Setting {
+      name,
+      places,
+      needs: needs.of_setting(edit seen, faults, name),
+      defaults: defaults_of(seen, name),
+    })
   }
 
   settings.sort_by(setting => setting.name[..])
   Sheet { settings, gaps: seen.gaps.keys().sorted_by(gap => gap.place) }
+}
+
+fn defaults_of(seen: Trace, name: Str) -> List<Default> {
+  own = seen.defaults.filter(((lookup, _)) => seen.lookups[lookup].name == name)
+  var defaults = List<Default>()
+  for (lookup, default) in own {
+    // The "" in `os.getenv("A", "") or "x"` is only a step on the way.
+    is_replaced = default.fallback == :literal(:text(""))
+      and own.any(((id, other)) => id == lookup and other.fallback != default.fallback)
+    if not is_replaced { defaults.push_unique(default) }
+  }
+
+  defaults.sorted_by(default => default.place)
 }

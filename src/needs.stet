@@ -39,16 +39,24 @@ fn faults_of_stops(edit seen: Trace) -> List<Fault> {
   faults
 }
 
-// Returns the settings whose absence is to blame. Those that are only ever tested are blamed last,
-// since `if not dry_run and not token: raise` asks for a token, and not for a dry run.
+// Returns the settings whose absence is to blame. Those that have a default or are only tested are
+// blamed last, since `if not dry_run and not token: raise` asks for a token, and not for a dry run.
 fn blamed(seen: Trace, cause: Cube) -> List<Text> {
   tested = facts(seen, cause.filter(((variable, _)) => seen.tests.has(variable)))
   absent = Set.of(tested.map(fact => fact.test.name))
     .filter(name => not tested.any(fact => fact.test.name == name and fact.holds))
     .keys()
-  used = absent.filter(name => seen.lookups.any(lookup => lookup.name == name and lookup.is_used))
+  used = absent.filter(
+    name => seen.lookups.any(
+      lookup => lookup.name == name and lookup.is_used and not lookup.has_default
+    )
+  )
   is_certain = tested.size == cause.size
-  if used.is_empty() and is_certain { absent } else { used }
+  if not used.is_empty() or not is_certain { return used }
+  bare = absent.filter(
+    name => seen.lookups.any(lookup => lookup.name == name and not lookup.has_default)
+  )
+  if bare.is_empty() { absent } else { bare }
 }
 
 pub fn of_setting(edit seen: Trace, faults: Faults, name: Str) -> List<Need> {

@@ -1,5 +1,6 @@
 // What was learned from the scripts. Nothing here comes from a settings file.
 import ./steps { Test }
+import ./syntax { Literal }
 
 pub data Place { script: Text, line: Int }
 
@@ -21,7 +22,15 @@ pub table Reason | words: Str {
 // The scripts can't cope without a setting when all of these facts about other settings are so.
 pub data Need { when: List<Fact>, place: Place, reason: Reason }
 
-pub data Setting { name: Text, places: List<Place> = [], needs: List<Need> = [] }
+pub type Fallback = literal(Literal) | setting(Text) | computed
+pub data Default { fallback: Fallback, place: Place }
+
+pub data Setting {
+  name: Text,
+  places: List<Place> = [],
+  needs: List<Need> = [],
+  defaults: List<Default> = [],
+}
 
 pub type Requirement = required | conditional | optional
 
@@ -31,6 +40,19 @@ pub fn Setting.requirement(self) -> Requirement {
 
   if @needs.is_empty() { return :optional }
   if @needs.any(need => need.when.is_empty()) { :required } else { :conditional }
+}
+
+// Defaults that are only spelled differently, such as "25" and 25, or "no" and False, agree.
+fn agree(a: Fallback, b: Fallback) -> Bool {
+  (:literal(x), :literal(y)) = (a, b) else return a == b
+  (first, second) = (steps.text_of(x), steps.text_of(y))
+  if x == y or (x, y) is (:text(_), :text(_)) { return x == y }
+  (first.to_float() is some(number) and second.to_float() == number)
+    or (steps.meaning(first) is some(is_on) and steps.meaning(second) == is_on)
+}
+
+pub fn Setting.has_conflict(self) -> Bool {
+  @defaults.any(a => @defaults.any(b => not agree(a.fallback, b.fallback)))
 }
 
 pub table GapKind | words: Str {

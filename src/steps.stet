@@ -27,6 +27,19 @@ pub type Step =
   | split(Text)  // at whitespace, if the separator is empty
   | each_part    // the steps after this apply to each part of a split
 
+pub fn Step.is_test(self) -> Bool {
+  self is :exists
+    | :to_boolean
+    | :parse_boolean
+    | :negate
+    | :is_digits
+    | :one_of(_)
+    | :ordered(_, _)
+    | :starts_with(_)
+    | :ends_with(_)
+    | :contains(_)
+}
+
 // `unknown` is a value that has no Literal, such as a list.
 pub type Outcome = gives(Literal) | raises | unknown
 

@@ -233,7 +233,7 @@ class Lowering(ast.NodeVisitor):
             target, items = self.each([generator.target, generator.iter])
             body = self.add(Form.repeat(Loop(target, items, body, self.steps(), [])))
         start = self.assign(TEMPORARY, self.add(empty))
-        return self.add(Form.scoped(self.steps(start, body, self.variable(TEMPORARY))))
+        return self.add(Form.scoped(self.add(Form.then(self.steps(start, body), self.variable(TEMPORARY)))))
 
     def visit_ListComp(self, node):
         append = self.add(Form.attribute(self.variable(TEMPORARY), "append"))
@@ -350,7 +350,7 @@ class Lowering(ast.NodeVisitor):
                 return self.join(Form.either, [self.matches(choice) for choice in choices])
             case ast.MatchAs(pattern=inner, name=name):
                 test = self.matches(inner) if inner else self.constant(True)
-                return self.steps(self.assign(name, subject), test) if name else test
+                return self.add(Form.then(self.assign(name, subject), test)) if name else test
         return self.add(Form.other([subject]))
 
     def visit_Match(self, node):

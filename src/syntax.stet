@@ -61,8 +61,9 @@ pub type Form =
   | decorated(decorator: NodeId, definition: NodeId)
   | imported(module_name: Text, level: Int)
   | other(List<NodeId>)  // any other operation, with its operands
-  | block(List<NodeId>)  // has the value of its last node
-  | scoped(NodeId)       // a comprehension, whose variables are its own
+  | block(List<NodeId>)
+  | then(effect: NodeId, value: NodeId)
+  | scoped(NodeId)  // a comprehension, whose variables are its own
   | assignment(targets: List<NodeId>, value: NodeId)
   | import_all(NodeId)
   | outer_names(names: List<Text>, is_global: Bool)

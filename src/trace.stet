@@ -1,13 +1,14 @@
 // What a walk through the scripts saw, before any conclusions are drawn from it.
 import ./logic { Condition, Logic, Variable }
-import ./sheet { Gap, Place, Reason }
+import ./sheet { Default, Gap, Place, Reason }
 import ./steps { Step, Test }
 
 // A position in `Trace.lookups`.
 pub type LookupId = Int
 
 // One visit to a lookup. `is_used` is true if its value goes anywhere but into tests and logs.
-pub data Lookup { name: Text, place: Place, is_used: Bool = false }
+// `has_default` is true if it was passed one that isn't None or empty.
+pub data Lookup { name: Text, place: Place, is_used: Bool = false, has_default: Bool = false }
 
 // Something that goes wrong under this condition, if the setting is absent.
 pub data Fault { name: Text, when: Condition, place: Place, reason: Reason }
@@ -20,6 +21,7 @@ pub data Trace {
   tests: Map<Variable, Test> = Map(),
   variables: Map<Text, List<Variable>> = Map(),  // those of each setting's tests
   lookups: List<Lookup> = [],
+  defaults: List<(LookupId, Default)> = [],
   faults: List<Fault> = [],
   stops: Set<Stop> = Set(),
   gaps: Set<Gap> = Set(),

@@ -58,13 +58,15 @@ fn Walker.is_plain(self, case: Case) -> Bool {
   }
 }
 
-// Blurs what has been stored since `mark`, now that the branches that stored it have rejoined.
+// Tidies what has been stored since `mark`, now that the branches that stored it have rejoined.
 fn Walker.settle(edit self, mark: Int) {
   for place in Set.of(@written.split_off(mark)) {
     (object, name) = place
     inside = @within(@slot(object, name), @path)
-    if @is_tangled(inside) {
-      stored = @overwrite(@slot(object, name), @blur(inside))
+    if inside.size > 1 or @is_tangled(inside) {
+      noted = @note_defaults(inside)
+      stored =
+        @overwrite(@slot(object, name), if @is_tangled(noted) { @blur(noted) } else { noted })
       @objects[object].slots[name] = stored
     }
 

@@ -107,12 +107,14 @@ fn Walker.run_function(edit self, function: Callable, arguments: Arguments) -> V
   _ = @evaluate(definition.body)
   _ = @leave_function(if definition.is_generator { @unknown() } else { @constant(:null) })
 
-  frame = @frames.pop() else panic("the frame was pushed above")
+  returned = copy @frames[@frames.size - 1].returned
+  @path = @coverage(returned)
+  value = if definition.is_generator { @unknown() } else { @note_defaults(returned) }
+  _ = @frames.pop()
   @written.append(@written.split_off(mark).filter(((object, _)) => object != locals))
-  @path = @coverage(frame.returned)
   @scope = outer_scope
   @nesting = outer_nesting
-  if definition.is_generator { @unknown() } else { frame.returned }
+  value
 }
 
 // Two functions that one decorator made share a node, and may well call each other. But a function

@@ -62,7 +62,13 @@ fn Walker.look_up_name(edit self, name: Str, fallback: Value?) -> Value {
   is_set = @seen.is_set(name)
   var value = @within(@certain(:reading(lookup, [])), is_set)
   absent = match fallback {
-    some(given) => given.map(case => Case { ..case, origin: case.origin else lookup })
+    some(given) => {
+      cases = @within(given, @path)
+      @add_defaults(lookup, cases)
+      has_default = cases.any(case => case.shape is not :constant(:null | :text("")))
+      @seen.lookups[lookup].has_default = has_default
+      cases.map(case => Case { ..case, origin: case.origin else lookup })
+    }
     none => @only_where(@without(@path, is_set), walker => walker.crash(lookup, "KeyError"))
   }
 

@@ -43,3 +43,8 @@ test "a switch isn't blamed for what goes wrong while it's off" {
 test "stopping at a bad value doesn't make a setting required" {
   expect needs("if int(os.getenv('PORT', '25')) > 65535: raise E") == "PORT optional"
 }
+
+test "a switch that's on by default isn't blamed for what it needs" {
+  expect needs("if os.getenv('SMS', '1') == '1' and not os.getenv('T'): raise E")
+    == "SMS optional; T when SMS is '1', or SMS isn't set"
+}

@@ -16,10 +16,10 @@ part text
 part functions
 part lists
 part dictionaries
-part classes, exceptions, imports, leftovers, blur
+part classes, exceptions, imports, leftovers, blur, defaults
 
 import ../logic { Condition, Logic, TooComplex, no, yes }
-import ../sheet { Gap, GapKind, Place, Reason }
+import ../sheet { Default, Fallback, Gap, GapKind, Place, Reason }
 import ../steps { Order, Step }
 import ../syntax {
   Argument, Attempt, Class, Forest, Function, Handler, Literal, Loop, NodeId, Parameter, Relation,
@@ -112,9 +112,9 @@ fn Walker.evaluate_form(edit self, id: NodeId) -> Value {
     :call(callee, arguments) => @evaluate_call(callee, arguments)
     :comparison(left, relation, right) => @compare(@evaluate(left), relation, @evaluate(right))
     :both(left, right) => @short_circuit(left, right, keeps_true: false)
-    :either(left, right) => @short_circuit(left, right, keeps_true: true)
+    :either(left, right) => @note_defaults(@short_circuit(left, right, keeps_true: true))
     :negation(operand) => @apply_truth(@evaluate(operand), :negate)
-    :branch(condition, then, otherwise) => @run_branch(condition, then, otherwise)
+    :branch(condition, then, otherwise) => @note_defaults(@run_branch(condition, then, otherwise))
     :plus(left, right) => @plus(@evaluate(left), @evaluate(right))
     :formatted(parts) => @format(parts.map(part => @evaluate(part)))
     :function(_) => @define_function(id)
@@ -140,6 +140,10 @@ fn Walker.evaluate_form(edit self, id: NodeId) -> Value {
     :import_all(source) => @import_all(@evaluate(source))
     :other(operands) => @consume(operands.map(operand => @evaluate(operand)))
     :block(statements) => @run_block(statements)
+    :then(effect, value) => {
+      _ = @evaluate(effect)
+      @evaluate(value)
+    }
     :assignment(targets, source) => {
       value = @evaluate(source)
       for target in targets { @assign(target, value) }
@@ -149,18 +153,17 @@ fn Walker.evaluate_form(edit self, id: NodeId) -> Value {
 }
 
 fn Walker.run_block(edit self, statements: [NodeId]) -> Value {
-  var value = @unknown()
   outer_base = @base
   for statement in statements {
     entry = @path
-    value = @evaluate(statement)
+    _ = @evaluate(statement)
 
     // After `if token: return token`, it's that test that leads to the next statement.
     if @path != entry and @nesting is :outside { @base = entry }
   }
 
   @base = outer_base
-  value
+  @unknown()
 }
 
 fn Walker.assign(edit self, target: NodeId, value: Value) fails TooComplex {

@@ -1,0 +1,62 @@
+// Finding defaults. However a script spells one, the result is the same: a value that's a setting's
+// text where it's set, and something else where it isn't.
+part of walk
+
+// Records the defaults in a value whose cases have just been joined, and marks them with their
+// origin, so that neither they nor what's worked out from them is recorded again.
+fn Walker.note_defaults(edit self, take value: Value) -> Value {
+  // In `A or B or "x"`, the "x" is B's default, so the later readings go first.
+  for case in reverse copy value {
+    :reading(lookup, taken) = case.shape else continue
+    if value.size == 1 or @seen.lookups[lookup].has_default { continue }
+
+    name = copy @seen.lookups[lookup].name
+    own_tests = @seen.variables_of(name)
+    whatever_its_value = @seen.logic.forget(case.when, own_tests)
+    is_absent = @without(whatever_its_value, @seen.is_set(name))
+    chosen =
+      value.filter(other => is_fresh(other, lookup, taken) and @both(other.when, is_absent) != no)
+    if chosen.is_empty() { continue }
+
+    // A default usually stands in for a blank setting too.
+    fresh = @within(chosen, whatever_its_value)
+    @add_defaults(lookup, fresh)
+    value = @within(value, @without(yes, @coverage(fresh)))
+    @merge(edit value, fresh.map(other => Case { ..other, origin: lookup }))
+  }
+
+  value
+}
+
+// Whether `other` could be the default for a reading. One that's a test can only default to a Bool.
+fn is_fresh(other: Case, lookup: LookupId, taken: [Step]) -> Bool {
+  is_test = taken.any(step => step.is_test())
+  other.origin is none and match other.shape {
+    :constant(:boolean(_)) => true
+    :reading(id, _) => id != lookup and not is_test
+    else => not is_test
+  }
+}
+
+fn Walker.add_defaults(edit self, lookup: LookupId, cases: [Case]) {
+  name = copy @seen.lookups[lookup].name
+  others = cases.filter_map(case => {
+    :reading(other, _) = case.shape else return none
+    Fallback.setting(@seen.lookups[other].name)
+  })
+
+  fallbacks = if others.is_empty() { cases.filter_map(case => @fallback_of(case)) } else { others }
+  for fallback in fallbacks {
+    if fallback == :setting(name) { continue }
+    @seen.defaults.push((lookup, Default { fallback, place: @place_naming(name) }))
+  }
+}
+
+fn Walker.fallback_of(edit self, case: Case) -> Fallback? {
+  match case.shape {
+    :constant(:null) | :argument => none
+    :constant(literal) => :literal(literal)
+    :object(id) if @objects[id].kind is :list and @items_of(id).is_empty() => :literal(:text(""))
+    else => :computed
+  }
+}

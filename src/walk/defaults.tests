@@ -1,0 +1,80 @@
+import ../describe
+import ../helpers { needs, sheet_of }
+
+fn defaults(source: Str) -> Text {
+  all = sheet_of(source).settings[0].defaults.map(default => describe.default_words(default))
+  all.join("; ").replace("a.py:", "").replace("\"", "'")
+}
+
+test "a default is found however it's written" {
+  source = each(
+    "a = os.getenv('A', 25)",
+    "a = int(os.getenv('A') or 25)",
+    "a = int(os.getenv('A', '').strip() or 25)",
+    "a = int(os.environ['A']) if 'A' in os.environ else 25",
+    "os.environ.setdefault('A', 25)",
+  )
+  expect defaults(source + "\nsend(a + 1 if a else 0)") == "25 at 1"
+}
+
+test "a default may come from a statement" {
+  source = each(
+    "a = os.getenv('A')\nif a is None: a = 25",
+    "a = 25\nif os.getenv('A'): a = int(os.environ['A'])",
+    "a = 0\ntry: a = int(os.environ['A'])\nexcept KeyError: a = 25",
+  )
+  expect defaults(source) == "25 at 2"
+}
+
+test "a helper's default is placed at its call" {
+  source = """
+    def flag(name, default=False):
+      value = os.getenv(name)
+      if value is None: return default
+      return value.lower() not in ('0', 'no')
+    flag('A', True)
+    flag('A')
+    """
+  expect defaults(source) == "True at 5; False at 6"
+  expect sheet_of(source).settings[0].has_conflict()
+}
+
+test "every conflicting default is kept" {
+  expect defaults("os.getenv('A', 'x')\na = os.getenv('A')\nf(a or 'y')\nf(a or 'z')\nf(a or g())")
+    == "'x' at 1; 'y' at 3; 'z' at 4; a value that the script works out at 5"
+}
+
+test "defaults that mean the same don't conflict" {
+  (a, b, has_conflict) = each(
+    ("'25'", "25", false),
+    ("'no'", "False", false),
+    ("30", "30.0", false),
+    ("'25'", "587", true),
+    ("'01'", "'1'", true),
+    ("''", "'x'", true),
+  )
+  expect sheet_of("os.getenv('A', {a})\nos.getenv('A', {b})").settings[0].has_conflict()
+    == has_conflict
+}
+
+test "a default may be another setting" {
+  source = each("f(os.getenv('A') or os.getenv('B') or 'x')", "os.getenv('A', os.getenv('B', 'x'))")
+  expect defaults(source) == "the value of B at 1"
+  expect sheet_of(source).settings[1].defaults.size == 1
+}
+
+test "None, and what's worked out from a setting, aren't defaults" {
+  source = each(
+    "f(os.getenv('A', None))",
+    "on = os.getenv('A') == '1' or ready()",
+    "if os.getenv('A') or ready(): pass",
+    "a = os.getenv('A')\nif a: f(a)\nelse: g()",
+    "a = os.getenv('A')\nif a: b = a\nelse: g()",
+  )
+  expect defaults(source) == ""
+}
+
+test "a helper that returns None for an absent setting hasn't coped" {
+  expect needs("def get(n):\n  if n in os.environ: return os.environ[n]\nsend(get('A'))")
+    == "A required"
+}
