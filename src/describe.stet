@@ -1,7 +1,7 @@
 // Puts the sheet into words for someone who doesn't read Python.
 import json
 import printf
-import ./sheet { Default, Fact, Gap, Setting, Sheet }
+import ./sheet { Default, Fact, Gap, Parts, Setting, Sheet }
 import ./steps { Order }
 import ./syntax { Literal }
 
@@ -50,6 +50,39 @@ fn fact_words(fact: Fact) -> Text {
 
 pub fn situation_words(facts: [Fact]) -> Text { facts.map(fact_words).join(" and ") }
 
+table parts_words(parts: Parts) -> Str {
+  :texts         => "a list"
+  :numbers       => "a list of numbers"
+  :whole_numbers => "a list of whole numbers"
+}
+
+pub fn kind_words(setting: Setting) -> Text {
+  match setting.kind {
+    :text => "text"
+    :whole_number => "a whole number"
+    :number => "a number"
+    :switch => "yes or no{switch_words(setting, true)}{switch_words(setting, false)}"
+    :presence => "a flag, which any value turns on, even \"false\""
+    :choice(words) => "a choice, where the scripts look for {choice_words(words)}"
+    :list("", parts) => "{parts_words(parts)}, separated by spaces"
+    :list(separator, parts) =>
+      "{parts_words(parts)}, separated by {literal_words(:text(separator))}"
+    :json => "JSON"
+    :path => "the path of a file or a folder"
+    :address => "a web address"
+  }
+}
+
+fn switch_words(setting: Setting, is_on: Bool) -> Text {
+  all = Set.of(setting.comparisons.flat_map(comparison => comparison.words)).keys()
+  words = all.filter(word => steps.meaning(steps.text_of(word)) == is_on)
+  if words.is_empty() {
+    ""
+  } else {
+    "; for {if is_on { "yes" } else { "no" }}, write {choice_words(words)}"
+  }
+}
+
 fn requirement_lines(setting: Setting) -> List<Text> {
   if setting.requirement() is :optional { return ["Optional."] }
   setting.needs.map(need => {
@@ -80,7 +113,8 @@ fn default_lines(setting: Setting) -> List<Text> {
 }
 
 pub fn setting_lines(setting: Setting) -> List<Text> {
-  var lines = requirement_lines(setting) + default_lines(setting)
+  var lines: List<Text> = ["Type: {kind_words(setting)}."]
+  lines.append(requirement_lines(setting) + default_lines(setting))
   lines.push("Read at {setting.places.map(place => place.text()).join(", ")}.")
   lines
 }

@@ -1,4 +1,5 @@
 // Draws conclusions about each setting from a walk through the scripts.
+import ./kinds
 import ./needs
 import ./sheet { Default, Setting, Sheet }
 import ./syntax { Parser }
@@ -13,12 +14,15 @@ pub fn infer(scripts: [Script]) -> Sheet {
   faults = needs.faults_by_name(edit seen)
   var settings = List<Setting>()
   for name, lookups in seen.lookups.group_by(lookup => lookup.name) {
-    places = Set.of(lookups.map(lookup => lookup.place)).keys().sorted()
+    uses = seen.uses.get(name)?.keys() else []
+    own_needs = needs.of_setting(edit seen, faults, name)
     settings.push(Setting {
       name,
-      places,
-      needs: needs.of_setting(edit seen, faults, name),
+      kind: kinds.kind_of(seen, name, uses, is_optional: own_needs.is_empty()),
+      places: Set.of(lookups.map(lookup => lookup.place)).keys().sorted(),
+      needs: own_needs,
       defaults: defaults_of(seen, name),
+      comparisons: kinds.comparisons(uses),
     })
   }
 

@@ -15,10 +15,12 @@ test "a folder is searched for scripts, but not for other people's code" with sc
   ]
   expected = """
     A
+      Type: text.
       Optional.
       Read at s/bin/nightly:2.
 
     B
+      Type: text.
       Required. Without it, s/remind.py:1 has nothing to fall back on.
       Read at s/remind.py:1.
 

@@ -1,5 +1,5 @@
 // What was learned from the scripts. Nothing here comes from a settings file.
-import ./steps { Test }
+import ./steps { Step, Test }
 import ./syntax { Literal }
 
 pub data Place { script: Text, line: Int }
@@ -25,11 +25,30 @@ pub data Need { when: List<Fact>, place: Place, reason: Reason }
 pub type Fallback = literal(Literal) | setting(Text) | computed
 pub data Default { fallback: Fallback, place: Place }
 
+pub type Parts = texts | numbers | whole_numbers
+
+pub type Kind =
+  | text
+  | whole_number
+  | number
+  | switch    // a word for yes or no
+  | presence  // all that matters is whether it's filled in
+  | choice(List<Literal>)
+  | list(separator: Text, parts: Parts)
+  | json
+  | path
+  | address
+
+// These steps end by comparing the text that's read at `place` with the words.
+pub data Comparison { steps: List<Step>, words: List<Literal>, place: Place }
+
 pub data Setting {
   name: Text,
+  kind: Kind = :text,
   places: List<Place> = [],
   needs: List<Need> = [],
   defaults: List<Default> = [],
+  comparisons: List<Comparison> = [],
 }
 
 pub type Requirement = required | conditional | optional

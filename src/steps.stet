@@ -27,6 +27,11 @@ pub type Step =
   | split(Text)  // at whitespace, if the separator is empty
   | each_part    // the steps after this apply to each part of a split
 
+// These raise an exception if they're given the wrong text.
+pub fn Step.is_conversion(self) -> Bool {
+  self is :to_integer | :to_number | :parse_boolean | :parse_json
+}
+
 pub fn Step.is_test(self) -> Bool {
   self is :exists
     | :to_boolean

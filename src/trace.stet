@@ -1,6 +1,6 @@
 // What a walk through the scripts saw, before any conclusions are drawn from it.
 import ./logic { Condition, Logic, Variable }
-import ./sheet { Default, Gap, Place, Reason }
+import ./sheet { Default, Gap, Kind, Place, Reason }
 import ./steps { Step, Test }
 
 // A position in `Trace.lookups`.
@@ -8,7 +8,17 @@ pub type LookupId = Int
 
 // One visit to a lookup. `is_used` is true if its value goes anywhere but into tests and logs.
 // `has_default` is true if it was passed one that isn't None or empty.
-pub data Lookup { name: Text, place: Place, is_used: Bool = false, has_default: Bool = false }
+// `hint` is the type that a library expects of it.
+pub data Lookup {
+  name: Text,
+  place: Place,
+  is_used: Bool = false,
+  has_default: Bool = false,
+  hint: Kind? = none,
+}
+
+// These steps are applied to a setting's text, under this condition.
+pub data Use { steps: List<Step>, when: Condition, place: Place, lookup_place: Place }
 
 // Something that goes wrong under this condition, if the setting is absent.
 pub data Fault { name: Text, when: Condition, place: Place, reason: Reason }
@@ -21,6 +31,7 @@ pub data Trace {
   tests: Map<Variable, Test> = Map(),
   variables: Map<Text, List<Variable>> = Map(),  // those of each setting's tests
   lookups: List<Lookup> = [],
+  uses: Map<Text, Set<Use>> = Map(),
   defaults: List<(LookupId, Default)> = [],
   faults: List<Fault> = [],
   stops: Set<Stop> = Set(),

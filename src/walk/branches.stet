@@ -17,7 +17,10 @@ fn Walker.truth(edit self, value: Value) -> Condition fails TooComplex {
   for case in @within(value, @path) {
     is_true = match case.shape {
       :constant(literal) => if steps.is_true(literal) { yes } else { no }
-      :reading(lookup, taken) => @truth_of_reading(lookup, taken)
+      :reading(lookup, taken) => {
+        @add_use(lookup, taken + [:to_boolean])
+        @truth_of_reading(lookup, taken)
+      }
       :object(id) if @objects[id].kind is :list | :dictionary => @is_filled(id)
       :function(_) => yes
       :object(_) => yes
@@ -134,6 +137,6 @@ fn Walker.is_member(edit self, item: Value, container: Case) -> Value {
 }
 
 fn Walker.is_set(edit self, name: Str) -> Value {
-  _ = @add_lookup(name)
+  @add_use(@add_lookup(name), [:exists])
   @boolean(@either(@seen.is_set(name), @coverage(@slot(@supplied, name))))
 }

@@ -10,6 +10,17 @@ table conversion(function: Str) -> Step? {
   else                         => none
 }
 
+// Returns what a library's function takes its first argument to be.
+fn expected_kind(owner: Str, function: Str) -> Kind? {
+  match (owner, function) {
+    ("os.path" | "pathlib" | "shutil", _) | ("", "open") | ("sqlite3", "connect") => :path
+    ("os", "listdir" | "scandir" | "walk" | "makedirs" | "mkdir" | "chdir" | "remove") => :path
+    ("requests" | "httpx", "get" | "post" | "put" | "patch" | "delete" | "head") => :address
+    ("urllib.request", "urlopen" | "Request") | ("urllib.parse", "urlparse" | "urljoin") => :address
+    else => none
+  }
+}
+
 fn is_logging(method: Str) -> Bool {
   method is "debug" | "info" | "warning" | "warn" | "error" | "exception" | "critical"
 }
@@ -24,6 +35,12 @@ fn Walker.call_library(edit self, name: Str, arguments: Arguments) -> Value {
   if owner == "logging" and is_logging(method) { return @unknown() }
   if conversion(name) is some(step) and arguments.positional is [value] {
     return @apply(value, step)
+  }
+
+  for case in arguments.get(0) else [] {
+    if case.shape is :reading(lookup, _) and expected_kind(owner, method) is some(kind) {
+      @seen.lookups[lookup].hint = kind
+    }
   }
 
   match name {

@@ -38,6 +38,12 @@ fn Walker.add_lookup(edit self, name: Str) -> LookupId {
   @seen.lookups.size - 1
 }
 
+fn Walker.add_use(edit self, lookup: LookupId, take taken: List<Step>) {
+  Lookup { name, place: lookup_place, .. } = copy @seen.lookups[lookup]
+  use = Use { steps: taken, when: @project(@path), place: @place_naming(name), lookup_place }
+  @seen.uses.get_or_insert(name, Set()).add(use)
+}
+
 // With no `fallback`, an absent setting raises KeyError.
 fn Walker.look_up(edit self, key: Value, fallback: Value?) -> Value {
   @each_name(key, (walker, name) => {

@@ -143,7 +143,10 @@ fn Walker.apply_case(edit self, case: Case, step: Step) -> Value {
       }
       :unknown => @certain(:unknown, case.origin)
     }
-    :reading(lookup, earlier) => @certain(:reading(lookup, earlier + [step]), case.origin)
+    :reading(lookup, earlier) => {
+      @add_use(lookup, earlier + [step])
+      @certain(:reading(lookup, earlier + [step]), case.origin)
+    }
     :argument => [case]
     :object(id) if step is :length and @objects[id].kind is :list | :dictionary =>
       @count(@contents([case]))

@@ -19,12 +19,12 @@ part dictionaries
 part classes, exceptions, imports, leftovers, blur, defaults
 
 import ../logic { Condition, Logic, TooComplex, no, yes }
-import ../sheet { Default, Fallback, Gap, GapKind, Place, Reason }
+import ../sheet { Default, Fallback, Gap, GapKind, Kind, Place, Reason }
 import ../steps { Order, Step }
 import ../syntax {
   Argument, Attempt, Class, Forest, Function, Handler, Literal, Loop, NodeId, Parameter, Relation,
 }
-import ../trace { Fault, Lookup, LookupId, Stop, Trace }
+import ../trace { Fault, Lookup, LookupId, Stop, Trace, Use }
 
 // A helper is followed once for each call, which can take exponential time.
 const max_visits = 20_000_000
