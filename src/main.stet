@@ -1,4 +1,5 @@
 // settings-sheet list SCRIPTS...
+// settings-sheet template SCRIPTS... [--out FILE]
 import cli
 import io
 import system
@@ -7,14 +8,21 @@ import ./infer
 import ./logic { TooComplex }
 import ./scripts
 import ./sheet { Sheet }
+import ./template
 
 // Finds the environment settings that Python scripts read. SCRIPTS are files or folders.
 type Command =
-  | list(scripts: Scripts)  // describe each setting
+  | list(scripts: Scripts)                   // describe each setting
+  | template(scripts: Scripts, Destination)  // write a settings file to fill in
+
+data Destination {
+  out: cli.File?,  // save it in this new file, and don't print it
+}
 
 type Scripts = List<cli.File> where it.size > 0
 
 Command is cli.Cli
+Destination is cli.Cli { out as "-o --out FILE" }
 
 table Exit   | code: u8 {
   fine       | 0
@@ -42,10 +50,29 @@ fn run(command: Command) -> Exit {
       io.write_stdout(describe.listing(found))
       completeness(found)
     }
+    :template(named, destination) => {
+      found = read_sheet(named)
+      if destination.out is some(file) {
+        system.private_file_modes()  // It's about to be filled with passwords.
+        io.save_new(file.path(), template.render(found))
+      } else {
+        io.write_stdout(template.render(found))
+      }
+
+      if not found.gaps.is_empty() {
+        io.print_error(describe.as_lines(describe.gap_lines(found.gaps)).trim_end())
+      }
+
+      completeness(found)
+    }
   }
 }
 
 fn main() -> u8 {
+  // No file is ever replaced or removed, and no program is run.
+  claim never uses files except [files.read, io.save_new]
+  claim never uses programs
+
   command = cli.read<Command>("settings-sheet") catch e { return cli.report(e) }
   exit = run(command) catch e {
     message = match e {

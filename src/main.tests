@@ -1,5 +1,5 @@
 // These tests run the real main, and the real Python parser, on a simulated machine.
-import server/scenarios { CommandResult, run_command, write_file }
+import server/scenarios { CommandResult, read_file, run_command }
 
 fn with_files(files: [(Str, [u8])], scene: fn()) {
   scenarios.run(main, autostart: false, files: files, scene)
@@ -54,5 +54,70 @@ test "scripts that aren't there are an error" with scenarios {
     expect run_command("list x.py") == failure("\"x.py\": no such file or folder")
     expect run_command("list s") == failure("there are no Python scripts there")
     expect run_command("list").exit_code == 2
+  })
+}
+
+const reminders = """
+  host = os.environ['HOST']
+  connect(host, int(os.getenv('PORT', '587')), int(os.getenv('PORT', 25)))
+  if os.getenv('SMS', '').lower() == 'yes': text(os.getenv('TOKEN'))
+  """
+
+const reminders_template = """
+  # Write each value after its = sign. Put it in 'single quotes' if it has a space, a # or a $.
+  # A setting that starts with # is left out. To set it, remove the #.
+  # Keep your filled-in copy private, since it may hold passwords.
+
+  # ======== Required ========
+
+  # Type: text.
+  # Required. Without it, r.py:1 has nothing to fall back on.
+  # Read at r.py:1.
+  HOST=
+
+  # ======== Required in some cases ========
+
+  # Type: text.
+  # Required when SMS is "yes". Without it, r.py:3 passes on None.
+  # Read at r.py:3.
+  #TOKEN=
+
+  # ======== Optional ========
+
+  # Type: a whole number.
+  # Optional.
+  # Default: "587" at r.py:2.
+  # Default: 25 at r.py:2.
+  # These defaults conflict, so it's best to set a value.
+  # Read at r.py:2.
+  #PORT=
+
+  # Type: yes or no; for yes, write "yes".
+  # Optional.
+  # Default: "" at r.py:3.
+  # Read at r.py:3.
+  #SMS=
+
+  """
+
+test "the template is printed or saved" with scenarios {
+  with_files([("r.py", reminders)], () => {
+    expect run_command("template r.py") == CommandResult { stdout: reminders_template }
+    expect run_command("template r.py --out new.env") == CommandResult {}
+    expect read_file("new.env") == reminders_template
+  })
+}
+
+test "the template never replaces a file" with scenarios {
+  with_files([("r.py", reminders), ("filled.env", "HOST=x")], () => {
+    expect run_command("template r.py --out filled.env").exit_code == 2
+    expect read_file("filled.env") == "HOST=x"
+  })
+}
+
+test "a script can't add lines to the template" with scenarios {
+  with_files([("r.py", "os.getenv('A\\nB', 'x\\nC=1')")], () => {
+    lines = run_command("template r.py").stdout.lines().map(line => Text(line))
+    expect lines.all(line => line.is_empty() or line.starts_with("#"))
   })
 }
