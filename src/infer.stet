@@ -23,11 +23,16 @@ pub fn infer(scripts: [Script]) -> Sheet {
       needs: own_needs,
       defaults: defaults_of(seen, name),
       comparisons: kinds.comparisons(uses),
+      conversions: needs.conversions(edit seen, uses),
     })
   }
 
   settings.sort_by(setting => setting.name[..])
-  Sheet { settings, gaps: seen.gaps.keys().sorted_by(gap => gap.place) }
+  Sheet {
+    settings,
+    rejections: needs.rejections(edit seen),
+    gaps: seen.gaps.keys().sorted_by(gap => gap.place),
+  }
 }
 
 fn defaults_of(seen: Trace, name: Str) -> List<Default> {

@@ -1,11 +1,15 @@
 // settings-sheet list SCRIPTS...
 // settings-sheet template SCRIPTS... [--out FILE]
+// settings-sheet check FILE SCRIPTS...
 import cli
 import io
 import system
 import ./describe
+import ./filled
 import ./infer
 import ./logic { TooComplex }
+import ./report
+import ./review
 import ./scripts
 import ./sheet { Sheet }
 import ./template
@@ -14,6 +18,7 @@ import ./template
 type Command =
   | list(scripts: Scripts)                   // describe each setting
   | template(scripts: Scripts, Destination)  // write a settings file to fill in
+  | check(file: cli.File, scripts: Scripts)  // check a filled-in settings file
 
 data Destination {
   out: cli.File?,  // save it in this new file, and don't print it
@@ -64,6 +69,17 @@ fn run(command: Command) -> Exit {
       }
 
       completeness(found)
+    }
+    :check(named_file, named) => {
+      file = filled.parse(io.read_text(named_file.path()))
+      known = read_sheet(named)
+      findings = review.findings(known, file)
+      io.write_stdout(report.render(known, findings))
+      match review.verdict(known, findings) {
+        :good => :fine
+        :has_problems => :problems
+        :unsure => :incomplete
+      }
     }
   }
 }

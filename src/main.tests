@@ -121,3 +121,34 @@ test "a script can't add lines to the template" with scenarios {
     expect lines.all(line => line.is_empty() or line.starts_with("#"))
   })
 }
+
+test "the template has to be filled in, and then passes" with scenarios {
+  done = reminders_template.replace("\nHOST=", "\nHOST=mail.example")
+  with_files(
+    [("r.py", reminders), ("blank", reminders_template), ("done", done), ("old.py", "print 1")],
+    () => {
+      expect run_command("check blank r.py") == CommandResult {
+        exit_code: 1,
+        stdout: "Problem: line 10: HOST needs a value. Without it, r.py:1 has nothing to fall back on.\n"
+          + "Checked 4 settings, and found 1 problem.\n",
+      }
+
+      expect run_command("check done r.py")
+        == CommandResult { stdout: "Checked 4 settings, and found no problems.\n" }
+      expect run_command("check done r.py old.py").exit_code == 3
+    },
+  )
+}
+
+test "a settings file isn't quoted if it's damaged, or named as a script" with scenarios {
+  files: List<(Str, [u8])> = [
+    ("r.py", reminders),
+    ("filled", "HOST=hunter2 £("),
+    ("latin", concat(["HOST=hunter2", [0xa3]])),
+  ]
+  with_files(files, () => {
+    (arguments, code) = each(("check latin r.py", 2), ("check r.py filled", 1), ("list filled", 3))
+    ran = run_command(arguments)
+    expect ran.exit_code == code and not (ran.stdout + ran.stderr).contains("hunter2")
+  })
+}

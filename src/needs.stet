@@ -1,8 +1,8 @@
 // Works out when each setting is required, in as few words as will do.
 import ./logic { Condition, Cube, Variable, no, yes }
-import ./sheet { Fact, Need }
+import ./sheet { Conversion, Fact, Need, Rejection }
 import ./steps { Test }
-import ./trace { Fault, Stop, Trace }
+import ./trace { Fault, Stop, Trace, Use }
 
 // Each setting's faults, with conditions that are only about other settings.
 type Faults = Map<Text, List<Fault>>
@@ -83,6 +83,38 @@ pub fn of_setting(edit seen: Trace, faults: Faults, name: Str) -> List<Need> {
   }
 
   needs.sorted_by(need => need.place)
+}
+
+pub fn rejections(edit seen: Trace) -> List<Rejection> {
+  var found = Set<Rejection>()
+  for stop in seen.stops.keys() {
+    for cause in causes(edit seen, stop) {
+      if cause.is_empty() or not cause.all(((variable, _)) => seen.tests.has(variable)) { continue }
+      names = Set.of(facts(seen, cause).map(fact => fact.test.name)).keys()
+      when = seen.logic.project(seen.logic.both(stop.path, seen.logic.of_cube(cause)))
+      for cube in simplest_cover(edit seen, when, when) {
+        found.add(Rejection { names: copy names, when: facts(seen, cube), place: stop.place })
+      }
+    }
+  }
+
+  found.keys()
+}
+
+pub fn conversions(edit seen: Trace, uses: [Use]) -> List<Conversion> {
+  var found = List<Conversion>()
+  for use in uses {
+    if use.steps.last()?.is_conversion() != true { continue }
+    for cube in simplest_cover(edit seen, use.when, use.when) {
+      found.push_unique(Conversion {
+        steps: copy use.steps,
+        when: facts(seen, cube),
+        place: use.place,
+      })
+    }
+  }
+
+  found
 }
 
 fn when_needed(edit seen: Trace, faults: Faults, name: Str) -> Condition {

@@ -42,6 +42,9 @@ pub type Kind =
 // These steps end by comparing the text that's read at `place` with the words.
 pub data Comparison { steps: List<Step>, words: List<Literal>, place: Place }
 
+// When all of these facts are so, the steps are applied to the setting's text, and may raise.
+pub data Conversion { steps: List<Step>, when: List<Fact>, place: Place }
+
 pub data Setting {
   name: Text,
   kind: Kind = :text,
@@ -49,6 +52,7 @@ pub data Setting {
   needs: List<Need> = [],
   defaults: List<Default> = [],
   comparisons: List<Comparison> = [],
+  conversions: List<Conversion> = [],
 }
 
 pub type Requirement = required | conditional | optional
@@ -84,4 +88,7 @@ pub table GapKind | words: Str {
 // A place where the scripts may read settings that the sheet lacks.
 pub data Gap { place: Place, kind: GapKind }
 
-pub data Sheet { settings: List<Setting>, gaps: List<Gap> }
+// A script refuses to go on when all of these facts are so, because of the named settings.
+pub data Rejection { names: List<Text>, when: List<Fact>, place: Place }
+
+pub data Sheet { settings: List<Setting>, rejections: List<Rejection>, gaps: List<Gap> }

@@ -1,0 +1,72 @@
+// The report of a check. It's written from the sheet and the findings, and never sees the file.
+import ./describe
+import ./review { Finding, Flaw }
+import ./sheet { Setting, Sheet }
+import ./steps { Step }
+
+fn expectation(taken: [Step]) -> Text {
+  is_list = taken.has(:each_part)
+  match taken.first_where(step => step.is_conversion()) {
+    some(:to_integer) => if is_list { "a list of whole numbers" } else { "a whole number" }
+    some(:to_number) => if is_list { "a list of numbers" } else { "a number" }
+    some(:parse_json) => "JSON"
+    else => "yes or no"
+  }
+}
+
+fn flaw_words(setting: Setting, flaw: Flaw) -> Text {
+  match flaw {
+    :missing(at) => {
+      // The condition itself would give away the other settings' values.
+      need = setting.needs[at]
+      others = Set.of(need.when.map(fact => fact.test.name)).keys().join(" and ")
+      given = if others.is_empty() { "" } else { ", given what you chose for {others}" }
+      "needs a value{given}. Without it, {need.place} {need.reason.words}."
+    }
+    :wrong_type(at) => {
+      conversion = setting.conversions[at]
+      "has to be {expectation(conversion.steps)}, for {conversion.place}."
+    }
+    :misread(at) =>
+      "isn't spelled in a way that {setting.comparisons[at].place} understands. See the template."
+    :always_on => "is turned on by any value at all. To turn it off, remove the line."
+    :other_choice => "isn't one of the choices that the scripts look for. See the template."
+    :blank => "is blank, which may replace its default. To keep the default, remove the line."
+    :has_variable => "uses another variable, so its value wasn't checked."
+  }
+}
+
+fn finding_words(known: Sheet, finding: Finding) -> Text {
+  match finding {
+    :flawed(at, line, flaw) => {
+      setting = known.settings[at]
+      start = if line is some(number) { "line {number}: " } else { "" }
+      "{start}{setting.name} {flaw_words(setting, flaw)}"
+    }
+    :rejected(at) => {
+      rejection = known.rejections[at]
+      "{rejection.place} stops with an error, given what you chose for {rejection.names.join(" and ")}."
+    }
+    :malformed(line) => "line {line} isn't of the form NAME=value, or its quotes don't match."
+    :replaced(line) => "line {line} is replaced by a later line with the same name."
+    :stray(line, none) => "line {line} sets a name that the scripts don't read."
+    :stray(line, some(meant)) => "line {line} sets a name that the scripts don't read. Did you mean {known.settings[meant].name}?"
+  }
+}
+
+pub fn render(known: Sheet, found: [Finding]) -> Text {
+  problems = found.filter(finding => finding.is_problem())
+  warnings = found.filter(finding => not finding.is_problem())
+  var lines = problems.map(finding => "Problem: {finding_words(known, finding)}")
+    + warnings.map(finding => "Warning: {finding_words(known, finding)}")
+    + describe.gap_lines(known.gaps)
+  checked = known.settings.size.with_noun("setting", "settings")
+  lines.push(match review.verdict(known, found) {
+    :good => "Checked {checked}, and found no problems."
+    :unsure => "Checked {checked}. Look at the places above before you rely on this file."
+    :has_problems =>
+      "Checked {checked}, and found {problems.size.with_noun("problem", "problems")}."
+  })
+
+  describe.as_lines(lines)
+}

@@ -1,0 +1,138 @@
+// Checks a filled-in file against the sheet.
+import ./filled { Filled }
+import ./sheet { Comparison, Fact, Setting, Sheet }
+import ./steps { Test }
+
+// What's wrong with one setting. Each number is a position in one of the Setting's lists.
+pub type Flaw =
+  | missing(need: Int)
+  | wrong_type(conversion: Int)
+  | misread(comparison: Int)
+  | always_on
+  | other_choice
+  | blank
+  | has_variable
+
+// A finding holds only numbers, so it can't hold any of the file's text. Apart from a line, each is
+// a position in the sheet.
+pub type Finding =
+  | flawed(setting: Int, line: Int?, Flaw)
+  | rejected(rejection: Int)
+  | malformed(line: Int)
+  | replaced(line: Int)
+  | stray(line: Int, meant: Int?)
+
+// Any other finding is a warning.
+pub fn Finding.is_problem(self) -> Bool {
+  match self {
+    :flawed(_, _, :other_choice | :blank | :has_variable) | :replaced(_) | :stray(_, _) => false
+    :flawed(_, _, _) | :rejected(_) | :malformed(_) => true
+  }
+}
+
+fn may_hold(facts: [Fact], file: Filled) -> Bool {
+  facts.all(fact => file.passes(fact.test) != some(not fact.holds))
+}
+
+fn surely_holds(facts: [Fact], file: Filled) -> Bool {
+  facts.all(fact => file.passes(fact.test) == some(fact.holds))
+}
+
+fn flaw_of(setting: Setting, file: Filled) -> Flaw? {
+  is_set = file.line_of(setting.name) is not none
+  if not is_set or file.is_left_blank(setting.name) {
+    if setting.needs.find_where(need => may_hold(need.when, file)) is some(need) {
+      return :missing(need)
+    }
+  }
+
+  if is_set { flaw_in_value(setting, file) } else { none }
+}
+
+fn flaw_in_value(setting: Setting, file: Filled) -> Flaw? {
+  name = setting.name
+  if file.has_variable(name) { return :has_variable }
+  failed = setting.conversions.find_where(conversion => {
+    file.raises(name, conversion.steps) and may_hold(conversion.when, file)
+  })
+
+  if failed is some(conversion) { return :wrong_type(conversion) }
+
+  if file.passes(Test { name, steps: [] }) == false {
+    has_default = setting.defaults.any(default => default.fallback != :literal(:text("")))
+    return if has_default and file.is_left_blank(name) { :blank } else { none }
+  }
+
+  match setting.kind {
+    :switch => :misread(try setting.comparisons.find_where(test => is_misread(setting, test, file)))
+    :presence if file.meaning(name) == false => :always_on
+    :choice(_) if not setting.comparisons.any(test => matches(setting, test, file)) => :other_choice
+    else => none
+  }
+}
+
+fn matches(setting: Setting, comparison: Comparison, file: Filled) -> Bool {
+  file.passes(Test { name: setting.name, steps: comparison.steps }) == true
+}
+
+// A script that looks for "true" takes "True" to mean no. One that looks for "no" takes "off" to
+// mean yes.
+fn is_misread(setting: Setting, comparison: Comparison, file: Filled) -> Bool {
+  if setting.comparisons.any(
+    other => other.place == comparison.place and matches(setting, other, file)
+  ) {
+    return false
+  }
+
+  meant = file.meaning(setting.name) else return true
+  comparison.words.any(word => steps.meaning(steps.text_of(word)) == meant)
+}
+
+fn flaws(settings: [Setting], file: Filled) -> List<Finding> {
+  var found = List<Finding>()
+  for at, setting in settings {
+    if flaw_of(setting, file) is some(flaw) {
+      found.push(:flawed(at, file.line_of(setting.name), flaw))
+    }
+  }
+
+  found
+}
+
+// Leaves out what's already explained by a problem with one of its settings.
+fn rejections(known: Sheet, file: Filled, earlier: [Finding]) -> List<Finding> {
+  var explained = Set<Text>(), found = List<Finding>()
+  for finding in earlier {
+    if finding is :flawed(at, _, _) and finding.is_problem() {
+      explained.add(known.settings[at].name)
+    }
+  }
+
+  for at, rejection in known.rejections {
+    if surely_holds(rejection.when, file) and not rejection.names.any(name => explained.has(name)) {
+      found.push(:rejected(at))
+      explained.extend(rejection.names)
+    }
+  }
+
+  found
+}
+
+fn line_findings(known: Sheet, file: Filled) -> List<Finding> {
+  strays = file.strays(known.settings.map(setting => setting.name))
+  file.malformed_lines.map(line => Finding.malformed(line))
+    + file.replaced_lines.map(line => Finding.replaced(line))
+    + strays.map(((line, meant)) => Finding.stray(line, meant))
+}
+
+pub fn findings(known: Sheet, file: Filled) -> List<Finding> {
+  of_settings = flaws(known.settings, file)
+  of_settings + rejections(known, file, of_settings) + line_findings(known, file)
+}
+
+pub type Verdict = good | has_problems | unsure
+
+pub fn verdict(known: Sheet, found: [Finding]) -> Verdict {
+  if found.any(finding => finding.is_problem()) { return :has_problems }
+  if known.gaps.is_empty() { :good } else { :unsure }
+}
