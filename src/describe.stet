@@ -113,6 +113,9 @@ fn default_lines(setting: Setting) -> List<Text> {
 }
 
 pub fn setting_lines(setting: Setting) -> List<Text> {
+  // Every default is shown with its place, whether or not it's judged to conflict.
+  claim every default in setting.defaults { result.has(default_line(default)) }
+
   var lines: List<Text> = ["Type: {kind_words(setting)}."]
   lines.append(requirement_lines(setting) + default_lines(setting))
   lines.push("Read at {setting.places.map(place => place.text()).join(", ")}.")

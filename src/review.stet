@@ -38,7 +38,17 @@ fn surely_holds(facts: [Fact], file: Filled) -> Bool {
   facts.all(fact => file.passes(fact.test) == some(fact.holds))
 }
 
+// The file gives the setting no value, and doesn't rule out some case in which it's needed.
+spec fn lacks(file: Filled, setting: Setting) -> Bool {
+  (file.line_of(setting.name) is none or file.is_left_blank(setting.name))
+    and any need in setting.needs {
+      every fact in need.when { file.passes(fact.test) != some(not fact.holds) }
+    }
+}
+
 fn flaw_of(setting: Setting, file: Filled) -> Flaw? {
+  claim (result is some(:missing(_))) == lacks(file, setting)
+
   is_set = file.line_of(setting.name) is not none
   if not is_set or file.is_left_blank(setting.name) {
     if setting.needs.find_where(need => may_hold(need.when, file)) is some(need) {
@@ -50,6 +60,8 @@ fn flaw_of(setting: Setting, file: Filled) -> Flaw? {
 }
 
 fn flaw_in_value(setting: Setting, file: Filled) -> Flaw? {
+  claim result is not some(:missing(_))
+
   name = setting.name
   if file.has_variable(name) { return :has_variable }
   failed = setting.conversions.find_where(conversion => {
@@ -88,7 +100,17 @@ fn is_misread(setting: Setting, comparison: Comparison, file: Filled) -> Bool {
   comparison.words.any(word => steps.meaning(steps.text_of(word)) == meant)
 }
 
+spec fn reports_missing(found: [Finding], at: Int) -> Bool {
+  any finding in found {
+    finding is :flawed(setting, _, :missing(_)) and setting == at
+  }
+}
+
 fn flaws(settings: [Setting], file: Filled) -> List<Finding> {
+  claim every at, setting in settings {
+    if lacks(file, setting) { reports_missing(result, at) }
+  }
+
   var found = List<Finding>()
   for at, setting in settings {
     if flaw_of(setting, file) is some(flaw) {
@@ -126,6 +148,11 @@ fn line_findings(known: Sheet, file: Filled) -> List<Finding> {
 }
 
 pub fn findings(known: Sheet, file: Filled) -> List<Finding> {
+  // Each setting that's needed and left out is reported.
+  claim every at, setting in known.settings {
+    if lacks(file, setting) { reports_missing(result, at) }
+  }
+
   of_settings = flaws(known.settings, file)
   of_settings + rejections(known, file, of_settings) + line_findings(known, file)
 }
@@ -135,4 +162,13 @@ pub type Verdict = good | has_problems | unsure
 pub fn verdict(known: Sheet, found: [Finding]) -> Verdict {
   if found.any(finding => finding.is_problem()) { return :has_problems }
   if known.gaps.is_empty() { :good } else { :unsure }
+}
+
+// Nobody is told that their file is good if the scripts would miss a setting, or may read others.
+pub proof fn good_means_complete(known: Sheet, file: Filled) {
+  claim if findings(known, file) returns found {
+    if verdict(known, found) is :good {
+      known.gaps.is_empty() and every setting in known.settings { not lacks(file, setting) }
+    }
+  }
 }
