@@ -186,56 +186,6 @@ fn Walker.call_back(edit self, function: Callable) {
   @catchers = outer_catchers
 }
 
-// Any function may be called in a way that the walk can't see, so those that weren't are run last.
-// Those that nothing names, and those with few parameters, are the likeliest to call the others.
-fn Walker.run_uncalled(edit self) {
-  forest = @forest
-  named = names_in_use(forest)
-  while not @uncalled.is_empty() {
-    order = @uncalled.keys().sorted_by(id => {
-      (named.has(function_at(forest, id).title), function_at(forest, id).parameters.size, id)
-    })
-
-    for id in order {
-      Definition { function, when } = @uncalled.swap_remove(id) else continue
-      @path = when
-      @at = id
-      @is_in_unused_helper = not named.has(function_at(forest, id).title)
-      if function.owner is some(class) and function.binding is not :static_method {
-        @call_back_method(function, class)
-      } else {
-        @call_back(function)
-      }
-    }
-  }
-}
-
-fn assignment_targets(forest: Forest) -> Set<NodeId> {
-  var all = Set<NodeId>()
-  for node in forest.nodes {
-    if node.form is :assignment(targets, _) { all.extend(targets) }
-  }
-
-  all
-}
-
-// A function with a decorator, or with a name such as __getattr__, is used without being named.
-fn names_in_use(forest: Forest) -> Set<Text> {
-  var names = Set<Text>()
-  defined = assignment_targets(forest)
-  for id, node in forest.nodes {
-    match node.form {
-      :variable(name) | :attribute(_, name) if not defined.has(id) or name.starts_with("__") =>
-        names.add(name)
-      :decorated(_, inner) if forest.nodes[inner].form is :function(function) =>
-        names.add(function.title)
-      else => {}
-    }
-  }
-
-  names
-}
-
 // Returns the line that names a setting: the call of a helper, and not the lookup inside it.
 fn Walker.place_naming(self, name: Str) -> Place {
   var written = name.upper_ascii(), node = @at

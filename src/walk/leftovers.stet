@@ -2,20 +2,96 @@
 // assumed to be used.
 part of walk
 
+// The names that the scripts use, as each script's variables and as attributes of anything.
+type Mentions { variables: Set<(Int, Text)> = Set(), attributes: Set<Text> = Set() }
+
+fn assignment_targets(forest: Forest) -> Set<NodeId> {
+  var all = Set<NodeId>()
+  for node in forest.nodes {
+    if node.form is :assignment(targets, _) { all.extend(targets) }
+  }
+
+  all
+}
+
+// Returns what's read from, if this node could be a lookup with a literal name.
+fn literal_lookup(forest: Forest, id: NodeId) -> NodeId? {
+  (reader, key) = match forest.nodes[id].form {
+    :call(callee, [:plain(key) | :labeled(_, key), ..]) => (callee, key)
+    :subscript(owner, key) | :comparison(key, :member, owner) => (owner, key)
+    else => return none
+  }
+
+  if forest.nodes[key].form is :literal(:text(_)) { reader } else { none }
+}
+
+fn mentions(forest: Forest, ignored: Set<NodeId>) -> Mentions {
+  var found = Mentions {}
+  for id, node in forest.nodes {
+    if ignored.has(id) { continue }
+    match node.form {
+      :variable(name) => found.variables.add((node.script, name))
+      :attribute(_, name) => found.attributes.add(name)
+      :decorated(_, inner) if forest.nodes[inner].form is :function(function) =>
+        found.variables.add((node.script, function.title))
+      else => {}
+    }
+  }
+
+  found
+}
+
+// Python itself calls functions such as __getattr__.
+fn Mentions.may_call(self, forest: Forest, function: Callable) -> Bool {
+  title = function_at(forest, function.node).title
+  title.is_empty()
+    or title.starts_with("__")
+    or @variables.has((forest.nodes[function.node].script, title))
+    or (function.owner is not none and @attributes.has(title))
+}
+
+// Any function may be called in a way that the walk can't see, so those that weren't are run last.
+// Those with few parameters, and those that nothing names, are the likeliest to call the others.
+fn Walker.run_uncalled(edit self) {
+  forest = @forest
+
+  // A call with a literal name needs no caution, since `run_unreached` will see to it.
+  var ignored = assignment_targets(forest)
+  for id in 0..forest.nodes.size {
+    if literal_lookup(forest, id) is some(reader) and forest.nodes[reader].form is :variable(_) {
+      ignored.add(reader)
+    }
+  }
+
+  named = mentions(forest, ignored)
+  while not @uncalled.is_empty() {
+    order = @uncalled.keys().sorted_by(id => {
+      (function_at(forest, id).parameters.size, named.may_call(forest, @uncalled[id].function), id)
+    })
+
+    for id in order {
+      Definition { function, when } = @uncalled.swap_remove(id) else continue
+      @path = when
+      @at = id
+      @is_in_unused_helper = not named.may_call(forest, function)
+      if function.owner is some(class) and function.binding is not :static_method {
+        @call_back_method(function, class)
+      } else {
+        @call_back(function)
+      }
+    }
+  }
+}
+
 // Evaluates each lookup with a literal name that the walk never reached.
 fn Walker.run_unreached(edit self) {
   forest = @forest
   written = assignment_targets(forest)
   for id, node in forest.nodes {
     if @is_reached[id] or written.has(id) { continue }
-    (reader, key) = match node.form {
-      :call(callee, [:plain(key) | :labeled(_, key), ..]) => (callee, key)
-      :subscript(owner, key) | :comparison(key, :member, owner) => (owner, key)
-      else => continue
-    }
-
-    if forest.nodes[key].form is not :literal(:text(_)) { continue }
+    reader = literal_lookup(forest, id) else continue
     @scope = @module_scopes[node.script]
+    @at = id
     @path = yes
     if @peek(reader) is some(shape) and @reads_settings(shape) { @escape(@evaluate(id)) }
   }
@@ -49,12 +125,12 @@ fn Walker.peek(edit self, id: NodeId) -> Shape? fails TooComplex {
 
 // A variable that nothing names must be for a script that wasn't given, which may not cope.
 fn Walker.escape_unused_variables(edit self) {
-  named = names_in_use(@forest)
+  named = mentions(@forest, ignored: assignment_targets(@forest))
   @path = yes
   for script, scope in copy @module_scopes {
     if @imported_scripts.has(script) { continue }
     for name, value in copy @objects[scope].slots {
-      if named.has(name) { continue }
+      if named.variables.has((script, name)) or named.attributes.has(name) { continue }
       for case in value {
         if case.origin is some(lookup) and case.shape is :constant(:null) {
           Lookup { name: setting, place, .. } = copy @seen.lookups[lookup]

@@ -1,4 +1,4 @@
-import ../helpers { needs }
+import ../helpers { needs, sheet_of, sheet_of_all, summary }
 
 test "a lookup that seems unreachable is still found" {
   source = each(
@@ -7,8 +7,9 @@ test "a lookup that seems unreachable is still found" {
     "exit()\nos.environ.get('A')",
   )
   expect needs(source) == "A required"
-  expect needs("def need(n): return os.environ[n]\nif False: need('A')")
-    == "A required; computed_name at a.py:1"
+  expect needs("def need(n): return os.environ[n]\nif False: need('A')") == "A required"
+  expect needs("def need(n): return os.environ[n]\nif False: need(f())")
+    == "computed_name at a.py:1"
   expect needs("if False: os.getenv('A', 'x'), 'B' in os.environ") == "A optional; B optional"
 }
 
@@ -24,4 +25,13 @@ test "a library that's told to read a setting is a gap" {
   source =
     each("@click.option('-a', envvar='A')\ndef f(): pass", "class S(pydantic.BaseSettings): a: int")
   expect needs(source) == "other_code at a.py:1"
+}
+
+test "an unreached lookup is blamed at its own line" {
+  expect sheet_of("def f(): pass\nif False: os.getenv('A')").settings[0].needs[0].place.line == 2
+}
+
+test "an unused helper isn't a gap just because another script uses its own copy" {
+  helper = "def need(n): return os.environ[n]\n"
+  expect summary(sheet_of_all([("a.py", helper), ("b.py", helper + "need('A')")])) == "A required"
 }
