@@ -45,6 +45,8 @@ pub fn Logic.add_variable(edit self, is_opaque: Bool) -> Variable {
 // Returns the most opaque variables that it can take to decide a condition.
 pub fn Logic.opaque_depth(self, condition: Condition) -> Int { @opaque_depths[Int(condition)] }
 
+pub fn Logic.next_variable(self) -> Variable { @is_opaque.size }
+
 pub fn Logic.work(self) -> Int { @chosen.size }
 
 fn Logic.top(self, condition: Condition) -> Variable { @decisions[Int(condition)].variable }

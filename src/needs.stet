@@ -25,12 +25,16 @@ fn causes(edit seen: Trace, stop: Stop) -> List<Cube> {
   simplest_cover(edit seen, stop.path, seen.logic.either(stop.path, seen.logic.opposite(stop.base)))
 }
 
+fn is_certain(seen: Trace, stop: Stop, cause: Cube) -> Bool {
+  cause.all(((variable, _)) => seen.tests.has(variable) or variable < stop.first_chance)
+}
+
 fn faults_of_stops(edit seen: Trace) -> List<Fault> {
   var faults = List<Fault>()
   for stop in seen.stops.keys() {
     for cause in causes(edit seen, stop) {
       when = seen.logic.project(seen.logic.both(stop.path, seen.logic.of_cube(cause)))
-      for name in blamed(seen, cause) {
+      for name in blamed(seen, stop, cause) {
         faults.push(Fault { name, when, place: stop.place, reason: :stops })
       }
     }
@@ -41,23 +45,30 @@ fn faults_of_stops(edit seen: Trace) -> List<Fault> {
 
 // Returns the settings whose absence is to blame. Those that have a default or are only tested are
 // blamed last, since `if not dry_run and not token: raise` asks for a token, and not for a dry run.
-fn blamed(seen: Trace, cause: Cube) -> List<Text> {
-  tested = facts(seen, cause.filter(((variable, _)) => seen.tests.has(variable)))
-  absent = Set.of(tested.map(fact => fact.test.name))
+fn blamed(seen: Trace, stop: Stop, cause: Cube) -> List<Text> {
+  tested = facts(seen, cause)
+  suspects = Set.of(tested.map(fact => fact.test.name))
     .filter(name => not tested.any(fact => fact.test.name == name and fact.holds))
     .keys()
-  used = absent.filter(
-    name => seen.lookups.any(
-      lookup => lookup.name == name and lookup.is_used and not lookup.has_default
-    )
-  )
-  is_certain = tested.size == cause.size
-  if not used.is_empty() or not is_certain { return used }
-  bare = absent.filter(
+  bare = suspects.filter(
     name => seen.lookups.any(lookup => lookup.name == name and not lookup.has_default)
   )
-  if bare.is_empty() { absent } else { bare }
+  used = bare.filter(name => seen.lookups.any(lookup => lookup.name == name and lookup.is_used))
+  if not is_certain(seen, stop, cause) { return used }
+
+  // One setting only excuses the others if the cause is that it's absent, and not that it has some
+  // other value.
+  for group in [used, bare] {
+    absent = group.filter(
+      name => tested.any(fact => fact.test.name == name and is_about_presence(fact.test))
+    )
+    if not absent.is_empty() { return absent }
+  }
+
+  suspects
 }
+
+fn is_about_presence(test: Test) -> Bool { test.steps.all(step => step is :exists | :strip) }
 
 pub fn of_setting(edit seen: Trace, faults: Faults, name: Str) -> List<Need> {
   needed = when_needed(edit seen, faults, name)
@@ -89,8 +100,8 @@ pub fn rejections(edit seen: Trace) -> List<Rejection> {
   var found = Set<Rejection>()
   for stop in seen.stops.keys() {
     for cause in causes(edit seen, stop) {
-      if cause.is_empty() or not cause.all(((variable, _)) => seen.tests.has(variable)) { continue }
       names = Set.of(facts(seen, cause).map(fact => fact.test.name)).keys()
+      if names.is_empty() or not is_certain(seen, stop, cause) { continue }
       when = seen.logic.project(seen.logic.both(stop.path, seen.logic.of_cube(cause)))
       for cube in simplest_cover(edit seen, when, when) {
         found.add(Rejection { names: copy names, when: facts(seen, cube), place: stop.place })
@@ -135,7 +146,7 @@ fn names_in(seen: Trace, condition: Condition) -> Set<Text> {
 }
 
 fn facts(seen: Trace, cube: Cube) -> List<Fact> {
-  cube.map(((variable, holds)) => Fact { test: seen.tests[variable], holds })
+  cube.filter_map(((variable, holds)) => Fact { test: try seen.tests.get(variable), holds })
 }
 
 // Covers `lower` within `upper`, ignoring what can't happen, such as a setting with two values.

@@ -24,7 +24,9 @@ pub data Use { steps: List<Step>, when: Condition, place: Place, lookup_place: P
 pub data Fault { name: Text, when: Condition, place: Place, reason: Reason }
 
 // The script stops with an error on `path`. The cause is what `path` adds to `base`.
-pub data Stop { path: Condition, base: Condition, place: Place }
+// The opaque variables before `first_chance` came before the last test of a setting, so they only
+// decide whether that test is reached.
+pub data Stop { path: Condition, base: Condition, first_chance: Variable, place: Place }
 
 pub data Trace {
   logic: Logic,

@@ -40,7 +40,13 @@ fn Walker.truth_of_reading(edit self, lookup: LookupId, taken: [Step]) -> Condit
   match taken.last() {
     some(:to_boolean | :lower | :upper | :length) => @truth_of_reading(lookup, earlier)
     some(:negate | :one_of([:text("")])) => @without(yes, @truth_of_reading(lookup, earlier))
-    else => @seen.passes(copy @seen.lookups[lookup].name, copy taken)
+    else => {
+      // Saying that such a value isn't blank keeps the walk off paths where it would have to be.
+      name = copy @seen.lookups[lookup].name
+      fails_if_blank = steps.run(taken, :text("")) is :gives(outcome) and not steps.is_true(outcome)
+      is_possible = if fails_if_blank { @seen.passes(name, []) } else { yes }
+      @both(is_possible, @seen.passes(name, copy taken))
+    }
   }
 }
 
@@ -66,13 +72,20 @@ fn Walker.decide_where(edit self, condition: Condition, id: NodeId) -> Condition
 }
 
 fn Walker.run_branch(edit self, condition: NodeId, then: NodeId, otherwise: NodeId) -> Value {
+  (first_variable, sightings) = (@seen.logic.next_variable(), @sightings)
   is_true = @decide(condition)
-  (outer_base, outer_nesting) = (@base, @nesting)
+  (entry, outer_base, outer_nesting, outer_chance) = (@path, @base, @nesting, @first_chance)
+  if @sightings != sightings {
+    @first_chance = first_variable
+    if is_true == no or is_true == @path { @blame_earlier_tests() }
+  }
+
   @enter_branch(is_true)
   var value = @only_where(is_true, walker => walker.evaluate(then))
   @merge(edit value, @only_where(@without(yes, is_true), walker => walker.evaluate(otherwise)))
   @base = outer_base
   @nesting = outer_nesting
+  if @path == entry { @first_chance = outer_chance }
   value
 }
 

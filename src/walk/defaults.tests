@@ -78,3 +78,8 @@ test "a helper that returns None for an absent setting hasn't coped" {
   expect needs("def get(n):\n  if n in os.environ: return os.environ[n]\nsend(get('A'))")
     == "A required"
 }
+
+test "nor has one that's called where the setting is known to be absent" {
+  helper = "def get(n):\n  try: return os.environ[n]\n  except KeyError: return None\n"
+  expect needs(helper + "if 'A' not in os.environ: send(get('A'))") == "A required"
+}

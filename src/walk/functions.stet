@@ -10,7 +10,13 @@ type Callable {
 }
 
 // `texts` are the text arguments, in capitals, any of which may be a setting's name.
-type Frame { function: Callable, site: NodeId, texts: List<Text>, returned: Value = [] }
+type Frame {
+  function: Callable,
+  site: NodeId,
+  texts: List<Text>,
+  returned: Value = [],
+  lookup: LookupId? = none,  // its latest lookup of one of `texts`
+}
 
 // A function, and the path on which it was defined.
 type Definition { function: Callable, when: Condition }
@@ -81,6 +87,24 @@ fn Walker.call_function(edit self, function: Callable, arguments: Arguments) -> 
 
 fn Walker.work(self) -> Int { @visits + @seen.logic.work() }
 
+// A helper that's given a name, and returns None where that's absent, returns it for that reason.
+fn Walker.result_of(edit self, frame: Frame) -> Value {
+  lookup = frame.lookup else return frame.returned
+  is_set = @seen.is_set(copy @seen.lookups[lookup].name)
+  var value = @within(frame.returned, is_set)
+  for case in @within(frame.returned, @without(yes, is_set)) {
+    origin = if case.shape is :constant(:null) and case.origin is none {
+      some(lookup)
+    } else {
+      case.origin
+    }
+
+    @merge(edit value, [Case { ..case, origin }])
+  }
+
+  value
+}
+
 fn Walker.is_idle(edit self, function: Callable, arguments: Arguments) -> Bool {
   some(some(idle)) = @idle_work.get(function.node) else return false
   idle > max_idle_work
@@ -107,7 +131,7 @@ fn Walker.run_function(edit self, function: Callable, arguments: Arguments) -> V
   _ = @evaluate(definition.body)
   _ = @leave_function(if definition.is_generator { @unknown() } else { @constant(:null) })
 
-  returned = copy @frames[@frames.size - 1].returned
+  returned = @result_of(copy @frames[@frames.size - 1])
   @path = @coverage(returned)
   value = if definition.is_generator { @unknown() } else { @note_defaults(returned) }
   _ = @frames.pop()

@@ -67,6 +67,10 @@ fn Walker.look_up_name(edit self, name: Str, fallback: Value?) -> Value {
   lookup = @add_lookup(name)
   is_set = @seen.is_set(name)
   var value = @within(@certain(:reading(lookup, [])), is_set)
+  if edit @frames.last() is some(frame) {
+    if frame.texts.any(text => name.upper_ascii().contains(text)) { frame.lookup = lookup }
+  }
+
   absent = match fallback {
     some(given) => {
       cases = @within(given, @path)

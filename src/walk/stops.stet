@@ -3,7 +3,7 @@ part of walk
 
 fn Walker.add_stop(edit self, base: Condition) {
   if @path == no { return }
-  stop = Stop { path: @blurred_path(base), base, place: @place(@at) }
+  stop = Stop { path: @blurred_path(base), base, first_chance: @first_chance, place: @place(@at) }
   @seen.stops.add(stop)
 }
 
@@ -50,4 +50,10 @@ fn Walker.enter_branch(edit self, is_true: Condition) {
   } else {
     :in_other_test
   }
+}
+
+// A test of a setting has only one outcome here, so it's the tests before it that decided that.
+fn Walker.blame_earlier_tests(edit self) {
+  tested = @seen.logic.support(@base).filter(variable => @seen.tests.has(variable))
+  @base = @seen.logic.forget(copy @base, tested)
 }

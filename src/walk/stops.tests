@@ -48,3 +48,32 @@ test "a switch that's on by default isn't blamed for what it needs" {
   expect needs("if os.getenv('SMS', '1') == '1' and not os.getenv('T'): raise E")
     == "SMS optional; T when SMS is '1', or SMS isn't set"
 }
+
+test "an unknown test on the way doesn't excuse a setting that's then checked" {
+  source = each(
+    "if late(): exit()\n  if not os.getenv('T'): raise E",
+    "if late(): exit()\n  if os.getenv('T'): exit()\n  raise E",
+  )
+  expect needs("if os.getenv('SMS'):\n  " + source) == "SMS optional; T when SMS is filled in"
+}
+
+test "a setting that has some other value doesn't excuse one that's absent" {
+  expect needs("m = os.environ['M']\nsend(m)\nif m != 'a' and not os.getenv('T'): raise E")
+    == "M required; T when M isn't 'a'"
+}
+
+test "a check counts even if an earlier test has settled it" {
+  expect needs("if 'A' in os.environ: exit()\nif late():\n  if not os.getenv('A'): raise E")
+    == "A required"
+}
+
+test "a setting with a value isn't also taken to be blank" {
+  source = """
+    if os.getenv('M') == '1':
+      if 'A' in os.environ and os.getenv('M'): exit()
+      def check():
+        if not os.getenv('A'): raise E
+      check()
+    """
+  expect needs(source) == "A when M is '1'; M optional"
+}

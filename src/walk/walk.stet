@@ -18,7 +18,7 @@ part lists
 part dictionaries
 part classes, exceptions, imports, leftovers, blur, defaults
 
-import ../logic { Condition, Logic, TooComplex, no, yes }
+import ../logic { Condition, Logic, TooComplex, Variable, no, yes }
 import ../sheet { Default, Fallback, Gap, GapKind, Kind, Place, Reason }
 import ../steps { Order, Step }
 import ../syntax {
@@ -41,6 +41,7 @@ type Walker {
   at: NodeId = 0,
   path: Condition = yes,
   base: Condition = yes,  // the path before the tests that would be to blame for a stop here
+  first_chance: Variable = 0,  // as in a Stop
   before_cases: Condition = yes,  // the path before it was split by the cases of a value
   nesting: Nesting = :outside,
   frames: List<Frame> = [],
@@ -153,7 +154,7 @@ fn Walker.evaluate_form(edit self, id: NodeId) -> Value {
 }
 
 fn Walker.run_block(edit self, statements: [NodeId]) -> Value {
-  outer_base = @base
+  (outer_base, outer_chance) = (@base, @first_chance)
   for statement in statements {
     entry = @path
     _ = @evaluate(statement)
@@ -163,6 +164,7 @@ fn Walker.run_block(edit self, statements: [NodeId]) -> Value {
   }
 
   @base = outer_base
+  @first_chance = outer_chance
   @unknown()
 }
 

@@ -1,0 +1,152 @@
+#!/usr/bin/env python3
+"""Compares `check` with what really happens when Python runs generated scripts.
+
+A script that fails has to be reported. One that doesn't depend on chance has to be reported only
+if it fails, unless it has a lookup that's never reached, which the tool assumes to matter. Usage: against_python.py [SEED]
+"""
+import functools
+import itertools
+import os
+import random
+import re
+import subprocess
+import sys
+import types
+
+SCRIPTS, FILES, NAMES = 300, 12, 4
+VALUES = [None, None, "1", "0", "7", "yes"]
+
+HELPERS = """\
+def need(name):
+    value = os.environ.get(name)
+    if not value:
+        raise RuntimeError(name)
+    return value
+def flag(name, default=False):
+    value = os.getenv(name)
+    if value is None:
+        return default
+    return value.lower() in ("1", "yes")
+def get(name, default=None):
+    try:
+        return os.environ[name]
+    except KeyError:
+        return default
+class Box:
+    def __init__(self, item):
+        self.item = item
+"""
+
+
+class Writer:
+    """Writes a script that reads only its own settings, so that one check can cover many."""
+
+    def __init__(self, rng, number):
+        self.rng, self.has_chance = rng, number % 2 == 1
+        self.names = [f"S{number}_{letter}" for letter in "ABCD"[:NAMES]]
+
+    def fill(self, choices, depth):
+        """Picks a pattern, in which <name>, <value> and <test> stand for random parts."""
+        parts = {"name": lambda: repr(self.rng.choice(self.names)),
+                 "value": lambda: self.value(depth - 1), "test": lambda: self.test(depth - 1)}
+        return re.sub(r"<(\w+)>", lambda found: parts[found[1]](), self.rng.choice(choices))
+
+    def value(self, depth):
+        simple = ["os.getenv(<name>)", "os.getenv(<name>, '5')", "get(<name>)", "get(<name>, '5')",
+                  "os.environ[<name>]", "need(<name>)", "x", "y", "x", "y"]
+        compound = ["(<value> or <value>)", "(<value> or '5')", "(<value> if <test> else <value>)",
+                    "Box(<value>).item", "{'k': <value>}['k']", "os.getenv(<name>, <value>)"]
+        return self.fill(simple + compound if depth > 0 else simple, depth)
+
+    def test(self, depth):
+        simple = ["flag(<name>)", "flag(<name>, True)", "<name> in os.environ", "<value>",
+                  "<value> == '1'", "<value> is None"] + ["chance()"] * 2 * self.has_chance
+        compound = ["not (<test>)", "(<test> and <test>)", "(<test> or <test>)"]
+        return self.fill(simple + compound if depth > 0 else simple, depth)
+
+    def block(self, depth):
+        lines = []
+        for _ in range(self.rng.randint(1, 3)):
+            if depth > 0 and self.rng.random() < 0.5:
+                lines += [f"if {self.test(1)}:", *self.block(depth - 1)]
+                if self.rng.random() < 0.4:
+                    lines += ["else:", *self.block(depth - 1)]
+                continue
+            lines.append(self.fill([
+                "x = <value>", "y = <value>", "x = <value>", "print(<value>)", "send(<value>)",
+                "send(f'{y}/{x}')", "print(<value>.upper())", "if <test>: return",
+                "if [n for n in (<name>, <name>) if not os.getenv(n)]: raise RuntimeError",
+                "if x: send(x)", "for v in [x, y]: v is None or send(v)",
+            ], 2))
+        return ["    " + line for line in lines]
+
+    def script(self):
+        return "\n".join([HELPERS, "def main():", "    x = y = '5'", *self.block(2), "main()", ""])
+
+
+def send(value):
+    if "None" in str(value):
+        raise TypeError
+
+
+@functools.cache
+def compiled(source):
+    return compile(source, "script", "exec")
+
+
+def can_fail(source, settings, reach=None):
+    code = compiled(source)
+    for outcomes in itertools.product([False, True], repeat=min(source.count("chance()"), 8)):
+        chances = itertools.cycle(outcomes)
+        try:
+            exec(code, {"os": types.SimpleNamespace(environ=settings, getenv=settings.get), "send": send,
+                        "chance": lambda: next(chances), "print": lambda _: None, "reach": reach})
+        except (KeyError, TypeError, AttributeError, RuntimeError):
+            return True
+    return False
+
+
+def reaches_every_lookup(source, names):
+    reached = set()
+    traced, count = re.subn(r"'S\d+_\w'", lambda name: f"reach({name.start()}, {name[0]})", source)
+    for values in itertools.product(set(VALUES), repeat=len(names)):
+        settings = {name: value for name, value in zip(names, values) if value is not None}
+        can_fail(traced, settings, lambda at, name: reached.add(at) or name)
+    return len(reached) == count
+
+
+def main():
+    rng = random.Random(int(sys.argv[1]) if len(sys.argv) > 1 else 1)
+    writers = [Writer(rng, number) for number in range(SCRIPTS)]
+    sources = [writer.script() for writer in writers]
+    os.makedirs("scripts", exist_ok=True)
+    for number, source in enumerate(sources):
+        with open(f"scripts/S{number}_.py", "w") as file:
+            file.write(source)
+
+    is_exact = [not w.has_chance and reaches_every_lookup(s, w.names) for w, s in zip(writers, sources)]
+    assert sum(is_exact) > SCRIPTS / 5
+    failures = 0
+    for _ in range(FILES):
+        drawn = {name: rng.choice(VALUES) for writer in writers for name in writer.names}
+        settings = {name: value for name, value in drawn.items() if value is not None}
+        with open("filled.env", "w") as file:
+            file.writelines(f"{name}={value}\n" for name, value in settings.items())
+        run = subprocess.run(
+            [os.environ["PROGRAM"], "check", "filled.env", "scripts"], capture_output=True, text=True)
+        assert run.returncode == 1 and "may read more" not in run.stdout, run.stderr + run.stdout[-500:]
+
+        # The other problems are about values that a script runs with, but misunderstands.
+        fatal = re.findall(r"^Problem: .*(?:needs a value|stops with).*", run.stdout, re.MULTILINE)
+        reported = {int(number) for number in re.findall(r"S(\d+)_", "\n".join(fatal))}
+        for number, (writer, source) in enumerate(zip(writers, sources)):
+            fails = can_fail(source, settings)
+            failures += fails
+            if fails != (number in reported) and (fails or is_exact[number]):
+                own = {name: drawn[name] for name in writer.names}
+                sys.exit(f"fails: {fails}, but reported: {not fails}, with {own}\n{source[len(HELPERS):]}")
+
+    assert 0.2 < failures / (SCRIPTS * FILES) < 0.8, f"{failures} runs failed, which tests too little"
+
+
+main()
