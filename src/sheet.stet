@@ -80,6 +80,7 @@ pub fn Setting.has_conflict(self) -> Bool {
 
 pub table GapKind | words: Str {
   not_python      | "isn't valid Python 3, so the script was skipped"
+  too_deep        | "is in a script that's nested too deeply, so that was skipped"
   computed_name   | "reads a setting whose name is only known when the script runs"
   all_settings    | "uses the whole environment"
   other_code      | "uses code that may read settings, and that isn't among the scripts"

@@ -1,5 +1,6 @@
 """Parses scripts with ast, and rewrites each tree in the few forms that syntax.stet declares."""
 import ast
+import sys
 import warnings
 
 from stet import (
@@ -22,15 +23,18 @@ TEMPORARY = "<temporary>"
 
 def parse(sources):
     warnings.simplefilter("ignore")  # Python would warn of such things as "\d" in a string.
+    sys.setrecursionlimit(5000)  # Each `elif` is nested in the one before it.
     nodes, scripts = [], []
     for script, source in enumerate(sources):
         start = len(nodes)
         try:
             scripts.append(Parsed.tree(Lowering(script, nodes).block(ast.parse(source).body)))
-        except (SyntaxError, ValueError, RecursionError, MemoryError) as error:
+        except (RecursionError, MemoryError):
+            del nodes[start:]
+            scripts.append(Parsed.too_deep)
+        except (SyntaxError, ValueError) as error:
             # The error's message is left out, since it can quote the file, and that may be a
             # settings file that was named by mistake.
-            del nodes[start:]
             scripts.append(Parsed.invalid(getattr(error, "lineno", None) or 1))
     return Forest(nodes, scripts)
 

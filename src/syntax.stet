@@ -78,7 +78,7 @@ pub type Form =
 // `script` is a position in the list of sources.
 pub data Node { script: Int, line: Int, form: Form }
 
-pub type Parsed = tree(NodeId) | invalid(line: Int)
+pub type Parsed = tree(NodeId) | invalid(line: Int) | too_deep
 
 // The trees of several scripts. A node comes after all of its children.
 pub data Forest { nodes: List<Node>, scripts: List<Parsed> }

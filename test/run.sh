@@ -1,7 +1,61 @@
 #!/bin/sh
-# Tests the output and exit codes of the built program, $PROGRAM. It runs in an empty folder.
+# Tests the built program, $PROGRAM, on real files. It runs in an empty folder.
 set -eu
 
+# Runs a command, saves what it prints in the file out, and checks its exit code.
+expect_exit() {
+  expected_code=$1
+  shift
+  code=0
+  "$PROGRAM" "$@" > out 2>&1 || code=$?
+  if [ "$code" != "$expected_code" ]; then
+    echo "$*: expected exit code $expected_code, but got $code: $(tail out)"
+    exit 1
+  fi
+}
+
+expect_text() {
+  grep -qF -- "$1" out || { echo "expected '$1', but got: $(tail out)"; exit 1; }
+}
+
+# The README's example, from the template to a file that passes.
+cp -R "$(dirname "$0")/../example/rescue" .
+expect_exit 0 template rescue --out foster.env
+test "$(ls -l foster.env | cut -c1-10)" = "-rw-------"
+expect_exit 1 check foster.env rescue
+printf '%s\n' FOSTER_SHEET=fosters.csv SMTP_HOST=mail.example SMS_ENABLED=yes > foster.env
+expect_exit 1 check foster.env rescue
+expect_text 'SMS_TOKEN needs a value'
+echo SMS_TOKEN=hunter2 >> foster.env
+expect_exit 0 check foster.env rescue
+expect_exit 2 template rescue --out foster.env
+grep -q hunter2 foster.env
+
+# A script is never run.
 echo 'open("ran", "w")' > script.py
-"$PROGRAM" list script.py
+expect_exit 0 list script.py
 test ! -e ran
+
+# Nesting is followed as far as Python can parse it, and reported beyond that.
+{ echo 'if f(): pass'; seq 800 | sed 's/.*/elif f(): pass/'; echo "else: os.environ['A']"; } > long.py
+expect_exit 0 list long.py
+expect_text 'Found 1 setting.'
+{ printf 'x = 1'; seq 50000 | sed 's/.*/+1/' | tr -d '\n'; } > deep.py
+expect_exit 3 list deep.py
+expect_text 'nested too deeply'
+
+# Far more than a volunteer would write: 500 scripts, with 2,000 settings.
+mkdir many
+cp rescue/config.py many
+for n in $(seq 500); do
+  cat > "many/job$n.py" <<END
+import os, config
+def main():
+    if config.flag("ON_$n"):
+        for row in rows(config.need("SHEET_$n")):
+            send(row, os.getenv("TOKEN_$n"), int(os.getenv("TRIES_$n", 3)), config.SMTP_HOST)
+main()
+END
+done
+expect_exit 0 list many
+expect_text 'Found 2,007 settings.'

@@ -64,13 +64,15 @@ fn Walker.start_process(edit self) {
   @supplied = @add_object(Object { kind: :dictionary })
 }
 
+fn Walker.skip_script(edit self, script: Int, line: Int, kind: GapKind) {
+  @seen.gaps.add(Gap { place: Place { script: @script_names[script], line }, kind })
+}
+
 fn Walker.run_module(edit self, script: Int, object: ObjectId, name: Str) {
   root = match @forest.scripts[script] {
     :tree(root) => root
-    :invalid(line) => {
-      place = Place { script: @script_names[script], line }
-      return @seen.gaps.add(Gap { place, kind: :not_python })
-    }
+    :invalid(line) => return @skip_script(script, line, :not_python)
+    :too_deep => return @skip_script(script, 1, :too_deep)
   }
 
   @module_scopes[script] = object
