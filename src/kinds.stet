@@ -36,7 +36,7 @@ pub fn comparisons(uses: [Use]) -> List<Comparison> {
     [.., :one_of(choices)] = use.steps else continue
     before = use.steps[..use.steps.size - 1]
     words = choices.filter(choice => choice is :text(word) and not word.is_empty())
-    if not words.is_empty() and before.all(step => step is :lower | :upper | :strip) {
+    if not words.is_empty() and before.all(step => step.is_tidying()) {
       found.push_unique(Comparison { steps: use.steps, words, place: use.lookup_place })
     }
   }

@@ -68,7 +68,9 @@ fn blamed(seen: Trace, stop: Stop, cause: Cube) -> List<Text> {
   suspects
 }
 
-fn is_about_presence(test: Test) -> Bool { test.steps.all(step => step is :exists | :strip) }
+fn is_about_presence(test: Test) -> Bool {
+  test.steps.all(step => step is :exists or step.is_tidying())
+}
 
 pub fn of_setting(edit seen: Trace, faults: Faults, name: Str) -> List<Need> {
   needed = when_needed(edit seen, faults, name)

@@ -11,6 +11,8 @@ pub type Step =
   | lower
   | upper
   | strip
+  | trim(characters: Text, at_start: Bool, at_end: Bool)
+  | replace(Text, Text)
   | length
   | to_integer
   | to_number
@@ -26,6 +28,11 @@ pub type Step =
   | contains(Text)
   | split(Text)  // at whitespace, if the separator is empty
   | each_part    // the steps after this apply to each part of a split
+
+// These turn text into much the same text.
+pub fn Step.is_tidying(self) -> Bool {
+  self is :lower | :upper | :strip | :trim(_, _, _) | :replace(_, _)
+}
 
 // These raise an exception if they're given the wrong text.
 pub fn Step.is_conversion(self) -> Bool {
@@ -137,6 +144,8 @@ fn apply_to_text(step: Step, text: Str) -> Outcome {
     :lower => :gives(:text(unicode.lower(text)))
     :upper => :gives(:text(unicode.upper(text)))
     :strip => :gives(:text(unicode.trim(text)))
+    :trim(characters, at_start, at_end) => :gives(:text(trim(text, characters, at_start, at_end)))
+    :replace(from, to) if not from.is_empty() => :gives(:text(text.replace(from, to)))
     :length => :gives(:integer(text.char_count()))
     :to_integer | :to_number => parse_number(text, is_whole: step is :to_integer)
     :parse_boolean => {
@@ -151,6 +160,18 @@ fn apply_to_text(step: Step, text: Str) -> Outcome {
     :contains(piece) => answer(text.contains(piece))
     else => :unknown
   }
+}
+
+fn trim(text: Str, characters: Str, at_start: Bool, at_end: Bool) -> Text {
+  (all, unwanted) = (text.char_list(), characters.char_list())
+  first = all.find_where(c => not unwanted.has(c)) else return ""
+  last = all.find_last_where(c => not unwanted.has(c)) else return ""
+  var kept = ""
+  for at, c in all {
+    if (at >= first or not at_start) and (at <= last or not at_end) { kept.push_char(c) }
+  }
+
+  kept
 }
 
 pub fn is_equal(a: Literal, b: Literal) -> Bool {

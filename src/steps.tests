@@ -47,3 +47,9 @@ test "JSON and strtobool" {
 }
 
 test "no text makes a step panic" (steps: List<Step>, text: Text) { _ = on(text, steps) }
+
+test "characters are trimmed from either end" {
+  expect on("/é/a/é/", [:trim("/é", true, false)]) == :gives(:text("a/é/"))
+  expect on("/a//", [:trim("/", false, true)]) == :gives(:text("/a"))
+  expect on("1,000", [:replace(",", ""), :to_integer]) == :gives(:integer(1000))
+}

@@ -85,6 +85,10 @@ fn text_step(method: Str, arguments: [Value]) -> Step? {
     ("lower" | "casefold", []) => :lower
     ("upper", []) => :upper
     ("strip", []) => :strip
+    ("strip" | "lstrip" | "rstrip", [characters]) =>
+      :trim(try only_text(characters), method != "rstrip", method != "lstrip")
+    ("lstrip" | "rstrip", []) => :trim(" \t\r\n", method == "lstrip", method == "rstrip")
+    ("replace", [from, to]) => :replace(try only_text(from), try only_text(to))
     ("isdigit" | "isdecimal" | "isnumeric", []) => :is_digits
     ("startswith", [start]) => :starts_with(try only_text(start))
     ("endswith", [end]) => :ends_with(try only_text(end))
@@ -94,9 +98,16 @@ fn text_step(method: Str, arguments: [Value]) -> Step? {
   }
 }
 
+// It matters that an empty default stays empty, since a script may go on to stop at that.
+fn keeps_empty(method: Str) -> Bool {
+  method is "title" | "capitalize" | "encode" | "decode" | "removeprefix" | "removesuffix"
+    | "splitlines"
+}
+
 fn Walker.call_text_method(edit self, text: Case, method: Str, arguments: Arguments) -> Value {
   if text_step(method, arguments.positional) is some(step) { return @apply_case(text, step) }
   if method == "format" { return @format_method(text, arguments) }
+  if only_text([text]) == "" and keeps_empty(method) { return [text] }
   @escape_case(text)
   unknown = @call_unknown(arguments)
   if method == "join" { @certain(:built([])) } else { unknown }

@@ -77,3 +77,8 @@ test "a setting with a value isn't also taken to be blank" {
     """
   expect needs(source) == "A when M is '1'; M optional"
 }
+
+test "an empty default is still empty after it's tidied" {
+  tidy = each("rstrip('/')", "replace(' ', '')", "lstrip()", "encode()")
+  expect needs("if not os.getenv('A', '').{tidy}: exit(1)") == "A required"
+}
