@@ -398,8 +398,8 @@ class Lowering(ast.NodeVisitor):
             exceptions = [exception_name(t) for t in types if t]
             handlers.append(Handler(exceptions, self.block(handler.body), any(map(gives_value, handler.body))))
         only_assigns = all(map(gives_value, node.body))
-        attempt = Attempt(self.block(node.body), only_assigns, handlers, self.block(node.orelse))
-        return self.steps(self.add(Form.attempt(attempt)), self.block(node.finalbody))
+        body, otherwise, final = (self.block(part) for part in (node.body, node.orelse, node.finalbody))
+        return self.add(Form.attempt(Attempt(body, only_assigns, handlers, otherwise, final)))
 
     visit_TryStar = visit_Try
 

@@ -30,7 +30,13 @@ pub data Class { title: Text, bases: List<NodeId>, fields: List<Text>, body: Nod
 pub data Handler { exceptions: List<Text>, body: NodeId, gives_value: Bool }
 
 // `only_assigns` is true if the body does nothing but assign and return values.
-pub data Attempt { body: NodeId, only_assigns: Bool, handlers: List<Handler>, otherwise: NodeId }
+pub data Attempt {
+  body: NodeId,
+  only_assigns: Bool,
+  handlers: List<Handler>,
+  otherwise: NodeId,
+  finally: NodeId,
+}
 
 // `changes` lists the variables that the body assigns. A `while` has no target or items.
 pub data Loop {

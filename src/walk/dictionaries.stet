@@ -59,11 +59,11 @@ fn Walker.put(edit self, id: ObjectId, key: Value, value: Value) {
 fn Walker.put_all(edit self, id: ObjectId, source: Value) {
   _ = @each_case(source, (walker, case) => {
     other = walker.dictionary_in(case) else {
-      walker.objects[id].is_open = true
+      walker.open_up(id, walker.path)
       return walker.consume([[case]])
     }
 
-    if walker.objects[other].is_open { walker.objects[id].is_open = true }
+    if walker.is_open(other) { walker.open_up(id, walker.path) }
     for key, value in copy walker.objects[other].slots {
       _ = walker.only_where(walker.coverage(value), inner => {
         inner.store(id, key, value)
@@ -86,7 +86,7 @@ fn Walker.entry(edit self, id: ObjectId, key: Value) -> Value {
   })
 
   // An unknown change may have added the entry, or replaced it.
-  if @objects[id].is_open {
+  if @is_open(id) {
     is_changed = @maybe()
     found = @within(found, @without(yes, is_changed))
     @merge(edit found, @within(@unknown(), is_changed))
@@ -110,7 +110,7 @@ fn Walker.entry_chosen_by(edit self, id: ObjectId, reading: Case) -> Value {
 fn Walker.required_entry(edit self, id: ObjectId, key: Value) -> Value {
   entry = @path
   var found = @entry(id, key)
-  is_absent = if @objects[id].is_open { no } else { @without(@path, @coverage(found)) }
+  is_absent = if @is_open(id) { no } else { @without(@path, @coverage(found)) }
   @merge(edit found, @only_where(is_absent, walker => walker.throw("KeyError", entry)))
   @or_unknown(found)
 }
@@ -145,7 +145,7 @@ fn Walker.call_dictionary_method(
 }
 
 fn Walker.list_entries(edit self, id: ObjectId, with_keys: Bool) -> Value {
-  var entries = Contents { others: if @objects[id].is_open { @unknown() } else { [] } }
+  var entries = Contents { others: if @is_open(id) { @unknown() } else { [] } }
   for key, value in copy @objects[id].slots {
     pair = Contents { items: [@constant(:text(key)), value] }
     entries.items.push(if with_keys { @within(@new_list(pair), @coverage(value)) } else { value })
@@ -158,7 +158,7 @@ fn Walker.list_entries(edit self, id: ObjectId, with_keys: Bool) -> Value {
 fn Walker.spread_keywords(edit self, value: Value, edit arguments: Arguments) {
   if value is [only] and @dictionary_in(only) is some(id) {
     for key, stored in copy @objects[id].slots { arguments.keywords[key] = @or_unknown(stored) }
-    if @objects[id].is_open { arguments.has_more = true }
+    if @is_open(id) { arguments.has_more = true }
   } else {
     @escape(value)
     arguments.has_more = true

@@ -90,6 +90,11 @@ fn Walker.run_attempt(edit self, id: NodeId) -> Value {
   @base = outer_base
   @path = finished
   _ = @evaluate(attempt.otherwise)
-  @path = @either(@path, handled)
+  going_on = @either(@path, handled)
+
+  // A `finally` also runs on the paths that have returned.
+  @path = entry
+  _ = @evaluate(attempt.finally)
+  @path = @both(@path, going_on)
   @unknown()
 }

@@ -48,3 +48,7 @@ test "a variable or an object that's only made if a setting is set" {
   expect needs("client = None\nif os.getenv('A'): client = connect()\nif client: client.send()")
     == "A optional"
 }
+
+test "a finally runs after a return" {
+  expect needs("def f(a):\n  try: return\n  finally: send(a)\nf(os.getenv('A'))") == "A required"
+}

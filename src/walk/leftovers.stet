@@ -99,8 +99,7 @@ fn Walker.run_unreached(edit self) {
 
 fn Walker.reads_settings(self, shape: Shape) -> Bool {
   match shape {
-    :external(name) =>
-      name is "os.getenv" or is_environment(name) or is_environment(name.cut_last('.').0)
+    :external(name) => reads_environment(name)
     :function(function) => @helpers.has(function.node)
     else => false
   }

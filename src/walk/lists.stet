@@ -18,7 +18,7 @@ fn Walker.extend(edit self, list: ObjectId, contents: Contents) {
   for item in contents.items {
     present = @blur(item)
     if @is_clutter(list, present) {
-      @objects[list].is_open = true
+      @open_up(list, @path)
     } else {
       @objects[list].items.push(present)
     }
@@ -27,15 +27,22 @@ fn Walker.extend(edit self, list: ObjectId, contents: Contents) {
   @note_change(list)
   if not contents.others.is_empty() {
     @escape(contents.others)
-    @objects[list].is_open = true
+    @open_up(list, @coverage(contents.others))
   }
 }
+
+fn Walker.open_up(edit self, id: ObjectId, condition: Condition) {
+  open = @either(@objects[id].open, @project(condition))
+  @objects[id].open = open
+}
+
+fn Walker.is_open(edit self, id: ObjectId) -> Bool { @both(@objects[id].open, @path) != no }
 
 fn Walker.note_change(edit self, id: ObjectId) {
   @objects[id].escaped = no
 
   // The walk makes one turn of a loop over unknown items, and that may stand for many.
-  if id < @objects_before_loop { @objects[id].is_open = true }
+  if id < @objects_before_loop { @open_up(id, @path) }
 }
 
 fn Walker.contents(edit self, value: Value) -> Contents {
@@ -43,7 +50,7 @@ fn Walker.contents(edit self, value: Value) -> Contents {
   found.others = @each_case(value, (walker, case) => match case.shape {
     :object(id) if walker.objects[id].kind is :list | :dictionary => {
       found.items.append(walker.items_of(id))
-      if walker.objects[id].is_open { walker.unknown() } else { [] }
+      walker.within(walker.unknown(), walker.objects[id].open)
     }
     :reading(_, [.., :split(_)]) => walker.apply_case(case, :each_part)
     :constant(:null) => walker.crash(case.origin, "TypeError")
@@ -67,7 +74,7 @@ fn Walker.items_of(edit self, id: ObjectId) -> List<Value> {
 // Returns a list's items, if each is sure to be at its position.
 fn Walker.exact_items(edit self, case: Case) -> List<Value>? {
   :object(id) = case.shape else return none
-  if @objects[id].kind is not :list or @objects[id].is_open { return none }
+  if @objects[id].kind is not :list or @is_open(id) { return none }
   items = @items_of(id)
   if items.all(item => @coverage(item) == @path) { items } else { none }
 }
@@ -133,7 +140,7 @@ fn Walker.lose_track(edit self, id: ObjectId) {
   items = (copy @objects[id].items).map(item => @overwrite(item, []))
   @objects[id].items = items
   for key in @objects[id].slots.keys() { @store(id, key, []) }
-  @objects[id].is_open = true
+  @open_up(id, @path)
 }
 
 fn Walker.escape_object(edit self, id: ObjectId) {

@@ -41,3 +41,8 @@ test "a later turn of a loop may go another way" {
   )
   expect needs("a = os.getenv('A')\n" + source) == "A required"
 }
+
+test "a list that's split from an empty default is empty" {
+  expect needs("to = [x for x in os.getenv('A', '').split(',') if x]\nif not to: raise E")
+    == "A required"
+}

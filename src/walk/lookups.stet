@@ -10,6 +10,11 @@ fn is_environment(name: Str) -> Bool {
   name is "os.environb" or name == environment or name == environment_copy
 }
 
+// Whether this is the environment, or a function that reads it.
+fn reads_environment(name: Str) -> Bool {
+  name is "os.getenv" | "os.getenvb" or is_environment(name) or is_environment(name.cut_last('.').0)
+}
+
 fn is_only_environment(value: Value) -> Bool {
   value is [Case { shape: :external(name), .. }] and is_environment(name)
 }

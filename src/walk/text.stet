@@ -24,12 +24,21 @@ fn Walker.format(edit self, parts: [Value]) -> Value {
 }
 
 // `str(None)` doesn't crash, so the harm is only done if the text is then used.
-fn Walker.to_text(edit self, value: Value) -> Value {
+fn Walker.to_text(edit self, value: Value) -> Value fails TooComplex {
   @each_case(value, (walker, case) => match case.shape {
     :constant(:null) if case.origin is some(lookup) =>
       walker.certain(:built([Ingredient { lookup, when_none: walker.path }]), lookup)
     :constant(literal) => walker.certain(:constant(:text(steps.text_of(literal))), case.origin)
     :reading(_, _) | :built(_) | :argument => [case]
+    :object(id) => {
+      held = walker.objects[id].items + walker.objects[id].slots.values()
+      walker.mix(
+        walker.to_text(
+          held.flat_map(item => copy item).filter(inner => inner.shape is not :object(_))
+        )
+      )
+    }
+    :external(_) => walker.consume([[case]])
     else => walker.unknown()
   })
 }

@@ -27,3 +27,10 @@ test "problems may be counted before the script stops" {
     """
   expect needs(source) == "A required; B required"
 }
+
+test "text may be filled in from a dictionary" {
+  source = "c = \{'a': os.getenv('A')}\n"
+  expect needs(source + "print('%(a)s' % c)") == "A optional"
+  expect needs(source + "send('%(a)s' % c)") == "A required"
+  expect needs(each("'%(A)s' % os.environ", "partial(os.getenv, 'A')")) == "all_settings at a.py:1"
+}

@@ -26,7 +26,7 @@ type Object {
   slots: Map<Text, Value> = Map(),
   items: List<Value> = [],
   depth: Int = 0,  // the opaque depth of the path that made a list
-  is_open: Bool = false,  // whether it may hold more than is known
+  open: Condition = no,  // where it may hold more than is known
   escaped: Condition = no,  // where all that it now holds has escaped
   bases: List<ObjectId> = [],  // an instance's class, or a class's bases
   fields: List<Text> = [],  // a class's annotated attributes
@@ -148,7 +148,7 @@ fn Walker.escape_case(edit self, case: Case) {
     :constant(:null) => if case.origin is some(lookup) { @add_fault(lookup, :passed_on) }
     :reading(lookup, _) => @seen.lookups[lookup].is_used = true
     :built(ingredients) => @escape_text(ingredients)
-    :external(name) => if is_environment(name) { @add_gap(:all_settings) }
+    :external(name) => if reads_environment(name) { @add_gap(:all_settings) }
     :object(id) => @escape_object(id)
     :function(function) => @call_back(function)
     :constant(_) | :argument | :unknown => {}
