@@ -16,7 +16,8 @@ pub const yes = Condition(1)
 // Some conditions take exponential room. These limits stop them before memory runs out.
 pub data TooComplex {}
 
-const max_decisions = 10_000_000
+const max_decisions = 20_000_000
+const max_work = 5_000_000
 const max_cubes = 10_000
 
 type Decision { variable: Variable, low: Condition, high: Condition }
@@ -49,6 +50,13 @@ pub fn Logic.next_variable(self) -> Variable { @is_opaque.size }
 
 pub fn Logic.work(self) -> Int { @chosen.size }
 
+// Allows another job nearly the full amount of work, whatever the last one did.
+pub fn Logic.start_job(edit self) {
+  if @work() > max_work / 10 { @chosen.clear() }
+}
+
+pub fn Logic.is_full(self) -> Bool { @decisions.size > max_decisions }
+
 fn Logic.top(self, condition: Condition) -> Variable { @decisions[Int(condition)].variable }
 
 // Returns the condition for when `variable` is false, and for when it's true. No earlier variable
@@ -77,7 +85,7 @@ fn Logic.choose(edit self, test: Condition, then: Condition, otherwise: Conditio
   if test == no { return otherwise }
   if otherwise == no and (then == yes or then == test) { return test }
   if @chosen.get((test, then, otherwise)) is some(known) { return known }
-  if @chosen.size >= max_decisions { fail TooComplex {} }
+  if @work() >= max_work { fail TooComplex {} }
 
   variable = min(@top(test), min(@top(then), @top(otherwise)))
   (test_low, test_high) = @halves(test, variable)

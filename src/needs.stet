@@ -22,6 +22,7 @@ pub fn faults_by_name(edit seen: Trace) -> Faults {
 // Returns each combination of tests that's enough to cause a stop.
 fn causes(edit seen: Trace, stop: Stop) -> List<Cube> {
   if tested_in(seen, stop.path).is_empty() { return [] }
+  seen.logic.start_job()
   simplest_cover(edit seen, stop.path, seen.logic.either(stop.path, seen.logic.opposite(stop.base)))
 }
 
@@ -73,6 +74,7 @@ fn is_about_presence(test: Test) -> Bool {
 }
 
 pub fn of_setting(edit seen: Trace, faults: Faults, name: Str) -> List<Need> {
+  seen.logic.start_job()
   needed = when_needed(edit seen, faults, name)
 
   // Where the settings are wrong anyway, it does no harm to ask for this one too. That turns

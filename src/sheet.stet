@@ -81,6 +81,7 @@ pub fn Setting.has_conflict(self) -> Bool {
 pub table GapKind | words: Str {
   not_python      | "isn't valid Python 3, so the script was skipped"
   too_deep        | "is in a script that's nested too deeply, so that was skipped"
+  too_complex     | "has too many paths to follow them all"
   computed_name   | "reads a setting whose name is only known when the script runs"
   all_settings    | "uses the whole environment"
   other_code      | "uses code that may read settings, and that isn't among the scripts"

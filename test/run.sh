@@ -44,6 +44,15 @@ expect_text 'Found 1 setting.'
 expect_exit 3 list deep.py
 expect_text 'nested too deeply'
 
+# A script with exponentially many paths is a gap, and doesn't stop the others from being read.
+{
+  seq 40 | sed 's/.*/a& = bool(os.getenv("A&"))/'
+  seq 40 | sed 's/.*/if a& and done(): exit()/'
+} > tangled.py
+expect_exit 3 list tangled.py rescue
+expect_text 'tangled.py:1 has too many paths'
+expect_text 'SMTP_PASSWORD'
+
 # Far more than a volunteer would write: 500 scripts, with 2,000 settings.
 mkdir many
 cp rescue/config.py many

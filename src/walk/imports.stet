@@ -54,7 +54,9 @@ fn Walker.run_programs(edit self) {
 
 fn Walker.run_program(edit self, script: Int) {
   @start_process()
-  @run_module(script, @add_object(Object { kind: :module }), "__main__")
+  @run_job(Place { script: @script_names[script], line: 1 }, walker => {
+    walker.run_module(script, walker.add_object(Object { kind: :module }), "__main__")
+  })
 }
 
 fn Walker.start_process(edit self) {

@@ -74,11 +74,13 @@ fn Walker.run_uncalled(edit self) {
       @path = when
       @at = id
       @is_in_unused_helper = not named.may_call(forest, function)
-      if function.owner is some(class) and function.binding is not :static_method {
-        @call_back_method(function, class)
-      } else {
-        @call_back(function)
-      }
+      @run_job(@place(id), walker => {
+        if function.owner is some(class) and function.binding is not :static_method {
+          walker.call_back_method(function, class)
+        } else {
+          walker.call_back(function)
+        }
+      })
     }
   }
 }
@@ -90,10 +92,12 @@ fn Walker.run_unreached(edit self) {
   for id, node in forest.nodes {
     if @is_reached[id] or written.has(id) { continue }
     reader = literal_lookup(forest, id) else continue
-    @scope = @module_scopes[node.script]
+    @scope = @module_scopes.get(node.script) else continue  // That script is already a gap.
     @at = id
     @path = yes
-    if @peek(reader) is some(shape) and @reads_settings(shape) { @escape(@evaluate(id)) }
+    if @peek(reader) is some(shape) and @reads_settings(shape) {
+      @run_job(@place(id), walker => walker.escape(walker.evaluate(id)))
+    }
   }
 }
 

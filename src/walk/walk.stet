@@ -27,7 +27,7 @@ import ../syntax {
 import ../trace { Fault, Lookup, LookupId, Stop, Trace, Use }
 
 // A helper is followed once for each call, which can take exponential time.
-const max_visits = 20_000_000
+const max_visits = 5_000_000
 
 type Walker {
   forest: read Forest,
@@ -59,6 +59,7 @@ type Walker {
   sightings: Int = 0,                    // of values that involve settings
   idle_work: Map<NodeId, Int?> = Map(),  // spent in each function, until it involves a setting
   visits: Int = 0,
+  visits_before_job: Int = 0,
 }
 
 pub fn walk(forest: Forest, script_names: [Text]) -> Trace {
@@ -78,6 +79,29 @@ pub fn walk(forest: Forest, script_names: [Text]) -> Trace {
   walker.seen
 }
 
+// Walks one program, or one function that nothing called. If that's too complex, it's a gap, and
+// the rest of the scripts are still walked.
+fn Walker.run_job(edit self, place: Place, job: fn(edit Walker) fails TooComplex) {
+  @seen.logic.start_job()
+  @visits_before_job = @visits
+  @written.clear()
+  {
+    if @seen.logic.is_full() { fail TooComplex {} }
+    job(edit self)
+    @path = yes
+    @settle(0)
+  } catch _ {
+    @seen.gaps.add(Gap { place, kind: :too_complex })
+    @frames.clear()
+    @turns.clear()
+    @catchers.clear()
+    @nesting = :outside
+    @objects_before_loop = 0
+    @base = yes
+    @seen.logic.start_job()
+  }
+}
+
 fn Walker.place(self, id: NodeId) -> Place {
   Place { script: @script_names[@forest.nodes[id].script], line: @forest.nodes[id].line }
 }
@@ -87,7 +111,7 @@ fn Walker.add_gap(edit self, kind: GapKind) { @seen.gaps.add(Gap { place: @place
 fn Walker.evaluate(edit self, id: NodeId) -> Value fails TooComplex {
   if @path == no { return [] }
   @visits += 1
-  if @visits > max_visits { fail TooComplex {} }
+  if @visits > @visits_before_job + max_visits { fail TooComplex {} }
 
   @is_reached[id] = true
   outer = replace(edit @at, id)
