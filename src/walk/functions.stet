@@ -15,6 +15,7 @@ type Frame {
   site: NodeId,
   texts: List<Text>,
   returned: Value = [],
+  raised: Condition = no,    // where the walk has carried on past a `raise`
   lookup: LookupId? = none,  // its latest lookup of one of `texts`
 }
 
@@ -129,7 +130,7 @@ fn Walker.run_function(edit self, function: Callable, arguments: Arguments) -> V
   if function.receiver is some(receiver) { given.positional.insert(0, @certain(:object(receiver))) }
   @bind(definition.parameters, function.closure, given)
   _ = @evaluate(definition.body)
-  _ = @leave_function(if definition.is_generator { @unknown() } else { @constant(:null) })
+  _ = @leave_function(@within(@constant(:null), @without(yes, @frames[@frames.size - 1].raised)))
 
   returned = @result_of(copy @frames[@frames.size - 1])
   @path = @coverage(returned)

@@ -79,3 +79,15 @@ test "an argument that only looks like part of the name isn't its place" {
   found = sheet_of("def send(how):\n  os.environ['SMS_TOKEN']\nsend('sms')")
   expect found.settings[0].places.map(place => place.line) == [2]
 }
+
+test "a function that ends by raising doesn't return None" {
+  source = """
+    def folder():
+      path = os.getenv('A')
+      if path: return path
+      if works('/tmp'): return '/tmp'
+      raise E
+    send(folder())
+    """
+  expect needs(source) == "A optional"
+}

@@ -12,6 +12,15 @@ fn Walker.throw(edit self, exception: Str, base: Condition) -> Value {
   @unknown()
 }
 
+// A function that ends by raising doesn't really return None, so nothing is to be blamed for that.
+fn Walker.run_raise(edit self, exception: Str) -> Value {
+  value = @throw(exception, @base)
+  var frame = @frames.pop() else return value
+  frame.raised = @either(frame.raised, @path)
+  @frames.push(frame)
+  value
+}
+
 // Exiting with 0 is a way of coping, so that ends the path, and what follows it isn't needed.
 fn Walker.exit(edit self, code: Value) -> Value {
   base = if code.size > 1 { @path } else { @base }

@@ -160,7 +160,7 @@ fn Walker.evaluate_form(edit self, id: NodeId) -> Value {
       value
     }
     :attempt(_) => @run_attempt(id)
-    :throw(exception) => @throw(exception, @base)
+    :throw(exception) => @run_raise(exception)
     :imported(name, level) => @import_module(name, level)
     :import_all(source) => @import_all(@evaluate(source))
     :other(operands) => @consume(operands.map(operand => @evaluate(operand)))
