@@ -14,8 +14,11 @@ fn Walker.note_defaults(edit self, take value: Value) -> Value {
     own_tests = @seen.variables_of(name)
     whatever_its_value = @seen.logic.forget(case.when, own_tests)
     is_absent = @without(whatever_its_value, @seen.is_set(name))
-    chosen =
-      value.filter(other => is_fresh(other, lookup, taken) and @both(other.when, is_absent) != no)
+    chosen = value.filter(
+      other => is_fresh(other, lookup, taken)
+        and @both(other.when, is_absent) != no
+        and not @is_rival(other, name)
+    )
     if chosen.is_empty() { continue }
 
     // A default usually stands in for a blank setting too.
@@ -36,6 +39,12 @@ fn is_fresh(other: Case, lookup: LookupId, taken: [Step]) -> Bool {
     :reading(id, _) => id != lookup and not is_test
     else => not is_test
   }
+}
+
+// Another setting that may be chosen even when this one is filled in isn't its default.
+fn Walker.is_rival(edit self, other: Case, name: Str) -> Bool {
+  other.shape is :reading(_, _)
+    and @both(other.when, @both(@seen.is_set(name), @seen.passes(name, []))) != no
 }
 
 fn Walker.add_defaults(edit self, lookup: LookupId, cases: [Case]) {

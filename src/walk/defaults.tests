@@ -83,3 +83,13 @@ test "nor has one that's called where the setting is known to be absent" {
   helper = "def get(n):\n  try: return os.environ[n]\n  except KeyError: return None\n"
   expect needs(helper + "if 'A' not in os.environ: send(get('A'))") == "A required"
 }
+
+test "a setting that's tried first isn't the default of one that's tried later" {
+  source = """
+    def folder():
+      for path in [os.getenv('B'), os.getenv('A'), '/tmp']:
+        if path and works(path) and fits(path) and is_free(path): return path
+    if ready(): x = folder()
+    """
+  expect not defaults(source).contains("value of B")
+}
