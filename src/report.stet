@@ -45,7 +45,8 @@ fn finding_words(known: Sheet, finding: Finding) -> Text {
     }
     :rejected(at) => {
       rejection = known.rejections[at]
-      "{rejection.place} stops with an error, given what you chose for {rejection.names.join(" and ")}."
+      names = rejection.names.join(" and ")
+      "{rejection.place} stops with an error, given what you chose for {names}."
     }
     :malformed(line) => "line {line} isn't of the form NAME=value, or its quotes don't match."
     :replaced(line) => "line {line} is replaced by a later line with the same name."

@@ -269,7 +269,8 @@ class Lowering(ast.NodeVisitor):
 
     def visit_Lambda(self, node):
         body = self.add(Form.leave_function(self.visit(node.body)))
-        return self.add(Form.function(Function("", self.parameters(node.args), body, False, texts_in([node.body]))))
+        function = Function("", self.parameters(node.args), body, False, texts_in([node.body]))
+        return self.add(Form.function(function))
 
     def define(self, node, form):
         definition = self.add(form)
@@ -279,7 +280,8 @@ class Lowering(ast.NodeVisitor):
 
     def visit_FunctionDef(self, node):
         yields = any(isinstance(n, (ast.Yield, ast.YieldFrom)) for n in own_nodes(node.body))
-        function = Function(node.name, self.parameters(node.args), self.block(node.body), yields, texts_in(node.body))
+        parameters, body = self.parameters(node.args), self.block(node.body)
+        function = Function(node.name, parameters, body, yields, texts_in(node.body))
         return self.define(node, Form.function(function))
 
     visit_AsyncFunctionDef = visit_FunctionDef
@@ -396,7 +398,8 @@ class Lowering(ast.NodeVisitor):
         for handler in node.handlers:
             types = handler.type.elts if isinstance(handler.type, ast.Tuple) else [handler.type]
             exceptions = [exception_name(t) for t in types if t]
-            handlers.append(Handler(exceptions, self.block(handler.body), any(map(gives_value, handler.body))))
+            has_value = any(map(gives_value, handler.body))
+            handlers.append(Handler(exceptions, self.block(handler.body), has_value))
         only_assigns = all(map(gives_value, node.body))
         body, otherwise, final = (self.block(part) for part in (node.body, node.orelse, node.finalbody))
         return self.add(Form.attempt(Attempt(body, only_assigns, handlers, otherwise, final)))

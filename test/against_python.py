@@ -2,7 +2,9 @@
 """Compares `check` with what really happens when Python runs generated scripts.
 
 A script that fails has to be reported. One that doesn't depend on chance has to be reported only
-if it fails, unless it has a lookup that's never reached, which the tool assumes to matter. Usage: against_python.py [SEED]
+if it fails, unless it has a lookup that's never reached, which the tool assumes to matter.
+
+Usage: against_python.py [SEED]
 """
 import functools
 import itertools

@@ -108,12 +108,11 @@ fn Walker.result_of(edit self, frame: Frame) -> Value {
 
 fn Walker.is_idle(edit self, function: Callable, arguments: Arguments) -> Bool {
   some(some(idle)) = @idle_work.get(function.node) else return false
-  idle > max_idle_work
-    // Otherwise it may stop the script because of a setting.
-    and @project(@base) == @project(@path)
-    and not (arguments.positional + arguments.keywords.values()).any(
-      value => @involves_settings(value)
-    )
+  if idle <= max_idle_work { return false }
+
+  // After a test of a setting, the function may be the one that stops the script.
+  values = arguments.positional + arguments.keywords.values()
+  @project(@base) == @project(@path) and not values.any(value => @involves_settings(value))
 }
 
 fn Walker.run_function(edit self, function: Callable, arguments: Arguments) -> Value {

@@ -6,17 +6,8 @@
 //
 // After a fault, the walk carries on as though nothing had happened. Otherwise each setting would
 // seem to be needed only when all those before it are set.
-part values
-part lookups
-part operations
-part library
-part branches
-part stops
-part text
-part functions
-part lists
-part dictionaries
-part classes, exceptions, imports, leftovers, blur, defaults
+part values, lookups, operations, library, branches, stops, text, functions
+part lists, dictionaries, classes, exceptions, imports, leftovers, blur, defaults
 
 import ../logic { Condition, Logic, TooComplex, Variable, no, yes }
 import ../sheet { Default, Fallback, Gap, GapKind, Kind, Place, Reason }
