@@ -93,3 +93,14 @@ test "a setting that's tried first isn't the default of one that's tried later" 
     """
   expect not defaults(source).contains("value of B")
 }
+
+test "a helper whose last line raises doesn't give a setting a default" {
+  source = """
+    def env(name, default=None):
+      if name in os.environ: return os.environ[name]
+      if default is not None: return default
+      raise KeyError(name)
+    send(env('A'))
+    """
+  expect defaults(source) == ""
+}
