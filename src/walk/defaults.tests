@@ -104,3 +104,36 @@ test "a helper whose last line raises doesn't give a setting a default" {
     """
   expect defaults(source) == ""
 }
+
+// Each of these ends the script if the setting is absent.
+fn helper_with_no_fallback() -> Text {
+  body = each(
+    "return os.environ[n]",
+    "return os.getenv(n).strip()",
+    "v = os.getenv(n)\n  if v: return v\n  raise E",
+    "v = os.getenv(n)\n  if not v: raise E\n  return v",
+    "v = os.getenv(n)\n  if v is not None: return v\n  sys.exit(n)",
+    "if n not in os.environ: raise E\n  else: return os.environ[n]",
+    "if n in os.environ: return os.environ[n]\n  if late(): raise E\n  else: raise F",
+    "if n in os.environ: return os.environ[n]\n  return die()",
+    "try: return os.environ[n]\n  except KeyError: raise E",
+    "if v := os.getenv(n): return read(v) if v.startswith('@') else v\n  raise E",
+  )
+  "def die(): raise E\ndef need(n):\n  {body}\n"
+}
+
+test "a setting that nothing stands in for has no default, whatever is done with it" {
+  helper = helper_with_no_fallback()
+  value = each("need('A')", "int(need('A'))", "need('A').lower()", "not need('A')")
+  use = each("send({value})", "def f(): return {value}\nsend(f())", "if f(): a = {value}")
+  expect defaults(helper + use) == ""
+}
+
+test "stopping without a setting doesn't hide a default that it does have" {
+  source = each(
+    "def f():\n  if 'A' in os.environ: return os.environ['A']\n  if ok(): return g()\n  raise E\nf()",
+    "f(os.environ['A'] or g())",
+    "if not os.getenv('A'): raise E\nf(os.getenv('A') or g())",
+  )
+  expect defaults(source).starts_with("a value that the script works out")
+}
