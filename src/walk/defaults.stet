@@ -23,7 +23,7 @@ fn Walker.note_defaults(edit self, take value: Value) -> Value {
 
     // A default usually stands in for a blank setting too.
     fresh = @within(chosen, whatever_its_value)
-    @add_defaults(lookup, fresh)
+    @add_defaults(lookup, fresh.filter(other => not @is_made_up(other, name)))
     value = @within(value, @without(yes, @coverage(fresh)))
     @merge(edit value, fresh.map(other => Case { ..other, origin: lookup }))
   }
@@ -45,6 +45,15 @@ fn is_fresh(other: Case, lookup: LookupId, taken: [Step]) -> Bool {
 fn Walker.is_rival(edit self, other: Case, name: Str) -> Bool {
   other.shape is :reading(_, _)
     and @both(other.when, @both(@seen.is_set(name), @seen.passes(name, []))) != no
+}
+
+// Past the point where the script ends, the walk makes up unknowns, and answers to tests of them.
+// A real default is also there when the script goes on, with the setting absent or blank.
+fn Walker.is_made_up(edit self, other: Case, name: Str) -> Bool {
+  if other.shape is not :unknown | :constant(:boolean(_)) { return false }
+  going_on = @without(other.when, @halted.get(name) else return false)
+  of_value = @seen.variables_of(name).filter(variable => @seen.tests[variable].steps != [:exists])
+  @seen.logic.assume_false(going_on, of_value) == no
 }
 
 fn Walker.add_defaults(edit self, lookup: LookupId, cases: [Case]) {

@@ -39,6 +39,11 @@ fn Walker.each_name(
 
 fn Walker.add_lookup(edit self, name: Str) -> LookupId {
   @sightings += 1
+  if @halted.has(name) {
+    elsewhere = @without(@halted[name], @path)
+    @halted[name] = elsewhere
+  }
+
   @seen.lookups.push(Lookup { name, place: @place_naming(name) })
   @seen.lookups.size - 1
 }
@@ -95,7 +100,13 @@ fn Walker.look_up_name(edit self, name: Str, fallback: Value?) -> Value {
 fn Walker.crash(edit self, origin: LookupId?, exception: Str) -> Value {
   if @is_caught(exception) { return [] }
   reason: Reason = if exception == "KeyError" { :no_fallback } else { :bad_operand }
-  if origin is some(lookup) { @add_fault(lookup, reason) } else { @add_stop(@before_cases) }
+  if origin is some(lookup) {
+    @add_fault(lookup, reason)
+    @note_halt(copy @seen.lookups[lookup].name)
+  } else {
+    @add_stop(@before_cases)
+  }
+
   @certain(:unknown, origin)
 }
 

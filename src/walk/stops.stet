@@ -5,6 +5,15 @@ fn Walker.add_stop(edit self, base: Condition) {
   if @path == no { return }
   stop = Stop { path: @blurred_path(base), base, first_chance: @first_chance, place: @place(@at) }
   @seen.stops.add(stop)
+  for variable in @seen.logic.support(@path) {
+    if (copy @seen.tests.get(variable)) is some(test) { @note_halt(test.name) }
+  }
+}
+
+// The script ends on this path, which depends on the setting, though the walk carries on.
+fn Walker.note_halt(edit self, name: Str) {
+  halted = @either(@halted.get(name) else no, @path)
+  @halted[name] = halted
 }
 
 fn Walker.throw(edit self, exception: Str, base: Condition) -> Value {

@@ -33,6 +33,7 @@ type Walker {
   path: Condition = yes,
   base: Condition = yes,  // the path before the tests that would be to blame for a stop here
   first_chance: Variable = 0,  // as in a Stop
+  halted: Map<Text, Condition> = Map(),  // where the script has ended since each setting was read
   before_cases: Condition = yes,  // the path before it was split by the cases of a value
   nesting: Nesting = :outside,
   frames: List<Frame> = [],
@@ -76,6 +77,7 @@ fn Walker.run_job(edit self, place: Place, job: fn(edit Walker) fails TooComplex
   @seen.logic.start_job()
   @visits_before_job = @visits
   @written.clear()
+  @halted.clear()
   {
     if @seen.logic.is_full() { fail TooComplex {} }
     job(edit self)
