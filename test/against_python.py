@@ -37,7 +37,21 @@ def get(name, default=None):
 class Box:
     def __init__(self, item):
         self.item = item
+def marked(name, default=MARKER):
+    value = os.environ.get(name, default)
+    if value is MARKER:
+        raise RuntimeError(name)
+    return value
+def marked_late(name, default=MARKER):
+    if name in os.environ:
+        return os.environ[name]
+    if default is not MARKER:
+        return default
+    raise KeyError(name)
 """
+
+MARKERS = ["MARKER = None", "MARKER = object()", "MARKER = ...", "class MARKER: pass",
+           "from dataclasses import MISSING as MARKER"]
 
 
 class Writer:
@@ -55,9 +69,11 @@ class Writer:
 
     def value(self, depth):
         simple = ["os.getenv(<name>)", "os.getenv(<name>, '5')", "get(<name>)", "get(<name>, '5')",
-                  "os.environ[<name>]", "need(<name>)", "x", "y", "x", "y"]
+                  "os.environ[<name>]", "need(<name>)", "x", "y", "x", "y", "x", "y",
+                  self.rng.choice(["marked(<name>)", "marked_late(<name>)"]), "marked(<name>, '5')"]
         compound = ["(<value> or <value>)", "(<value> or '5')", "(<value> if <test> else <value>)",
-                    "Box(<value>).item", "{'k': <value>}['k']", "os.getenv(<name>, <value>)"]
+                    "Box(<value>).item", "{'k': <value>}['k']", "os.getenv(<name>, <value>)",
+                    self.rng.choice(["marked(<name>, <value>)", "marked_late(<name>, <value>)"])]
         return self.fill(simple + compound if depth > 0 else simple, depth)
 
     def test(self, depth):
@@ -83,7 +99,8 @@ class Writer:
         return ["    " + line for line in lines]
 
     def script(self):
-        return "\n".join([HELPERS, "def main():", "    x = y = '5'", *self.block(2), "main()", ""])
+        start = [self.rng.choice(MARKERS), HELPERS, "def main():", "    x = y = '5'"]
+        return "\n".join([*start, *self.block(2), "main()", ""])
 
 
 def send(value):
@@ -146,7 +163,8 @@ def main():
             failures += fails
             if fails != (number in reported) and (fails or is_exact[number]):
                 own = {name: drawn[name] for name in writer.names}
-                sys.exit(f"fails: {fails}, but reported: {not fails}, with {own}\n{source[len(HELPERS):]}")
+                sys.exit(f"fails: {fails}, but reported: {not fails}, with {own}\n"
+                         + source.replace(HELPERS, ""))
 
     assert 0.2 < failures / (SCRIPTS * FILES) < 0.8, f"{failures} runs failed, which tests too little"
 
