@@ -21,7 +21,7 @@ pub fn faults_by_name(edit seen: Trace) -> Faults {
 
 // Returns each combination of tests that's enough to cause a stop.
 fn causes(edit seen: Trace, stop: Stop) -> List<Cube> {
-  if tested_in(seen, stop.path).is_empty() { return [] }
+  if seen.tested_in(stop.path).is_empty() { return [] }
   seen.logic.start_job()
   simplest_cover(edit seen, stop.path, seen.logic.either(stop.path, seen.logic.opposite(stop.base)))
 }
@@ -80,10 +80,10 @@ pub fn of_setting(edit seen: Trace, faults: Faults, name: Str) -> List<Need> {
   // Where the settings are wrong anyway, it does no harm to ask for this one too. That turns
   // "when the required setting A is set" into "always".
   var allowed = needed
-  others = names_in(seen, needed)
+  others = seen.names_in(needed)
   for other in others {
     also_needed = seen.if_absent(when_needed(edit seen, faults, other), name)
-    if others.has_all(names_in(seen, also_needed)) {
+    if others.has_all(seen.names_in(also_needed)) {
       is_missing = seen.logic.without(also_needed, seen.passes(other, []))
       allowed = seen.logic.either(allowed, is_missing)
     }
@@ -141,14 +141,6 @@ fn when_needed(edit seen: Trace, faults: Faults, name: Str) -> Condition {
   union
 }
 
-fn tested_in(seen: Trace, condition: Condition) -> List<Variable> {
-  seen.logic.support(condition).filter(variable => seen.tests.has(variable))
-}
-
-fn names_in(seen: Trace, condition: Condition) -> Set<Text> {
-  Set.of(tested_in(seen, condition).map(variable => seen.tests[variable].name))
-}
-
 fn facts(seen: Trace, cube: Cube) -> List<Fact> {
   cube.filter_map(((variable, holds)) => Fact { test: try seen.tests.get(variable), holds })
 }
@@ -156,7 +148,7 @@ fn facts(seen: Trace, cube: Cube) -> List<Fact> {
 // Covers `lower` within `upper`, ignoring what can't happen, such as a setting with two values.
 fn simplest_cover(edit seen: Trace, lower: Condition, upper: Condition) -> List<Cube> {
   var impossible = no
-  variables = Set.of(tested_in(seen, lower) + tested_in(seen, upper)).keys()
+  variables = Set.of(seen.tested_in(lower) + seen.tested_in(upper)).keys()
   for _, related in variables.group_by(variable => seen.tests[variable].name) {
     for a in related {
       for b in related {

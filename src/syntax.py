@@ -138,7 +138,7 @@ class Lowering(ast.NodeVisitor):
     # Expressions
 
     def visit_Constant(self, node):
-        return self.constant(node.value)
+        return self.variable("Ellipsis") if node.value is ... else self.constant(node.value)
 
     def visit_Name(self, node):
         return self.variable(node.id)

@@ -61,3 +61,11 @@ pub fn Trace.variables_of(self, name: Str) -> List<Variable> { @variables.get(na
 pub fn Trace.if_absent(edit self, condition: Condition, name: Str) -> Condition {
   @logic.assume_false(condition, @variables_of(name))
 }
+
+pub fn Trace.tested_in(self, condition: Condition) -> List<Variable> {
+  @logic.support(condition).filter(variable => @tests.has(variable))
+}
+
+pub fn Trace.names_in(self, condition: Condition) -> Set<Text> {
+  Set.of(@tested_in(condition).map(variable => @tests[variable].name))
+}

@@ -16,6 +16,7 @@ fn Walker.truth(edit self, value: Value) -> Condition fails TooComplex {
   var union = no
   for case in @within(value, @path) {
     is_true = match case.shape {
+      :constant(:null) if @is_marker(case) => @truth_of_marker(case)
       :constant(literal) => if steps.is_true(literal) { yes } else { no }
       :reading(lookup, taken) => {
         @add_use(lookup, taken + [:to_boolean])
@@ -102,6 +103,11 @@ fn Walker.short_circuit(edit self, left: NodeId, right: NodeId, keeps_true: Bool
 // `not` and `bool` accept anything, and don't pass it on.
 fn Walker.apply_truth(edit self, value: Value, step: Step) -> Value {
   @each_case(value, (walker, case) => {
+    if walker.is_marker(case) {
+      truth = walker.boolean(walker.truth([case]))
+      return walker.apply(truth.map(answer => Case { ..answer, origin: case.origin }), step)
+    }
+
     if case.shape is :constant(_) | :reading(_, _) { return walker.apply_case(case, step) }
     walker.apply(walker.boolean(walker.truth([case])), step)
   })
@@ -110,7 +116,9 @@ fn Walker.apply_truth(edit self, value: Value, step: Step) -> Value {
 fn Walker.compare(edit self, left: Value, relation: Relation, right: Value) -> Value {
   @each_case(right, (walker, b) => match relation {
     :member => walker.is_member(left, b)
-    :equal | :same => walker.each_case(left, (inner, a) => inner.is_equal(a, b))
+    :equal | :same => walker.each_case(left, (inner, a) => {
+      inner.compare_identities(a, relation, b) else inner.is_equal(a, b)
+    })
     :less => walker.is_ordered(left, b, :less, flipped: :greater)
     :at_most => walker.is_ordered(left, b, :at_most, flipped: :at_least)
     :greater => walker.is_ordered(left, b, :greater, flipped: :less)

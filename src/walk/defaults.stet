@@ -22,7 +22,7 @@ fn Walker.note_defaults(edit self, take value: Value) -> Value {
     if chosen.is_empty() { continue }
 
     // A default usually stands in for a blank setting too.
-    fresh = @within(chosen, whatever_its_value)
+    fresh = @stand_in(lookup, @within(chosen, whatever_its_value))
     @add_defaults(lookup, fresh.filter(other => not @is_made_up(other, name)))
     value = @within(value, @without(yes, @coverage(fresh)))
     @merge(edit value, fresh.map(other => Case { ..other, origin: lookup }))

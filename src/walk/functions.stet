@@ -19,6 +19,8 @@ type Frame {
   lookup: LookupId? = none,  // its latest lookup of one of `texts`
 }
 
+fn Frame.is_given(self, name: Str) -> Bool { @texts.any(text => name.upper_ascii().contains(text)) }
+
 // A function, and the path on which it was defined.
 type Definition { function: Callable, when: Condition }
 
@@ -93,7 +95,7 @@ fn Walker.result_of(edit self, frame: Frame) -> Value {
   lookup = frame.lookup else return frame.returned
   is_set = @seen.is_set(copy @seen.lookups[lookup].name)
   var value = @within(frame.returned, is_set)
-  for case in @within(frame.returned, @without(yes, is_set)) {
+  for case in @stand_in(lookup, @within(frame.returned, @without(yes, is_set))) {
     origin = if case.shape is :constant(:null) and case.origin is none {
       some(lookup)
     } else {

@@ -54,7 +54,7 @@ fn Walker.call_library(edit self, name: Str, arguments: Arguments) -> Value {
     "super" => @certain(:external("super()"))
     "dataclasses.field" => @field_default(arguments)
     "getattr" if arguments.positional is [object, key, ..] =>
-      @named_attribute(object, key, arguments.get(2))
+      @or_marker(@named_attribute(object, key, arguments.get(2)), arguments.get(2))
     "setattr"
         if arguments.positional is [object, key, value] and only_text(key) is some(attribute) => {
       @assign_attribute(object, attribute, value)
@@ -67,10 +67,9 @@ fn Walker.call_library(edit self, name: Str, arguments: Arguments) -> Value {
       @boolean(@without(@path, has_false))
     }
     "map" if arguments.positional is [function, items] => @map_items(function, @contents(items))
-    "isinstance" if arguments.positional is [value, _] => {
-      is_none = @truth(@compare(value, :same, @constant(:null)))
-      @boolean(@without(@maybe(), is_none))
-    }
+    "isinstance" if arguments.positional is [value, class] => @is_instance(value, class)
+    "object" => [Case { when: @path, shape: :unknown, identity: :new_object(@visits) }]
+    "typing.cast" if arguments.positional is [_, [case]] and @is_marker(case) => [case]
     "exit" | "quit" | "sys.exit" | "os._exit" => @exit(arguments.get(0) else @constant(:null))
     "argparse.ArgumentParser" => @certain(:external("argparse.ArgumentParser()"))
     "argparse.ArgumentParser().error" | "os.abort" => @exit(@constant(:integer(2)))

@@ -198,7 +198,10 @@ fn Walker.is_item(edit self, wanted: Value, container: Case) -> Value {
   })
 
   is_plain = contents.others.is_empty() and literals.size == contents.items.size
-  if is_plain and wanted.all(case => case.shape is :constant(_) | :reading(_, _)) {
+  has_marker = wanted.any(case => @is_marker(case))
+  if is_plain
+      and not has_marker
+      and wanted.all(case => case.shape is :constant(_) | :reading(_, _)) {
     return @apply(wanted, :one_of(literals))
   }
 

@@ -44,6 +44,10 @@ fn Walker.add_lookup(edit self, name: Str) -> LookupId {
     @halted[name] = elsewhere
   }
 
+  for frame in @frames {
+    if frame.is_given(name) { @evidence.readers.add(frame.function.node) }
+  }
+
   @seen.lookups.push(Lookup { name, place: @place_naming(name) })
   @seen.lookups.size - 1
 }
@@ -78,12 +82,12 @@ fn Walker.look_up_name(edit self, name: Str, fallback: Value?) -> Value {
   is_set = @seen.is_set(name)
   var value = @within(@certain(:reading(lookup, [])), is_set)
   if edit @frames.last() is some(frame) {
-    if frame.texts.any(text => name.upper_ascii().contains(text)) { frame.lookup = lookup }
+    if frame.is_given(name) { frame.lookup = lookup }
   }
 
   absent = match fallback {
     some(given) => {
-      cases = @within(given, @path)
+      cases = @stand_in(lookup, @within(given, @path))
       @add_defaults(lookup, cases)
       has_default = cases.any(case => case.shape is not :constant(:null | :text("")))
       @seen.lookups[lookup].has_default = has_default

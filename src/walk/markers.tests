@@ -104,7 +104,7 @@ fn helper() -> Text {
   each(
     "v = os.environ.get(n, d)\n  if v is M: raise E\n  return v",
     "v = os.getenv(n, d)\n  if M is not v: return v\n  raise E",
-    "v = os.getenv(n, d)\n  log.debug(f'\{v}')\n  if v == M: sys.exit(n)\n  return v",
+    "v = os.getenv(n, d)\n  logging.debug(f'\{v}')\n  if v == M: sys.exit(n)\n  return v",
     "v = os.getenv(n, d)\n  if v in (M, ''): die(n)\n  return v",
     "v = os.getenv(n) or d\n  assert v is not M\n  return v",
     "v = os.getenv(n, M)\n  if v is M: v = d\n  if v is M: raise E\n  return v",
@@ -185,6 +185,13 @@ test "a marker that gets past its test doesn't cope" {
   expect summary(found) == "A required" and found.settings[0].defaults.is_empty()
 }
 
+test "nor does one that's only refused for other settings" {
+  body = "v = os.getenv(n, d)\n  if n == 'A' and v is M: raise E\n  return v"
+  calls = "send(env('A'), env('B'))"
+  expect listing(with_helper(marker(), body, calls))
+    == listing(with_helper("\n\nM = None", body, calls))
+}
+
 test "a real default isn't taken for a marker because it's tested for" {
   definition = each("from usual import D", "D = find()", "class D:\n  def send(): pass")
   (code, expected) = each(
@@ -195,5 +202,15 @@ test "a real default isn't taken for a marker because it's tested for" {
     ("if os.getenv('B') and a == D: raise E\nsend(a)", "A when B is filled in; B optional"),
   )
   found = sheet_of("{definition}\na = os.getenv('A', D)\n{code}")
+  expect summary(found) == expected and found.settings[0].defaults.size == 1
+}
+
+test "nor because something else stops without the setting" {
+  need = "def need(n, d=...):\n  if n in os.environ: return os.environ[n]\n  if d is ...: raise E\n"
+  (code, expected) = each(
+    ("need('A')\na = os.getenv('A', lib.SMS)", "A required; T required"),
+    ("try: a = need('A')\nexcept E: a = lib.SMS", "A optional; T required"),
+  )
+  found = sheet_of("{need}t = os.getenv('T')\n{code}\nif a == lib.SMS: send(t)")
   expect summary(found) == expected and found.settings[0].defaults.size == 1
 }

@@ -5,8 +5,9 @@ fn Walker.add_stop(edit self, base: Condition) {
   if @path == no { return }
   stop = Stop { path: @blurred_path(base), base, first_chance: @first_chance, place: @place(@at) }
   @seen.stops.add(stop)
-  for variable in @seen.logic.support(@path) {
-    if (copy @seen.tests.get(variable)) is some(test) { @note_halt(test.name) }
+  for name in @seen.names_in(@path) {
+    @note_halt(name)
+    for identity in @evidence.found.keys() { note(edit @evidence.refused, identity, name, @path) }
   }
 }
 

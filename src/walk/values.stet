@@ -12,7 +12,8 @@ type Shape =
   | unknown
 
 // `origin` is the lookup for whose absent setting this value stands in.
-type Case { when: Condition, shape: Shape, origin: LookupId? = none }
+// A None that has an `identity` is really a marker.
+type Case { when: Condition, shape: Shape, origin: LookupId? = none, identity: Identity? = none }
 
 // No two cases hold at once. An expression's cases cover the whole path, but a variable's leave out
 // where it wasn't assigned.
@@ -31,6 +32,7 @@ type Object {
   bases: List<ObjectId> = [],  // an instance's class, or a class's bases
   fields: List<Text> = [],  // a class's annotated attributes
   instances: Map<(NodeId, Condition), ObjectId> = Map(),  // a class's, by where they were made
+  named_instances: List<Identity> = [],
   module_path: Text? = none,
   parent: ObjectId? = none,                  // the surrounding scope
   outer_names: Map<Text, ObjectId> = Map(),  // where its global and nonlocal variables are
@@ -56,11 +58,21 @@ fn Walker.unknown(self) -> Value { @certain(:unknown) }
 fn Walker.merge(edit self, edit value: Value, take more: Value) {
   for case in take more {
     if case.when == no { continue }
-    match value.find_where(known => known.shape == case.shape and known.origin == case.origin) {
-      some(at) => value[at].when = @either(value[at].when, case.when)
+    match value.find_where(known => @is_alike(known, case)) {
+      some(at) => {
+        value[at].when = @either(value[at].when, case.when)
+        if value[at].identity != case.identity { value[at].identity = none }
+      }
       none => value.push(case)
     }
   }
+}
+
+// Only a marker's identity is worth a case of its own.
+fn Walker.is_alike(self, a: Case, b: Case) -> Bool {
+  a.shape == b.shape
+    and a.origin == b.origin
+    and (a.identity == b.identity or not (@is_marker(a) or @is_marker(b)))
 }
 
 fn Walker.within(edit self, value: Value, condition: Condition) -> Value {
@@ -144,6 +156,7 @@ fn Walker.escape(edit self, value: Value) fails TooComplex {
 }
 
 fn Walker.escape_case(edit self, case: Case) {
+  if @forest.nodes[@at].form is not :comparison(_, _, _) { @note_used(case) }
   match case.shape {
     :constant(:null) => if case.origin is some(lookup) { @add_fault(lookup, :passed_on) }
     :reading(lookup, _) => @seen.lookups[lookup].is_used = true

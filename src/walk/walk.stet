@@ -7,13 +7,14 @@
 // After a fault, the walk carries on as though nothing had happened. Otherwise each setting would
 // seem to be needed only when all those before it are set.
 part values, lookups, operations, library, branches, stops, text, functions
-part lists, dictionaries, classes, exceptions, imports, leftovers, blur, defaults
+part lists, dictionaries, classes, exceptions, imports, leftovers, blur, defaults, markers
 
 import ../logic { Condition, Logic, TooComplex, Variable, no, yes }
 import ../sheet { Default, Fallback, Gap, GapKind, Kind, Place, Reason }
 import ../steps { Order, Step }
 import ../syntax {
-  Argument, Attempt, Class, Forest, Function, Handler, Literal, Loop, NodeId, Parameter, Relation,
+  Argument, Attempt, Class, Forest, Form, Function, Handler, Literal, Loop, NodeId, Parameter,
+  Relation,
 }
 import ../trace { Fault, Lookup, LookupId, Stop, Trace, Use }
 
@@ -25,6 +26,8 @@ type Walker {
   script_names: [Text],
   module_paths: Map<Text, Int?>,
   is_reached: List<Bool>,
+  markers: Set<Identity>,  // those that an earlier walk found
+  evidence: Evidence = Evidence {},
   seen: Trace,
   objects: List<Object> = [],
   scope: ObjectId = 0,
@@ -55,11 +58,22 @@ type Walker {
 }
 
 pub fn walk(forest: Forest, script_names: [Text]) -> Trace {
+  (seen, markers) = walk_with(forest, script_names, markers: Set())
+  if markers.is_empty() { seen } else { walk_with(forest, script_names, markers).0 }
+}
+
+// Also returns any more markers that it finds.
+fn walk_with(
+  forest: Forest,
+  script_names: [Text],
+  take markers: Set<Identity>,
+) -> (Trace, Set<Identity>) {
   var walker = Walker {
     forest,
     script_names,
     module_paths: module_paths(script_names),
     is_reached: List.filled(forest.nodes.size, false),
+    markers,
     seen: Trace { logic: Logic.new() },
   }
 
@@ -68,7 +82,8 @@ pub fn walk(forest: Forest, script_names: [Text]) -> Trace {
   walker.run_uncalled()
   walker.run_unreached()
   walker.escape_unused_variables()
-  walker.seen
+  found = walker.find_markers()
+  (walker.seen, found)
 }
 
 // Walks one program, or one function that nothing called. If that's too complex, it's a gap, and
@@ -78,6 +93,7 @@ fn Walker.run_job(edit self, place: Place, job: fn(edit Walker) fails TooComplex
   @visits_before_job = @visits
   @written.clear()
   @halted.clear()
+  @evidence.found.clear()
   {
     if @seen.logic.is_full() { fail TooComplex {} }
     job(edit self)
@@ -115,6 +131,10 @@ fn Walker.evaluate(edit self, id: NodeId) -> Value fails TooComplex {
   }
 
   @at = outer
+  if not leaves_unused(@forest.nodes[outer].form) {
+    for case in value { @note_used(case) }
+  }
+
   blurred = @blur(value)
   if @involves_settings(blurred) { @sightings += 1 }
   blurred
@@ -163,7 +183,7 @@ fn Walker.evaluate_form(edit self, id: NodeId) -> Value {
       @evaluate(value)
     }
     :assignment(targets, source) => {
-      value = @evaluate(source)
+      value = @name_value(@evaluate(source))
       for target in targets { @assign(target, value) }
       value
     }
