@@ -1,4 +1,5 @@
-import ../helpers { needs }
+import ../describe
+import ../helpers { needs, sheet_of }
 
 test "a setting is required if the script stops without it" {
   source = each(
@@ -81,4 +82,24 @@ test "a setting with a value isn't also taken to be blank" {
 test "an empty default is still empty after it's tidied" {
   tidy = each("rstrip('/')", "replace(' ', '')", "lstrip()", "encode()")
   expect needs("if not os.getenv('A', '').{tidy}: exit(1)") == "A required"
+}
+
+test "a fallback that may be None doesn't excuse a setting that the script stops without" {
+  source = """
+    saved = json.load(open("saved.json"))
+    token = os.getenv("TOKEN", saved.get("token"))
+    if token is None:
+      raise SystemExit("no token")
+    send(token)
+    """
+  expect describe.listing(sheet_of(source)) == """
+    TOKEN
+      Type: text.
+      Required. Without it, a.py:4 stops with an error.
+      Default: a value that the script works out at a.py:2.
+      Read at a.py:2.
+
+    Found 1 setting.
+
+    """
 }
