@@ -48,6 +48,11 @@ def marked_late(name, default=MARKER):
     if default is not MARKER:
         return default
     raise KeyError(name)
+def stored(name):
+    value = os.getenv(name, saved())
+    if value is None:
+        raise RuntimeError(name)
+    return value
 """
 
 MARKERS = ["MARKER = None", "MARKER = object()", "MARKER = ...", "class MARKER: pass",
@@ -71,6 +76,7 @@ class Writer:
         simple = ["os.getenv(<name>)", "os.getenv(<name>, '5')", "get(<name>)", "get(<name>, '5')",
                   "os.environ[<name>]", "need(<name>)", "x", "y", "x", "y", "x", "y",
                   self.rng.choice(["marked(<name>)", "marked_late(<name>)"]), "marked(<name>, '5')"]
+        simple += ["stored(<name>)"] * self.has_chance
         compound = ["(<value> or <value>)", "(<value> or '5')", "(<value> if <test> else <value>)",
                     "Box(<value>).item", "{'k': <value>}['k']", "os.getenv(<name>, <value>)",
                     self.rng.choice(["marked(<name>, <value>)", "marked_late(<name>, <value>)"])]
@@ -119,7 +125,8 @@ def can_fail(source, settings, reach=None):
         chances = itertools.cycle(outcomes)
         try:
             exec(code, {"os": types.SimpleNamespace(environ=settings, getenv=settings.get), "send": send,
-                        "chance": lambda: next(chances), "print": lambda _: None, "reach": reach})
+                        "chance": lambda: next(chances), "print": lambda _: None, "reach": reach,
+                        "saved": lambda: None})
         except (KeyError, TypeError, AttributeError, RuntimeError):
             return True
     return False

@@ -1,5 +1,5 @@
 import ../describe
-import ../helpers { needs, sheet_of }
+import ../helpers { needs, sheet_of, summary }
 
 test "a setting is required if the script stops without it" {
   source = each(
@@ -102,4 +102,68 @@ test "a fallback that may be None doesn't excuse a setting that the script stops
     Found 1 setting.
 
     """
+}
+
+// Reads A into `a`, with a fallback that only the running script knows.
+fn read_with_unknown_fallback() -> Text {
+  fallback = each("saved().get('a')", "local.A", "(saved() if ready() else 'x')")
+  each(
+    "a = os.getenv('A', {fallback})",
+    "a = os.environ.get('A', default={fallback})",
+    "def get(n, d): return os.getenv(n, d)\na = get('A', {fallback})",
+    "a = os.getenv('A') or {fallback}",
+    "a = os.environ['A'] if 'A' in os.environ else {fallback}",
+  ) + "\n"
+}
+
+test "a setting is required if the script stops when its fallback is None" {
+  stop = each(
+    "if a is None: raise E",
+    "if not a: sys.exit(1)",
+    "assert a",
+    "if a == None: raise E",
+    "if a not in ('x', 'y'): raise E",
+    "if not a.strip(): raise E",
+    "if not all([a, 1]): raise E",
+    "def check(v):\n  if v: return v\n  raise E\ncheck(a)",
+  )
+  found = sheet_of(read_with_unknown_fallback() + stop + each("\nsend(a)", ""))
+  expect summary(found) == "A required"
+  expect found.settings[0].defaults.any(default => default.fallback is :computed)
+}
+
+test "that holds for many settings that are checked together" {
+  names = List.filled_by(12, n => "'A{n}'").join(", ")
+  source = "c = \{n: os.getenv(n, saved(n)) for n in [{names}]}\n"
+    + "if [n for n in c if not c[n]]: exit(1)\nsend(c)"
+  expect sheet_of(source).settings.all(setting => setting.requirement() is :required)
+}
+
+test "and where the fallback may be a marker" {
+  definition = each("M = object()", "class M: pass", "from lib import M", "M = create()")
+  expect needs(definition + "\na = os.getenv('A', saved.get('a', M))\nif a is M: raise E\nsend(a)")
+    == "A required"
+}
+
+test "a worked-out fallback copes if its being None isn't why the script stops" {
+  (code, expected) = each(
+    ("send(a)", "A optional"),
+    ("if not exists(a): raise E", "A optional"),
+    ("if int(a) > 65535: raise E\nsend(a)", "A optional"),
+    ("if a == 'old': raise E\nsend(a)", "A optional"),
+    ("if a:\n  if not send(a): raise E", "A optional"),
+    ("if a is None: a = 'x'\nif a is None: raise E\nsend(a)", "A optional"),
+    (
+      "t = os.getenv('T')\nif a and not t: raise E\nif t: send(a, t)",
+      "A optional; T when A is filled in, or A isn't set",
+    ),
+  )
+  expect needs("a = os.getenv('A', saved())\n" + code) == expected
+}
+
+test "a default that backs up a worked-out one is shown too" {
+  code = each("send(a or 'x')", "if a is None: a = 'x'\nsend(a)")
+  found = sheet_of(read_with_unknown_fallback() + code)
+  expect summary(found) == "A optional"
+  expect found.settings[0].defaults.last()?.fallback == :literal(:text("x"))
 }
