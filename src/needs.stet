@@ -2,7 +2,7 @@
 import ./logic { Condition, Cube, Variable, no, yes }
 import ./sheet { Conversion, Fact, Need, Rejection }
 import ./steps { Test }
-import ./trace { Fault, Stop, Trace, Use }
+import ./trace { Fault, Lookup, Stop, Trace, Use }
 
 // Each setting's faults, with conditions that are only about other settings.
 type Faults = Map<Text, List<Fault>>
@@ -26,8 +26,18 @@ fn causes(edit seen: Trace, stop: Stop) -> List<Cube> {
   simplest_cover(edit seen, stop.path, seen.logic.either(stop.path, seen.logic.opposite(stop.base)))
 }
 
+// A default's being None is no later event, even if it's only tested later.
 fn is_certain(seen: Trace, stop: Stop, cause: Cube) -> Bool {
-  cause.all(((variable, _)) => seen.tests.has(variable) or variable < stop.first_chance)
+  cause.all(((variable, holds)) => {
+    seen.tests.has(variable)
+      or variable < stop.first_chance
+      or (holds and seen.lookups.any(lookup => lookup.doubt == variable))
+  })
+}
+
+// A default that the script itself doubts only counts where the cause says that it's there.
+fn lacks_default(lookup: Lookup, cause: Cube) -> Bool {
+  not lookup.has_default or (lookup.doubt is some(is_none) and not cause.has((is_none, false)))
 }
 
 fn faults_of_stops(edit seen: Trace) -> List<Fault> {
@@ -47,12 +57,18 @@ fn faults_of_stops(edit seen: Trace) -> List<Fault> {
 // Returns the settings whose absence is to blame. Those that have a default or are only tested are
 // blamed last, since `if not dry_run and not token: raise` asks for a token, and not for a dry run.
 fn blamed(seen: Trace, stop: Stop, cause: Cube) -> List<Text> {
-  tested = facts(seen, cause)
+  // A default's being None only matters if its setting is absent, though the cause may not say so.
+  doubted = seen.lookups.filter_map(lookup => {
+    if not cause.has((try lookup.doubt, true)) { return none }
+    Fact { test: Test { name: lookup.name, steps: [:exists] }, holds: false }
+  })
+
+  tested = facts(seen, cause) + doubted
   suspects = Set.of(tested.map(fact => fact.test.name))
     .filter(name => not tested.any(fact => fact.test.name == name and fact.holds))
     .keys()
   bare = suspects.filter(
-    name => seen.lookups.any(lookup => lookup.name == name and not lookup.has_default)
+    name => seen.lookups.any(lookup => lookup.name == name and lacks_default(lookup, cause))
   )
   used = bare.filter(name => seen.lookups.any(lookup => lookup.name == name and lookup.is_used))
   if not is_certain(seen, stop, cause) { return used }

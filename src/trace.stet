@@ -8,12 +8,16 @@ pub type LookupId = Int
 
 // One visit to a lookup. `is_used` is true if its value goes anywhere but into tests and logs.
 // `has_default` is true if it was passed one that isn't None or empty.
+// `has_unknown_default` is true if only the running script knows its default. Once the script has
+// tested that, `doubt` is the opaque variable that says whether it's None.
 // `hint` is the type that a library expects of it.
 pub data Lookup {
   name: Text,
   place: Place,
   is_used: Bool = false,
   has_default: Bool = false,
+  has_unknown_default: Bool = false,
+  doubt: Variable? = none,
   hint: Kind? = none,
 }
 

@@ -11,6 +11,11 @@ fn Walker.boolean(edit self, is_true: Condition) -> Value {
   @or_else([Case { when: is_true, shape: :constant(:boolean(true)) }], @constant(:boolean(false)))
 }
 
+// The answer to a test of a stand-in stands in for the same setting.
+fn Walker.answer_about(edit self, case: Case, is_true: Condition) -> Value {
+  @boolean(is_true).map(answer => Case { ..answer, origin: case.origin })
+}
+
 // Returns the part of the path where Python takes `value` to be true.
 fn Walker.truth(edit self, value: Value) -> Condition fails TooComplex {
   var union = no
@@ -25,7 +30,7 @@ fn Walker.truth(edit self, value: Value) -> Condition fails TooComplex {
       :object(id) if @objects[id].kind is :list | :dictionary => @is_filled(id)
       :function(_) => yes
       :object(_) => yes
-      else => @maybe()
+      else => @without(@maybe(), @doubt(case))
     }
 
     union = @either(union, @both(case.when, is_true))
@@ -104,8 +109,7 @@ fn Walker.short_circuit(edit self, left: NodeId, right: NodeId, keeps_true: Bool
 fn Walker.apply_truth(edit self, value: Value, step: Step) -> Value {
   @each_case(value, (walker, case) => {
     if walker.is_marker(case) {
-      truth = walker.boolean(walker.truth([case]))
-      return walker.apply(truth.map(answer => Case { ..answer, origin: case.origin }), step)
+      return walker.apply(walker.answer_about(case, walker.truth([case])), step)
     }
 
     if case.shape is :constant(_) | :reading(_, _) { return walker.apply_case(case, step) }
@@ -128,14 +132,20 @@ fn Walker.compare(edit self, left: Value, relation: Relation, right: Value) -> V
 
 fn Walker.is_equal(edit self, a: Case, b: Case) -> Value {
   match (a.shape, b.shape) {
-    (:unknown | :argument | :external(_), :constant(_)) => @unknown()
-    (:constant(_), :unknown | :argument | :external(_)) => @unknown()
+    (:unknown | :argument | :external(_), :constant(literal)) => @is_unknown_equal(a, literal)
+    (:constant(literal), :unknown | :argument | :external(_)) => @is_unknown_equal(b, literal)
     (:constant(_), :constant(literal)) => @apply_case(a, :one_of([literal]))
     (_, :constant(:null)) | (:constant(:null), _) => @constant(:boolean(false))
     (:reading(_, _), :constant(literal)) => @apply_case(a, :one_of([literal]))
     (:constant(literal), :reading(_, _)) => @apply_case(b, :one_of([literal]))
     else => @consume([[a], [b]])
   }
+}
+
+fn Walker.is_unknown_equal(edit self, case: Case, literal: Literal) -> Value {
+  if not @is_unknown_default(case) { return @unknown() }
+  is_none = @doubt(case)
+  @answer_about(case, if literal is :null { is_none } else { @without(@maybe(), is_none) })
 }
 
 fn Walker.is_ordered(edit self, left: Value, b: Case, order: Order, flipped: Order) -> Value {

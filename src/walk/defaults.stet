@@ -8,7 +8,8 @@ fn Walker.note_defaults(edit self, take value: Value) -> Value {
   // In `A or B or "x"`, the "x" is B's default, so the later readings go first.
   for case in reverse copy value {
     :reading(lookup, taken) = case.shape else continue
-    if value.size == 1 or @seen.lookups[lookup].has_default { continue }
+    Lookup { has_default, doubt, .. } = copy @seen.lookups[lookup]
+    if value.size == 1 or (has_default and doubt is none) { continue }
 
     name = copy @seen.lookups[lookup].name
     own_tests = @seen.variables_of(name)
@@ -16,6 +17,7 @@ fn Walker.note_defaults(edit self, take value: Value) -> Value {
     is_absent = @without(whatever_its_value, @seen.is_set(name))
     chosen = value.filter(
       other => is_fresh(other, lookup, taken)
+        and (not has_default or is_backup(other, taken))
         and @both(other.when, is_absent) != no
         and not @is_rival(other, name)
     )
@@ -41,6 +43,11 @@ fn is_fresh(other: Case, lookup: LookupId, taken: [Step]) -> Bool {
   }
 }
 
+// Whether `other` is written out, and so can't have been worked out from an unknown default.
+fn is_backup(other: Case, taken: [Step]) -> Bool {
+  other.shape is :constant(_) | :reading(_, _) and not taken.any(step => step.is_test())
+}
+
 // Another setting that may be chosen even when this one is filled in isn't its default.
 fn Walker.is_rival(edit self, other: Case, name: Str) -> Bool {
   other.shape is :reading(_, _)
@@ -58,6 +65,10 @@ fn Walker.is_made_up(edit self, other: Case, name: Str) -> Bool {
 
 fn Walker.add_defaults(edit self, lookup: LookupId, cases: [Case]) {
   name = copy @seen.lookups[lookup].name
+  if cases.any(case => case.origin is none and may_be_none(case)) {
+    @seen.lookups[lookup].has_unknown_default = true
+  }
+
   others = cases.filter_map(case => {
     :reading(other, _) = case.shape else return none
     Fallback.setting(@seen.lookups[other].name)
@@ -77,4 +88,19 @@ fn Walker.fallback_of(edit self, case: Case) -> Fallback? {
     :object(id) if @objects[id].kind is :list and @items_of(id).is_empty() => :literal(:text(""))
     else => :computed
   }
+}
+
+fn may_be_none(case: Case) -> Bool { case.shape is :unknown | :external(_) | :argument }
+
+fn Walker.is_unknown_default(self, case: Case) -> Bool {
+  case.origin is some(lookup) and @seen.lookups[lookup].has_unknown_default and may_be_none(case)
+}
+
+// Notes that the script tests this case. If it's an unknown default, returns where that's None.
+fn Walker.doubt(edit self, case: Case) -> Condition {
+  if not @is_unknown_default(case) { return no }
+  lookup = case.origin else panic("a default has an origin")
+  variable = @seen.lookups[lookup].doubt else @seen.logic.add_variable(is_opaque: true)
+  @seen.lookups[lookup].doubt = variable
+  @both(@path, @seen.logic.holds(variable))
 }

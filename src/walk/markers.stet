@@ -106,11 +106,14 @@ fn Walker.compare_identities(edit self, a: Case, relation: Relation, b: Case) ->
   // In `a is None`, it isn't `a` that's being looked for.
   if relation is :same and b.shape is not :constant(:null) { @note_probe(a, relation, is_same) }
 
-  if @is_marker(a) or @is_marker(b) {
-    is_unsure = @may_be(a, marker: b) or @may_be(b, marker: a)
-    return if is_unsure { @unknown() } else { @constant(:boolean(is_same)) }
+  has_marker = @is_marker(a) or @is_marker(b)
+  if has_marker and not @may_be(a, marker: b) and not @may_be(b, marker: a) {
+    return @constant(:boolean(is_same))
   }
 
+  // A default that came from a library may be a marker, whether or not that's been found out.
+  if has_marker or (relation is :same and not is_same) { _ = @doubt(a) }
+  if has_marker { return @unknown() }
   if a.shape is :constant(_) or b.shape is :constant(_) { return none }
   if is_same {
     // What a library's name holds may change, so `==` could be comparing its old and new values.
@@ -149,8 +152,14 @@ fn Walker.is_instance(edit self, value: Value, class: Value) -> Value {
   }
 
   if named.any(identity => @markers.has(identity)) { return @boolean(is_named) }
-  is_none = @coverage(value.filter(case => case.shape is :constant(:null)))
-  @boolean(@either(is_named, @without(@maybe(), is_none)))
+  is_true = @either(is_named, @maybe())
+  @each_case(value, (walker, case) => {
+    if walker.is_unknown_default(case) {
+      return walker.answer_about(case, walker.without(is_true, walker.doubt(case)))
+    }
+
+    walker.boolean(if case.shape is :constant(:null) { no } else { is_true })
+  })
 }
 
 // Returns the running function, if one of its parameters has this default.

@@ -122,6 +122,7 @@ test "a setting is required if the script stops when its fallback is None" {
     "if not a: sys.exit(1)",
     "assert a",
     "if a == None: raise E",
+    "if not isinstance(a, str): raise E",
     "if a not in ('x', 'y'): raise E",
     "if not a.strip(): raise E",
     "if not all([a, 1]): raise E",
@@ -137,6 +138,11 @@ test "that holds for many settings that are checked together" {
   source = "c = \{n: os.getenv(n, saved(n)) for n in [{names}]}\n"
     + "if [n for n in c if not c[n]]: exit(1)\nsend(c)"
   expect sheet_of(source).settings.all(setting => setting.requirement() is :required)
+}
+
+test "and where the setting is already known to be absent" {
+  expect needs("if 'A' not in os.environ:\n  if os.getenv('A', saved()) is None: raise E")
+    == "A required"
 }
 
 test "and where the fallback may be a marker" {
