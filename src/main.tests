@@ -152,3 +152,46 @@ test "a settings file isn't quoted if it's damaged, or named as a script" with s
     expect ran.exit_code == code and not (ran.stdout + ran.stderr).contains("hunter2")
   })
 }
+
+const left_out = "imports code that isn't among the scripts, so name the script's folder instead."
+
+test "a file isn't called good if a script's neighbor was left out" with scenarios {
+  files: List<(Str, [u8])> = [
+    ("jobs/config.py", "import os\nSHEET = os.environ['FOSTER_SHEET']"),
+    (
+      "jobs/remind.py",
+      "import csv, os\nimport config\nprint(config.SHEET, int(os.getenv('DAYS', '7')))",
+    ),
+    ("f.env", "DAYS=3\n"),
+  ]
+  with_files(files, () => {
+    expect run_command("check f.env jobs/remind.py") == CommandResult {
+      exit_code: 3,
+      stdout: "The scripts may read more settings than were found:\n  jobs/remind.py:2 {left_out}\n"
+        + "Checked 1 setting. Look at the places above before you rely on this file.\n",
+    }
+
+    expect run_command("check f.env jobs/remind.py jobs/config.py") == CommandResult {
+      exit_code: 1,
+      stdout: "Problem: FOSTER_SHEET needs a value. Without it, jobs/config.py:2 has nothing to fall back on.\n"
+        + "Checked 2 settings, and found 1 problem.\n",
+    }
+
+    ran = run_command(each("list", "template") + " jobs/remind.py")
+    expect ran.exit_code == 3 and ran.stdout.contains("  jobs/remind.py:2 {left_out}\n")
+  })
+}
+
+test "the standard library isn't left out, nor is a library of a script in a folder"
+    with scenarios {
+  files: List<(Str, [u8])> = [
+    ("a.py", "import os.path, smtplib\nfrom email.message import EmailMessage\nos.environ['A']"),
+    ("jobs/a.py", "import os\nimport requests\nrequests.post(os.environ['A'])"),
+    ("f.env", "A=x\n"),
+  ]
+  with_files(files, () => {
+    named = each("a.py", "jobs", "jobs/a.py jobs", "jobs ./jobs/a.py", "jobs/../jobs/a.py jobs")
+    expect run_command("check f.env {named}")
+      == CommandResult { stdout: "Checked 1 setting, and found no problems.\n" }
+  })
+}
