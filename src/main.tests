@@ -195,3 +195,36 @@ test "the standard library isn't left out, nor is a library of a script in a fol
       == CommandResult { stdout: "Checked 1 setting, and found no problems.\n" }
   })
 }
+
+test "each line that imports what was left out is listed once" with scenarios {
+  script = """
+    import one, two
+    from three import (a,
+      b)
+    import decouple, four
+    from .five import a
+    def never_called():
+      if False: import six.a
+    """
+  other = "uses code that may read settings, and that isn't among the scripts."
+  expected = """
+    Found 0 settings.
+    The scripts may read more settings than were found:
+      a.py:1 {left_out}
+      a.py:2 {left_out}
+      a.py:4 {other}
+      a.py:5 {other}
+      a.py:7 {left_out}
+
+    """
+  with_files([("a.py", script), ("s/b.py", "import seven")], () => {
+    expect run_command(each("list a.py", "list a.py s ./a.py"))
+      == CommandResult { exit_code: 3, stdout: expected }
+  })
+}
+
+test "a named script that the search of its folder skips still stands alone" with scenarios {
+  with_files([("s/.a.py", "import one"), ("s/b.py", "import one")], () => {
+    expect run_command("list s s/.a.py").stdout.ends_with("found:\n  s/.a.py:1 {left_out}\n")
+  })
+}
