@@ -6,11 +6,13 @@ import ./syntax { Parser }
 import ./trace { Trace }
 import ./walk/walk
 
-pub data Script { name: Text, source: List<u8> }
+// A script is alone if it was named as a file, and wasn't also found in a folder.
+pub data Script { name: Text, source: List<u8>, is_alone: Bool = false }
 
 pub fn infer(scripts: [Script]) -> Sheet {
   forest = Parser.parse(scripts.map(script => script.source))
-  var seen = walk.walk(forest, scripts.map(script => script.name))
+  var seen =
+    walk.walk(forest, scripts.map(script => script.name), scripts.map(script => script.is_alone))
   faults = needs.faults_by_name(edit seen)
   var settings = List<Setting>()
   for name, lookups in seen.lookups.group_by(lookup => lookup.name) {

@@ -28,21 +28,40 @@ fn tidy(path: Str) -> Text {
   if path.starts_with("/") { "/{names}" } else { names }
 }
 
+type Found { path: Path, source: List<u8> }
+
+// The same file may be reached by several paths.
+fn is_among(script: Found, others: [Found]) -> Bool {
+  for other in others {
+    if other.source == script.source and io.is_same_file(other.path, script.path) { return true }
+  }
+
+  false
+}
+
 // A file that's named is always a script. A folder is searched for them.
 pub fn read_all(named: [cli.File]) -> List<Script> {
-  var sources = Map<Text, List<u8>>()
+  var all = Map<Text, Found>(), in_folders = Map<Text, Found>()
   for file in named {
     if io.stat(file.path())?.kind != :folder {
-      sources[tidy(file.text())] = io.read(file.path())
+      all[tidy(file.text())] = Found { path: file.path(), source: io.read(file.path()) }
       continue
     }
 
     for entry in io.walk(file.path(), enter: below => not is_skipped(below)) {
       if is_script(entry) {
-        sources[tidy("{file.text()}/{entry.name}")] = io.read(entry.path)
+        name = tidy("{file.text()}/{entry.name}")
+        found = Found { path: entry.path, source: io.read(entry.path) }
+        all[name] = found
+        in_folders[name] = found
       }
     }
   }
 
-  sources.map((name, source) => Script { name, source })
+  searched = in_folders.values()
+  all.map((name, found) => Script {
+    name,
+    source: found.source,
+    is_alone: not (in_folders.has(name) or is_among(found, searched)),
+  })
 }

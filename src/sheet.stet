@@ -85,6 +85,7 @@ pub table GapKind | words: Str {
   computed_name   | "reads a setting whose name is only known when the script runs"
   all_settings    | "uses the whole environment"
   other_code      | "uses code that may read settings, and that isn't among the scripts"
+  left_out        | "imports code that isn't among the scripts, so name the script's folder instead"
 }
 
 // A place where the scripts may read settings that the sheet lacks.

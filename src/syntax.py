@@ -4,8 +4,8 @@ import sys
 import warnings
 
 from stet import (
-    Argument, Attempt, Class, Forest, Form, Function, Handler, Literal, Loop, Node, Parameter,
-    ParameterKind, Parsed, Relation,
+    Argument, Attempt, Class, Forest, Form, Function, Handler, Import, Literal, Loop, Node,
+    Parameter, ParameterKind, Parsed, Relation,
 )
 
 # Each operator's relation, and whether it's negated.
@@ -20,15 +20,19 @@ RELATIONS = {
 # No Python variable can have this name.
 TEMPORARY = "<temporary>"
 
+STANDARD_MODULES = sys.stdlib_module_names | {"__main__"}
+
 
 def parse(sources):
     warnings.simplefilter("ignore")  # Python would warn of such things as "\d" in a string.
     sys.setrecursionlimit(5000)  # Each `elif` is nested in the one before it.
-    nodes, scripts = [], []
+    nodes, scripts, imports = [], [], []
     for script, source in enumerate(sources):
         start = len(nodes)
         try:
-            scripts.append(Parsed.tree(Lowering(script, nodes).block(ast.parse(source).body)))
+            lowering = Lowering(script, nodes)
+            scripts.append(Parsed.tree(lowering.block(ast.parse(source).body)))
+            imports += lowering.imports
         except (RecursionError, MemoryError):
             del nodes[start:]
             scripts.append(Parsed.too_deep)
@@ -36,7 +40,7 @@ def parse(sources):
             # The error's message is left out, since it can quote the file, and that may be a
             # settings file that was named by mistake.
             scripts.append(Parsed.invalid(getattr(error, "lineno", None) or 1))
-    return Forest(nodes, scripts)
+    return Forest(nodes, scripts, imports)
 
 
 def valid_text(text):
@@ -61,10 +65,10 @@ def literal_of(value):
             return Literal.text(value.decode(errors="replace"))
 
 
-def exception_name(node):
+def last_name(node):
     match node:
         case ast.Call(func=inner):
-            return exception_name(inner)
+            return last_name(inner)
         case ast.Name(id=name) | ast.Attribute(attr=name):
             return name
     return ""
@@ -93,7 +97,7 @@ class Lowering(ast.NodeVisitor):
     """Each method adds nodes to the forest, and returns the id of the topmost."""
 
     def __init__(self, script, nodes):
-        self.script, self.nodes, self.line = script, nodes, 1
+        self.script, self.nodes, self.line, self.imports = script, nodes, 1, []
 
     def add(self, form):
         self.nodes.append(Node(self.script, self.line, form))
@@ -128,6 +132,10 @@ class Lowering(ast.NodeVisitor):
     def assign(self, name, value):
         return self.add(Form.assignment([self.variable(name)], value))
 
+    def note_import(self, module, level=0, names=()):
+        if level > 0 or module.split(".")[0] not in STANDARD_MODULES:
+            self.imports.append(Import(self.script, self.line, module, level, list(names)))
+
     def when(self, condition, yes):
         return self.add(Form.branch(condition, yes, self.steps()))
 
@@ -155,6 +163,10 @@ class Lowering(ast.NodeVisitor):
         return Argument.plain(self.visit(node))
 
     def visit_Call(self, node):
+        match last_name(node.func), node.args:
+            case "import_module" | "__import__", [ast.Constant(value=str(name)), *_]:
+                module = name.lstrip(".")
+                self.note_import(valid_text(module), level=len(name) - len(module))
         arguments = [self.item(argument) for argument in node.args]
         for keyword in node.keywords:
             value = self.visit(keyword.value)
@@ -295,6 +307,7 @@ class Lowering(ast.NodeVisitor):
     def visit_Import(self, node):
         steps = []
         for alias in node.names:
+            self.note_import(alias.name)
             module, top = self.add(Form.imported(alias.name, 0)), alias.name.split(".")[0]
             if alias.asname or top == alias.name:
                 steps.append(self.assign(alias.asname or top, module))
@@ -303,6 +316,7 @@ class Lowering(ast.NodeVisitor):
         return self.steps(*steps)
 
     def visit_ImportFrom(self, node):
+        self.note_import(node.module or "", node.level, (a.name for a in node.names if a.name != "*"))
         module = self.add(Form.imported(node.module or "", node.level))
         return self.steps(*(
             self.add(Form.import_all(module)) if alias.name == "*"
@@ -397,7 +411,7 @@ class Lowering(ast.NodeVisitor):
         handlers = []
         for handler in node.handlers:
             types = handler.type.elts if isinstance(handler.type, ast.Tuple) else [handler.type]
-            exceptions = [exception_name(t) for t in types if t]
+            exceptions = [last_name(t) for t in types if t]
             has_value = any(map(gives_value, handler.body))
             handlers.append(Handler(exceptions, self.block(handler.body), has_value))
         only_assigns = all(map(gives_value, node.body))
@@ -416,7 +430,7 @@ class Lowering(ast.NodeVisitor):
         return self.add(Form.next_turn)
 
     def visit_Raise(self, node):
-        name = exception_name(node.exc)
+        name = last_name(node.exc)
         if name == "SystemExit":
             arguments = [self.item(argument) for argument in getattr(node.exc, "args", [])]
             return self.add(Form.call(self.variable("exit"), arguments))

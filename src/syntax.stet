@@ -86,8 +86,12 @@ pub data Node { script: Int, line: Int, form: Form }
 
 pub type Parsed = tree(NodeId) | invalid(line: Int) | too_deep
 
+// An import from outside Python's standard library. `names` are those in `from module import a, b`,
+// and `level` counts the dots before the module's name.
+pub data Import { script: Int, line: Int, module_name: Text, level: Int, names: List<Text> }
+
 // The trees of several scripts. A node comes after all of its children.
-pub data Forest { nodes: List<Node>, scripts: List<Parsed> }
+pub data Forest { nodes: List<Node>, scripts: List<Parsed>, imports: List<Import> }
 
 pub port Parser {
   parse(sources: [List<u8>]) readonly -> Forest

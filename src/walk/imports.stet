@@ -94,7 +94,7 @@ fn Walker.run_module(edit self, script: Int, object: ObjectId, name: Str) {
 
 fn Walker.import_module(edit self, name: Str, level: Int) -> Value {
   @note_risk(@path)
-  folder = @import_root(name, level) else {
+  folder = @import_root(@forest.nodes[@at].script, name, level) else {
     if level > 0 or reads_settings_itself(name.cut('.').0) { @add_gap(:other_code) }
     return @certain(:external(name))
   }
@@ -112,9 +112,9 @@ fn Walker.import_module(edit self, name: Str, level: Int) -> Value {
 
 // Returns the folder among the scripts that a module's name starts from. Scripts often add to
 // sys.path, so if there's none around the importing script, any other will do.
-fn Walker.import_root(self, name: Str, level: Int) -> Text? {
+fn Walker.import_root(self, script: Int, name: Str, level: Int) -> Text? {
   relative = name.replace(".", "/")
-  importer = @script_names[@forest.nodes[@at].script]
+  importer = @script_names[script]
   var folder = folder_of(importer)
   for _ in 1..level { folder = folder_of(folder) }
   if level > 0 {
@@ -132,8 +132,8 @@ fn Walker.import_root(self, name: Str, level: Int) -> Text? {
     folder = folder_of(folder)
   }
 
-  for path, script in @module_paths {
-    is_other_script = script is not none and path != module_path(importer)
+  for path, other in @module_paths {
+    is_other_script = other is not none and path != module_path(importer)
     if is_other_script and path.strip_suffix("/{relative}") is some(root) { return Text(root) }
   }
 
@@ -200,4 +200,48 @@ fn Walker.import_all(edit self, module: Value) -> Value {
 
     walker.unknown()
   })
+}
+
+// What a lone script imports may be a neighbor that wasn't named, and not a library.
+fn Walker.report_left_out(edit self) {
+  forest = @forest
+  for wanted in forest.imports {
+    if not @is_alone[wanted.script] or @has_all_of(wanted) { continue }
+    place = Place { script: @script_names[wanted.script], line: wanted.line }
+    if not @seen.gaps.has(Gap { place, kind: :other_code }) {
+      @seen.gaps.add(Gap { place, kind: :left_out })
+    }
+  }
+}
+
+// In `from package import name`, the name may be a script of its own.
+fn Walker.has_all_of(self, wanted: Import) -> Bool {
+  module = wanted.module_name
+  if wanted.names.is_empty() { return @has_module(wanted, module) }
+  source = @path_of(wanted, module).map(path => @module_paths[path]) else none
+  wanted.names.all(name => {
+    @has_module(wanted, if module.is_empty() { name } else { "{module}.{name}" })
+      or (source is some(script) and script != wanted.script and @provides(script, name))
+  })
+}
+
+fn Walker.path_of(self, wanted: Import, module: Str) -> Text? {
+  inside(try @import_root(wanted.script, module, wanted.level), module.replace(".", "/"))
+}
+
+// A folder that wasn't searched may have an __init__.py that wasn't named.
+fn Walker.has_module(self, wanted: Import, module: Str) -> Bool {
+  path = @path_of(wanted, module) else return false
+  if @module_paths[path] is not none { return true }
+  for script, name in @script_names {
+    if not @is_alone[script] and name.starts_with("{path}/") { return true }
+  }
+
+  false
+}
+
+// Only a package's script leaves room for a name to be some other script.
+fn Walker.provides(self, script: Int, name: Str) -> Bool {
+  not @script_names[script].ends_with("__init__.py")
+    or (@module_scopes.get(script) is some(scope) and @objects[scope].slots.has(name))
 }

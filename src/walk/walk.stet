@@ -13,8 +13,8 @@ import ../logic { Condition, Logic, TooComplex, Variable, no, yes }
 import ../sheet { Default, Fallback, Gap, GapKind, Kind, Place, Reason }
 import ../steps { Order, Step }
 import ../syntax {
-  Argument, Attempt, Class, Forest, Form, Function, Handler, Literal, Loop, NodeId, Parameter,
-  Relation,
+  Argument, Attempt, Class, Forest, Form, Function, Handler, Import, Literal, Loop, NodeId,
+  Parameter, Relation,
 }
 import ../trace { Fault, Lookup, LookupId, Stop, Trace, Use }
 
@@ -24,6 +24,7 @@ const max_visits = 5_000_000
 type Walker {
   forest: read Forest,
   script_names: [Text],
+  is_alone: [Bool],  // of each script, whether its folder wasn't searched
   module_paths: Map<Text, Int?>,
   is_reached: List<Bool>,
   markers: Set<Identity>,  // those that an earlier walk found
@@ -57,20 +58,22 @@ type Walker {
   visits_before_job: Int = 0,
 }
 
-pub fn walk(forest: Forest, script_names: [Text]) -> Trace {
-  (seen, markers) = walk_with(forest, script_names, markers: Set())
-  if markers.is_empty() { seen } else { walk_with(forest, script_names, markers).0 }
+pub fn walk(forest: Forest, script_names: [Text], is_alone: [Bool]) -> Trace {
+  (seen, markers) = walk_with(forest, script_names, is_alone, markers: Set())
+  if markers.is_empty() { seen } else { walk_with(forest, script_names, is_alone, markers).0 }
 }
 
 // Also returns any more markers that it finds.
 fn walk_with(
   forest: Forest,
   script_names: [Text],
+  is_alone: [Bool],
   take markers: Set<Identity>,
 ) -> (Trace, Set<Identity>) {
   var walker = Walker {
     forest,
     script_names,
+    is_alone,
     module_paths: module_paths(script_names),
     is_reached: List.filled(forest.nodes.size, false),
     markers,
@@ -82,6 +85,7 @@ fn walk_with(
   walker.run_uncalled()
   walker.run_unreached()
   walker.escape_unused_variables()
+  walker.report_left_out()
   found = walker.find_markers()
   (walker.seen, found)
 }
