@@ -174,7 +174,10 @@ fn Walker.defaulted_in(self, identity: Identity?) -> NodeId? {
 fn Walker.note_probe(edit self, sought: Case, relation: Relation, is_found: Bool) {
   identity = identity_of(sought) else return
   function = @defaulted_in(identity)
-  if not is_found and (function is none or sought.origin is not none) { return }
+  if not is_found and (function is none or sought.origin is not none or @seeks_parameter()) {
+    return
+  }
+
   if is_found { @evidence.found.add(identity) }
   if @is_marker(sought) { return }
   hint: Hint = match (sought.shape, relation) {
@@ -186,6 +189,12 @@ fn Walker.note_probe(edit self, sought: Case, relation: Relation, is_found: Bool
   }
 
   @evidence.probes.add(Probe { identity, hint, function })
+}
+
+// In `text == word`, it's the caller who says what's sought, whatever the default of `word` is.
+fn Walker.seeks_parameter(self) -> Bool {
+  :comparison(_, :equal, right) = @forest.nodes[@at].form else return false
+  @forest.nodes[right].form is :variable(name) and @objects[@scope].slots.has(name)
 }
 
 fn Walker.holds_nothing(self, id: ObjectId) -> Bool {

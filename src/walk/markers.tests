@@ -214,3 +214,8 @@ test "nor because something else stops without the setting" {
   found = sheet_of("{need}t = os.getenv('T')\n{code}\nif a == lib.SMS: send(t)")
   expect summary(found) == expected and found.settings[0].defaults.size == 1
 }
+
+test "a parameter that a setting is compared with isn't a marker" {
+  helper = "def is_on(n, word=lib.YES): return os.getenv(n) == word\n"
+  expect needs(helper + "t = os.getenv('T')\nif is_on('A'): send(t)") == "A optional; T required"
+}
