@@ -35,3 +35,9 @@ test "code that isn't there is a gap" {
     == "other_code at a.py:1"
   expect needs("import requests") == ""
 }
+
+test "scripts may be in any folder, even the topmost" {
+  (own, other) = (each("", "/", "/s/", "../"), each("", "/", "/s/", "../"))
+  main = "import config\nif config.SMS: send(config.TOKEN)"
+  expect summary(sheet_of_all([(other + "config.py", config), (own + "a.py", main)])) == conditional
+}
