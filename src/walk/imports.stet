@@ -11,11 +11,11 @@ fn reads_settings_itself(library: Str) -> Bool {
 
 fn folder_of(path: Str) -> Str {
   (folder, name) = path.cut_last('/')
-  if name is none { "" } else { folder }
+  if name is none or path == "/" { "" } else if folder.is_empty() { "/" } else { folder }
 }
 
 fn inside(folder: Str, name: Str) -> Text {
-  if folder.is_empty() or name.is_empty() { folder + name } else { "{folder}/{name}" }
+  if folder is "" | "/" or name.is_empty() { folder + name } else { "{folder}/{name}" }
 }
 
 // Both a/b.py and a/b/__init__.py are the module a/b.
@@ -134,7 +134,9 @@ fn Walker.import_root(self, script: Int, name: Str, level: Int) -> Text? {
 
   for path, other in @module_paths {
     is_other_script = other is not none and path != module_path(importer)
-    if is_other_script and path.strip_suffix("/{relative}") is some(root) { return Text(root) }
+    if is_other_script and path.strip_suffix("/{relative}") is some(root) {
+      return if root.is_empty() { "/" } else { Text(root) }
+    }
   }
 
   none
