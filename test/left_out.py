@@ -10,14 +10,17 @@ import pathlib
 import subprocess
 import sys
 
-NEIGHBORS = {"config.py": "X = 1", "pkg/__init__.py": "Y = 1", "pkg/a.py": "X = 1", "plain/b.py": "X = 1"}
+NEIGHBORS = {
+    "config.py": "X = 1", "pkg/__init__.py": "Y = 1", "pkg/a.py": "X = 1", "plain/b.py": "X = 1",
+}
 
 IMPORTS = [
     "import config", "import os, config as c", "from config import X", "from config import *",
     "from . import config", "from .config import X", "from jobs import config", "import jobs.config",
-    "import pkg", "from pkg import Y", "from pkg import *", "from pkg import a, Y", "from plain import b",
-    "import plain.b", "from plain.b import X", "import config, plain.b", "(lambda: __import__('config'))()",
-    "import importlib; importlib.import_module('config')", "import json, os.path, xml.dom.minidom",
+    "import pkg", "from pkg import Y", "from pkg import *", "from pkg import a, Y",
+    "from plain import b", "import plain.b", "from plain.b import X", "import config, plain.b",
+    "(lambda: __import__('config'))()", "import importlib; importlib.import_module('config')",
+    "import json, os.path, xml.dom.minidom",
 ]
 
 
@@ -30,7 +33,8 @@ def loaded_by_python():
 
 
 def check(*named):
-    run = subprocess.run([os.environ["PROGRAM"], "check", "empty.env", *named], capture_output=True, text=True)
+    command = [os.environ["PROGRAM"], "check", "empty.env", *named]
+    run = subprocess.run(command, capture_output=True, text=True)
     return run.returncode, run.stdout.count("jobs/main.py:1 ")
 
 

@@ -68,3 +68,16 @@ END
 done
 expect_exit 0 list many
 expect_text 'Found 2,007 settings.'
+
+# Named one by one and without their neighbor, each has an import that's reported.
+expect_exit 1 check foster.env many/job*.py  # Each also lacks its token.
+test "$(grep -c 'py:1 imports code' out)" = 500
+
+# 2,000 settings that are read through one helper, whose marker takes a second walk to follow.
+{
+  printf 'from dataclasses import MISSING\ndef env(name, default=MISSING):\n'
+  printf '  value = os.getenv(name, default)\n  if value is MISSING: raise E\n  return value\n'
+  seq 1000 | sed 's/.*/send(env("A&"), env("B&", compute()))/'
+} > marked.py
+expect_exit 0 list marked.py
+test "$(grep -c '^  Required' out) $(grep -c '^  Default' out)" = "1000 1000"

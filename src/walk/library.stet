@@ -97,6 +97,10 @@ fn text_step(method: Str, arguments: [Value]) -> Step? {
   }
 }
 
+fn is_tidying(method: Str, arguments: Arguments) -> Bool {
+  text_step(method, arguments.positional) is some(step) and step.is_tidying()
+}
+
 // It matters that an empty default stays empty, since a script may go on to stop at that.
 fn keeps_empty(method: Str) -> Bool {
   method is "title" | "capitalize" | "encode" | "decode" | "removeprefix" | "removesuffix"

@@ -14,7 +14,7 @@ type Identity = new_object(visit: Int) | named(NodeId) | external(Text)
 // `is`. A class that holds nothing is good for nothing else.
 type Hint = weak | strong | conclusive
 
-// A test for a value. `function` made the test, and has the value as a parameter's default.
+// A test for a value. `function` is the one that made it, if the value is a default there.
 type Probe { identity: Identity, hint: Hint, function: NodeId? }
 
 // Where something happened to each value, for the sake of each setting.
@@ -170,7 +170,7 @@ fn Walker.defaulted_in(self, identity: Identity?) -> NodeId? {
   if has_it { function.node } else { none }
 }
 
-// Notes a test for `sought`, if that's found, or if it's the running function's default.
+// Notes a test for `sought`, if that's found, or if it's a default in the running function.
 fn Walker.note_probe(edit self, sought: Case, relation: Relation, is_found: Bool) {
   identity = identity_of(sought) else return
   function = @defaulted_in(identity)
@@ -244,6 +244,8 @@ fn Walker.refusals(
 fn Walker.shows_marker(edit self, probe: Probe) -> Bool {
   identity = probe.identity
   offered = @refusals(identity, copy @evidence.offered.get(identity))
+
+  // Every call may have given a real default, so that the helper's own never stood in.
   if offered.is_empty() {
     return probe.function is some(node) and @evidence.readers.has(node)
   }

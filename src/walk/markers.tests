@@ -82,7 +82,7 @@ test "a real default, even None, isn't taken for an imported marker" {
     """
 }
 
-// A script that ends by defining M, in which each way takes as many lines.
+// Defines M. Each way takes three lines, so that the places in what follows are the same.
 fn marker() -> Text {
   each(
     "\n\nM = object()",

@@ -70,10 +70,8 @@ fn Walker.call_method(edit self, receiver: Case, name: Str, arguments: Arguments
   match receiver.shape {
     :constant(:null) => @crash(receiver.origin, "AttributeError")
     :constant(_) | :reading(_, _) | :built(_) => @call_text_method(receiver, name, arguments)
-    _
-      if @is_unknown_default(receiver)
-        and text_step(name, arguments.positional)?.is_tidying() == true =>
-          @call_unknown(arguments).map(tidied => Case { ..tidied, origin: receiver.origin })
+    _ if @is_unknown_default(receiver) and is_tidying(name, arguments) =>
+      @call_unknown(arguments).map(tidied => Case { ..tidied, origin: receiver.origin })
     :argument if text_step(name, arguments.positional) is not none => [receiver]
     :unknown | :argument if is_logging(name) => @unknown()
     :object(id) if @objects[id].kind is :list => @call_list_method(id, name, arguments)

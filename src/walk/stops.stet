@@ -73,6 +73,6 @@ fn Walker.enter_branch(edit self, is_true: Condition) {
 
 // A test of a setting has only one outcome here, so it's the tests before it that decided that.
 fn Walker.blame_earlier_tests(edit self) {
-  tested = @seen.logic.support(@base).filter(variable => @seen.tests.has(variable))
+  tested = @seen.tested_in(@base)
   @base = @seen.logic.forget(copy @base, tested)
 }

@@ -24,7 +24,7 @@ const max_visits = 5_000_000
 type Walker {
   forest: read Forest,
   script_names: [Text],
-  is_alone: [Bool],  // of each script, whether its folder wasn't searched
+  is_alone: [Bool],  // of each script, whether it was only named as a file
   module_paths: Map<Text, Int?>,
   is_reached: List<Bool>,
   markers: Set<Identity>,  // those that an earlier walk found
