@@ -1,21 +1,18 @@
 # Notes
 
 ## Open questions about the spec
-- **Does a lookup cope if it hands `None` to a library?** The source can't tell, so the answer here
-  is no: `login(user, os.getenv("PASSWORD"))` makes PASSWORD required, and so does an argparse
-  `default=os.getenv(…)`. Printing or logging it copes.
-- **Does a script cope if it skips its work?** Here, yes, if it returns or exits with 0. The settings
-  that it reads after that are required only when it gets that far.
-- **Is an empty default a default?** Yes: `os.getenv("PASSWORD", "")` is optional, because its author
-  said so, unless the script then converts it to a number or stops when it's empty.
-- **What form does the settings file have?** `NAME=value` lines, as in a `.env` file.
+- **Is a value that's tested for, and then used anyway, a marker?** A helper that only warns and
+  returns an imported `MISSING` looks just like one that tests for `sys.stdout` and returns that. Here
+  it's a real default, so the setting is optional. `object()`, `...` and an empty class don't have this
+  problem.
 
 ## Rules that must always hold
 1. Nothing that I wrote in my settings file is ever copied into a report.
 2. A setting is called optional only if every lookup of it can cope with its absence.
 3. If my file leaves out a setting that the scripts need, given my other settings, the check says so.
-4. I'm shown every default that a setting has, each with its place.
-5. If the tool can't tell what a script reads, it says so, and doesn't call my file good.
+4. I'm shown every default that a setting has, each with its place, and no marker is passed off as one.
+5. If the tool can't tell what a script reads, or has reason to think that I left out part of the
+   scripts, it says so, and doesn't call my file good.
 6. The tool never runs my scripts, and never overwrites a file.
 
 ## Other rules
@@ -26,6 +23,12 @@ Finding scripts
 - A script that isn't Python 3, or has too many paths to follow, is reported, and the others are still read.
 
 What's required
+- A lookup doesn't cope if it hands `None` to a library, as `login(user, os.getenv("PASSWORD"))` or an
+  argparse `default=os.getenv(…)` does. Printing or logging it copes.
+- A script that skips its work copes, if it returns or exits with 0. The settings that it reads after
+  that are required only when it gets that far.
+- A fallback that the script works out may be `None`. If the script tests it, and would then stop, the
+  setting is required. If it only uses it, the setting is optional.
 - A function that's never seen to be called, and a lookup that seems unreachable, count as running.
 - A `None` in a variable that nothing uses, in a script that nothing imports, doesn't cope.
 - A `try` copes only if its body just assigns or returns values. If the error comes from another
@@ -36,7 +39,18 @@ What's required
   such as a failed send when `DRY_RUN` is unset.
 - Of `A or B`, A is optional, and B is required when A isn't filled in.
 
+Markers for "no default"
+- A marker that stands in for an absent setting is judged as `None` is, and in the same words, such as
+  "passes on None". A call that gives a real default, even `None`, is judged on that default.
+- `object()`, `...` and `NotImplemented` are always markers. So is an empty class, or an instance of
+  one, that the script tests for.
+- Anything else that's imported, or named at the top of a script or a class, is a marker if the script
+  tests for it with `is`, and then stops or never uses it. With `==` or `isinstance`, it has to do both.
+- Text or a number is only a marker if it's named, tested for with `is`, stopped at and never used.
+
 Types and defaults
+- An empty default is a default: `os.getenv("PASSWORD", "")` is optional, unless the script then
+  converts it to a number or stops when it's empty.
 - If a value is converted in several ways, the strictest type is shown, and each is checked.
 - Paths and web addresses are labeled, but not checked.
 - Numbers have to be in ASCII digits, and JSON can't have `NaN`, though Python allows more.
@@ -44,7 +58,8 @@ Types and defaults
 - A lookup in a helper is shown at the call that names the setting.
 
 The settings file
-- It's UTF-8. It may have `export`, comments, and quoted values that span lines.
+- It has `NAME=value` lines, as a `.env` file does, in UTF-8. It may have `export`, comments, and
+  quoted values that span lines.
 - `NAME=` doesn't fill in a required setting, but `NAME=''` does.
 - A value with `${…}` outside single quotes isn't judged. It gets a warning, and counts as possibly
   enabling other settings.

@@ -49,6 +49,26 @@ Until you fill it in, the check says what's missing. It never shows a value from
 Only Python scripts are read, so a shell script's settings aren't found, nor those that a library
 reads by itself. NOTES.md has the finer rules.
 
+### Name the folder, if you can
+
+The tool reads only what you name. So if you name a script as a file, and it isn't also found in a
+folder that you name, each line of it that imports something that's neither among the scripts nor in
+Python's standard library is listed as a place where the scripts may read more:
+
+    example/rescue/remind.py:8 imports code that isn't among the scripts, so name the script's folder instead.
+
+That rule goes by names, and doesn't look at the files that you left out. These are its limits:
+- An installed library such as `requests` is listed too, as is an import that never runs. Naming the
+  folder clears both.
+- In a script that's found in a folder, an unknown import is taken for a library. If it's your own
+  code from another folder, nothing says so, and you have to name that folder too.
+- A neighbor with the name of a standard module, such as `secrets.py` or `email.py`, is missed. The
+  standard library is that of the Python that built the tool.
+- So is a neighbor with the same name as a script that you named in another folder, and a package's
+  `__init__.py` if you named the module that's imported from the package.
+- `import_module` and `__import__` count only if the name is written out in the call. Code that's run
+  by `exec`, or as another program, doesn't count.
+
 ## How far to trust it
 
 Python's `ast` module parses the scripts, in a sandbox, and never sees your settings file
@@ -66,7 +86,9 @@ and src/review.stet checks a file against it.
 and it runs no other program. Your file's text is private to src/filled.stet, whose functions answer
 only with numbers and yes or no.
 
-**Only tested:** finding the lookups, types, defaults and conditions; reading your file and judging
+**Only tested:** finding the lookups, types, defaults and conditions; telling a marker for "no default"
+from a real default; finding the places where the scripts may read more; reading your file and judging
 its values; the wording of the output, and that no value appears in it. One test runs 300 generated
-scripts in Python, and compares what happens with the check's answers. The analysis can't see inside
-libraries or `eval`, and when in doubt it leans toward "required".
+scripts in Python, and compares what happens with the check's answers. Another compares the imports
+that are listed with the files that Python loads. The analysis can't see inside libraries or `eval`,
+and when in doubt it leans toward "required".
