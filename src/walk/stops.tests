@@ -173,3 +173,8 @@ test "a default that backs up a worked-out one is shown too" {
   expect summary(found) == "A optional"
   expect found.settings[0].defaults.last()?.fallback == :literal(:text("x"))
 }
+
+test "a helper's check counts even if an earlier test has settled it" {
+  helper = "def need(n):\n  if n in os.environ: return os.environ[n]\n  raise E\n"
+  expect needs(helper + "if 'A' not in os.environ:\n  if late(): need('A')") == "A required"
+}
