@@ -81,7 +81,8 @@ fn Walker.run_branch(edit self, condition: NodeId, then: NodeId, otherwise: Node
   (first_variable, sightings) = (@seen.logic.next_variable(), @sightings)
   is_true = @decide(condition)
   (entry, outer_base, outer_nesting, outer_chance) = (@path, @base, @nesting, @first_chance)
-  if @sightings != sightings {
+  is_about_setting = @sightings != sightings
+  if is_about_setting {
     @first_chance = first_variable
     if is_true == no or is_true == @path { @blame_earlier_tests() }
   }
@@ -91,7 +92,9 @@ fn Walker.run_branch(edit self, condition: NodeId, then: NodeId, otherwise: Node
   @merge(edit value, @only_where(@without(yes, is_true), walker => walker.evaluate(otherwise)))
   @base = outer_base
   @nesting = outer_nesting
-  if @path == entry { @first_chance = outer_chance }
+
+  // A branch that's never taken here may be the `return` that would have avoided a later stop.
+  if @path == entry and not (is_about_setting and is_true == no) { @first_chance = outer_chance }
   value
 }
 
