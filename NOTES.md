@@ -1,16 +1,15 @@
 # Notes
 
 ## Open questions about the spec
-- **Is a value that's tested for, and then used anyway, a marker?** A helper that only warns and
-  returns an imported `MISSING` looks just like one that tests for `sys.stdout` and returns that. Here
-  it's a real default, so the setting is optional. `object()`, `...` and an empty class don't have this
-  problem.
+There are none.
 
 ## Rules that must always hold
 1. Nothing that I wrote in my settings file is ever copied into a report.
-2. A setting is called optional only if every lookup of it can cope with its absence.
+2. A setting is called optional only if every lookup of it can cope with its absence. Finding one more
+   default never excuses a setting that the scripts stop without.
 3. If my file leaves out a setting that the scripts need, given my other settings, the check says so.
-4. I'm shown every default that a setting has, each with its place, and no marker is passed off as one.
+4. I'm shown every default that a setting has, each with its place, however its value is converted,
+   and no marker is passed off as one.
 5. If the tool can't tell what a script reads, or has reason to think that I left out part of the
    scripts, it says so, and doesn't call my file good.
 6. The tool never runs my scripts, and never overwrites a file.
@@ -46,6 +45,8 @@ Markers for "no default"
   one, that the script tests for.
 - Anything else that's imported, or named at the top of a script or a class, is a marker if the script
   tests for it with `is`, and then stops or never uses it. With `==` or `isinstance`, it has to do both.
+- An imported value that a helper tests for, and then returns anyway, is a real default, even if the
+  helper warns about it.
 - Text or a number is only a marker if it's named, tested for with `is`, stopped at and never used.
 
 Types and defaults

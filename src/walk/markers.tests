@@ -219,3 +219,12 @@ test "a parameter that a setting is compared with isn't a marker" {
   helper = "def is_on(n, word=lib.YES): return os.getenv(n) == word\n"
   expect needs(helper + "t = os.getenv('T')\nif is_on('A'): send(t)") == "A optional; T required"
 }
+
+test "an imported value that a helper tests for, and then returns anyway, is a real default" {
+  body = each(
+    "v = os.getenv(n, d)\n  if v is M: print('no', n)\n  return v",
+    "if n in os.environ: return os.environ[n]\n  if d is M: print('no', n)\n  return d",
+  )
+  found = sheet_of(with_helper("from lib import M", body, "send(env('A'))"))
+  expect summary(found) == "A optional" and found.settings[0].defaults.size == 1
+}
