@@ -29,6 +29,11 @@ def flag(name, default=False):
     if value is None:
         return default
     return value.lower() in ("1", "yes")
+def typed_flag(name, default=False):
+    value = os.getenv(name, default)
+    if isinstance(value, (int, float)):
+        return bool(value)
+    return value.lower() in ("1", "yes")
 def get(name, default=None):
     try:
         return os.environ[name]
@@ -85,6 +90,8 @@ class Writer:
     def test(self, depth):
         simple = ["flag(<name>)", "flag(<name>, True)", "<name> in os.environ", "<value>",
                   "<value> == '1'", "<value> is None"] + ["chance()"] * 2 * self.has_chance
+        simple += [self.rng.choice(["typed_flag(<name>)", "typed_flag(<name>, 1)",
+                                    "typed_flag(<name>, 'yes')", "isinstance(<value>, str)"])]
         compound = ["not (<test>)", "(<test> and <test>)", "(<test> or <test>)"]
         return self.fill(simple + compound if depth > 0 else simple, depth)
 
