@@ -36,6 +36,8 @@ What's required
   and not mere switches or those with a default.
 - A setting that's only ever tested isn't required by an error that also depends on a later event,
   such as a failed send when `DRY_RUN` is unset.
+- An `isinstance` test of a setting's text, or of a written-out default, against `str`, `bool`, `int`,
+  `float` or a tuple of those, comes out as it does in Python. Against another class, it may go either way.
 - Of `A or B`, A is optional, and B is required when A isn't filled in.
 
 Markers for "no default"

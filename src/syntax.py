@@ -61,8 +61,6 @@ def literal_of(value):
             return Literal.decimal(repr(value))
         case str():
             return Literal.text(valid_text(value))
-        case bytes():
-            return Literal.text(value.decode(errors="replace"))
 
 
 def last_name(node):
@@ -146,6 +144,8 @@ class Lowering(ast.NodeVisitor):
     # Expressions
 
     def visit_Constant(self, node):
+        if isinstance(node.value, bytes):
+            return self.add(Form.bytes(node.value.decode(errors="replace")))
         return self.variable("Ellipsis") if node.value is ... else self.constant(node.value)
 
     def visit_Name(self, node):

@@ -50,6 +50,7 @@ pub data Loop {
 // Statements are nodes too. `branch` stands for `if`, `match`, `assert` and `a if b else c`.
 pub type Form =
   | literal(Literal)
+  | bytes(Text)
   | variable(Text)
   | attribute(NodeId, Text)
   | subscript(NodeId, NodeId)

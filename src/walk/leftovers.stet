@@ -22,7 +22,7 @@ fn literal_lookup(forest: Forest, id: NodeId) -> NodeId? {
     else => return none
   }
 
-  if forest.nodes[key].form is :literal(:text(_)) { reader } else { none }
+  if forest.nodes[key].form is :literal(:text(_)) | :bytes(_) { reader } else { none }
 }
 
 fn mentions(forest: Forest, ignored: Set<NodeId>) -> Mentions {

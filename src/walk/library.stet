@@ -31,10 +31,15 @@ fn Walker.call_library(edit self, name: Str, arguments: Arguments) -> Value {
     (whole, none) => ("", whole)
   }
 
-  if is_environment(owner) { return @call_environment(owner, method, arguments) }
+  if is_environment(owner) {
+    return read_from(owner, @call_environment(owner, method, arguments))
+  }
+
   if owner == "logging" and is_logging(method) { return @unknown() }
   if conversion(name) is some(step) and arguments.positional is [value] {
-    return @apply(value, step)
+    converted = @apply(value, step)
+    if step is not :to_number { return converted }
+    return of_class(converted, if name == "float" { :float } else { :other })
   }
 
   for case in arguments.get(0) else [] {
@@ -44,7 +49,8 @@ fn Walker.call_library(edit self, name: Str, arguments: Arguments) -> Value {
   }
 
   match name {
-    "os.getenv" | "os.getenvb" => @call_environment(environment, "get", arguments)
+    "os.getenv" => @call_environment(environment, "get", arguments)
+    "os.getenvb" => @call_library("os.environb.get", arguments)
     "bool" if arguments.positional is [value] => @apply_truth(value, :to_boolean)
     "str" if arguments.positional is [value] => @to_text(value)
     "list" | "tuple" | "set" | "frozenset" | "sorted" if arguments.keywords.is_empty() =>
@@ -110,7 +116,14 @@ fn keeps_empty(method: Str) -> Bool {
 fn Walker.call_text_method(edit self, text: Case, method: Str, arguments: Arguments) -> Value {
   if text_step(method, arguments.positional) is some(step) { return @apply_case(text, step) }
   if method == "format" { return @format_method(text, arguments) }
-  if only_text([text]) == "" and keeps_empty(method) { return [text] }
+  if only_text([text]) == "" and keeps_empty(method) {
+    return match method {
+      "encode" | "splitlines" => of_class([text], :other)
+      "decode" => of_class([text], none)
+      else => [text]
+    }
+  }
+
   @escape_case(text)
   unknown = @call_unknown(arguments)
   if method == "join" { @certain(:built([])) } else { unknown }

@@ -153,7 +153,12 @@ fn Walker.is_instance(edit self, value: Value, class: Value) -> Value {
 
   if named.any(identity => @markers.has(identity)) { return @boolean(is_named) }
   is_true = @either(is_named, @maybe())
+  sought = @builtins_in(class)
   @each_case(value, (walker, case) => {
+    if walker.is_any_of(case, sought) is some(is_so) {
+      return walker.answer_about(case, if is_so { yes } else { no })
+    }
+
     if walker.is_unknown_default(case) {
       return walker.answer_about(case, walker.without(is_true, walker.doubt(case)))
     }

@@ -107,7 +107,7 @@ fn Walker.attribute(edit self, owner: Value, name: Str) -> Value {
 
 fn Walker.subscript(edit self, owner: Value, key: Value) -> Value {
   @each_case(owner, (walker, case) => match case.shape {
-    :external(name) if is_environment(name) => walker.look_up(key, none)
+    :external(name) if is_environment(name) => read_from(name, walker.look_up(key, none))
     :constant(:null) => walker.crash(case.origin, "TypeError")
     :object(id) if walker.objects[id].kind is :dictionary => walker.required_entry(id, key)
     else => walker.item_at(case, key)
@@ -135,9 +135,10 @@ fn Walker.apply(edit self, value: Value, step: Step) -> Value {
 }
 
 fn Walker.apply_case(edit self, case: Case, step: Step) -> Value {
+  class = if step.is_tidying() { case.class } else { none }
   match case.shape {
     :constant(literal) => match steps.apply(step, literal) {
-      :gives(next) => @certain(:constant(next), case.origin)
+      :gives(next) => of_class(@certain(:constant(next), case.origin), class)
       :raises => @crash(case.origin, if literal is :text(_) { "ValueError" } else { "TypeError" })
       :unknown if (step, literal) is (:split(separator), :text(text)) => {
         parts = steps.parts(text, separator).map(part => @constant(:text(part)))
@@ -147,7 +148,7 @@ fn Walker.apply_case(edit self, case: Case, step: Step) -> Value {
     }
     :reading(lookup, earlier) => {
       @add_use(lookup, earlier + [step])
-      @certain(:reading(lookup, earlier + [step]), case.origin)
+      of_class(@certain(:reading(lookup, earlier + [step]), case.origin), class)
     }
     :argument => [case]
     :object(id) if step is :length and @objects[id].kind is :list | :dictionary =>

@@ -29,7 +29,7 @@ fn Walker.to_text(edit self, value: Value) -> Value fails TooComplex {
     :constant(:null) if case.origin is some(lookup) =>
       walker.certain(:built([Ingredient { lookup, when_none: walker.path }]), lookup)
     :constant(literal) => walker.certain(:constant(:text(steps.text_of(literal))), case.origin)
-    :reading(_, _) | :built(_) | :argument => [case]
+    :reading(_, _) | :built(_) | :argument => of_class([case], none)
     :object(id) => {
       held = walker.objects[id].items + walker.objects[id].slots.values()
       walker.mix(

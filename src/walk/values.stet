@@ -13,7 +13,14 @@ type Shape =
 
 // `origin` is the lookup for whose absent setting this value stands in.
 // A None that has an `identity` is really a marker.
-type Case { when: Condition, shape: Shape, origin: LookupId? = none, identity: Identity? = none }
+// It has a `class` if its shape would mislead, as bytes are followed as text, and `float(3)` as 3.
+type Case {
+  when: Condition,
+  shape: Shape,
+  origin: LookupId? = none,
+  identity: Identity? = none,
+  class: Builtin? = none,
+}
 
 // No two cases hold at once. An expression's cases cover the whole path, but a variable's leave out
 // where it wasn't assigned.
@@ -72,6 +79,7 @@ fn Walker.merge(edit self, edit value: Value, take more: Value) {
 fn Walker.is_alike(self, a: Case, b: Case) -> Bool {
   a.shape == b.shape
     and a.origin == b.origin
+    and a.class == b.class
     and (a.identity == b.identity or not (@is_marker(a) or @is_marker(b)))
 }
 

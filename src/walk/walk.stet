@@ -8,6 +8,7 @@
 // seem to be needed only when all those before it are set.
 part values, lookups, operations, library, branches, stops, text, functions
 part lists, dictionaries, classes, exceptions, imports, leftovers, blur, defaults, markers
+part builtins
 
 import ../logic { Condition, Logic, TooComplex, Variable, no, yes }
 import ../sheet { Default, Fallback, Gap, GapKind, Kind, Place, Reason }
@@ -148,6 +149,7 @@ fn Walker.evaluate_form(edit self, id: NodeId) -> Value {
   forest = @forest
   match forest.nodes[id].form {
     :literal(literal) => @constant(literal)
+    :bytes(text) => of_class(@constant(:text(text)), :other)
     :variable(name) => @read_variable(name)
     :attribute(owner, name) => @attribute(@evaluate(owner), name)
     :subscript(owner, key) => @subscript(@evaluate(owner), @evaluate(key))

@@ -81,8 +81,8 @@ test "isinstance comes out as it does in Python, for a setting's text and for it
 }
 
 test "a setting's text is still text when it's tidied" {
-  expect needs("t = os.getenv('T')\nif not isinstance(os.environ['A'].strip(), str): send(t)")
-    == "A required; T optional"
+  expect needs("t = os.getenv('T')\nif not isinstance(os.getenv('A', '').strip(), str): send(t)")
+    == "A optional; T optional"
 }
 
 test "an isinstance test that can't be worked out may go either way" {
