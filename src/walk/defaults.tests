@@ -137,3 +137,24 @@ test "stopping without a setting doesn't hide a default that it does have" {
   )
   expect defaults(source).starts_with("a value that the script works out")
 }
+
+test "a handler's default is shown, though a try that also does work leaves its setting required" {
+  source = """
+    try:
+      host = os.environ["SMTP_HOST"]
+      connect(host)
+    except KeyError:
+      host = "localhost"
+    send(host)
+    """
+  expect describe.listing(sheet_of(source)) == """
+    SMTP_HOST
+      Type: text.
+      Required. Without it, a.py:2 has nothing to fall back on.
+      Default: "localhost" at a.py:1.
+      Read at a.py:2.
+
+    Found 1 setting.
+
+    """
+}
