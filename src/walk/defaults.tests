@@ -158,3 +158,40 @@ test "a handler's default is shown, though a try that also does work leaves its 
 
     """
 }
+
+// A `try` on line 2 that assigns A to `a` and then works with it, up to its handler's body.
+fn attempt_that_works() -> Text {
+  (read, exception) = each(
+    ("a = os.environ['A']", "KeyError"),
+    ("a = os.environ['A'].strip()", "(OSError, LookupError)"),
+    ("a = int(os.getenv('A'))", "TypeError"),
+    ("a = os.getenv('A')\n  if not a: raise ValueError", "ValueError"),
+  )
+  use = each("connect(a)", "print(a)", "if ready(): connect(a)")
+  other_handler = each("", "except TimeoutError: a = 99\n")
+  "try:\n  {read}\n  {use}\n{other_handler}except {each(exception, "Exception")}:\n  "
+}
+
+test "what a variable holds once its failed lookup is caught is a default, and no excuse" {
+  set_time_limit(120s)
+  (before, handler) = each(
+    ("", "a = 25"),
+    ("a = 0", "if ready(): a = 25\n  else: raise"),
+    ("a = 25", "print('no A')"),
+  )
+  source = "{before}\n{attempt_that_works()}{handler}\nsend(a)"
+  expect defaults(source) == "25 at 2" and needs(source) == "A required"
+}
+
+test "a handler that stops, or leaves None or a marker, gives no default" {
+  set_time_limit(120s)
+  handler = each("a = None", "a = sys.exit(1)", "a = M\nif a is M: raise E", "b = 25")
+  expect defaults("from lib import M\n{attempt_that_works()}{handler}\nsend(a)") == ""
+}
+
+test "a handler may fall back on another setting, or on a helper's default" {
+  expect defaults("\n{attempt_that_works()}a = os.environ['B']") == "the value of B at 2"
+  helper = "def get(n, d):\n  try:\n    v = os.environ[n]\n    check(v)\n    return v\n"
+  source = helper + "  except KeyError: return d\nsend(get('A', 25))"
+  expect defaults(source) == "25 at 7" and needs(source) == "A required"
+}
