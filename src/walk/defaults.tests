@@ -195,3 +195,14 @@ test "a handler may fall back on another setting, or on a helper's default" {
   source = helper + "  except KeyError: return d\nsend(get('A', 25))"
   expect defaults(source) == "25 at 7" and needs(source) == "A required"
 }
+
+test "nothing that comes after a stop is a default" {
+  stop = each("raise E", "sys.exit(1)", "assert v", "v.strip()")
+  value = each("25", "'x'", "[]", "lib.USUAL", "find()", "os.environ['B']")
+  code = each(
+    "def get(n, d):\n  v = os.getenv(n)\n  if v is not None: return int(v)\n  STOP\n  return d\n"
+      + "send(get('A', {value}))",
+    "v = os.getenv('A')\nif v is None:\n  STOP\n  v = {value}\nsend(v)",
+  )
+  expect defaults(code.replace("STOP", stop)) == ""
+}
