@@ -61,6 +61,11 @@ pub fn Trace.is_set(edit self, name: Str) -> Condition { @passes(name, [:exists]
 
 pub fn Trace.variables_of(self, name: Str) -> List<Variable> { @variables.get(name) else [] }
 
+// Returns the condition that a setting's tests so far come out as they do for this value.
+pub fn Trace.has_value(edit self, name: Str, value: Str?) -> Condition {
+  @logic.of_cube(@variables_of(name).map(known => (known, @tests[known].passes(value) == true)))
+}
+
 // Returns what's left of `condition` if the setting is absent.
 pub fn Trace.if_absent(edit self, condition: Condition, name: Str) -> Condition {
   @logic.assume_false(condition, @variables_of(name))

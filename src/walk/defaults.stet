@@ -12,20 +12,20 @@ fn Walker.note_defaults(edit self, take value: Value) -> Value {
     if value.size == 1 or (has_default and doubt is none) { continue }
 
     name = copy @seen.lookups[lookup].name
-    own_tests = @seen.variables_of(name)
-    whatever_its_value = @seen.logic.forget(case.when, own_tests)
+    rescues = @rescues_in(case.when).filter(chance => @rescues[chance].has(name))
+    whatever_its_value = @seen.logic.forget(case.when, @seen.variables_of(name) + rescues)
     is_absent = @without(whatever_its_value, @seen.is_set(name))
     chosen = value.filter(
       other => is_fresh(other, lookup, taken)
         and (not has_default or is_backup(other, taken))
         and @both(other.when, is_absent) != no
-        and not @is_rival(other, name)
+        and not @is_rival(other, name, rescues)
     )
     if chosen.is_empty() { continue }
 
     // A default usually stands in for a blank setting too.
     fresh = @stand_in(lookup, @within(chosen, whatever_its_value))
-    @add_defaults(lookup, fresh.filter(other => not @is_made_up(other, name)))
+    @add_defaults(lookup, fresh.filter(other => not @is_past_stop(other, name)))
     value = @within(value, @without(yes, @coverage(fresh)))
     @merge(edit value, fresh.map(other => Case { ..other, origin: lookup }))
   }
@@ -49,18 +49,17 @@ fn is_backup(other: Case, taken: [Step]) -> Bool {
 }
 
 // Another setting that may be chosen even when this one is filled in isn't its default.
-fn Walker.is_rival(edit self, other: Case, name: Str) -> Bool {
-  other.shape is :reading(_, _)
-    and @both(other.when, @both(@seen.is_set(name), @seen.passes(name, []))) != no
+fn Walker.is_rival(edit self, other: Case, name: Str, rescues: [Variable]) -> Bool {
+  if other.shape is not :reading(_, _) { return false }
+  when = @seen.logic.assume_false(other.when, rescues)
+  @both(when, @both(@seen.is_set(name), @seen.passes(name, []))) != no
 }
 
-// Past the point where the script ends, the walk makes up unknowns, and answers to tests of them.
-// A real default is also there when the script goes on, with the setting absent or blank.
-fn Walker.is_made_up(edit self, other: Case, name: Str) -> Bool {
-  if other.shape is not :unknown | :constant(:boolean(_)) { return false }
+// The walk carries on past the point where the script ends. A real default is also there when the
+// script goes on, with the setting absent or blank.
+fn Walker.is_past_stop(edit self, other: Case, name: Str) -> Bool {
   going_on = @without(other.when, @halted.get(name) else return false)
-  of_value = @seen.variables_of(name).filter(variable => @seen.tests[variable].steps != [:exists])
-  @seen.logic.assume_false(going_on, of_value) == no
+  @both(going_on, @either(@seen.has_value(name, none), @seen.has_value(name, ""))) == no
 }
 
 fn Walker.add_defaults(edit self, lookup: LookupId, cases: [Case]) {

@@ -165,7 +165,7 @@ fn attempt_that_works() -> Text {
     ("a = os.environ['A']", "KeyError"),
     ("a = os.environ['A'].strip()", "(OSError, LookupError)"),
     ("a = int(os.getenv('A'))", "TypeError"),
-    ("a = os.getenv('A')\n  if not a: raise ValueError", "ValueError"),
+    ("v = os.getenv('A')\n  if not v: raise ValueError\n  a = v", "ValueError"),
   )
   use = each("connect(a)", "print(a)", "if ready(): connect(a)")
   other_handler = each("", "except TimeoutError: a = 99\n")

@@ -4,9 +4,11 @@ part of walk
 // A `try` whose body is running.
 type Catcher {
   attempt: NodeId,
-  depth: Int,               // how many frames there were
+  depth: Int,  // how many frames there were
   caught: List<Condition>,  // where each handler has been reached
   at_risk: Condition = no,  // where something that isn't followed may have raised
+  missed: List<Map<Text, Condition>>,  // where each handler catches a setting's absence
+  overwritten: Map<(ObjectId, Text), Value> = Map(),  // what slots held when the body first failed
 }
 
 fn attempt_at(forest: Forest, id: NodeId) -> read Attempt {
@@ -32,14 +34,21 @@ fn copes(attempt: Attempt, handler: Handler, exception: Str, is_in_same_function
 }
 
 // Raises an exception. If a handler copes with it, this ends the path and returns true.
-fn Walker.is_caught(edit self, exception: Str) -> Bool {
+fn Walker.is_caught(edit self, exception: Str, origin: LookupId?) -> Bool {
   forest = @forest
   for at in reverse 0..@catchers.size {
     attempt = attempt_at(forest, @catchers[at].attempt)
     first = attempt.handlers.find_where(
       handler => names(handler, exception) or catches_all(handler)
     ) else continue
+    for name in @missing_names(origin) {
+      missed = @either(@catchers[at].missed[first].get(name) else no, @path)
+      @catchers[at].missed[first][name] = missed
+    }
+
     if not copes(attempt, attempt.handlers[first], exception, @catchers[at].depth == @frames.size) {
+      at_risk = @either(@catchers[at].at_risk, @project(@path))
+      @catchers[at].at_risk = at_risk
       return false
     }
 
@@ -50,6 +59,48 @@ fn Walker.is_caught(edit self, exception: Str) -> Bool {
   }
 
   false
+}
+
+// Returns the settings whose absence may be why an exception is raised here.
+fn Walker.missing_names(edit self, origin: LookupId?) -> List<Text> {
+  if origin is some(lookup) { return [@seen.lookups[lookup].name] }
+  @seen.names_in(@path).keys().filter(name => @seen.if_absent(copy @path, name) != no)
+}
+
+// The walk carries on through a body that has failed, but its handler sees what was there before.
+fn Walker.note_overwritten(edit self, object: ObjectId, name: Str) {
+  for at in 0..@catchers.size {
+    if @catchers[at].missed.all(missed => missed.is_empty()) { continue }
+    previous = @slot(object, name)
+    _ = @catchers[at].overwritten.get_or_insert((object, name), previous)
+  }
+}
+
+// A handler that's reached by `chance` also runs where these settings are absent. Even if that
+// isn't coping, the script does go on, so what's left in their place is a default.
+fn Walker.rescue(edit self, catcher: Catcher, missed: Map<Text, Condition>, chance: Variable) {
+  if missed.is_empty() { return }
+  @rescues[chance] = Set.of(missed.keys())
+  for name in missed.keys() { @resume(name, @both(@path, missed[name])) }
+  for (object, label), previous in catcher.overwritten {
+    for lookup in lookups_in(@slot(object, label)) {
+      when = missed.get(@seen.lookups[lookup].name) else continue
+      _ = @only_where(when, walker => {
+        walker.store(object, label, walker.or_else(previous, walker.certain(:unknown, lookup)))
+        []
+      })
+    }
+  }
+}
+
+fn lookups_in(value: Value) -> List<LookupId> {
+  value.filter_map(case => if case.shape is :reading(lookup, _) { some(lookup) } else { none })
+}
+
+// Returns the variables in a condition that lead to a handler of a setting's absence.
+fn Walker.rescues_in(self, condition: Condition) -> List<Variable> {
+  if @rescues.is_empty() { return [] }
+  @seen.logic.support(condition).filter(variable => @rescues.has(variable))
 }
 
 fn Walker.note_risk(edit self, condition: Condition) {
@@ -66,6 +117,7 @@ fn Walker.run_attempt(edit self, id: NodeId) -> Value {
     attempt: id,
     depth: @frames.size,
     caught: attempt.handlers.map(_ => no),
+    missed: attempt.handlers.map(_ => Map<Text, Condition>()),
   })
 
   _ = @evaluate(attempt.body)
@@ -76,7 +128,9 @@ fn Walker.run_attempt(edit self, id: NodeId) -> Value {
   for caught in catcher.caught { unclaimed = @without(unclaimed, caught) }
   for at, handler in attempt.handlers {
     @path = @both(unclaimed, catcher.at_risk)
-    by_chance = @maybe()
+    (chance, by_chance) = (@seen.logic.next_variable(), @maybe())
+    @path = by_chance
+    @rescue(catcher, catcher.missed[at], chance)
     unclaimed = @without(unclaimed, by_chance)
     finished = @without(finished, by_chance)
 

@@ -39,11 +39,7 @@ fn Walker.each_name(
 
 fn Walker.add_lookup(edit self, name: Str) -> LookupId {
   @sightings += 1
-  if @halted.has(name) {
-    elsewhere = @without(@halted[name], @path)
-    @halted[name] = elsewhere
-  }
-
+  @resume(name, @path)
   for frame in @frames {
     if frame.is_given(name) { @evidence.readers.add(frame.function.node) }
   }
@@ -102,7 +98,7 @@ fn Walker.look_up_name(edit self, name: Str, fallback: Value?) -> Value {
 
 // Python raises an exception here, because of what `origin` gave.
 fn Walker.crash(edit self, origin: LookupId?, exception: Str) -> Value {
-  if @is_caught(exception) { return [] }
+  if @is_caught(exception, origin) { return [] }
   reason: Reason = if exception == "KeyError" { :no_fallback } else { :bad_operand }
   if origin is some(lookup) {
     @add_fault(lookup, reason)

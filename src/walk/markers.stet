@@ -119,7 +119,7 @@ fn Walker.compare_identities(edit self, a: Case, relation: Relation, b: Case) ->
     // What a library's name holds may change, so `==` could be comparing its old and new values.
     is_default =
       a.origin is not none or b.origin is not none or @defaulted_in(identity_of(b)) is not none
-    return if relation is :same or is_default { @constant(:boolean(true)) } else { none }
+    return if relation is :same or is_default { @answer_about(a, yes) } else { none }
   }
 
   // A setting's text may equal something that's named or imported, but is never that very thing.

@@ -5,7 +5,9 @@ fn Walker.add_stop(edit self, base: Condition) {
   if @path == no { return }
   stop = Stop { path: @blurred_path(base), base, first_chance: @first_chance, place: @place(@at) }
   @seen.stops.add(stop)
-  for name in @seen.names_in(@path) {
+  var involved = @seen.names_in(@path)
+  for chance in @rescues_in(@path) { involved.add_all(@rescues[chance]) }
+  for name in involved {
     @note_halt(name)
     for identity in @evidence.found.keys() { note(edit @evidence.refused, identity, name, @path) }
   }
@@ -17,8 +19,14 @@ fn Walker.note_halt(edit self, name: Str) {
   @halted[name] = halted
 }
 
+// The script is running again under this condition, whatever the setting had stopped.
+fn Walker.resume(edit self, name: Str, condition: Condition) {
+  elsewhere = @without(@halted.get(name) else return, condition)
+  @halted[name] = elsewhere
+}
+
 fn Walker.throw(edit self, exception: Str, base: Condition) -> Value {
-  if not @is_caught(exception) { @add_stop(base) }
+  if not @is_caught(exception, origin: none) { @add_stop(base) }
   @unknown()
 }
 

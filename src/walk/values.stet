@@ -120,6 +120,7 @@ fn Walker.slot(self, object: ObjectId, name: Str) -> Value {
 }
 
 fn Walker.store(edit self, object: ObjectId, name: Str, value: Value) {
+  @note_overwritten(object, name)
   stored = @overwrite(@slot(object, name), value)
   @objects[object].slots[name] = stored
   @objects[object].escaped = no

@@ -51,6 +51,7 @@ type Walker {
   imported_scripts: Set<Int> = Set(),
   written: List<(ObjectId, Text)> = [],  // the slots that have been stored to
   catchers: List<Catcher> = [],
+  rescues: Map<Variable, Set<Text>> = Map(),  // the absent settings that also lead to each handler
   turns: List<Turn> = [],
   objects_before_loop: Int = 0,          // how many there were when a loop over unknown items began
   sightings: Int = 0,                    // of values that involve settings
