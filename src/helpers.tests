@@ -24,3 +24,9 @@ pub fn summary(found: Sheet) -> Text {
 }
 
 pub fn needs(source: Str) -> Text { summary(sheet_of(source)) }
+
+// Lists the first setting's defaults, each with its line.
+pub fn defaults(source: Str) -> Text {
+  all = sheet_of(source).settings[0].defaults.map(default => describe.default_words(default))
+  all.join("; ").replace("a.py:", "").replace("\"", "'")
+}

@@ -1,10 +1,5 @@
 import ../describe
-import ../helpers { needs, sheet_of }
-
-fn defaults(source: Str) -> Text {
-  all = sheet_of(source).settings[0].defaults.map(default => describe.default_words(default))
-  all.join("; ").replace("a.py:", "").replace("\"", "'")
-}
+import ../helpers { defaults, needs, sheet_of }
 
 test "a default is found however it's written" {
   source = each(
