@@ -79,3 +79,123 @@ test "a marker, an early False and a value that's only picked aren't defaults" {
   expect needs(source) == "ARCHIVE required; HOOK optional; LOG optional; MODE optional"
   expect sheet_of(source).settings.map(setting => setting.defaults.size) == [0, 0, 1, 0]
 }
+
+// Something that's made from the text V.
+fn conversion_of_text() -> Text {
+  each(
+    "Path(V)",
+    "Path(V).expanduser().parent",
+    "max(1, int(V))",
+    "timedelta(days=int(V))",
+    "type(25)(V)",
+    "int(V) * 60",
+    "int(V) + 1",
+    "f'\{V}/api'",
+    "'%s/api' % quote(V)",
+    "V.title()",
+    "V[:3]",
+    "V.split(':')[0]",
+    "json.loads(V)['k']",
+    "bool(parse(V))",
+    "getattr(logging, V.upper())",
+    "\{'a': 1, 'b': 2}[V]",
+    "[V]",
+    "\{'k': [V]}",
+    "[x.strip() for x in V.split(',') if x]",
+    "\{k: x for k, x in (p.split('=') for p in shlex.split(V))}",
+    "' '.join([V, 'x'])",
+    "list(map(Path, V.split(':')))",
+    "sorted(V.split(), key=lambda x: 0)",
+    "time(*map(int, V.split(':')))",
+    "Box(V)",
+    "Box(Path(V)).item",
+    "parts(V)",
+  )
+}
+
+// Reads A into `a`, which is CONVERTED if A is set, and DEFAULT if it isn't. `text` is A's.
+type Reading { code: Text, text: Text }
+
+fn reading_with_default() -> Reading {
+  helper = "def get(n, d):\n  BODY\na = get('A', DEFAULT)"
+  (code, text) = each(
+    ("v = os.getenv('A')\na = CONVERTED if v else DEFAULT", "v"),
+    ("a = DEFAULT\nv = os.getenv('A')\nif v: a = CONVERTED", "v"),
+    ("if 'A' in os.environ: a = CONVERTED\nelse: a = DEFAULT", "os.environ['A']"),
+    ("try:\n  a = CONVERTED\n  use(a)\nexcept KeyError: a = DEFAULT", "os.environ['A']"),
+    (helper.replace("BODY", "v = os.getenv(n)\n  if v is None: return d\n  return CONVERTED"), "v"),
+    (helper.replace("BODY", "try: return CONVERTED\n  except KeyError: return d"), "os.environ[n]"),
+  )
+  Reading { code, text }
+}
+
+fn Reading.script(self, conversion: Str, default: Str) -> Text {
+  "class Box:\n  def __init__(self, item): self.item = item\ndef parts(v): yield v\n"
+    + @code.replace("DEFAULT", default).replace("CONVERTED", conversion.replace("V", @text))
+}
+
+test "a default has the words and the place that it has with int, whatever the conversion" {
+  set_time_limit(300s)
+  default = each("25", "[]", "find()", "lib.USUAL", "os.getenv('B', 'x')")
+  reading = reading_with_default()
+  expected = defaults(reading.script("int(V)", default))
+  expect not expected.is_empty() and not expected.has(';')
+  expect defaults(reading.script(conversion_of_text(), default)) == expected
+}
+
+test "None and markers aren't defaults of a converted value" {
+  set_time_limit(120s)
+  definition = each("M = None", "M = object()", "class M: pass", "from lib import M", "M = make()")
+  code = reading_with_default().script(each("Path(V)", "[V]"), "M")
+  source = "{definition}\n{code}\nif a is M: raise E\nsend(a)"
+  expect defaults(source) == "" and needs(source) == "A required"
+}
+
+test "a converted value's default doesn't excuse a setting that the script stops without" {
+  set_time_limit(120s)
+  (default, stop) = each(
+    ("find()", "if a is None: raise E"),
+    ("''", "if not a: sys.exit(1)"),
+    ("'changeme'", "if a == 'changeme': raise E"),
+    ("25", "send(os.environ['A'])"),
+  )
+  code = reading_with_default().script("Path(V)", default)
+  expect needs("{code}\n{stop}\nsend(a)") == "A required"
+}
+
+test "what's worked out from a default isn't another default" {
+  set_time_limit(120s)
+  use = each(
+    "b = f(a)",
+    "b = f'\{a}!'",
+    "b = a[0]",
+    "b, c = a",
+    "for x in a: b = f(x)",
+    "b = [f'\{x}!' for x in a]",
+    "b = f(a) if ready() else g()",
+  )
+  code = reading_with_default().script(each("f(V)", "[*V]"), "['x', 'y']")
+  expect defaults("{code}\nif late():\n  {use}") == defaults(code)
+}
+
+test "work that's only done when a setting is set gives it no default" {
+  code = each(
+    "if v: reply = post(v)",
+    "for row in rows():\n  if v: reply = post(v, row)",
+    "while late():\n  if v: reply = int(v)",
+    "post(v) if v else print('skipped')",
+    "send([f(x) for x in [v] if x], \{k: x for k, x in [('k', v)] if x})",
+    "command = ['run']\nif v: command.append(v)",
+    "match f():\n  case 1: pass\nif v:\n  match f(v):\n    case 1: pass",
+    "def pair():\n  if not v: return None, None\n  return f(v), 1\nprint(pair())",
+    "def f():\n  if not v: return\n  return post(v)\nf()",
+    "ok = v is not None or ready()",
+  )
+  source = "v = os.getenv('A')\n{code}"
+  expect defaults(source) == "" and needs(source) == "A optional"
+}
+
+test "what's chosen ahead of a setting isn't its default" {
+  expect defaults("v = os.getenv('A')\nif given(): a = f()\nelif v: a = Path(v)\nelse: a = 25")
+    == "25 at 3"
+}
