@@ -243,6 +243,7 @@ class Lowering(ast.NodeVisitor):
         return self.add(Form.assignment([self.visit(node.target)], self.visit(node.value)))
 
     def comprehension(self, empty, body, generators):
+        body = self.steps(body)
         for generator in reversed(generators):
             for condition in reversed(generator.ifs):
                 body = self.when(self.visit(condition), body)
@@ -327,9 +328,13 @@ class Lowering(ast.NodeVisitor):
     # Statements
 
     def visit_Expr(self, node):
+        match node.value:
+            case ast.IfExp(test=test, body=yes, orelse=no):  # Neither side is there for its value.
+                return self.visit(ast.If(test, [ast.Expr(yes)], [ast.Expr(no)]))
         return self.visit(node.value)
 
-    visit_Await = visit_Expr
+    def visit_Await(self, node):
+        return self.visit(node.value)
 
     def visit_Assign(self, node):
         return self.add(Form.assignment(self.each(node.targets), self.visit(node.value)))

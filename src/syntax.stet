@@ -4,6 +4,9 @@
 // A position in `Forest.nodes`.
 pub type NodeId = Int
 
+// The variable that syntax.py adds for a `match` or a comprehension.
+pub const temporary = "<temporary>"
+
 // A decimal is kept as Python prints it, so that literals can be compared and used as keys.
 pub type Literal = null | boolean(Bool) | integer(Int) | decimal(Text) | text(Text)
 

@@ -27,7 +27,10 @@ fn Walker.blur(edit self, value: Value) -> Value {
   if inside is [only] and only.when == @path { return inside }
   if @involves_settings(inside) and not @is_tangled(inside) { return inside }
   everywhere = @project(@path)
-  var possible = List<Case>()
+
+  // Which case came from which source is blurred too, or one might seem to be another's default.
+  var possible = List<Case>(), sources = Set<Source>()
+  for case in inside { add_sources(edit sources, case) }
   for case in inside {
     when = @project(case.when)
     is_noise = inside.size > max_plain_cases and when == everywhere and @is_plain(case)
@@ -47,7 +50,7 @@ fn Walker.blur(edit self, value: Value) -> Value {
     left = @without(left, when)
   }
 
-  possible
+  made_from(possible, sources)
 }
 
 fn Walker.is_plain(self, case: Case) -> Bool {
@@ -63,7 +66,7 @@ fn Walker.settle(edit self, mark: Int) {
   for place in Set.of(@written.split_off(mark)) {
     (object, name) = place
     inside = @within(@slot(object, name), @path)
-    if inside.size > 1 or @is_tangled(inside) {
+    if name != syntax.temporary and (is_mixed(inside) or @is_tangled(inside)) {
       noted = @note_defaults(inside)
       stored =
         @overwrite(@slot(object, name), if @is_tangled(noted) { @blur(noted) } else { noted })

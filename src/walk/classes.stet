@@ -83,7 +83,7 @@ fn Walker.assign_attribute(edit self, owner: Value, name: Str, value: Value) {
 }
 
 fn Walker.instantiate(edit self, class: ObjectId, arguments: Arguments) -> Value {
-  id = @add_object(Object { kind: :instance, bases: [class] })
+  id = @add_object(Object { kind: :instance, bases: [class], sources: copy @inputs })
   (instance, reach) = (@certain(:object(id)), @project(@path))
   _ = @objects[class].instances.get_or_insert((@at, reach), id)
 

@@ -1,65 +1,144 @@
-// Finding defaults. However a script spells one, the result is the same: a value that's a setting's
-// text where it's set, and something else where it isn't.
+// Finding defaults. However a script spells one, the result is the same: a value that's made from
+// a setting where that's set, and something else where it isn't.
 part of walk
+
+// The part of a value that's made from a setting. It's `is_followed` if the walk knows every step
+// from the setting's text, and `is_test` if one of those gives a Bool.
+type Portion { lookup: LookupId, when: Condition, is_followed: Bool = false, is_test: Bool = false }
+
+// Whether a value may be one thing in some places, and another elsewhere.
+fn is_mixed(value: Value) -> Bool {
+  value.size > 1 or value.any(case => case.sources.any((_, part) => part != yes))
+}
 
 // Records the defaults in a value whose cases have just been joined, and marks them with their
 // origin, so that neither they nor what's worked out from them is recorded again.
 fn Walker.note_defaults(edit self, take value: Value) -> Value {
+  if not is_mixed(value) { return value }
+  (portions, whole) = (@portions_of(value), @coverage(value))
+  var made = Map<Text, Condition>()
+  for portion in portions {
+    name = copy @seen.lookups[portion.lookup].name
+    made[name] = @either(made.get(name) else no, portion.when)
+  }
+
   // In `A or B or "x"`, the "x" is B's default, so the later readings go first.
-  for case in reverse copy value {
-    :reading(lookup, taken) = case.shape else continue
-    Lookup { has_default, doubt, .. } = copy @seen.lookups[lookup]
-    if value.size == 1 or (has_default and doubt is none) { continue }
+  for portion in reverse portions {
+    taken = if portion.is_followed { no } else { made[@seen.lookups[portion.lookup].name] }
+    if taken != whole and (portion.is_followed or not @is_one_answer(value, portion)) {
+      @note_defaults_of(portion, edit value, among: @without(yes, taken))
+    }
+  }
 
-    name = copy @seen.lookups[lookup].name
-    rescues = @rescues_in(case.when).filter(chance => @rescues[chance].has(name))
-    whatever_its_value = @seen.logic.forget(case.when, @seen.variables_of(name) + rescues)
-    is_absent = @without(whatever_its_value, @seen.is_set(name))
-    chosen = value.filter(
-      other => is_fresh(other, lookup, taken)
-        and (not has_default or is_backup(other, taken))
-        and @both(other.when, is_absent) != no
-        and not @is_rival(other, name, rescues)
-    )
-    if chosen.is_empty() { continue }
-
-    // A default usually stands in for a blank setting too.
-    fresh = @stand_in(lookup, @within(chosen, whatever_its_value))
-    @add_defaults(lookup, fresh.filter(other => not @is_past_stop(other, name)))
-    value = @within(value, @without(yes, @coverage(fresh)))
-    @merge(edit value, fresh.map(other => Case { ..other, origin: lookup }))
+  // It no longer matters which part came from which source, and that could take exponential room.
+  for edit case in value {
+    _ = case.sources.swap_remove(:earlier_turn)
+    for source in case.sources.keys() { case.sources[source] = yes }
   }
 
   value
 }
 
-// Whether `other` could be the default for a reading. One that's a test can only default to a Bool.
-fn is_fresh(other: Case, lookup: LookupId, taken: [Step]) -> Bool {
-  is_test = taken.any(step => step.is_test())
-  other.origin is none and match other.shape {
+fn Walker.portions_of(edit self, value: Value) -> List<Portion> {
+  var portions = List<Portion>()
+  for case in value {
+    match case.shape {
+      :reading(lookup, taken) => {
+        is_test = taken.any(step => step.is_test())
+        portions.push(Portion { lookup, when: case.when, is_followed: true, is_test })
+      }
+      :object(id) => for source in @objects[id].sources {
+        if source is :setting(lookup) { portions.push(Portion { lookup, when: case.when }) }
+      }
+      else => {}
+    }
+
+    is_test = case.shape is :constant(:boolean(_))
+    for source, part in case.sources {
+      :setting(lookup) = source else continue
+      portions.push(Portion { lookup, when: @both(case.when, part), is_test })
+    }
+  }
+
+  portions
+}
+
+// A Bool that's the same whatever the setting says, as in `a is not None or …`, only tests it.
+fn Walker.is_one_answer(self, value: Value, portion: Portion) -> Bool {
+  portion.is_test and not [true, false].all(answer => {
+    value.any(case => {
+      case.shape == :constant(:boolean(answer)) and case.sources.has(:setting(portion.lookup))
+    })
+  })
+}
+
+fn Walker.note_defaults_of(edit self, portion: Portion, edit value: Value, among: Condition) {
+  lookup = portion.lookup
+  Lookup { name, has_default, doubt, .. } = copy @seen.lookups[lookup]
+  if has_default and doubt is none { return }
+
+  rescues = @rescues_in(portion.when).filter(chance => @rescues[chance].has(name))
+  whatever_its_value = @seen.logic.forget(portion.when, @seen.variables_of(name) + rescues)
+  is_absent = @both(among, @without(whatever_its_value, @seen.is_set(name)))
+  chosen = value.filter(
+    other => @is_fresh(other, portion)
+      and (not has_default or is_backup(other, portion))
+      and @both(other.when, is_absent) != no
+      and not @is_rival(other, portion, rescues)
+  )
+  if chosen.is_empty() { return }
+
+  // A default usually stands in for a blank setting too.
+  fresh = @stand_in(lookup, @within(chosen, @both(among, whatever_its_value)))
+  @add_defaults(lookup, fresh.filter(other => not @is_made_up(other, name)))
+  value = @within(value, @without(yes, @coverage(fresh)))
+  @merge(edit value, fresh.map(other => Case { ..other, origin: lookup }))
+}
+
+// Whether `other` could be the default for a portion. One that's a test can only default to a Bool.
+fn Walker.is_fresh(self, other: Case, portion: Portion) -> Bool {
+  if other.origin is not none { return false }
+
+  // In `auth = Login(user) if user else None`, the None isn't a lookup's, and a library may want
+  // it.
+  if not portion.is_followed { return not @is_nothing(other) }
+  match other.shape {
     :constant(:boolean(_)) => true
-    :reading(id, _) => id != lookup and not is_test
-    else => not is_test
+    :reading(id, _) => id != portion.lookup and not portion.is_test
+    else => not portion.is_test
+  }
+}
+
+// Whether this is None, a marker, or several results that are all None.
+fn Walker.is_nothing(self, case: Case) -> Bool {
+  @is_marker(case) or match case.shape {
+    :constant(literal) => literal is :null
+    :object(id) if @objects[id].items.size > 1 =>
+      @objects[id].items.all(item => only_literal(item) == :null)
+    else => false
   }
 }
 
 // Whether `other` is written out, and so can't have been worked out from an unknown default.
-fn is_backup(other: Case, taken: [Step]) -> Bool {
-  other.shape is :constant(_) | :reading(_, _) and not taken.any(step => step.is_test())
+fn is_backup(other: Case, portion: Portion) -> Bool {
+  other.shape is :constant(_) | :reading(_, _) and not portion.is_test
 }
 
-// Another setting that may be chosen even when this one is filled in isn't its default.
-fn Walker.is_rival(edit self, other: Case, name: Str, rescues: [Variable]) -> Bool {
+// Another setting that may be chosen even when this one could be isn't its default.
+fn Walker.is_rival(edit self, other: Case, portion: Portion, rescues: [Variable]) -> Bool {
   if other.shape is not :reading(_, _) { return false }
+  is_set = @seen.is_set(copy @seen.lookups[portion.lookup].name)
   when = @seen.logic.assume_false(other.when, rescues)
-  @both(when, @both(@seen.is_set(name), @seen.passes(name, []))) != no
+  @both(when, @both(is_set, @project(portion.when))) != no
 }
 
-// The walk carries on past the point where the script ends. A real default is also there when the
-// script goes on, with the setting absent or blank.
-fn Walker.is_past_stop(edit self, other: Case, name: Str) -> Bool {
-  going_on = @without(other.when, @halted.get(name) else return false)
-  @both(going_on, @either(@seen.has_value(name, none), @seen.has_value(name, ""))) == no
+// The walk makes up what a loop's earlier turns left, and carries on past the point where the
+// script ends. A real default is also there when the script goes on, with the setting absent or
+// blank.
+fn Walker.is_made_up(edit self, other: Case, name: Str) -> Bool {
+  unreal = @either(@halted.get(name) else no, other.sources.get(:earlier_turn) else no)
+  is_empty = @either(@seen.has_value(name, none), @seen.has_value(name, ""))
+  @both(@without(other.when, unreal), is_empty) == no
 }
 
 fn Walker.add_defaults(edit self, lookup: LookupId, cases: [Case]) {

@@ -45,6 +45,7 @@ fn entries_in(arguments: Arguments) -> List<(Value?, Value)> {
 }
 
 fn Walker.put(edit self, id: ObjectId, key: Value, value: Value) {
+  @note_held(id, key + value)
   _ = @each_case(key, (walker, case) => {
     if case.shape is :constant(:text(name)) {
       walker.store(id, name, value)
@@ -57,6 +58,7 @@ fn Walker.put(edit self, id: ObjectId, key: Value, value: Value) {
 }
 
 fn Walker.put_all(edit self, id: ObjectId, source: Value) {
+  @note_held(id, source)
   _ = @each_case(source, (walker, case) => {
     other = walker.dictionary_in(case) else {
       walker.open_up(id, walker.path)

@@ -83,7 +83,8 @@ fn Walker.rescue(edit self, catcher: Catcher, missed: Map<Text, Condition>, chan
   @rescues[chance] = Set.of(missed.keys())
   for name in missed.keys() { @resume(name, @both(@path, missed[name])) }
   for (object, label), previous in catcher.overwritten {
-    for lookup in lookups_in(@slot(object, label)) {
+    for source in @sources_of(@slot(object, label)) {
+      :setting(lookup) = source else continue
       when = missed.get(@seen.lookups[lookup].name) else continue
       _ = @only_where(when, walker => {
         walker.store(object, label, walker.or_else(previous, walker.certain(:unknown, lookup)))
@@ -91,10 +92,6 @@ fn Walker.rescue(edit self, catcher: Catcher, missed: Map<Text, Condition>, chan
       })
     }
   }
-}
-
-fn lookups_in(value: Value) -> List<LookupId> {
-  value.filter_map(case => if case.shape is :reading(lookup, _) { some(lookup) } else { none })
 }
 
 // Returns the variables in a condition that lead to a handler of a setting's absence.

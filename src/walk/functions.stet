@@ -136,6 +136,7 @@ fn Walker.run_function(edit self, function: Callable, arguments: Arguments) -> V
   returned = @result_of(copy @frames[@frames.size - 1])
   @path = @coverage(returned)
   value = if definition.is_generator { @unknown() } else { @note_defaults(returned) }
+  if not definition.is_generator { @inputs.clear() }  // What it returns has its own sources.
   _ = @frames.pop()
   @written.append(@written.split_off(mark).filter(((object, _)) => object != locals))
   @scope = outer_scope
@@ -206,7 +207,9 @@ fn Walker.call_back(edit self, function: Callable) {
   if @is_running(function) { return }
   (entry, outer_base) = (@path, replace(edit @base, @path))
   outer_catchers = replace(edit @catchers, [])
+  inputs = copy @inputs
   @escape(@call_function(function, Arguments { has_more: true }))
+  @inputs = inputs
   @path = entry
   @base = outer_base
   @catchers = outer_catchers
@@ -232,7 +235,9 @@ fn Walker.read_variable(edit self, name: Str) -> Value {
     if @objects[scope].slots.has(name) {
       (value, entry) = (@slot(scope, name), @path)
       _ = @only_where(@without(entry, @coverage(value)), walker => walker.throw("NameError", entry))
-      return @or_unknown(value)
+      var whole = @or_unknown(value)
+      for edit case in whole { _ = case.sources.swap_remove(:earlier_turn) }
+      return whole
     }
 
     next = @objects[scope].parent

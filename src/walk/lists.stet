@@ -15,7 +15,9 @@ fn Walker.new_list(edit self, take contents: Contents) -> Value {
 }
 
 fn Walker.extend(edit self, list: ObjectId, contents: Contents) {
+  @note_held(list, contents.others)
   for item in contents.items {
+    @note_held(list, item)
     present = @blur(item)
     if @is_clutter(list, present) {
       @open_up(list, @path)
@@ -49,7 +51,7 @@ fn Walker.contents(edit self, value: Value) -> Contents {
   var found = Contents {}
   found.others = @each_case(value, (walker, case) => match case.shape {
     :object(id) if walker.objects[id].kind is :list | :dictionary => {
-      found.items.append(walker.items_of(id))
+      found.items.append(walker.items_of(id).map(item => as_part_of(item, case)))
       walker.within(walker.unknown(), walker.objects[id].open)
     }
     :reading(_, [.., :split(_)]) => walker.apply_case(case, :each_part)
@@ -58,7 +60,18 @@ fn Walker.contents(edit self, value: Value) -> Contents {
     else => walker.consume([[case]])
   })
 
+  @take_in(value)
+  found.others = made_from(found.others, @sources_of(value))
   found
+}
+
+// The items of a default aren't further defaults.
+fn as_part_of(take item: Value, whole: Case) -> Value {
+  for edit case in item {
+    if case.shape is not :constant(:null) { case.origin = case.origin else whole.origin }
+  }
+
+  item
 }
 
 // A dictionary's items are its keys.
@@ -97,13 +110,19 @@ fn Walker.evaluate_sequence(edit self, written: [Argument]) -> Value {
 }
 
 fn Walker.unpack(edit self, targets: [Argument], value: Value) {
+  sources = if value is [only] and @exact_items(only)?.size == targets.size {
+    Set<Source>()
+  } else {
+    @sources_of(value)
+  }
+
   _ = @each_case(value, (walker, case) => {
     items = walker.exact_items(case) else []
     is_exact = items.size == targets.size and targets.all(target => target is :plain(_))
     if not is_exact { walker.escape_case(case) }
     for at, target in targets {
       (:plain(id) | :starred(id)) = target else panic("a list has no keywords")
-      walker.assign(id, if is_exact { items[at] } else { walker.unknown() })
+      walker.assign(id, made_from(if is_exact { items[at] } else { walker.unknown() }, sources))
     }
 
     []
@@ -127,6 +146,7 @@ fn Walker.call_list_method(edit self, list: ObjectId, method: Str, arguments: Ar
     ("copy", []) => return @new_list(@contents(@certain(:object(list))))
     else => {
       @lose_track(list)
+      for value in arguments.positional { @note_held(list, value) }
       _ = @call_unknown(arguments)
     }
   }
@@ -237,7 +257,7 @@ fn Walker.run_loop(edit self, repeat: Loop) -> Value {
     // An earlier turn may have changed these.
     for name in repeat.changes {
       _ = @only_where(@maybe(), walker => {
-        walker.write_variable(name, walker.unknown())
+        walker.write_variable(name, made_from(walker.unknown(), Set.of([Source.earlier_turn])))
         []
       })
     }

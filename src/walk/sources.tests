@@ -90,7 +90,7 @@ fn conversion_of_text() -> Text {
     "type(25)(V)",
     "int(V) * 60",
     "int(V) + 1",
-    "f'\{V}/api'",
+    "f\"\{V}/api\"",
     "'%s/api' % quote(V)",
     "V.title()",
     "V[:3]",
@@ -198,4 +198,10 @@ test "work that's only done when a setting is set gives it no default" {
 test "what's chosen ahead of a setting isn't its default" {
   expect defaults("v = os.getenv('A')\nif given(): a = f()\nelif v: a = Path(v)\nelse: a = 25")
     == "25 at 3"
+}
+
+test "a default may come out of a loop" {
+  ask = "def ask():\n  while True:\n    reply = input()\n    if reply: return reply\n"
+  code = each("send(v or ask())", "send(Path(v) if v else ask())")
+  expect defaults("{ask}v = os.getenv('A')\n{code}") == "a value that the script works out at 6"
 }

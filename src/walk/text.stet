@@ -31,6 +31,7 @@ fn Walker.to_text(edit self, value: Value) -> Value fails TooComplex {
     :constant(literal) => walker.certain(:constant(:text(steps.text_of(literal))), case.origin)
     :reading(_, _) | :built(_) | :argument => of_class([case], none)
     :object(id) => {
+      walker.take_in([case])
       held = walker.objects[id].items + walker.objects[id].slots.values()
       walker.mix(
         walker.to_text(

@@ -20,6 +20,7 @@ type Case {
   origin: LookupId? = none,
   identity: Identity? = none,
   class: Builtin? = none,
+  sources: Sources = Map(),
 }
 
 // No two cases hold at once. An expression's cases cover the whole path, but a variable's leave out
@@ -33,6 +34,7 @@ type Object {
   kind: ObjectKind,
   slots: Map<Text, Value> = Map(),
   items: List<Value> = [],
+  sources: Set<Source> = Set(),  // of all that has been put in it
   depth: Int = 0,  // the opaque depth of the path that made a list
   open: Condition = no,  // where it may hold more than is known
   escaped: Condition = no,  // where all that it now holds has escaped
@@ -67,6 +69,7 @@ fn Walker.merge(edit self, edit value: Value, take more: Value) {
     if case.when == no { continue }
     match value.find_where(known => @is_alike(known, case)) {
       some(at) => {
+        value[at].sources = @joined_sources(value[at], case)
         value[at].when = @either(value[at].when, case.when)
         if value[at].identity != case.identity { value[at].identity = none }
       }
@@ -75,12 +78,11 @@ fn Walker.merge(edit self, edit value: Value, take more: Value) {
   }
 }
 
-// Only a marker's identity is worth a case of its own.
-fn Walker.is_alike(self, a: Case, b: Case) -> Bool {
-  a.shape == b.shape
-    and a.origin == b.origin
-    and a.class == b.class
-    and (a.identity == b.identity or not (@is_marker(a) or @is_marker(b)))
+// Only the identity of what may be a marker is worth a case of its own.
+fn Walker.is_alike(edit self, a: Case, b: Case) -> Bool {
+  if a.shape != b.shape or a.origin != b.origin or a.class != b.class { return false }
+  a.identity == b.identity
+    or not (@is_marker(a) or @is_marker(b) or @is_named_stand_in(a, b) or @is_named_stand_in(b, a))
 }
 
 fn Walker.within(edit self, value: Value, condition: Condition) -> Value {
@@ -121,6 +123,7 @@ fn Walker.slot(self, object: ObjectId, name: Str) -> Value {
 
 fn Walker.store(edit self, object: ObjectId, name: Str, value: Value) {
   @note_overwritten(object, name)
+  @note_held(object, value)
   stored = @overwrite(@slot(object, name), value)
   @objects[object].slots[name] = stored
   @objects[object].escaped = no
@@ -171,7 +174,10 @@ fn Walker.escape_case(edit self, case: Case) {
     :reading(lookup, _) => @seen.lookups[lookup].is_used = true
     :built(ingredients) => @escape_text(ingredients)
     :external(name) => if reads_environment(name) { @add_gap(:all_settings) }
-    :object(id) => @escape_object(id)
+    :object(id) => {
+      @take_in([case])
+      @escape_object(id)
+    }
     :function(function) => @call_back(function)
     :constant(_) | :argument | :unknown => {}
   }

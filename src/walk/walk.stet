@@ -8,7 +8,7 @@
 // seem to be needed only when all those before it are set.
 part values, lookups, operations, library, branches, stops, text, functions
 part lists, dictionaries, classes, exceptions, imports, leftovers, blur, defaults, markers
-part builtins
+part builtins, sources
 
 import ../logic { Condition, Logic, TooComplex, Variable, no, yes }
 import ../sheet { Default, Fallback, Gap, GapKind, Kind, Place, Reason }
@@ -35,6 +35,7 @@ type Walker {
   scope: ObjectId = 0,
   supplied: ObjectId = 0,  // what the running script has put in its own environment
   at: NodeId = 0,
+  inputs: Set<Source> = Set(),  // what has gone into the current operation
   path: Condition = yes,
   base: Condition = yes,  // the path before the tests that would be to blame for a stop here
   first_chance: Variable = 0,  // as in a Stop
@@ -131,7 +132,10 @@ fn Walker.evaluate(edit self, id: NodeId) -> Value fails TooComplex {
   @is_reached[id] = true
   outer = replace(edit @at, id)
   mark = @written.size
-  value = @evaluate_form(id)
+  outer_inputs = replace(edit @inputs, Set())
+  var value = @evaluate_form(id)
+  inputs = replace(edit @inputs, outer_inputs)
+  if is_operation(@forest.nodes[id].form) { value = made_from(value, inputs) }
   if @forest.nodes[id].form is :branch(_, _, _) | :repeat(_) | :attempt(_) | :call(_, _) {
     @settle(mark)
   }
@@ -142,6 +146,10 @@ fn Walker.evaluate(edit self, id: NodeId) -> Value fails TooComplex {
   }
 
   blurred = @blur(value)
+  if is_operation(@forest.nodes[outer].form) {
+    for case in blurred { add_sources(edit @inputs, case) }
+  }
+
   if @involves_settings(blurred) { @sightings += 1 }
   blurred
 }
