@@ -58,6 +58,15 @@ pub type Outcome = gives(Literal) | raises | unknown
 // Whether a setting is set, and true after these steps.
 pub data Test { name: Text, steps: List<Step> }
 
+// Whether these steps ask what a text says, and not just whether there's any, or how much.
+pub fn reads_words(steps: [Step]) -> Bool {
+  not steps.has(:length) and steps.any(step => match step {
+    :one_of(choices) => choices.any(choice => choice is not :null | :text(""))
+    :exists | :to_boolean | :negate => false
+    else => not step.is_tidying()
+  })
+}
+
 // Returns none if that can't be told. `value` is none for a setting that isn't set.
 pub fn Test.passes(self, value: Str?) -> Bool? {
   text = value else return false

@@ -66,6 +66,15 @@ pub fn Trace.has_value(edit self, name: Str, value: Str?) -> Condition {
   @logic.of_cube(@variables_of(name).map(known => (known, @tests[known].passes(value) == true)))
 }
 
+pub fn Trace.word_tests_of(self, name: Str) -> List<Variable> {
+  @variables_of(name).filter(known => steps.reads_words(@tests[known].steps))
+}
+
+// Returns the condition that a setting has some word in it, whichever that is.
+pub fn Trace.is_filled(edit self, name: Str) -> Condition {
+  @logic.forget(@has_value(name, "word"), @word_tests_of(name))
+}
+
 // Returns what's left of `condition` if the setting is absent.
 pub fn Trace.if_absent(edit self, condition: Condition, name: Str) -> Condition {
   @logic.assume_false(condition, @variables_of(name))

@@ -69,7 +69,12 @@ fn Walker.decide(edit self, id: NodeId) -> Condition fails TooComplex {
       first = @decide(left)
       @either(first, @decide_where(@without(yes, first), right))
     }
-    else => @truth(@evaluate(id))
+    else => {
+      (first_variable, value) = (@seen.logic.next_variable(), @evaluate(id))
+      is_true = @truth(value)
+      @note_test(value, first_variable)
+      is_true
+    }
   }
 }
 

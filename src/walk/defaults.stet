@@ -2,9 +2,9 @@
 // a setting where that's set, and something else where it isn't.
 part of walk
 
-// The part of a value that's made from a setting. It's `is_followed` if the walk knows every step
-// from the setting's text, and `is_test` if one of those gives a Bool.
-type Portion { lookup: LookupId, when: Condition, is_followed: Bool = false, is_test: Bool = false }
+// The part of a value that's made from a setting. It has the steps from the setting's text, if the
+// walk knows them all. It's `is_test` if it is, or has been, a Bool.
+type Portion { lookup: LookupId, when: Condition, steps: List<Step>? = none, is_test: Bool = false }
 
 // Whether a value may be one thing in some places, and another elsewhere.
 fn is_mixed(value: Value) -> Bool {
@@ -24,9 +24,11 @@ fn Walker.note_defaults(edit self, take value: Value) -> Value {
 
   // In `A or B or "x"`, the "x" is B's default, so the later readings go first.
   for portion in reverse portions {
-    taken = if portion.is_followed { no } else { made[@seen.lookups[portion.lookup].name] }
-    if taken != whole and (portion.is_followed or not @is_one_answer(value, portion)) {
-      @note_defaults_of(portion, edit value, among: @without(yes, taken))
+    covered = made[@seen.lookups[portion.lookup].name]
+    if portion.steps is not none {
+      @note_defaults_of(portion, edit value, among: yes)
+    } else if covered != whole and not is_one_answer(value, portion) {
+      @note_defaults_of(portion, edit value, among: @without(yes, covered))
     }
   }
 
@@ -45,7 +47,7 @@ fn Walker.portions_of(edit self, value: Value) -> List<Portion> {
     match case.shape {
       :reading(lookup, taken) => {
         is_test = taken.any(step => step.is_test())
-        portions.push(Portion { lookup, when: case.when, is_followed: true, is_test })
+        portions.push(Portion { lookup, when: case.when, steps: taken, is_test })
       }
       :object(id) => for source in @objects[id].sources {
         if source is :setting(lookup) { portions.push(Portion { lookup, when: case.when }) }
@@ -64,7 +66,7 @@ fn Walker.portions_of(edit self, value: Value) -> List<Portion> {
 }
 
 // A Bool that's the same whatever the setting says, as in `a is not None or …`, only tests it.
-fn Walker.is_one_answer(self, value: Value, portion: Portion) -> Bool {
+fn is_one_answer(value: Value, portion: Portion) -> Bool {
   portion.is_test and not [true, false].all(answer => {
     value.any(case => {
       case.shape == :constant(:boolean(answer)) and case.sources.has(:setting(portion.lookup))
@@ -95,18 +97,21 @@ fn Walker.note_defaults_of(edit self, portion: Portion, edit value: Value, among
   @merge(edit value, fresh.map(other => Case { ..other, origin: lookup }))
 }
 
-// Whether `other` could be the default for a portion. One that's a test can only default to a Bool.
-fn Walker.is_fresh(self, other: Case, portion: Portion) -> Bool {
+// Whether `other` could be the default for a portion.
+fn Walker.is_fresh(edit self, other: Case, portion: Portion) -> Bool {
   if other.origin is not none { return false }
+  if other.shape is :reading(id, _) and id == portion.lookup { return false }
 
   // In `auth = Login(user) if user else None`, the None isn't a lookup's, and a library may want
   // it.
-  if not portion.is_followed { return not @is_nothing(other) }
-  match other.shape {
-    :constant(:boolean(_)) => true
-    :reading(id, _) => id != portion.lookup and not portion.is_test
-    else => not portion.is_test
-  }
+  taken = portion.steps else return not @is_nothing(other)
+  if not portion.is_test { return true }
+  if other.shape is :constant(:boolean(_)) and @switches_in(other).is_empty() { return true }
+
+  // In `a == "1" or ready()`, the other side also answers where the test fails.
+  name = copy @seen.lookups[portion.lookup].name
+  is_tested = if steps.reads_words(taken) { @seen.is_filled(name) } else { @seen.is_set(name) }
+  not @is_nothing(other) and @both(other.when, is_tested) == no
 }
 
 // Whether this is None, a marker, or several results that are all None.
@@ -147,10 +152,9 @@ fn Walker.add_defaults(edit self, lookup: LookupId, cases: [Case]) {
     @seen.lookups[lookup].has_unknown_default = true
   }
 
-  others = cases.filter_map(case => {
-    :reading(other, _) = case.shape else return none
-    Fallback.setting(@seen.lookups[other].name)
-  })
+  others = cases
+    .flat_map(case => if case.shape is :reading(other, _) { [other] } else { @switches_in(case) })
+    .map(other => Fallback.setting(@seen.lookups[other].name))
 
   fallbacks = if others.is_empty() { cases.filter_map(case => @fallback_of(case)) } else { others }
   for fallback in fallbacks {

@@ -126,6 +126,8 @@ fn Walker.call_dictionary_method(
   whole = @certain(:object(id))
   fallback = arguments.get(1) else @constant(:null)
   match method {
+    "get" if arguments.get(0) is some(key) and @is_table_of_answers(id) =>
+      @note_defaults(@or_else(made_from(@entry(id, key), @sources_of(key)), fallback))
     "get" if arguments.get(0) is some(key) => @or_else(@entry(id, key), fallback)
     "setdefault" if arguments.get(0) is some(key) => {
       value = @or_else(@entry(id, key), fallback)

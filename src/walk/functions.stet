@@ -17,6 +17,7 @@ type Frame {
   returned: Value = [],
   raised: Condition = no,    // where the walk has carried on past a `raise`
   lookup: LookupId? = none,  // its latest lookup of one of `texts`
+  deliberation: Deliberation = Deliberation {},
 }
 
 fn Frame.is_given(self, name: Str) -> Bool { @texts.any(text => name.upper_ascii().contains(text)) }
@@ -133,11 +134,13 @@ fn Walker.run_function(edit self, function: Callable, arguments: Arguments) -> V
   _ = @evaluate(definition.body)
   _ = @leave_function(@within(@constant(:null), @without(yes, @frames[@frames.size - 1].raised)))
 
-  returned = @result_of(copy @frames[@frames.size - 1])
+  frame = copy @frames[@frames.size - 1]
+  returned = @mark_switches(frame.deliberation, @result_of(frame))
   @path = @coverage(returned)
   value = if definition.is_generator { @unknown() } else { @note_defaults(returned) }
   if not definition.is_generator { @inputs.clear() }  // What it returns has its own sources.
   _ = @frames.pop()
+  @note_answers(value)
   @written.append(@written.split_off(mark).filter(((object, _)) => object != locals))
   @scope = outer_scope
   @nesting = outer_nesting

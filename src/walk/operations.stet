@@ -48,12 +48,17 @@ fn Walker.evaluate_arguments(edit self, written: [Argument]) -> Arguments {
 
 fn Walker.evaluate_call(edit self, callee: NodeId, written: [Argument]) -> Value {
   forest = @forest
-  if forest.nodes[callee].form is :attribute(owner, name) {
+  value = if forest.nodes[callee].form is :attribute(owner, name) {
     (receiver, arguments) = (@evaluate(owner), @evaluate_arguments(written))
-    return @each_case(receiver, (walker, case) => walker.call_method(case, name, arguments))
+    @each_case(receiver, (walker, case) => walker.call_method(case, name, arguments))
+  } else {
+    @call(@evaluate(callee), @evaluate_arguments(written))
   }
 
-  @call(@evaluate(callee), @evaluate_arguments(written))
+  keeps_words =
+    forest.nodes[callee].form is :attribute(_, name) | :variable(name) and only_reads_words(name)
+  if not keeps_words { @inputs.retain(source => source is not :words(_)) }
+  value
 }
 
 fn Walker.call(edit self, callee: Value, arguments: Arguments) -> Value fails TooComplex {
@@ -82,6 +87,7 @@ fn Walker.call_method(edit self, receiver: Case, name: Str, arguments: Arguments
 
 fn Walker.call_unknown(edit self, arguments: Arguments) -> Value {
   @note_risk(@path)
+  @note_work()
   for value in arguments.positional { @escape(value) }
   for label, value in arguments.keywords {
     if label is "envvar" | "env_var" { @add_gap(:other_code) }
@@ -138,7 +144,7 @@ fn Walker.apply_case(edit self, case: Case, step: Step) -> Value {
   class = if step.is_tidying() { case.class } else { none }
   match case.shape {
     :constant(literal) => match steps.apply(step, literal) {
-      :gives(next) => of_class(@certain(:constant(next), case.origin), class)
+      :gives(next) => [Case { ..case, when: @path, shape: :constant(next), identity: none, class }]
       :raises => @crash(case.origin, if literal is :text(_) { "ValueError" } else { "TypeError" })
       :unknown if (step, literal) is (:split(separator), :text(text)) => {
         parts = steps.parts(text, separator).map(part => @constant(:text(part)))

@@ -4,9 +4,10 @@
 // So what's worked out from a default is never taken for another one.
 part of walk
 
-// `earlier_turn` marks what the walk makes up for a variable that a loop may have changed, until
-// the script reads it.
-type Source = setting(LookupId) | earlier_turn
+type Source =
+  | setting(LookupId)
+  | words(LookupId)  // beside that, if nothing on the way could have done work with the text
+  | earlier_turn     // what's made up for a variable that a loop may have changed, until it's read
 
 // Unknown values share a case, so each source has the part of its case that came from it.
 type Sources = Map<Source, Condition>
@@ -39,7 +40,7 @@ fn add_sources(edit sources: Set<Source>, case: Case) {
   }
 
   match case.shape {
-    :reading(lookup, _) => sources.add(:setting(lookup))
+    :reading(lookup, _) => sources.extend([:setting(lookup), :words(lookup)])
     :object(_) => {}
     else => for source, _ in case.sources { sources.add(source) }
   }

@@ -8,7 +8,7 @@
 // seem to be needed only when all those before it are set.
 part values, lookups, operations, library, branches, stops, text, functions
 part lists, dictionaries, classes, exceptions, imports, leftovers, blur, defaults, markers
-part builtins, sources
+part builtins, sources, switches
 
 import ../logic { Condition, Logic, TooComplex, Variable, no, yes }
 import ../sheet { Default, Fallback, Gap, GapKind, Kind, Place, Reason }
@@ -140,6 +140,7 @@ fn Walker.evaluate(edit self, id: NodeId) -> Value fails TooComplex {
     @settle(mark)
   }
 
+  if @forest.nodes[id].form is :literal(:boolean(_)) { @note_answers(value) }
   @at = outer
   if not leaves_unused(@forest.nodes[outer].form) {
     for case in value { @note_used(case) }
