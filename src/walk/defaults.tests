@@ -201,3 +201,28 @@ test "nothing that comes after a stop is a default" {
   )
   expect defaults(code.replace("STOP", stop)) == ""
 }
+
+test "of settings that are tried in turn, it's the last that has the written-out default" {
+  (first, last) = each(("A", "B"), ("B", "A"))
+  made = each("V", "int(V)", "Path(V)")
+  (one, two) = (made.replace("V", "one"), made.replace("V", "two"))
+  body = each(
+    "if one: return {one}\n  if two: return {two}\n  return 25",
+    "if not one and not two: return 25\n  if not one: return {two}\n  return {one}",
+    "return {one} if one else {two} if two else 25",
+  )
+  found = sheet_of("def f(one, two):\n  {body}\nsend(f(os.getenv('{first}'), os.getenv('{last}')))")
+  for setting in found.settings {
+    expect setting.defaults.size == 1
+    expect (setting.defaults[0].fallback == :literal(:integer(25))) == (setting.name == last)
+  }
+}
+
+test "a default that's found at the top of a script is placed at its own line" {
+  made = each("int", "Path") + "(os.environ['A'])"
+  code = each(
+    "c = \{}\nif 'A' in os.environ: c['a'] = {made}\na = c.get('a', 25)",
+    "class C: a = 25\nc = C()\nif 'A' in os.environ: c.a = {made}\na = c.a",
+  )
+  expect defaults("{code}\nsend(a)") == "25 at {code.lines().size}"
+}
