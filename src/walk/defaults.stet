@@ -22,14 +22,15 @@ fn Walker.note_defaults(edit self, take value: Value) -> Value {
     made[name] = @either(made.get(name) else no, portion.when)
   }
 
-  // In `A or B or "x"`, the "x" is B's default, so the later readings go first.
-  for portion in reverse portions {
-    covered = made[@seen.lookups[portion.lookup].name]
-    if portion.steps is not none {
-      @note_defaults_of(portion, edit value, among: yes)
-    } else if covered != whole and not is_one_answer(value, portion) {
-      @note_defaults_of(portion, edit value, among: @without(yes, covered))
-    }
+  // In `A or B or "x"`, the "x" is B's default, so those that wait on more settings go first.
+  partial = portions.filter(portion => {
+    portion.steps is not none
+      or (made[@seen.lookups[portion.lookup].name] != whole and not is_one_answer(value, portion))
+  })
+
+  for portion in reverse partial.sorted_by(portion => @seen.names_in(portion.when).size) {
+    covered = if portion.steps is none { made[@seen.lookups[portion.lookup].name] } else { no }
+    @note_defaults_of(portion, edit value, among: @without(yes, covered))
   }
 
   // It no longer matters which part came from which source, and that could take exponential room.

@@ -136,7 +136,9 @@ fn Walker.evaluate(edit self, id: NodeId) -> Value fails TooComplex {
   var value = @evaluate_form(id)
   inputs = replace(edit @inputs, outer_inputs)
   if is_operation(@forest.nodes[id].form) { value = made_from(value, inputs) }
-  if @forest.nodes[id].form is :branch(_, _, _) | :repeat(_) | :attempt(_) | :call(_, _) {
+  is_at_top = @forest.scripts[@forest.nodes[id].script] == :tree(outer)
+  if is_at_top
+      or @forest.nodes[id].form is :branch(_, _, _) | :repeat(_) | :attempt(_) | :call(_, _) {
     @settle(mark)
   }
 
