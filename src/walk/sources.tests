@@ -205,3 +205,31 @@ test "a default may come out of a loop" {
   code = each("send(v or ask())", "send(Path(v) if v else ask())")
   expect defaults("{ask}v = os.getenv('A')\n{code}") == "a value that the script works out at 6"
 }
+
+test "a handler's value is the default of each setting that it stands in for" {
+  use = each("", "\n  use(a)")
+  source = "try:\n  a = Login(os.environ['A'], os.environ['B']){use}\nexcept KeyError: a = 25"
+  expect sheet_of(source).settings.map(setting => setting.defaults.size) == [1, 1]
+}
+
+test "a handler may catch a library's refusal of None" {
+  source = "try: a = Path(os.getenv('A'))\nexcept TypeError: a = 25"
+  expect defaults(source) == "25 at 1" and needs(source) == "A required"
+}
+
+test "what's picked for a required setting's other words isn't its default" {
+  read = each("v = os.environ['A']", "v = os.getenv('A')\nif v is None: raise E")
+  expect defaults("{read}\na = run(v) if v == 'live' else 'skipped'") == ""
+  expect defaults("{read}\na = run(v) if v else 'skipped'").starts_with("'skipped'")
+}
+
+test "a setting is required if a file is opened with the None that's left in its place" {
+  code = reading_with_default().script("Path(V)", each("None", "..."))
+  use = each("open(a)", "os.path.join(a, 'x')", "a.read_text()")
+  expect needs("{code}\n{use}") == "A required"
+}
+
+test "but that None may be tested, or be one that a library wants" {
+  use = each("if a: open(a)", "requests.get('/', auth=a)")
+  expect needs("v = os.getenv('A')\na = Login(v) if v else None\n{use}") == "A optional"
+}
