@@ -28,9 +28,17 @@ fn Walker.note_defaults(edit self, take value: Value) -> Value {
       or (made[@seen.lookups[portion.lookup].name] != whole and not is_one_answer(value, portion))
   })
 
-  for portion in reverse partial.sorted_by(portion => @seen.names_in(portion.when).size) {
-    covered = if portion.steps is none { made[@seen.lookups[portion.lookup].name] } else { no }
-    @note_defaults_of(portion, edit value, among: @without(yes, covered))
+  // Settings that went into a value together share its default.
+  groups = partial.group_by(portion => portion.when).values()
+  for group in reverse groups.sorted_by(together => @seen.names_in(together[0].when).size) {
+    unmarked = copy value
+    for portion in group {
+      covered = if portion.steps is none { made[@seen.lookups[portion.lookup].name] } else { no }
+      fresh = @find_defaults(portion, unmarked, among: @without(yes, covered))
+      if fresh.is_empty() { continue }
+      value = @within(value, @without(yes, @coverage(fresh)))
+      @merge(edit value, fresh)
+    }
   }
 
   // It no longer matters which part came from which source, and that could take exponential room.
@@ -75,10 +83,11 @@ fn is_one_answer(value: Value, portion: Portion) -> Bool {
   })
 }
 
-fn Walker.note_defaults_of(edit self, portion: Portion, edit value: Value, among: Condition) {
+// Records a portion's defaults, and returns all the cases that stand in for it.
+fn Walker.find_defaults(edit self, portion: Portion, value: Value, among: Condition) -> Value {
   lookup = portion.lookup
   Lookup { name, has_default, doubt, .. } = copy @seen.lookups[lookup]
-  if has_default and doubt is none { return }
+  if has_default and doubt is none { return [] }
 
   rescues = @rescues_in(portion.when).filter(chance => @rescues[chance].has(name))
   whatever_its_value = @seen.logic.forget(portion.when, @seen.variables_of(name) + rescues)
@@ -89,13 +98,20 @@ fn Walker.note_defaults_of(edit self, portion: Portion, edit value: Value, among
       and @both(other.when, is_absent) != no
       and not @is_rival(other, portion, rescues)
   )
-  if chosen.is_empty() { return }
+  if chosen.is_empty() { return [] }
 
   // A default usually stands in for a blank setting too.
   fresh = @stand_in(lookup, @within(chosen, @both(among, whatever_its_value)))
-  @add_defaults(lookup, fresh.filter(other => not @is_made_up(other, name)))
-  value = @within(value, @without(yes, @coverage(fresh)))
-  @merge(edit value, fresh.map(other => Case { ..other, origin: lookup }))
+  @add_defaults(lookup, fresh.filter(other => not @is_made_up(other, portion)))
+
+  // In `auth = Login(user) if user else None`, the None isn't a lookup's. A library may want it.
+  fresh.map(other => {
+    if portion.steps is none and @is_nothing(other) {
+      other
+    } else {
+      Case { ..other, origin: lookup }
+    }
+  })
 }
 
 // Whether `other` could be the default for a portion.
@@ -103,9 +119,7 @@ fn Walker.is_fresh(edit self, other: Case, portion: Portion) -> Bool {
   if other.origin is not none { return false }
   if other.shape is :reading(id, _) and id == portion.lookup { return false }
 
-  // In `auth = Login(user) if user else None`, the None isn't a lookup's, and a library may want
-  // it.
-  taken = portion.steps else return not @is_nothing(other)
+  taken = portion.steps else return @is_marker(other) or not @is_nothing(other)
   if not portion.is_test { return true }
   if other.shape is :constant(:boolean(_)) and @switches_in(other).is_empty() { return true }
 
@@ -141,10 +155,15 @@ fn Walker.is_rival(edit self, other: Case, portion: Portion, rescues: [Variable]
 // The walk makes up what a loop's earlier turns left, and carries on past the point where the
 // script ends. A real default is also there when the script goes on, with the setting absent or
 // blank.
-fn Walker.is_made_up(edit self, other: Case, name: Str) -> Bool {
+fn Walker.is_made_up(edit self, other: Case, portion: Portion) -> Bool {
+  name = copy @seen.lookups[portion.lookup].name
   unreal = @either(@halted.get(name) else no, other.sources.get(:earlier_turn) else no)
-  is_empty = @either(@seen.has_value(name, none), @seen.has_value(name, ""))
-  @both(@without(other.when, unreal), is_empty) == no
+  real = @without(other.when, unreal)
+  if @both(real, @seen.has_value(name, none)) != no { return false }
+
+  // In `run(mode) if mode == "live" else "skipped"`, a blank is just one more word.
+  @both(real, @seen.has_value(name, "")) == no
+    or (portion.steps is none and @both(real, @seen.is_filled(name)) != no)
 }
 
 fn Walker.add_defaults(edit self, lookup: LookupId, cases: [Case]) {

@@ -36,29 +36,37 @@ fn copes(attempt: Attempt, handler: Handler, exception: Str, is_in_same_function
 // Raises an exception. If a handler copes with it, this ends the path and returns true.
 fn Walker.is_caught(edit self, exception: Str, origin: LookupId?) -> Bool {
   forest = @forest
+  (at, first) = @reach_handler(exception, origin) else return false
+  attempt = attempt_at(forest, @catchers[at].attempt)
+  if not copes(attempt, attempt.handlers[first], exception, @catchers[at].depth == @frames.size) {
+    at_risk = @either(@catchers[at].at_risk, @project(@path))
+    @catchers[at].at_risk = at_risk
+    return false
+  }
+
+  caught = @either(@catchers[at].caught[first], @path)
+  @catchers[at].caught[first] = caught
+  @path = no
+  true
+}
+
+// Notes what's missing for the handler that would get an exception here. Returns the positions of
+// its catcher, and of the handler in that.
+fn Walker.reach_handler(edit self, exception: Str, origin: LookupId?) -> (Int, Int)? {
+  forest = @forest
   for at in reverse 0..@catchers.size {
-    attempt = attempt_at(forest, @catchers[at].attempt)
-    first = attempt.handlers.find_where(
-      handler => names(handler, exception) or catches_all(handler)
-    ) else continue
+    first = attempt_at(forest, @catchers[at].attempt).handlers
+        .find_where(handler => names(handler, exception) or catches_all(handler))
+      else continue
     for name in @missing_names(origin) {
       missed = @either(@catchers[at].missed[first].get(name) else no, @path)
       @catchers[at].missed[first][name] = missed
     }
 
-    if not copes(attempt, attempt.handlers[first], exception, @catchers[at].depth == @frames.size) {
-      at_risk = @either(@catchers[at].at_risk, @project(@path))
-      @catchers[at].at_risk = at_risk
-      return false
-    }
-
-    caught = @either(@catchers[at].caught[first], @path)
-    @catchers[at].caught[first] = caught
-    @path = no
-    return true
+    return (at, first)
   }
 
-  false
+  none
 }
 
 // Returns the settings whose absence may be why an exception is raised here.

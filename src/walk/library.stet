@@ -48,6 +48,10 @@ fn Walker.call_library(edit self, name: Str, arguments: Arguments) -> Value {
     }
   }
 
+  if expected_kind(owner, method) is some(:path) and method is not "listdir" | "scandir" {
+    @refuse_no_path(arguments.get(0) else [])
+  }
+
   match name {
     "os.getenv" => @call_environment(environment, "get", arguments)
     "os.getenvb" => @call_library("os.environb.get", arguments)
@@ -83,6 +87,13 @@ fn Walker.call_library(edit self, name: Str, arguments: Arguments) -> Value {
     "print" | "sys.stderr.write" | "sys.stdout.write" => @unknown()
     else => @call_unknown(arguments)
   }
+}
+
+// A library may want a None that isn't a lookup's own, but not for the path that it's to work on.
+fn Walker.refuse_no_path(edit self, path: Value) {
+  entry = @path
+  is_none = @coverage(path.filter(case => case.origin is none and case.shape is :constant(:null)))
+  _ = @only_where(is_none, walker => walker.throw("TypeError", entry))
 }
 
 fn text_step(method: Str, arguments: [Value]) -> Step? {

@@ -170,7 +170,10 @@ fn Walker.escape(edit self, value: Value) fails TooComplex {
 fn Walker.escape_case(edit self, case: Case) {
   if @forest.nodes[@at].form is not :comparison(_, _, _) { @note_used(case) }
   match case.shape {
-    :constant(:null) => if case.origin is some(lookup) { @add_fault(lookup, :passed_on) }
+    :constant(:null) => if case.origin is some(lookup) {
+      @add_fault(lookup, :passed_on)
+      _ = @reach_handler("TypeError", lookup)
+    }
     :reading(lookup, _) => @seen.lookups[lookup].is_used = true
     :built(ingredients) => @escape_text(ingredients)
     :external(name) => if reads_environment(name) { @add_gap(:all_settings) }
