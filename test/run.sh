@@ -81,3 +81,16 @@ test "$(grep -c 'py:1 imports code' out)" = 500
 } > marked.py
 expect_exit 0 list marked.py
 test "$(grep -c '^  Required' out) $(grep -c '^  Default' out)" = "1000 1000"
+
+# 300 settings that each make a new value for one variable, and 2,000 that all go into one value.
+{
+  echo 'reply = start()'
+  seq 300 | sed 's/.*/a& = os.getenv("A&")/'
+  seq 300 | sed 's/.*/if a&: reply = post(a&)/'
+  echo 'config = {}'
+  seq 2000 | sed 's/.*/config["b&"] = Path(os.environ["B&"]) if "B&" in os.environ else "x"/'
+  echo 'app = App(config)'
+  seq 500 | sed 's/.*/sent = app.send() if app.is_ready() else None/'
+} > converted.py
+expect_exit 0 list converted.py
+test "$(grep -c '^  Optional' out) $(grep -c '^  Default' out)" = "2300 2300"

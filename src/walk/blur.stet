@@ -61,6 +61,31 @@ fn Walker.is_plain(self, case: Case) -> Bool {
   }
 }
 
+// Once a value's defaults have been noted, it no longer matters which part came from which source.
+// And a variable that's used over and over, as in `if a: reply = post(a)`, would keep an unknown
+// default for each setting, so many of those become one case again.
+fn Walker.blur_sources(edit self, take value: Value) -> Value {
+  if value.count(is_split_unknown) > max_extra_depth {
+    var sources = Set<Source>(), when = no
+    for case in value.filter(is_split_unknown) {
+      add_sources(edit sources, case)
+      when = @either(when, case.when)
+    }
+
+    value.retain(case => not is_split_unknown(case))
+    @merge(edit value, made_from([Case { when, shape: :unknown }], sources))
+  }
+
+  for edit case in value {
+    _ = case.sources.swap_remove(:earlier_turn)
+    for _, edit part in case.sources { part = yes }
+  }
+
+  value
+}
+
+fn is_split_unknown(case: Case) -> Bool { case.is_split_off and case.shape is :unknown }
+
 // Tidies what has been stored since `mark`, now that the branches that stored it have rejoined.
 fn Walker.settle(edit self, mark: Int) {
   for place in Set.of(@written.split_off(mark)) {

@@ -15,59 +15,44 @@ fn is_mixed(value: Value) -> Bool {
 // origin, so that neither they nor what's worked out from them is recorded again.
 fn Walker.note_defaults(edit self, take value: Value) -> Value {
   if not is_mixed(value) { return value }
-  (portions, whole) = (@portions_of(value), @coverage(value))
-  var made = Map<Text, Condition>()
-  for portion in portions {
-    name = copy @seen.lookups[portion.lookup].name
-    made[name] = @either(made.get(name) else no, portion.when)
-  }
+  portions = @portions_of(value)
 
-  // In `A or B or "x"`, the "x" is B's default, so those that wait on more settings go first.
-  partial = portions.filter(portion => {
-    portion.steps is not none
-      or (made[@seen.lookups[portion.lookup].name] != whole and not is_one_answer(value, portion))
-  })
-
-  // Settings that went into a value together share its default.
-  groups = partial.group_by(portion => portion.when).values()
+  // Settings that went into a value together share its default. But in `A or B or "x"`, the "x" is
+  // B's alone, so the portions that wait on more settings go first.
+  groups = portions.group_by(portion => portion.when).values()
   for group in reverse groups.sorted_by(together => @seen.names_in(together[0].when).size) {
     unmarked = copy value
     for portion in group {
-      covered = if portion.steps is none { made[@seen.lookups[portion.lookup].name] } else { no }
-      fresh = @find_defaults(portion, unmarked, among: @without(yes, covered))
+      fresh = @find_defaults(portion, unmarked)
       if fresh.is_empty() { continue }
       value = @within(value, @without(yes, @coverage(fresh)))
       @merge(edit value, fresh)
     }
   }
 
-  // It no longer matters which part came from which source, and that could take exponential room.
-  for edit case in value {
-    _ = case.sources.swap_remove(:earlier_turn)
-    for source in case.sources.keys() { case.sources[source] = yes }
-  }
-
-  value
+  @blur_sources(value)
 }
 
 fn Walker.portions_of(edit self, value: Value) -> List<Portion> {
   var portions = List<Portion>()
   for case in value {
-    match case.shape {
-      :reading(lookup, taken) => {
-        is_test = taken.any(step => step.is_test())
-        portions.push(Portion { lookup, when: case.when, steps: taken, is_test })
-      }
-      :object(id) => for source in @objects[id].sources {
-        if source is :setting(lookup) { portions.push(Portion { lookup, when: case.when }) }
-      }
-      else => {}
+    if case.shape is :reading(lookup, taken) {
+      is_test = taken.any(step => step.is_test())
+      portions.push(Portion { lookup, when: case.when, steps: taken, is_test })
+      continue
     }
 
+    // Nothing can stand in for a part that's there whether or not its setting is.
     is_test = case.shape is :constant(:boolean(_))
-    for source, part in case.sources {
+    var involved = Map<Condition, Set<Text>>()
+    for source in @sources_of([case]) {
       :setting(lookup) = source else continue
-      portions.push(Portion { lookup, when: @both(case.when, part), is_test })
+      when = @part_from(source, case)
+      if not involved.has(when) { involved[when] = @names_behind(when) }
+      if involved[when].has(@seen.lookups[lookup].name)
+          and (not is_test or has_both_answers(value, source)) {
+        portions.push(Portion { lookup, when, is_test })
+      }
     }
   }
 
@@ -75,19 +60,20 @@ fn Walker.portions_of(edit self, value: Value) -> List<Portion> {
 }
 
 // A Bool that's the same whatever the setting says, as in `a is not None or …`, only tests it.
-fn is_one_answer(value: Value, portion: Portion) -> Bool {
-  portion.is_test and not [true, false].all(answer => {
-    value.any(case => {
-      case.shape == :constant(:boolean(answer)) and case.sources.has(:setting(portion.lookup))
-    })
+fn has_both_answers(value: Value, source: Source) -> Bool {
+  [true, false].all(answer => {
+    value.any(case => case.shape == :constant(:boolean(answer)) and case.sources.has(source))
   })
 }
 
 // Records a portion's defaults, and returns all the cases that stand in for it.
-fn Walker.find_defaults(edit self, portion: Portion, value: Value, among: Condition) -> Value {
+fn Walker.find_defaults(edit self, portion: Portion, value: Value) -> Value {
   lookup = portion.lookup
   Lookup { name, has_default, doubt, .. } = copy @seen.lookups[lookup]
   if has_default and doubt is none { return [] }
+
+  among = if portion.steps is none { @without(yes, @made_from_setting(value, name)) } else { yes }
+  if value.all(other => other.origin is not none or @both(other.when, among) == no) { return [] }
 
   rescues = @rescues_in(portion.when).filter(chance => @rescues[chance].has(name))
   whatever_its_value = @seen.logic.forget(portion.when, @seen.variables_of(name) + rescues)
@@ -106,11 +92,8 @@ fn Walker.find_defaults(edit self, portion: Portion, value: Value, among: Condit
 
   // In `auth = Login(user) if user else None`, the None isn't a lookup's. A library may want it.
   fresh.map(other => {
-    if portion.steps is none and @is_nothing(other) {
-      other
-    } else {
-      Case { ..other, origin: lookup }
-    }
+    if portion.steps is not none { return Case { ..other, origin: lookup } }
+    if @is_nothing(other) { other } else { Case { ..other, origin: lookup, is_split_off: true } }
   })
 }
 

@@ -108,6 +108,13 @@ fn Walker.rescues_in(self, condition: Condition) -> List<Variable> {
   @seen.logic.support(condition).filter(variable => @rescues.has(variable))
 }
 
+// Returns the settings that a condition depends on, if only by way of a handler.
+fn Walker.names_behind(self, condition: Condition) -> Set<Text> {
+  var involved = @seen.names_in(condition)
+  for chance in @rescues_in(condition) { involved.add_all(@rescues[chance]) }
+  involved
+}
+
 fn Walker.note_risk(edit self, condition: Condition) {
   var catcher = @catchers.pop() else return
   catcher.at_risk = @either(catcher.at_risk, @project(condition))

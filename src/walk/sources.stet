@@ -59,6 +59,27 @@ fn Walker.sources_of(self, value: Value) -> Set<Source> {
   sources
 }
 
+// Returns the part of a case that came from a source.
+fn Walker.part_from(edit self, source: Source, case: Case) -> Condition {
+  if case.shape is :object(id) and @objects[id].sources.has(source) { return case.when }
+  @both(case.when, case.sources.get(source) else no)
+}
+
+// Returns where a value is made from any lookup of a setting.
+fn Walker.made_from_setting(edit self, value: Value, name: Str) -> Condition {
+  var union = no
+  for case in value {
+    for source in @sources_of([case]) {
+      if source is :setting(lookup) and @seen.lookups[lookup].name == name {
+        part = if case.shape is :reading(_, _) { case.when } else { @part_from(source, case) }
+        union = @either(union, part)
+      }
+    }
+  }
+
+  union
+}
+
 // The current operation uses the whole of this value.
 fn Walker.take_in(edit self, value: Value) { @inputs.add_all(@sources_of(value)) }
 

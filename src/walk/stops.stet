@@ -5,9 +5,7 @@ fn Walker.add_stop(edit self, base: Condition) {
   if @path == no { return }
   stop = Stop { path: @blurred_path(base), base, first_chance: @first_chance, place: @place(@at) }
   @seen.stops.add(stop)
-  var involved = @seen.names_in(@path)
-  for chance in @rescues_in(@path) { involved.add_all(@rescues[chance]) }
-  for name in involved {
+  for name in @names_behind(@path) {
     @note_halt(name)
     for identity in @evidence.found.keys() { note(edit @evidence.refused, identity, name, @path) }
   }

@@ -21,6 +21,7 @@ type Case {
   identity: Identity? = none,
   class: Builtin? = none,
   sources: Sources = Map(),
+  is_split_off: Bool = false,  // it's the default of a value whose steps the walk doesn't know
 }
 
 // No two cases hold at once. An expression's cases cover the whole path, but a variable's leave out
