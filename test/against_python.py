@@ -53,6 +53,18 @@ def marked_late(name, default=MARKER):
     if default is not MARKER:
         return default
     raise KeyError(name)
+def converted(name, default=MARKER):
+    value = convert(os.environ[name]) if name in os.environ else default
+    if value is MARKER:
+        raise RuntimeError(name)
+    return value
+def spelled_flag(name, default):
+    value = os.getenv(name)
+    if value is None:
+        return default
+    if value in ("1", "yes"):
+        return True
+    return False
 def stored(name):
     value = os.getenv(name, saved())
     if value is None:
@@ -81,7 +93,9 @@ class Writer:
         simple = ["os.getenv(<name>)", "os.getenv(<name>, '5')", "get(<name>)", "get(<name>, '5')",
                   "os.environ[<name>]", "need(<name>)", "x", "y", "x", "y", "x", "y",
                   self.rng.choice(["marked(<name>)", "marked_late(<name>)"]), "marked(<name>, '5')"]
-        simple += ["stored(<name>)"] * self.has_chance
+        conversion = self.rng.choice(["converted(<name>)", "converted(<name>, '5')",
+                                      "(convert(x) if x else y)", "(convert(y) if y else '')"])
+        simple += ["stored(<name>)", conversion] * self.has_chance
         compound = ["(<value> or <value>)", "(<value> or '5')", "(<value> if <test> else <value>)",
                     "Box(<value>).item", "{'k': <value>}['k']", "os.getenv(<name>, <value>)",
                     self.rng.choice(["marked(<name>, <value>)", "marked_late(<name>, <value>)"])]
@@ -91,7 +105,8 @@ class Writer:
         simple = ["flag(<name>)", "flag(<name>, True)", "<name> in os.environ", "<value>",
                   "<value> == '1'", "<value> is None"] + ["chance()"] * 2 * self.has_chance
         simple += [self.rng.choice(["typed_flag(<name>)", "typed_flag(<name>, 1)",
-                                    "typed_flag(<name>, 'yes')", "isinstance(<value>, str)"])]
+                                    "typed_flag(<name>, 'yes')", "isinstance(<value>, str)"]),
+                   self.rng.choice(["spelled_flag(<name>, True)", "spelled_flag(<name>, False)"])]
         compound = ["not (<test>)", "(<test> and <test>)", "(<test> or <test>)"]
         return self.fill(simple + compound if depth > 0 else simple, depth)
 
@@ -133,7 +148,7 @@ def can_fail(source, settings, reach=None):
         try:
             exec(code, {"os": types.SimpleNamespace(environ=settings, getenv=settings.get), "send": send,
                         "chance": lambda: next(chances), "print": lambda _: None, "reach": reach,
-                        "saved": lambda: None})
+                        "saved": lambda: None, "convert": str})
         except (KeyError, TypeError, AttributeError, RuntimeError):
             return True
     return False
