@@ -1,7 +1,9 @@
 # Notes
 
 ## Open questions about the spec
-There are none.
+- **Does `auth = Login(user) if user else None` cope, if that None then goes to a library?** Here it
+  does, since many libraries want one, unless it's used as a path or comes from a helper that's given
+  the setting's name. With `int(user)` in place of `Login(user)`, the setting is required.
 
 ## Rules that must always hold
 1. Nothing that I wrote in my settings file is ever copied into a report.
@@ -24,6 +26,7 @@ Finding scripts
 What's required
 - A lookup doesn't cope if it hands `None` to a library, as `login(user, os.getenv("PASSWORD"))` or an
   argparse `default=os.getenv(…)` does. Printing or logging it copes.
+- Nor does a script that opens, or otherwise uses as a path, a `None` that it has for lack of a setting.
 - A script that skips its work copes, if it returns or exits with 0. The settings that it reads after
   that are required only when it gets that far.
 - A fallback that the script works out may be `None`. If the script tests it, and would then stop, the
@@ -31,7 +34,8 @@ What's required
 - A function that's never seen to be called, and a lookup that seems unreachable, count as running.
 - A `None` in a variable that nothing uses, in a script that nothing imports, doesn't cope.
 - A `try` copes only if its body just assigns or returns values. If the error comes from another
-  function, the handler also has to name it, and assign or return a value.
+  function, the handler also has to name it, and assign or return a value. What any other handler
+  leaves in the setting's place is shown as a default, and the setting stays required.
 - If a script stops when several settings are all absent, those whose values it uses are required,
   and not mere switches or those with a default.
 - A setting that's only ever tested isn't required by an error that also depends on a later event,
@@ -51,7 +55,9 @@ Markers for "no default"
   helper warns about it.
 - Text or a number is only a marker if it's named, tested for with `is`, stopped at and never used.
 
-Types and defaults
+Types and defaults (README.md says what counts as a default)
+- Of settings that are tried in turn, each defaults to the next, and only the last to the written-out value.
+- A value that's made from several settings gives its default to each of them.
 - An empty default is a default: `os.getenv("PASSWORD", "")` is optional, unless the script then
   converts it to a number or stops when it's empty.
 - If a value is converted in several ways, the strictest type is shown, and each is checked.

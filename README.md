@@ -69,6 +69,41 @@ That rule goes by names, and doesn't look at the files that you left out. These 
 - `import_module` and `__import__` count only if the name is written out in the call. Code that's run
   by `exec`, or as another program, doesn't count.
 
+### What counts as a default
+
+If a variable, or a helper's result, is made from a setting's value when that's set, and is something
+else when it's absent, that something is a default, whatever the value went through on the way:
+
+    sheet = Path(value) if value else "fosters.csv"
+
+It's shown at the call that names the setting, or else at the line of its `if` or `try`. One such as
+`ZoneInfo("UTC")` is "a value that the script works out". A helper's `True` or `False` counts as made
+from the value if the value's words decide which it is.
+
+These aren't defaults: `None`, a marker, anything after a stop, an early `return False` from a function
+that otherwise does its work and returns `True`, and a value that's only picked by testing the setting,
+as in `"test.csv" if mode == "test" else "real.csv"`.
+
+The source can't always tell converting a value from doing work with it, so the rule has limits. You may
+be shown a default, and a conflict, that the author wouldn't call one:
+- The result of work counts as made from the value. So the 0 in `return send_all(host) if host else 0`
+  is a default. So is an exit code that `main` returns early, if it otherwise returns such a result.
+- So is what a variable held before, if it's used again or added to, as in `if name: subject += name`.
+- Each variable counts by itself. If each branch assigns `host` and then `server = connect(host)`, there
+  are two defaults.
+- Looking the value up, as in `LEVELS[value]`, counts as converting it.
+
+And you aren't shown these:
+- A list, a dictionary or an object that's changed in place when the setting is set, as in
+  `if extra: admins.append(extra)`, is the same thing either way, so it isn't a default. Nor is a
+  library's object known to hold the value after a call such as `parser.read(value)`.
+- What a library makes of an empty default isn't known, so `expanduser(os.getenv("A", "")) or "x"` only
+  shows the "".
+- In `if value == "1": return True` and then `return False`, an absent setting is just one more word
+  that isn't "1". That `False` is only picked by the test.
+- Words decide a `True` or `False` through comparisons, text's own methods and regular expressions. If
+  another library is asked about them, its answer is taken for the outcome of work.
+
 ## How far to trust it
 
 Python's `ast` module parses the scripts, in a sandbox, and never sees your settings file
@@ -87,8 +122,9 @@ and it runs no other program. Your file's text is private to src/filled.stet, wh
 only with numbers and yes or no.
 
 **Only tested:** finding the lookups, types, defaults and conditions; telling a marker for "no default"
-from a real default; finding the places where the scripts may read more; reading your file and judging
-its values; the wording of the output, and that no value appears in it. One test runs 300 generated
-scripts in Python, and compares what happens with the check's answers. Another compares the imports
-that are listed with the files that Python loads. The analysis can't see inside libraries or `eval`,
-and when in doubt it leans toward "required".
+from a real default; working out `isinstance`; finding the places where the scripts may read more;
+reading your file and judging its values; the wording of the output, and that no value appears in it.
+One test runs 300 generated scripts in Python, and compares what happens with the check's answers.
+Another compares the imports that are listed with the files that Python loads, and a third checks that
+each of many conversions shows the defaults that `int` does. The analysis can't see inside libraries or
+`eval`, and when in doubt it leans toward "required".

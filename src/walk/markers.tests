@@ -223,6 +223,7 @@ test "a parameter that a setting is compared with isn't a marker" {
 test "an imported value that a helper tests for, and then returns anyway, is a real default" {
   body = each(
     "v = os.getenv(n, d)\n  if v is M: print('no', n)\n  return v",
+    "if n in os.environ: return Path(os.environ[n])\n  if d is M: print('no', n)\n  return d",
     "if n in os.environ: return os.environ[n]\n  if d is M: print('no', n)\n  return d",
   )
   found = sheet_of(with_helper("from lib import M", body, "send(env('A'))"))
