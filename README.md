@@ -91,6 +91,9 @@ be shown a default, and a conflict, that the author wouldn't call one:
 - So is what a variable held before, if it's used again or added to, as in `if name: subject += name`.
 - Each variable counts by itself. If each branch assigns `host` and then `server = connect(host)`, there
   are two defaults.
+- The "" in `os.getenv("A", "")` is left out if it's only a step on the way to another default. But it's
+  shown too if the script uses it, or if the value goes through a library that might do work with it. So
+  a function that returns `False` for a blank address, and otherwise how its request went, shows both.
 - Looking the value up, as in `LEVELS[value]`, counts as converting it.
 
 And you aren't shown these:

@@ -43,6 +43,7 @@ fn defaults_of(seen: Trace, name: Str) -> List<Default> {
   for (lookup, default) in own {
     // The "" in `os.getenv("A", "") or "x"` is only a step on the way.
     is_replaced = default.fallback == :literal(:text(""))
+      and not seen.lookups[lookup].keeps_empty
       and own.any(((id, other)) => id == lookup and other.fallback != default.fallback)
     if not is_replaced { defaults.push_unique(default) }
   }

@@ -10,6 +10,7 @@ pub type LookupId = Int
 // `has_default` is true if it was passed one that isn't None or empty.
 // `has_unknown_default` is true if only the running script knows its default. Once the script has
 // tested that, `doubt` is the opaque variable that says whether it's None.
+// `keeps_empty` is true if an empty default may be more than a step on the way to another.
 // `hint` is the type that a library expects of it.
 pub data Lookup {
   name: Text,
@@ -18,6 +19,7 @@ pub data Lookup {
   has_default: Bool = false,
   has_unknown_default: Bool = false,
   doubt: Variable? = none,
+  keeps_empty: Bool = false,
   hint: Kind? = none,
 }
 

@@ -4,7 +4,13 @@ part of walk
 
 // The part of a value that's made from a setting. It has the steps from the setting's text, if the
 // walk knows them all. It's `is_test` if it is, or has been, a Bool.
-type Portion { lookup: LookupId, when: Condition, steps: List<Step>? = none, is_test: Bool = false }
+type Portion {
+  lookup: LookupId,
+  when: Condition,
+  steps: List<Step>? = none,
+  is_test: Bool = false,
+  may_be_work: Bool = false,
+}
 
 // Whether a value may be one thing in some places, and another elsewhere.
 fn is_mixed(value: Value) -> Bool {
@@ -51,7 +57,9 @@ fn Walker.portions_of(edit self, value: Value) -> List<Portion> {
       if not involved.has(when) { involved[when] = @names_behind(when) }
       if involved[when].has(@seen.lookups[lookup].name)
           and (not is_test or has_both_answers(value, source)) {
-        portions.push(Portion { lookup, when, is_test })
+        may_be_work =
+          @worked_with.has(lookup) and @without(when, @part_from(:words(lookup), case)) != no
+        portions.push(Portion { lookup, when, is_test, may_be_work })
       }
     }
   }
@@ -89,6 +97,9 @@ fn Walker.find_defaults(edit self, portion: Portion, value: Value) -> Value {
   // A default usually stands in for a blank setting too.
   fresh = @stand_in(lookup, @within(chosen, @both(among, whatever_its_value)))
   @add_defaults(lookup, fresh.filter(other => not @is_made_up(other, portion)))
+
+  // What stands in for the outcome of work doesn't replace the setting's own empty default.
+  if portion.may_be_work { @seen.lookups[lookup].keeps_empty = true }
 
   // In `auth = Login(user) if user else None`, the None isn't a lookup's. A library may want it.
   fresh.map(other => {
@@ -172,6 +183,33 @@ fn Walker.fallback_of(edit self, case: Case) -> Fallback? {
     :constant(literal) => :literal(literal)
     :object(id) if @objects[id].kind is :list and @items_of(id).is_empty() => :literal(:text(""))
     else => :computed
+  }
+}
+
+// The script puts this case to use.
+fn Walker.keep_if_empty(edit self, case: Case) {
+  lookup = case.origin else return
+  if @fallback_of(case) == :literal(:text("")) { @seen.lookups[lookup].keeps_empty = true }
+}
+
+// Whether a library's function or method is known to do nothing but make one value from another.
+fn only_converts(function: Str) -> Bool {
+  only_reads_words(function)
+    or function is "Path" | "expanduser" | "abspath" | "resolve" | "join" | "split" | "splitlines"
+      | "max" | "min" | "abs" | "round" | "timedelta" | "ZoneInfo" | "fromisoformat" | "strptime"
+}
+
+// Notes the settings that have gone into the current call of a library.
+fn Walker.note_worked_with(edit self) {
+  forest = @forest
+  if forest.nodes[@at].form is :call(callee, _)
+      and forest.nodes[callee].form is :attribute(_, name) | :variable(name)
+      and only_converts(name) {
+    return
+  }
+
+  for source in @inputs {
+    if source is :setting(lookup) { @worked_with.add(lookup) }
   }
 }
 

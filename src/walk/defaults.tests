@@ -226,3 +226,47 @@ test "a default that's found at the top of a script is placed at its own line" {
   )
   expect defaults("{code}\nsend(a)") == "25 at {code.lines().size}"
 }
+
+test "an empty default is shown beside what a function returns when it skips its work" {
+  (skipped, outcome) = each(
+    ("False", "r.status_code == 200"),
+    ("False", "r.ok"),
+    ("0", "len(r.text)"),
+    ("'skipped'", "r.reason"),
+  )
+  source = """
+    def notify(text):
+      url = os.getenv("HOOK", "")
+      if not url: return {skipped}
+      r = {each("requests.post(url, json=text)", "Client(url.strip()).send(text)")}
+      return {outcome}
+    print(notify("hi"))
+    """
+  expect defaults(source) == "'' at 2; {skipped} at 6" and needs(source) == "HOOK optional"
+}
+
+test "an empty default that's used in one place is shown, though it's replaced in another" {
+  (read, use) = each(
+    ("os.getenv('A', '')", "f(a)"),
+    ("os.getenv('A', '')", "f(a.strip())"),
+    ("os.getenv('A', '')", "f(a.split())"),
+    ("os.getenv('A', '')", "f('/' + a)"),
+    ("os.getenv('A', '')", "f(f'\{a}/api')"),
+    ("os.getenv('A')", "f(a or '')"),
+    ("os.getenv('A')", "f(a.split() if a else [])"),
+  )
+  expect defaults("a = {read}; {use}\ng(a or 'x')") == "'' at 1; 'x' at 2"
+  expect defaults("a = {read}; g(a or 'x')\n{use}").contains("'' at ")
+}
+
+test "an empty default that's only a step on the way to another isn't shown" {
+  made = each(
+    "v",
+    "int(v)",
+    "Path(v).expanduser()",
+    "max(1, int(v))",
+    "timedelta(days=int(v))",
+    "[x.strip() for x in v.split(',')]",
+  )
+  expect defaults("v = os.getenv('A', '').strip()\nsend({made} if v else 25)") == "25 at 2"
+}

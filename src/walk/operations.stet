@@ -96,6 +96,7 @@ fn Walker.call_unknown(edit self, arguments: Arguments) -> Value {
     if not (label == "env" and is_only_environment(value)) { @escape(value) }
   }
 
+  @note_worked_with()
   @or_marker(@unknown(), arguments.get(1, "default") else arguments.get(2, "fallback"))
 }
 

@@ -169,7 +169,11 @@ fn Walker.escape(edit self, value: Value) fails TooComplex {
 }
 
 fn Walker.escape_case(edit self, case: Case) {
-  if @forest.nodes[@at].form is not :comparison(_, _, _) { @note_used(case) }
+  if @forest.nodes[@at].form is not :comparison(_, _, _) {
+    @note_used(case)
+    @keep_if_empty(case)
+  }
+
   match case.shape {
     :constant(:null) => if case.origin is some(lookup) {
       @add_fault(lookup, :passed_on)

@@ -39,6 +39,7 @@ type Walker {
   path: Condition = yes,
   base: Condition = yes,  // the path before the tests that would be to blame for a stop here
   first_chance: Variable = 0,  // as in a Stop
+  worked_with: Set<LookupId> = Set(),  // what a library was given, and may not just have converted
   halted: Map<Text, Condition> = Map(),  // where the script has ended since each setting was read
   before_cases: Condition = yes,  // the path before it was split by the cases of a value
   nesting: Nesting = :outside,
@@ -146,6 +147,10 @@ fn Walker.evaluate(edit self, id: NodeId) -> Value fails TooComplex {
   @at = outer
   if not leaves_unused(@forest.nodes[outer].form) {
     for case in value { @note_used(case) }
+  }
+
+  if @forest.nodes[outer].form is :plus(_, _) | :formatted(_) {
+    for case in value { @keep_if_empty(case) }
   }
 
   blurred = @blur(value)
