@@ -166,15 +166,33 @@ fn Walker.add_defaults(edit self, lookup: LookupId, cases: [Case]) {
     @seen.lookups[lookup].has_unknown_default = true
   }
 
-  others = cases
-    .flat_map(case => if case.shape is :reading(other, _) { [other] } else { @switches_in(case) })
-    .map(other => Fallback.setting(@seen.lookups[other].name))
+  others = cases.flat_map(case => @settings_in(case)).map(other => copy @seen.lookups[other].name)
+  own = if others.is_empty() {
+    copy cases
+  } else {
+    @within(copy cases, @without(yes, @seen.is_set(name)))
+      .filter(case => not @belongs_to(others, case))
+  }
 
-  fallbacks = if others.is_empty() { cases.filter_map(case => @fallback_of(case)) } else { others }
+  fallbacks =
+    others.map(other => Fallback.setting(other)) + own.filter_map(case => @fallback_of(case))
   for fallback in fallbacks {
     if fallback == :setting(name) { continue }
     @seen.defaults.push((lookup, Default { fallback, place: @place_naming(name) }))
   }
+}
+
+// Returns the settings whose value a case is.
+fn Walker.settings_in(edit self, case: Case) -> List<LookupId> {
+  if case.shape is :reading(lookup, _) { [lookup] } else { @switches_in(case) }
+}
+
+// Whether a case is the value of one of these settings, its default, or made up past its stop. In
+// `os.getenv("A", os.getenv("B", "x"))`, the "x" is B's alone.
+fn Walker.belongs_to(edit self, others: [Text], case: Case) -> Bool {
+  case.origin is not none
+    or not @settings_in(case).is_empty()
+    or others.any(other => @without(case.when, @halted.get(other) else no) == no)
 }
 
 fn Walker.fallback_of(edit self, case: Case) -> Fallback? {

@@ -270,3 +270,9 @@ test "an empty default that's only a step on the way to another isn't shown" {
   )
   expect defaults("v = os.getenv('A', '').strip()\nsend({made} if v else 25)") == "25 at 2"
 }
+
+test "a default that's sometimes another setting is still shown where it isn't" {
+  other = "(os.environ['B'] if late() else 'x')"
+  source = each("f(os.getenv('A', {other}))", "f(os.getenv('A') or {other})")
+  expect defaults(source) == "the value of B at 1; 'x' at 1"
+}
