@@ -25,7 +25,8 @@ Finding scripts
 
 What's required
 - A lookup doesn't cope if it hands `None` to a library, as `login(user, os.getenv("PASSWORD"))` or an
-  argparse `default=os.getenv(…)` does. Printing or logging it copes.
+  argparse `default=os.getenv(…)` does. Printing or logging it copes, unless that's by a format
+  that refuses `None`, such as `%d`.
 - Nor does a script that opens, or otherwise uses as a path, a `None` that it has for lack of a setting.
 - A script that skips its work copes, if it returns or exits with 0. The settings that it reads after
   that are required only when it gets that far.

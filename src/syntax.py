@@ -1,5 +1,7 @@
 """Parses scripts with ast, and rewrites each tree in the few forms that syntax.stet declares."""
 import ast
+import itertools
+import re
 import sys
 import warnings
 
@@ -91,6 +93,22 @@ def texts_in(nodes):
     return [valid_text(value) for value in constants if isinstance(value, str)]
 
 
+def strict_placeholders(pattern):
+    """Says of each placeholder in `pattern % values` whether it does more than print, as %d does."""
+    letters = re.findall(r"%(?:\([^)]*\))?[^%a-zA-Z]*([%a-zA-Z])", pattern)
+    return [letter not in "sra" for letter in letters if letter != "%"]
+
+
+def strict_fields(pattern):
+    """Returns the positions and labels that `pattern.format` does more with than print."""
+    strict, automatic = set(), itertools.count()
+    for name, rest in re.findall(r"{(\w*)([^{}]*)", pattern.replace("{{", "")):
+        key = name or str(next(automatic))
+        if rest and not rest.startswith("!"):
+            strict.add(key)
+    return strict
+
+
 class Lowering(ast.NodeVisitor):
     """Each method adds nodes to the forest, and returns the id of the topmost."""
 
@@ -157,19 +175,29 @@ class Lowering(ast.NodeVisitor):
     def visit_Subscript(self, node):
         return self.add(Form.subscript(self.visit(node.value), self.visit(node.slice)))
 
-    def item(self, node):
+    def operand(self, node, is_strict):
+        """Lowers something that's formatted. A strict format raises an exception for None."""
+        value = self.visit(node)
+        return self.add(Form.other([value])) if is_strict else value
+
+    def item(self, node, is_strict=False):
         if isinstance(node, ast.Starred):
             return Argument.starred(self.visit(node.value))
-        return Argument.plain(self.visit(node))
+        return Argument.plain(self.operand(node, is_strict))
 
     def visit_Call(self, node):
         match last_name(node.func), node.args:
             case "import_module" | "__import__", [ast.Constant(value=str(name)), *_]:
                 module = name.lstrip(".")
                 self.note_import(valid_text(module), level=len(name) - len(module))
-        arguments = [self.item(argument) for argument in node.args]
+        match node.func:
+            case ast.Attribute(value=ast.Constant(value=str(pattern)), attr="format"):
+                strict = strict_fields(pattern)
+            case _:
+                strict = set()
+        arguments = [self.item(argument, str(at) in strict) for at, argument in enumerate(node.args)]
         for keyword in node.keywords:
-            value = self.visit(keyword.value)
+            value = self.operand(keyword.value, keyword.arg in strict)
             arguments.append(
                 Argument.labeled(keyword.arg, value) if keyword.arg else Argument.double_starred(value))
         return self.add(Form.call(self.visit(node.func), arguments))
@@ -215,13 +243,17 @@ class Lowering(ast.NodeVisitor):
                 return self.add(Form.plus(self.visit(node.left), self.visit(node.right)))
             case ast.BinOp(op=ast.Mod(), left=ast.Constant(value=str(pattern))):
                 values = node.right.elts if isinstance(node.right, ast.Tuple) else [node.right]
-                return self.fill(pattern.split("%s"), "%" not in pattern.replace("%s", ""), values)
+                return self.fill(pattern, values)
         return self.generic_visit(node)
 
-    def fill(self, pieces, is_plain, values):
+    def fill(self, pattern, values):
         """Lowers `"a %s" % b` as if it were an f-string."""
-        if not is_plain or len(pieces) != len(values) + 1:
-            return self.add(Form.formatted([self.unknown(), *self.each(values)]))
+        pieces = pattern.split("%s")
+        if "%" in "".join(pieces) or len(pieces) != len(values) + 1:
+            strict = strict_placeholders(pattern)
+            if len(strict) != len(values):
+                strict = [any(strict)] * len(values)
+            return self.add(Form.formatted([self.unknown(), *map(self.operand, values, strict)]))
         parts = [self.constant(pieces[0])]
         for value, piece in zip(values, pieces[1:]):
             parts += [self.visit(value), self.constant(piece)]
@@ -349,7 +381,8 @@ class Lowering(ast.NodeVisitor):
         return self.add(Form.assignment([target], result))
 
     def visit_Delete(self, node):
-        return self.add(Form.assignment(self.each(node.targets), self.unknown()))
+        reads = self.each(target for target in node.targets if isinstance(target, ast.Subscript))
+        return self.steps(*reads, self.add(Form.assignment(self.each(node.targets), self.unknown())))
 
     def visit_Global(self, node):
         return self.add(Form.outer_names(node.names, isinstance(node, ast.Global)))
@@ -402,12 +435,11 @@ class Lowering(ast.NodeVisitor):
         return self.loop(node, None, None, self.add(turn))
 
     def visit_With(self, node):
-        entries = [
-            self.add(Form.assignment(
-                self.each([item.optional_vars] if item.optional_vars else []),
-                self.visit(item.context_expr)))
-            for item in node.items
-        ]
+        entries = []
+        for item in node.items:
+            targets = self.each([item.optional_vars] if item.optional_vars else [])
+            manager = self.add(Form.assignment(targets, self.visit(item.context_expr)))
+            entries.append(self.add(Form.attribute(manager, "__enter__")))
         return self.steps(*entries, self.block(node.body))
 
     visit_AsyncWith = visit_With

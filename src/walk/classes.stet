@@ -77,7 +77,12 @@ fn Walker.super_attribute(edit self, name: Str) -> Value {
 
 fn Walker.assign_attribute(edit self, owner: Value, name: Str, value: Value) {
   _ = @each_case(owner, (walker, case) => {
-    if case.shape is :object(id) { walker.store(id, name, value) } else { walker.escape(value) }
+    match case.shape {
+      :object(id) => walker.store(id, name, value)
+      :constant(:null) => _ = walker.crash(case.origin, "AttributeError")
+      else => walker.escape(value)
+    }
+
     []
   })
 }

@@ -57,10 +57,15 @@ fn Walker.call_library(edit self, name: Str, arguments: Arguments) -> Value {
     "os.getenvb" => @call_library("os.environb.get", arguments)
     "bool" if arguments.positional is [value] => @apply_truth(value, :to_boolean)
     "str" if arguments.positional is [value] => @to_text(value)
-    "list" | "tuple" | "set" | "frozenset" | "sorted" if arguments.keywords.is_empty() =>
+    "sorted" if arguments.keywords.is_empty() => {
+      contents = @contents(arguments.get(0) else [])
+      for item in contents.items { _ = @refuse_none(item) }
+      @new_list(contents)
+    }
+    "list" | "tuple" | "set" | "frozenset" if arguments.keywords.is_empty() =>
       @new_list(@contents(arguments.get(0) else []))
     "dict" => @new_dictionary(entries_in(arguments))
-    "os.path.expandvars" if arguments.positional is [text] => @expand_variables(text)
+    "os.path.expandvars" if arguments.positional is [text] => @expand_variables(@refuse_none(text))
     "super" => @certain(:external("super()"))
     "dataclasses.field" => @field_default(arguments)
     "getattr" if arguments.positional is [object, key, ..] =>
@@ -84,7 +89,11 @@ fn Walker.call_library(edit self, name: Str, arguments: Arguments) -> Value {
     "argparse.ArgumentParser" => @certain(:external("argparse.ArgumentParser()"))
     "argparse.ArgumentParser().error" | "os.abort" => @exit(@constant(:integer(2)))
     "dotenv.dotenv_values" => @certain(:external(environment_copy))
-    "print" | "sys.stderr.write" | "sys.stdout.write" => @unknown()
+    "print" => @unknown()
+    "sys.stderr.write" | "sys.stdout.write" => {
+      _ = @refuse_none(arguments.get(0) else [])
+      @unknown()
+    }
     else => @call_unknown(arguments)
   }
 }

@@ -122,7 +122,7 @@ fn Walker.subscript(edit self, owner: Value, key: Value) -> Value {
 }
 
 fn Walker.assign_item(edit self, owner: Value, key: Value, value: Value) {
-  _ = @each_case(owner, (walker, case) => {
+  _ = @each_case(@refuse_none(owner), (walker, case) => {
     match case.shape {
       :external(name) if name == environment => walker.supply(key, value)
       :object(id) if walker.objects[id].kind is :dictionary => walker.put(id, key, value)
