@@ -129,6 +129,10 @@ class Lowering(ast.NodeVisitor):
     def each(self, nodes):
         return [self.visit(node) for node in nodes]
 
+    def set_aside(self, nodes):
+        """Adds nodes that nothing leads to, so that only the lookups in them are evaluated."""
+        self.each(node for node in nodes if node)
+
     def block(self, statements):
         return self.steps(*self.each(statements))
 
@@ -190,6 +194,8 @@ class Lowering(ast.NodeVisitor):
             case "import_module" | "__import__", [ast.Constant(value=str(name)), *_]:
                 module = name.lstrip(".")
                 self.note_import(valid_text(module), level=len(name) - len(module))
+                if name == "os":
+                    return self.add(Form.imported(name, 0))
         match node.func:
             case ast.Attribute(value=ast.Constant(value=str(pattern)), attr="format"):
                 strict = strict_fields(pattern)
@@ -307,6 +313,7 @@ class Lowering(ast.NodeVisitor):
             (ParameterKind.keyword_only, arguments.kwonlyargs, arguments.kw_defaults),
             (ParameterKind.extra_keywords, [arguments.kwarg], [None]),
         ]
+        self.set_aside(name.annotation for _, names, _ in groups for name in names if name)
         return [
             Parameter(name.arg, kind, default and self.visit(default))
             for kind, names, fallbacks in groups for name, default in zip(names, fallbacks) if name
@@ -324,6 +331,7 @@ class Lowering(ast.NodeVisitor):
         return self.assign(node.name, definition)
 
     def visit_FunctionDef(self, node):
+        self.set_aside([node.returns])
         yields = any(isinstance(n, (ast.Yield, ast.YieldFrom)) for n in own_nodes(node.body))
         parameters, body = self.parameters(node.args), self.block(node.body)
         function = Function(node.name, parameters, body, yields, texts_in(node.body))
@@ -332,6 +340,7 @@ class Lowering(ast.NodeVisitor):
     visit_AsyncFunctionDef = visit_FunctionDef
 
     def visit_ClassDef(self, node):
+        self.set_aside(keyword.value for keyword in node.keywords)
         annotated = [line.target for line in node.body if isinstance(line, ast.AnnAssign)]
         fields = [target.id for target in annotated if isinstance(target, ast.Name)]
         definition = Class(node.name, self.each(node.bases), fields, self.block(node.body))
@@ -372,6 +381,7 @@ class Lowering(ast.NodeVisitor):
         return self.add(Form.assignment(self.each(node.targets), self.visit(node.value)))
 
     def visit_AnnAssign(self, node):
+        self.set_aside([node.annotation])
         return self.visit_NamedExpr(node) if node.value else self.steps()
 
     def visit_AugAssign(self, node):
@@ -393,7 +403,8 @@ class Lowering(ast.NodeVisitor):
         return self.add(Form.branch(self.visit(node.test), self.block(node.body), self.block(node.orelse)))
 
     def visit_Assert(self, node):
-        failure = self.add(Form.throw("AssertionError"))
+        message = self.each([node.msg] if node.msg else [])
+        failure = self.steps(*message, self.add(Form.throw("AssertionError")))
         return self.add(Form.branch(self.visit(node.test), self.steps(), failure))
 
     def matches(self, pattern):
@@ -448,6 +459,7 @@ class Lowering(ast.NodeVisitor):
         handlers = []
         for handler in node.handlers:
             types = handler.type.elts if isinstance(handler.type, ast.Tuple) else [handler.type]
+            self.set_aside(types)
             exceptions = [last_name(t) for t in types if t]
             has_value = any(map(gives_value, handler.body))
             handlers.append(Handler(exceptions, self.block(handler.body), has_value))
@@ -467,6 +479,7 @@ class Lowering(ast.NodeVisitor):
         return self.add(Form.next_turn)
 
     def visit_Raise(self, node):
+        self.set_aside([node.cause])
         name = last_name(node.exc)
         if name == "SystemExit":
             arguments = [self.item(argument) for argument in getattr(node.exc, "args", [])]

@@ -7,6 +7,8 @@ test "each way of reading the environment is found" {
     "from os import environ as e\ne.pop('A')",
     "from os import getenv\nread = getenv\nname = 'a'.upper()\nread(name).strip()",
     "settings = os.environ.copy()\nsettings['A']",
+    "__import__('os').environ['A']",
+    "importlib.import_module('os').environ['A']",
   )
   expect needs(source) == "A required"
 }
