@@ -7,8 +7,11 @@ if it fails, unless it has a lookup that's never reached, which the tool assumes
 Usage: against_python.py [SEED]
 """
 import functools
+import importlib.abc
+import importlib.machinery
 import itertools
 import os
+import pathlib
 import random
 import re
 import subprocess
@@ -126,9 +129,10 @@ class Writer:
             ], 2))
         return ["    " + line for line in lines]
 
-    def script(self):
+    def files(self):
+        """Returns the program's sources by their paths. Python starts with main.py."""
         start = [self.rng.choice(MARKERS), HELPERS, "def main():", "    x = y = '5'"]
-        return "\n".join([*start, *self.block(2), "main()", ""])
+        return {"main.py": "\n".join([*start, *self.block(2), "main()", ""])}
 
 
 def send(value):
@@ -141,39 +145,69 @@ def compiled(source):
     return compile(source, "script", "exec")
 
 
-def can_fail(source, settings, reach=None):
-    code = compiled(source)
-    for outcomes in itertools.product([False, True], repeat=min(source.count("chance()"), 8)):
+class Finder(importlib.abc.MetaPathFinder, importlib.abc.Loader):
+    """Gives Python's own import machinery a program's files, without the time that a disk takes."""
+
+    def __init__(self, files, names):
+        self.files, self.names, self.loaded = files, names, []
+
+    def find_spec(self, name, path=None, target=None):
+        stem = name.replace(".", "/")
+        for file in (f"{stem}.py", f"{stem}/__init__.py"):
+            if file in self.files:
+                self.loaded.append(name)
+                return importlib.machinery.ModuleSpec(name, self, origin=file, is_package="__" in file)
+
+    def exec_module(self, module):
+        vars(module).update(self.names)
+        exec(compiled(self.files[module.__spec__.origin]), vars(module))
+
+    def run(self):
+        sys.meta_path.insert(0, self)
+        try:
+            exec(compiled(self.files["main.py"]), {**self.names, "__name__": "__main__"})
+        finally:
+            sys.meta_path.remove(self)
+            for name in self.loaded:
+                sys.modules.pop(name, None)
+
+
+def can_fail(files, settings, reach=None):
+    tosses = sum(source.count("chance()") for source in files.values())
+    for outcomes in itertools.product([False, True], repeat=min(tosses, 8)):
         chances = itertools.cycle(outcomes)
         try:
-            exec(code, {"os": types.SimpleNamespace(environ=settings, getenv=settings.get), "send": send,
-                        "chance": lambda: next(chances), "print": lambda _: None, "reach": reach,
-                        "saved": lambda: None, "convert": str})
+            Finder(files, {"os": types.SimpleNamespace(environ=settings, getenv=settings.get),
+                           "send": send, "chance": lambda: next(chances), "print": lambda _: None,
+                           "reach": reach, "saved": lambda: None, "convert": str}).run()
         except (KeyError, TypeError, AttributeError, RuntimeError):
             return True
     return False
 
 
-def reaches_every_lookup(source, names):
-    reached = set()
-    traced, count = re.subn(r"'S\d+_\w'", lambda name: f"reach({name.start()}, {name[0]})", source)
+def reaches_every_lookup(files, names):
+    reached, numbers = set(), itertools.count()
+    traced = {path: re.sub(r"'S\d+_\w'", lambda name: f"reach({next(numbers)}, {name[0]})", source)
+              for path, source in files.items()}
+    count = next(numbers)
     for values in itertools.product(set(VALUES), repeat=len(names)):
         settings = {name: value for name, value in zip(names, values) if value is not None}
         can_fail(traced, settings, lambda at, name: reached.add(at) or name)
     return len(reached) == count
 
 
-def main():
+def compare(kind_of_writer, count):
     rng = random.Random(int(sys.argv[1]) if len(sys.argv) > 1 else 1)
-    writers = [Writer(rng, number) for number in range(SCRIPTS)]
-    sources = [writer.script() for writer in writers]
-    os.makedirs("scripts", exist_ok=True)
-    for number, source in enumerate(sources):
-        with open(f"scripts/S{number}_.py", "w") as file:
-            file.write(source)
+    writers = [kind_of_writer(rng, number) for number in range(count)]
+    programs = [writer.files() for writer in writers]
+    for number, files in enumerate(programs):
+        for path, source in files.items():
+            file = pathlib.Path("scripts", f"S{number}_", path)
+            file.parent.mkdir(parents=True, exist_ok=True)
+            file.write_text(source)
 
-    is_exact = [not w.has_chance and reaches_every_lookup(s, w.names) for w, s in zip(writers, sources)]
-    assert sum(is_exact) > SCRIPTS / 5
+    is_exact = [not w.has_chance and reaches_every_lookup(p, w.names) for w, p in zip(writers, programs)]
+    assert sum(is_exact) > count / 5, sum(is_exact)
     failures = 0
     for _ in range(FILES):
         drawn = {name: rng.choice(VALUES) for writer in writers for name in writer.names}
@@ -187,15 +221,16 @@ def main():
         # The other problems are about values that a script runs with, but misunderstands.
         fatal = re.findall(r"^Problem: .*(?:needs a value|stops with).*", run.stdout, re.MULTILINE)
         reported = {int(number) for number in re.findall(r"S(\d+)_", "\n".join(fatal))}
-        for number, (writer, source) in enumerate(zip(writers, sources)):
-            fails = can_fail(source, settings)
+        for number, (writer, files) in enumerate(zip(writers, programs)):
+            fails = can_fail(files, settings)
             failures += fails
             if fails != (number in reported) and (fails or is_exact[number]):
                 own = {name: drawn[name] for name in writer.names}
                 sys.exit(f"fails: {fails}, but reported: {not fails}, with {own}\n"
-                         + source.replace(HELPERS, ""))
+                         + "\n".join(f"# {path}\n{text.replace(HELPERS, '')}" for path, text in files.items()))
 
-    assert 0.2 < failures / (SCRIPTS * FILES) < 0.8, f"{failures} runs failed, which tests too little"
+    assert 0.2 < failures / (count * FILES) < 0.8, f"{failures} runs failed, which tests too little"
 
 
-main()
+if __name__ == "__main__":
+    compare(Writer, SCRIPTS)
