@@ -1,6 +1,7 @@
 // A filled-in settings file. Its text stays in this module: every public function answers with a
 // Bool or a number, so no report can quote it. That goes for names too, since a line of a password
-// such as `c2VjcmV0==` looks like one.
+// such as `c2VjcmV0==` looks like one. package.stet lists the functions that others may call.
+import io
 import ./steps { Step, Test }
 
 // `is_quoted` tells `NAME=""` from a line that was left blank. A value that `has_variable`, as in
@@ -12,6 +13,8 @@ pub type Filled {
   pub readonly malformed_lines: List<Int> = [],
   pub readonly replaced_lines: List<Int> = [],  // those that a later line sets again
 }
+
+pub fn read(path: Path) -> Filled fails io.Error { parse(io.read_text(path)) }
 
 pub fn parse(text: Str) -> Filled {
   var file = Filled {}, next = 0

@@ -55,3 +55,18 @@ table Piece | text: Str {
 test "no file makes the parser panic" (pieces: List<Piece>, other: Text) {
   _ = parse(pieces.map(piece => piece.text).join("") + other)
 }
+
+// These are the questions that package.stet lets src/review ask.
+test "every answer about a file is a number, or yes or no" {
+  file = parse("A=7\nB=yes")
+  lines: List<Int?> = [file.line_of("A")]
+  strays: List<(Int, Int?)> = file.strays(["A"])
+  verdicts: List<Bool?> = [
+    file.is_left_blank("A"),
+    file.has_variable("A"),
+    file.passes(Test { name: "A", steps: [] }),
+    file.raises("B", [:to_integer]),
+    file.meaning("B"),
+  ]
+  expect lines == [1] and strays == [(2, none)] and verdicts == [false, false, true, true, true]
+}

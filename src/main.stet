@@ -70,17 +70,36 @@ fn run(command: Command) -> Exit {
 
       completeness(found)
     }
-    :check(named_file, named) => {
-      file = filled.parse(io.read_text(named_file.path()))
-      known = read_sheet(named)
-      findings = review.findings(known, file)
-      io.write_stdout(report.render(known, findings))
-      match review.verdict(known, findings) {
-        :good => :fine
-        :has_problems => :problems
-        :unsure => :incomplete
+    :check(file, named) => check_file(file.path(), named)
+  }
+}
+
+fn check_file(path: Path, named: [cli.File]) -> Exit {
+  // All that's printed is the report, which is written from the sheet and the findings alone.
+  claim before io.write_stdout(text) {
+    any review.findings(known, _) returned found { text == report.render(known, found).bytes }
+  }
+
+  claim never uses Stdout except [io.write_stdout]
+  claim never uses Log
+
+  // It only exits with 0 if the file was found to be good.
+  claim if succeeds and result is :fine {
+    any read_sheet(_) returned known {
+      any filled.read(_) returned file {
+        review.verdict(known, review.findings(known, file)) is :good
       }
     }
+  }
+
+  file = filled.read(path)
+  known = read_sheet(named)
+  findings = review.findings(known, file)
+  io.write_stdout(report.render(known, findings))
+  match review.verdict(known, findings) {
+    :good => :fine
+    :has_problems => :problems
+    :unsure => :incomplete
   }
 }
 
@@ -88,6 +107,9 @@ fn main() -> u8 {
   // No file is ever replaced or removed, and no program is run.
   claim never uses files except [files.read, io.save_new]
   claim never uses programs
+
+  // There's no other way to get at the settings file's text.
+  claim never uses files except [filled.read, scripts.read_all, io.save_new]
 
   command = cli.read<Command>("settings-sheet") catch e { return cli.report(e) }
   exit = run(command) catch e {

@@ -228,3 +228,53 @@ test "a named script that the search of its folder skips still stands alone" wit
     expect run_command("list s s/.a.py").stdout.ends_with("found:\n  s/.a.py:1 {left_out}\n")
   })
 }
+
+// Each of these lines of a script asks something else about a setting.
+table Question | code: Str {
+  passed_on    | "login(os.environ['A'])"
+  converted    | "wait(int(os.getenv('A', '25')), json.loads(os.getenv('B', '1')))"
+  listed       | "send([float(part) for part in os.getenv('B', '').split(',') if part])"
+  switch       | "if os.getenv('A', '').lower() != 'no': text(os.environ['TOKEN'])"
+  flag         | "if os.getenv('B'): print('dry')"
+  refused      | "if os.getenv('B', 'plain') not in ('plain', 'tls'): raise E"
+  chosen       | "if os.getenv('A') == 'short': print('short')"
+  gap          | "os.getenv(input())"
+}
+
+// Each of these is a part of a settings file, with a secret in place of each *.
+table Hideout | text: Str {
+  plain       | "A=*"
+  exported    | "export B = * # *"
+  quoted      | "TOKEN=\"*\n*\""
+  variable    | "B=$\{*}"
+  unclosed    | "A='*"
+  after_quote | "B='*' *"
+  stray       | "TOKN=*"
+  as_name     | "*=="
+  own_line    | "*"
+  comment     | "# *"
+}
+
+// These change what a line means, and not only what it holds.
+fn is_syntax(c: Char) -> Bool { c is '\n' | '\r' | '\'' | '"' | '\\' | '#' | '$' | '=' }
+
+type Few<T> = List<T> where it.size <= 6
+
+test "nothing that's printed changes with a secret, however it's spelled" (
+  questions: Few<Question>,
+  hideouts: Few<Hideout>,
+  letters: List<Char>,
+) with scenarios {
+  set_time_limit(120s)
+
+  // Neither is a number, a word that a script knows, or anything like a setting's name.
+  var secret = "9x8"
+  for c in letters.filter(c => not is_syntax(c)) { secret.push_char(c) }
+  form = hideouts.map(hideout => hideout.text).join("\n")
+  source = questions.map(question => question.code).join("\n")
+  (one, two) = (form.replace("*", secret), form.replace("*", "--HUNTER2--"))
+  with_files([("r.py", source), ("one", one), ("two", two)], () => {
+    ran = run_command("check one r.py")
+    expect ran == run_command("check two r.py") and ran.stdout.contains("Checked ")
+  })
+}

@@ -1,4 +1,6 @@
 // Checks a filled-in file against the sheet.
+part proofs/secrecy
+
 import ./filled { Filled }
 import ./sheet { Comparison, Fact, Setting, Sheet }
 import ./steps { Test }
@@ -106,23 +108,49 @@ spec fn reports_missing(found: [Finding], at: Int) -> Bool {
   }
 }
 
-fn flaws(settings: [Setting], file: Filled) -> List<Finding> {
-  claim every at, setting in settings {
-    if lacks(file, setting) { reports_missing(result, at) }
+// All that's learned from a file. The first two lists follow the sheet's settings, and the third
+// its rejections.
+type Answers {
+  lines: List<Int?>,
+  flaws: List<Flaw?>,
+  is_rejected: List<Bool>,
+  of_lines: List<Finding>,
+}
+
+fn answers_of(known: Sheet, file: Filled) -> Answers {
+  Answers {
+    lines: known.settings.map(setting => file.line_of(setting.name)),
+    flaws: known.settings.map(setting => flaw_of(setting, file)),
+    is_rejected: known.rejections.map(rejection => surely_holds(rejection.when, file)),
+    of_lines: line_findings(known, file),
+  }
+}
+
+fn strays(known: Sheet, file: Filled) -> List<(Int, Int?)> {
+  file.strays(known.settings.map(setting => setting.name))
+}
+
+fn line_findings(known: Sheet, file: Filled) -> List<Finding> {
+  file.malformed_lines.map(line => Finding.malformed(line))
+    + file.replaced_lines.map(line => Finding.replaced(line))
+    + strays(known, file).map(((line, meant)) => Finding.stray(line, meant))
+}
+
+fn flaws(answers: Answers) -> List<Finding> {
+  claim every at, flaw in answers.flaws {
+    if flaw is some(:missing(_)) { reports_missing(result, at) }
   }
 
   var found = List<Finding>()
-  for at, setting in settings {
-    if flaw_of(setting, file) is some(flaw) {
-      found.push(:flawed(at, file.line_of(setting.name), flaw))
-    }
+  for at, answer in answers.flaws {
+    if answer is some(flaw) { found.push(:flawed(at, answers.lines[at], flaw)) }
   }
 
   found
 }
 
 // Leaves out what's already explained by a problem with one of its settings.
-fn rejections(known: Sheet, file: Filled, earlier: [Finding]) -> List<Finding> {
+fn rejections(known: Sheet, is_rejected: [Bool], earlier: [Finding]) -> List<Finding> {
   var explained = Set<Text>(), found = List<Finding>()
   for finding in earlier {
     if finding is :flawed(at, _, _) and finding.is_problem() {
@@ -131,7 +159,7 @@ fn rejections(known: Sheet, file: Filled, earlier: [Finding]) -> List<Finding> {
   }
 
   for at, rejection in known.rejections {
-    if surely_holds(rejection.when, file) and not rejection.names.any(name => explained.has(name)) {
+    if is_rejected[at] and not rejection.names.any(name => explained.has(name)) {
       found.push(:rejected(at))
       explained.extend(rejection.names)
     }
@@ -140,11 +168,9 @@ fn rejections(known: Sheet, file: Filled, earlier: [Finding]) -> List<Finding> {
   found
 }
 
-fn line_findings(known: Sheet, file: Filled) -> List<Finding> {
-  strays = file.strays(known.settings.map(setting => setting.name))
-  file.malformed_lines.map(line => Finding.malformed(line))
-    + file.replaced_lines.map(line => Finding.replaced(line))
-    + strays.map(((line, meant)) => Finding.stray(line, meant))
+fn findings_from(known: Sheet, answers: Answers) -> List<Finding> {
+  of_settings = flaws(answers)
+  of_settings + rejections(known, answers.is_rejected, of_settings) + answers.of_lines
 }
 
 pub fn findings(known: Sheet, file: Filled) -> List<Finding> {
@@ -153,8 +179,7 @@ pub fn findings(known: Sheet, file: Filled) -> List<Finding> {
     if lacks(file, setting) { reports_missing(result, at) }
   }
 
-  of_settings = flaws(known.settings, file)
-  of_settings + rejections(known, file, of_settings) + line_findings(known, file)
+  findings_from(known, answers_of(known, file))
 }
 
 pub type Verdict = good | has_problems | unsure
