@@ -1,6 +1,8 @@
 // Conditions over true-or-false variables, as reduced, ordered binary decision diagrams. Two
 // conditions that mean the same have the same id, so `==` compares their meanings.
 
+part proofs/worlds
+
 pub type Condition = distinct Int
 
 // An earlier variable is nearer the root. That keeps the diagrams small, since a script's earlier
@@ -30,6 +32,67 @@ pub type Logic {
   opaque_depths: List<Int> = [0, 0],  // of each decision
   is_opaque: List<Bool> = [],
 }
+  // A condition never changes its meaning.
+  claim every method {
+    every world: World {
+      if @fits(world) { (old self).fits(world) }
+    }
+  }
+  // A decision only leads to earlier ones, so there's a world for any values of the variables.
+  claim @decisions.size >= 2 and @opaque_depths.size == @decisions.size
+  claim is_founded(@decisions)
+  // What's remembered is right.
+  claim every decision, id in @ids { @decisions.get(Int(id)) == decision }
+  claim every world: World {
+    if follows(@decisions, world) {
+      every key, choice in @chosen {
+        world.has(choice) == world.has(if world.has(key.0) { key.1 } else { key.2 })
+      }
+    }
+  }
+  claim every world: World {
+    if follows(@decisions, world) {
+      every condition, projection in @projections {
+        if world.has(condition) { world.has(projection) }
+      }
+    }
+  }
+
+// One way that things may be: the variables that are true, and the conditions that then hold.
+pub spec data World { variables: SpecSet<Variable>, conditions: SpecSet<Condition> }
+
+pub spec fn World.has(self, condition: Condition) -> Bool { @conditions.has(condition) }
+
+pub spec fn World.is_in(self, cube: [(Variable, Bool)]) -> Bool {
+  every pair in cube { @variables.has(pair.0) == pair.1 }
+}
+
+pub spec fn World.is_in_any(self, cubes: [Cube]) -> Bool {
+  any cube in cubes { @is_in(cube) }
+}
+
+spec fn World.branch(self, decision: Decision) -> Condition {
+  if @variables.has(decision.variable) { decision.high } else { decision.low }
+}
+
+spec fn follows(decisions: [Decision], world: World) -> Bool {
+  world.has(yes) and not world.has(no) and every id, decision in decisions {
+    world.has(Condition(id)) == world.has(world.branch(decision))
+  }
+}
+
+spec fn is_founded(decisions: [Decision]) -> Bool {
+  every id, decision in decisions {
+    if id < 2 {
+      Int(decision.low) == id and Int(decision.high) == id
+    } else {
+      0 <= Int(decision.low) < id and 0 <= Int(decision.high) < id
+    }
+  }
+}
+
+// Whether each condition so far holds in this world just when its diagram says so.
+pub spec fn Logic.fits(self, world: World) -> Bool { follows(@decisions, world) }
 
 pub fn Logic.new() -> Logic {
   Logic {
@@ -62,17 +125,32 @@ fn Logic.top(self, condition: Condition) -> Variable { @decisions[Int(condition)
 // Returns the condition for when `variable` is false, and for when it's true. No earlier variable
 // may be in it.
 fn Logic.halves(self, condition: Condition, variable: Variable) -> (Condition, Condition) {
+  claim every world: World {
+    if @fits(world) {
+      world.has(condition)
+        == world.has(if world.variables.has(variable) { result.1 } else { result.0 })
+    }
+  }
+
   decision = @decisions[Int(condition)]
   if decision.variable == variable { (decision.low, decision.high) } else { (condition, condition) }
 }
 
 fn Logic.decide(edit self, variable: Variable, low: Condition, high: Condition) -> Condition {
+  claim if succeeds {
+    every world: World {
+      if @fits(world) {
+        world.has(result) == world.has(if world.variables.has(variable) { high } else { low })
+      }
+    }
+  }
+
   if low == high { return low }
   decision = Decision { variable, low, high }
   if @ids.get(decision) is some(id) { return id }
   id = Condition(@decisions.size)
-  @decisions.push(decision)
   below = max(@opaque_depth(low), @opaque_depth(high))
+  @decisions.push(decision)
   @opaque_depths.push(if @is_opaque[variable] { below + 1 } else { below })
   @ids[decision] = id
   id
@@ -81,6 +159,14 @@ fn Logic.decide(edit self, variable: Variable, low: Condition, high: Condition) 
 pub fn Logic.holds(edit self, variable: Variable) -> Condition { @decide(variable, no, yes) }
 
 fn Logic.choose(edit self, test: Condition, then: Condition, otherwise: Condition) -> Condition {
+  claim if succeeds {
+    every world: World {
+      if @fits(world) {
+        world.has(result) == world.has(if world.has(test) { then } else { otherwise })
+      }
+    }
+  }
+
   if test == yes or then == otherwise { return then }
   if test == no { return otherwise }
   if otherwise == no and (then == yes or then == test) { return test }
@@ -98,12 +184,53 @@ fn Logic.choose(edit self, test: Condition, then: Condition, otherwise: Conditio
   choice
 }
 
-pub fn Logic.both(edit self, a: Condition, b: Condition) -> Condition { @choose(a, b, no) }
-pub fn Logic.either(edit self, a: Condition, b: Condition) -> Condition { @choose(a, yes, b) }
-pub fn Logic.without(edit self, a: Condition, b: Condition) -> Condition { @choose(b, no, a) }
-pub fn Logic.opposite(edit self, a: Condition) -> Condition { @choose(a, no, yes) }
+pub fn Logic.both(edit self, a: Condition, b: Condition) -> Condition {
+  claim if succeeds {
+    every world: World {
+      if @fits(world) { world.has(result) == (world.has(a) and world.has(b)) }
+    }
+  }
+
+  @choose(a, b, no)
+}
+
+pub fn Logic.either(edit self, a: Condition, b: Condition) -> Condition {
+  claim if succeeds {
+    every world: World {
+      if @fits(world) { world.has(result) == (world.has(a) or world.has(b)) }
+    }
+  }
+
+  @choose(a, yes, b)
+}
+
+pub fn Logic.without(edit self, a: Condition, b: Condition) -> Condition {
+  claim if succeeds {
+    every world: World {
+      if @fits(world) { world.has(result) == (world.has(a) and not world.has(b)) }
+    }
+  }
+
+  @choose(b, no, a)
+}
+
+pub fn Logic.opposite(edit self, a: Condition) -> Condition {
+  claim if succeeds {
+    every world: World {
+      if @fits(world) { world.has(result) == not world.has(a) }
+    }
+  }
+
+  @choose(a, no, yes)
+}
 
 pub fn Logic.of_cube(edit self, cube: Cube) -> Condition {
+  claim if succeeds {
+    every world: World {
+      if @fits(world) { world.has(result) == world.is_in(cube) }
+    }
+  }
+
   var all = yes
   for (variable, value) in cube {
     holds = @holds(variable)
@@ -115,6 +242,12 @@ pub fn Logic.of_cube(edit self, cube: Cube) -> Condition {
 
 // Returns where `condition` holds for some values of the opaque variables.
 pub fn Logic.project(edit self, condition: Condition) -> Condition {
+  claim if succeeds {
+    every world: World {
+      if @fits(world) { (not world.has(condition) or world.has(result)) }
+    }
+  }
+
   if condition == no or condition == yes { return condition }
   if @projections.get(condition) is some(known) { return known }
   Decision { variable, low, high } = @decisions[Int(condition)]
@@ -126,8 +259,25 @@ pub fn Logic.project(edit self, condition: Condition) -> Condition {
 
 // Returns where `condition` holds for some values of these variables.
 pub fn Logic.forget(edit self, condition: Condition, variables: [Variable]) -> Condition {
+  claim if succeeds {
+    every world: World {
+      if @fits(world) and world.has(condition) { world.has(result) }
+    }
+  }
+
   var done = Map<Condition, Condition>()
   @forget_with(condition, variables, edit done)
+}
+
+// Each of these conditions is paired with one that holds wherever it does.
+spec fn widens(logic: Logic, pairs: Map<Condition, Condition>) -> Bool {
+  every world: World {
+    if logic.fits(world) {
+      every narrow, wide in pairs {
+        if world.has(narrow) { world.has(wide) }
+      }
+    }
+  }
 }
 
 fn Logic.forget_with(
@@ -136,6 +286,14 @@ fn Logic.forget_with(
   variables: [Variable],
   edit done: Map<Condition, Condition>,
 ) -> Condition {
+  proved require widens(self, done)
+  claim if succeeds { widens(self, done) }
+  claim if succeeds {
+    every world: World {
+      if @fits(world) and world.has(condition) { world.has(result) }
+    }
+  }
+
   Decision { variable, low, high } = @decisions[Int(condition)]
   if variables.all(forgotten => forgotten < variable) { return condition }
   if done.get(condition) is some(known) { return known }
@@ -147,6 +305,16 @@ fn Logic.forget_with(
 
 // Returns what's left of `condition` once these variables are all false.
 pub fn Logic.assume_false(edit self, condition: Condition, variables: [Variable]) -> Condition {
+  claim if succeeds {
+    every world: World {
+      if @fits(world)
+          and world.has(condition)
+          and variables.all(variable => not world.variables.has(variable)) {
+        world.has(result)
+      }
+    }
+  }
+
   all_false = @of_cube(variables.map(variable => (variable, false)))
   @forget(@both(condition, all_false), variables)
 }
@@ -168,10 +336,34 @@ pub fn Logic.support(self, condition: Condition) -> List<Variable> {
 // Returns cubes that together include all of `lower` and stay within `upper`, which has to include
 // `lower`. None of them can be dropped or shortened. This is Minato and Morreale's algorithm.
 pub fn Logic.cover(edit self, lower: Condition, upper: Condition) -> List<Cube> {
+  claim if succeeds {
+    every world: World {
+      if @fits(world) and world.is_in_any(result) { world.has(upper) }
+    }
+  }
+
+  claim if succeeds {
+    every world: World {
+      if @fits(world) and world.has(lower) { world.is_in_any(result) }
+    }
+  }
+
   @cover_and_union(lower, upper).0
 }
 
 fn Logic.cover_and_union(edit self, lower: Condition, upper: Condition) -> (List<Cube>, Condition) {
+  claim if succeeds {
+    every world: World {
+      if @fits(world) and world.is_in_any(result.0) { world.has(upper) }
+    }
+  }
+
+  claim if succeeds {
+    every world: World {
+      if @fits(world) and (world.has(lower) or world.has(result.1)) { world.is_in_any(result.0) }
+    }
+  }
+
   if lower == no { return ([], no) }
   if upper == yes { return ([[]], yes) }
 
