@@ -13,7 +13,8 @@ pub fn infer(scripts: [Script]) -> Sheet {
   forest = Parser.parse(scripts.map(script => script.source))
   var seen =
     walk.walk(forest, scripts.map(script => script.name), scripts.map(script => script.is_alone))
-  faults = needs.faults_by_name(edit seen)
+  causes = needs.causes(edit seen)
+  faults = needs.faults_by_name(edit seen, causes)
   var settings = List<Setting>()
   for name, lookups in seen.lookups.group_by(lookup => lookup.name) {
     uses = seen.uses.get(name)?.keys() else []
@@ -32,7 +33,7 @@ pub fn infer(scripts: [Script]) -> Sheet {
   settings.sort_by(setting => setting.name[..])
   Sheet {
     settings,
-    rejections: needs.rejections(edit seen),
+    rejections: needs.rejections(edit seen, causes),
     gaps: seen.gaps.keys().sorted_by(gap => gap.place),
   }
 }

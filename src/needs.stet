@@ -1,15 +1,77 @@
 // Works out when each setting is required, in as few words as will do.
-import ./logic { Condition, Cube, Variable, no, yes }
-import ./sheet { Conversion, Fact, Need, Rejection }
+import ./logic { Condition, Cube, Logic, Variable, World, no, yes }
+import ./sheet { Conversion, Fact, Need, Outcomes, Rejection }
 import ./steps { Test }
-import ./trace { Fault, Lookup, Stop, Trace, Use }
+import ./trace { Fault, Lookup, Run, Stop, Trace, Use }
 
 // Each setting's faults, with conditions that are only about other settings.
-type Faults = Map<Text, List<Fault>>
+pub type Faults = Map<Text, List<Fault>>
 
-pub fn faults_by_name(edit seen: Trace) -> Faults {
+// A combination of tests that's enough to cause a stop, with the settings whose absence is to
+// blame. It's certain if nothing that happens later can avoid the stop.
+pub data Cause { stop: Stop, cube: Cube, blamed: List<Text>, is_certain: Bool }
+
+pub spec fn Cause.occurs(self, world: World) -> Bool {
+  world.has(@stop.path) and world.is_in(@cube)
+}
+
+pub spec fn goes_wrong(faults: [Fault], name: Str, world: World) -> Bool {
+  any fault in faults { fault.name == name and world.has(fault.when) }
+}
+
+pub spec fn is_blamed(causes: [Cause], name: Str, world: World) -> Bool {
+  any cause in causes {
+    cause.occurs(world) and any blamed in cause.blamed { blamed == name }
+  }
+}
+
+pub spec fn is_explained(stop: Stop, causes: [Cause], world: World) -> Bool {
+  any cause in causes { cause.stop == stop and cause.occurs(world) }
+}
+
+pub spec fn has_fault(faults: Faults, name: Str, world: World) -> Bool {
+  faults.get(name) is some(own) and any fault in own { world.has(fault.when) }
+}
+
+// Whether one value of each setting could give these outcomes, as far as `implied` can tell.
+pub spec fn is_possible(outcomes: Outcomes) -> Bool {
+  every a: Test {
+    every b: Test {
+      if a.name == b.name and outcomes.passes(a) and implied(a, b) is some(passes) {
+        outcomes.passes(b) == passes
+      }
+    }
+  }
+}
+
+pub fn faults_by_name(edit seen: Trace, causes: [Cause]) -> Faults {
+  claim if succeeds { seen.extends(old seen) }
+  claim if succeeds {
+    every run: Run {
+      if seen.allows(run) {
+        every name: Text {
+          if run.outcomes.lacks(name)
+              and (goes_wrong(seen.faults, name, run.world) or is_blamed(causes, name, run.world)) {
+            has_fault(result, name, run.world)
+          }
+        }
+      }
+    }
+  }
+
   var by_name = Faults()
-  for fault in faults_of_stops(edit seen) + seen.faults {
+  faults = faults_of_stops(edit seen, causes) + seen.faults
+  spec listed = seen
+  for at, fault in faults {
+    invariant seen.extends(listed)
+    invariant every run: Run {
+      every done in faults[..at] {
+        if seen.allows(run) and run.outcomes.lacks(done.name) and run.world.has(done.when) {
+          has_fault(by_name, done.name, run.world)
+        }
+      }
+    }
+
     when = seen.if_absent(fault.when, fault.name)
     if when != no {
       by_name.get_or_insert(fault.name, []).push(Fault { ..fault, when })
@@ -19,11 +81,69 @@ pub fn faults_by_name(edit seen: Trace) -> Faults {
   by_name
 }
 
-// Returns each combination of tests that's enough to cause a stop.
-fn causes(edit seen: Trace, stop: Stop) -> List<Cube> {
-  if seen.tested_in(stop.path).is_empty() { return [] }
+// Returns the causes of each stop that depends on a setting.
+pub fn causes(edit seen: Trace) -> List<Cause> {
+  claim if succeeds { seen.extends(old seen) }
+  claim if succeeds {
+    every run: Run {
+      if seen.allows(run) and is_possible(run.outcomes) {
+        every stop in seen.stops {
+          if depends_on_settings(old seen, stop) and run.world.has(stop.path) {
+            is_explained(stop, result, run.world)
+          }
+        }
+      }
+    }
+  }
+
+  var found = List<Cause>()
+  stops = seen.stops.keys().filter(stop => depends_on_settings(seen, stop))
+  for at, stop in stops {
+    invariant seen.extends(old seen)
+    invariant every run: Run {
+      if seen.allows(run) and is_possible(run.outcomes) {
+        every done in stops[..at] {
+          if run.world.has(done.path) { is_explained(done, found, run.world) }
+        }
+      }
+    }
+
+    found.append(causes_of(edit seen, stop))
+  }
+
+  found
+}
+
+fn depends_on_settings(seen: Trace, stop: Stop) -> Bool { not seen.tested_in(stop.path).is_empty() }
+
+fn causes_of(edit seen: Trace, stop: Stop) -> List<Cause> {
+  claim if succeeds { seen.extends(old seen) }
+  claim if succeeds {
+    every run: Run {
+      if seen.allows(run) and is_possible(run.outcomes) and run.world.has(stop.path) {
+        is_explained(stop, result, run.world)
+      }
+    }
+  }
+
   seen.logic.start_job()
-  simplest_cover(edit seen, stop.path, seen.logic.either(stop.path, seen.logic.opposite(stop.base)))
+  cubes = simplest_cover(
+    edit seen,
+    stop.path,
+    seen.logic.either(stop.path, seen.logic.opposite(stop.base)),
+  )
+  cubes.map(cube => Cause {
+    stop,
+    cube,
+    blamed: blamed(seen, stop, cube),
+    is_certain: is_certain(seen, stop, cube),
+  })
+}
+
+// Returns the settings under which a cause may occur.
+fn reach(edit seen: Trace, cause: Cause) -> Condition {
+  seen.logic.start_job()
+  seen.logic.project(seen.logic.both(cause.stop.path, seen.logic.of_cube(cause.cube)))
 }
 
 // A default's being None is no later event, even if it's only tested later.
@@ -40,15 +160,27 @@ fn lacks_default(lookup: Lookup, cause: Cube) -> Bool {
   not lookup.has_default or (lookup.doubt is some(is_none) and not cause.has((is_none, false)))
 }
 
-fn faults_of_stops(edit seen: Trace) -> List<Fault> {
-  var faults = List<Fault>()
-  for stop in seen.stops.keys() {
-    for cause in causes(edit seen, stop) {
-      when = seen.logic.project(seen.logic.both(stop.path, seen.logic.of_cube(cause)))
-      for name in blamed(seen, stop, cause) {
-        faults.push(Fault { name, when, place: stop.place, reason: :stops })
+fn faults_of_stops(edit seen: Trace, causes: [Cause]) -> List<Fault> {
+  claim if succeeds { seen.extends(old seen) }
+  claim if succeeds {
+    every run: Run {
+      if seen.allows(run) {
+        every name: Text {
+          if is_blamed(causes, name, run.world) { goes_wrong(result, name, run.world) }
+        }
       }
     }
+  }
+
+  var faults = List<Fault>()
+  for cause in causes {
+    when = reach(edit seen, cause)
+    faults.append(cause.blamed.map(name => Fault {
+      name,
+      when,
+      place: cause.stop.place,
+      reason: :stops,
+    }))
   }
 
   faults
@@ -90,14 +222,44 @@ fn is_about_presence(test: Test) -> Bool {
 }
 
 pub fn of_setting(edit seen: Trace, faults: Faults, name: Str) -> List<Need> {
+  claim if succeeds { seen.extends(old seen) }
+  claim if succeeds {
+    every run: Run {
+      if seen.allows(run) and is_possible(run.outcomes) and has_fault(faults, name, run.world) {
+        run.outcomes.meet_any(result)
+      }
+    }
+  }
+
   seen.logic.start_job()
   needed = when_needed(edit seen, faults, name)
+  allowed = when_harmless(edit seen, faults, name, needed)
+  cubes = simplest_cover(edit seen, needed, allowed)
+  spec covered = seen
+  var needs = List<Need>()
+  for at, cube in cubes {
+    invariant seen.extends(covered)
+    invariant every run: Run {
+      if seen.allows(run) and run.world.is_in_any(cubes[..at]) { run.outcomes.meet_any(needs) }
+    }
 
-  // Where the settings are wrong anyway, it does no harm to ask for this one too. That turns
-  // "when the required setting A is set" into "always".
+    fault = first_fault_in(edit seen.logic, faults[name], cube)
+    needs.push(Need { when: facts(seen, cube), place: fault.place, reason: fault.reason })
+  }
+
+  needs.sorted_by(need => need.place)
+}
+
+// Where the settings are wrong anyway, it does no harm to ask for this one too. That turns
+// "when the required setting A is set" into "always".
+fn when_harmless(edit seen: Trace, faults: Faults, name: Str, needed: Condition) -> Condition {
+  claim if succeeds { seen.extends(old seen) }
+
   var allowed = needed
   others = seen.names_in(needed)
   for other in others {
+    invariant seen.extends(old seen)
+
     also_needed = seen.if_absent(when_needed(edit seen, faults, other), name)
     if others.has_all(seen.names_in(also_needed)) {
       is_missing = seen.logic.without(also_needed, seen.passes(other, []))
@@ -105,27 +267,34 @@ pub fn of_setting(edit seen: Trace, faults: Faults, name: Str) -> List<Need> {
     }
   }
 
-  var needs = List<Need>()
-  for cube in simplest_cover(edit seen, needed, allowed) {
-    situation = seen.logic.of_cube(cube)
-    fault = faults[name].first_where(fault => seen.logic.both(fault.when, situation) != no)
-      else panic("a cover has no needless cube")
-    needs.push(Need { when: facts(seen, cube), place: fault.place, reason: fault.reason })
-  }
-
-  needs.sorted_by(need => need.place)
+  allowed
 }
 
-pub fn rejections(edit seen: Trace) -> List<Rejection> {
+fn first_fault_in(edit logic: Logic, faults: [Fault], cube: Cube) -> Fault {
+  claim if succeeds {
+    every world: World {
+      if logic.fits(world) { (old logic).fits(world) }
+    }
+  }
+
+  situation = logic.of_cube(cube)
+  for fault in faults {
+    if logic.both(fault.when, situation) != no { return fault }
+  }
+
+  panic("a cover has no needless cube")
+}
+
+pub fn rejections(edit seen: Trace, causes: [Cause]) -> List<Rejection> {
+  claim if succeeds { seen.extends(old seen) }
+
   var found = Set<Rejection>()
-  for stop in seen.stops.keys() {
-    for cause in causes(edit seen, stop) {
-      names = Set.of(facts(seen, cause).map(fact => fact.test.name)).keys()
-      if names.is_empty() or not is_certain(seen, stop, cause) { continue }
-      when = seen.logic.project(seen.logic.both(stop.path, seen.logic.of_cube(cause)))
-      for cube in simplest_cover(edit seen, when, when) {
-        found.add(Rejection { names: copy names, when: facts(seen, cube), place: stop.place })
-      }
+  for cause in causes {
+    names = Set.of(facts(seen, cause.cube).map(fact => fact.test.name)).keys()
+    if names.is_empty() or not cause.is_certain { continue }
+    when = reach(edit seen, cause)
+    for cube in simplest_cover(edit seen, when, when) {
+      found.add(Rejection { names: copy names, when: facts(seen, cube), place: cause.stop.place })
     }
   }
 
@@ -133,6 +302,8 @@ pub fn rejections(edit seen: Trace) -> List<Rejection> {
 }
 
 pub fn conversions(edit seen: Trace, uses: [Use]) -> List<Conversion> {
+  claim if succeeds { seen.extends(old seen) }
+
   var found = List<Conversion>()
   for use in uses {
     if use.steps.last()?.is_conversion() != true { continue }
@@ -149,22 +320,64 @@ pub fn conversions(edit seen: Trace, uses: [Use]) -> List<Conversion> {
 }
 
 fn when_needed(edit seen: Trace, faults: Faults, name: Str) -> Condition {
+  claim if succeeds { seen.extends(old seen) }
+  claim if succeeds {
+    every run: Run {
+      if seen.allows(run) { run.world.has(result) == has_fault(faults, name, run.world) }
+    }
+  }
+
   var union = no
   if faults.get(name) is some(own) {
-    for fault in own { union = seen.logic.either(union, fault.when) }
+    for at, fault in own {
+      invariant seen.extends(old seen)
+      invariant every run: Run {
+        if seen.allows(run) {
+          run.world.has(union) == any done in own[..at] { run.world.has(done.when) }
+        }
+      }
+
+      union = seen.logic.either(union, fault.when)
+    }
   }
 
   union
 }
 
 fn facts(seen: Trace, cube: Cube) -> List<Fact> {
+  claim every run: Run {
+    if seen.allows(run) and run.world.is_in(cube) { run.outcomes.bear_out(result) }
+  }
+
   cube.filter_map(((variable, holds)) => Fact { test: try seen.tests.get(variable), holds })
 }
 
 // Covers `lower` within `upper`, ignoring what can't happen, such as a setting with two values.
 fn simplest_cover(edit seen: Trace, lower: Condition, upper: Condition) -> List<Cube> {
+  claim if succeeds { seen.extends(old seen) }
+  claim if succeeds {
+    every run: Run {
+      if seen.allows(run) and is_possible(run.outcomes) and run.world.has(lower) {
+        run.world.is_in_any(result)
+      }
+    }
+  }
+
+  impossible =
+    contradictions(edit seen, Set.of(seen.tested_in(lower) + seen.tested_in(upper)).keys())
+  seen.logic.cover(seen.logic.without(lower, impossible), seen.logic.either(upper, impossible))
+}
+
+// Returns where these tests contradict each other.
+fn contradictions(edit seen: Trace, variables: [Variable]) -> Condition {
+  claim if succeeds { seen.extends(old seen) }
+  claim if succeeds {
+    every run: Run {
+      if seen.allows(run) and is_possible(run.outcomes) { not run.world.has(result) }
+    }
+  }
+
   var impossible = no
-  variables = Set.of(seen.tested_in(lower) + seen.tested_in(upper)).keys()
   for _, related in variables.group_by(variable => seen.tests[variable].name) {
     for a in related {
       for b in related {
@@ -176,7 +389,7 @@ fn simplest_cover(edit seen: Trace, lower: Condition, upper: Condition) -> List<
     }
   }
 
-  seen.logic.cover(seen.logic.without(lower, impossible), seen.logic.either(upper, impossible))
+  impossible
 }
 
 // Returns whether a value that passes `a` passes `b`, if that's the same for all such values.

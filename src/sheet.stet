@@ -12,6 +12,26 @@ pub Place is Shown {
 
 pub data Fact { test: Test, holds: Bool }
 
+// The tests that some choice of settings passes.
+pub spec data Outcomes { passed: SpecSet<Test> }
+
+pub spec fn Outcomes.passes(self, test: Test) -> Bool { @passed.has(test) }
+
+// A setting that's absent passes no test.
+pub spec fn Outcomes.lacks(self, name: Str) -> Bool {
+  every test: Test {
+    if @passes(test) { test.name != name }
+  }
+}
+
+pub spec fn Outcomes.bear_out(self, facts: [Fact]) -> Bool {
+  every fact in facts { @passes(fact.test) == fact.holds }
+}
+
+pub spec fn Outcomes.meet_any(self, needs: [Need]) -> Bool {
+  any need in needs { @bear_out(need.when) }
+}
+
 pub table Reason | words: Str {
   no_fallback    | "has nothing to fall back on"
   bad_operand    | "crashes"

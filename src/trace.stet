@@ -1,6 +1,6 @@
 // What a walk through the scripts saw, before any conclusions are drawn from it.
-import ./logic { Condition, Logic, Variable }
-import ./sheet { Default, Gap, Kind, Place, Reason }
+import ./logic { Condition, Logic, Variable, World }
+import ./sheet { Default, Gap, Kind, Outcomes, Place, Reason }
 import ./steps { Step, Test }
 
 // A position in `Trace.lookups`.
@@ -34,26 +34,51 @@ pub data Fault { name: Text, when: Condition, place: Place, reason: Reason }
 // decide whether that test is reached.
 pub data Stop { path: Condition, base: Condition, first_chance: Variable, place: Place }
 
-pub data Trace {
-  logic: Logic,
-  tests: Map<Variable, Test> = Map(),
+pub type Trace {
+  pub logic: Logic,
+  pub readonly tests: Map<Variable, Test> = Map(),
   variables: Map<Text, List<Variable>> = Map(),  // those of each setting's tests
-  lookups: List<Lookup> = [],
-  uses: Map<Text, Set<Use>> = Map(),
-  defaults: List<(LookupId, Default)> = [],
-  faults: List<Fault> = [],
-  stops: Set<Stop> = Set(),
-  gaps: Set<Gap> = Set(),
+  pub lookups: List<Lookup> = [],
+  pub uses: Map<Text, Set<Use>> = Map(),
+  pub defaults: List<(LookupId, Default)> = [],
+  pub faults: List<Fault> = [],
+  pub stops: Set<Stop> = Set(),
+  pub gaps: Set<Gap> = Set(),
+}
+  claim every name, own in @variables {
+    every variable in own { @tests.get(variable) is some(test) and test.name == name }
+  }
+
+pub fn Trace.new() -> Trace { Trace { logic: Logic.new() } }
+
+// One run of the scripts: how each test of a setting comes out, and which conditions then hold.
+pub spec data Run { outcomes: Outcomes, world: World }
+
+// Whether this run goes with the variables and the conditions so far. Opaque variables are free.
+pub spec fn Trace.allows(self, run: Run) -> Bool {
+  @logic.fits(run.world) and every variable, test in @tests {
+    run.world.variables.has(variable) == run.outcomes.passes(test)
+  }
+}
+
+// Nothing that was known earlier has changed its meaning.
+pub spec fn Trace.extends(self, earlier: Trace) -> Bool {
+  every run: Run {
+    if @allows(run) { earlier.allows(run) }
+  }
 }
 
 // Returns the condition that a setting is set, and true after these steps.
 pub fn Trace.passes(edit self, name: Str, steps: List<Step>) -> Condition {
+  claim @extends(old self)
+
   test = Test { name, steps }
   if @variables_of(name).first_where(known => @tests[known] == test) is some(known) {
     return @logic.holds(known)
   }
 
   variable = @logic.add_variable(is_opaque: false)
+  if @tests.has(variable) { panic("a new variable has no test yet") }
   @tests[variable] = test
   @variables.get_or_insert(name, []).push(variable)
   @logic.holds(variable)
@@ -79,6 +104,14 @@ pub fn Trace.is_filled(edit self, name: Str) -> Condition {
 
 // Returns what's left of `condition` if the setting is absent.
 pub fn Trace.if_absent(edit self, condition: Condition, name: Str) -> Condition {
+  claim if succeeds {
+    every run: Run {
+      if @allows(run) and run.outcomes.lacks(name) and run.world.has(condition) {
+        run.world.has(result)
+      }
+    }
+  }
+
   @logic.assume_false(condition, @variables_of(name))
 }
 

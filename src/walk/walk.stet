@@ -81,7 +81,7 @@ fn walk_with(
     module_paths: module_paths(script_names),
     is_reached: List.filled(forest.nodes.size, false),
     markers,
-    seen: Trace { logic: Logic.new() },
+    seen: Trace.new(),
   }
 
   walker.run_programs()
