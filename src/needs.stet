@@ -1,7 +1,10 @@
 // Works out when each setting is required, in as few words as will do.
+part proofs/implied
+
 import ./logic { Condition, Cube, Logic, Variable, World, no, yes }
 import ./sheet { Conversion, Fact, Need, Outcomes, Rejection }
-import ./steps { Test }
+import ./steps { Step, Test }
+import ./syntax { Literal }
 import ./trace { Fault, Lookup, Run, Stop, Trace, Use }
 
 // Each setting's faults, with conditions that are only about other settings.
@@ -400,6 +403,6 @@ fn implied(a: Test, b: Test) -> Bool? {
   [.., :one_of(ours)] = a.steps else return none
   [.., :one_of(theirs)] = b.steps else return none
   if a.steps[..a.steps.size - 1] != b.steps[..b.steps.size - 1] { return none }
-  common = ours.count(choice => theirs.any(other => steps.is_equal(choice, other)))
+  common = ours.count(choice => steps.is_among(choice, theirs))
   if common == ours.size { true } else if common == 0 { false } else { none }
 }

@@ -137,7 +137,7 @@ pub fn apply(step: Step, value: Literal) -> Outcome {
     (:exists, _) => answer(true)
     (:to_boolean, _) => answer(is_true(value))
     (:negate, _) => answer(not is_true(value))
-    (:one_of(choices), _) => answer(choices.any(choice => is_equal(value, choice)))
+    (:one_of(choices), _) => answer(is_among(value, choices))
     (:ordered(order, limit), _) => compare(value, order, limit)
     (:to_integer, :integer(_)) => :gives(value)
     (:to_integer, :boolean(is_on)) => :gives(:integer(if is_on { 1 } else { 0 }))
@@ -185,6 +185,10 @@ fn trim(text: Str, characters: Str, at_start: Bool, at_end: Bool) -> Text {
 
 pub fn is_equal(a: Literal, b: Literal) -> Bool {
   if (number_of(a), number_of(b)) is (some(x), some(y)) { x == y } else { a == b }
+}
+
+pub fn is_among(value: Literal, choices: [Literal]) -> Bool {
+  choices.any(choice => is_equal(value, choice))
 }
 
 fn compare(value: Literal, order: Order, limit: Literal) -> Outcome {
