@@ -43,6 +43,17 @@ fn draw_up(edit seen: Trace, causes: [Cause]) -> Sheet {
     }
   }
 
+  // Wherever the settings alone stop a script, the sheet rejects them.
+  claim if succeeds {
+    every run: Run {
+      if seen.allows(run)
+          and needs.is_possible(run.outcomes)
+          and needs.is_refused(causes, run.world) {
+        run.outcomes.are_rejected(result.rejections)
+      }
+    }
+  }
+
   // No default and no gap is dropped.
   claim if succeeds {
     every setting in result.settings {

@@ -10,9 +10,14 @@ import ./trace { Fault, Lookup, Run, Stop, Trace, Use }
 // Each setting's faults, with conditions that are only about other settings.
 pub type Faults = Map<Text, List<Fault>>
 
-// A combination of tests that's enough to cause a stop, with the settings whose absence is to
-// blame. It's certain if nothing that happens later can avoid the stop.
-pub data Cause { stop: Stop, cube: Cube, blamed: List<Text>, is_certain: Bool }
+// A combination of tests that's enough to cause a stop.
+pub data Cause {
+  stop: Stop,
+  cube: Cube,
+  tested: List<Text>,  // the settings that it's about
+  blamed: List<Text>,  // those whose absence is to blame
+  is_certain: Bool,    // nothing that happens later can avoid the stop
+}
 
 pub spec fn Cause.occurs(self, world: World) -> Bool {
   world.has(@stop.path) and world.is_in(@cube)
@@ -138,6 +143,7 @@ fn causes_of(edit seen: Trace, stop: Stop) -> List<Cause> {
   cubes.map(cube => Cause {
     stop,
     cube,
+    tested: Set.of(facts(seen, cube).map(fact => fact.test.name)).keys(),
     blamed: blamed(seen, stop, cube),
     is_certain: is_certain(seen, stop, cube),
   })
@@ -288,20 +294,57 @@ fn first_fault_in(edit logic: Logic, faults: [Fault], cube: Cube) -> Fault {
   panic("a cover has no needless cube")
 }
 
+// Whether the settings alone are enough to stop a script, whichever of them is blamed.
+pub spec fn is_refused(causes: [Cause], world: World) -> Bool {
+  any cause in causes {
+    cause.is_certain and not cause.tested.is_empty() and cause.occurs(world)
+  }
+}
+
 pub fn rejections(edit seen: Trace, causes: [Cause]) -> List<Rejection> {
   claim if succeeds { seen.extends(old seen) }
-
-  var found = Set<Rejection>()
-  for cause in causes {
-    names = Set.of(facts(seen, cause.cube).map(fact => fact.test.name)).keys()
-    if names.is_empty() or not cause.is_certain { continue }
-    when = reach(edit seen, cause)
-    for cube in simplest_cover(edit seen, when, when) {
-      found.add(Rejection { names: copy names, when: facts(seen, cube), place: cause.stop.place })
+  claim if succeeds {
+    every run: Run {
+      if seen.allows(run) and is_possible(run.outcomes) and is_refused(causes, run.world) {
+        run.outcomes.are_rejected(result)
+      }
     }
   }
 
-  found.keys()
+  var found = List<Rejection>()
+  for at, cause in causes {
+    invariant seen.extends(old seen)
+    invariant every run: Run {
+      if seen.allows(run) and is_possible(run.outcomes) and is_refused(causes[..at], run.world) {
+        run.outcomes.are_rejected(found)
+      }
+    }
+
+    if cause.is_certain and not cause.tested.is_empty() {
+      found.append(rejections_for(edit seen, cause))
+    }
+  }
+
+  Set.of(found).keys()
+}
+
+fn rejections_for(edit seen: Trace, cause: Cause) -> List<Rejection> {
+  claim if succeeds { seen.extends(old seen) }
+  claim if succeeds {
+    every run: Run {
+      if seen.allows(run) and is_possible(run.outcomes) and cause.occurs(run.world) {
+        run.outcomes.are_rejected(result)
+      }
+    }
+  }
+
+  when = reach(edit seen, cause)
+  cubes = simplest_cover(edit seen, when, when)
+  cubes.map(cube => Rejection {
+    names: cause.tested,
+    when: facts(seen, cube),
+    place: cause.stop.place,
+  })
 }
 
 pub fn conversions(edit seen: Trace, uses: [Use]) -> List<Conversion> {

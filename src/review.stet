@@ -2,7 +2,7 @@
 part proofs/secrecy
 
 import ./filled { Filled }
-import ./sheet { Comparison, Fact, Setting, Sheet }
+import ./sheet { Comparison, Fact, Outcomes, Setting, Sheet }
 import ./steps { Test }
 
 // What's wrong with one setting. Each number is a position in one of the Setting's lists.
@@ -136,6 +136,10 @@ fn line_findings(known: Sheet, file: Filled) -> List<Finding> {
     + strays(known, file).map(((line, meant)) => Finding.stray(line, meant))
 }
 
+spec fn has_problem(found: [Finding]) -> Bool {
+  any finding in found { finding.is_problem() }
+}
+
 fn flaws(answers: Answers) -> List<Finding> {
   claim every at, flaw in answers.flaws {
     if flaw is some(:missing(_)) { reports_missing(result, at) }
@@ -151,14 +155,25 @@ fn flaws(answers: Answers) -> List<Finding> {
 
 // Leaves out what's already explained by a problem with one of its settings.
 fn rejections(known: Sheet, is_rejected: [Bool], earlier: [Finding]) -> List<Finding> {
+  claim every at in 0..known.rejections.size {
+    if is_rejected.get(at) == true { has_problem(earlier) or has_problem(result) }
+  }
+
   var explained = Set<Text>(), found = List<Finding>()
   for finding in earlier {
+    invariant explained.is_empty() or has_problem(earlier)
+
     if finding is :flawed(at, _, _) and finding.is_problem() {
       explained.add(known.settings[at].name)
     }
   }
 
   for at, rejection in known.rejections {
+    invariant explained.is_empty() or has_problem(earlier) or has_problem(found)
+    invariant every done in 0..at {
+      if is_rejected.get(done) == true { has_problem(earlier) or has_problem(found) }
+    }
+
     if is_rejected[at] and not rejection.names.any(name => explained.has(name)) {
       found.push(:rejected(at))
       explained.extend(rejection.names)
@@ -179,6 +194,11 @@ pub fn findings(known: Sheet, file: Filled) -> List<Finding> {
     if lacks(file, setting) { reports_missing(result, at) }
   }
 
+  // A file that a script is sure to refuse has a problem.
+  claim every rejection in known.rejections {
+    if surely_holds(rejection.when, file) { has_problem(result) }
+  }
+
   findings_from(known, answers_of(known, file))
 }
 
@@ -194,6 +214,25 @@ pub proof fn good_means_complete(known: Sheet, file: Filled) {
   claim if findings(known, file) returns found {
     if verdict(known, found) is :good {
       known.gaps.is_empty() and every setting in known.settings { not lacks(file, setting) }
+    }
+  }
+}
+
+// This carries what src/infer proves of a run over to any file that may give that run's outcomes.
+pub proof fn what_is_missed_is_reported(known: Sheet, file: Filled, outcomes: Outcomes) {
+  require every test: Test {
+    if file.passes(test) is some(passes) { outcomes.passes(test) == passes }
+  }
+
+  claim every name: Text {
+    if file.line_of(name) is none { outcomes.lacks(name) }
+  }
+
+  claim if findings(known, file) returns found {
+    every at, setting in known.settings {
+      if file.line_of(setting.name) is none and outcomes.meet_any(setting.needs) {
+        reports_missing(found, at) and verdict(known, found) is :has_problems
+      }
     }
   }
 }

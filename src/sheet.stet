@@ -32,6 +32,10 @@ pub spec fn Outcomes.meet_any(self, needs: [Need]) -> Bool {
   any need in needs { @bear_out(need.when) }
 }
 
+pub spec fn Outcomes.are_rejected(self, rejections: [Rejection]) -> Bool {
+  any rejection in rejections { @bear_out(rejection.when) }
+}
+
 pub table Reason | words: Str {
   no_fallback    | "has nothing to fall back on"
   bad_operand    | "crashes"
