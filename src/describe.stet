@@ -117,26 +117,50 @@ pub fn setting_lines(setting: Setting) -> List<Text> {
   // Every default is shown with its place, whether or not it's judged to conflict.
   claim every default in setting.defaults { result.has(default_line(default)) }
 
+  // It says "Optional." just if the setting is never needed.
+  claim result.has("Optional.") == setting.needs.is_empty()
+
   var lines: List<Text> = ["Type: {kind_words(setting)}."]
   lines.append(requirement_lines(setting) + default_lines(setting))
   lines.push("Read at {setting.places.map(place => place.text()).join(", ")}.")
   lines
 }
 
+fn gap_line(gap: Gap) -> Text { "  {gap.place} {gap.kind.words}." }
+
 pub fn gap_lines(gaps: [Gap]) -> List<Text> {
+  claim every gap in gaps { result.has(gap_line(gap)) }
+
   if gaps.is_empty() { return [] }
   var lines: List<Text> = ["The scripts may read more settings than were found:"]
-  lines + gaps.map(gap => "  {gap.place} {gap.kind.words}.")
+  lines + gaps.map(gap => gap_line(gap))
 }
 
-pub fn listing(found: Sheet) -> Text {
+pub fn prefixed(prefix: Str, lines: [Text]) -> List<Text> {
+  claim result.size == lines.size and every at, line in lines { result[at].ends_with(line) }
+
+  lines.map(line => "{prefix}{line}")
+}
+
+fn indented_lines(setting: Setting) -> List<Text> { prefixed("  ", setting_lines(setting)) }
+
+fn listing_lines(found: Sheet) -> List<Text> {
+  // No setting, default or gap is left out.
+  claim every setting in found.settings {
+    result.has(setting.name) and every line in indented_lines(setting) { result.has(line) }
+  }
+
+  claim every gap in found.gaps { result.has(gap_line(gap)) }
+
   var lines = List<Text>()
   for setting in found.settings {
     lines.push(setting.name)
-    lines.append(setting_lines(setting).map(line => "  {line}"))
+    lines.append(indented_lines(setting))
     lines.push("")
   }
 
   lines.push("Found {found.settings.size.with_noun("setting", "settings")}.")
-  as_lines(lines + gap_lines(found.gaps))
+  lines + gap_lines(found.gaps)
 }
+
+pub fn listing(found: Sheet) -> Text { as_lines(listing_lines(found)) }

@@ -49,6 +49,11 @@ fn completeness(found: Sheet) -> Exit {
 }
 
 fn run(command: Command) -> Exit {
+  // No command exits with 0 while there's a place where the scripts may read more.
+  claim if succeeds and result is :fine {
+    every read_sheet(_) returned known { known.gaps.is_empty() }
+  }
+
   match command {
     :list(named) => {
       found = read_sheet(named)

@@ -55,10 +55,25 @@ fn finding_words(known: Sheet, finding: Finding) -> Text {
   }
 }
 
+fn problem_line(known: Sheet, finding: Finding) -> Text {
+  "Problem: {finding_words(known, finding)}"
+}
+
 pub fn render(known: Sheet, found: [Finding]) -> Text {
+  describe.as_lines(report_lines(known, found))
+}
+
+fn report_lines(known: Sheet, found: [Finding]) -> List<Text> {
+  // No problem and no gap is left out.
+  claim every finding in found {
+    if finding.is_problem() { result.has(problem_line(known, finding)) }
+  }
+
+  claim every line in describe.gap_lines(known.gaps) { result.has(line) }
+
   problems = found.filter(finding => finding.is_problem())
   warnings = found.filter(finding => not finding.is_problem())
-  var lines = problems.map(finding => "Problem: {finding_words(known, finding)}")
+  var lines = problems.map(finding => problem_line(known, finding))
     + warnings.map(finding => "Warning: {finding_words(known, finding)}")
     + describe.gap_lines(known.gaps)
   checked = known.settings.size.with_noun("setting", "settings")
@@ -69,5 +84,5 @@ pub fn render(known: Sheet, found: [Finding]) -> Text {
       "Checked {checked}, and found {problems.size.with_noun("problem", "problems")}."
   })
 
-  describe.as_lines(lines)
+  lines
 }

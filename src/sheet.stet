@@ -99,6 +99,13 @@ fn agree(a: Fallback, b: Fallback) -> Bool {
 }
 
 pub fn Setting.has_conflict(self) -> Bool {
+  // Two different texts always conflict.
+  claim every a in @defaults {
+    every b in @defaults {
+      if (a.fallback, b.fallback) is (:literal(:text(x)), :literal(:text(y))) and x != y { result }
+    }
+  }
+
   @defaults.any(a => @defaults.any(b => not agree(a.fallback, b.fallback)))
 }
 

@@ -16,22 +16,48 @@ table heading(requirement: Requirement) -> Str {
 
 // A setting that may be left out is commented out, since a blank value would replace its default.
 fn entry(setting: Setting) -> List<Text> {
+  claim every line in describe.prefixed("# ", describe.setting_lines(setting)) { result.has(line) }
+
   var lines: List<Text> = [""]
-  lines.append(describe.setting_lines(setting).map(line => "# {line}"))
+  lines.append(describe.prefixed("# ", describe.setting_lines(setting)))
   lines.push(
     if setting.requirement() is :required { "{setting.name}=" } else { "#{setting.name}=" }
   )
   lines
 }
 
-pub fn render(found: Sheet) -> Text {
-  var lines = introduction + describe.gap_lines(found.gaps).map(line => "# {line}")
-  for requirement in Requirement.all {
-    settings = found.settings.filter(setting => setting.requirement() == requirement)
-    if settings.is_empty() { continue }
-    lines.extend(["", "# ======== {heading(requirement)} ========"])
-    for setting in settings { lines.append(entry(setting)) }
+fn section(all: [Setting], requirement: Requirement) -> List<Text> {
+  claim every setting in all {
+    if setting.requirement() == requirement {
+      every line in entry(setting) { result.has(line) }
+    }
   }
 
-  describe.as_lines(lines)
+  settings = all.filter(setting => setting.requirement() == requirement)
+  if settings.is_empty() { return [] }
+  var lines: List<Text> = ["", "# ======== {heading(requirement)} ========"]
+  for at, setting in settings {
+    invariant every done in settings[..at] {
+      every line in entry(done) { lines.has(line) }
+    }
+
+    lines.append(entry(setting))
+  }
+
+  lines
 }
+
+fn template_lines(found: Sheet) -> List<Text> {
+  // No setting is left out.
+  claim every setting in found.settings {
+    every line in entry(setting) { result.has(line) }
+  }
+
+  introduction
+    + describe.prefixed("# ", describe.gap_lines(found.gaps))
+    + section(found.settings, :required)
+    + section(found.settings, :conditional)
+    + section(found.settings, :optional)
+}
+
+pub fn render(found: Sheet) -> Text { describe.as_lines(template_lines(found)) }
