@@ -153,7 +153,12 @@ fn listing_lines(found: Sheet) -> List<Text> {
   claim every gap in found.gaps { result.has(gap_line(gap)) }
 
   var lines = List<Text>()
-  for setting in found.settings {
+  for at, setting in found.settings {
+    // This spares the prover a long search.
+    invariant every done in found.settings[..at] {
+      lines.has(done.name) and every line in indented_lines(done) { lines.has(line) }
+    }
+
     lines.push(setting.name)
     lines.append(indented_lines(setting))
     lines.push("")

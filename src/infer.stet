@@ -111,13 +111,8 @@ fn settings_of(edit seen: Trace, faults: Faults) -> List<Setting> {
   var settings = List<Setting>()
   groups = seen.lookups.group_by(lookup => lookup.name).entry_list()
   for at, group in groups {
-    invariant seen.extends(old seen)
     invariant settings.size == at
       and every done in 0..at { settings[done].name == groups[done].key }
-    invariant every setting in settings {
-      has_needs(setting, faults, seen)
-        and has_defaults(seen.lookups, seen.defaults, setting.name, setting.defaults)
-    }
 
     settings.push(setting_of(edit seen, faults, group.key, group.value))
   }

@@ -69,9 +69,7 @@ pub fn faults_by_name(edit seen: Trace, causes: [Cause]) -> Faults {
 
   var by_name = Faults()
   faults = faults_of_stops(edit seen, causes) + seen.faults
-  spec listed = seen
   for at, fault in faults {
-    invariant seen.extends(listed)
     invariant every run: Run {
       every done in faults[..at] {
         if seen.allows(run) and run.outcomes.lacks(done.name) and run.world.has(done.when) {
@@ -107,7 +105,6 @@ pub fn causes(edit seen: Trace) -> List<Cause> {
   var found = List<Cause>()
   stops = seen.stops.keys().filter(stop => depends_on_settings(seen, stop))
   for at, stop in stops {
-    invariant seen.extends(old seen)
     invariant every run: Run {
       if seen.allows(run) and is_possible(run.outcomes) {
         every done in stops[..at] {
@@ -267,8 +264,6 @@ fn when_harmless(edit seen: Trace, faults: Faults, name: Str, needed: Condition)
   var allowed = needed
   others = seen.names_in(needed)
   for other in others {
-    invariant seen.extends(old seen)
-
     also_needed = seen.if_absent(when_needed(edit seen, faults, other), name)
     if others.has_all(seen.names_in(also_needed)) {
       is_missing = seen.logic.without(also_needed, seen.passes(other, []))
@@ -313,7 +308,6 @@ pub fn rejections(edit seen: Trace, causes: [Cause]) -> List<Rejection> {
 
   var found = List<Rejection>()
   for at, cause in causes {
-    invariant seen.extends(old seen)
     invariant every run: Run {
       if seen.allows(run) and is_possible(run.outcomes) and is_refused(causes[..at], run.world) {
         run.outcomes.are_rejected(found)
@@ -376,7 +370,6 @@ fn when_needed(edit seen: Trace, faults: Faults, name: Str) -> Condition {
   var union = no
   if faults.get(name) is some(own) {
     for at, fault in own {
-      invariant seen.extends(old seen)
       invariant every run: Run {
         if seen.allows(run) {
           run.world.has(union) == any done in own[..at] { run.world.has(done.when) }

@@ -161,8 +161,6 @@ fn rejections(known: Sheet, is_rejected: [Bool], earlier: [Finding]) -> List<Fin
 
   var explained = Set<Text>(), found = List<Finding>()
   for finding in earlier {
-    invariant explained.is_empty() or has_problem(earlier)
-
     if finding is :flawed(at, _, _) and finding.is_problem() {
       explained.add(known.settings[at].name)
     }

@@ -30,15 +30,7 @@ proof fn some_choice_decides(
     }
   }
 
-  if a.size == 1 {
-    prove steps.run(a, value) == :gives(:boolean(steps.is_among(value, ours)))
-    prove steps.run(b, value) == :gives(:boolean(steps.is_among(value, theirs)))
-    prove every choice in ours {
-      if steps.is_equal(value, choice) {
-        steps.is_among(choice, theirs) == steps.is_among(value, theirs)
-      }
-    }
-  } else if steps.apply(a[0], value) is :gives(next) {
+  if a.size > 1 and steps.apply(a[0], value) is :gives(next) {
     some_choice_decides(a[1..], b[1..], ours, theirs, next)
   }
 }
