@@ -142,7 +142,13 @@ pub fn prefixed(prefix: Str, lines: [Text]) -> List<Text> {
   lines.map(line => "{prefix}{line}")
 }
 
-fn indented_lines(setting: Setting) -> List<Text> { prefixed("  ", setting_lines(setting)) }
+fn indented_lines(setting: Setting) -> List<Text> {
+  claim every default in setting.defaults {
+    any line in result { line.ends_with(default_line(default)) }
+  }
+
+  prefixed("  ", setting_lines(setting))
+}
 
 fn listing_lines(found: Sheet) -> List<Text> {
   // No setting, default or gap is left out.

@@ -203,6 +203,8 @@ pub fn findings(known: Sheet, file: Filled) -> List<Finding> {
 pub type Verdict = good | has_problems | unsure
 
 pub fn verdict(known: Sheet, found: [Finding]) -> Verdict {
+  claim (result is :has_problems) == has_problem(found)
+
   if found.any(finding => finding.is_problem()) { return :has_problems }
   if known.gaps.is_empty() { :good } else { :unsure }
 }

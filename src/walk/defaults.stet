@@ -3,7 +3,8 @@
 part of walk
 
 // The part of a value that's made from a setting. It has the steps from the setting's text, if the
-// walk knows them all. It's `is_test` if it is, or has been, a Bool.
+// walk knows them all. It's `is_test` if it is, or has been, a Bool. It `may_be_work` if it could
+// be the outcome of something that a library did with the setting.
 type Portion {
   lookup: LookupId,
   when: Condition,
