@@ -4,6 +4,11 @@
 - **Does `auth = Login(user) if user else None` cope, if that None then goes to a library?** Here it
   does, since many libraries want one, unless it's used as a path or comes from a helper that's given
   the setting's name. With `int(user)` in place of `Login(user)`, the setting is required.
+- **Is the `False` in `if not url: return False` a default, if the function otherwise returns
+  `post(url).status_code == 200`?** Here it is, since that can't be told from converting the value. The
+  "" of `os.getenv("HOOK", "")` is shown beside it, so the two are said to conflict.
+- **Should `exec`, `eval`, or `expandvars` of text that's only known at run time, stop a file from being
+  called good?** Rule 5 could be read that way. Here they don't, since nothing could clear the report.
 
 ## Rules that must always hold
 1. Nothing that I wrote in my settings file is ever copied into a report.
@@ -33,6 +38,7 @@ What's required
 - A fallback that the script works out may be `None`. If the script tests it, and would then stop, the
   setting is required. If it only uses it, the setting is optional.
 - A function that's never seen to be called, and a lookup that seems unreachable, count as running.
+- So does a lookup in an annotation, a class's keywords, an `except` clause's type or a `raise`'s cause.
 - A `None` in a variable that nothing uses, in a script that nothing imports, doesn't cope.
 - A `try` copes only if its body just assigns or returns values. If the error comes from another
   function, the handler also has to name it, and assign or return a value. What any other handler
@@ -64,6 +70,7 @@ Types and defaults (README.md says what counts as a default)
 - If a value is converted in several ways, the strictest type is shown, and each is checked.
 - Paths and web addresses are labeled, but not checked.
 - Numbers have to be in ASCII digits, and JSON can't have `NaN`, though Python allows more.
+- A blank part of a list, as in `1,,2`, isn't converted, since scripts usually skip those.
 - Defaults such as `"25"` and `25`, or `"no"` and `False`, don't conflict.
 - A lookup in a helper is shown at the call that names the setting.
 

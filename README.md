@@ -113,21 +113,58 @@ Python's `ast` module parses the scripts, in a sandbox, and never sees your sett
 (src/syntax.py). The rest is Stet: src/walk follows the scripts, src/infer.stet draws up the sheet,
 and src/review.stet checks a file against it.
 
-**Proved,** of whatever was found in the scripts:
-- A setting is classed as optional exactly when no case was found in which it's needed.
+The proofs start from what src/walk found, and end at the lines of the output. They cover the runs that
+finish. **Finding things in the scripts is only tested,** so if a lookup, a failure or a default is
+missed there, no proof brings it back.
+
+**Proved,** of whatever was found:
+- Every setting that's looked up has its entry in the listing and in the template.
+- Wherever a lookup fails for lack of a setting, or a script stops and that setting is blamed, the sheet
+  says that it's needed. No such case is lost as the conditions are combined and simplified. A setting
+  is described as "Optional." just if the sheet has no case in which it's needed.
 - If a setting is absent or left blank, and your other values don't rule out a case in which it's
-  needed, the check's findings include it, and its verdict isn't "good".
-- The verdict isn't "good" while there's a known place where the scripts may read more.
-- A setting's description has a line for each of its defaults.
+  needed, the report has a problem for it. So it does if the sheet says that a script is sure to refuse
+  your values, and the sheet keeps every such case. The check then doesn't exit with 0.
+- Every default has its line in the setting's entry, and two different texts always conflict. The one
+  exception is an empty default that wasn't seen in use, if the same lookup has another that's shown.
+- Every place where the scripts may read more is in the listing and the report, and no command then
+  exits with 0.
+- The check prints only its report, which is written from the sheet and the findings. Two files get the
+  same findings if they give the same answers to these questions, however else their values differ:
+  which line sets each name; whether a value is empty or has a `${…}`; whether a switch's word means
+  yes or no; how each of the scripts' own tests and conversions comes out; and which lines are
+  malformed, repeated or unknown, with the nearest known name. So the report can show that a script
+  refuses your value, but it's the same for any two passwords that the scripts only pass on.
 
 **Checked by the compiler:** the only way in which the command writes a file is to create a new one,
-and it runs no other program. Your file's text is private to src/filled.stet, whose functions answer
-only with numbers and yes or no.
+and it runs no other program. Unless you name your file as a script, only src/filled.stet holds its text,
+and that can't print. package.stet lists the functions that may be asked about the file, so a new one
+can't be used until it's added there.
 
-**Only tested:** finding the lookups, types, defaults and conditions; telling a marker for "no default"
-from a real default; working out `isinstance`; finding the places where the scripts may read more;
-reading your file and judging its values; the wording of the output, and that no value appears in it.
-One test runs 300 generated scripts in Python, and compares what happens with the check's answers.
-Another compares the imports that are listed with the files that Python loads, and a third checks that
-each of many conversions shows the defaults that `int` does. The analysis can't see inside libraries or
-`eval`, and when in doubt it leans toward "required".
+**Checked on every call:** that a new variable in a condition isn't already in use. The proofs rely on it.
+
+**Only tested:**
+- Finding the lookups, types, defaults, failures and conditions, and the places where the scripts may
+  read more. That includes telling a marker from a default, whether an empty default is in use, and
+  working out `isinstance`.
+- Whether a stop depends on a setting, whether it's certain, and which setting is to blame.
+- That a setting isn't asked for more often than it's needed.
+- Reading your file, and working out what Python would make of each value. A test holds the answers
+  about the file to numbers and yes or no. Another swaps each secret for a different one, in generated
+  files and scripts, and expects exactly the same output.
+- The wording of each line, including a default's value and place, and joining the lines and
+  printing them for `list` and `template`.
+
+The scripts in test/ compare the tool with what Python really does:
+
+| Script | What's compared |
+|-|-|
+| against_python.py | Whether each of 300 generated scripts fails, and whether the check says so |
+| with_imports.py | The same, for 120 programs whose scripts import each other |
+| types_and_defaults.py | The types, defaults, places, conflicts and refused values of 400 generated scripts |
+| conditions.py | How each kind of test of a value comes out, on many texts |
+| absent.py | Which uses of an absent setting raise an exception |
+| positions.py | That a lookup is found in every kind of statement and expression |
+| left_out.py | The imports that are listed, and the files that Python loads |
+
+The analysis can't see inside libraries, `exec` or `eval`, and when in doubt it leans toward "required".
