@@ -31,3 +31,19 @@ test "that doesn't help another script" {
   found = sheet_of_all([("a.py", "os.environ.setdefault('A', 'x')"), ("b.py", "os.environ['A']")])
   expect summary(found) == "A required"
 }
+
+test "a value that a test or a demo makes up doesn't hide a setting" {
+  (script, other) = each(
+    ("os.environ['A']", "os.environ['A'] = 'fake'\nimport a"),
+    ("os.environ['A']", "os.environ.setdefault('A', 'fake')\nimport a"),
+    ("@app.route('/')\ndef page(id): os.environ['A']", "def test(): os.environ['A'] = 'fake'"),
+  )
+  expect summary(sheet_of_all([("a.py", script), ("test_a.py", other)])) == "A required"
+}
+
+test "nor does a function that a library may never call" {
+  expect needs("def f(): os.environ['A'] = 'x'\natexit.register(f)\nos.environ['A']")
+    == "A required"
+  expect needs("a = os.getenv('A')\ndef f():\n  global a\n  a = 'x'\non_signal(f)\nsend(a)")
+    == "A required"
+}
