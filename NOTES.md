@@ -38,6 +38,9 @@ What's required
 - A fallback that the script works out may be `None`. If the script tests it, and would then stop, the
   setting is required. If it only uses it, the setting is optional.
 - A function that's never seen to be called, and a lookup that seems unreachable, count as running.
+  But what such a function sets doesn't excuse a setting.
+- A variable that a script puts in its own environment excuses its own later lookups, and those of the
+  scripts that import it. It doesn't excuse the scripts that a program imports, since that may be a test.
 - So does a lookup in an annotation, a class's keywords, an `except` clause's type or a `raise`'s cause.
 - A `None` in a variable that nothing uses, in a script that nothing imports, doesn't cope.
 - A `try` copes only if its body just assigns or returns values. If the error comes from another

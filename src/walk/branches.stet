@@ -177,5 +177,5 @@ fn Walker.is_member(edit self, item: Value, container: Case) -> Value {
 
 fn Walker.is_set(edit self, name: Str) -> Value {
   @add_use(@add_lookup(name), [:exists])
-  @boolean(@either(@seen.is_set(name), @coverage(@slot(@supplied, name))))
+  @boolean(@either(@seen.is_set(name), @coverage(@supplied_value(name))))
 }

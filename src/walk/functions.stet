@@ -208,7 +208,8 @@ fn Walker.leave_function(edit self, value: Value) -> Value {
 // Runs a function as a library would, with arguments that aren't known, and perhaps not at all.
 fn Walker.call_back(edit self, function: Callable) {
   if @is_running(function) { return }
-  (entry, outer_base) = (@path, replace(edit @base, @path))
+  entry = replace(edit @path, @maybe())
+  outer_base = replace(edit @base, @path)
   outer_catchers = replace(edit @catchers, [])
   inputs = copy @inputs
   @escape(@call_function(function, Arguments { has_more: true }))

@@ -63,7 +63,15 @@ fn Walker.start_process(edit self) {
   @path = yes
   @base = yes
   @modules.clear()
+  @suppliers.clear()
   @supplied = @add_object(Object { kind: :dictionary })
+}
+
+// Whether the running code is in a script that was started, and not in one that was imported.
+fn Walker.is_in_program(self) -> Bool {
+  var scope = @scope
+  while @objects[scope].parent is some(parent) { scope = parent }
+  @objects[scope].module_path is none
 }
 
 fn Walker.skip_script(edit self, script: Int, line: Int, kind: GapKind) {

@@ -57,7 +57,7 @@ fn Walker.add_use(edit self, lookup: LookupId, take taken: List<Step>) {
 // With no `fallback`, an absent setting raises KeyError.
 fn Walker.look_up(edit self, key: Value, fallback: Value?) -> Value {
   @each_name(key, (walker, name) => {
-    var value = walker.within(walker.slot(walker.supplied, name), walker.path)
+    var value = walker.supplied_value(name)
     is_external = walker.without(yes, walker.coverage(value))
     walker.merge(
       edit value,
@@ -70,7 +70,20 @@ fn Walker.look_up(edit self, key: Value, fallback: Value?) -> Value {
 // The script sets a variable itself, so later lookups don't see the settings file.
 fn Walker.supply(edit self, key: Value, value: Value) {
   text = @refuse_none(value)
-  if only_text(key) is some(name) { @store(@supplied, name, text) } else { @escape(text) }
+  name = only_text(key) else return @escape(text)
+  @store(@supplied, name, text)
+  if @is_in_program() {
+    @suppliers[name] = @place(@at).script
+  } else {
+    _ = @suppliers.swap_remove(name)
+  }
+}
+
+// A program that sets a variable for another script may only be a test or a demo of it, so that
+// script may also run without.
+fn Walker.supplied_value(edit self, name: Str) -> Value {
+  is_for_another = @suppliers.get(name) is some(script) and script != @place_naming(name).script
+  @within(@slot(@supplied, name), if is_for_another { @maybe() } else { @path })
 }
 
 fn Walker.look_up_name(edit self, name: Str, fallback: Value?) -> Value {

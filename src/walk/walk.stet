@@ -33,7 +33,8 @@ type Walker {
   seen: Trace,
   objects: List<Object> = [],
   scope: ObjectId = 0,
-  supplied: ObjectId = 0,  // what the running script has put in its own environment
+  supplied: ObjectId = 0,              // what the running script has put in its own environment
+  suppliers: Map<Text, Text> = Map(),  // the program that set each of those, unless a module did
   at: NodeId = 0,
   inputs: Set<Source> = Set(),  // what has gone into the current operation
   path: Condition = yes,
