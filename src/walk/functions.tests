@@ -1,4 +1,4 @@
-import ../helpers { needs, sheet_of }
+import ../helpers { needs, sheet_of, sheet_of_all, summary }
 
 const helper = """
   def env(name, default=None, *, required=False):
@@ -90,4 +90,20 @@ test "a function that ends by raising doesn't return None" {
     send(folder())
     """
   expect needs(source) == "A optional"
+}
+
+test "a function that a library has is needed whenever that may call it" {
+  now = "\nif os.getenv('NOW'): job()"
+  expect needs("@scheduler.daily(hour=9)\ndef job(): os.environ['A']" + now)
+    == "A required; NOW optional"
+  expect needs("def job(): send(a)\nschedule(job)\na = os.getenv('A')") == "A required"
+}
+
+test "and wherever it's defined" {
+  found = sheet_of_all([
+    ("a.py", "import jobs"),
+    ("b.py", "if os.getenv('B'): import jobs"),
+    ("jobs.py", "def job(): os.environ['A']"),
+  ])
+  expect summary(found) == "A required; B optional"
 }
