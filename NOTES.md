@@ -39,6 +39,8 @@ What's required
   setting is required. If it only uses it, the setting is optional.
 - A function that's never seen to be called, and a lookup that seems unreachable, count as running.
   But what such a function sets doesn't excuse a setting.
+- So does a function that's given to a library, or has a library's decorator, wherever else it's called.
+  Decorators that are known only to wrap it, such as `lru_cache` and `retry`, don't count.
 - A variable that a script puts in its own environment excuses its own later lookups, and those of the
   scripts that import it. It doesn't excuse the scripts that a program imports, since that may be a test.
 - So does a lookup in an annotation, a class's keywords, an `except` clause's type or a `raise`'s cause.

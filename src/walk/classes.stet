@@ -115,8 +115,11 @@ fn Walker.call_back_method(edit self, function: Callable, class: ObjectId) {
     return @call_back(Callable { ..function, receiver: class })
   }
 
-  if @objects[class].instances.is_empty() { _ = @instantiate(class, Arguments { has_more: true }) }
-  if @called.has(function.node) { return }
+  if @objects[class].instances.is_empty() {
+    _ = @instantiate(class, Arguments { has_more: true })
+    if function_at(@forest, function.node).title == "__init__" { return }
+  }
+
   for (_, reach), id in copy @objects[class].instances {
     _ = @only_where(reach, walker => {
       walker.call_back(Callable { ..function, receiver: id })

@@ -22,9 +22,6 @@ type Frame {
 
 fn Frame.is_given(self, name: Str) -> Bool { @texts.any(text => name.upper_ascii().contains(text)) }
 
-// A function, and the path on which it was defined.
-type Definition { function: Callable, when: Condition }
-
 fn function_at(forest: Forest, id: NodeId) -> read Function {
   :function(function) = forest.nodes[id].form else panic("a callable's node is a function")
   function
@@ -46,25 +43,40 @@ fn Walker.define_function(edit self, id: NodeId) -> Value {
 
   function = Callable { node: id, closure, owner }
   if not @called.has(id) {
-    @uncalled[id] = Definition { function, when: @project(@path) }
+    // Another program may have defined it under other settings.
+    when = @project(@path)
+    var definitions = List<Definition>()
+    for earlier in @uncalled.swap_remove(id) else [] {
+      if @without(earlier.when, when) != no { definitions.push(earlier) }
+    }
+
+    @uncalled[id] = definitions + [Definition { function, when }]
   }
 
   @certain(:function(function))
 }
 
-// A library's decorator is assumed to leave the function as it is.
-fn Walker.decorate(edit self, decorator: Value, definition: Value) -> Value {
+// A library's decorator is assumed to leave the function as it is, but it may keep it to call
+// later.
+fn Walker.decorate(edit self, written: NodeId, defined: NodeId) -> Value {
+  (decorator, definition) = (@evaluate(written), @evaluate(defined))
   @each_case(decorator, (walker, case) => match case.shape {
     :function(_) => walker.call([case], Arguments { positional: [definition] })
     :external(name) if binding_of(name) is some(binding) => walker.rebind(definition, binding)
-    else => definition
+    else => {
+      if not only_wraps(walker.forest, written) { walker.hand_over(definition) }
+      definition
+    }
   })
 }
 
 fn Walker.rebind(edit self, definition: Value, binding: Binding) -> Value {
   [Case { shape: :function(plain), .. }] = definition else return definition
   function = Callable { ..plain, binding }
-  if edit @uncalled.get(function.node) is some(waiting) { waiting.function = function }
+  if edit @uncalled.get(function.node) is some(waiting) {
+    for edit one in waiting { one.function.binding = binding }
+  }
+
   @certain(:function(function))
 }
 
@@ -203,20 +215,6 @@ fn Walker.leave_function(edit self, value: Value) -> Value {
   @frames[@frames.size - 1].returned = returned
   @path = no
   []
-}
-
-// Runs a function as a library would, with arguments that aren't known, and perhaps not at all.
-fn Walker.call_back(edit self, function: Callable) {
-  if @is_running(function) { return }
-  entry = replace(edit @path, @maybe())
-  outer_base = replace(edit @base, @path)
-  outer_catchers = replace(edit @catchers, [])
-  inputs = copy @inputs
-  @escape(@call_function(function, Arguments { has_more: true }))
-  @inputs = inputs
-  @path = entry
-  @base = outer_base
-  @catchers = outer_catchers
 }
 
 // Returns the line that names a setting: the call of a helper, and not the lookup inside it.

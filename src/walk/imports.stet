@@ -57,6 +57,8 @@ fn Walker.run_program(edit self, script: Int) {
   @run_job(Place { script: @script_names[script], line: 1 }, walker => {
     walker.run_module(script, walker.add_object(Object { kind: :module }), "__main__")
   })
+
+  @run_handed_over()
 }
 
 fn Walker.start_process(edit self) {

@@ -32,8 +32,6 @@ fn mentions(forest: Forest, ignored: Set<NodeId>) -> Mentions {
     match node.form {
       :variable(name) => found.variables.add((node.script, name))
       :attribute(_, name) => found.attributes.add(name)
-      :decorated(_, inner) if forest.nodes[inner].form is :function(function) =>
-        found.variables.add((node.script, function.title))
       else => {}
     }
   }
@@ -66,21 +64,18 @@ fn Walker.run_uncalled(edit self) {
   named = mentions(forest, ignored)
   while not @uncalled.is_empty() {
     order = @uncalled.keys().sorted_by(id => {
-      (function_at(forest, id).parameters.size, named.may_call(forest, @uncalled[id].function), id)
+      (
+        function_at(forest, id).parameters.size,
+        named.may_call(forest, @uncalled[id][0].function),
+        id,
+      )
     })
 
     for id in order {
-      Definition { function, when } = @uncalled.swap_remove(id) else continue
-      @path = when
-      @at = id
-      @is_in_unused_helper = not named.may_call(forest, function)
-      @run_job(@place(id), walker => {
-        if function.owner is some(class) and function.binding is not :static_method {
-          walker.call_back_method(function, class)
-        } else {
-          walker.call_back(function)
-        }
-      })
+      for next in @uncalled.swap_remove(id) else [] {
+        @run_definition(next, is_unused: not named.may_call(forest, next.function))
+        @run_handed_over()
+      }
     }
   }
 }

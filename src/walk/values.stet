@@ -186,7 +186,10 @@ fn Walker.escape_case(edit self, case: Case) {
       @take_in([case])
       @escape_object(id)
     }
-    :function(function) => @call_back(function)
+    :function(function) => {
+      @hand_over([case])
+      @call_back(function)
+    }
     :constant(_) | :argument | :unknown => {}
   }
 }

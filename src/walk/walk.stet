@@ -8,7 +8,7 @@
 // seem to be needed only when all those before it are set.
 part values, lookups, operations, library, branches, stops, text, functions
 part lists, dictionaries, classes, exceptions, imports, leftovers, blur, defaults, markers
-part builtins, sources, switches
+part builtins, sources, switches, callbacks
 
 import ../logic { Condition, Logic, TooComplex, Variable, no, yes }
 import ../sheet { Default, Fallback, Gap, GapKind, Kind, Place, Reason }
@@ -47,7 +47,8 @@ type Walker {
   frames: List<Frame> = [],
   called: Set<NodeId> = Set(),
   helpers: Set<NodeId> = Set(),  // the functions that have led to a lookup
-  uncalled: Map<NodeId, Definition> = Map(),
+  uncalled: Map<NodeId, List<Definition>> = Map(),
+  handed_over: Set<Definition> = Set(),
   is_in_unused_helper: Bool = false,
   modules: Map<Text, Loaded> = Map(),
   module_scopes: Map<Int, ObjectId> = Map(),  // each script's latest
@@ -181,7 +182,7 @@ fn Walker.evaluate_form(edit self, id: NodeId) -> Value {
     :formatted(parts) => @format(parts.map(part => @evaluate(part)))
     :function(_) => @define_function(id)
     :type_definition(definition) => @define_class(definition)
-    :decorated(decorator, definition) => @decorate(@evaluate(decorator), @evaluate(definition))
+    :decorated(decorator, definition) => @decorate(decorator, definition)
     :outer_names(names, is_global) => @declare_outer(names, is_global)
     :leave_function(value) => @leave_function(@evaluate(value))
     :sequence(items) => @evaluate_sequence(items)
