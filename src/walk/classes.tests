@@ -45,3 +45,12 @@ test "an object that's passed on takes its attributes with it" {
   expect needs("class C: a = os.getenv('A')\nsend(C())") == "A required"
   expect needs("class Mode(Enum): a = 'a'\nMode(os.getenv('A'))") == "A required"
 }
+
+test "a method may be called on an object that comes back from a library" {
+  config = "class C:\n  def get(s, n): return os.environ[n]\nc = C()\nc.get('A')\n"
+  expect needs(config + "def work(c): c.get('B')\nThread(target=work, args=[c])")
+    == "A required; computed_name at a.py:2"
+
+  mailer = "class M:\n  def send(s): os.environ['A']\nm = M()\nif os.getenv('NOW'): m.send()\n"
+  expect needs(mailer + "schedule(lambda m: m.send(), m)") == "A required; NOW optional"
+}

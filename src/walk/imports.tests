@@ -41,3 +41,9 @@ test "scripts may be in any folder, even the topmost" {
   main = "import config\nif config.SMS: send(config.TOKEN)"
   expect summary(sheet_of_all([(other + "config.py", config), (own + "a.py", main)])) == conditional
 }
+
+test "a module may be imported by a call" {
+  main = "importlib.import_module('config').need('A')"
+  found = sheet_of_all([("config.py", "def need(n): return os.environ[n]"), ("a.py", main)])
+  expect summary(found) == "A required"
+}
