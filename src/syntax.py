@@ -194,7 +194,7 @@ class Lowering(ast.NodeVisitor):
             case "import_module" | "__import__", [ast.Constant(value=str(name)), *_]:
                 module = name.lstrip(".")
                 self.note_import(valid_text(module), level=len(name) - len(module))
-                if name == "os":
+                if name == "os" or (name.isidentifier() and len(node.args) == 1 and not node.keywords):
                     return self.add(Form.imported(name, 0))
         match node.func:
             case ast.Attribute(value=ast.Constant(value=str(pattern)), attr="format"):

@@ -36,8 +36,55 @@ fn Walker.run_handed_over(edit self) {
   }
 }
 
+// Every dictionary has a `get`, so that only counts with what could be a setting's name.
+fn Walker.note_blind_call(edit self, method: Str, arguments: Arguments) {
+  if method == "get" {
+    key = only_text(arguments.get(0) else []) else return
+    if key != key.upper_ascii() or key == key.lower_ascii() { return }
+  }
+
+  @blind_calls.add(method)
+}
+
+// What's unknown may be an object that a library has handed back, as a thread does its arguments.
+// This runs each method that may have been called that way, unless it's among `done`.
+fn Walker.run_exposed(edit self, first_object: ObjectId, edit done: Set<NodeId>) {
+  loop {
+    for (id, when) in @exposed.keys().filter(((id, _)) => id >= first_object) {
+      for method in @methods_of(id, @blind_calls) {
+        if not done.has(method.node) { @handed_over.add(Definition { function: method, when }) }
+      }
+    }
+
+    if @handed_over.is_empty() { return }
+    for next in @handed_over { done.add(next.function.node) }
+    @run_handed_over()
+  }
+}
+
+// Returns the methods with these names that an object has or inherits.
+fn Walker.methods_of(self, id: ObjectId, wanted: Set<Text>) -> List<Callable> {
+  var found = List<Callable>()
+  for base in @objects[id].bases { found.append(@methods_of(base, wanted)) }
+  for name, value in @objects[id].slots {
+    if not wanted.has(name) { continue }
+    for case in value {
+      if case.shape is :function(function) { found.push(function) }
+    }
+  }
+
+  if @objects[id].kind is :instance {
+    for edit method in found {
+      if method.binding is :method and method.owner is not none { method.receiver = id }
+    }
+  }
+
+  found
+}
+
 fn Walker.run_definition(edit self, definition: Definition, is_unused: Bool) {
   function = definition.function
+  if @seen.gaps.has(Gap { place: @place(function.node), kind: :too_complex }) { return }
   @path = definition.when
   @at = function.node
   @is_in_unused_helper = is_unused

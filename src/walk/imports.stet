@@ -53,18 +53,22 @@ fn Walker.run_programs(edit self) {
 }
 
 fn Walker.run_program(edit self, script: Int) {
+  first_object = @objects.size
+  var done = Set<NodeId>()
   @start_process()
   @run_job(Place { script: @script_names[script], line: 1 }, walker => {
     walker.run_module(script, walker.add_object(Object { kind: :module }), "__main__")
   })
 
   @run_handed_over()
+  @run_exposed(first_object, edit done)
 }
 
 fn Walker.start_process(edit self) {
   @path = yes
   @base = yes
   @modules.clear()
+  @blind_calls.clear()
   @suppliers.clear()
   @supplied = @add_object(Object { kind: :dictionary })
 }

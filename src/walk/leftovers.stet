@@ -62,6 +62,7 @@ fn Walker.run_uncalled(edit self) {
   }
 
   named = mentions(forest, ignored)
+  var done = Set<NodeId>()
   while not @uncalled.is_empty() {
     order = @uncalled.keys().sorted_by(id => {
       (
@@ -77,6 +78,8 @@ fn Walker.run_uncalled(edit self) {
         @run_handed_over()
       }
     }
+
+    if @uncalled.is_empty() { @run_exposed(first_object: 0, edit done) }
   }
 }
 

@@ -168,6 +168,7 @@ fn Walker.escape_object(edit self, id: ObjectId) {
   if @without(reach, @objects[id].escaped) == no { return }
   escaped = @either(reach, @objects[id].escaped)
   @objects[id].escaped = escaped
+  if @objects[id].kind is :instance | :class | :module { @exposed.add((id, reach)) }
   for base in copy @objects[id].bases { @escape_object(base) }
 
   // A library may call a function that's in a list, but seldom every method of an object.

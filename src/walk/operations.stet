@@ -72,6 +72,7 @@ fn Walker.call(edit self, callee: Value, arguments: Arguments) -> Value fails To
 }
 
 fn Walker.call_method(edit self, receiver: Case, name: Str, arguments: Arguments) -> Value {
+  if receiver.shape is :unknown | :argument { @note_blind_call(name, arguments) }
   match receiver.shape {
     :constant(:null) => @crash(receiver.origin, "AttributeError")
     :constant(_) | :reading(_, _) | :built(_) => @call_text_method(receiver, name, arguments)

@@ -49,6 +49,8 @@ type Walker {
   helpers: Set<NodeId> = Set(),  // the functions that have led to a lookup
   uncalled: Map<NodeId, List<Definition>> = Map(),
   handed_over: Set<Definition> = Set(),
+  exposed: Set<(ObjectId, Condition)> = Set(),  // the objects with methods that a library has had
+  blind_calls: Set<Text> = Set(),  // the methods that have been called on something unknown
   is_in_unused_helper: Bool = false,
   modules: Map<Text, Loaded> = Map(),
   module_scopes: Map<Int, ObjectId> = Map(),  // each script's latest
