@@ -46,3 +46,12 @@ test "a list that's split from an empty default is empty" {
   expect needs("to = [x for x in os.getenv('A', '').split(',') if x]\nif not to: raise E")
     == "A required"
 }
+
+test "so may a later turn that finds what an earlier one kept" {
+  source = each(
+    "seen = set()\nfor x in rows():\n  if x in seen: send(a)\n  seen.add(x)",
+    "class M: n = 0\nfor x in rows():\n  if M.n > 0: send(a)\n  M.n += 1",
+    "n = 0\ndef job():\n  global n\n  n += 1\n  if n > 3: send(a)\nschedule(job)",
+  )
+  expect needs("a = os.getenv('A')\n" + source) == "A required"
+}
