@@ -43,6 +43,7 @@ What's required
   Decorators that are known only to wrap it, such as `lru_cache` and `retry`, don't count.
 - So does a method of an object or a module that's given to a library, if a method of that name is
   called on something unknown. For `get`, the call has to have a name in capitals.
+- A loop or a callback may run again, with whatever its first turn left behind.
 - A variable that a script puts in its own environment excuses its own later lookups, and those of the
   scripts that import it. It doesn't excuse the scripts that a program imports, since that may be a test.
 - So does a lookup in an annotation, a class's keywords, an `except` clause's type or a `raise`'s cause.

@@ -20,6 +20,7 @@ STATES = [
 REPEATS = [
     "for row in rows():\n  TEST\n  CHANGE",
     "for row in rows():\n  CHANGE\n  TEST",
+    "for row in rows():\n  if not (CONDITION):\n    CHANGE\n    continue\n  TEST",
     "left = rows()\nwhile left:\n  row = left.pop()\n  TEST\n  CHANGE",
     "def job(row):\n  global n\n  TEST\n  CHANGE\nfor item in rows(): job(item)",
     "def job(row):\n  global n\n  TEST\n  CHANGE\n[job(item) for item in rows()]",
@@ -32,7 +33,7 @@ REPEATS = [
 
 def program(state, repeat, use):
     start, test, change = state
-    body = repeat.replace("TEST", f"if {test}: {use}").replace("CHANGE", change)
+    body = repeat.replace("TEST", f"if {test}: {use}").replace("CHANGE", change).replace("CONDITION", test)
     return f"value = os.getenv('NAME')\n{start}\n{body}"
 
 

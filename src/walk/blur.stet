@@ -102,8 +102,12 @@ fn Walker.settle(edit self, mark: Int) {
   }
 }
 
-// A long list stops keeping track of plain items that opaque tests decide on.
+// A long list stops keeping track of plain items that opaque tests decide on. One that a loop adds
+// to may hold any number of unknown items anyway.
 fn Walker.is_clutter(edit self, list: ObjectId, item: Value) -> Bool {
+  is_unknown = item.all(case => case.shape is :unknown | :argument)
+  if list < @objects_before_loop and is_unknown and not @involves_settings(item) { return true }
+
   @objects[list].items.size >= max_plain_cases
     and @seen.logic.opaque_depth(@path) > @objects[list].depth
     and item.all(case => @is_plain(case) or case.shape is :unknown)

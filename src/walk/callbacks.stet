@@ -29,10 +29,16 @@ fn Walker.run_handed_over(edit self) {
     // A function may hand over new copies of itself without end.
     waiting =
       replace(edit @handed_over, Set()).keys().filter(next => not done.has(next.function.node))
+    var undecided = List<Definition>()
     for next in waiting {
       done.add(next.function.node)
+      foregone = @foregone_tests
       @run_definition(next, is_unused: false)
+      if @foregone_tests != foregone { undecided.push(next) }
     }
+
+    // As in a loop, their tests may go another way after what they've all left behind.
+    for next in undecided { @run_definition(next, is_unused: false) }
   }
 }
 
@@ -107,7 +113,9 @@ fn Walker.call_back(edit self, function: Callable) {
   outer_base = replace(edit @base, @path)
   outer_catchers = replace(edit @catchers, [])
   inputs = copy @inputs
+  outer_objects = replace(edit @objects_before_loop, @objects.size)
   @escape(@call_function(function, Arguments { has_more: true }))
+  @objects_before_loop = outer_objects
   @inputs = inputs
   @path = entry
   @base = outer_base

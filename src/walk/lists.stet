@@ -238,11 +238,13 @@ fn Walker.mark_used(edit self, value: Value) {
 
 // Stands for `map(function, items)`.
 fn Walker.map_items(edit self, function: Value, contents: Contents) -> Value {
-  items = (contents.items + [contents.others]).map(item => {
-    @only_where(@coverage(item), walker => walker.call(function, Arguments { positional: [item] }))
-  })
+  var mapped = Contents { items: contents.items.map(item => @map_item(function, item)) }
+  @repeatedly(walker => { mapped.others = walker.map_item(function, contents.others) })
+  @new_list(mapped)
+}
 
-  @new_list(Contents { items: items[..items.size - 1], others: items[items.size - 1] })
+fn Walker.map_item(edit self, function: Value, item: Value) -> Value {
+  @only_where(@coverage(item), walker => walker.call(function, Arguments { positional: [item] }))
 }
 
 fn Walker.run_loop(edit self, repeat: Loop) -> Value {
@@ -263,14 +265,31 @@ fn Walker.run_loop(edit self, repeat: Loop) -> Value {
       })
     }
 
-    outer = replace(edit @objects_before_loop, @objects.size)
-    left = @either(left, @run_turn(repeat, @within(contents.others, @maybe())))
-    @objects_before_loop = outer
+    @repeatedly(walker => {
+      item = walker.within(contents.others, walker.maybe())
+      left = walker.either(left, walker.run_turn(repeat, item))
+    })
   }
 
   _ = @evaluate(repeat.otherwise)
   @path = @either(@path, left)
   @unknown()
+}
+
+// Runs code that may run any number of times. If a test in it could only go one way, it's run once
+// more, since it may have left something behind that changes that. Doing so at every visit would
+// take exponential time in nested loops.
+fn Walker.repeatedly(edit self, turn: fn(edit Walker) fails TooComplex) {
+  visit = (@at, @project(@path))
+  foregone = @foregone_tests
+  outer = replace(edit @objects_before_loop, @objects.size)
+  turn(edit self)
+  if @foregone_tests != foregone and not @repeated.has(visit) {
+    @repeated.add(visit)
+    turn(edit self)
+  }
+
+  @objects_before_loop = outer
 }
 
 // Runs the body where `item` is there, and returns where it left the loop.

@@ -59,8 +59,10 @@ type Walker {
   catchers: List<Catcher> = [],
   rescues: Map<Variable, Set<Text>> = Map(),  // the absent settings that also lead to each handler
   turns: List<Turn> = [],
-  objects_before_loop: Int = 0,          // how many there were when a loop over unknown items began
-  sightings: Int = 0,                    // of values that involve settings
+  objects_before_loop: Int = 0,  // how many there were when code that may repeat began
+  foregone_tests: Int = 0,  // how many could only go one way, and left code out
+  repeated: Set<(NodeId, Condition)> = Set(),  // what has had a second turn in this job
+  sightings: Int = 0,  // of values that involve settings
   idle_work: Map<NodeId, Int?> = Map(),  // spent in each function, until it involves a setting
   visits: Int = 0,
   visits_before_job: Int = 0,
@@ -105,6 +107,7 @@ fn Walker.run_job(edit self, place: Place, job: fn(edit Walker) fails TooComplex
   @visits_before_job = @visits
   @written.clear()
   @halted.clear()
+  @repeated.clear()
   @evidence.found.clear()
   {
     if @seen.logic.is_full() { fail TooComplex {} }
