@@ -52,3 +52,11 @@ test "a variable or an object that's only made if a setting is set" {
 test "a finally runs after a return" {
   expect needs("def f(a):\n  try: return\n  finally: send(a)\nf(os.getenv('A'))") == "A required"
 }
+
+test "catching every error of some work, and dropping it, isn't coping" {
+  source = each(
+    "try: reply = post(os.environ['A'])\nexcept Exception: log.exception('failed')",
+    "def f():\n  try: return post(os.environ['A'])\n  except Exception: return False\nf()",
+  )
+  expect needs(source) == "A required"
+}
