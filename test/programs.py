@@ -12,7 +12,7 @@ import sys
 
 # The tool can't see this, so it has to allow for whatever a library might do.
 LIBRARY = """\
-jobs = []
+jobs, posted = [], []
 def register(job, *arguments):
     jobs.append((job, arguments))
     return job
@@ -21,6 +21,8 @@ def serve():
     for job, arguments in jobs * 5: job(*arguments)
 def on_signal(handler): pass
 def rows(): return ["a", "b", "a", "c", "a"]
+def post(message): posted.append(message)
+def expect_post(): assert posted
 def send(value):
     if value is None: raise TypeError
 """
