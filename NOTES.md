@@ -49,8 +49,10 @@ What's required
 - So does a lookup in an annotation, a class's keywords, an `except` clause's type or a `raise`'s cause.
 - A `None` in a variable that nothing uses, in a script that nothing imports, doesn't cope.
 - A `try` copes only if its body just assigns or returns values. If the error comes from another
-  function, the handler also has to name it, and assign or return a value. What any other handler
-  leaves in the setting's place is shown as a default, and the setting stays required.
+  function, the handler also has to name it, and assign or return a value. If the body calls more than
+  conversions, a handler for every error has to put something other than `None` or `False` in the
+  place of its result. What any other handler leaves in the setting's place is shown as a default, and
+  the setting stays required.
 - If a script stops when several settings are all absent, those whose values it uses are required,
   and not mere switches or those with a default.
 - A setting that's only ever tested isn't required by an error that also depends on a later event,

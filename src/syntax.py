@@ -74,8 +74,29 @@ def last_name(node):
     return ""
 
 
+def called_name(call):
+    """Tells the `get` of `os.environ` from that of `requests`."""
+    match call.func:
+        case ast.Attribute(value=owner, attr="get") if last_name(owner) == "environ":
+            return "getenv"
+    return last_name(call)
+
+
 def gives_value(statement):
     return isinstance(statement, (ast.Assign, ast.AnnAssign, ast.Return)) and statement.value is not None
+
+
+def destinations(statement):
+    """Says where a statement puts a value. A None or a False may only be there to report a failure."""
+    match statement:
+        case ast.stmt(value=None | ast.Constant(value=None | False)):
+            return set()
+        case ast.Return():
+            return {"return"}
+        case ast.Assign() | ast.AnnAssign():
+            stored = (n for n in own_nodes([statement]) if isinstance(getattr(n, "ctx", None), ast.Store))
+            return set(map(ast.unparse, stored))
+    return set()
 
 
 def own_nodes(nodes):
@@ -456,16 +477,18 @@ class Lowering(ast.NodeVisitor):
     visit_AsyncWith = visit_With
 
     def visit_Try(self, node):
-        handlers = []
+        handlers, wanted = [], {"return"}.union(*map(destinations, node.body))
         for handler in node.handlers:
             types = handler.type.elts if isinstance(handler.type, ast.Tuple) else [handler.type]
             self.set_aside(types)
             exceptions = [last_name(t) for t in types if t]
             has_value = any(map(gives_value, handler.body))
-            handlers.append(Handler(exceptions, self.block(handler.body), has_value))
+            has_fallback = any(destinations(statement) & wanted for statement in handler.body)
+            handlers.append(Handler(exceptions, self.block(handler.body), has_value, has_fallback))
+        calls = [called_name(inner) for inner in own_nodes(node.body) if isinstance(inner, ast.Call)]
         only_assigns = all(map(gives_value, node.body))
         body, otherwise, final = (self.block(part) for part in (node.body, node.orelse, node.finalbody))
-        return self.add(Form.attempt(Attempt(body, only_assigns, handlers, otherwise, final)))
+        return self.add(Form.attempt(Attempt(body, only_assigns, calls, handlers, otherwise, final)))
 
     visit_TryStar = visit_Try
 

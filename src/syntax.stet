@@ -29,13 +29,16 @@ pub data Function {
 
 pub data Class { title: Text, bases: List<NodeId>, fields: List<Text>, body: NodeId }
 
-// A bare `except` has no exceptions. `gives_value` is true if it assigns or returns a value.
-pub data Handler { exceptions: List<Text>, body: NodeId, gives_value: Bool }
+// A bare `except` has no exceptions. `gives_value` is true if it assigns or returns a value, and
+// `gives_fallback` if that isn't None or False, and takes the place of one of the body's.
+pub data Handler { exceptions: List<Text>, body: NodeId, gives_value: Bool, gives_fallback: Bool }
 
-// `only_assigns` is true if the body does nothing but assign and return values.
+// `only_assigns` is true if the body does nothing but assign and return values. `calls` names the
+// functions and methods that it calls.
 pub data Attempt {
   body: NodeId,
   only_assigns: Bool,
+  calls: List<Text>,
   handlers: List<Handler>,
   otherwise: NodeId,
   finally: NodeId,

@@ -29,8 +29,16 @@ fn catches_all(handler: Handler) -> Bool {
 // A script that catches an error and drops its work hasn't coped: the reminders still aren't sent.
 // So a `try` only counts if it's there to get a value.
 fn copes(attempt: Attempt, handler: Handler, exception: Str, is_in_same_function: Bool) -> Bool {
-  attempt.only_assigns
-    and (is_in_same_function or (names(handler, exception) and handler.gives_value))
+  if not attempt.only_assigns { return false }
+  if names(handler, exception) { return is_in_same_function or handler.gives_value }
+
+  // A handler for any error is there for the work's sake, if the body does any.
+  is_in_same_function and (handler.gives_fallback or attempt.calls.all(only_gets_value))
+}
+
+fn only_gets_value(function: Str) -> Bool {
+  only_converts(function)
+    or function is "getenv" | "int" | "float" | "Decimal" | "strtobool" | "loads" | "replace"
 }
 
 // Raises an exception. If a handler copes with it, this ends the path and returns true.
