@@ -1,4 +1,4 @@
-import ../helpers { needs }
+import ../helpers { needs, sheet_of_all, summary }
 
 test "a try that supplies a fallback copes" {
   source = each(
@@ -59,4 +59,12 @@ test "catching every error of some work, and dropping it, isn't coping" {
     "def f():\n  try: return post(os.environ['A'])\n  except Exception: return False\nf()",
   )
   expect needs(source) == "A required"
+}
+
+test "an attribute that's only made if a setting is set" {
+  config = "try: A = os.environ['A']\nexcept KeyError: print('set A')"
+  main = each("import config\nsend(config.A)", "from config import A", "from config import *\nA")
+  expect summary(sheet_of_all([("config.py", config), ("a.py", main)])) == "A required"
+  expect needs("class C: pass\nif os.getenv('A'): C.client = connect()\nC.client.send()")
+    == "A required"
 }
