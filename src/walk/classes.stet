@@ -43,11 +43,23 @@ fn Walker.inherited(edit self, id: ObjectId, name: Str) -> Value {
   found
 }
 
-fn Walker.object_attribute(edit self, id: ObjectId, name: Str) -> Value {
+// Whether the scripts give an object this attribute on any path.
+fn Walker.defines(self, id: ObjectId, name: Str) -> Bool {
+  @objects[id].slots.has(name) or @objects[id].bases.any(base => @defines(base, name))
+}
+
+// One that the scripts never assign must come from somewhere that can't be seen.
+fn Walker.defined_attribute(edit self, id: ObjectId, name: Str) -> Value {
   found = @member(id, name)
-  if found.is_empty() and name == "__dict__" { @escape_object(id) }
+  is_all_seen = @defines(id, name) and not @defines(id, "__getattr__")
+  if is_all_seen { @or_throw(found, "AttributeError") } else { @or_unknown(found) }
+}
+
+fn Walker.object_attribute(edit self, id: ObjectId, name: Str) -> Value {
+  if name == "__dict__" and not @defines(id, name) { @escape_object(id) }
+  found = @defined_attribute(id, name)
   is_from_class = @objects[id].kind is :class or not @objects[id].slots.has(name)
-  if is_from_class { @bind_to(id, found) } else { @or_unknown(found) }
+  if is_from_class { @bind_to(id, found) } else { found }
 }
 
 fn Walker.bind_to(edit self, id: ObjectId, member: Value) -> Value {
@@ -141,12 +153,21 @@ fn Walker.field_default(edit self, arguments: Arguments) -> Value {
 fn Walker.named_attribute(edit self, owner: Value, key: Value, fallback: Value?) -> Value {
   name = only_text(key) else return @consume([owner, key, fallback else []])
   @each_case(owner, (walker, case) => {
-    if fallback is some(given)
-        and case.shape is :object(id)
-        and walker.member(id, name).is_empty() {
-      return walker.or_unknown(walker.within(given, walker.maybe()))
+    (some(given), :object(id)) = (fallback, case.shape) else return walker.attribute([case], name)
+    is_there = walker.coverage(walker.member(id, name))
+    is_missing = if walker.defines(id, name) { yes } else { walker.maybe() }
+    found = walker.only_where(is_there, inner => inner.attribute([case], name))
+    walker.or_unknown(walker.or_else(found, walker.within(given, is_missing)))
+  })
+}
+
+// Stands for `hasattr(owner, key)`.
+fn Walker.has_attribute(edit self, owner: Value, key: Value) -> Value {
+  @each_case(owner, (walker, case) => {
+    if case.shape is :object(id) and only_text(key) is some(name) and walker.defines(id, name) {
+      return walker.boolean(walker.coverage(walker.member(id, name)))
     }
 
-    walker.attribute([case], name)
+    walker.consume([[case], key])
   })
 }

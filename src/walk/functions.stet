@@ -235,9 +235,7 @@ fn Walker.read_variable(edit self, name: Str) -> Value {
   var next: ObjectId? = @scope
   while next is some(scope) {
     if @objects[scope].slots.has(name) {
-      (value, entry) = (@slot(scope, name), @path)
-      _ = @only_where(@without(entry, @coverage(value)), walker => walker.throw("NameError", entry))
-      var whole = @or_unknown(value)
+      var whole = @or_throw(@slot(scope, name), "NameError")
       for edit case in whole { _ = case.sources.swap_remove(:earlier_turn) }
       return whole
     }

@@ -198,7 +198,7 @@ fn Walker.module_attribute(edit self, id: ObjectId, name: Str) -> Value {
     if @module_paths.has(inside(package, name)) { return @load(inside(package, name)) }
   }
 
-  @or_unknown(@slot(id, name))
+  @defined_attribute(id, name)
 }
 
 // Stands for `from module import *`.
@@ -206,7 +206,10 @@ fn Walker.import_all(edit self, module: Value) -> Value {
   @each_case(module, (walker, case) => {
     match case.shape {
       :object(id) => for name, value in copy walker.objects[id].slots {
-        if not name.starts_with("_") { walker.write_variable(name, walker.or_unknown(value)) }
+        is_public = not name.starts_with("_")
+        if is_public or (not name.starts_with("__") and walker.objects[id].slots.has("__all__")) {
+          walker.write_variable(name, walker.or_else(value, walker.slot(walker.scope, name)))
+        }
       }
       :external("os") => for name in ["environ", "getenv"] {
         walker.write_variable(name, walker.certain(:external("os.{name}")))

@@ -70,6 +70,7 @@ fn Walker.call_library(edit self, name: Str, arguments: Arguments) -> Value {
     "dataclasses.field" => @field_default(arguments)
     "getattr" if arguments.positional is [object, key, ..] =>
       @or_marker(@named_attribute(object, key, arguments.get(2)), arguments.get(2))
+    "hasattr" if arguments.positional is [object, key] => @has_attribute(object, key)
     "setattr"
         if arguments.positional is [object, key, value] and only_text(key) is some(attribute) => {
       @assign_attribute(object, attribute, value)

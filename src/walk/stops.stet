@@ -28,6 +28,13 @@ fn Walker.throw(edit self, exception: Str, base: Condition) -> Value {
   @unknown()
 }
 
+// Reads something that may not have been assigned everywhere.
+fn Walker.or_throw(edit self, value: Value, exception: Str) -> Value {
+  entry = @path
+  _ = @only_where(@without(entry, @coverage(value)), walker => walker.throw(exception, entry))
+  @or_unknown(value)
+}
+
 // A function that ends by raising doesn't really return None, so nothing is to be blamed for that.
 fn Walker.run_raise(edit self, exception: Str) -> Value {
   value = @throw(exception, @base)
