@@ -178,3 +178,16 @@ test "a helper's check counts even if an earlier test has settled it" {
   helper = "def need(n):\n  if n in os.environ: return os.environ[n]\n  raise E\n"
   expect needs(helper + "if 'A' not in os.environ:\n  if late(): need('A')") == "A required"
 }
+
+test "an empty default doesn't excuse a setting if the script fails on it" {
+  use = each(
+    "host, port = a.split(':')",
+    "user, password = a.split(':', 1)",
+    "a.split(',')[1]",
+    "int(a, 10)",
+    "open(a)",
+    "if not a.startswith(('http:', 'https:')): exit(1)\nsend(a)",
+    "if not re.match('.+@.+', a): exit(1)\nsend(a)",
+  )
+  expect needs("a = os.getenv('A', '')\n" + use) == "A required"
+}
