@@ -76,7 +76,8 @@ Types and defaults (README.md says what counts as a default)
 - Of settings that are tried in turn, each defaults to the next, and only the last to the written-out value.
 - A value that's made from several settings gives its default to each of them.
 - An empty default is a default: `os.getenv("PASSWORD", "")` is optional, unless the script then
-  converts it to a number or stops when it's empty.
+  stops when it's empty, converts it to a number or a date, opens it, or takes a part that it lacks.
+- A regular expression is taken not to match an empty default.
 - If a value is converted in several ways, the strictest type is shown, and each is checked.
 - Paths and web addresses are labeled, but not checked.
 - Numbers have to be in ASCII digits, and JSON can't have `NaN`, though Python allows more.

@@ -17,8 +17,11 @@ fn attempt_at(forest: Forest, id: NodeId) -> read Attempt {
 }
 
 fn names(handler: Handler, exception: Str) -> Bool {
-  handler.exceptions.has(exception)
-    or (exception == "KeyError" and handler.exceptions.has("LookupError"))
+  handler.exceptions.any(name => {
+    name == exception
+      or (name == "LookupError" and exception is "KeyError" | "IndexError")
+      or (name is "OSError" | "IOError" and exception == "FileNotFoundError")
+  })
 }
 
 fn catches_all(handler: Handler) -> Bool {

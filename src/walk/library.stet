@@ -83,6 +83,10 @@ fn Walker.call_library(edit self, name: Str, arguments: Arguments) -> Value {
       @boolean(@without(@path, has_false))
     }
     "map" if arguments.positional is [function, items] => @map_items(function, @contents(items))
+    "filter" if arguments.positional is [test, items] and only_literal(test) == :null => {
+      all = @contents(items)
+      @new_list(Contents { ..all, items: all.items.map(item => @within(item, @truth(item))) })
+    }
     "isinstance" if arguments.positional is [value, class] => @is_instance(value, class)
     "object" => [Case { when: @path, shape: :unknown, identity: :new_object(@visits) }]
     "typing.cast" if arguments.positional is [_, [case]] and @is_marker(case) => [case]
@@ -95,7 +99,11 @@ fn Walker.call_library(edit self, name: Str, arguments: Arguments) -> Value {
       _ = @refuse_none(arguments.get(0) else [])
       @unknown()
     }
-    else => @call_unknown(arguments)
+    "re.compile" => {
+      _ = @call_unknown(arguments)
+      @certain(:external("re.compile()"))
+    }
+    else => @call_with_text(owner, method, arguments)
   }
 }
 
@@ -128,24 +136,29 @@ fn is_tidying(method: Str, arguments: Arguments) -> Bool {
   text_step(method, arguments.positional) is some(step) and step.is_tidying()
 }
 
-// It matters that an empty default stays empty, since a script may go on to stop at that.
-fn keeps_empty(method: Str) -> Bool {
-  method is "title" | "capitalize" | "encode" | "decode" | "removeprefix" | "removesuffix"
-    | "splitlines"
-}
-
 fn Walker.call_text_method(edit self, text: Case, method: Str, arguments: Arguments) -> Value {
   if text_step(method, arguments.positional) is some(step) { return @apply_case(text, step) }
   if method == "format" { return @format_method(text, arguments) }
-  if only_text([text]) == "" and keeps_empty(method) {
-    return match method {
-      "encode" | "splitlines" => of_class([text], :other)
-      "decode" => of_class([text], none)
-      else => [text]
-    }
+  if only_text([text]) == "" and @method_of_empty(text, method, arguments) is some(value) {
+    return value
+  }
+
+  if @text_tests(method, arguments) is some(tests) {
+    var is_true = no
+    for test in tests { is_true = @either(is_true, @truth(@apply_case(text, test))) }
+    return @answer_about(text, is_true)
   }
 
   @escape_case(text)
   unknown = @call_unknown(arguments)
   if method == "join" { @certain(:built([])) } else { unknown }
+}
+
+// Returns the tests that a call such as `startswith(("a", "b"))` tries in turn.
+fn Walker.text_tests(edit self, method: Str, arguments: Arguments) -> List<Step>? {
+  if method is not "startswith" | "endswith" { return none }
+  [[choices]] = arguments.positional else return none
+  items = try @exact_items(choices)
+  tests = items.filter_map(item => text_step(method, [item]))
+  if tests.size == items.size { tests } else { none }
 }

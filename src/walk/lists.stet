@@ -117,6 +117,7 @@ fn Walker.unpack(edit self, targets: [Argument], value: Value) {
   }
 
   _ = @each_case(value, (walker, case) => {
+    walker.expect_items(case, targets.count(target => target is :plain(_)), "ValueError")
     items = walker.exact_items(case) else []
     is_exact = items.size == targets.size and targets.all(target => target is :plain(_))
     if not is_exact { walker.escape_case(case) }
@@ -130,10 +131,12 @@ fn Walker.unpack(edit self, targets: [Argument], value: Value) {
 }
 
 fn Walker.item_at(edit self, list: Case, index: Value) -> Value {
-  if only_literal(index) is some(:integer(at))
-      and @exact_items(list) is some(items)
-      and items.get(if at < 0 { items.size + at } else { at }) is some(item) {
-    return item
+  if only_literal(index) is some(:integer(at)) {
+    @expect_items(list, if at < 0 { -at } else { at.saturating_add(1) }, "IndexError")
+    if @exact_items(list) is some(items)
+        and items.get(if at < 0 { items.size + at } else { at }) is some(item) {
+      return item
+    }
   }
 
   @consume([[list], index])
