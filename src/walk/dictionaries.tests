@@ -1,4 +1,4 @@
-import ../helpers { needs, sheet_of_all, summary }
+import ../helpers { defaults, needs, sheet_of_all, summary }
 
 test "each entry is followed by itself" {
   build = each(
@@ -46,4 +46,10 @@ test "nor does a function that a library may never call" {
     == "A required"
   expect needs("a = os.getenv('A')\ndef f():\n  global a\n  a = 'x'\non_signal(f)\nsend(a)")
     == "A required"
+}
+
+test "a table of defaults may be merged with the environment" {
+  source = "D = \{'A': 'x'}\nc = " + each("\{**D, **os.environ}", "dict(D, **os.environ)")
+  expect defaults(source + "\nsend(c['A'])") == "'x' at 2"
+  expect needs(source + "\nsend(c['A'], c['B'])") == "A optional; B required"
 }
