@@ -51,6 +51,9 @@ READS = [
     "<os.getenv({N}, {D} if late() else {E})>", "<(os.getenv({N}) or ({D} if late() else {E}))>",
     "by_test({N}, {D} if late() else {E}, {F})",
     "<os.getenv({N}, os.environ['OTHER'] if late() else {D})>",
+    "<{{**{{{N}: {D}}}, **os.environ}}[{N}]>", "<dict({{{N}: {D}}}, **os.environ).get({N})>",
+    "<{{{N}: {D}, **os.environ.copy()}}.copy()[{N}]>", "<{{**os.environ, 'UNREAD': {D}}}[{N}]>",
+    "(e := dict(os.environ), e.setdefault({N}, {D}), <e[{N}]>)[2]",
     "(v := os.getenv({N}, ''), use(v), <(v or {D})>)[2]",
 ]
 
