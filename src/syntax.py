@@ -217,6 +217,9 @@ class Lowering(ast.NodeVisitor):
                 self.note_import(valid_text(module), level=len(name) - len(module))
                 if name == "os" or (name.isidentifier() and len(node.args) == 1 and not node.keywords):
                     return self.add(Form.imported(name, 0))
+        match node:
+            case ast.Call(func=ast.Name(id="dict"), args=[first], keywords=[ast.keyword(arg=None, value=second)]):
+                return self.visit(ast.Dict([None, None], [first, second]))
         match node.func:
             case ast.Attribute(value=ast.Constant(value=str(pattern)), attr="format"):
                 strict = strict_fields(pattern)

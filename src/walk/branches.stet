@@ -170,7 +170,8 @@ fn Walker.is_ordered(edit self, left: Value, b: Case, order: Order, flipped: Ord
 
 fn Walker.is_member(edit self, item: Value, container: Case) -> Value {
   match container.shape {
-    :external(name) if is_environment(name) => @each_name(item, (walker, key) => walker.is_set(key))
+    :external(name) if is_environment(name) =>
+      @each_name(item, (walker, key) => walker.is_set(name, key))
     :constant(_) | :reading(_, _) if only_text(item) is some(piece) =>
       @apply_case(container, :contains(piece))
     :object(id) if @objects[id].kind is :list | :dictionary => @is_item(item, container)
@@ -178,7 +179,7 @@ fn Walker.is_member(edit self, item: Value, container: Case) -> Value {
   }
 }
 
-fn Walker.is_set(edit self, name: Str) -> Value {
+fn Walker.is_set(edit self, owner: Str, name: Str) -> Value {
   @add_use(@add_lookup(name), [:exists])
-  @boolean(@either(@seen.is_set(name), @coverage(@supplied_value(name))))
+  @boolean(@either(@seen.is_set(name), @coverage(@supplied_value(owner, name))))
 }

@@ -11,13 +11,8 @@ fn Walker.dictionary_in(self, case: Case) -> ObjectId? {
 
 // Builds a dictionary from entries, of which one with no key is a whole `**dictionary`.
 fn Walker.new_dictionary(edit self, entries: [(Value?, Value)]) -> Value {
-  is_copy = entries.any(((key, value)) => key is none and is_only_environment(value))
-  if is_copy {
-    for (_, value) in entries {
-      if not is_only_environment(value) { @escape(value) }
-    }
-
-    return @certain(:external(environment_copy))
+  if entries.any(((key, value)) => key is none and is_only_environment(value)) {
+    return @copy_environment(entries)
   }
 
   id = @add_object(Object { kind: :dictionary })

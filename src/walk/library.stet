@@ -93,7 +93,7 @@ fn Walker.call_library(edit self, name: Str, arguments: Arguments) -> Value {
     "exit" | "quit" | "sys.exit" | "os._exit" => @exit(arguments.get(0) else @constant(:null))
     "argparse.ArgumentParser" => @certain(:external("argparse.ArgumentParser()"))
     "argparse.ArgumentParser().error" | "os.abort" => @exit(@constant(:integer(2)))
-    "dotenv.dotenv_values" => @certain(:external(environment_copy))
+    "dotenv.dotenv_values" => @copy_environment([])
     "print" => @unknown()
     "sys.stderr.write" | "sys.stdout.write" => {
       _ = @refuse_none(arguments.get(0) else [])

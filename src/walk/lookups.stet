@@ -3,11 +3,16 @@ part of walk
 
 const environment = "os.environ"
 
-// A copy has the same settings, but writing to it doesn't change the original.
-const environment_copy = "os.environ.copy()"
+// A copy has the same settings, but writing to it doesn't change the original. Its name says which
+// dictionary holds what has been put in it.
+fn copy_name(own_entries: ObjectId) -> Text { "os.environ.copy({own_entries})" }
+
+fn own_entries_of(name: Str) -> ObjectId? {
+  (try (try name.strip_prefix("os.environ.copy(")).strip_suffix(")")).to_int()
+}
 
 fn is_environment(name: Str) -> Bool {
-  name is "os.environb" or name == environment or name == environment_copy
+  name is "os.environb" or name == environment or own_entries_of(name) is not none
 }
 
 // Whether this is the environment, or a function that reads it.
@@ -16,7 +21,34 @@ fn reads_environment(name: Str) -> Bool {
 }
 
 fn is_only_environment(value: Value) -> Bool {
-  value is [Case { shape: :external(name), .. }] and is_environment(name)
+  not value.is_empty() and value.all(case => case.shape is :external(name) and is_environment(name))
+}
+
+// Stands for `{**defaults, **os.environ, "A": "x"}`, which takes entries as `new_dictionary` does.
+fn Walker.copy_environment(edit self, entries: [(Value?, Value)]) -> Value {
+  id = @add_object(Object { kind: :dictionary })
+  for (key, value) in entries {
+    if key is not none or not is_only_environment(value) {
+      @escape(value)
+      @update(id, [(key, value)])
+      continue
+    }
+
+    for name, fallback in copy @objects[id].slots {
+      _ = @only_where(@coverage(fallback), walker => {
+        walker.store(id, name, walker.look_up(environment, walker.constant(:text(name)), fallback))
+        []
+      })
+    }
+
+    for case in value {
+      if case.shape is :external(name) and own_entries_of(name) is some(other) {
+        @put_all(id, [Case { when: case.when, shape: :object(other) }])
+      }
+    }
+  }
+
+  @certain(:external(copy_name(id)))
 }
 
 // Calls `action` with each name that `key` may be.
@@ -55,9 +87,9 @@ fn Walker.add_use(edit self, lookup: LookupId, take taken: List<Step>) {
 }
 
 // With no `fallback`, an absent setting raises KeyError.
-fn Walker.look_up(edit self, key: Value, fallback: Value?) -> Value {
+fn Walker.look_up(edit self, owner: Str, key: Value, fallback: Value?) -> Value {
   @each_name(key, (walker, name) => {
-    var value = walker.supplied_value(name)
+    var value = walker.supplied_value(owner, name)
     is_external = walker.without(yes, walker.coverage(value))
     walker.merge(
       edit value,
@@ -68,7 +100,12 @@ fn Walker.look_up(edit self, key: Value, fallback: Value?) -> Value {
 }
 
 // The script sets a variable itself, so later lookups don't see the settings file.
-fn Walker.supply(edit self, key: Value, value: Value) {
+fn Walker.supply(edit self, owner: Str, key: Value, value: Value) {
+  if own_entries_of(owner) is some(id) {
+    @escape(value)  // A copy is usually for a child process.
+    return @put(id, key, value)
+  }
+
   text = @refuse_none(value)
   name = only_text(key) else return @escape(text)
   @store(@supplied, name, text)
@@ -81,9 +118,10 @@ fn Walker.supply(edit self, key: Value, value: Value) {
 
 // A program that sets a variable for another script may only be a test or a demo of it, so that
 // script may also run without.
-fn Walker.supplied_value(edit self, name: Str) -> Value {
+fn Walker.supplied_value(edit self, owner: Str, name: Str) -> Value {
   is_for_another = @suppliers.get(name) is some(script) and script != @place_naming(name).script
-  @within(@slot(@supplied, name), if is_for_another { @maybe() } else { @path })
+  value = @within(@slot(@supplied, name), if is_for_another { @maybe() } else { @path })
+  if own_entries_of(owner) is some(id) { @or_else(@slot(id, name), value) } else { value }
 }
 
 fn Walker.look_up_name(edit self, name: Str, fallback: Value?) -> Value {
@@ -132,15 +170,15 @@ fn Walker.add_fault(edit self, lookup: LookupId, reason: Reason) {
 fn Walker.call_environment(edit self, owner: Str, method: Str, arguments: Arguments) -> Value {
   key = arguments.get(0, "key") else @unknown()
   match method {
-    "get" => @look_up(key, arguments.get(1, "default") else @constant(:null))
-    "pop" => @look_up(key, arguments.get(1, "default"))
+    "get" => @look_up(owner, key, arguments.get(1, "default") else @constant(:null))
+    "pop" => @look_up(owner, key, arguments.get(1, "default"))
     "setdefault" if arguments.get(1) is some(fallback) => {
-      value = @look_up(key, fallback)
-      if owner == environment { @supply(key, value) }
+      value = @look_up(owner, key, fallback)
+      @supply(owner, key, value)
       value
     }
     "update" => @call_unknown(arguments)
-    "copy" => @certain(:external(environment_copy))
+    "copy" => @copy_environment([(none, @certain(:external(owner)))])
     else => {
       @add_gap(:all_settings)
       @call_unknown(arguments)
@@ -160,7 +198,7 @@ fn Walker.expand_variables(edit self, value: Value) -> Value {
       name = rest[..rest.skip(0, name_characters)]
       if name.is_empty() { continue }
       key = @within(@constant(:text(name)), case.when)
-      ingredients.append(@to_text(@look_up(key, @constant(:null))))
+      ingredients.append(@to_text(@look_up(environment, key, @constant(:null))))
     }
   }
 

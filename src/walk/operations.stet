@@ -115,7 +115,7 @@ fn Walker.attribute(edit self, owner: Value, name: Str) -> Value {
 
 fn Walker.subscript(edit self, owner: Value, key: Value) -> Value {
   @each_case(owner, (walker, case) => match case.shape {
-    :external(name) if is_environment(name) => read_from(name, walker.look_up(key, none))
+    :external(name) if is_environment(name) => read_from(name, walker.look_up(name, key, none))
     :constant(:null) => walker.crash(case.origin, "TypeError")
     :object(id) if walker.objects[id].kind is :dictionary => walker.required_entry(id, key)
     else => walker.item_at(case, key)
@@ -125,7 +125,7 @@ fn Walker.subscript(edit self, owner: Value, key: Value) -> Value {
 fn Walker.assign_item(edit self, owner: Value, key: Value, value: Value) {
   _ = @each_case(@refuse_none(owner), (walker, case) => {
     match case.shape {
-      :external(name) if name == environment => walker.supply(key, value)
+      :external(name) if is_environment(name) => walker.supply(name, key, value)
       :object(id) if walker.objects[id].kind is :dictionary => walker.put(id, key, value)
       :object(id) if walker.objects[id].kind is :list => {
         walker.lose_track(id)
