@@ -191,3 +191,11 @@ test "an empty default doesn't excuse a setting if the script fails on it" {
   )
   expect needs("a = os.getenv('A', '')\n" + use) == "A required"
 }
+
+test "an exit code counts however it gets out" {
+  source = each(
+    "async def main(): return 0 if os.getenv('A') else 1\nsys.exit(asyncio.run(main()))",
+    "p = argparse.ArgumentParser()\nif not os.getenv('A'): p.exit(1, 'set A')",
+  )
+  expect needs(source) == "A required"
+}
