@@ -93,6 +93,12 @@ fn Walker.call_library(edit self, name: Str, arguments: Arguments) -> Value {
     "exit" | "quit" | "sys.exit" | "os._exit" => @exit(arguments.get(0) else @constant(:null))
     "argparse.ArgumentParser" => @certain(:external("argparse.ArgumentParser()"))
     "argparse.ArgumentParser().error" | "os.abort" => @exit(@constant(:integer(2)))
+    "argparse.ArgumentParser().exit" => @exit(arguments.get(0, "status") else @constant(:null))
+    "asyncio.get_event_loop" | "asyncio.new_event_loop" => @certain(:external("asyncio.loop()"))
+
+    // The walk has already run the coroutine, where it was called.
+    "asyncio.run" | "asyncio.loop().run_until_complete" if arguments.get(0) is some(outcome) =>
+      outcome
     "dotenv.dotenv_values" => @copy_environment([])
     "print" => @unknown()
     "sys.stderr.write" | "sys.stdout.write" => {
