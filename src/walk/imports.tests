@@ -47,3 +47,12 @@ test "a module may be imported by a call" {
   found = sheet_of_all([("config.py", "def need(n): return os.environ[n]"), ("a.py", main)])
   expect summary(found) == "A required"
 }
+
+test "an old copy of a module in another folder doesn't stand in for the one that's used" {
+  found = sheet_of_all([
+    ("backup/config.py", "T = os.getenv('T', 'x')"),
+    ("jobs/a.py", "sys.path.append('../lib')\nimport config\nsend(config.T)"),
+    ("lib/config.py", "T = os.getenv('T')"),
+  ])
+  expect summary(found) == "T required"
+}
