@@ -26,6 +26,7 @@ Finding scripts
 - A folder is searched for `.py` and `.pyw` files, and files with no extension and a Python `#!` line.
 - Hidden names, links to folders, `venv`, `site-packages`, `node_modules` and `__pycache__` are skipped.
 - A script that another imports counts only when it's imported, unless it mentions `"__main__"`.
+- If no script around the importer has a module's name, each script elsewhere that has it may be meant.
 - A script that isn't Python 3, or has too many paths to follow, is reported, and the others are still read.
 
 What's required

@@ -108,12 +108,24 @@ fn Walker.run_module(edit self, script: Int, object: ObjectId, name: Str) {
 
 fn Walker.import_module(edit self, name: Str, level: Int) -> Value {
   @note_risk(@path)
-  folder = @import_root(@forest.nodes[@at].script, name, level) else {
+  folders = @import_roots(@forest.nodes[@at].script, name, level)
+  if folders.is_empty() {
     if level > 0 or reads_settings_itself(name.cut('.').0) { @add_gap(:other_code) }
     return @certain(:external(name))
   }
 
-  var path = folder
+  var module = List<Case>(), left = @path
+  for at, folder in folders {
+    is_meant = if at == folders.size - 1 { left } else { @both(left, @maybe()) }
+    @merge(edit module, @only_where(is_meant, walker => walker.import_from(folder, name)))
+    left = @without(left, is_meant)
+  }
+
+  module
+}
+
+fn Walker.import_from(edit self, folder: Str, name: Str) -> Value {
+  var path = Text(folder)
   if name.is_empty() { return @load(path) }
   var module = List<Case>()
   for part in name.split('.') {
@@ -124,36 +136,35 @@ fn Walker.import_module(edit self, name: Str, level: Int) -> Value {
   module
 }
 
-// Returns the folder among the scripts that a module's name starts from. Scripts often add to
-// sys.path, so if there's none around the importing script, any other will do.
-fn Walker.import_root(self, script: Int, name: Str, level: Int) -> Text? {
+// Returns the folders among the scripts that a module's name may start from. Scripts often add to
+// sys.path, so if there's none around the importing script, it may be any other.
+fn Walker.import_roots(self, script: Int, name: Str, level: Int) -> List<Text> {
   relative = name.replace(".", "/")
   importer = @script_names[script]
   var folder = folder_of(importer)
   for _ in 1..level { folder = folder_of(folder) }
   if level > 0 {
-    return if @module_paths.has(inside(folder, relative)) { Text(folder) } else { none }
+    return if @module_paths.has(inside(folder, relative)) { [Text(folder)] } else { [] }
   }
 
-  if name.cut('.').0 is "os" | "sys" | "logging" | "json" | "argparse" | "dataclasses" {
-    return none
-  }
+  if name.cut('.').0 is "os" | "sys" | "logging" | "json" | "argparse" | "dataclasses" { return [] }
 
   loop {
     path = inside(folder, relative)
-    if @module_paths.has(path) and path != module_path(importer) { return Text(folder) }
+    if @module_paths.has(path) and path != module_path(importer) { return [Text(folder)] }
     if folder.is_empty() { break }
     folder = folder_of(folder)
   }
 
+  var roots = List<Text>()
   for path, other in @module_paths {
     is_other_script = other is not none and path != module_path(importer)
     if is_other_script and path.strip_suffix("/{relative}") is some(root) {
-      return if root.is_empty() { "/" } else { Text(root) }
+      roots.push(if root.is_empty() { "/" } else { Text(root) })
     }
   }
 
-  none
+  roots
 }
 
 // Returns each module's script. A folder is a module too, and may have none.
@@ -245,7 +256,8 @@ fn Walker.has_all_of(self, wanted: Import) -> Bool {
 }
 
 fn Walker.path_of(self, wanted: Import, module: Str) -> Text? {
-  inside(try @import_root(wanted.script, module, wanted.level), module.replace(".", "/"))
+  roots = @import_roots(wanted.script, module, wanted.level)
+  inside(try roots.first(), module.replace(".", "/"))
 }
 
 // A folder that wasn't searched may have an __init__.py that wasn't named.
