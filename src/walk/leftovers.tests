@@ -35,3 +35,12 @@ test "an unused helper isn't a gap just because another script uses its own copy
   helper = "def need(n): return os.environ[n]\n"
   expect summary(sheet_of_all([("a.py", helper), ("b.py", helper + "need('A')")])) == "A required"
 }
+
+test "code or text that's only known when the script runs may read settings" {
+  expect needs("exec(open('settings.cfg').read())") == "other_code at a.py:1"
+  expect needs("os.path.expandvars(open('config.yml').read())") == "computed_name at a.py:1"
+}
+
+test "the environment may be read under other names" {
+  expect needs(each("posix.environ[b'A']", "send(dotenv.get_key('.env', 'A'))")) == "A required"
+}
