@@ -8,7 +8,8 @@
   `post(url).status_code == 200`?** Here it is, since that can't be told from converting the value. The
   "" of `os.getenv("HOOK", "")` is shown beside it, so the two are said to conflict.
 - **Should `exec`, `eval`, or `expandvars` of text that's only known at run time, stop a file from being
-  called good?** Rule 5 could be read that way. Here they don't, since nothing could clear the report.
+  called good?** Here they do, by rule 5, unless the text is a setting's own value. Nothing that I put in
+  my file can clear that report.
 
 ## Rules that must always hold
 1. Nothing that I wrote in my settings file is ever copied into a report.

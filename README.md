@@ -67,7 +67,7 @@ That rule goes by names, and doesn't look at the files that you left out. These 
 - So is a neighbor with the same name as a script that you named in another folder, and a package's
   `__init__.py` if you named the module that's imported from the package.
 - `import_module` and `__import__` count only if the name is written out in the call. Code that's run
-  by `exec`, or as another program, doesn't count.
+  as another program doesn't count.
 
 ### What counts as a default
 
@@ -167,4 +167,4 @@ The scripts in test/ compare the tool with what Python really does:
 | positions.py | That a lookup is found in every kind of statement and expression |
 | left_out.py | The imports that are listed, and the files that Python loads |
 
-The analysis can't see inside libraries, `exec` or `eval`, and when in doubt it leans toward "required".
+The analysis can't see inside libraries, and when in doubt it leans toward "required".

@@ -114,7 +114,7 @@ fn Walker.peek(edit self, id: NodeId) -> Shape? fails TooComplex {
     :variable(name) if not @objects[@scope].slots.has(name) => return :external(name)
     :variable(name) => @slot(@scope, name)
     :attribute(owner, name) => match try @peek(owner) {
-      :external(prefix) => return :external("{prefix}.{name}")
+      :external(prefix) => return :external(external_name(prefix, name))
       :object(object) => @member(object, name)
       else => return none
     }

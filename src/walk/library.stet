@@ -55,6 +55,18 @@ fn Walker.call_library(edit self, name: Str, arguments: Arguments) -> Value {
   match name {
     "os.getenv" => @call_environment(environment, "get", arguments)
     "os.getenvb" => @call_library("os.environb.get", arguments)
+    "dotenv.get_key" =>
+      @look_up(environment, arguments.get(1, "key_to_get") else @unknown(), @constant(:null))
+    "exec" | "eval" | "runpy.run_path" => {
+      is_hidden = name == "runpy.run_path" or (arguments.get(0) else []).any(case => {
+        @is_unseen_text(case)
+          or (only_text([case]) is some(code)
+            and (code.contains("environ") or code.contains("getenv")))
+      })
+
+      if is_hidden { @add_gap(:other_code) }
+      @call_unknown(arguments)
+    }
     "bool" if arguments.positional is [value] => @apply_truth(value, :to_boolean)
     "str" if arguments.positional is [value] => @to_text(value)
     "sorted" if arguments.keywords.is_empty() => {

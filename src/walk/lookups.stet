@@ -15,6 +15,16 @@ fn is_environment(name: Str) -> Bool {
   name is "os.environb" or name == environment or own_entries_of(name) is not none
 }
 
+// Returns the usual name of an attribute of something from outside the scripts.
+fn external_name(owner: Str, attribute: Str) -> Text {
+  match (owner, attribute) {
+    (_, "os") => "os"  // Any module that imports it has it.
+    ("posix", "environ") => "os.environb"
+    ("nt", "environ") => environment
+    else => "{owner}.{attribute}"
+  }
+}
+
 // Whether this is the environment, or a function that reads it.
 fn reads_environment(name: Str) -> Bool {
   name is "os.getenv" | "os.getenvb" or is_environment(name) or is_environment(name.cut_last('.').0)
@@ -188,8 +198,20 @@ fn Walker.call_environment(edit self, owner: Str, method: Str, arguments: Argume
 
 const name_characters = ascii_set_where(c => c is 'A'..='Z' | 'a'..='z' | '0'..='9' | '_')
 
+// Whether this text is neither written out in the scripts nor a setting's own value.
+fn Walker.is_unseen_text(self, case: Case) -> Bool {
+  if case.shape is :constant(_) | :reading(_, _) { return false }
+  if case.shape is :argument { return not @is_in_unused_helper }
+  lookups = @sources_of([case]).keys().filter_map(source => {
+    if source is :setting(lookup) { some(lookup) } else { none }
+  })
+
+  lookups.is_empty() or lookups.any(lookup => @worked_with.has(lookup))
+}
+
 // Stands for `os.path.expandvars`, which leaves a `$NAME` as it is if the setting is absent.
 fn Walker.expand_variables(edit self, value: Value) -> Value {
+  if value.any(case => @is_unseen_text(case)) { @add_gap(:computed_name) }
   var ingredients = copy value
   for case in value {
     :constant(:text(text)) = case.shape else continue

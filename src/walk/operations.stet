@@ -104,7 +104,7 @@ fn Walker.call_unknown(edit self, arguments: Arguments) -> Value {
 fn Walker.attribute(edit self, owner: Value, name: Str) -> Value {
   @each_case(owner, (walker, case) => match case.shape {
     :external("super()") => walker.super_attribute(name)
-    :external(prefix) => walker.certain(:external("{prefix}.{name}"))
+    :external(prefix) => walker.certain(:external(external_name(prefix, name)))
     :constant(:null) => walker.crash(case.origin, "AttributeError")
     :object(id) if walker.objects[id].kind is :module => walker.module_attribute(id, name)
     :object(id) => walker.object_attribute(id, name)
@@ -116,6 +116,7 @@ fn Walker.attribute(edit self, owner: Value, name: Str) -> Value {
 fn Walker.subscript(edit self, owner: Value, key: Value) -> Value {
   @each_case(owner, (walker, case) => match case.shape {
     :external(name) if is_environment(name) => read_from(name, walker.look_up(name, key, none))
+    :external("sys.modules") if only_text(key) == "os" => walker.certain(:external("os"))
     :constant(:null) => walker.crash(case.origin, "TypeError")
     :object(id) if walker.objects[id].kind is :dictionary => walker.required_entry(id, key)
     else => walker.item_at(case, key)
