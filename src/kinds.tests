@@ -8,6 +8,8 @@ test "a type is inferred from what's done with the value" {
     ("if a == 'localhost': connect(a)", "text"),
     ("if not a: exit(1)", "text"),
     ("def number(x): return int(x.strip())\nnumber(a)", "a whole number"),
+    ("int(a, 10)", "a whole number"),
+    ("int(a, base=16)", "text"),
     ("float(a) * 2", "a number"),
     ("int(float(a))", "a number"),
     ("float(a), int(a)", "a whole number"),
