@@ -60,7 +60,7 @@ READS = [
 CONVERSIONS = [
     "V", "V.strip()", "int(V)", "int(V.strip())", "max(1, int(V))", "timedelta(days=int(V))", "float(V)",
     "json.loads(V)", "Path(V)", "V.split(',')", "[int(p) for p in V.split(',') if p.strip()]",
-    "[float(p) for p in V.split()]",
+    "[float(p) for p in V.split()]", "int(V, 10)", "int(V, base=10)", "json.loads(V, strict=True)",
 ]
 
 # Every conversion accepts these, and makes something different of each.
