@@ -83,6 +83,7 @@ Types and defaults (README.md says what counts as a default)
 - A regular expression is taken not to match an empty default.
 - If a value is converted in several ways, the strictest type is shown, and each is checked.
 - Paths and web addresses are labeled, but not checked.
+- A number in a base other than 10 is shown as text, and isn't checked.
 - Numbers have to be in ASCII digits, and JSON can't have `NaN`, though Python allows more.
 - A blank part of a list, as in `1,,2`, isn't converted, since scripts usually skip those.
 - Defaults such as `"25"` and `25`, or `"no"` and `False`, don't conflict.

@@ -36,7 +36,9 @@ fn Walker.call_library(edit self, name: Str, arguments: Arguments) -> Value {
   }
 
   if owner == "logging" and is_logging(method) { return @unknown() }
-  if conversion(name) is some(step) and arguments.positional is [value] {
+  is_decimal = name != "int"
+    or arguments.get(1, "base").map(base => only_literal(base) == :integer(10)) != false
+  if conversion(name) is some(step) and is_decimal and arguments.get(0) is some(value) {
     converted = @apply(value, step)
     if step is not :to_number { return converted }
     return of_class(converted, if name == "float" { :float } else { :other })
