@@ -107,3 +107,12 @@ test "and wherever it's defined" {
   ])
   expect summary(found) == "A required; B optional"
 }
+
+test "a script's own decorator doesn't call what it wraps" {
+  logged = each(
+    "def logged(f):\n  @functools.wraps(f)\n  def w(*a): return f(*a)\n  return w\n",
+    "class logged:\n  def __init__(s, f): s.f = f\n  def __call__(s, *a): return s.f(*a)\n",
+  )
+  source = "@logged\ndef need(n): return os.environ[n]\nif os.getenv('SMS'): need('T')"
+  expect needs(logged + source) == "SMS optional; T when SMS is filled in"
+}
