@@ -26,6 +26,14 @@ JOBS = [
     "class Jobs:\n  @staticmethod\n  @register\n  def run(): BODY\njob = Jobs.run",
 ]
 
+WRAPPERS = [
+    "def logged(f): return lambda: f()",
+    "def logged(f):\n  @functools.wraps(f)\n  def inner(*a, **k): return f(*a, **k)\n  return inner",
+    "def logged(f): return functools.wraps(f)(lambda: f())",
+    "def logged(f): return functools.update_wrapper(lambda: f(), f)",
+    "class logged:\n  def __init__(self, f): self.f = f\n  def __call__(self): return self.f()",
+]
+
 ALSO = ["", "if os.getenv('OTHER'): job()"]
 
 failing, coping = [], []
@@ -40,6 +48,10 @@ for other in ["a.py", "z.py"]:
 # A decorator that only wraps a function doesn't call it, and nothing is registered on a path that's not taken.
 for wrapper in ["cache", "lru_cache(maxsize=1)", "wraps(print)"]:
     coping.append(f"import functools\n@functools.{wrapper}\ndef job(): os.environ['NAME']\nif os.getenv('OTHER'): job()")
+for wrapper, (before, body, after) in itertools.product(WRAPPERS, USES):
+    start = f"import functools\n{wrapper}\n{before}\n@logged\ndef job(): {body}\n{after}\n"
+    failing.append(start + "job()")
+    coping.append(start + "if os.getenv('OTHER'): job()")
 for (before, body, after), job in itertools.product(USES, JOBS):
     indented = job.replace("BODY", body).replace("\n", "\n  ")
     coping.append("\n".join([before, f"if os.getenv('OTHER'):\n  {indented}", after, "serve()"]))
