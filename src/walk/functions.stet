@@ -63,6 +63,8 @@ fn Walker.decorate(edit self, written: NodeId, defined: NodeId) -> Value {
   @each_case(decorator, (walker, case) => match case.shape {
     :function(_) => walker.call([case], Arguments { positional: [definition] })
     :external(name) if binding_of(name) is some(binding) => walker.rebind(definition, binding)
+    :object(id) if walker.objects[id].kind is :class and walker.defines(id, "__call__") =>
+      definition
     else => {
       if not only_wraps(walker.forest, written) { walker.hand_over(definition) }
       definition

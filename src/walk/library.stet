@@ -80,6 +80,8 @@ fn Walker.call_library(edit self, name: Str, arguments: Arguments) -> Value {
       @new_list(@contents(arguments.get(0) else []))
     "dict" => @new_dictionary(entries_in(arguments))
     "os.path.expandvars" if arguments.positional is [text] => @expand_variables(@refuse_none(text))
+    "functools.wraps" => @certain(:external("functools.wraps()"))
+    "functools.wraps()" | "functools.update_wrapper" if arguments.get(0) is some(wrapper) => wrapper
     "super" => @certain(:external("super()"))
     "dataclasses.field" => @field_default(arguments)
     "getattr" if arguments.positional is [object, key, ..] =>
