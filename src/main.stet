@@ -80,11 +80,12 @@ fn run(command: Command) -> Exit {
 }
 
 fn check_file(path: Path, named: [cli.File]) -> Exit {
-  // All that's printed is the report, which is written from the sheet and the findings alone.
+  // The report is printed, and nothing else. It's written from the sheet and the findings alone.
   claim before io.write_stdout(text) {
     any review.findings(known, _) returned found { text == report.render(known, found).bytes }
   }
 
+  claim if succeeds { io.write_stdout returned _ }
   claim never uses Stdout except [io.write_stdout]
   claim never uses Log
 

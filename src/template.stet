@@ -18,6 +18,11 @@ table heading(requirement: Requirement) -> Str {
 fn entry(setting: Setting) -> List<Text> {
   claim every line in describe.prefixed("# ", describe.setting_lines(setting)) { result.has(line) }
 
+  // It ends with the line to fill in, which is left active just if the setting is always required.
+  claim result.last() is some(line)
+    and line
+      == if setting.requirement() is :required { "{setting.name}=" } else { "#{setting.name}=" }
+
   var lines: List<Text> = [""]
   lines.append(describe.prefixed("# ", describe.setting_lines(setting)))
   lines.push(
