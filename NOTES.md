@@ -1,6 +1,16 @@
 # Notes
 
 ## Open questions about the spec
+- **Does a script cope if it prints "TOKEN is missing" and then calls `sys.exit()`?** Here it does, since
+  that exits with 0, like a script whose feature is turned off. So a file without TOKEN is called good,
+  and nothing is sent. Otherwise every switch that skips some work would be required.
+- **Should a link to a folder be reported?** Here it's skipped without a word, so the settings of the
+  scripts behind it are missed unless I name it too. A link to a script that's missing, or outside the
+  folder, stops the command with 2.
+- **Should a lone script's `import secrets` be reported?** Here it isn't, since that's also a standard
+  module, so the settings in a neighbor called secrets.py are missed unless I name the folder.
+- **Is `PORT=auto` a problem if the script catches the `ValueError` and uses 25?** Here it is, since the
+  script would ignore it. The alternative is a warning.
 - **Does `auth = Login(user) if user else None` cope, if that None then goes to a library?** Here it
   does, since many libraries want one, unless it's used as a path or comes from a helper that's given
   the setting's name. With `int(user)` in place of `Login(user)`, the setting is required.

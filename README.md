@@ -118,7 +118,7 @@ finish. **Finding things in the scripts is only tested,** so if a lookup, a fail
 missed there, no proof brings it back.
 
 **Proved,** of whatever was found:
-- Every setting that's looked up has its entry in the listing and in the template.
+- Every setting that's looked up has its entry in the listing, and a line for its value in the template.
 - Wherever a lookup fails for lack of a setting, or a script stops and that setting is blamed, the sheet
   says that it's needed. No such case is lost as the conditions are combined and simplified. A setting
   is described as "Optional." just if the sheet has no case in which it's needed.
@@ -129,11 +129,11 @@ missed there, no proof brings it back.
   exception is an empty default that wasn't seen in use, if the same lookup has another that's shown.
 - Every place where the scripts may read more is in the listing and the report, and no command then
   exits with 0.
-- The check prints only its report, which is written from the sheet and the findings. Two files get the
-  same findings if they give the same answers to these questions, however else their values differ:
-  which line sets each name; whether a value is empty or has a `${…}`; whether a switch's word means
-  yes or no; how each of the scripts' own tests and conversions comes out; and which lines are
-  malformed, repeated or unknown, with the nearest known name. So the report can show that a script
+- The check prints its report and nothing else. That's written from the sheet and the findings. Two
+  files get the same findings if they give the same answers to these questions, however else their
+  values differ: which line sets each name; whether a value is empty or has a `${…}`; whether a switch's
+  word means yes or no; how each of the scripts' own tests and conversions comes out; and which lines
+  are malformed, repeated or unknown, with the nearest known name. So the report can show that a script
   refuses your value, but it's the same for any two passwords that the scripts only pass on.
 
 **Checked by the compiler:** the only way in which the command writes a file is to create a new one,
@@ -163,8 +163,22 @@ The scripts in test/ compare the tool with what Python really does:
 | with_imports.py | The same, for 120 programs whose scripts import each other |
 | types_and_defaults.py | The types, defaults, places, conflicts and refused values of 400 generated scripts |
 | conditions.py | How each kind of test of a value comes out, on many texts |
-| absent.py | Which uses of an absent setting raise an exception |
+| absent.py, empty.py | Which uses of an absent setting, or of an empty default, raise an exception |
+| undefined.py | The same, for a variable or an attribute that's only assigned if the setting is set |
+| exits.py, dropped_work.py | Which ways of exiting, and of catching an error, leave the work undone |
+| callbacks.py, round_trips.py | That a setting is needed if it's a library that calls the function or the method |
+| later_turns.py | That it's needed if only a later turn of a loop or a job uses it |
+| bystanders.py, namesakes.py | That a test, an unused function or a copy of a module doesn't excuse it |
+| readers.py | That each way of reading a setting is found, or else reported |
 | positions.py | That a lookup is found in every kind of statement and expression |
 | left_out.py | The imports that are listed, and the files that Python loads |
 
-The analysis can't see inside libraries, and when in doubt it leans toward "required".
+When in doubt, the analysis leans toward "required". But it can't see inside libraries, and it may
+miss these:
+- A library that stops the script, as `flask.abort` does, or that refuses an empty default in a way
+  that NOTES.md doesn't list.
+- A method that's seen to be called under some condition, and that a library also calls by itself, as
+  `Thread.start` calls `run`. Its settings are only asked for under that condition.
+- A use that's only reached once some state has changed twice, and an argument that's missing from
+  `f(**options)` for lack of a setting.
+- A value with too few parts, such as `host` for `host, port = value.split(":")`. The check passes it.
