@@ -53,3 +53,7 @@ test "characters are trimmed from either end" {
   expect on("/a//", [:trim("/", false, true)]) == :gives(:text("/a"))
   expect on("1,000", [:replace(",", ""), :to_integer]) == :gives(:integer(1000))
 }
+
+test "text that keeps growing isn't worked out" {
+  expect run(List.filled(24, Step.replace("a", "aa")), :text("a")) is :unknown
+}
