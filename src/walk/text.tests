@@ -1,4 +1,4 @@
-import ../helpers { needs }
+import ../helpers { needs, sheet_of }
 
 test "a name may be put together from parts" {
   name = each("p + '_A'", "f'\{p}_A'", "'%s_A' % p", "'\{}_\{}'.format(p, 'a').upper()")
@@ -33,4 +33,11 @@ test "text may be filled in from a dictionary" {
   expect needs(source + "print('%(a)s' % c)") == "A optional"
   expect needs(source + "send('%(a)s' % c)") == "A required"
   expect needs(each("'%(A)s' % os.environ", "partial(os.getenv, 'A')")) == "all_settings at a.py:1"
+}
+
+test "a default that keeps doubling is only said to be worked out" {
+  doubled =
+    each("x + x", "f'\{x}\{x}'", "'%s%s' % (x, x)", "'\{}\{}'.format(x, x)", "x.replace('a', 'aa')")
+  source = "x = 'a'\n" + "x = {doubled}\n".repeat(22) + "os.getenv('A', x)"
+  expect sheet_of(source).settings[0].defaults.all(default => default.fallback is :computed)
 }
