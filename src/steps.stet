@@ -29,6 +29,10 @@ pub type Step =
   | split(Text)  // at whitespace, if the separator is empty
   | each_part    // the steps after this apply to each part of a split
 
+// Text can double at each step, so it's only worked out up to the most that Linux allows a
+// variable.
+pub const max_text_size = 131_072
+
 // These turn text into much the same text.
 pub fn Step.is_tidying(self) -> Bool {
   self is :lower | :upper | :strip | :trim(_, _, _) | :replace(_, _)
@@ -154,7 +158,11 @@ fn apply_to_text(step: Step, text: Str) -> Outcome {
     :upper => :gives(:text(unicode.upper(text)))
     :strip => :gives(:text(unicode.trim(text)))
     :trim(characters, at_start, at_end) => :gives(:text(trim(text, characters, at_start, at_end)))
-    :replace(from, to) if not from.is_empty() => :gives(:text(text.replace(from, to)))
+    :replace(from, to) if not from.is_empty() => {
+      is_too_long = to.size > from.size
+        and text.count(from) > (max_text_size - text.size) / (to.size - from.size)
+      if is_too_long { :unknown } else { :gives(:text(text.replace(from, to))) }
+    }
     :length => :gives(:integer(text.char_count()))
     :to_integer | :to_number => parse_number(text, is_whole: step is :to_integer)
     :parse_boolean => {

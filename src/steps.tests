@@ -56,4 +56,7 @@ test "characters are trimmed from either end" {
 
 test "text that keeps growing isn't worked out" {
   expect run(List.filled(24, Step.replace("a", "aa")), :text("a")) is :unknown
+
+  longer = Step.replace("a".repeat(44), "a".repeat(140))
+  expect run(List.filled(56, longer), :text("a".repeat(44))) is :unknown
 }

@@ -52,7 +52,8 @@ fn Walker.join(edit self, left: Value, right: Value) -> Value {
 
 fn Walker.join_cases(edit self, a: Case, b: Case) -> Value {
   match (a.shape, b.shape) {
-    (:constant(:text(start)), :constant(:text(end))) => @constant(:text(start + end))
+    (:constant(:text(start)), :constant(:text(end)))
+      if start.size + end.size <= steps.max_text_size => @constant(:text(start + end))
     (:constant(:integer(x)), :constant(:integer(y))) if x.checked_add(y) is some(sum) => {
       // In a loop over unknown items, this one addition stands for any number of them.
       @or_unknown(
