@@ -278,3 +278,94 @@ test "nothing that's printed changes with a secret, however it's spelled" (
     expect ran == run_command("check two r.py") and ran.stdout.contains("Checked ")
   })
 }
+
+// Runs a command beside the script jobs/a.py and the settings file f.env.
+fn expect_output(arguments: Str, script: Str, settings: Str = "", code: u8 = 0, output: Str) {
+  with_files([("jobs/a.py", script), ("f.env", settings)], () => {
+    expect run_command(arguments) == CommandResult { exit_code: code, stdout: output }
+  })
+}
+
+test "a file isn't called good if a script gives up for want of a setting" with scenarios {
+  script = """
+    import os, sys, requests
+    token = os.getenv("TOKEN")
+    if not token:
+        print("TOKEN is missing")
+        sys.exit()
+    requests.post("https://example.org", headers=\{"Authorization": token})
+    """
+  expect_output("check f.env jobs", script, code: 1, output: """
+    Problem: TOKEN needs a value. Without it, jobs/a.py:5 ends the script early.
+    Checked 1 setting, and found 1 problem.
+
+    """)
+}
+
+test "returning from main is giving up, but returning from another function isn't" with scenarios {
+  script = """
+    import os, logging, requests
+    def notify(text):
+        hook = os.getenv("SLACK_HOOK")
+        if not hook:
+            return
+        requests.post(hook, json=\{"text": text})
+    def main():
+        token = os.getenv("TOKEN")
+        if not token:
+            logging.error("TOKEN is missing")
+            return
+        requests.get("https://example.org", headers=\{"Authorization": token})
+        notify("done")
+    if __name__ == "__main__":
+        main()
+    """
+  expect_output("list jobs", script, output: """
+    SLACK_HOOK
+      Type: a web address.
+      Optional.
+      Read at jobs/a.py:3.
+
+    TOKEN
+      Type: text.
+      Required. Without it, jobs/a.py:11 ends the script early.
+      Read at jobs/a.py:8.
+
+    Found 2 settings.
+
+    """)
+}
+
+test "a switch may end a script, which then needs nothing more" with scenarios {
+  script = """
+    import os, sys, smtplib
+    if os.getenv("SEND") != "1":
+        sys.exit(0)
+    host = os.getenv("SMTP_HOST", "")
+    if not host:
+        print("SMTP_HOST is missing")
+        exit(0)
+    smtplib.SMTP(host)
+    """
+  expect_output("list jobs", script, output: """
+    SEND
+      Type: yes or no; for yes, write "1".
+      Optional.
+      Read at jobs/a.py:2.
+
+    SMTP_HOST
+      Type: text.
+      Required when SEND is "1". Without it, jobs/a.py:7 ends the script early.
+      Default: "" at jobs/a.py:4.
+      Read at jobs/a.py:4.
+
+    Found 2 settings.
+
+    """)
+  expect_output(
+    "check f.env jobs",
+    script,
+    "SEND=0\n",
+    output: "Checked 2 settings, and found no problems.\n",
+  )
+}
