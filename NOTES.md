@@ -1,9 +1,9 @@
 # Notes
 
 ## Open questions about the spec
-- **Does a script cope if it prints "TOKEN is missing" and then calls `sys.exit()`?** Here it does, since
-  that exits with 0, like a script whose feature is turned off. So a file without TOKEN is called good,
-  and nothing is sent. Otherwise every switch that skips some work would be required.
+- **Does a script give up if it has `if token: send(token)`, with an `else` that only prints, and then
+  reaches its usual end?** Here it doesn't, since it ends at the same place either way, and that's also
+  how an extra is written. So a file without TOKEN is called good, and nothing is sent.
 - **Should a link to a folder be reported?** Here it's skipped without a word, so the settings of the
   scripts behind it are missed unless I name it too. A link to a script that's missing, or outside the
   folder, stops the command with 2.
@@ -26,6 +26,7 @@
 2. A setting is called optional only if every lookup of it can cope with its absence. Finding one more
    default never excuses a setting that the scripts stop without.
 3. If my file leaves out a setting that the scripts need, given my other settings, the check says so.
+   That includes one without which a script gives up, even if it then ends with 0.
 4. I'm shown every default that a setting has, each with its place, however its value is converted,
    and no marker is passed off as one.
 5. If the tool can't tell what a script reads, or has reason to think that I left out part of the
@@ -45,10 +46,14 @@ What's required
   argparse `default=os.getenv(…)` does. Printing or logging it copes, unless that's by a format
   that refuses `None`, such as `%d`.
 - Nor does a script that opens, or otherwise uses as a path, a `None` that it has for lack of a setting.
-- A script that skips its work copes, if it returns or exits with 0. The settings that it reads after
-  that are required only when it gets that far.
-- A fallback that the script works out may be `None`. If the script tests it, and would then stop, the
-  setting is required. If it only uses it, the setting is optional.
+- A script that skips its work copes, unless it gives up as README.md describes. The settings that it
+  reads after that are required only when it gets that far.
+- `os._exit(0)` and argparse's `exit()` are ways of giving up too. Any function or method that's named
+  `main` counts, whatever it returns.
+- A script that gives up would have used a value if it, or code that it imports, hands that to a library,
+  or prints or logs it after that point. Another program's use doesn't count, nor does a test's answer.
+- A fallback that the script works out may be `None`. If the script tests it, and would then stop or
+  give up, the setting is required. If it only uses it, the setting is optional.
 - A function that's never seen to be called, and a lookup that seems unreachable, count as running.
   But what such a function sets doesn't excuse a setting.
 - So does a function that's given to a library, or has a library's decorator, wherever else it's called.

@@ -69,6 +69,34 @@ That rule goes by names, and doesn't look at the files that you left out. These 
 - `import_module` and `__import__` count only if the name is written out in the call. Code that's run
   as another program doesn't count.
 
+### A script that gives up
+
+A setting is required if its absence makes a script do nothing more than print or log, and then end,
+where the script would otherwise use its value:
+
+    Problem: TOKEN needs a value. Without it, jobs/a.py:5 ends the script early.
+
+Ending is `sys.exit`, `exit`, `quit` or raising `SystemExit`, with no code or 0, or returning from a
+function named `main`. A setting stays optional if it's only ever tested, if it has a default that isn't
+empty, or if its absence only makes some other function return. No value in your file is refused for
+making a script end with 0.
+
+The source can't tell the main job from an extra, so you may be asked for more than you need:
+- An extra that `main` skips by returning is required, as in `if not hook: return` after the real work.
+- So is a setting whose absence only ends the script together with something that the tool can't know,
+  as in `if not token and not options.dry_run: return`.
+- A default doesn't excuse a setting if the script tests the bare value, or if the default is `0` or
+  `False` and the script only tests whether there's a value.
+- Handing a switch's text to a library, even to match a pattern, counts as using it.
+
+And a setting is still called optional in these cases:
+- The script may call a library on its way out, if only to sleep or to close a file. That's taken for
+  doing the job another way. Printing and logging are known by name, such as `print`, `log` and `error`,
+  and so are a few helpers, such as `join` and `now`.
+- The script ends at the same place either way, as after `if token: send(token)`, even if an `else`
+  prints a complaint.
+- It's a function with another name that returns, even under `sys.exit(run())`.
+
 ### What counts as a default
 
 If a variable, or a helper's result, is made from a setting's value when that's set, and is something
@@ -148,6 +176,7 @@ can't be used until it's added there.
   read more. That includes telling a marker from a default, whether an empty default is in use, and
   working out `isinstance`.
 - Whether a stop depends on a setting, whether it's certain, and which setting is to blame.
+- Whether a script gives up for lack of a setting. Once that's found, it counts as a lookup that fails.
 - That a setting isn't asked for more often than it's needed.
 - Reading your file, and working out what Python would make of each value. A test holds the answers
   about the file to numbers and yes or no. Another swaps each secret for a different one, in generated
@@ -166,6 +195,7 @@ The scripts in test/ compare the tool with what Python really does:
 | absent.py, empty.py | Which uses of an absent setting, or of an empty default, raise an exception |
 | undefined.py | The same, for a variable or an attribute that's only assigned if the setting is set |
 | exits.py, dropped_work.py | Which ways of exiting, and of catching an error, leave the work undone |
+| giving_up.py | Which ways of ending with 0 leave the work undone |
 | callbacks.py, round_trips.py | That a setting is needed if it's a library that calls the function or the method |
 | later_turns.py | That it's needed if only a later turn of a loop or a job uses it |
 | bystanders.py, namesakes.py | That a test, an unused function or a copy of a module doesn't excuse it |

@@ -121,7 +121,7 @@ pub fn causes(edit seen: Trace) -> List<Cause> {
 
 fn depends_on_settings(seen: Trace, stop: Stop) -> Bool { not seen.tested_in(stop.path).is_empty() }
 
-fn causes_of(edit seen: Trace, stop: Stop) -> List<Cause> {
+pub fn causes_of(edit seen: Trace, stop: Stop) -> List<Cause> {
   claim if succeeds { seen.extends(old seen) }
   claim if succeeds {
     every run: Run {
@@ -223,7 +223,7 @@ fn blamed(seen: Trace, stop: Stop, cause: Cube) -> List<Text> {
   suspects
 }
 
-fn is_about_presence(test: Test) -> Bool {
+pub fn is_about_presence(test: Test) -> Bool {
   test.steps.all(step => step is :exists or step.is_tidying())
 }
 

@@ -41,6 +41,7 @@ pub table Reason | words: Str {
   bad_operand    | "crashes"
   passed_on      | "passes on None"
   stops          | "stops with an error"
+  ends_early     | "ends the script early"
 }
 
 // The scripts can't cope without a setting when all of these facts about other settings are so.

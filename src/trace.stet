@@ -12,9 +12,11 @@ pub type LookupId = Int
 // tested that, `doubt` is the opaque variable that says whether it's None.
 // `keeps_empty` is true if an empty default may be more than a step on the way to another.
 // `hint` is the type that a library expects of it.
+// `program` is the script that was started, or none in code that no program was seen to reach.
 pub data Lookup {
   name: Text,
   place: Place,
+  program: Int?,
   is_used: Bool = false,
   has_default: Bool = false,
   has_unknown_default: Bool = false,
@@ -29,7 +31,7 @@ pub data Use { steps: List<Step>, when: Condition, place: Place, lookup_place: P
 // Something that goes wrong under this condition, if the setting is absent.
 pub data Fault { name: Text, when: Condition, place: Place, reason: Reason }
 
-// The script stops with an error on `path`. The cause is what `path` adds to `base`.
+// The script stops on `path`. The cause is what `path` adds to `base`.
 // The opaque variables before `first_chance` came before the last test of a setting, so they only
 // decide whether that test is reached.
 pub data Stop { path: Condition, base: Condition, first_chance: Variable, place: Place }
@@ -42,7 +44,7 @@ pub type Trace {
   pub uses: Map<Text, Set<Use>> = Map(),
   pub defaults: List<(LookupId, Default)> = [],
   pub faults: List<Fault> = [],
-  pub stops: Set<Stop> = Set(),
+  pub stops: Set<Stop> = Set(),  // those with an error
   pub gaps: Set<Gap> = Set(),
 }
   claim every name, own in @variables {

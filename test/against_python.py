@@ -131,8 +131,9 @@ class Writer:
 
     def files(self):
         """Returns the program's sources by their paths. Python starts with main.py."""
-        start = [self.rng.choice(MARKERS), HELPERS, "def main():", "    x = y = '5'"]
-        return {"main.py": "\n".join([*start, *self.block(2), "main()", ""])}
+        # A return from this function copes. giving_up.py has those from `main`, which may not.
+        start = [self.rng.choice(MARKERS), HELPERS, "def job():", "    x = y = '5'"]
+        return {"main.py": "\n".join([*start, *self.block(2), "job()", ""])}
 
 
 def send(value):

@@ -1,5 +1,5 @@
 #!/usr/bin/env python3
-"""However a script ends for want of a setting, that's required just if the exit code isn't 0."""
+"""However a script ends for want of a switch, that's required just if the exit code isn't 0."""
 import sys
 
 sys.dont_write_bytecode = True

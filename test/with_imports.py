@@ -50,8 +50,8 @@ class ImportingWriter(Writer):
         first, prefix = self.imports("main.py", config, ["FIRST"])
         second, late_prefix = self.imports("main.py", extra, ["SECOND"])
         main = [first, "def late():", f"    {second}", f"    return {late_prefix}SECOND",
-                "def main():", f"    x, y = {prefix}FIRST, '5'", f"    if {self.test(0)}: y = late()",
-                *self.block(1), self.rng.choice(["main()", "if __name__ == '__main__': main()"])]
+                "def job():", f"    x, y = {prefix}FIRST, '5'", f"    if {self.test(0)}: y = late()",
+                *self.block(1), self.rng.choice(["job()", "if __name__ == '__main__': job()"])]
         files = {
             "main.py": self.with_helpers("main.py", main),
             self.helpers: f"{self.rng.choice(MARKERS)}\n{HELPERS}",

@@ -220,13 +220,7 @@ fn only_converts(function: Str) -> Bool {
 
 // Notes the settings that have gone into the current call of a library.
 fn Walker.note_worked_with(edit self) {
-  forest = @forest
-  if forest.nodes[@at].form is :call(callee, _)
-      and forest.nodes[callee].form is :attribute(_, name) | :variable(name)
-      and only_converts(name) {
-    return
-  }
-
+  if only_converts(called_name(@forest, @at)) { return }
   for source in @inputs {
     if source is :setting(lookup) { @worked_with.add(lookup) }
   }

@@ -94,6 +94,7 @@ fn Walker.entry(edit self, id: ObjectId, key: Value) -> Value {
 
 // Stands for a table such as `SENDERS[mode]`, whose keys are the setting's choices.
 fn Walker.entry_chosen_by(edit self, id: ObjectId, reading: Case) -> Value {
+  if not @holds_only_answers(id) { @note_value_used([reading]) }
   var found = List<Case>(), left = @path
   for key, value in copy @objects[id].slots {
     is_chosen = @both(left, @truth(@apply_case(reading, :one_of([:text(key)]))))

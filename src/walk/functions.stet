@@ -141,6 +141,7 @@ fn Walker.run_function(edit self, function: Callable, arguments: Arguments) -> V
   (locals, mark) = (@add_object(Object { kind: :scope, parent: function.closure }), @written.size)
   outer_scope = replace(edit @scope, locals)
   outer_nesting = replace(edit @nesting, :outside)
+  was_printing = replace(edit @endings.is_printing, prints(definition.title))
   @frames.push(Frame { function, site: @at, texts: texts_in(arguments) })
   var given = copy arguments
   if function.receiver is some(receiver) { given.positional.insert(0, @certain(:object(receiver))) }
@@ -158,6 +159,7 @@ fn Walker.run_function(edit self, function: Callable, arguments: Arguments) -> V
   @written.append(@written.split_off(mark).filter(((object, _)) => object != locals))
   @scope = outer_scope
   @nesting = outer_nesting
+  @endings.is_printing = was_printing
   value
 }
 
@@ -208,6 +210,14 @@ fn Walker.bind(edit self, parameters: [Parameter], defaults: ObjectId, arguments
 fn Walker.default_argument(edit self, fallback: Value, may_be_given: Bool) -> Value {
   is_left_out = if may_be_given { @maybe() } else { yes }
   @or_else(@within(fallback, is_left_out), @certain(:argument))
+}
+
+fn Walker.run_return(edit self, value: Value) -> Value {
+  if @frames.last() is some(frame) and function_at(@forest, frame.function.node).title == "main" {
+    @add_ending()
+  }
+
+  @leave_function(value)
 }
 
 fn Walker.leave_function(edit self, value: Value) -> Value {

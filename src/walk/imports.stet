@@ -55,7 +55,7 @@ fn Walker.run_programs(edit self) {
 fn Walker.run_program(edit self, script: Int) {
   first_object = @objects.size
   var done = Set<NodeId>()
-  @start_process()
+  @start_process(script)
   @run_job(Place { script: @script_names[script], line: 1 }, walker => {
     walker.run_module(script, walker.add_object(Object { kind: :module }), "__main__")
   })
@@ -64,7 +64,8 @@ fn Walker.run_program(edit self, script: Int) {
   @run_exposed(first_object, edit done)
 }
 
-fn Walker.start_process(edit self) {
+fn Walker.start_process(edit self, program: Int?) {
+  @program = program
   @path = yes
   @base = yes
   @modules.clear()

@@ -35,7 +35,7 @@ fn Walker.call_library(edit self, name: Str, arguments: Arguments) -> Value {
     return read_from(owner, @call_environment(owner, method, arguments))
   }
 
-  if owner == "logging" and is_logging(method) { return @unknown() }
+  if owner == "logging" and is_logging(method) { return @note_printed(arguments) }
   is_decimal = name != "int"
     or arguments.get(1, "base").map(base => only_literal(base) == :integer(10)) != false
   if conversion(name) is some(step) and is_decimal and arguments.get(0) is some(value) {
@@ -116,10 +116,10 @@ fn Walker.call_library(edit self, name: Str, arguments: Arguments) -> Value {
     "asyncio.run" | "asyncio.loop().run_until_complete" if arguments.get(0) is some(outcome) =>
       outcome
     "dotenv.dotenv_values" => @copy_environment([])
-    "print" => @unknown()
+    "print" => @note_printed(arguments)
     "sys.stderr.write" | "sys.stdout.write" => {
       _ = @refuse_none(arguments.get(0) else [])
-      @unknown()
+      @note_printed(arguments)
     }
     "re.compile" => {
       _ = @call_unknown(arguments)

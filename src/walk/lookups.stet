@@ -86,7 +86,7 @@ fn Walker.add_lookup(edit self, name: Str) -> LookupId {
     if frame.is_given(name) { @evidence.readers.add(frame.function.node) }
   }
 
-  @seen.lookups.push(Lookup { name, place: @place_naming(name) })
+  @seen.lookups.push(Lookup { name, place: @place_naming(name), program: @program })
   @seen.lookups.size - 1
 }
 

@@ -48,6 +48,8 @@ fn Walker.evaluate_arguments(edit self, written: [Argument]) -> Arguments {
 
 fn Walker.evaluate_call(edit self, callee: NodeId, written: [Argument]) -> Value {
   forest = @forest
+  was_printing = @endings.is_printing
+  if prints(called_name(forest, @at)) { @endings.is_printing = true }
   value = if forest.nodes[callee].form is :attribute(owner, name) {
     (receiver, arguments) = (@evaluate(owner), @evaluate_arguments(written))
     @each_case(receiver, (walker, case) => walker.call_method(case, name, arguments))
@@ -55,9 +57,11 @@ fn Walker.evaluate_call(edit self, callee: NodeId, written: [Argument]) -> Value
     @call(@evaluate(callee), @evaluate_arguments(written))
   }
 
-  keeps_words =
-    forest.nodes[callee].form is :attribute(_, name) | :variable(name) and only_reads_words(name)
-  if not keeps_words { @inputs.retain(source => source is not :words(_)) }
+  @endings.is_printing = was_printing
+  if not only_reads_words(called_name(forest, @at)) {
+    @inputs.retain(source => source is not :words(_))
+  }
+
   value
 }
 
@@ -79,7 +83,7 @@ fn Walker.call_method(edit self, receiver: Case, name: Str, arguments: Arguments
     _ if @is_unknown_default(receiver) and is_tidying(name, arguments) =>
       @call_unknown(arguments).map(tidied => Case { ..tidied, origin: receiver.origin })
     :argument if text_step(name, arguments.positional) is not none => [receiver]
-    :unknown | :argument if is_logging(name) => @unknown()
+    :unknown | :argument if is_logging(name) => @note_printed(arguments)
     :object(id) if @objects[id].kind is :list => @call_list_method(id, name, arguments)
     :object(id) if @objects[id].kind is :dictionary => @call_dictionary_method(id, name, arguments)
     else => @call(@attribute([receiver], name), arguments)
@@ -89,6 +93,7 @@ fn Walker.call_method(edit self, receiver: Case, name: Str, arguments: Arguments
 fn Walker.call_unknown(edit self, arguments: Arguments) -> Value {
   @note_risk(@path)
   @note_work()
+  @note_library_call()
   for value in arguments.positional { @escape(value) }
   for label, value in arguments.keywords {
     if label is "envvar" | "env_var" { @add_gap(:other_code) }
@@ -126,7 +131,10 @@ fn Walker.subscript(edit self, owner: Value, key: Value) -> Value {
 fn Walker.assign_item(edit self, owner: Value, key: Value, value: Value) {
   _ = @each_case(@refuse_none(owner), (walker, case) => {
     match case.shape {
-      :external(name) if is_environment(name) => walker.supply(name, key, value)
+      :external(name) if is_environment(name) => {
+        walker.note_value_used(value)  // A library or a child process may read it from there.
+        walker.supply(name, key, value)
+      }
       :object(id) if walker.objects[id].kind is :dictionary => walker.put(id, key, value)
       :object(id) if walker.objects[id].kind is :list => {
         walker.lose_track(id)

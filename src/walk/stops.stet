@@ -1,9 +1,13 @@
 // Where a script stops itself, by raising an exception or exiting.
 part of walk
 
+fn Walker.stop_here(edit self, base: Condition) -> Stop {
+  Stop { path: @blurred_path(base), base, first_chance: @first_chance, place: @place(@at) }
+}
+
 fn Walker.add_stop(edit self, base: Condition) {
   if @path == no { return }
-  stop = Stop { path: @blurred_path(base), base, first_chance: @first_chance, place: @place(@at) }
+  stop = @stop_here(base)
   @seen.stops.add(stop)
   for name in @names_behind(@path) {
     @note_halt(name)
@@ -44,12 +48,18 @@ fn Walker.run_raise(edit self, exception: Str) -> Value {
   value
 }
 
-// Exiting with 0 is a way of coping, so that ends the path, and what follows it isn't needed.
+fn is_success(code: Case) -> Bool {
+  code.shape is :constant(:null | :integer(0) | :boolean(false))
+}
+
+// Exiting with 0 ends the path, so what follows it isn't needed. It's the tests that lead here that
+// may make it an early ending, and not those that picked the code.
 fn Walker.exit(edit self, code: Value) -> Value {
+  if code.any(is_success) { @add_ending() }
   base = if code.size > 1 { @path } else { @base }
   @each_case(code, (walker, case) => {
     match case.shape {
-      :constant(:null | :integer(0) | :boolean(false)) => walker.path = no
+      _ if is_success(case) => walker.path = no
       :unknown | :argument => walker.add_stop_perhaps(base)
       else => walker.add_stop(base)
     }

@@ -118,7 +118,10 @@ fn Walker.switches_in(edit self, case: Case) -> List<LookupId> {
 
 // Whether a helper is looking up words in something like `{"yes": True, "no": False}`.
 fn Walker.is_table_of_answers(self, id: ObjectId) -> Bool {
-  not @frames.is_empty()
-    and not @objects[id].slots.is_empty()
+  not @frames.is_empty() and @holds_only_answers(id)
+}
+
+fn Walker.holds_only_answers(self, id: ObjectId) -> Bool {
+  not @objects[id].slots.is_empty()
     and @objects[id].slots.all((_, value) => only_literal(value) is some(:boolean(_)))
 }

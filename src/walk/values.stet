@@ -174,6 +174,7 @@ fn Walker.escape_case(edit self, case: Case) {
     @keep_if_empty(case)
   }
 
+  @note_value_used([case])
   match case.shape {
     :constant(:null) => if case.origin is some(lookup) {
       @add_fault(lookup, :passed_on)

@@ -8,9 +8,10 @@
 // seem to be needed only when all those before it are set.
 part values, lookups, operations, library, branches, stops, text, functions
 part lists, dictionaries, classes, exceptions, imports, leftovers, blur, defaults, markers
-part builtins, sources, switches, callbacks, empty
+part builtins, sources, switches, callbacks, empty, endings
 
 import ../logic { Condition, Logic, TooComplex, Variable, no, yes }
+import ../needs { Cause }
 import ../sheet { Default, Fallback, Gap, GapKind, Kind, Place, Reason }
 import ../steps { Order, Step }
 import ../syntax {
@@ -30,7 +31,9 @@ type Walker {
   is_reached: List<Bool>,
   markers: Set<Identity>,  // those that an earlier walk found
   evidence: Evidence = Evidence {},
+  endings: Endings = Endings {},
   seen: Trace,
+  program: Int? = none,  // the script that was started, as in a Lookup
   objects: List<Object> = [],
   scope: ObjectId = 0,
   supplied: ObjectId = 0,              // what the running script has put in its own environment
@@ -91,10 +94,11 @@ fn walk_with(
   }
 
   walker.run_programs()
-  walker.start_process()
+  walker.start_process(program: none)
   walker.run_uncalled()
   walker.run_unreached()
   walker.escape_unused_variables()
+  walker.judge_endings()
   walker.report_left_out()
   found = walker.find_markers()
   (walker.seen, found)
@@ -109,6 +113,8 @@ fn Walker.run_job(edit self, place: Place, job: fn(edit Walker) fails TooComplex
   @halted.clear()
   @repeated.clear()
   @evidence.found.clear()
+  @endings.work_before_job = @endings.work.size
+  @endings.is_printing = false
   {
     if @seen.logic.is_full() { fail TooComplex {} }
     job(edit self)
@@ -189,7 +195,7 @@ fn Walker.evaluate_form(edit self, id: NodeId) -> Value {
     :type_definition(definition) => @define_class(definition)
     :decorated(decorator, definition) => @decorate(decorator, definition)
     :outer_names(names, is_global) => @declare_outer(names, is_global)
-    :leave_function(value) => @leave_function(@evaluate(value))
+    :leave_function(value) => @run_return(@evaluate(value))
     :sequence(items) => @evaluate_sequence(items)
     :dictionary(entries) =>
       @new_dictionary(entries.map(((key, value)) => (key.map(k => @evaluate(k)), @evaluate(value))))
