@@ -94,3 +94,23 @@ test "$(grep -c '^  Required' out) $(grep -c '^  Default' out)" = "1000 1000"
 } > converted.py
 expect_exit 0 list converted.py
 test "$(grep -c '^  Optional' out) $(grep -c '^  Default' out)" = "2300 2300"
+
+# A link to a folder isn't followed, so it's listed until it's named too.
+mkdir jobs shared
+echo "import lib.conf" > jobs/a.py
+echo "os.environ['TOKEN']" > shared/conf.py
+ln -s ../shared jobs/lib
+: > empty.env
+expect_exit 3 check empty.env jobs
+diff - out <<END
+The scripts may read more settings than were found:
+  jobs/lib is a link that wasn't followed, so name it too.
+Checked 0 settings. Look at the places above before you rely on this file.
+END
+expect_exit 3 template jobs
+expect_text "#   jobs/lib is a link"
+expect_exit 1 check empty.env jobs jobs/lib
+diff - out <<END
+Problem: TOKEN needs a value. Without it, jobs/lib/conf.py:1 has nothing to fall back on.
+Checked 1 setting, and found 1 problem.
+END
