@@ -4,9 +4,6 @@
 - **Does a script give up if it has `if token: send(token)`, with an `else` that only prints, and then
   reaches its usual end?** Here it doesn't, since it ends at the same place either way, and that's also
   how an extra is written. So a file without TOKEN is called good, and nothing is sent.
-- **Should a link to a folder be reported?** Here it's skipped without a word, so the settings of the
-  scripts behind it are missed unless I name it too. A link to a script that's missing, or outside the
-  folder, stops the command with 2.
 - **Should a lone script's `import secrets` be reported?** Here it isn't, since that's also a standard
   module, so the settings in a neighbor called secrets.py are missed unless I name the folder.
 - **Is `PORT=auto` a problem if the script catches the `ValueError` and uses 25?** Here it is, since the
@@ -30,13 +27,15 @@
 4. I'm shown every default that a setting has, each with its place, however its value is converted,
    and no marker is passed off as one.
 5. If the tool can't tell what a script reads, or has reason to think that I left out part of the
-   scripts, it says so, and doesn't call my file good.
+   scripts, it says so, and doesn't call my file good. That includes a linked folder that wasn't read.
 6. The tool never runs my scripts, and never overwrites a file.
 
 ## Other rules
 Finding scripts
 - A folder is searched for `.py` and `.pyw` files, and files with no extension and a Python `#!` line.
-- Hidden names, links to folders, `venv`, `site-packages`, `node_modules` and `__pycache__` are skipped.
+- Hidden names, `venv`, `site-packages`, `node_modules` and `__pycache__` are skipped.
+- A link to a script that's missing, or outside the folder, stops the command with 2.
+- A folder with no scripts also stops it with 2, unless there's a link to list.
 - A script that another imports counts only when it's imported, unless it mentions `"__main__"`.
 - If no script around the importer has a module's name, each script elsewhere that has it may be meant.
 - A script that isn't Python 3, or has too many paths to follow, is reported, and the others are still read.

@@ -69,6 +69,20 @@ That rule goes by names, and doesn't look at the files that you left out. These 
 - `import_module` and `__import__` count only if the name is written out in the call. Code that's run
   as another program doesn't count.
 
+### Linked folders
+
+A link in a folder that you name isn't followed. If it leads to a folder, it's listed as a place where
+the scripts may read more:
+
+    jobs/lib is a link that wasn't followed, so name it too.
+
+It isn't listed if you name it too, if it leads to a file or to a folder that's searched anyway, or if
+its name is one that's skipped, such as `venv`.
+
+The tool can't see what a link leads to if that's missing, or outside all that you named. **A name with
+no dot then counts as a folder's.** So a link to a folder that's called `lib.old` is missed, and one to a
+file that's called `LICENSE` is listed.
+
 ### A script that gives up
 
 A setting is required if its absence makes a script do nothing more than print or log, and then end,
@@ -173,8 +187,8 @@ can't be used until it's added there.
 
 **Only tested:**
 - Finding the lookups, types, defaults, failures and conditions, and the places where the scripts may
-  read more. That includes telling a marker from a default, whether an empty default is in use, and
-  working out `isinstance`.
+  read more. That includes which links to list, telling a marker from a default, whether an empty
+  default is in use, and working out `isinstance`.
 - Whether a stop depends on a setting, whether it's certain, and which setting is to blame.
 - Whether a script gives up for lack of a setting. Once that's found, it counts as a lookup that fails.
 - That a setting isn't asked for more often than it's needed.
@@ -202,6 +216,7 @@ The scripts in test/ compare the tool with what Python really does:
 | readers.py | That each way of reading a setting is found, or else reported |
 | positions.py | That a lookup is found in every kind of statement and expression |
 | left_out.py | The imports that are listed, and the files that Python loads |
+| links.py | The links that are listed, and where they really lead |
 
 When in doubt, the analysis leans toward "required". But it can't see inside libraries, and it may
 miss these:

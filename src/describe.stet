@@ -126,7 +126,10 @@ pub fn setting_lines(setting: Setting) -> List<Text> {
   lines
 }
 
-fn gap_line(gap: Gap) -> Text { "  {gap.place} {gap.kind.words}." }
+fn gap_line(gap: Gap) -> Text {
+  place = if gap.kind is :link { gap.place.script } else { gap.place.text() }
+  "  {place} {gap.kind.words}."
+}
 
 pub fn gap_lines(gaps: [Gap]) -> List<Text> {
   claim every gap in gaps { result.has(gap_line(gap)) }

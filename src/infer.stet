@@ -9,10 +9,16 @@ import ./walk/walk
 // A script is alone if it was named as a file, and wasn't also found in a folder.
 pub data Script { name: Text, source: List<u8>, is_alone: Bool = false }
 
-pub fn infer(scripts: [Script]) -> Sheet {
+// `links` are those that may lead to more scripts.
+pub fn infer(scripts: [Script], links: [Text] = []) -> Sheet {
+  claim if succeeds {
+    every link in links { result.gaps.has(sheet.link_gap(link)) }
+  }
+
   forest = Parser.parse(scripts.map(script => script.source))
   var seen =
     walk.walk(forest, scripts.map(script => script.name), scripts.map(script => script.is_alone))
+  for link in links { seen.gaps.add(sheet.link_gap(link)) }
   draw_up(edit seen, needs.causes(edit seen))
 }
 

@@ -40,8 +40,8 @@ type NoScripts {}
 
 fn read_sheet(named: [cli.File]) -> Sheet {
   found = scripts.read_all(named)
-  if found.is_empty() { fail NoScripts {} }
-  infer.infer(found)
+  if found.scripts.is_empty() and found.links.is_empty() { fail NoScripts {} }
+  infer.infer(found.scripts, found.links)
 }
 
 fn completeness(found: Sheet) -> Exit {

@@ -1,11 +1,16 @@
 // Finds and reads the scripts that the command line names.
 import cli
+import file_details
 import io
+import system
 import ./infer { Script }
+import ./steps
+
+fn last_name(path: Str) -> Str { path.cut_last('/').1 else path }
 
 // These hold other people's code, whose settings would bury the scripts' own.
 fn is_skipped(folder: Str) -> Bool {
-  name = folder.cut_last('/').1 else folder
+  name = last_name(folder)
   name.starts_with(".") or name is "__pycache__" | "site-packages" | "node_modules" | "venv"
 }
 
@@ -16,7 +21,7 @@ fn has_python_shebang(file: Path) -> Bool {
 }
 
 fn is_script(entry: io.WalkEntry) -> Bool {
-  name = entry.name.cut_last('/').1 else entry.name
+  name = last_name(entry.name)
   if name.starts_with(".") or entry.stat.kind is not :file | :link { return false }
   if name.ends_with(".py") or name.ends_with(".pyw") { return true }
   entry.stat.kind is :file and not name.has('.') and has_python_shebang(entry.path)
@@ -39,29 +44,100 @@ fn is_among(script: Found, others: [Found]) -> Bool {
   false
 }
 
+// Something that was named. `real` is its full path, which has no links in it.
+type Root { path: Path, real: Text }
+
+fn root_at(path: Path) -> Root { Root { path, real: io.real_path(path).trim_suffix("/") } }
+
+// Returns none if this full path isn't within anything that was named.
+fn reach(full: Str, roots: [Root]) -> Path? {
+  for root in roots {
+    if full == root.real { return root.path }
+    if full.strip_prefix("{root.real}/") is some(below) { return root.path.inside(below) }
+  }
+
+  none
+}
+
+// Linux takes any more than this for a loop.
+const max_links = 40
+
+// Returns what a link leads to, if that's there and within something that was named. The tool
+// isn't allowed to follow a link out of its folder, so this goes by the paths that links hold.
+fn destination(link: Link, named: [cli.File]) -> io.Stat? {
+  var roots = List<Root>()
+  for file in named { roots.push(root_at(file.path())) }
+  var at = root_at(link.folder).real
+  var pending = steps.parts(link.below, "/").reversed()
+  var followed = 0
+  while pending.pop() is some(name) {
+    if name is "" | "." { continue }
+    next = if name == ".." { Text(at.cut_last('/').0) } else { "{at}/{name}" }
+    leads_to_root = roots.any(root => "{root.real}/".starts_with("{next}/"))
+    if leads_to_root or io.stat_no_follow(try reach(next, roots))?.kind != :link {
+      at = next
+      continue
+    }
+
+    followed += 1
+    if followed > max_links { return none }
+    target = system.decode_file_name(file_details.link_target(try reach(next, roots)))
+    if target.starts_with("/") { at = "" }
+    pending.append(steps.parts(target, "/").reversed())
+  }
+
+  io.stat(try reach(at, roots))
+}
+
+// A link that was found at `below` in a folder that was named.
+type Link { folder: Path, below: Text }
+
+fn may_hide_scripts(link: Link, named: [cli.File], searched: [io.Stat]) -> Bool {
+  seen = destination(link, named) catch _ { none }
+  stat = seen else return not last_name(link.below).has('.')
+  stat.kind is :folder and not searched.any(folder => folder.is_same_file(stat))
+}
+
+// `links` names those that may lead to a folder that wasn't searched.
+pub data Search { scripts: List<Script>, links: List<Text> }
+
 // A file that's named is always a script. A folder is searched for them.
-pub fn read_all(named: [cli.File]) -> List<Script> {
+pub fn read_all(named: [cli.File]) -> Search {
   var all = Map<Text, Found>(), in_folders = Map<Text, Found>()
+  var folders = List<io.Stat>(), links = Map<Text, Link>()
   for file in named {
-    if io.stat(file.path())?.kind != :folder {
+    if io.stat(file.path()) is some(stat) and stat.kind is :folder {
+      folders.push(stat)
+    } else {
       all[tidy(file.text())] = Found { path: file.path(), source: io.read(file.path()) }
       continue
     }
 
     for entry in io.walk(file.path(), enter: below => not is_skipped(below)) {
+      name = tidy("{file.text()}/{entry.name}")
       if is_script(entry) {
-        name = tidy("{file.text()}/{entry.name}")
         found = Found { path: entry.path, source: io.read(entry.path) }
         all[name] = found
         in_folders[name] = found
+      } else if not is_skipped(entry.name) {
+        if entry.stat.kind is :folder { folders.push(entry.stat) }
+        if entry.stat.kind is :link {
+          links[name] = Link { folder: file.path(), below: entry.name }
+        }
       }
     }
   }
 
   searched = in_folders.values()
-  all.map((name, found) => Script {
+  scripts = all.map((name, found) => Script {
     name,
     source: found.source,
     is_alone: not (in_folders.has(name) or is_among(found, searched)),
   })
+
+  for file in named { _ = links.swap_remove(tidy(file.text())) }
+  Search {
+    scripts,
+    links: links.filter((_, link) => may_hide_scripts(link, named, folders)).keys(),
+  }
 }

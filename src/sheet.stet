@@ -118,10 +118,14 @@ pub table GapKind | words: Str {
   all_settings    | "uses the whole environment"
   other_code      | "uses code that may read settings, and that isn't among the scripts"
   left_out        | "imports code that isn't among the scripts, so name the script's folder instead"
+  link            | "is a link that wasn't followed, so name it too"
 }
 
 // A place where the scripts may read settings that the sheet lacks.
 pub data Gap { place: Place, kind: GapKind }
+
+// A link has no lines, so only its name is shown.
+pub fn link_gap(name: Str) -> Gap { Gap { place: Place { script: name, line: 0 }, kind: :link } }
 
 // A script refuses to go on when all of these facts are so, because of the named settings.
 pub data Rejection { names: List<Text>, when: List<Fact>, place: Place }

@@ -114,3 +114,6 @@ diff - out <<END
 Problem: TOKEN needs a value. Without it, jobs/lib/conf.py:1 has nothing to fall back on.
 Checked 1 setting, and found 1 problem.
 END
+rm jobs/a.py
+expect_exit 3 list jobs
+expect_text "  jobs/lib is a link"
