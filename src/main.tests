@@ -369,3 +369,20 @@ test "a switch may end a script, which then needs nothing more" with scenarios {
     output: "Checked 2 settings, and found no problems.\n",
   )
 }
+
+test "a value has to have as many parts as the script unpacks" with scenarios {
+  script = """
+    import os
+    host, port = os.environ["SERVER"].split(":")
+    user, password = os.environ["LOGIN"].split(":", 1)
+    start, end = os.environ["HOURS"].split("-")
+    print(host, port, user, password, start, end)
+    """
+  settings = "SERVER=mail\nLOGIN=ann:pass:word\nHOURS=9-12-17\n"
+  expect_output("check f.env jobs", script, settings, code: 1, output: """
+    Problem: line 3: HOURS has to have 2 parts, for jobs/a.py:4.
+    Problem: line 1: SERVER has to have 2 parts, for jobs/a.py:2.
+    Checked 3 settings, and found 2 problems.
+
+    """)
+}
