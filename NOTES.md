@@ -19,7 +19,7 @@
   my file can clear that report.
 
 ## Rules that must always hold
-1. Nothing that I wrote in my settings file is ever copied into a report.
+1. Nothing that I wrote in my settings file is ever copied into a report, not even its number of parts.
 2. A setting is called optional only if every lookup of it can cope with its absence. Finding one more
    default never excuses a setting that the scripts stop without.
 3. If my file leaves out a setting that the scripts need, given my other settings, the check says so.

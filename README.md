@@ -111,6 +111,18 @@ And a setting is still called optional in these cases:
   prints a complaint.
 - It's a function with another name that returns, even under `sys.exit(run())`.
 
+### Values with several parts
+
+If a value is split at a written-out separator and unpacked straight into a fixed number of names, as in
+`host, port = value.split(":")`, it has to have that many parts. A limit on the splits counts as it does
+in Python. The report never says how many parts your value has:
+
+    Problem: line 1: SERVER has to have 2 parts, for jobs/a.py:2.
+
+Parts aren't counted if the split is at any whitespace, or is of each item of a list, or if they first go
+through a variable, a `return` or a conversion. A test such as `":" in value` is understood, but
+`value.count(":") == 1` isn't, so a value that it would keep away from the split is still refused.
+
 ### What counts as a default
 
 If a variable, or a helper's result, is made from a setting's value when that's set, and is something
@@ -206,6 +218,7 @@ The scripts in test/ compare the tool with what Python really does:
 | with_imports.py | The same, for 120 programs whose scripts import each other |
 | types_and_defaults.py | The types, defaults, places, conflicts and refused values of 400 generated scripts |
 | conditions.py | How each kind of test of a value comes out, on many texts |
+| parts.py | Which values can be split and unpacked |
 | absent.py, empty.py | Which uses of an absent setting, or of an empty default, raise an exception |
 | undefined.py | The same, for a variable or an attribute that's only assigned if the setting is set |
 | exits.py, dropped_work.py | Which ways of exiting, and of catching an error, leave the work undone |
@@ -226,4 +239,3 @@ miss these:
   `Thread.start` calls `run`. Its settings are only asked for under that condition.
 - A use that's only reached once some state has changed twice, and an argument that's missing from
   `f(**options)` for lack of a setting.
-- A value with too few parts, such as `host` for `host, port = value.split(":")`. The check passes it.

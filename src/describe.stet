@@ -42,8 +42,14 @@ fn fact_words(fact: Fact) -> Text {
     :to_integer | :to_number | :length => "a number other than 0"
     :parse_boolean | :to_boolean | :parse_json => "on"
     :negate => "off"
-    :lower | :upper | :strip | :trim(_, _, _) | :replace(_, _) | :split(_) | :each_part =>
-      "filled in"
+    :lower
+      | :upper
+      | :strip
+      | :trim(_, _, _)
+      | :replace(_, _)
+      | :split(_)
+      | :each_part
+      | :unpack(_, _, _) => "filled in"
   }
 
   "{subject} {if fact.holds { "is" } else { "isn't" }} {state}"

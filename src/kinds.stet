@@ -14,6 +14,7 @@ fn clue(taken: [Step]) -> Kind? {
     :to_integer => :whole_number
     :to_number => :number
     :parse_json => :json
+    :unpack(_, _, _) => none
     else => :switch
   }
 }

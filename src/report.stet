@@ -7,10 +7,11 @@ import ./steps { Step }
 fn expectation(taken: [Step]) -> Text {
   is_list = taken.has(:each_part)
   match taken.first_where(step => step.is_conversion()) {
-    some(:to_integer) => if is_list { "a list of whole numbers" } else { "a whole number" }
-    some(:to_number) => if is_list { "a list of numbers" } else { "a number" }
-    some(:parse_json) => "JSON"
-    else => "yes or no"
+    some(:to_integer) => if is_list { "be a list of whole numbers" } else { "be a whole number" }
+    some(:to_number) => if is_list { "be a list of numbers" } else { "be a number" }
+    some(:parse_json) => "be JSON"
+    some(:unpack(_, _, count)) => "have {count.with_noun("part", "parts")}"
+    else => "be yes or no"
   }
 }
 
@@ -25,7 +26,7 @@ fn flaw_words(setting: Setting, flaw: Flaw) -> Text {
     }
     :wrong_type(at) => {
       conversion = setting.conversions[at]
-      "has to be {expectation(conversion.steps)}, for {conversion.place}."
+      "has to {expectation(conversion.steps)}, for {conversion.place}."
     }
     :misread(at) =>
       "isn't spelled in a way that {setting.comparisons[at].place} understands. See the template."

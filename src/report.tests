@@ -100,3 +100,30 @@ test "no secret appears in a report, wherever it's written" (
   text = slots.map(slot => slot.start + secret).join("\n")
   expect not checked(script, text).contains("hunter2")
 }
+
+test "a report doesn't say how many parts a value has, or whether it's too few or too many" (
+  extra: List<Bool>,
+) {
+  source = "a, b, c = os.environ['A'].split(':')"
+  too_many = "A=:::" + extra.map(is_colon => if is_colon { ":" } else { "x" }).join("")
+  expect checked(source, each("A=x", "A=x:y", too_many))
+    == "Problem: line 1: A has to have 3 parts, for a.py:1.\nChecked 1 setting, and found 1 problem.\n"
+}
+
+test "parts are checked under the same conditions as a number" {
+  source = each(
+    "if os.getenv('ON'): USE",
+    "if os.getenv('ON') == 'no': USE",
+    "try: USE\nexcept ValueError: a = b = 1",
+    "if late(): USE",
+  )
+  text = each("A=x", "A=x\nON=1", "A=$\{B}", "A=''")
+  expect checked(source.replace("USE", "a, b = os.environ['A'].split(':')"), text)
+    == checked(source.replace("USE", "a = int(os.environ['A'])"), text)
+      .replace("be a whole number", "have 2 parts")
+}
+
+test "unpacking a split doesn't change a setting's type" {
+  split = "os.environ['A']." + each("split(':')", "split(':', 1)", "rsplit(':')")
+  expect sheet_of("a, b = {split}").settings[0].kind == sheet_of("a = {split}").settings[0].kind
+}

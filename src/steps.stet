@@ -27,7 +27,8 @@ pub type Step =
   | ends_with(Text)
   | contains(Text)
   | split(Text)  // at whitespace, if the separator is empty
-  | each_part    // the steps after this apply to each part of a split
+  | each_part  // the steps after this apply to each part of a split
+  | unpack(separator: Text, max_splits: Int, count: Int)  // a negative `max_splits` is no limit
 
 // Text can double at each step, so it's only worked out up to the most that Linux allows a
 // variable.
@@ -40,7 +41,7 @@ pub fn Step.is_tidying(self) -> Bool {
 
 // These raise an exception if they're given the wrong text.
 pub fn Step.is_conversion(self) -> Bool {
-  self is :to_integer | :to_number | :parse_boolean | :parse_json
+  self is :to_integer | :to_number | :parse_boolean | :parse_json | :unpack(_, _, _)
 }
 
 pub fn Step.is_test(self) -> Bool {
@@ -170,6 +171,11 @@ fn apply_to_text(step: Step, text: Str) -> Outcome {
       if text.size > "false".size { :raises } else { apply(:to_integer, :boolean(is_on)) }
     }
     :parse_json => parse_json(text)
+    :unpack(separator, max_splits, count) if not separator.is_empty() => {
+      found = text.count(separator)
+      splits = if max_splits < 0 { found } else { min(found, max_splits) }
+      if splits + 1 == count { :unknown } else { :raises }
+    }
     :is_digits if text.is_ascii() =>
       answer(not text.is_empty() and text.bytes.all(byte => byte.is_digit()))
     :starts_with(start) => answer(text.starts_with(start))

@@ -159,6 +159,7 @@ fn is_tidying(method: Str, arguments: Arguments) -> Bool {
 }
 
 fn Walker.call_text_method(edit self, text: Case, method: Str, arguments: Arguments) -> Value {
+  @note_unpacking(text, method, arguments)
   if text_step(method, arguments.positional) is some(step) { return @apply_case(text, step) }
   if method == "format" { return @format_method(text, arguments) }
   if only_text([text]) == "" and @method_of_empty(text, method, arguments) is some(value) {

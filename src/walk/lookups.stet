@@ -91,8 +91,12 @@ fn Walker.add_lookup(edit self, name: Str) -> LookupId {
 }
 
 fn Walker.add_use(edit self, lookup: LookupId, take taken: List<Step>) {
+  @add_use_at(@place_naming(@seen.lookups[lookup].name), lookup, taken)
+}
+
+fn Walker.add_use_at(edit self, take place: Place, lookup: LookupId, take taken: List<Step>) {
   Lookup { name, place: lookup_place, .. } = copy @seen.lookups[lookup]
-  use = Use { steps: taken, when: @project(@path), place: @place_naming(name), lookup_place }
+  use = Use { steps: taken, when: @project(@path), place, lookup_place }
   @seen.uses.get_or_insert(name, Set()).add(use)
 }
 

@@ -8,7 +8,7 @@
 // seem to be needed only when all those before it are set.
 part values, lookups, operations, library, branches, stops, text, functions
 part lists, dictionaries, classes, exceptions, imports, leftovers, blur, defaults, markers
-part builtins, sources, switches, callbacks, empty, endings
+part builtins, sources, switches, callbacks, empty, endings, unpacking
 
 import ../logic { Condition, Logic, TooComplex, Variable, no, yes }
 import ../needs { Cause }
@@ -28,6 +28,7 @@ type Walker {
   script_names: [Text],
   is_alone: [Bool],  // of each script, whether it was only named as a file
   module_paths: Map<Text, Int?>,
+  unpacked: Map<NodeId, Int>,
   is_reached: List<Bool>,
   markers: Set<Identity>,  // those that an earlier walk found
   evidence: Evidence = Evidence {},
@@ -88,6 +89,7 @@ fn walk_with(
     script_names,
     is_alone,
     module_paths: module_paths(script_names),
+    unpacked: unpacked_nodes(forest),
     is_reached: List.filled(forest.nodes.size, false),
     markers,
     seen: Trace.new(),
