@@ -386,3 +386,29 @@ test "a value has to have as many parts as the script unpacks" with scenarios {
 
     """)
 }
+
+test "a number that's None when it's absent may be given to a library by keyword" with scenarios {
+  script = """
+    import os, time, requests
+    t = os.getenv("TIMEOUT")
+    timeout = int(t) if t else None
+    requests.get("https://example.org", timeout=timeout)
+    p = os.getenv("PAUSE")
+    pause = int(p) if p else None
+    time.sleep(pause)
+    """
+  expect_output("list jobs", script, output: """
+    PAUSE
+      Type: a whole number.
+      Required. Without it, jobs/a.py:7 passes on None.
+      Read at jobs/a.py:5.
+
+    TIMEOUT
+      Type: a whole number.
+      Optional.
+      Read at jobs/a.py:2.
+
+    Found 2 settings.
+
+    """)
+}
