@@ -276,3 +276,62 @@ test "a default that's sometimes another setting is still shown where it isn't" 
   source = each("f(os.getenv('A', {other}))", "f(os.getenv('A') or {other})")
   expect defaults(source) == "the value of B at 1; 'x' at 1"
 }
+
+// Leaves A in `a` as a number, or else a None that the script writes.
+fn number_or_own_none() -> Text {
+  code = each(
+    "a = NUMBER(v) if v else None",
+    "a = None if v is None else NUMBER(v.strip())",
+    "a = None\nif v: a = NUMBER(v)",
+    "try: a = NUMBER(os.environ['A'])\nexcept KeyError: a = None",
+    "try: a = NUMBER(v)\nexcept (TypeError, ValueError): a = None",
+    "def number(text): return NUMBER(text) if text else None\na = number(v)",
+    "def limit():\n  if not v: return None\n  return NUMBER(v)\na = limit()",
+    "def get(n): return os.getenv(n, '')\nv = get('A')\na = NUMBER(v) if v else None",
+  )
+  "v = os.getenv('A')\nprint(v)\n" + code.replace("NUMBER", each("int", "float")) + "\n"
+}
+
+fn handing_over_by_keyword() -> Text {
+  each(
+    "requests.get('/', timeout=a)",
+    "connect().get('/', timeout=a)",
+    "get_page(**\{'timeout': a})",
+    "def fetch(url, wait): lib.get(url, timeout=wait)\nfetch('a', a)",
+  )
+}
+
+test "a script's own None for a number copes with being a library's keyword" {
+  expect needs(number_or_own_none() + handing_over_by_keyword()) == "A optional"
+}
+
+test "but not with any other use, even beside that one" {
+  use = each(
+    "time.sleep(a)",
+    "a + 1",
+    "lib.get(timeout=a * 2)",
+    "lib.get(timeout=(a, 5))",
+    "lib.get(path=f'/\{a}')",
+    "def wait(seconds): time.sleep(seconds)\nwait(seconds=a)",
+    "if a is None: raise E",
+  )
+  expect needs(number_or_own_none() + "lib.get(timeout=a)\n" + use) == "A required"
+}
+
+test "nor does any other None that's there for lack of a setting" {
+  code = each(
+    "a = v",
+    "a = v and int(v)",
+    "a = int(v) if v else v",
+    "a = v.strip() if v else None",
+    "a = json.loads(v) if v else None",
+    "a = int(v) if v else ...",
+    "a = int(v) if v else None\nif late(): a = v",
+    "def get(n):\n  t = os.getenv(n)\n  return int(t) if t else None\na = get('A')",
+    "def get(n):\n  if n in os.environ: return int(os.environ[n])\na = get('A')",
+    "def get(n, d): return int(os.environ[n]) if n in os.environ else d\na = get('A', None)",
+    "def number(t): return int(t) if t else None\ndef get(n): return number(os.getenv(n))\n"
+      + "a = get('A')",
+  )
+  expect needs("v = os.getenv('A')\nprint(v)\n{code}\n{handing_over_by_keyword()}") == "A required"
+}
