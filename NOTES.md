@@ -10,7 +10,7 @@
   script would ignore it. The alternative is a warning.
 - **Does `auth = Login(user) if user else None` cope, if that None then goes to a library?** Here it
   does, since many libraries want one, unless it's used as a path or comes from a helper that's given
-  the setting's name. With `int(user)` in place of `Login(user)`, the setting is required.
+  the setting's name.
 - **Is the `False` in `if not url: return False` a default, if the function otherwise returns
   `post(url).status_code == 200`?** Here it is, since that can't be told from converting the value. The
   "" of `os.getenv("HOOK", "")` is shown beside it, so the two are said to conflict.
@@ -44,7 +44,11 @@ What's required
 - A lookup doesn't cope if it hands `None` to a library, as `login(user, os.getenv("PASSWORD"))` or an
   argparse `default=os.getenv(…)` does. Printing or logging it copes, unless that's by a format
   that refuses `None`, such as `%d`.
-- Nor does a script that opens, or otherwise uses as a path, a `None` that it has for lack of a setting.
+- It does cope if the script converts the setting to a number when it's set, itself writes `None`
+  otherwise, and hands that to a library by keyword, as in `timeout=int(t) if t else None`. That isn't
+  so for a `None` from a helper that's given the setting's name.
+- A script doesn't cope if it opens, or otherwise uses as a path, a `None` that it has for lack of a
+  setting.
 - A script that skips its work copes, unless it gives up as README.md describes. The settings that it
   reads after that are required only when it gets that far.
 - `os._exit(0)` and argparse's `exit()` are ways of giving up too. Any function or method that's named

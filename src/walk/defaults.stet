@@ -104,9 +104,22 @@ fn Walker.find_defaults(edit self, portion: Portion, value: Value) -> Value {
 
   // In `auth = Login(user) if user else None`, the None isn't a lookup's. A library may want it.
   fresh.map(other => {
-    if portion.steps is not none { return Case { ..other, origin: lookup } }
+    if portion.steps is not none {
+      return Case { ..other, origin: lookup, is_no_number: @is_no_number(other, portion) }
+    }
+
     if @is_nothing(other) { other } else { Case { ..other, origin: lookup, is_split_off: true } }
   })
+}
+
+// Whether `other` is the None of `int(t) if t else None`. A helper that's given the setting's name
+// does that for any setting, so its None doesn't show that this one may be left out.
+fn Walker.is_no_number(self, other: Case, portion: Portion) -> Bool {
+  lookup = @seen.lookups[portion.lookup]
+  portion.steps?.last() is some(:to_integer | :to_number)
+    and other.shape is :constant(:null)
+    and not @is_marker(other)
+    and not @frames.any(frame => frame.is_given(lookup.name) and @place(frame.site) == lookup.place)
 }
 
 // Whether `other` could be the default for a portion.

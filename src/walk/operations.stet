@@ -99,7 +99,10 @@ fn Walker.call_unknown(edit self, arguments: Arguments) -> Value {
     if label is "envvar" | "env_var" { @add_gap(:other_code) }
 
     // A child process gets the environment in any case, as in `subprocess.run(…, env=os.environ)`.
-    if not (label == "env" and is_only_environment(value)) { @escape(value) }
+    if label == "env" and is_only_environment(value) { continue }
+
+    // Libraries take None for "no limit", as in `timeout=None`.
+    @escape(value.filter(case => not case.is_no_number))
   }
 
   @note_worked_with()
