@@ -412,3 +412,31 @@ test "a number that's None when it's absent may be given to a library by keyword
 
     """)
 }
+
+test "an exit code isn't shown as a default" with scenarios {
+  script = """
+    import os, sys, mailer
+    def main():
+        host = os.getenv("SMTP_HOST")
+        if not host:
+            return 1
+        tries = int(os.getenv("TRIES", "1"))
+        return mailer.run(host, tries)
+    sys.exit(main())
+    """
+  expect_output("list jobs", script, output: """
+    SMTP_HOST
+      Type: text.
+      Required. Without it, jobs/a.py:8 stops with an error.
+      Read at jobs/a.py:3.
+
+    TRIES
+      Type: a whole number.
+      Optional.
+      Default: "1" at jobs/a.py:6.
+      Read at jobs/a.py:6.
+
+    Found 2 settings.
+
+    """)
+}
