@@ -233,3 +233,52 @@ test "but that None may be tested, or be one that a library wants" {
   use = each("if a: open(a)", "requests.get('/', auth=a)")
   expect needs("v = os.getenv('A')\na = Login(v) if v else None\n{use}") == "A optional"
 }
+
+// Defines `job`, which returns the outcome of work with A and B, or else SKIPPED.
+fn job_with_outcome() -> Text {
+  body = each(
+    "if not a or not b: return SKIPPED\n  return run(a, b)",
+    "if not a: return SKIPPED\n  if not b: return SKIPPED\n  return run(a, b)",
+    "return run(a, b) if a and b else SKIPPED",
+    "code = SKIPPED\n  if a and b: code = 0 + run(a, b)\n  return code",
+    "try: return run(os.environ['A'], os.environ['B'])\n  except KeyError: return SKIPPED",
+  )
+  "def job():\n  a, b = os.getenv('A'), os.getenv('B')\n  {body}\n"
+}
+
+fn default_counts(source: Str) -> List<Int> {
+  sheet_of(source).settings.map(setting => setting.defaults.size)
+}
+
+test "a result that only serves as the exit code is never a default" {
+  set_time_limit(120s)
+  job = job_with_outcome().replace("SKIPPED", each("0", "1", "'not set'", "os.EX_CONFIG", "fail()"))
+  exit = each(
+    "sys.exit(job())",
+    "raise SystemExit(job())",
+    "sys.exit(int(job()))",
+    "sys.exit(job() or 0)",
+    "sys.exit(asyncio.run(job()))",
+    "code = job()\nclean_up()\nexit(code)",
+    "code = job()\nif code != 0: exit(code)",
+    "def main(): return job()\nsys.exit(main())",
+    "def leave(code): sys.exit(code)\nleave(job())",
+  )
+  expect default_counts(job + exit) == [0, 0]
+}
+
+test "one that serves for more is still a default" {
+  job = job_with_outcome().replace("SKIPPED", "25")
+  use = each("save(code)", "print(code)", "print(f'\{code} sent')", "save([code])", "save(job())")
+  expect not default_counts("{job}code = job()\n{use}\nsys.exit(code)").has(0)
+}
+
+test "a setting keeps its own default beside an exit code, or if it's the exit code itself" {
+  (code, expected) = each(
+    ("def main():\n  if not v: return 1\n  return run(v)\nf(v or 1)\nexit(main())", "1 at 5"),
+    ("if v: p, code = Path(v), run(v)\nelse: p, code = 'x', 1\nopen(p)\nexit(code)", "'x' at 2"),
+    ("exit(int(v or 3))", "3 at 2"),
+    ("exit(int(v) if v else 3)", "3 at 2"),
+  )
+  expect defaults("v = os.getenv('A')\n{code}") == expected
+}
