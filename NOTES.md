@@ -95,6 +95,7 @@ Markers for "no default"
 Types and defaults (README.md says what counts as a default)
 - Of settings that are tried in turn, each defaults to the next, and only the last to the written-out value.
 - In `{**DEFAULTS, **os.environ}`, each entry of the table is a setting with that default.
+- A setting whose own value is the exit code keeps its default, as in `sys.exit(int(v) if v else 3)`.
 - A value that's made from several settings gives its default to each of them.
 - An empty default is a default: `os.getenv("PASSWORD", "")` is optional, unless the script then
   stops when it's empty, converts it to a number or a date, opens it, or takes a part that it lacks.

@@ -136,12 +136,14 @@ from the value if the value's words decide which it is.
 
 These aren't defaults: `None`, a marker, anything after a stop, an early `return False` from a function
 that otherwise does its work and returns `True`, and a value that's only picked by testing the setting,
-as in `"test.csv" if mode == "test" else "real.csv"`.
+as in `"test.csv" if mode == "test" else "real.csv"`. Nor is a result that only serves as the exit code,
+such as the 1 that `main` returns early under `sys.exit(main())`.
 
 The source can't always tell converting a value from doing work with it, so the rule has limits. You may
 be shown a default, and a conflict, that the author wouldn't call one:
 - The result of work counts as made from the value. So the 0 in `return send_all(host) if host else 0`
-  is a default. So is an exit code that `main` returns early, if it otherwise returns such a result.
+  is a default. That's still so if the result is printed as well as being the exit code, if it only picks
+  the code, as in `sys.exit(0 if main() else 1)`, or if nothing exits with it.
 - So is what a variable held before, if it's used again or added to, as in `if name: subject += name`.
 - Each variable counts by itself. If each branch assigns `host` and then `server = connect(host)`, there
   are two defaults.

@@ -23,6 +23,7 @@ fn is_mixed(value: Value) -> Bool {
 fn Walker.note_defaults(edit self, take value: Value) -> Value {
   if not is_mixed(value) { return value }
   portions = @portions_of(value)
+  var of_results = Set<DefaultId>()
 
   // Settings that went into a value together share its default. But in `A or B or "x"`, the "x" is
   // B's alone, so the portions that wait on more settings go first.
@@ -30,14 +31,21 @@ fn Walker.note_defaults(edit self, take value: Value) -> Value {
   for group in reverse groups.sorted_by(together => @seen.names_in(together[0].when).size) {
     unmarked = copy value
     for portion in group {
+      first = @seen.defaults.size
       fresh = @find_defaults(portion, unmarked)
+      if portion.steps is none {
+        for id in first..@seen.defaults.size { of_results.add(id) }
+      }
+
       if fresh.is_empty() { continue }
       value = @within(value, @without(yes, @coverage(fresh)))
       @merge(edit value, fresh)
     }
   }
 
-  @blur_sources(value)
+  var blurred = @blur_sources(value)
+  for edit case in blurred { case.defaults.add_all(of_results) }
+  blurred
 }
 
 fn Walker.portions_of(edit self, value: Value) -> List<Portion> {

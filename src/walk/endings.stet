@@ -68,7 +68,11 @@ fn Walker.note_value_used(edit self, value: Value) {
 }
 
 fn Walker.note_printed(edit self, arguments: Arguments) -> Value {
-  for value in arguments.positional { @note_value_used(value) }
+  for value in arguments.positional {
+    @note_value_used(value)
+    @note_other_purpose(value)
+  }
+
   @unknown()
 }
 

@@ -173,6 +173,9 @@ fn Walker.apply_case(edit self, case: Case, step: Step) -> Value {
     :argument => [case]
     :object(id) if step is :length and @objects[id].kind is :list | :dictionary =>
       @count(@contents([case]))
-    else => @consume([[case]])
+
+    // What's converted or compared may still only be an exit code.
+    else => @consume([[Case { ..case, defaults: Set() }]])
+      .map(next => Case { ..next, defaults: case.defaults })
   }
 }

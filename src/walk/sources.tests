@@ -261,6 +261,7 @@ test "a result that only serves as the exit code is never a default" {
     "sys.exit(asyncio.run(job()))",
     "code = job()\nclean_up()\nexit(code)",
     "code = job()\nif code != 0: exit(code)",
+    "code = job()\nif code > 0: exit(code)",
     "def main(): return job()\nsys.exit(main())",
     "def leave(code): sys.exit(code)\nleave(job())",
   )

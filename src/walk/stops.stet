@@ -55,6 +55,7 @@ fn is_success(code: Case) -> Bool {
 // Exiting with 0 ends the path, so what follows it isn't needed. It's the tests that lead here that
 // may make it an early ending, and not those that picked the code.
 fn Walker.exit(edit self, code: Value) -> Value {
+  @note_exit_code(code)
   if code.any(is_success) { @add_ending() }
   base = if code.size > 1 { @path } else { @base }
   @each_case(code, (walker, case) => {

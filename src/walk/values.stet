@@ -23,6 +23,8 @@ type Case {
   sources: Sources = Map(),
   is_split_off: Bool = false,  // it's the default of a value whose steps the walk doesn't know
   is_no_number: Bool = false,  // it's the script's own None, in place of a setting's number
+  // those that stand in for a result, in the value that it's from
+  defaults: Set<DefaultId> = Set(),
 }
 
 // No two cases hold at once. An expression's cases cover the whole path, but a variable's leave out
@@ -72,6 +74,7 @@ fn Walker.merge(edit self, edit value: Value, take more: Value) {
     match value.find_where(known => @is_alike(known, case)) {
       some(at) => {
         value[at].sources = @joined_sources(value[at], case)
+        value[at].defaults.add_all(case.defaults)
         value[at].when = @either(value[at].when, case.when)
         if value[at].identity != case.identity { value[at].identity = none }
       }
@@ -174,6 +177,7 @@ fn Walker.escape_case(edit self, case: Case) {
   if @forest.nodes[@at].form is not :comparison(_, _, _) {
     @note_used(case)
     @keep_if_empty(case)
+    @note_other_purpose([case])
   }
 
   @note_value_used([case])

@@ -8,7 +8,7 @@
 // seem to be needed only when all those before it are set.
 part values, lookups, operations, library, branches, stops, text, functions
 part lists, dictionaries, classes, exceptions, imports, leftovers, blur, defaults, markers
-part builtins, sources, switches, callbacks, empty, endings, unpacking
+part builtins, sources, switches, callbacks, empty, endings, unpacking, exit_codes
 
 import ../logic { Condition, Logic, TooComplex, Variable, no, yes }
 import ../needs { Cause }
@@ -33,6 +33,7 @@ type Walker {
   markers: Set<Identity>,  // those that an earlier walk found
   evidence: Evidence = Evidence {},
   endings: Endings = Endings {},
+  purposes: Purposes = Purposes {},
   seen: Trace,
   program: Int? = none,  // the script that was started, as in a Lookup
   objects: List<Object> = [],
@@ -101,6 +102,7 @@ fn walk_with(
   walker.run_unreached()
   walker.escape_unused_variables()
   walker.judge_endings()
+  walker.drop_exit_codes()
   walker.report_left_out()
   found = walker.find_markers()
   (walker.seen, found)
@@ -166,6 +168,7 @@ fn Walker.evaluate(edit self, id: NodeId) -> Value fails TooComplex {
 
   if @forest.nodes[outer].form is :plus(_, _) | :formatted(_) {
     for case in value { @keep_if_empty(case) }
+    @note_other_purpose(value)
   }
 
   blurred = @blur(value)
