@@ -440,3 +440,13 @@ test "an exit code isn't shown as a default" with scenarios {
 
     """)
 }
+
+test "a tab may follow export" with scenarios {
+  script = "import os\nprint(os.environ['A'], os.environ['B'], os.environ['exported'])\n"
+  expect_output(
+    "check f.env jobs",
+    script,
+    "export\tA=1\nexport \t B=2\nexported=3\n",
+    output: "Checked 3 settings, and found no problems.\n",
+  )
+}
