@@ -70,3 +70,11 @@ test "every answer about a file is a number, or yes or no" {
   ]
   expect lines == [1] and strays == [(2, none)] and verdicts == [false, false, true, true, true]
 }
+
+test "any run of spaces and tabs means the same as one space" (are_tabs: List<Bool>) {
+  blanks = each("\t", " ") + are_tabs.map(is_tab => if is_tab { "\t" } else { " " }).join("")
+  name = each("A", "export", "exported", "export_A")
+  line = each("_export_NAME_=_x_#_y", "_export_NAME='x'_#_y", "NAME=x_")
+  file = parse(line.replace("_", blanks).replace("NAME", name))
+  expect file.entries.map((found, entry) => "{found}:{entry.value}") == ["{name}:x"]
+}
