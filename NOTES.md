@@ -110,7 +110,7 @@ Types and defaults (README.md says what counts as a default)
 
 The settings file
 - It has `NAME=value` lines, as a `.env` file does, in UTF-8. It may have `export`, comments, and
-  quoted values that span lines.
+  quoted values that span lines. Any run of spaces and tabs may follow `export`.
 - `NAME=` doesn't fill in a required setting, but `NAME=''` does.
 - A value with `${…}` outside single quotes isn't judged. It gets a warning, and counts as possibly
   enabling other settings.

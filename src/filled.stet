@@ -25,7 +25,7 @@ pub fn parse(text: Str) -> Filled {
     line = lines[start].trim_start()
     if line.is_empty() or line.starts_with("#") { continue }
 
-    (before, after) = line.trim_prefix("export ").cut('=')
+    (before, after) = without_export(line).cut('=')
     name = before.trim()
     if not name.is_empty()
         and after is some(rest)
@@ -38,6 +38,11 @@ pub fn parse(text: Str) -> Filled {
   }
 
   file
+}
+
+fn without_export(line: Str) -> Str {
+  rest = line.trim_prefix("export")
+  if rest.get(0) is some(' ' | '\t') { rest } else { line }
 }
 
 // Reads what follows an = sign. A quoted value may go on into `lines[next..]`.
