@@ -4,19 +4,6 @@
 - **Does a script give up if it has `if token: send(token)`, with an `else` that only prints, and then
   reaches its usual end?** Here it doesn't, since it ends at the same place either way, and that's also
   how an extra is written. So a file without TOKEN is called good, and nothing is sent.
-- **Should a lone script's `import secrets` be reported?** Here it isn't, since that's also a standard
-  module, so the settings in a neighbor called secrets.py are missed unless I name the folder.
-- **Is `PORT=auto` a problem if the script catches the `ValueError` and uses 25?** Here it is, since the
-  script would ignore it. The alternative is a warning.
-- **Does `auth = Login(user) if user else None` cope, if that None then goes to a library?** Here it
-  does, since many libraries want one, unless it's used as a path or comes from a helper that's given
-  the setting's name.
-- **Is the `False` in `if not url: return False` a default, if the function otherwise returns
-  `post(url).status_code == 200`?** Here it is, since that can't be told from converting the value. The
-  "" of `os.getenv("HOOK", "")` is shown beside it, so the two are said to conflict.
-- **Should `exec`, `eval`, or `expandvars` of text that's only known at run time, stop a file from being
-  called good?** Here they do, by rule 5, unless the text is a setting's own value. Nothing that I put in
-  my file can clear that report.
 
 ## Rules that must always hold
 1. Nothing that I wrote in my settings file is ever copied into a report, not even its number of parts.
@@ -38,6 +25,10 @@ Finding scripts
 - A folder with no scripts also stops it with 2, unless there's a link to list.
 - A script that another imports counts only when it's imported, unless it mentions `"__main__"`.
 - If no script around the importer has a module's name, each script elsewhere that has it may be meant.
+- A lone script's `import secrets` isn't reported, since that's also a standard module. So the settings in
+  a neighbor called secrets.py are missed unless I name the folder.
+- `exec`, `eval`, or `expandvars` of text that's only known at run time, stops a file from being called
+  good, unless the text is a setting's own value. Nothing that I put in my file can clear that report.
 - A script that isn't Python 3, or has too many paths to follow, is reported, and the others are still read.
 
 What's required
@@ -47,6 +38,8 @@ What's required
 - It does cope if the script converts the setting to a number when it's set, itself writes `None`
   otherwise, and hands that to a library by keyword, as in `timeout=int(t) if t else None`. That isn't
   so for a `None` from a helper that's given the setting's name.
+- `auth = Login(user) if user else None` copes if that `None` then goes to a library, since many want
+  one, unless it's used as a path or comes from a helper that's given the setting's name.
 - A script doesn't cope if it opens, or otherwise uses as a path, a `None` that it has for lack of a
   setting.
 - A script that skips its work copes, unless it gives up as README.md describes. The settings that it
@@ -66,7 +59,7 @@ What's required
 - A loop or a callback may run again, with whatever its first turn left behind.
 - A variable that a script puts in its own environment excuses its own later lookups, and those of the
   scripts that import it. It doesn't excuse the scripts that a program imports, since that may be a test.
-- So does a lookup in an annotation, a class's keywords, an `except` clause's type or a `raise`'s cause.
+- A lookup in an annotation, a class's keywords, an `except` clause's type or a `raise`'s cause counts.
 - A `None` in a variable that nothing uses, in a script that nothing imports, doesn't cope.
 - A `try` copes only if its body just assigns or returns values. If the error comes from another
   function, the handler also has to name it, and assign or return a value. If the body calls more than
@@ -95,6 +88,8 @@ Markers for "no default"
 Types and defaults (README.md says what counts as a default)
 - Of settings that are tried in turn, each defaults to the next, and only the last to the written-out value.
 - In `{**DEFAULTS, **os.environ}`, each entry of the table is a setting with that default.
+- The `False` in `if not url: return False` is a default, if the function otherwise returns
+  `post(url).status_code == 200`. The "" of `os.getenv("HOOK", "")` is shown beside it, as a conflict.
 - A setting whose own value is the exit code keeps its default, as in `sys.exit(int(v) if v else 3)`.
 - A value that's made from several settings gives its default to each of them.
 - An empty default is a default: `os.getenv("PASSWORD", "")` is optional, unless the script then
@@ -114,6 +109,8 @@ The settings file
 - `NAME=` doesn't fill in a required setting, but `NAME=''` does.
 - A value with `${…}` outside single quotes isn't judged. It gets a warning, and counts as possibly
   enabling other settings.
+- `PORT=auto` is a problem even if the script catches the `ValueError` and uses 25, since it's then
+  ignored. So is a value with the wrong number of parts.
 - A switch that a script would misread is a problem, such as `True` where it looks for `true`, or
   `false` where any value means on.
 - An unknown name, a repeated name, an unlisted choice and a blank that hides a default are warnings.
