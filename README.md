@@ -109,6 +109,8 @@ And a setting is still called optional in these cases:
   and so are a few helpers, such as `join` and `now`.
 - The script ends at the same place either way, as after `if token: send(token)`, even if an `else`
   prints a complaint.
+- The script also ends for some words, as in `if not token or token == "changeme"`, and has put something
+  in the setting's place earlier, if only to print it. That's taken for the default that it's testing.
 - It's a function with another name that returns, even under `sys.exit(run())`.
 
 ### Values with several parts

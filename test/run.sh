@@ -117,3 +117,11 @@ END
 rm jobs/a.py
 expect_exit 3 list jobs
 expect_text "  jobs/lib is a link"
+
+# 100 settings, each of which is only read if the script hasn't given up for lack of an earlier one.
+{
+  printf 'def need(name):\n  if not os.getenv(name): exit()\n  return os.getenv(name)\n'
+  seq 100 | sed 's/.*/send(need("A&"))/'
+} > guarded.py
+expect_exit 0 list guarded.py
+test "$(grep -c '^  Required\. .*ends the script early' out)" = 100

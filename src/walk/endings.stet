@@ -123,18 +123,21 @@ fn Walker.would_use(edit self, name: Str, ending: Ending) -> Bool {
 // would. That may be a default such as "off", or something that only the running script knows, as
 // with `rows = fetch(url) if url else load()` and then `if not rows: return`.
 fn Walker.has_stand_in(self, name: Str, ending: Ending, cause: Cause, all: [Cause]) -> Bool {
-  depends_on_value = all.any(other => other.cube.any(((variable, holds)) => {
+  by_value = all.filter(other => other.cube.any(((variable, holds)) => {
     test = @seen.tests.get(variable) else return false
     test.name == name and (holds or not needs.is_about_presence(test))
   }))
 
-  if not depends_on_value { return false }
-  cause.cube.any(((variable, _)) => not @seen.tests.has(variable))
-    or @seen.defaults[..ending.defaults].any(((id, default)) => {
-      @seen.lookups[id].name == name
-        and may_be_same_program(@seen.lookups[id].program, ending.program)
-        and default.fallback != :literal(:text(""))
-    })
+  if by_value.is_empty() { return false }
+  is_by_own_chance = cause.cube.any(pair => {
+    not @seen.tests.has(pair.0) and not by_value.any(other => other.cube.has(pair))
+  })
+
+  is_by_own_chance or @seen.defaults[..ending.defaults].any(((id, default)) => {
+    @seen.lookups[id].name == name
+      and may_be_same_program(@seen.lookups[id].program, ending.program)
+      and default.fallback != :literal(:text(""))
+  })
 }
 
 // Returns the settings under which a cause leads to the ending with no work done on the way. The

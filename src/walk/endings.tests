@@ -15,6 +15,7 @@ test "giving up needs a setting under the same conditions as stopping with an er
     "if not (a or b): END",
     "if not a or late(): END",
     "if not a and not options.dry: END",
+    "if (not a or a == 'changeme') and not options.dry: END",
     "if not os.getenv('DRY') and not a: END",
     "if os.getenv('SMS', '1') == '1':\n  if a is None: END",
     "if b != 'dry' and not a: END",
