@@ -1,12 +1,16 @@
 # Notes
 
 ## Open questions about the spec
-- **Does a script give up if it has `if token: send(token)`, with an `else` that only prints, and then
-  reaches its usual end?** Here it doesn't, since it ends at the same place either way, and that's also
-  how an extra is written. So a file without TOKEN is called good, and nothing is sent.
+- **May a script write to a broken link?** Python can if the link leads into a folder that exists. But
+  finding out where it leads means opening the link's folder, and learning more than rule 7 allows. So
+  `--run-in` always calls that a problem, which keeps rule 8.
+- **Is `pandas.read_csv(sheet)` a path that's read?** Here it isn't. Only the standard library's uses are
+  recognized, and another library's only by keyword, since such a function may also take a web address.
+  So a missing file that's only given to it by position isn't reported.
 
 ## Rules that must always hold
 1. Nothing that I wrote in my settings file is ever copied into a report, not even its number of parts.
+   No part of a path from it appears in any output, even in an error.
 2. A setting is called optional only if every lookup of it can cope with its absence. Finding one more
    default never excuses a setting that the scripts stop without.
 3. If my file leaves out a setting that the scripts need, given my other settings, the check says so.
@@ -16,6 +20,10 @@
 5. If the tool can't tell what a script reads, or has reason to think that I left out part of the
    scripts, it says so, and doesn't call my file good. That includes a linked folder that wasn't read.
 6. The tool never runs my scripts, and never overwrites a file.
+7. The check only looks. It never opens, makes or changes anything that a setting names, and only learns
+   whether it's missing, a file or a folder. Without `--run-in`, it doesn't even look.
+8. With `--run-in`, if a script would fail for lack of a path that it uses in one of the ways that
+   README.md lists, I'm told.
 
 ## Other rules
 Finding scripts
@@ -44,6 +52,7 @@ What's required
   setting.
 - A script that skips its work copes, unless it gives up as README.md describes. The settings that it
   reads after that are required only when it gets that far.
+- `if token: send(token)`, with an `else` that only prints, isn't giving up. Nor is the same for a path.
 - `os._exit(0)` and argparse's `exit()` are ways of giving up too. Any function or method that's named
   `main` counts, whatever it returns.
 - A script that gives up would have used a value if it, or code that it imports, hands that to a library,
@@ -96,7 +105,7 @@ Types and defaults (README.md says what counts as a default)
   stops when it's empty, converts it to a number or a date, opens it, or takes a part that it lacks.
 - A regular expression is taken not to match an empty default.
 - If a value is converted in several ways, the strictest type is shown, and each is checked.
-- Paths and web addresses are labeled, but not checked.
+- Web addresses are labeled, but not checked. Paths are only checked with `--run-in`.
 - A number in a base other than 10 is shown as text, and isn't checked.
 - Numbers have to be in ASCII digits, and JSON can't have `NaN`, though Python allows more.
 - A blank part of a list, as in `1,,2`, isn't converted, since scripts usually skip those.
@@ -116,3 +125,23 @@ The settings file
 - An unknown name, a repeated name, an unlisted choice and a blank that hides a default are warnings.
 - An unknown name is given only by its line, since it may be a piece of a password.
 - Only the owner can read a saved template.
+
+Looking for paths with `--run-in` (README.md has the uses and the limits)
+- A path is needed under the same conditions as a number is checked. One with a setting that has another
+  problem, or a `${…}`, isn't looked for.
+- Each path, as shown, is reported once: at its first problem by place, or else its first warning. A
+  setting's other finding comes before those about its paths.
+- A path with several settings is shown with each one's name, as `DATA_DIR/SHEET`. It's reported with the
+  first of them that my file sets. Other written-out text is shown too, as in `data/SHEET.bak`.
+- A default is judged if my file leaves the setting out, or blank, and the script then uses the default.
+  It's written out if it's text, or `Path` of that. One that's made from another setting is that one's path.
+- Anything that isn't a folder counts as a file, such as `/dev/null`.
+- A database or a `basicConfig` log that's empty or `:memory:` needs no file. Where a script copies or
+  moves something to may be a folder.
+- `~name`, a `$NAME` that the script expands, and `~` when HOME isn't set can't be worked out.
+- After a script changes into a folder, its relative paths start there. If that's missing, they start at
+  FOLDER.
+- What a script makes only counts as there if it's sure to be made first, and can be made.
+- A test only softens a problem if it's of that path, a folder above it or something in it, and keeps the
+  script from the use, or leads it to give the path to a library, which may make it.
+- A keyword has "file" or "path" in it whatever its case, so `Filename` counts, and so does `profile`.
