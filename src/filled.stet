@@ -1,7 +1,12 @@
 // A filled-in settings file. Its text stays in this module: every public function answers with a
-// Bool or a number, so no report can quote it. That goes for names too, since a line of a password
-// such as `c2VjcmV0==` looks like one. package.stet lists the functions that others may call.
+// Bool, a number or a Sight, so no report can quote it. That goes for names too, since a line of a
+// password such as `c2VjcmV0==` looks like one. package.stet lists the functions that others may
+// call.
+part computer
+
 import io
+import system
+import ./paths { Change, Spelling, Want }
 import ./steps { Step, Test }
 
 // `is_quoted` tells `NAME=""` from a line that was left blank. A value that `has_variable`, as in

@@ -1,6 +1,7 @@
 // Draws conclusions about each setting from a walk through the scripts.
 import ./kinds
 import ./needs { Cause, Faults }
+import ./paths { Paths }
 import ./sheet { Default, Setting, Sheet }
 import ./syntax { Parser }
 import ./trace { Fault, Lookup, LookupId, Run, Trace }
@@ -10,16 +11,24 @@ import ./walk/walk
 pub data Script { name: Text, source: List<u8>, is_alone: Bool = false }
 
 // `links` are those that may lead to more scripts.
-pub fn infer(scripts: [Script], links: [Text] = []) -> Sheet {
+pub fn infer(scripts: [Script], links: [Text] = [], follows_paths: Bool = false) -> Sheet {
   claim if succeeds {
     every link in links { result.gaps.has(sheet.link_gap(link)) }
   }
 
   forest = Parser.parse(scripts.map(script => script.source))
-  var seen =
-    walk.walk(forest, scripts.map(script => script.name), scripts.map(script => script.is_alone))
+  (names, is_alone) = (scripts.map(script => script.name), scripts.map(script => script.is_alone))
+  var seen = walk.walk(forest, names, is_alone, follows_paths: false), found = Paths {}
   for link in links { seen.gaps.add(sheet.link_gap(link)) }
-  draw_up(edit seen, needs.causes(edit seen))
+
+  // Paths have a walk of their own, so that following them changes no other answer.
+  if follows_paths {
+    again = walk.walk(forest, names, is_alone, follows_paths: true)
+    seen.gaps.add_all(again.gaps.filter(gap => gap.kind is :too_complex))
+    found = Paths { ..again.paths, logic: again.logic, tests: again.tests }
+  }
+
+  Sheet { ..draw_up(edit seen, needs.causes(edit seen)), paths: found }
 }
 
 // The setting is absent, and a lookup of it fails or a script stops for want of it.

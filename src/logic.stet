@@ -319,6 +319,27 @@ pub fn Logic.assume_false(edit self, condition: Condition, variables: [Variable]
   @forget(@both(condition, all_false), variables)
 }
 
+// Whether `condition` holds for some values of the variables that aren't given.
+pub fn Logic.may_hold(self, condition: Condition, given: Map<Variable, Bool>) -> Bool {
+  var dead_ends = Set<Condition>()
+  @may_hold_with(condition, given, edit dead_ends)
+}
+
+fn Logic.may_hold_with(
+  self,
+  condition: Condition,
+  given: Map<Variable, Bool>,
+  edit dead_ends: Set<Condition>,
+) -> Bool {
+  if condition == yes { return true }
+  if condition == no or dead_ends.has(condition) { return false }
+  Decision { variable, low, high } = @decisions[Int(condition)]
+  if given.get(variable) != true and @may_hold_with(low, given, edit dead_ends) { return true }
+  if given.get(variable) != false and @may_hold_with(high, given, edit dead_ends) { return true }
+  dead_ends.add(condition)
+  false
+}
+
 // Returns the variables that `condition` depends on, in order.
 pub fn Logic.support(self, condition: Condition) -> List<Variable> {
   var seen = Set.of([no, yes]), pending: List<Condition> = [condition], variables = Set<Variable>()

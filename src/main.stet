@@ -1,6 +1,6 @@
 // settings-sheet list SCRIPTS...
 // settings-sheet template SCRIPTS... [--out FILE]
-// settings-sheet check FILE SCRIPTS...
+// settings-sheet check FILE SCRIPTS... [--run-in FOLDER]
 import cli
 import io
 import system
@@ -9,25 +9,30 @@ import ./filled
 import ./infer
 import ./logic { TooComplex }
 import ./report
-import ./review
+import ./review { Survey }
 import ./scripts
 import ./sheet { Sheet }
 import ./template
 
 // Finds the environment settings that Python scripts read. SCRIPTS are files or folders.
 type Command =
-  | list(scripts: Scripts)                   // describe each setting
-  | template(scripts: Scripts, Destination)  // write a settings file to fill in
-  | check(file: cli.File, scripts: Scripts)  // check a filled-in settings file
+  | list(scripts: Scripts)                          // describe each setting
+  | template(scripts: Scripts, Destination)         // write a settings file to fill in
+  | check(file: cli.File, scripts: Scripts, Start)  // check a filled-in settings file
 
 data Destination {
   out: cli.File?,  // save it in this new file, and don't print it
+}
+
+data Start {
+  run_in: cli.File?,  // also look for the paths that settings name, for scripts that start here
 }
 
 type Scripts = List<cli.File> where it.size > 0
 
 Command is cli.Cli
 Destination is cli.Cli { out as "-o --out FILE" }
+Start is cli.Cli { run_in as "--run-in FOLDER" }
 
 table Exit   | code: u8 {
   fine       | 0
@@ -38,10 +43,10 @@ table Exit   | code: u8 {
 
 type NoScripts {}
 
-fn read_sheet(named: [cli.File]) -> Sheet {
+fn read_sheet(named: [cli.File], follows_paths: Bool = false) -> Sheet {
   found = scripts.read_all(named)
   if found.scripts.is_empty() and found.links.is_empty() { fail NoScripts {} }
-  infer.infer(found.scripts, found.links)
+  infer.infer(found.scripts, found.links, follows_paths)
 }
 
 fn completeness(found: Sheet) -> Exit {
@@ -75,11 +80,11 @@ fn run(command: Command) -> Exit {
 
       completeness(found)
     }
-    :check(file, named) => check_file(file.path(), named)
+    :check(file, named, start) => check_file(file.path(), named, start.run_in)
   }
 }
 
-fn check_file(path: Path, named: [cli.File]) -> Exit {
+fn check_file(path: Path, named: [cli.File], run_in: cli.File?) -> Exit {
   // The report is printed, and nothing else. It's written from the sheet and the findings alone.
   claim before io.write_stdout(text) {
     any review.findings(known, _) returned found { text == report.render(known, found).bytes }
@@ -99,8 +104,14 @@ fn check_file(path: Path, named: [cli.File]) -> Exit {
   }
 
   file = filled.read(path)
-  known = read_sheet(named)
-  findings = review.findings(known, file)
+  known = read_sheet(named, follows_paths: run_in is not none)
+  survey = if run_in is some(folder) {
+    review.survey(known, file, folder.path())
+  } else {
+    Survey.empty()
+  }
+
+  findings = review.findings(known, file, survey)
   io.write_stdout(report.render(known, findings))
   match review.verdict(known, findings) {
     :good => :fine
@@ -115,7 +126,7 @@ fn main() -> u8 {
   claim never uses programs
 
   // There's no other way to get at the settings file's text.
-  claim never uses files except [filled.read, scripts.read_all, io.save_new]
+  claim never uses files except [filled.read, scripts.read_all, io.save_new, review.survey]
 
   command = cli.read<Command>("settings-sheet") catch e { return cli.report(e) }
   exit = run(command) catch e {

@@ -1,6 +1,7 @@
 // The report of a check. It's written from the sheet and the findings, and never sees the file.
 import ./describe
-import ./review { Finding, Flaw }
+import ./paths { Access }
+import ./review { Finding, Flaw, Lack }
 import ./sheet { Setting, Sheet }
 import ./steps { Step }
 
@@ -37,13 +38,30 @@ fn flaw_words(setting: Setting, flaw: Flaw) -> Text {
   }
 }
 
+fn line_words(line: Int?) -> Text {
+  if line is some(number) { "line {number}: " } else { "" }
+}
+
+fn lack_words(access: Access, line: Int?, lack: Lack) -> Text {
+  if lack is :not_looked_for {
+    return "{line_words(line)}{access.shown} wasn't looked for, since {access.place} works out its path."
+  }
+
+  words = "{access.shown} should be {access.want.words}, for {access.place}."
+  if access.spelling.values().is_empty() {
+    "{words} The default is in use."
+  } else {
+    line_words(line) + words
+  }
+}
+
 fn finding_words(known: Sheet, finding: Finding) -> Text {
   match finding {
     :flawed(at, line, flaw) => {
       setting = known.settings[at]
-      start = if line is some(number) { "line {number}: " } else { "" }
-      "{start}{setting.name} {flaw_words(setting, flaw)}"
+      "{line_words(line)}{setting.name} {flaw_words(setting, flaw)}"
     }
+    :lacking(at, line, lack) => lack_words(known.paths.accesses[at], line, lack)
     :rejected(at) => {
       rejection = known.rejections[at]
       names = rejection.names.join(" and ")

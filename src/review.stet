@@ -1,7 +1,9 @@
 // Checks a filled-in file against the sheet.
-part proofs/secrecy
+part survey, proofs/secrecy
 
-import ./filled { Filled }
+import ./filled { Computer, Filled, Sight }
+import ./logic { Variable }
+import ./paths { Access, Paths }
 import ./sheet { Comparison, Fact, Outcomes, Setting, Sheet }
 import ./steps { Test }
 
@@ -19,6 +21,7 @@ pub type Flaw =
 // a position in the sheet.
 pub type Finding =
   | flawed(setting: Int, line: Int?, Flaw)
+  | lacking(access: Int, line: Int?, Lack)
   | rejected(rejection: Int)
   | malformed(line: Int)
   | replaced(line: Int)
@@ -29,6 +32,7 @@ pub fn Finding.is_problem(self) -> Bool {
   match self {
     :flawed(_, _, :other_choice | :blank | :has_variable) | :replaced(_) | :stray(_, _) => false
     :flawed(_, _, _) | :rejected(_) | :malformed(_) => true
+    :lacking(_, _, lack) => lack is :needed
   }
 }
 
@@ -181,12 +185,13 @@ fn rejections(known: Sheet, is_rejected: [Bool], earlier: [Finding]) -> List<Fin
   found
 }
 
-fn findings_from(known: Sheet, answers: Answers) -> List<Finding> {
+fn findings_from(known: Sheet, answers: Answers, found: Survey) -> List<Finding> {
   of_settings = flaws(answers)
-  of_settings + rejections(known, answers.is_rejected, of_settings) + answers.of_lines
+  of_file = of_settings + rejections(known, answers.is_rejected, of_settings) + answers.of_lines
+  in_order(known, of_file + path_findings(known.paths, found))
 }
 
-pub fn findings(known: Sheet, file: Filled) -> List<Finding> {
+pub fn findings(known: Sheet, file: Filled, found: Survey = Survey {}) -> List<Finding> {
   // Each setting that's needed and left out is reported.
   claim every at, setting in known.settings {
     if lacks(file, setting) { reports_missing(result, at) }
@@ -197,7 +202,7 @@ pub fn findings(known: Sheet, file: Filled) -> List<Finding> {
     if surely_holds(rejection.when, file) { has_problem(result) }
   }
 
-  findings_from(known, answers_of(known, file))
+  findings_from(known, answers_of(known, file), found)
 }
 
 pub type Verdict = good | has_problems | unsure

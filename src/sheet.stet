@@ -1,4 +1,5 @@
 // What was learned from the scripts. Nothing here comes from a settings file.
+import ./paths { Paths }
 import ./steps { Step, Test }
 import ./syntax { Literal }
 
@@ -130,4 +131,10 @@ pub fn link_gap(name: Str) -> Gap { Gap { place: Place { script: name, line: 0 }
 // A script refuses to go on when all of these facts are so, because of the named settings.
 pub data Rejection { names: List<Text>, when: List<Fact>, place: Place }
 
-pub data Sheet { settings: List<Setting>, rejections: List<Rejection>, gaps: List<Gap> }
+// `paths` is empty unless they were asked for.
+pub data Sheet {
+  settings: List<Setting>,
+  rejections: List<Rejection>,
+  gaps: List<Gap>,
+  paths: Paths = Paths {},
+}

@@ -1,5 +1,6 @@
 // What a walk through the scripts saw, before any conclusions are drawn from it.
 import ./logic { Condition, Logic, Variable, World }
+import ./paths { Paths }
 import ./sheet { Default, Gap, Kind, Outcomes, Place, Reason }
 import ./steps { Step, Test }
 
@@ -46,6 +47,7 @@ pub type Trace {
   pub faults: List<Fault> = [],
   pub stops: Set<Stop> = Set(),  // those with an error
   pub gaps: Set<Gap> = Set(),
+  pub paths: Paths = Paths {},  // whose conditions are those of `logic`
 }
   claim every name, own in @variables {
     every variable in own { @tests.get(variable) is some(test) and test.name == name }

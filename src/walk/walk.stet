@@ -9,9 +9,11 @@
 part values, lookups, operations, library, branches, stops, text, functions
 part lists, dictionaries, classes, exceptions, imports, leftovers, blur, defaults, markers
 part builtins, sources, switches, callbacks, empty, endings, unpacking, exit_codes
+part spellings, accesses
 
 import ../logic { Condition, Logic, TooComplex, Variable, no, yes }
 import ../needs { Cause }
+import ../paths { Access, Spelling, Want }
 import ../sheet { Default, Fallback, Gap, GapKind, Kind, Place, Reason }
 import ../steps { Order, Step }
 import ../syntax {
@@ -27,6 +29,7 @@ type Walker {
   forest: read Forest,
   script_names: [Text],
   is_alone: [Bool],  // of each script, whether it was only named as a file
+  follows_paths: Bool,
   module_paths: Map<Text, Int?>,
   unpacked: Map<NodeId, Int>,
   is_reached: List<Bool>,
@@ -73,9 +76,10 @@ type Walker {
   visits_before_job: Int = 0,
 }
 
-pub fn walk(forest: Forest, script_names: [Text], is_alone: [Bool]) -> Trace {
-  (seen, markers) = walk_with(forest, script_names, is_alone, markers: Set())
-  if markers.is_empty() { seen } else { walk_with(forest, script_names, is_alone, markers).0 }
+pub fn walk(forest: Forest, script_names: [Text], is_alone: [Bool], follows_paths: Bool) -> Trace {
+  (seen, markers) = walk_with(forest, script_names, is_alone, follows_paths, markers: Set())
+  if markers.is_empty() { return seen }
+  walk_with(forest, script_names, is_alone, follows_paths, markers).0
 }
 
 // Also returns any more markers that it finds.
@@ -83,12 +87,14 @@ fn walk_with(
   forest: Forest,
   script_names: [Text],
   is_alone: [Bool],
+  follows_paths: Bool,
   take markers: Set<Identity>,
 ) -> (Trace, Set<Identity>) {
   var walker = Walker {
     forest,
     script_names,
     is_alone,
+    follows_paths,
     module_paths: module_paths(script_names),
     unpacked: unpacked_nodes(forest),
     is_reached: List.filled(forest.nodes.size, false),

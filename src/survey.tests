@@ -1,0 +1,102 @@
+// These tests run `check --run-in` on a simulated machine.
+import server/scenarios { CommandResult, run_command }
+import ./main
+
+// Checks a script that starts in jobs, and expects these findings.
+fn expect_found(script: Str, settings: Str, expected: [Str]) {
+  files: List<(Str, [u8])> = [
+    ("a.py", script),
+    ("f.env", settings),
+    ("jobs/letter.txt", ""),
+    ("jobs/forms/intake.txt", ""),
+    ("/home/me/notes/todo.txt", ""),
+  ]
+  scenarios.run(main.main, autostart: false, settings: ["HOME=/home/me"], files: files, () => {
+    ran = run_command("check f.env a.py --run-in jobs")
+    lines = ran.stdout.lines()
+    expect ran.stderr == "" and lines[..lines.size - 1].join("\n") == expected.join("\n")
+    expect ran.exit_code == if expected.any(line => line.starts_with("Problem")) { 1 } else { 0 }
+  })
+}
+
+const no_file = "Problem: line 1: A should be an existing file, for a.py:2."
+const no_folder = "Problem: line 1: A should be an existing folder, for a.py:2."
+const no_room = "Problem: line 1: A should be a file in an existing folder, for a.py:2."
+const worked_out = "Warning: line 1: A wasn't looked for, since a.py:2 works out its path."
+
+// The code starts on line 2, and has the setting A in `a`.
+fn expect_of_a(code: Str, value: Str, expected: [Str]) {
+  expect_found("a = os.environ['A']\n{code}", "A={value}", expected)
+}
+
+test "a path that's read has to be a file" with scenarios {
+  code =
+    each("open(a)", "open(file=a, mode='r+')", "tarfile.open(a, 'r:xz')", "shutil.copy(a, f())")
+  expect_of_a(code, each("letter.txt", "/home/me/notes/todo.txt", "forms/../letter.txt"), [])
+  expect_of_a(code, each("gone", "forms", "a.py", "letter.txt/", "''"), [no_file])
+}
+
+test "a path that's listed or changed into has to be a folder" with scenarios {
+  code = each("os.listdir(a)", "os.walk(top=a)", "os.chdir(a)", "subprocess.run(['ls'], cwd=a)")
+  expect_of_a(code, each("forms", "forms/", ".."), [])
+  expect_of_a(code, each("gone", "letter.txt"), [no_folder])
+}
+
+test "a path that's written has to be in a folder, and not be one" with scenarios {
+  code = each("open(a, 'ab')", "sqlite3.connect(a)", "logging.basicConfig(filename=a)")
+  expect_of_a(code, each("new", "forms/new", "letter.txt"), [])
+  expect_of_a(code, each("gone/new", "forms", "new/", "letter.txt/new"), [no_room])
+}
+
+test "some outputs may be a folder, or no file at all" with scenarios {
+  expect_of_a("shutil.copy('x', a)", "forms", [])
+  expect_of_a(each("sqlite3.connect(a)", "logging.basicConfig(filename=a)"), "''", [])
+  expect_of_a("open(a, 'w')", "''", [no_room])
+}
+
+test "the default that reaches each use is judged" with scenarios {
+  script = "open(os.getenv('A', 'letter.txt'))\nopen(os.getenv('A') or 'gone')"
+  default = "Problem: A should be an existing file, for a.py:2. The default is in use."
+  expect_found(script, "", [default])
+  expect_found(script, "A=letter.txt", [])
+  expect_found("\nopen(os.getenv('A', '').strip() or 'gone')", "A=' '", [default])
+  expect_found(
+    "try: a = os.environ['A']; f()\nexcept KeyError: a = 'gone'\nopen(a)",
+    "A=letter.txt",
+    [],
+  )
+}
+
+test "a path that can't be worked out gets a warning" with scenarios {
+  expect_of_a(each("open(find(a))", "open(a[1:])", "sqlite3.connect(a, uri=True)"), "x", [
+    worked_out,
+  ])
+  expect_found("\nopen(os.getenv('A', find()))", "", [worked_out.replace("line 1: ", "")])
+  expect_of_a("for name in open(a): open(name.strip())", "letter.txt", [])
+  expect_of_a("open(\{'x': 'gone'}[a])", "x", [])
+}
+
+test "a setting that has another problem, or a variable, isn't looked for" with scenarios {
+  expect_of_a("open(a); int(a)", "gone", [
+    "Problem: line 1: A has to be a whole number, for a.py:2.",
+  ])
+  expect_of_a("if a == 'gone': exit(1)\nopen(a)", "gone", [
+    "Problem: a.py:2 stops with an error, given what you chose for A.",
+  ])
+  expect_of_a("open(a)", "$\{B}", [
+    "Warning: line 1: A uses another variable, so its value wasn't checked.",
+  ])
+}
+
+test "a path is reported once, at its first problem by place" with scenarios {
+  expect_of_a("def f(): open(a)\nos.listdir(a)\nf()", "gone", [no_file])
+  expect_of_a("open(f(a))\nopen(a)", "gone", [no_file.replace(":2", ":3")])
+}
+
+test "the folder to run in has to be one" with scenarios {
+  scenarios.run(main.main, autostart: false, files: [("a.py", ""), ("f.env", "")], () => {
+    folder = each("nowhere", "a.py")
+    ran = run_command("check f.env a.py --run-in {folder}")
+    expect ran.exit_code == 2 and ran.stdout == "" and ran.stderr.contains("\"{folder}\"")
+  })
+}
