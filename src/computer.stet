@@ -9,11 +9,14 @@ pub type Sight =
   | unknown     // The path can't be worked out.
 
 // `start` is the full path of the folder in which the scripts are started.
-pub type Computer { start: Text }
+pub type Computer { start: Text, home: Text? }
 
-pub fn Computer.starting_in(folder: Path) -> Computer fails io.Error {
+pub fn Computer.starting_in(folder: Path) -> Computer {
   if io.stat(folder)?.kind != :folder { fail io.error(folder, :not_folder) }
-  Computer { start: io.real_path(folder) }
+  Computer {
+    start: io.real_path(folder),
+    home: (settings.path("HOME") catch _ { none })?.display(),
+  }
 }
 
 pub fn Computer.look_for(self, file: Filled, spelling: Spelling, want: Want) -> Sight {
@@ -35,25 +38,49 @@ fn Computer.spell(self, file: Filled, spelling: Spelling) -> Text? {
     :written(text) => text
     :value(name) => if file.has_variable(name) { none } else { file.entries.get(name)?.value }
     :default(_, text) => text
-    :unknown => none
+    :unknown | :below(_, _) => none
+    :added(start, end) => (try @spell(file, start)) + (try @spell(file, end))
+    :joined(folder, name) => {
+      end = try @spell(file, name)
+      if end.starts_with("/") { end } else { join(try @spell(file, folder), end) }
+    }
     :changed(path, change) => @change(try @spell(file, path), change)
   }
 }
 
 fn Computer.change(self, path: Str, change: Change) -> Text? {
   match change {
-    :tidied(step) => {
-      :gives(:text(tidied)) = steps.apply(step, :text(path)) else return none
+    :tidied(taken) => {
+      :gives(:text(tidied)) = steps.run(taken, :text(path)) else return none
       tidied
     }
+    :as_object => or_current(tidy(path))
+    :home_expanded => {
+      rest = path.strip_prefix("~") else return path
+      if rest.is_empty() { return @home }
+      if rest.starts_with("/") { (try @home) + rest } else { none }  // It's another user's.
+    }
+    :variables_expanded => if path.has('$') { none } else { path }
+    :normalized => normalize(path)
+    :absolute => join(@start, path)
+    :parent => folder_of(path)
     :reworked => none
   }
 }
 
-// Python's `os.path.join`.
-fn join(folder: Str, name: Str) -> Text {
-  if name.starts_with("/") { return name }
-  if folder.is_empty() or folder.ends_with("/") { folder + name } else { "{folder}/{name}" }
+// Python's `os.path.normpath`.
+fn normalize(path: Str) -> Text {
+  var names = List<Str>()
+  for name in path.split('/') {
+    if name is "" | "." { continue }
+    if name != ".." or names.last() is some("..") {
+      names.push(name)
+    } else if names.pop() is none and not path.starts_with("/") {
+      names.push(name)
+    }
+  }
+
+  or_current(join(if path.starts_with("/") { "/" } else { "" }, names.join("/")))
 }
 
 // Python's `os.path.dirname`.

@@ -5,8 +5,9 @@
 part computer
 
 import io
+import settings
 import system
-import ./paths { Change, Spelling, Want }
+import ./paths { Change, Spelling, Want, join, or_current, tidy }
 import ./steps { Step, Test }
 
 // `is_quoted` tells `NAME=""` from a line that was left blank. A value that `has_variable`, as in

@@ -9,17 +9,28 @@ pub type Spelling =
   | value(name: Text)
   | default(name: Text, text: Text?)  // none if it isn't written out
   | unknown
+  | added(Spelling, Spelling)   // as text
+  | joined(Spelling, Spelling)  // as by os.path.join
+  // by names that are only known at run time, or just one
+  | below(folder: Spelling, is_direct: Bool)
   | changed(Spelling, Change)
 
 pub type Change =
-  | tidied(Step)
+  | tidied(List<Step>)
+  | as_object  // by pathlib, which drops needless dots and slashes
+  | home_expanded
+  | variables_expanded
+  | normalized  // which also drops each name that comes before a ..
+  | absolute
+  | parent
   | reworked  // in a way that isn't followed
 
 // Returns this spelling and all that it's made from, from left to right.
 pub fn Spelling.pieces(self) -> List<Spelling> {
   inner: List<Spelling> = match self {
     :written(_) | :value(_) | :default(_, _) | :unknown => []
-    :changed(path, _) => path.pieces()
+    :added(start, end) | :joined(start, end) => start.pieces() + end.pieces()
+    :below(path, _) | :changed(path, _) => path.pieces()
   }
 
   [self] + inner
@@ -42,8 +53,100 @@ pub fn Spelling.shown(self) -> Text {
   match self {
     :written(text) | :value(text) | :default(text, _) => text
     :unknown => ""
-    :changed(path, _) => path.shown()
+    :added(:unknown, end) => end.shown().trim_prefix("/")
+    :added(start, end) => start.shown() + end.shown()
+    :joined(folder, name) => join(folder.shown(), name.shown())
+    :below(path, _) | :changed(path, _) => path.shown()
   }
+}
+
+// Returns its text, if nothing is done with that but to make a Path of it.
+pub fn Spelling.written_out(self) -> Text? {
+  match self {
+    :written(text) => text
+    :changed(path, :as_object) => or_current(try path.written_out())
+    else => none
+  }
+}
+
+// Python's `+`.
+pub fn Spelling.plus(self, end: Spelling) -> Spelling {
+  match (self, end) {
+    (_, :written("")) => copy self
+    (:written(""), _) => end
+    (:written(first), :written(second)) => :written(first + second)
+    (:below(folder, is_direct), _) => :below(copy folder, is_direct and end.last_folder() is none)
+    (_, :below(folder, is_direct)) => @plus(folder).with_unknown_name(is_direct)
+    (_, :unknown) => (@last_folder() else :unknown).with_unknown_name(is_direct: true)
+    (:unknown, _) if end.names().is_empty() => :unknown
+    else => :added(copy self, copy end)
+  }
+}
+
+// Python's `os.path.join`.
+pub fn Spelling.join(self, name: Spelling) -> Spelling {
+  match (self, name) {
+    (_, :written(text)) if text.starts_with("/") => name
+    (:below(folder, _), _) => :below(copy folder, false)
+    (_, :below(folder, is_direct)) => @join(folder).with_unknown_name(is_direct)
+    (_, :unknown) => @with_unknown_name(is_direct: true)
+    (:unknown, _) if name.names().is_empty() => :unknown
+    else => :joined(copy self, copy name)
+  }
+}
+
+pub fn Spelling.after(self, change: Change) -> Spelling {
+  match (self, change) {
+    (:unknown, _) | (:below(_, false), :parent) | (:below(_, _), :reworked) => self
+    (:below(folder, true), :parent) => folder
+    (:below(folder, is_direct), _) => :below(folder.after(change), is_direct)
+    else => :changed(copy self, copy change)
+  }
+}
+
+// An empty folder is the current one, which the dot allows for.
+fn Spelling.with_unknown_name(self, is_direct: Bool) -> Spelling {
+  if self is :unknown { self } else { :below(@join(:written(".")), is_direct) }
+}
+
+// Returns what comes before the last slash that the script puts in.
+fn Spelling.last_folder(self) -> Spelling? {
+  match self {
+    :written(text) => :written(text[..(try text.find_last('/')) + 1])
+    :added(start, end) =>
+      end.last_folder().map(folder => start.plus(folder)) else start.last_folder()
+    :joined(start, end) => start.join(end.last_folder() else :written(""))
+    :below(folder, _) => folder
+    :changed(_, :parent | :reworked) | :value(_) | :default(_, _) | :unknown => none
+    :changed(path, change) => (try path.last_folder()).after(change)
+  }
+}
+
+// Takes a pattern's wildcards for names that are only known at run time.
+pub fn Spelling.as_pattern(self) -> Spelling {
+  match self {
+    :written(text) if text.find_in(wildcards) is some(at) =>
+      Spelling.written(text[..at]).plus(:unknown)
+    :added(start, end) => start.as_pattern().plus(end.as_pattern())
+    :joined(folder, name) => folder.as_pattern().join(name.as_pattern())
+    :below(folder, _) => folder.as_pattern().with_unknown_name(is_direct: false)
+    :changed(path, change) => path.as_pattern().after(change)
+    :written(_) | :value(_) | :default(_, _) | :unknown => self
+  }
+}
+
+const wildcards = ascii_set("*?[")
+
+// Python's `os.path.join`.
+pub fn join(folder: Str, name: Str) -> Text {
+  if name.starts_with("/") { return name }
+  if folder.is_empty() or folder.ends_with("/") { folder + name } else { "{folder}/{name}" }
+}
+
+// Drops the needless parts of a path such as ./a//b.py.
+pub fn tidy(path: Str) -> Text {
+  names = path.split('/').filter(name => name is not "" | ".").join("/")
+  if path.starts_with("/") { "/{names}" } else { names }
 }
 
 // What a script needs to find at a path. A store is a database or a log, which may have no file.
@@ -71,4 +174,8 @@ pub data Paths {
   logic: Logic = Logic.new(),
   tests: Map<Variable, Test> = Map(),
   accesses: List<Access> = [],
+}
+
+pub fn or_current(path: Str) -> Text {
+  if path.is_empty() { "." } else { path }
 }

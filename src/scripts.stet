@@ -4,6 +4,7 @@ import file_details
 import io
 import system
 import ./infer { Script }
+import ./paths { tidy }
 import ./steps
 
 fn last_name(path: Str) -> Str { path.cut_last('/').1 else path }
@@ -25,12 +26,6 @@ fn is_script(entry: io.WalkEntry) -> Bool {
   if name.starts_with(".") or entry.stat.kind is not :file | :link { return false }
   if name.ends_with(".py") or name.ends_with(".pyw") { return true }
   entry.stat.kind is :file and not name.has('.') and has_python_shebang(entry.path)
-}
-
-// Drops the needless parts of a path such as ./a//b.py.
-fn tidy(path: Str) -> Text {
-  names = path.split('/').filter(name => name is not "" | ".").join("/")
-  if path.starts_with("/") { "/{names}" } else { names }
 }
 
 type Found { path: Path, source: List<u8> }

@@ -100,3 +100,81 @@ test "the folder to run in has to be one" with scenarios {
     expect ran.exit_code == 2 and ran.stdout == "" and ran.stderr.contains("\"{folder}\"")
   })
 }
+
+test "a path is followed through pathlib and os.path" with scenarios {
+  code = each(
+    "pathlib.Path(a).read_text()",
+    "pathlib.Path(a.strip()).resolve().open('rb')",
+    "open(str(pathlib.Path(a)).strip())",
+    "open(os.path.abspath(os.path.expandvars(f'\{a}')))",
+  )
+  expect_of_a(code, "letter.txt", [])
+  expect_of_a(code, "gone", [no_file])
+}
+
+test "a ~ is only my home folder if the script expands it" with scenarios {
+  code = each("os.listdir(os.path.expanduser(a))", "pathlib.Path(a).expanduser().iterdir()")
+  expect_of_a(code, each("~", "~/notes", "forms"), [])
+  expect_of_a(code, "~/forms", [no_folder])
+  expect_of_a(code, "~jo/notes", [worked_out])
+  expect_of_a("os.listdir(a)", "~/notes", [no_folder])
+  expect_found("a = os.path.expanduser(os.getenv('A', ''))\nif a: open(a)", "", [])
+}
+
+test "written-out names are judged and shown with the value" with scenarios {
+  code = each(
+    "open(os.path.join(a, 'intake.txt'))",
+    "(pathlib.Path(a) / 'intake.txt').read_text()",
+    "p = pathlib.Path(a); p /= './intake.txt'; open(p)",
+    "open(pathlib.Path(a, 'intake.txt'))",
+    "open(a + os.sep + 'intake' + '.txt')",
+    "open(f'\{a}/intake.txt')",
+    "open('%s/%s' % (a, 'intake.txt'))",
+  )
+  expect_of_a(code, "forms", [])
+  expect_of_a(code, ".", [no_file.replace("A ", "A/intake.txt ")])
+  expect_found("a = os.getenv('A', 'gone')\n{code}", "", [
+    "Problem: A/intake.txt should be an existing file, for a.py:2. The default is in use.",
+  ])
+}
+
+test "the part before a name that's only known at run time has to be a folder" with scenarios {
+  code = each(
+    "open(os.path.join(a, f(), 'x'), 'w')",
+    "open(os.path.join(a, *f()))",
+    "(pathlib.Path(a) / f'dog-\{f()}.jpg').with_suffix('.png').read_bytes()",
+    "open(f'\{a}/dog-\{f()}.jpg')",
+    "glob.glob(os.path.join(a, '*', 'x.jpg'))",
+    "for p in pathlib.Path(a).glob('*'): p.read_text()",
+  )
+  expect_of_a(code, "forms", [])
+  expect_of_a(code, each("gone", "letter.txt"), [no_folder])
+  expect_of_a("open(f'\{a}/vets/\{f()}')", "forms", [no_folder.replace("A ", "A/vets ")])
+}
+
+test "a path may have several settings, and text before them" with scenarios {
+  script = "\nopen(os.path.join(os.getenv('B', 'forms'), os.environ['A']))"
+  expect_found(script, "A=intake.txt", [])
+  expect_found(script, "A=letter.txt", [no_file.replace("A ", "B/A ")])
+  expect_of_a("open('forms/' + a + '.txt')", "x", [no_file.replace("A ", "forms/A.txt ")])
+  expect_of_a("open(os.getenv('B', a + '/x'))", "x", [no_file.replace("A ", "A/x ")])
+}
+
+test "what's joined to something unknown isn't looked for" with scenarios {
+  code = each(
+    "open(os.path.join(f(), a))",
+    "open(f'\{f()}/\{a}')",
+    "open(f'\{a}-\{f()}')",
+    "open(os.path.join('forms', a.title()))",
+    "(pathlib.Path(a).parent / 'x').open()",
+    "find(a).read_text()",
+    "glob.glob(a)",
+    "for name in a.split(','): open(name)",
+  )
+  expect_of_a(code, "letter.txt", [worked_out])
+  expect_of_a("open(os.path.join(f(), a))", "/gone", [no_file])
+  expect_of_a("for row in fetch(a): open(row['photo'])", "secret", [])
+  expect_found("\nopen(os.getenv('A', pathlib.Path.home() / 'x'))", "", [
+    worked_out.replace("line 1: ", ""),
+  ])
+}

@@ -271,6 +271,8 @@ class Lowering(ast.NodeVisitor):
         match node:
             case ast.BinOp(op=ast.Add()):
                 return self.add(Form.plus(self.visit(node.left), self.visit(node.right)))
+            case ast.BinOp(op=ast.Div()):
+                return self.add(Form.divided(self.visit(node.left), self.visit(node.right)))
             case ast.BinOp(op=ast.Mod(), left=ast.Constant(value=str(pattern))):
                 values = node.right.elts if isinstance(node.right, ast.Tuple) else [node.right]
                 return self.fill(pattern, values)
@@ -410,8 +412,8 @@ class Lowering(ast.NodeVisitor):
 
     def visit_AugAssign(self, node):
         target, value = self.each([node.target, node.value])
-        is_sum = isinstance(node.op, ast.Add)
-        result = self.add(Form.plus(target, value) if is_sum else Form.other([target, value]))
+        form = {ast.Add: Form.plus, ast.Div: Form.divided}.get(type(node.op))
+        result = self.add(form(target, value) if form else Form.other([target, value]))
         return self.add(Form.assignment([target], result))
 
     def visit_Delete(self, node):

@@ -66,6 +66,7 @@ pub type Form =
   | either(NodeId, NodeId)
   | negation(NodeId)
   | plus(NodeId, NodeId)
+  | divided(NodeId, NodeId)
   | formatted(List<NodeId>)
   | sequence(List<Argument>)
   | dictionary(List<(NodeId?, NodeId)>)

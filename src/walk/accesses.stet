@@ -3,8 +3,26 @@ part of walk
 
 // Returns the path that a function works on, whatever it calls that.
 fn first_path(arguments: Arguments) -> Value {
-  labels = ["file", "filename", "path", "name", "top", "src", "source", "database"]
+  labels = ["file", "filename", "path", "name", "top", "src", "source", "database", "pathname"]
   labels.filter_map(label => arguments.get(0, label)).first() else []
+}
+
+// Returns none unless the walk follows paths, and knows what this function does with them.
+fn Walker.call_with_paths(edit self, function: Str, arguments: Arguments) -> Value? {
+  if not @follows_paths { return none }
+  @make_path(function, arguments) else @use_paths(function, arguments)
+}
+
+// Something unknown is only taken for a Path if few other things have such a method.
+fn Walker.call_path_method(edit self, path: Case, method: Str, arguments: Arguments) -> Value? {
+  is_telling = method is "read_text" | "read_bytes" | "write_text" | "write_bytes" | "iterdir"
+  if not (@has_own_spelling(path) or (is_telling and path.shape is :unknown)) { return none }
+  if method == "replace" and arguments.positional.size > 1 { return none }  // It's text's.
+  own: Value = [path]
+  @call_with_paths("pathlib.Path.{method}", Arguments {
+    ..arguments,
+    positional: [own] + arguments.positional,
+  })
 }
 
 // Stands for a call of a library's function. Returns none if that isn't known to use a path.
@@ -12,9 +30,16 @@ fn Walker.use_paths(edit self, function: Str, arguments: Arguments) -> Value? {
   (path, target) = (first_path(arguments), arguments.get(1, "dst") else [])
   match function {
     "open" | "io.open" | "codecs.open" | "gzip.open" | "bz2.open" | "lzma.open" | "tarfile.open"
-      | "zipfile.ZipFile" => @open_file(path, arguments.get(1, "mode") else [])
-    "xml.etree.ElementTree.parse" | "logging.config.fileConfig" => @access(path, :file)
-    "os.listdir" | "os.scandir" | "os.walk" | "os.chdir" => @access(path, :folder)
+      | "zipfile.ZipFile" | "pathlib.Path.open" =>
+        @open_file(path, arguments.get(1, "mode") else [])
+    "xml.etree.ElementTree.parse" | "logging.config.fileConfig" | "pathlib.Path.read_text"
+      | "pathlib.Path.read_bytes" => @access(path, :file)
+    "os.listdir" | "os.scandir" | "os.walk" | "os.chdir" | "pathlib.Path.iterdir"
+      | "pathlib.Path.glob" | "pathlib.Path.rglob" | "pathlib.Path.walk" => @access(path, :folder)
+    "glob.glob" | "glob.iglob" =>
+      @access(@folder_searched(path, copy arguments.keywords.get("root_dir")), :folder)
+    "pathlib.Path.write_text" | "pathlib.Path.write_bytes" | "pathlib.Path.touch" =>
+      @access(path, :output)
     "subprocess.run" | "subprocess.call" | "subprocess.check_call" | "subprocess.check_output"
         | "subprocess.Popen" => {
       @access(arguments.keywords.get("cwd") else [], :folder)
@@ -30,7 +55,7 @@ fn Walker.use_paths(edit self, function: Str, arguments: Arguments) -> Value? {
       @access(path, :file)
       @access(target, if function == "shutil.copyfile" { :output } else { :destination })
     }
-    "shutil.move" | "os.rename" | "os.replace" => {
+    "shutil.move" | "os.rename" | "os.replace" | "pathlib.Path.rename" | "pathlib.Path.replace" => {
       @access(path, :anything)
       @access(target, :destination)
     }
@@ -53,12 +78,35 @@ fn Walker.open_file(edit self, path: Value, mode: Value) {
   })
 }
 
+// Even with no wildcard, a pattern's last name is only searched for.
+fn Walker.folder_searched(edit self, pattern: Value, root: Value?) -> Value {
+  whole = if root is some(folder) {
+    @join_paths(Arguments { positional: [folder, pattern] })
+  } else {
+    pattern
+  }
+
+  @each_case(whole, (walker, case) => {
+    searched = walker.new_path(walker.spelling_of(case).as_pattern().plus(:unknown))
+    made_from(searched, walker.sources_of([case] + pattern))
+  })
+}
+
 fn Walker.access(edit self, path: Value, want: Want) {
   _ = @each_case(path, (walker, case) => {
     if case.shape is :constant(:null) { return [] }
     spelling = walker.spelling_of(case)
-    if spelling is :unknown { walker.access_unknown([case]) }
-    walker.add_access(spelling, want)
+    pieces = spelling.pieces()
+    if spelling.names().is_empty() {
+      if pieces.any(piece => piece is :unknown | :below(_, _)) { walker.access_unknown([case]) }
+    } else if pieces.any(piece => piece is :changed(_, :parent | :reworked)) {
+      for name in spelling.names() { walker.add_unknown_access(name) }  // It couldn't be shown.
+    } else if spelling is :below(folder, _) {
+      walker.add_access(folder, :folder)
+    } else {
+      walker.add_access(spelling, want)
+    }
+
     []
   })
 }
@@ -66,19 +114,20 @@ fn Walker.access(edit self, path: Value, want: Want) {
 // The script uses a path that it has worked out from this value.
 fn Walker.access_unknown(edit self, value: Value) {
   _ = @each_case(value, (walker, case) => {
-    for name in walker.settings_behind(case) {
-      walker.add_access(:changed(:value(name), :reworked), :anything)
-    }
-
+    for name in walker.settings_behind(case) { walker.add_unknown_access(name) }
     []
   })
 }
 
+fn Walker.add_unknown_access(edit self, name: Str) {
+  @add_access(:changed(:value(name), :reworked), :anything)
+}
+
 fn Walker.add_access(edit self, spelling: Spelling, want: Want) {
-  name = spelling.names().first() else return
+  name = spelling.names()[0]
   @seen.paths.accesses.push(Access {
     spelling,
-    shown: spelling.shown(),
+    shown: paths.tidy(spelling.shown()),
     name,
     want,
     when: @path,

@@ -5,6 +5,7 @@ part of walk
 
 const max_extra_depth = 4
 const max_plain_cases = 8
+const max_spelled_cases = 32
 
 fn Walker.is_tangled(self, value: Value) -> Bool {
   limit = @seen.logic.opaque_depth(@path) + value.size + max_extra_depth
@@ -16,6 +17,7 @@ fn Walker.involves_settings(edit self, value: Value) -> Bool {
   value.any(case => {
     case.origin is not none
       or case.shape is :reading(_, _) | :built([_, ..])
+      or (case.spelling is some(path) and not path.names().is_empty())
       or @project(case.when) != everywhere
   })
 }
@@ -34,8 +36,10 @@ fn Walker.blur(edit self, value: Value) -> Value {
   for case in inside {
     when = @project(case.when)
     is_noise = inside.size > max_plain_cases and when == everywhere and @is_plain(case)
+    spelling =
+      case.spelling.map(path => if inside.size > max_spelled_cases { :unknown } else { path })
     @merge(edit possible, [
-      Case { ..case, when, shape: if is_noise { :unknown } else { case.shape } },
+      Case { ..case, when, spelling, shape: if is_noise { :unknown } else { case.shape } },
     ])
   }
 

@@ -26,7 +26,7 @@ fn is_logging(method: Str) -> Bool {
 }
 
 fn Walker.call_library(edit self, name: Str, arguments: Arguments) -> Value {
-  if @follows_paths and @use_paths(name, arguments) is some(value) { return value }
+  if @call_with_paths(name, arguments) is some(value) { return value }
   (owner, method) = match name.cut_last('.') {
     (before, some(after)) => (before, after)
     (whole, none) => ("", whole)

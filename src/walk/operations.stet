@@ -76,6 +76,7 @@ fn Walker.call(edit self, callee: Value, arguments: Arguments) -> Value fails To
 }
 
 fn Walker.call_method(edit self, receiver: Case, name: Str, arguments: Arguments) -> Value {
+  if @call_path_method(receiver, name, arguments) is some(value) { return value }
   if receiver.shape is :unknown | :argument { @note_blind_call(name, arguments) }
   match receiver.shape {
     :constant(:null) => @crash(receiver.origin, "AttributeError")
@@ -117,6 +118,7 @@ fn Walker.attribute(edit self, owner: Value, name: Str) -> Value {
     :object(id) if walker.objects[id].kind is :module => walker.module_attribute(id, name)
     :object(id) => walker.object_attribute(id, name)
     :function(_) => walker.unknown()
+    _ if name == "parent" and walker.has_own_spelling(case) => walker.change_path([case], :parent)
     else => walker.consume([[case]])
   })
 }
@@ -156,7 +158,7 @@ fn Walker.apply(edit self, value: Value, step: Step) -> Value {
 
 fn Walker.apply_case(edit self, case: Case, step: Step) -> Value {
   class = if step.is_tidying() { case.class } else { none }
-  match case.shape {
+  value = match case.shape {
     :constant(literal) => match steps.apply(step, literal) {
       :gives(next) => [Case { ..case, when: @path, shape: :constant(next), identity: none, class }]
       :raises => @crash(case.origin, if literal is :text(_) { "ValueError" } else { "TypeError" })
@@ -178,4 +180,7 @@ fn Walker.apply_case(edit self, case: Case, step: Step) -> Value {
     else => @consume([[Case { ..case, defaults: Set() }]])
       .map(next => Case { ..next, defaults: case.defaults })
   }
+
+  path = case.spelling else return value
+  @respelled(value, if step.is_tidying() { some(path.after(:tidied([step]))) } else { none })
 }

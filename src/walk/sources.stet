@@ -20,6 +20,7 @@ fn is_operation(form: Form) -> Bool {
     | :comparison(_, _, _)
     | :negation(_)
     | :plus(_, _)
+    | :divided(_, _)
     | :formatted(_)
     | :other(_)
 }

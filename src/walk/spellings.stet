@@ -2,20 +2,117 @@
 part of walk
 
 fn Walker.spelling_of(self, case: Case) -> Spelling {
-  own: Spelling = match case.shape {
+  own: Spelling = case.spelling else match case.shape {
     :constant(:text(text)) => :written(text)
-    :reading(lookup, taken) if taken.all(step => step.is_tidying()) => {
-      var path = Spelling.value(@seen.lookups[lookup].name)
-      for step in taken { path = :changed(path, :tidied(step)) }
-      path
-    }
+    :reading(lookup, taken) if taken.all(step => step.is_tidying()) =>
+      :changed(:value(@seen.lookups[lookup].name), :tidied(taken))
+    :external("os.sep" | "os.path.sep") => :written("/")
     else => :unknown
   }
 
   // A default that's made from another setting is that one's path.
   lookup = case.origin else return own
   if not own.names().is_empty() { return own }
-  :default(@seen.lookups[lookup].name, if own is :written(text) { some(text) } else { none })
+  :default(@seen.lookups[lookup].name, own.written_out())
+}
+
+// Whether a case has been through a path's operations, or is a default that may be a Path.
+fn Walker.has_own_spelling(self, case: Case) -> Bool {
+  case.spelling is not none or (@follows_paths and case.origin is not none and may_be_none(case))
+}
+
+// Text can double at each step, so a path with more pieces than this isn't worked out.
+const max_pieces = 64
+
+fn Walker.respelled(self, value: Value, spelling: Spelling?) -> Value {
+  is_too_long = spelling is some(path) and path.pieces().size > max_pieces
+  value.map(case => Case {
+    ..case,
+    spelling: if is_too_long { some(:unknown) } else { copy spelling },
+  })
+}
+
+fn Walker.new_path(self, spelling: Spelling) -> Value { @respelled(@certain(:built([])), spelling) }
+
+// Notes how `a + b` was made, unless its shape says, or it can't be a path.
+fn Walker.spell_sum(self, take sum: Value, a: Case, b: Case) -> Value {
+  if not @follows_paths { return sum }
+  if sum.any(case => case.shape is not :constant(:text(_)) | :built(_) | :argument) { return sum }
+  spelling = @spelling_of(a).plus(@spelling_of(b))
+  is_message = spelling.pieces().any(piece => piece is :written(text) and text.has('\n'))
+  if a.spelling is none and b.spelling is none and spelling is :written(_) | :unknown { return sum }
+  @respelled(sum, if is_message { :unknown } else { spelling })
+}
+
+fn Walker.change_path(edit self, path: Value, change: Change) -> Value {
+  @each_case(path, (walker, case) => {
+    spelling = walker.spelling_of(case).after(change)
+
+    // Expanding text leaves it empty or not, which a script may go on to test.
+    is_text = case.shape is :constant(:text(_)) | :reading(_, _)
+    if is_text and change is :home_expanded | :variables_expanded {
+      return walker.respelled([case], spelling)
+    }
+
+    walker.new_path(spelling)
+  })
+}
+
+fn Walker.join_paths(edit self, arguments: Arguments) -> Value {
+  var whole = arguments.get(0) else @constant(:text(""))
+  for names in arguments.positional.last_items(max(arguments.positional.size - 1, 0)) {
+    whole = @blur(@each_case(whole, (outer, a) => outer.each_case(names, (walker, b) => {
+      walker.new_path(walker.spelling_of(a).join(walker.spelling_of(b)))
+    })))
+  }
+
+  if not arguments.has_more { return whole }
+  @join_paths(Arguments { positional: [whole, @unknown()] })
+}
+
+// Stands for `left / right`, which joins paths if either side is known not to be a number.
+fn Walker.divide(edit self, left: Value, right: Value) -> Value {
+  if @follows_paths and (left + right).any(case => case.spelling is not none or @is_text(case)) {
+    return @change_path(@join_paths(Arguments { positional: [left, right] }), :as_object)
+  }
+
+  @consume([left, right])
+}
+
+fn Walker.is_text(self, case: Case) -> Bool {
+  @builtin_of(case) is some(:str) or case.shape is :built(_)
+}
+
+// Stands for a call of a library's function. Returns none if that isn't known to make a path.
+fn Walker.make_path(edit self, function: Str, arguments: Arguments) -> Value? {
+  path = @or_unknown(first_path(arguments))
+  match function {
+    "os.fspath" => path
+    "os.path.join" => @join_paths(arguments)
+    "pathlib.Path" | "pathlib.PosixPath" | "pathlib.PurePath" | "pathlib.Path.joinpath" | "Path" =>
+      @change_path(@join_paths(arguments), :as_object)
+    "os.path.expanduser" | "pathlib.Path.expanduser" => @change_path(path, :home_expanded)
+    "os.path.expandvars" if path.all(case => not @spelling_of(case).names().is_empty()) =>
+      @change_path(path, :variables_expanded)
+    "os.path.normpath" => @change_path(path, :normalized)
+    "os.path.abspath" => @change_path(@change_path(path, :absolute), :normalized)
+    "os.path.realpath" | "pathlib.Path.resolve" | "pathlib.Path.absolute" =>
+      @change_path(@change_path(path, :absolute), :as_object)
+    "os.path.dirname" => @change_path(path, :parent)
+    "pathlib.Path.as_posix" => @change_path(path, :as_object)
+    "pathlib.Path.with_suffix" | "pathlib.Path.with_name" | "pathlib.Path.with_stem" =>
+      @change_path(path, :reworked)
+    else => none
+  }
+}
+
+// A row that a library fetched with a setting's help isn't a path from that setting.
+fn Walker.forget_work(self, edit items: Value) {
+  for edit item in items {
+    item.sources.retain(
+      (source, _) => not (source is :setting(lookup) and @worked_with.has(lookup))
+    )
+  }
 }
 
 // Returns the settings that went into a value in any way.

@@ -26,6 +26,7 @@ fn Walker.format(edit self, parts: [Value]) -> Value {
 // `str(None)` doesn't crash, so the harm is only done if the text is then used.
 fn Walker.to_text(edit self, value: Value) -> Value fails TooComplex {
   @each_case(value, (walker, case) => match case.shape {
+    _ if walker.has_own_spelling(case) => walker.respelled([case], walker.spelling_of(case))
     :constant(:null) if case.origin is some(lookup) =>
       walker.certain(:built([Ingredient { lookup, when_none: walker.path }]), lookup)
     :constant(literal) => walker.certain(:constant(:text(steps.text_of(literal))), case.origin)
@@ -47,7 +48,9 @@ fn Walker.to_text(edit self, value: Value) -> Value fails TooComplex {
 fn Walker.join(edit self, left: Value, right: Value) -> Value {
   if only_text(left) == "" { return right }
   if left.size * right.size > max_combinations { return @mix(left + right) }
-  @each_case(left, (outer, a) => outer.each_case(right, (walker, b) => walker.join_cases(a, b)))
+  @each_case(left, (outer, a) => {
+    outer.each_case(right, (walker, b) => walker.spell_sum(walker.join_cases(a, b), a, b))
+  })
 }
 
 fn Walker.join_cases(edit self, a: Case, b: Case) -> Value {

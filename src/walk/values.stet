@@ -23,6 +23,7 @@ type Case {
   sources: Sources = Map(),
   is_split_off: Bool = false,  // it's the default of a value whose steps the walk doesn't know
   is_no_number: Bool = false,  // it's the script's own None, in place of a setting's number
+  spelling: Spelling? = none,  // how it was made as a path, if its shape doesn't say
   // those that stand in for a result, in the value that it's from
   defaults: Set<DefaultId> = Set(),
 }
@@ -86,7 +87,7 @@ fn Walker.merge(edit self, edit value: Value, take more: Value) {
 // Only the identity of what may be a marker is worth a case of its own.
 fn Walker.is_alike(edit self, a: Case, b: Case) -> Bool {
   if a.shape != b.shape or a.origin != b.origin or a.class != b.class { return false }
-  if a.is_no_number != b.is_no_number { return false }
+  if a.is_no_number != b.is_no_number or a.spelling != b.spelling { return false }
   a.identity == b.identity
     or not (@is_marker(a) or @is_marker(b) or @is_named_stand_in(a, b) or @is_named_stand_in(b, a))
 }

@@ -13,7 +13,7 @@ part spellings, accesses
 
 import ../logic { Condition, Logic, TooComplex, Variable, no, yes }
 import ../needs { Cause }
-import ../paths { Access, Spelling, Want }
+import ../paths { Access, Change, Spelling, Want }
 import ../sheet { Default, Fallback, Gap, GapKind, Kind, Place, Reason }
 import ../steps { Order, Step }
 import ../syntax {
@@ -201,6 +201,7 @@ fn Walker.evaluate_form(edit self, id: NodeId) -> Value {
     :negation(operand) => @apply_truth(@evaluate(operand), :negate)
     :branch(condition, then, otherwise) => @note_defaults(@run_branch(condition, then, otherwise))
     :plus(left, right) => @plus(@evaluate(left), @evaluate(right))
+    :divided(left, right) => @divide(@evaluate(left), @evaluate(right))
     :formatted(parts) => @format(parts.map(part => @evaluate(part)))
     :function(_) => @define_function(id)
     :type_definition(definition) => @define_class(definition)
