@@ -319,24 +319,25 @@ pub fn Logic.assume_false(edit self, condition: Condition, variables: [Variable]
   @forget(@both(condition, all_false), variables)
 }
 
-// Whether `condition` holds for some values of the variables that aren't given.
-pub fn Logic.may_hold(self, condition: Condition, given: Map<Variable, Bool>) -> Bool {
-  var dead_ends = Set<Condition>()
-  @may_hold_with(condition, given, edit dead_ends)
+// Whether `condition` holds for some values of the variables for which `given` has none.
+pub fn Logic.may_hold(self, condition: Condition, given: fn(Variable) -> Bool?) -> Bool {
+  var ruled_out = Set<Condition>()
+  @may_hold_with(condition, given, edit ruled_out)
 }
 
 fn Logic.may_hold_with(
   self,
   condition: Condition,
-  given: Map<Variable, Bool>,
-  edit dead_ends: Set<Condition>,
+  given: fn(Variable) -> Bool?,
+  edit ruled_out: Set<Condition>,
 ) -> Bool {
   if condition == yes { return true }
-  if condition == no or dead_ends.has(condition) { return false }
+  if condition == no or ruled_out.has(condition) { return false }
   Decision { variable, low, high } = @decisions[Int(condition)]
-  if given.get(variable) != true and @may_hold_with(low, given, edit dead_ends) { return true }
-  if given.get(variable) != false and @may_hold_with(high, given, edit dead_ends) { return true }
-  dead_ends.add(condition)
+  value = given(variable)
+  if value != true and @may_hold_with(low, given, edit ruled_out) { return true }
+  if value != false and @may_hold_with(high, given, edit ruled_out) { return true }
+  ruled_out.add(condition)
   false
 }
 

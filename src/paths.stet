@@ -2,6 +2,7 @@
 import ./logic { Condition, Logic, Variable }
 import ./sheet { Place }
 import ./steps { Step, Test }
+import ./trace { may_be_same_program }
 
 // How a script makes a path.
 pub type Spelling =
@@ -160,13 +161,38 @@ pub table Want | words: Str {
 }
 
 // One visit to a line that uses a path. It's reported with the setting that has this `name`.
+// `if_missing` and `if_other_kind` are the parts of `when` where that would go uncaught.
 pub data Access {
   spelling: Spelling,
   shown: Text,
   name: Text,
   want: Want,
   when: Condition,
+  if_missing: Condition,
+  if_other_kind: Condition,
   place: Place,
+  program: Int?,
+}
+
+// A script finds out whether a path is as it wants, by a test or by catching an error. `dead_ends`
+// are where it then stops or gives up, if the answer is no.
+pub data Query {
+  spelling: Spelling,
+  shown: Text,
+  want: Want,
+  when: Condition,
+  program: Int?,
+  dead_ends: List<Condition> = [],
+}
+
+// Whether it's about the same path, a folder above that or something in it.
+pub fn Query.bears_on(self, access: Access) -> Bool {
+  may_be_same_program(@program, access.program)
+    and (is_within(@shown, access.shown) or is_within(access.shown, @shown))
+}
+
+fn is_within(path: Str, folder: Str) -> Bool {
+  path.strip_prefix(folder) is some(rest) and (rest.is_empty() or rest.starts_with("/"))
 }
 
 // `logic` and `tests` say what the conditions mean.
@@ -174,6 +200,7 @@ pub data Paths {
   logic: Logic = Logic.new(),
   tests: Map<Variable, Test> = Map(),
   accesses: List<Access> = [],
+  queries: Map<Variable, Query> = Map(),  // each with the variable for its answer
 }
 
 pub fn or_current(path: Str) -> Text {

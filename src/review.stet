@@ -2,7 +2,7 @@
 part survey, proofs/secrecy
 
 import ./filled { Computer, Filled, Sight }
-import ./logic { Variable }
+import ./logic { Condition, Variable }
 import ./paths { Access, Paths }
 import ./sheet { Comparison, Fact, Outcomes, Setting, Sheet }
 import ./steps { Test }

@@ -6,13 +6,18 @@ part of review
 type Look { sight: Sight, line: Int? }
 
 // All that's learned by looking. `looks` follows the sheet's accesses, and has none for those that
-// weren't looked for. `given` has the answer to each test of a setting, if that can be told.
-pub type Survey { looks: List<Look?> = [], given: Map<Variable, Bool> = Map() }
+// weren't looked for. `given` has the answer to each test of a setting, if that can be told,
+// and `answers` to each query.
+pub type Survey {
+  looks: List<Look?> = [],
+  given: Map<Variable, Bool> = Map(),
+  answers: Map<Variable, Bool> = Map(),
+}
 
 pub fn Survey.empty() -> Survey { Survey {} }
 
-// What's wrong with a path.
-pub type Lack = needed | not_looked_for
+// What's wrong with a path. A script may get by without one that's only `wanted`.
+pub type Lack = needed | wanted | not_looked_for
 
 pub fn survey(known: Sheet, file: Filled, folder: Path) -> Survey {
   computer = Computer.starting_in(folder)
@@ -22,8 +27,14 @@ pub fn survey(known: Sheet, file: Filled, folder: Path) -> Survey {
   }
 
   excused = troubled_settings(known, findings(known, file))
+  for variable, query in known.paths.queries {
+    if not found.may_reach(known.paths, query.when) { continue }
+    sight = computer.look_for(file, query.spelling, query.want)
+    if sight is not :unknown { found.answers[variable] = sight is :there }
+  }
+
   for access in known.paths.accesses {
-    if is_in_use(access, file, excused) and known.paths.logic.may_hold(access.when, found.given) {
+    if is_in_use(access, file, excused) and found.may_reach(known.paths, access.when) {
       sight = computer.look_for(file, access.spelling, access.want)
       found.looks.push(Look { sight, line: file.line_of(access.name) })
     } else {
@@ -32,6 +43,26 @@ pub fn survey(known: Sheet, file: Filled, folder: Path) -> Survey {
   }
 
   found
+}
+
+// Whether the file's values allow a condition, whatever is on the computer.
+fn Survey.may_reach(self, paths: Paths, condition: Condition) -> Bool {
+  paths.logic.may_hold(condition, variable => @given.get(variable))
+}
+
+// Whether a script may fail for lack of a path, or stop or give up because it finds that out. What
+// it finds out about other paths doesn't count.
+fn Survey.is_fatal(self, paths: Paths, access: Access, failing: Condition) -> Bool {
+  var answers = Map<Variable, Bool>(), fatal: List<Condition> = [failing]
+  for variable, is_found in @answers {
+    if not paths.queries[variable].bears_on(access) { continue }
+    answers[variable] = is_found
+    if not is_found { fatal.extend(paths.queries[variable].dead_ends) }
+  }
+
+  fatal.any(
+    when => paths.logic.may_hold(when, variable => @given.get(variable) else answers.get(variable))
+  )
 }
 
 // Returns the settings that have a problem, or whose value depends on another variable.
@@ -57,19 +88,24 @@ fn is_in_use(access: Access, file: Filled, excused: Set<Text>) -> Bool {
       .any(name => file.passes(Test { name, steps: [:strip] }) == true)
 }
 
-fn path_finding(at: Int, look: Look) -> Finding? {
-  match look.sight {
-    :there => none
-    :unknown => :lacking(at, look.line, :not_looked_for)
-    :missing | :other_kind => :lacking(at, look.line, :needed)
+fn Survey.lack_of(self, paths: Paths, access: Access, sight: Sight) -> Lack? {
+  failing = match sight {
+    :there => return none
+    :unknown => return :not_looked_for
+    :missing => access.if_missing
+    :other_kind => access.if_other_kind
   }
+
+  if @is_fatal(paths, access, failing) { :needed } else { :wanted }
 }
 
 // Each path, as shown, is reported at its first problem, or else at its first warning.
 fn path_findings(paths: Paths, found: Survey) -> List<Finding> {
   var all = List<(Int, Finding)>()
   for at, looked in found.looks {
-    if looked is some(look) and path_finding(at, look) is some(finding) { all.push((at, finding)) }
+    look = looked else continue
+    lack = found.lack_of(paths, paths.accesses[at], look.sight) else continue
+    all.push((at, :lacking(at, look.line, lack)))
   }
 
   all.sort_by(((at, finding)) => (not finding.is_problem(), paths.accesses[at].place))

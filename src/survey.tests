@@ -178,3 +178,83 @@ test "what's joined to something unknown isn't looked for" with scenarios {
     worked_out.replace("line 1: ", ""),
   ])
 }
+
+// Expects the file A to be missed on a line of the code, as a problem or a warning.
+fn expect_missed(level: Str, code: Str, value: Str = "gone") {
+  line = 2 + (code.lines().find_where(text => text.contains("open(")) else 0)
+  expect_of_a(code, value, [no_file.replace("Problem", level).replace(":2", ":{line}")])
+}
+
+test "a script that tests for a path and carries on only gets a warning" with scenarios {
+  expect_missed(
+    "Warning",
+    each(
+      "if os.path.exists(a): open(a)\nelse: print('none')",
+      "has = pathlib.Path(a).is_file()\nfor row in rows():\n  if not has: continue\n  open(a)",
+      "def load():\n  if not os.path.isfile(a): return []\n  open(a)\nload()",
+      "open(a if os.path.exists(a) else 'other')",
+      "if os.path.exists(a): open(a)\nelif not fetch(): exit(1)",
+      "if not os.path.exists(a): send('none'); exit()\nopen(a)",
+      "if not os.path.exists(a): download(a)\nopen(a)",
+      "try:\n  if not os.path.exists(a): raise E\n  open(a)\nexcept E: pass",
+    ),
+  )
+}
+
+test "a test that doesn't keep the script from the path is no help" with scenarios {
+  expect_missed("Problem", "if os.path.exists(a): open(a)", "forms")
+  expect_missed(
+    "Problem",
+    each(
+      "if not os.path.exists(a): print(a)\nopen(a)",
+      "if os.path.exists('other'): open(a)",
+      "if os.path.exists(a) or f(): open(a)",
+    ),
+  )
+}
+
+test "a test of a folder only covers the folder" with scenarios {
+  code = "if os.path.isdir(a): open(a + '/x')"
+  joined = no_file.replace("A ", "A/x ")
+  expect_of_a(code, "gone", [joined.replace("Problem", "Warning")])
+  expect_of_a(code, "forms", [joined])
+  expect_of_a("if os.path.exists(p := os.path.join(a, f())): open(p)", "gone", [
+    no_folder.replace("Problem", "Warning"),
+  ])
+}
+
+test "a script that catches the error and carries on only gets a warning" with scenarios {
+  handler = each("", " OSError", " (KeyError, FileNotFoundError)", " Exception as e")
+  expect_missed("Warning", "try: send(open(a))\nexcept{handler}: print('none')")
+  expect_missed("Warning", "def f(): open(a)\ntry: f()\nexcept{handler}: pass")
+}
+
+test "only the errors that are named are caught" with scenarios {
+  expect_missed("Problem", "try: open(a)\nexcept KeyError: pass")
+  expect_missed("Problem", "try: open(a)\nexcept FileNotFoundError: pass", "forms")
+  expect_missed("Warning", "with contextlib.suppress(OSError): open(a)")
+  expect_missed("Warning", "configparser.ConfigParser().read(a)")
+  expect_of_a("try: sqlite3.connect(a)\nexcept OSError: pass", "gone/x", [no_room])
+  expect_of_a("try: sqlite3.connect(a)\nexcept sqlite3.Error: pass", "gone/x", [
+    no_room.replace("Problem", "Warning"),
+  ])
+}
+
+test "stopping or giving up for lack of a path is still a problem" with scenarios {
+  ending = each("exit('none')", "raise E", "print('none'); exit()", "return", "return 1")
+  guard = each(
+    "if not os.path.exists(a): ENDING\n  open(a)",
+    "if os.path.exists(a): open(a)\n  else: ENDING",
+    "try: open(a)\n  except OSError: ENDING",
+    "try: f = open(a)\n  except OSError: f = None\n  if f is None: ENDING",
+  )
+  expect_missed("Problem", "def main():\n  {guard.replace("ENDING", ending)}\n  work()\nmain()")
+}
+
+test "a path that goes to another library by a keyword only gets a warning" with scenarios {
+  code = each("load(filename=a)", "client().put(KeyPath=pathlib.Path(a))")
+  expect_of_a(code, "gone", [no_file.replace("Problem", "Warning")])
+  expect_of_a(code, each("letter.txt", "forms"), [])
+  expect_of_a("{code}\nif not os.path.exists(a): exit(1)", "gone", [no_file])
+  expect_of_a("load(a, key=a, filename=os.path.basename(a))", "gone", [])
+}

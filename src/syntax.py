@@ -477,7 +477,14 @@ class Lowering(ast.NodeVisitor):
             targets = self.each([item.optional_vars] if item.optional_vars else [])
             manager = self.add(Form.assignment(targets, self.visit(item.context_expr)))
             entries.append(self.add(Form.attribute(manager, "__enter__")))
-        return self.steps(*entries, self.block(node.body))
+        body = self.block(node.body)
+        for item in node.items:
+            match item.context_expr:
+                case ast.Call(func=function, args=[_, *_] as types) if last_name(function) == "suppress":
+                    handler = Handler([last_name(t) for t in types], self.steps(), False, False)
+                    attempt = Attempt(body, False, [], [handler], self.steps(), self.steps())
+                    body = self.add(Form.suppressing(self.add(Form.attempt(attempt))))
+        return self.steps(*entries, body)
 
     visit_AsyncWith = visit_With
 

@@ -84,6 +84,7 @@ pub type Form =
   | branch(condition: NodeId, yes: NodeId, no: NodeId)
   | repeat(Loop)
   | attempt(Attempt)
+  | suppressing(attempt: NodeId)  // `with suppress(…)`, as the `try` that it stands for
   | leave_function(NodeId)
   | leave_loop
   | next_turn

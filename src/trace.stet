@@ -26,6 +26,9 @@ pub data Lookup {
   hint: Kind? = none,
 }
 
+// A function that no program was seen to call may belong to any of them.
+pub fn may_be_same_program(a: Int?, b: Int?) -> Bool { a is none or b is none or a == b }
+
 // These steps are applied to a setting's text, under this condition.
 pub data Use { steps: List<Step>, when: Condition, place: Place, lookup_place: Place }
 

@@ -60,6 +60,12 @@ fn Walker.use_paths(edit self, function: Str, arguments: Arguments) -> Value? {
       @access(target, :destination)
     }
     "shutil.copytree" => @access(path, :folder)
+    "configparser.ConfigParser" => return @certain(:external("configparser.ConfigParser()"))
+    "configparser.ConfigParser().read" => @access(path, :file, may_fail: false)
+    "os.path.exists" | "os.path.lexists" | "os.access" | "pathlib.Path.exists" =>
+      return @test_path(path, :anything)
+    "os.path.isfile" | "pathlib.Path.is_file" => return @test_path(path, :file)
+    "os.path.isdir" | "pathlib.Path.is_dir" => return @test_path(path, :folder)
     else => return none
   }
 
@@ -92,7 +98,21 @@ fn Walker.folder_searched(edit self, pattern: Value, root: Value?) -> Value {
   })
 }
 
-fn Walker.access(edit self, path: Value, want: Want) {
+// Returns what a failure raises if the path is missing, and if it's of the other kind, each with
+// the names that also catch it.
+fn errors_of(want: Want, is_database: Bool) -> (List<Str>, List<Str>) {
+  if is_database {
+    errors: List<Str> = ["OperationalError", "DatabaseError", "Error"]
+    return (errors, errors)
+  }
+
+  general: List<Str> = ["OSError", "IOError", "EnvironmentError"]
+  other_kind: Str = if want is :folder { "NotADirectoryError" } else { "IsADirectoryError" }
+  (general + ["FileNotFoundError"], general + [other_kind])
+}
+
+// `may_fail` is false if what uses the path isn't known to raise an error for it.
+fn Walker.access(edit self, path: Value, want: Want, may_fail: Bool = true) {
   _ = @each_case(path, (walker, case) => {
     if case.shape is :constant(:null) { return [] }
     spelling = walker.spelling_of(case)
@@ -102,9 +122,9 @@ fn Walker.access(edit self, path: Value, want: Want) {
     } else if pieces.any(piece => piece is :changed(_, :parent | :reworked)) {
       for name in spelling.names() { walker.add_unknown_access(name) }  // It couldn't be shown.
     } else if spelling is :below(folder, _) {
-      walker.add_access(folder, :folder)
+      walker.add_access(folder, :folder, may_fail)
     } else {
-      walker.add_access(spelling, want)
+      walker.add_access(spelling, want, may_fail)
     }
 
     []
@@ -120,17 +140,46 @@ fn Walker.access_unknown(edit self, value: Value) {
 }
 
 fn Walker.add_unknown_access(edit self, name: Str) {
-  @add_access(:changed(:value(name), :reworked), :anything)
+  @add_access(:changed(:value(name), :reworked), :anything, may_fail: false)
 }
 
-fn Walker.add_access(edit self, spelling: Spelling, want: Want) {
-  name = spelling.names()[0]
+fn Walker.add_access(edit self, spelling: Spelling, want: Want, may_fail: Bool) {
+  (missing, other_kind) = errors_of(want, is_database: called_name(@forest, @at) == "connect")
+  (for_missing, for_other_kind) = (@handler_for(missing), @handler_for(other_kind))
+  shown = paths.tidy(spelling.shown())
+  failing = if may_fail { @without(@path, @mended.get(shown) else no) } else { no }
   @seen.paths.accesses.push(Access {
     spelling,
-    shown: paths.tidy(spelling.shown()),
-    name,
+    shown,
+    name: spelling.names()[0],
     want,
     when: @path,
+    if_missing: if for_missing is none { failing } else { no },
+    if_other_kind: if for_other_kind is none { failing } else { no },
     place: @place(@at),
+    program: @program,
   })
+
+  if may_fail and (for_missing else for_other_kind) is some((catcher, handler)) {
+    _ = @only_where(@without(yes, @query(spelling, want)), walker => {
+      walker.go_to_handler(catcher, handler)
+      []
+    })
+  }
+}
+
+// Notes the paths that are given to a library whose use of them isn't known.
+fn Walker.hand_paths_over(edit self, arguments: Arguments) {
+  for label, value in arguments.keywords {
+    if label.lower_ascii().contains("file") or label.lower_ascii().contains("path") {
+      @access(
+        value.filter(case => not @spelling_of(case).names().is_empty()),
+        :anything,
+        may_fail: false,
+      )
+    }
+  }
+
+  if @endings.is_printing { return }
+  for value in arguments.positional + arguments.keywords.values() { @note_mended(value) }
 }

@@ -86,9 +86,6 @@ fn Walker.add_ending(edit self) {
   })
 }
 
-// A function that no program was seen to call may belong to any of them.
-fn may_be_same_program(a: Int?, b: Int?) -> Bool { a is none or b is none or a == b }
-
 // These faults come after all others, so that a script that fails is said to fail.
 fn Walker.judge_endings(edit self) {
   for ending in copy @endings.found {
@@ -151,7 +148,10 @@ fn Walker.where_idle(edit self, name: Str, ending: Ending, cause: Cause) -> Cond
     }
   })
 
-  tests = if doubts.is_empty() { @seen.variables_of(name) } else { doubts }
+  @idle_after(if doubts.is_empty() { @seen.variables_of(name) } else { doubts }, ending, cause)
+}
+
+fn Walker.idle_after(edit self, tests: [Variable], ending: Ending, cause: Cause) -> Condition {
   way = @both(ending.stop.path, @seen.logic.of_cube(cause.cube))
   var idle = @project(way)
   for at in reverse ending.work.0..ending.work.1 {

@@ -49,16 +49,27 @@ fn Walker.is_caught(edit self, exception: Str, origin: LookupId?) -> Bool {
   forest = @forest
   (at, first) = @reach_handler(exception, origin) else return false
   attempt = attempt_at(forest, @catchers[at].attempt)
-  if not copes(attempt, attempt.handlers[first], exception, @catchers[at].depth == @frames.size) {
+  is_for_path = origin is none and @rests_on_query(@path)
+  if not is_for_path
+      and not copes(
+        attempt,
+        attempt.handlers[first],
+        exception,
+        @catchers[at].depth == @frames.size,
+      ) {
     at_risk = @either(@catchers[at].at_risk, @project(@path))
     @catchers[at].at_risk = at_risk
     return false
   }
 
-  caught = @either(@catchers[at].caught[first], @path)
-  @catchers[at].caught[first] = caught
-  @path = no
+  @go_to_handler(at, first)
   true
+}
+
+fn Walker.go_to_handler(edit self, catcher: Int, handler: Int) {
+  caught = @either(@catchers[catcher].caught[handler], @path)
+  @catchers[catcher].caught[handler] = caught
+  @path = no
 }
 
 // Notes what's missing for the handler that would get an exception here. Returns the positions of

@@ -71,6 +71,7 @@ fn Walker.start_process(edit self, program: Int?) {
   @modules.clear()
   @blind_calls.clear()
   @suppliers.clear()
+  @mended.clear()
   @supplied = @add_object(Object { kind: :dictionary })
 }
 

@@ -95,6 +95,7 @@ fn Walker.call_unknown(edit self, arguments: Arguments) -> Value {
   @note_risk(@path)
   @note_work()
   @note_library_call()
+  if @follows_paths { @hand_paths_over(arguments) }
   for value in arguments.positional { @escape(value) }
   for label, value in arguments.keywords {
     if label is "envvar" | "env_var" { @add_gap(:other_code) }

@@ -32,7 +32,9 @@ fn Walker.respelled(self, value: Value, spelling: Spelling?) -> Value {
   })
 }
 
-fn Walker.new_path(self, spelling: Spelling) -> Value { @respelled(@certain(:built([])), spelling) }
+fn Walker.new_path(self, spelling: Spelling) -> Value {
+  @respelled(@certain(:built([])), copy spelling)
+}
 
 // Notes how `a + b` was made, unless its shape says, or it can't be a path.
 fn Walker.spell_sum(self, take sum: Value, a: Case, b: Case) -> Value {

@@ -9,18 +9,18 @@
 part values, lookups, operations, library, branches, stops, text, functions
 part lists, dictionaries, classes, exceptions, imports, leftovers, blur, defaults, markers
 part builtins, sources, switches, callbacks, empty, endings, unpacking, exit_codes
-part spellings, accesses
+part spellings, accesses, queries
 
 import ../logic { Condition, Logic, TooComplex, Variable, no, yes }
 import ../needs { Cause }
-import ../paths { Access, Change, Spelling, Want }
+import ../paths { Access, Change, Query, Spelling, Want }
 import ../sheet { Default, Fallback, Gap, GapKind, Kind, Place, Reason }
 import ../steps { Order, Step }
 import ../syntax {
   Argument, Attempt, Class, Forest, Form, Function, Handler, Import, Literal, Loop, NodeId,
   Parameter, Relation,
 }
-import ../trace { Fault, Lookup, LookupId, Stop, Trace, Use }
+import ../trace { Fault, Lookup, LookupId, Stop, Trace, Use, may_be_same_program }
 
 // A helper is followed once for each call, which can take exponential time.
 const max_visits = 5_000_000
@@ -72,6 +72,7 @@ type Walker {
   repeated: Set<(NodeId, Condition)> = Set(),  // what has had a second turn in this job
   sightings: Int = 0,  // of values that involve settings
   idle_work: Map<NodeId, Int?> = Map(),  // spent in each function, until it involves a setting
+  mended: Map<Text, Condition> = Map(),  // where a library may have made each path, as it's shown
   visits: Int = 0,
   visits_before_job: Int = 0,
 }
@@ -107,7 +108,7 @@ fn walk_with(
   walker.run_uncalled()
   walker.run_unreached()
   walker.escape_unused_variables()
-  walker.judge_endings()
+  if follows_paths { walker.find_dead_ends() } else { walker.judge_endings() }
   walker.drop_exit_codes()
   walker.report_left_out()
   found = walker.find_markers()
@@ -221,6 +222,8 @@ fn Walker.evaluate_form(edit self, id: NodeId) -> Value {
       value
     }
     :attempt(_) => @run_attempt(id)
+    :suppressing(attempt) =>
+      @evaluate(if @follows_paths { attempt } else { attempt_at(forest, attempt).body })
     :throw(exception) => @run_raise(exception)
     :imported(name, level) => @import_module(name, level)
     :import_all(source) => @import_all(@evaluate(source))

@@ -1,0 +1,92 @@
+// Where a script finds out whether a path is there, and what it does if it isn't. Each answer is a
+// variable that isn't opaque, since the check can find out too.
+part of walk
+
+// Returns the part of the path where the script finds what it wants.
+fn Walker.query(edit self, spelling: Spelling, want: Want) -> Condition fails TooComplex {
+  if spelling is :unknown { return @maybe() }
+  if spelling is :below(folder, _) { return @both(@query(folder, :folder), @maybe()) }
+  variable = @seen.logic.add_variable(is_opaque: false)
+  @seen.paths.queries[variable] = Query {
+    spelling,
+    shown: paths.tidy(spelling.shown()),
+    want,
+    when: @path,
+    program: @program,
+  }
+
+  @both(@path, @seen.logic.holds(variable))
+}
+
+// Stands for `os.path.exists` and its like.
+fn Walker.test_path(edit self, path: Value, want: Want) -> Value {
+  @inputs.clear()
+  @each_case(@or_unknown(path), (walker, case) => {
+    walker.boolean(walker.query(walker.spelling_of(case), want))
+  })
+}
+
+fn Walker.queries_in(self, condition: Condition) -> List<Variable> {
+  if @seen.paths.queries.is_empty() { return [] }
+  @seen.logic.support(condition).filter(variable => @seen.paths.queries.has(variable))
+}
+
+fn Walker.rests_on_query(self, condition: Condition) -> Bool {
+  not @queries_in(condition).is_empty()
+}
+
+// Returns the positions of the catcher that would get any of these errors, and of its handler.
+fn Walker.handler_for(self, errors: [Str]) -> (Int, Int)? {
+  for at, catcher in reverse @catchers {
+    first = attempt_at(@forest, catcher.attempt).handlers.find_where(handler => {
+      catches_all(handler) or handler.exceptions.any(name => errors.has(name))
+    })
+
+    if first is some(handler) { return (at, handler) }
+  }
+
+  none
+}
+
+// In `if not exists(path): download(url, path)`, the library may well make what's missing.
+fn Walker.note_mended(edit self, value: Value) {
+  for case in value {
+    spelling = @spelling_of(case)
+    if spelling.names().is_empty() { continue }
+    (shown, when) = (paths.tidy(spelling.shown()), @both(@path, case.when))
+    for variable in @queries_in(when) {
+      if @seen.paths.queries[variable].shown != shown { continue }
+      if @both(when, @seen.logic.holds(variable)) != no { continue }
+      mended = @either(@mended.get(shown) else no, when)
+      @mended[shown] = mended
+    }
+  }
+}
+
+fn Walker.find_dead_ends(edit self) {
+  for stop in @seen.stops.keys() {
+    @run_job(stop.place, walker => walker.note_dead_ends(stop, ending: none))
+  }
+
+  for ending in copy @endings.found {
+    @run_job(ending.stop.place, walker => walker.note_dead_ends(ending.stop, ending))
+  }
+}
+
+// A script that only stops after some later event has carried on.
+fn Walker.note_dead_ends(edit self, stop: Stop, ending: Ending?) {
+  if not @rests_on_query(stop.path) { return }
+  for cause in needs.causes_of(edit @seen, stop) {
+    for (variable, is_found) in reverse cause.cube {
+      if @seen.tests.has(variable) { continue }
+      if not @seen.paths.queries.has(variable) { break }
+      if is_found { continue }
+      when = match ending {
+        some(early) => @idle_after([variable], early, cause)
+        none => @both(stop.path, @seen.logic.of_cube(cause.cube))
+      }
+
+      @seen.paths.queries[variable].dead_ends.push(when)
+    }
+  }
+}
