@@ -11,7 +11,7 @@ limits src/main.stet
 
   // The settings file's text stays in src/filled, which can't print it. These are all the questions
   // that can be asked about it, and src/review proves that a report depends only on their answers.
-  only src/filled may use src/filled.stet except src/filled.read, src/filled.Filled.line_of, src/filled.Filled.is_left_blank, src/filled.Filled.has_variable, src/filled.Filled.passes, src/filled.Filled.raises, src/filled.Filled.meaning, src/filled.Filled.strays, src/filled.Computer.starting_in, src/filled.Computer.look_for
+  only src/filled may use src/filled.stet except src/filled.read, src/filled.Filled.line_of, src/filled.Filled.is_left_blank, src/filled.Filled.has_variable, src/filled.Filled.passes, src/filled.Filled.raises, src/filled.Filled.meaning, src/filled.Filled.strays, src/filled.Computer.new, src/filled.Computer.look_for
   only src/main may use src/filled.read, Console, Log, Stderr, Stdout
   only src/review may use src/filled.stet except src/filled.read
 

@@ -8,28 +8,65 @@ pub type Sight =
   | other_kind  // a folder in place of a file, or the other way round
   | unknown     // The path can't be worked out.
 
-// `start` is the full path of the folder in which the scripts are started.
-pub type Computer { start: Text, home: Text? }
+// `start` is the full path of the folder in which the scripts are started. `made` has what they may
+// put at each full path, with the position of the making.
+pub type Computer { start: Text, home: Text?, made: Map<Text, List<(Int, Thing)>> = Map() }
 
-pub fn Computer.starting_in(folder: Path) -> Computer {
+// Linux refuses a path that's this long.
+const max_path_size = 4096
+
+pub fn Computer.new(folder: Path, file: Filled, makings: [Making]) -> Computer {
   if io.stat(folder)?.kind != :folder { fail io.error(folder, :not_folder) }
-  Computer {
+  var computer = Computer {
     start: io.real_path(folder),
     home: (settings.path("HOME") catch _ { none })?.display(),
   }
+
+  for at, making in makings {
+    text = computer.spell(file, making.spelling) else continue
+    if text.size < max_path_size { computer.note_made(at, text, making.product) }
+  }
+
+  computer
 }
 
-pub fn Computer.look_for(self, file: Filled, spelling: Spelling, want: Want) -> Sight {
+fn Computer.note_made(edit self, at: Int, text: Str, product: Product) {
+  if product is :file and (text is "" | ":memory:" or text.ends_with("/")) { return }
+  var path = normalize(join(@start, text))
+  while path != "/" {
+    @made.get_or_insert(path, []).push((at, if product is :file { :file } else { :folder }))
+    if product is not :folders { break }
+    path = folder_of(path)
+  }
+}
+
+// `is_made` says which of the makings have been done.
+pub fn Computer.look_for(
+  self,
+  file: Filled,
+  spelling: Spelling,
+  want: Want,
+  is_made: fn(Int) -> Bool,
+) -> Sight {
   text = @spell(file, spelling) else return :unknown
   if want is :store and text is "" | ":memory:" { return :there }
   if text.is_empty() { return :missing }
   path = join(@start, text)
-  match (thing_at(path), want) {
+  match (@thing_at(path, is_made), want) {
     (:file, :folder) | (:folder, :file | :output | :store) => :other_kind
     (:file | :folder, _) => :there
-    (:nothing, :output | :store | :destination) if thing_at(folder_of(path)) is :folder => :there
+    (:nothing, :output | :store | :destination) if @thing_at(folder_of(path), is_made) is :folder =>
+      :there
     else => :missing
   }
+}
+
+// A script can only make something where there's nothing yet, in a folder.
+fn Computer.thing_at(self, path: Str, is_made: fn(Int) -> Bool) -> Thing {
+  found = thing_on_disk(path)
+  if found is not :nothing or path.size >= max_path_size { return found }
+  (_, made) = @made.get(normalize(path))?.first_where(((at, _)) => is_made(at)) else return :nothing
+  if @thing_at(folder_of(tidy(path)), is_made) is :folder { made } else { :nothing }
 }
 
 // Returns the path that a script would make, if that can be worked out.
@@ -93,7 +130,7 @@ fn folder_of(path: Str) -> Text {
 type Thing = nothing | file | folder | broken_link
 
 // This is all that's ever learned about a path. One that can't be looked at counts as missing.
-fn thing_at(text: Str) -> Thing {
+fn thing_on_disk(text: Str) -> Thing {
   path = system.any_path(text)
   if (io.stat(path) catch _ { none }) is some(stat) {
     return if stat.kind is :folder { :folder } else { :file }

@@ -7,7 +7,7 @@ part computer
 import io
 import settings
 import system
-import ./paths { Change, Spelling, Want, join, or_current, tidy }
+import ./paths { Change, Making, Product, Spelling, Want, join, or_current, tidy }
 import ./steps { Step, Test }
 
 // `is_quoted` tells `NAME=""` from a line that was left blank. A value that `has_variable`, as in

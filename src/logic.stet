@@ -319,25 +319,34 @@ pub fn Logic.assume_false(edit self, condition: Condition, variables: [Variable]
   @forget(@both(condition, all_false), variables)
 }
 
-// Whether `condition` holds for some values of the variables for which `given` has none.
-pub fn Logic.may_hold(self, condition: Condition, given: fn(Variable) -> Bool?) -> Bool {
-  var ruled_out = Set<Condition>()
-  @may_hold_with(condition, given, edit ruled_out)
+// Whether `condition` holds, and `unless` doesn't, for some values of the variables for which
+// `given` has none.
+pub fn Logic.may_hold(
+  self,
+  condition: Condition,
+  unless: Condition,
+  given: fn(Variable) -> Bool?,
+) -> Bool {
+  var ruled_out = Set<(Condition, Condition)>()
+  @may_hold_with(condition, unless, given, edit ruled_out)
 }
 
 fn Logic.may_hold_with(
   self,
   condition: Condition,
+  unless: Condition,
   given: fn(Variable) -> Bool?,
-  edit ruled_out: Set<Condition>,
+  edit ruled_out: Set<(Condition, Condition)>,
 ) -> Bool {
-  if condition == yes { return true }
-  if condition == no or ruled_out.has(condition) { return false }
-  Decision { variable, low, high } = @decisions[Int(condition)]
+  if condition == yes and unless == no { return true }
+  if condition == no or unless == yes or ruled_out.has((condition, unless)) { return false }
+  variable = min(@top(condition), @top(unless))
+  (low, high) = @halves(condition, variable)
+  (unless_low, unless_high) = @halves(unless, variable)
   value = given(variable)
-  if value != true and @may_hold_with(low, given, edit ruled_out) { return true }
-  if value != false and @may_hold_with(high, given, edit ruled_out) { return true }
-  ruled_out.add(condition)
+  if value != true and @may_hold_with(low, unless_low, given, edit ruled_out) { return true }
+  if value != false and @may_hold_with(high, unless_high, given, edit ruled_out) { return true }
+  ruled_out.add((condition, unless))
   false
 }
 

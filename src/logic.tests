@@ -69,3 +69,20 @@ test "a cover stays between its bounds, and its cubes can't be shortened" (a: u1
 
   expect (a & ~union) == 0 and (union & ~(a | b)) == 0
 }
+
+test "a condition may hold just if some row that fits what's given has it" (
+  a: u16,
+  b: u16,
+  fixed: u8,
+  values: u8,
+) {
+  var logic = four_variables()
+  (x, y) = (logic.of_table(a), logic.of_table(b))
+  rows =
+    List.filled_by(16, row => row).filter(row => (row & Int(fixed)) == (Int(values & fixed) & 15))
+  expect logic.may_hold(x, y, at => if has_bit(fixed, at) {
+    some(has_bit(values, at))
+  } else {
+    none
+  }) == rows.any(row => has_bit(a & ~b, row))
+}

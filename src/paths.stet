@@ -160,18 +160,25 @@ pub table Want | words: Str {
   destination  | "a file in an existing folder"
 }
 
+// A line is reached under this condition, once this many of `Paths.makings` have been passed.
+pub data Visit { when: Condition, program: Int?, makings: Int }
+
+// `folders` is a folder and any that are missing above it.
+pub type Product = file | folder | folders
+
+pub data Making { spelling: Spelling, product: Product, visit: Visit }
+
 // One visit to a line that uses a path. It's reported with the setting that has this `name`.
-// `if_missing` and `if_other_kind` are the parts of `when` where that would go uncaught.
+// `if_missing` and `if_other_kind` are the parts of the visit where that would go uncaught.
 pub data Access {
   spelling: Spelling,
   shown: Text,
   name: Text,
   want: Want,
-  when: Condition,
+  visit: Visit,
   if_missing: Condition,
   if_other_kind: Condition,
   place: Place,
-  program: Int?,
 }
 
 // A script finds out whether a path is as it wants, by a test or by catching an error. `dead_ends`
@@ -180,14 +187,13 @@ pub data Query {
   spelling: Spelling,
   shown: Text,
   want: Want,
-  when: Condition,
-  program: Int?,
+  visit: Visit,
   dead_ends: List<Condition> = [],
 }
 
 // Whether it's about the same path, a folder above that or something in it.
 pub fn Query.bears_on(self, access: Access) -> Bool {
-  may_be_same_program(@program, access.program)
+  may_be_same_program(@visit.program, access.visit.program)
     and (is_within(@shown, access.shown) or is_within(access.shown, @shown))
 }
 
@@ -200,6 +206,7 @@ pub data Paths {
   logic: Logic = Logic.new(),
   tests: Map<Variable, Test> = Map(),
   accesses: List<Access> = [],
+  makings: List<Making> = [],
   queries: Map<Variable, Query> = Map(),  // each with the variable for its answer
 }
 

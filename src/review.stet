@@ -2,10 +2,11 @@
 part survey, proofs/secrecy
 
 import ./filled { Computer, Filled, Sight }
-import ./logic { Condition, Variable }
-import ./paths { Access, Paths }
+import ./logic { Condition, Variable, no }
+import ./paths { Access, Paths, Visit }
 import ./sheet { Comparison, Fact, Outcomes, Setting, Sheet }
 import ./steps { Test }
+import ./trace { may_be_same_program }
 
 // What's wrong with one setting. Each number is a position in one of the Setting's lists.
 pub type Flaw =

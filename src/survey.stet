@@ -20,7 +20,7 @@ pub fn Survey.empty() -> Survey { Survey {} }
 pub type Lack = needed | wanted | not_looked_for
 
 pub fn survey(known: Sheet, file: Filled, folder: Path) -> Survey {
-  computer = Computer.starting_in(folder)
+  computer = Computer.new(folder, file, known.paths.makings)
   var found = Survey {}
   for variable, test in known.paths.tests {
     if file.passes(test) is some(passes) { found.given[variable] = passes }
@@ -28,14 +28,24 @@ pub fn survey(known: Sheet, file: Filled, folder: Path) -> Survey {
 
   excused = troubled_settings(known, findings(known, file))
   for variable, query in known.paths.queries {
-    if not found.may_reach(known.paths, query.when) { continue }
-    sight = computer.look_for(file, query.spelling, query.want)
+    if not found.may_reach(known.paths, query.visit.when) { continue }
+    sight = computer.look_for(
+      file,
+      query.spelling,
+      query.want,
+      at => found.is_made(known.paths, at, query.visit),
+    )
     if sight is not :unknown { found.answers[variable] = sight is :there }
   }
 
   for access in known.paths.accesses {
-    if is_in_use(access, file, excused) and found.may_reach(known.paths, access.when) {
-      sight = computer.look_for(file, access.spelling, access.want)
+    if is_in_use(access, file, excused) and found.may_reach(known.paths, access.visit.when) {
+      sight = computer.look_for(
+        file,
+        access.spelling,
+        access.want,
+        at => found.is_made(known.paths, at, access.visit),
+      )
       found.looks.push(Look { sight, line: file.line_of(access.name) })
     } else {
       found.looks.push(none)
@@ -47,7 +57,24 @@ pub fn survey(known: Sheet, file: Filled, folder: Path) -> Survey {
 
 // Whether the file's values allow a condition, whatever is on the computer.
 fn Survey.may_reach(self, paths: Paths, condition: Condition) -> Bool {
-  paths.logic.may_hold(condition, variable => @given.get(variable))
+  paths.logic.may_hold(condition, no, variable => @given.get(variable))
+}
+
+// Whether a script is sure to have passed this one of the makings, if it gets to a visit.
+fn Survey.is_made(self, paths: Paths, at: Int, later: Visit) -> Bool {
+  making = paths.makings[at].visit
+  if at >= later.makings or not may_be_same_program(making.program, later.program) { return false }
+
+  // If what's on the computer keeps the script from the visit, this asks what would come before it.
+  is_reached = paths.logic.may_hold(later.when, no, variable => @value_of(variable))
+  ignored = if is_reached { [] } else { paths.logic.support(later.when) }
+  not paths.logic.may_hold(later.when, making.when, variable => {
+    if ignored.has(variable) { @given.get(variable) } else { @value_of(variable) }
+  })
+}
+
+fn Survey.value_of(self, variable: Variable) -> Bool? {
+  @given.get(variable) else @answers.get(variable)
 }
 
 // Whether a script may fail for lack of a path, or stop or give up because it finds that out. What
@@ -61,7 +88,11 @@ fn Survey.is_fatal(self, paths: Paths, access: Access, failing: Condition) -> Bo
   }
 
   fatal.any(
-    when => paths.logic.may_hold(when, variable => @given.get(variable) else answers.get(variable))
+    when => paths.logic.may_hold(
+      when,
+      no,
+      variable => @given.get(variable) else answers.get(variable),
+    )
   )
 }
 

@@ -258,3 +258,41 @@ test "a path that goes to another library by a keyword only gets a warning" with
   expect_of_a("{code}\nif not os.path.exists(a): exit(1)", "gone", [no_file])
   expect_of_a("load(a, key=a, filename=os.path.basename(a))", "gone", [])
 }
+
+test "a folder that the script makes first counts as there" with scenarios {
+  making = each(
+    "os.makedirs(os.path.dirname(a), exist_ok=True)",
+    "pathlib.Path(a).parent.mkdir(parents=True)",
+    "os.makedirs('new/er/still')",
+    "os.mkdir('new'); os.mkdir('./new/er/')",
+    "os.path.isdir('new') or os.makedirs('new/er')",
+    "os.makedirs(f'new/er/\{f()}')",
+    "os.mkdir('new'); pathlib.Path('new/er', f()).parent.mkdir()",
+  )
+  expect_of_a("{making}; open(a, 'w')", "new/er/x", [])
+  expect_of_a("if os.path.exists('flag'): {making}; open(a, 'w')", "new/er/x", [])
+  expect_of_a("open(a, 'w'); {making}", "new/er/x", [no_room])
+}
+
+test "what may not have been made, or can't be, doesn't count" with scenarios {
+  making = each(
+    "f() and os.makedirs('new/er')",
+    "os.getenv('B') and os.makedirs('new/er')",
+    "os.path.isdir('forms') or os.makedirs('new/er')",
+    "os.mkdir('new/er')",
+    "os.makedirs('new')",
+  )
+  expect_of_a("{making}; open(a, 'w')", "new/er/x", [no_room])
+  expect_of_a("os.makedirs(a); os.listdir(a)", each("letter.txt", "letter.txt/x"), [no_folder])
+}
+
+test "a file that the script writes first counts as there" with scenarios {
+  making =
+    each("open(a, 'w')", "os.path.exists(a) or pathlib.Path(a).touch()", "os.replace('x', a)")
+  expect_of_a("{making}; open(a)", "new", [])
+  expect_of_a("{making}\nif os.path.exists(a): open(a)", "new", [])
+  expect_of_a("open(a); {making}", "new", [no_file])
+  expect_of_a("try: open(a, 'w')\nexcept OSError: pass\nopen(a)", "gone/x", [
+    no_file.replace(":2", ":4"),
+  ])
+}

@@ -59,7 +59,16 @@ fn Walker.use_paths(edit self, function: Str, arguments: Arguments) -> Value? {
       @access(path, :anything)
       @access(target, :destination)
     }
-    "shutil.copytree" => @access(path, :folder)
+    "shutil.copytree" => {
+      @access(path, :folder)
+      @make(target, :folders)
+    }
+    "os.makedirs" => @make(path, :folders)
+    "os.mkdir" => @make(path, :folder)
+    "pathlib.Path.mkdir" => {
+      has_parents = arguments.get(2, "parents").map(given => only_literal(given) == :boolean(true))
+      @make(path, if has_parents == true { :folders } else { :folder })
+    }
     "configparser.ConfigParser" => return @certain(:external("configparser.ConfigParser()"))
     "configparser.ConfigParser().read" => @access(path, :file, may_fail: false)
     "os.path.exists" | "os.path.lexists" | "os.access" | "pathlib.Path.exists" =>
@@ -113,6 +122,7 @@ fn errors_of(want: Want, is_database: Bool) -> (List<Str>, List<Str>) {
 
 // `may_fail` is false if what uses the path isn't known to raise an error for it.
 fn Walker.access(edit self, path: Value, want: Want, may_fail: Bool = true) {
+  if want is :output | :store | :destination { @make(path, :file) }
   _ = @each_case(path, (walker, case) => {
     if case.shape is :constant(:null) { return [] }
     spelling = walker.spelling_of(case)
@@ -127,6 +137,23 @@ fn Walker.access(edit self, path: Value, want: Want, may_fail: Bool = true) {
       walker.add_access(spelling, want, may_fail)
     }
 
+    []
+  })
+}
+
+fn Walker.visit(self) -> Visit {
+  Visit { when: @path, program: @program, makings: @seen.paths.makings.size }
+}
+
+fn Walker.make(edit self, path: Value, product: Product) {
+  _ = @each_case(path, (walker, case) => {
+    spelling: Spelling = match walker.spelling_of(case) {
+      :below(folder, _) if product is :folders => folder
+      :below(_, _) | :unknown => return []
+      whole => whole
+    }
+
+    walker.seen.paths.makings.push(Making { spelling, product, visit: walker.visit() })
     []
   })
 }
@@ -153,11 +180,10 @@ fn Walker.add_access(edit self, spelling: Spelling, want: Want, may_fail: Bool) 
     shown,
     name: spelling.names()[0],
     want,
-    when: @path,
+    visit: @visit(),
     if_missing: if for_missing is none { failing } else { no },
     if_other_kind: if for_other_kind is none { failing } else { no },
     place: @place(@at),
-    program: @program,
   })
 
   if may_fail and (for_missing else for_other_kind) is some((catcher, handler)) {

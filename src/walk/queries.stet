@@ -11,8 +11,7 @@ fn Walker.query(edit self, spelling: Spelling, want: Want) -> Condition fails To
     spelling,
     shown: paths.tidy(spelling.shown()),
     want,
-    when: @path,
-    program: @program,
+    visit: @visit(),
   }
 
   @both(@path, @seen.logic.holds(variable))
