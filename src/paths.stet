@@ -197,7 +197,7 @@ pub fn Query.bears_on(self, access: Access) -> Bool {
     and (is_within(@shown, access.shown) or is_within(access.shown, @shown))
 }
 
-fn is_within(path: Str, folder: Str) -> Bool {
+pub fn is_within(path: Str, folder: Str) -> Bool {
   path.strip_prefix(folder) is some(rest) and (rest.is_empty() or rest.starts_with("/"))
 }
 

@@ -1,6 +1,6 @@
 // The report of a check. It's written from the sheet and the findings, and never sees the file.
 import ./describe
-import ./paths { Access }
+import ./paths { Access, Paths, Want }
 import ./review { Finding, Flaw, Lack }
 import ./sheet { Setting, Sheet }
 import ./steps { Step }
@@ -42,12 +42,20 @@ fn line_words(line: Int?) -> Text {
   if line is some(number) { "line {number}: " } else { "" }
 }
 
-fn lack_words(access: Access, line: Int?, lack: Lack) -> Text {
+fn lack_words(paths: Paths, access: Access, line: Int?, lack: Lack) -> Text {
   if lack is :not_looked_for {
     return "{line_words(line)}{access.shown} wasn't looked for, since {access.place} works out its path."
   }
 
-  words = "{access.shown} should be {access.want.words}, for {access.place}."
+  var shown = copy access.shown, want = access.want
+  if lack is :insisted_on(variable) {
+    query = paths.queries[variable]
+    is_folder = query.want is :folder or want is :folder or query.shown != shown
+    want = if is_folder { Want.folder } else { Want.file }
+    shown = query.shown
+  }
+
+  words = "{shown} should be {want.words}, for {access.place}."
   if access.spelling.values().is_empty() {
     "{words} The default is in use."
   } else {
@@ -61,7 +69,7 @@ fn finding_words(known: Sheet, finding: Finding) -> Text {
       setting = known.settings[at]
       "{line_words(line)}{setting.name} {flaw_words(setting, flaw)}"
     }
-    :lacking(at, line, lack) => lack_words(known.paths.accesses[at], line, lack)
+    :lacking(at, line, lack) => lack_words(known.paths, known.paths.accesses[at], line, lack)
     :rejected(at) => {
       rejection = known.rejections[at]
       names = rejection.names.join(" and ")

@@ -3,8 +3,8 @@ part survey, proofs/secrecy
 
 import ./filled { Computer, Filled, Sight }
 import ./logic { Condition, Variable, no }
-import ./paths { Access, Paths, Visit }
-import ./sheet { Comparison, Fact, Outcomes, Setting, Sheet }
+import ./paths { Access, Paths, Visit, is_within }
+import ./sheet { Comparison, Fact, Outcomes, Place, Setting, Sheet }
 import ./steps { Test }
 import ./trace { may_be_same_program }
 
@@ -33,7 +33,7 @@ pub fn Finding.is_problem(self) -> Bool {
   match self {
     :flawed(_, _, :other_choice | :blank | :has_variable) | :replaced(_) | :stray(_, _) => false
     :flawed(_, _, _) | :rejected(_) | :malformed(_) => true
-    :lacking(_, _, lack) => lack is :needed
+    :lacking(_, _, lack) => lack is :needed | :insisted_on(_)
   }
 }
 

@@ -12,12 +12,17 @@ pub type Survey {
   looks: List<Look?> = [],
   given: Map<Variable, Bool> = Map(),
   answers: Map<Variable, Bool> = Map(),
+  asked: Map<Text, List<Variable>> = Map(),  // those answered, by the first name in their path
 }
 
 pub fn Survey.empty() -> Survey { Survey {} }
 
-// What's wrong with a path. A script may get by without one that's only `wanted`.
-pub type Lack = needed | wanted | not_looked_for
+// What's wrong with a path.
+pub type Lack =
+  | needed
+  | insisted_on(query: Variable)  // The script's own test asks for more than its use does.
+  | wanted                        // The script may get by without it.
+  | not_looked_for
 
 pub fn survey(known: Sheet, file: Filled, folder: Path) -> Survey {
   computer = Computer.new(folder, file, known.paths.makings)
@@ -35,7 +40,9 @@ pub fn survey(known: Sheet, file: Filled, folder: Path) -> Survey {
       query.want,
       at => found.is_made(known.paths, at, query.visit),
     )
-    if sight is not :unknown { found.answers[variable] = sight is :there }
+    if sight is :unknown { continue }
+    found.answers[variable] = sight is :there
+    found.asked.get_or_insert(first_name(query.shown), []).push(variable)
   }
 
   for access in known.paths.accesses {
@@ -77,23 +84,27 @@ fn Survey.value_of(self, variable: Variable) -> Bool? {
   @given.get(variable) else @answers.get(variable)
 }
 
-// Whether a script may fail for lack of a path, or stop or give up because it finds that out. What
-// it finds out about other paths doesn't count.
-fn Survey.is_fatal(self, paths: Paths, access: Access, failing: Condition) -> Bool {
-  var answers = Map<Variable, Bool>(), fatal: List<Condition> = [failing]
-  for variable, is_found in @answers {
-    if not paths.queries[variable].bears_on(access) { continue }
-    answers[variable] = is_found
-    if not is_found { fatal.extend(paths.queries[variable].dead_ends) }
-  }
-
-  fatal.any(
-    when => paths.logic.may_hold(
-      when,
-      no,
-      variable => @given.get(variable) else answers.get(variable),
-    )
+// What a script finds out about other paths has no bearing on whether it fails for this one.
+fn Survey.answers_about(self, paths: Paths, access: Access) -> Map<Variable, Bool> {
+  asked = @asked.get(first_name(access.shown)) else []
+  Map.of(
+    asked.filter(variable => paths.queries[variable].bears_on(access)),
+    variable => (variable, @answers[variable]),
   )
+}
+
+fn first_name(shown: Str) -> Str { shown.cut('/').0 }
+
+fn Survey.may_happen(self, paths: Paths, when: Condition, answers: Map<Variable, Bool>) -> Bool {
+  paths.logic.may_hold(when, no, variable => @given.get(variable) else answers.get(variable))
+}
+
+// Returns the queries whose answer makes the script stop or give up.
+fn Survey.refusals(self, paths: Paths, answers: Map<Variable, Bool>) -> List<Variable> {
+  answers.keys().filter(variable => {
+    not answers[variable]
+      and paths.queries[variable].dead_ends.any(when => @may_happen(paths, when, answers))
+  })
 }
 
 // Returns the settings that have a problem, or whose value depends on another variable.
@@ -120,29 +131,54 @@ fn is_in_use(access: Access, file: Filled, excused: Set<Text>) -> Bool {
 }
 
 fn Survey.lack_of(self, paths: Paths, access: Access, sight: Sight) -> Lack? {
-  failing = match sight {
-    :there => return none
-    :unknown => return :not_looked_for
-    :missing => access.if_missing
-    :other_kind => access.if_other_kind
+  answers = @answers_about(paths, access)
+  refusals = @refusals(paths, answers)
+  if sight is :there | :unknown {
+    insisted =
+      refusals.first_where(variable => is_within(access.shown, paths.queries[variable].shown))
+    if insisted is some(variable) { return :insisted_on(variable) }
+    return if sight is :unknown { :not_looked_for } else { none }
   }
 
-  if @is_fatal(paths, access, failing) { :needed } else { :wanted }
+  failing = if sight is :missing { access.if_missing } else { access.if_other_kind }
+  if refusals.is_empty() and not @may_happen(paths, failing, answers) { :wanted } else { :needed }
+}
+
+// What one access lacks, and how that path is shown.
+type Shortfall { at: Int, line: Int?, lack: Lack, shown: Text, place: Place }
+
+fn shortfalls(paths: Paths, found: Survey) -> List<Shortfall> {
+  var all = List<Shortfall>()
+  for at, looked in found.looks {
+    look = looked else continue
+    access = paths.accesses[at]
+    lack = found.lack_of(paths, access, look.sight) else continue
+    shown = if lack is :insisted_on(variable) {
+      paths.queries[variable].shown
+    } else {
+      access.shown
+    }
+
+    all.push(Shortfall { at, line: look.line, lack, shown, place: access.place })
+  }
+
+  all
+}
+
+table precedence(lack: Lack) -> Int {
+  :needed                    => 0
+  :insisted_on(_)            => 1
+  :wanted or :not_looked_for => 2
 }
 
 // Each path, as shown, is reported at its first problem, or else at its first warning.
 fn path_findings(paths: Paths, found: Survey) -> List<Finding> {
-  var all = List<(Int, Finding)>()
-  for at, looked in found.looks {
-    look = looked else continue
-    lack = found.lack_of(paths, paths.accesses[at], look.sight) else continue
-    all.push((at, :lacking(at, look.line, lack)))
+  var first = Map<Text, Shortfall>()
+  for next in shortfalls(paths, found).sorted_by(one => (precedence(one.lack), one.place)) {
+    _ = first.get_or_insert(next.shown, next)
   }
 
-  all.sort_by(((at, finding)) => (not finding.is_problem(), paths.accesses[at].place))
-  var first = Map<Text, Finding>()
-  for (at, finding) in all { _ = first.get_or_insert(paths.accesses[at].shown, finding) }
-  first.values()
+  first.values().sorted_by(one => one.place).map(one => Finding.lacking(one.at, one.line, one.lack))
 }
 
 // Puts the findings about a setting's paths just after its own.

@@ -296,3 +296,14 @@ test "a file that the script writes first counts as there" with scenarios {
     no_file.replace(":2", ":4"),
   ])
 }
+
+test "a path that the script insists on has to be there, even if its use doesn't need that"
+    with scenarios {
+  database = "os.path.exists(a) or exit('none'); sqlite3.connect(a)"
+  expect_of_a(database, "new.db", [no_file])
+  expect_of_a(database, "letter.txt", [])
+  folder = "os.path.exists(a) or exit('none'); os.makedirs(a + '/b'); open(a + '/b/c', 'w')"
+  expect_of_a(folder, "new", [no_folder])
+  expect_of_a(folder, "forms", [])
+  expect_of_a("if not os.path.exists(a): exit()", "switch", [])
+}
