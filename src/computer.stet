@@ -81,11 +81,11 @@ fn Computer.spell(self, file: Filled, spelling: Spelling) -> Text? {
       end = try @spell(file, name)
       if end.starts_with("/") { end } else { join(try @spell(file, folder), end) }
     }
-    :changed(path, change) => @change(try @spell(file, path), change)
+    :changed(path, change) => @change(file, try @spell(file, path), change)
   }
 }
 
-fn Computer.change(self, path: Str, change: Change) -> Text? {
+fn Computer.change(self, file: Filled, path: Str, change: Change) -> Text? {
   match change {
     :tidied(taken) => {
       :gives(:text(tidied)) = steps.run(taken, :text(path)) else return none
@@ -99,6 +99,12 @@ fn Computer.change(self, path: Str, change: Change) -> Text? {
     }
     :variables_expanded => if path.has('$') { none } else { path }
     :normalized => normalize(path)
+    :started_in(_) if path is "" | ":memory:" or path.starts_with("/") => path
+    :started_in(folder) => {
+      full = join(@start, try @spell(file, folder))
+      is_there = thing_on_disk(full) is :folder or @made.has(normalize(full))
+      if is_there { join(full, path) } else { path }
+    }
     :absolute => join(@start, path)
     :parent => folder_of(path)
     :reworked => none

@@ -21,7 +21,8 @@ pub type Change =
   | as_object  // by pathlib, which drops needless dots and slashes
   | home_expanded
   | variables_expanded
-  | normalized  // which also drops each name that comes before a ..
+  | normalized            // which also drops each name that comes before a ..
+  | started_in(Spelling)  // the folder that the script has changed into
   | absolute
   | parent
   | reworked  // in a way that isn't followed

@@ -307,3 +307,28 @@ test "a path that the script insists on has to be there, even if its use doesn't
   expect_of_a(folder, "forms", [])
   expect_of_a("if not os.path.exists(a): exit()", "switch", [])
 }
+
+test "a relative path starts in the folder that the script has changed into" with scenarios {
+  move = each(
+    "os.chdir('forms')",
+    "os.chdir('..'); os.chdir('jobs/forms')",
+    "os.chdir(os.getenv('B', 'forms'))",
+  )
+  expect_of_a("{move}; open(a)", "intake.txt", [])
+  expect_of_a("{move}; open(a)", "letter.txt", [no_file])
+  expect_of_a("a = os.path.abspath(a); {move}; open(a)", "letter.txt", [])
+  expect_of_a("open(a); {move}", "letter.txt", [])
+}
+
+test "after a move that isn't known, only a full path is looked for" with scenarios {
+  code = each("os.chdir(f()); open(a)", "os.chdir('.'); ".repeat(6) + "open(a)")
+  expect_of_a(code, "letter.txt", [worked_out])
+  expect_of_a(code, "/gone", [no_file])
+}
+
+test "a move that fails doesn't hide the paths that come after it" with scenarios {
+  script = "\nos.chdir(os.environ['A']); open(os.environ['B'])"
+  expect_found(script, "A=gone\nB=letter.txt", [no_folder])
+  expect_of_a("os.mkdir('new'); os.chdir('new'); open(a)", "letter.txt", [no_file])
+  expect_of_a("try: os.chdir('forms')\nexcept OSError: exit(1)\nopen(a)", "intake.txt", [])
+}

@@ -34,8 +34,10 @@ fn Walker.use_paths(edit self, function: Str, arguments: Arguments) -> Value? {
         @open_file(path, arguments.get(1, "mode") else [])
     "xml.etree.ElementTree.parse" | "logging.config.fileConfig" | "pathlib.Path.read_text"
       | "pathlib.Path.read_bytes" => @access(path, :file)
-    "os.listdir" | "os.scandir" | "os.walk" | "os.chdir" | "pathlib.Path.iterdir"
-      | "pathlib.Path.glob" | "pathlib.Path.rglob" | "pathlib.Path.walk" => @access(path, :folder)
+    "os.listdir" | "os.scandir" | "os.walk" | "pathlib.Path.iterdir" | "pathlib.Path.glob"
+      | "pathlib.Path.rglob" | "pathlib.Path.walk" => @access(path, :folder)
+    "os.chdir" => @change_into(path, @rooted(path))
+    "contextlib.chdir" => @change_into(path, @unknown())  // Its way back isn't followed.
     "glob.glob" | "glob.iglob" =>
       @access(@folder_searched(path, copy arguments.keywords.get("root_dir")), :folder)
     "pathlib.Path.write_text" | "pathlib.Path.write_bytes" | "pathlib.Path.touch" =>
@@ -93,6 +95,17 @@ fn Walker.open_file(edit self, path: Value, mode: Value) {
   })
 }
 
+// Each move can double the folders that a script may be in, and the size of their spellings.
+const max_moves = 5
+
+// The script is in `next` even where the move fails, since the check finds out whether it does.
+fn Walker.change_into(edit self, path: Value, next: Value) {
+  @moves += 1
+  moved = @overwrite(copy @folder, @or_unknown(if @moves > max_moves { [] } else { next }))
+  @access(path, :folder)
+  @folder = moved
+}
+
 // Even with no wildcard, a pattern's last name is only searched for.
 fn Walker.folder_searched(edit self, pattern: Value, root: Value?) -> Value {
   whole = if root is some(folder) {
@@ -123,7 +136,7 @@ fn errors_of(want: Want, is_database: Bool) -> (List<Str>, List<Str>) {
 // `may_fail` is false if what uses the path isn't known to raise an error for it.
 fn Walker.access(edit self, path: Value, want: Want, may_fail: Bool = true) {
   if want is :output | :store | :destination { @make(path, :file) }
-  _ = @each_case(path, (walker, case) => {
+  _ = @each_case(@rooted(path), (walker, case) => {
     if case.shape is :constant(:null) { return [] }
     spelling = walker.spelling_of(case)
     pieces = spelling.pieces()
@@ -146,7 +159,7 @@ fn Walker.visit(self) -> Visit {
 }
 
 fn Walker.make(edit self, path: Value, product: Product) {
-  _ = @each_case(path, (walker, case) => {
+  _ = @each_case(@rooted(path), (walker, case) => {
     spelling: Spelling = match walker.spelling_of(case) {
       :below(folder, _) if product is :folders => folder
       :below(_, _) | :unknown => return []

@@ -72,6 +72,8 @@ fn Walker.start_process(edit self, program: Int?) {
   @blind_calls.clear()
   @suppliers.clear()
   @mended.clear()
+  @folder = []
+  @moves = 0
   @supplied = @add_object(Object { kind: :dictionary })
 }
 

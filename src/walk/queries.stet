@@ -20,7 +20,7 @@ fn Walker.query(edit self, spelling: Spelling, want: Want) -> Condition fails To
 // Stands for `os.path.exists` and its like.
 fn Walker.test_path(edit self, path: Value, want: Want) -> Value {
   @inputs.clear()
-  @each_case(@or_unknown(path), (walker, case) => {
+  @each_case(@rooted(@or_unknown(path)), (walker, case) => {
     walker.boolean(walker.query(walker.spelling_of(case), want))
   })
 }

@@ -60,6 +60,18 @@ fn Walker.change_path(edit self, path: Value, change: Change) -> Value {
   })
 }
 
+// Starts a path in whichever folder the script has changed into.
+fn Walker.rooted(edit self, path: Value) -> Value {
+  if @folder.is_empty() { return path }
+  moved = @each_case(copy @folder, (walker, folder) => {
+    walker.each_case(walker.within(path, walker.path), (inner, case) => {
+      inner.respelled([case], inner.spelling_of(case).after(:started_in(inner.spelling_of(folder))))
+    })
+  })
+
+  @or_else(moved, path)
+}
+
 fn Walker.join_paths(edit self, arguments: Arguments) -> Value {
   var whole = arguments.get(0) else @constant(:text(""))
   for names in arguments.positional.last_items(max(arguments.positional.size - 1, 0)) {
@@ -97,9 +109,9 @@ fn Walker.make_path(edit self, function: Str, arguments: Arguments) -> Value? {
     "os.path.expandvars" if path.all(case => not @spelling_of(case).names().is_empty()) =>
       @change_path(path, :variables_expanded)
     "os.path.normpath" => @change_path(path, :normalized)
-    "os.path.abspath" => @change_path(@change_path(path, :absolute), :normalized)
+    "os.path.abspath" => @change_path(@change_path(@rooted(path), :absolute), :normalized)
     "os.path.realpath" | "pathlib.Path.resolve" | "pathlib.Path.absolute" =>
-      @change_path(@change_path(path, :absolute), :as_object)
+      @change_path(@change_path(@rooted(path), :absolute), :as_object)
     "os.path.dirname" => @change_path(path, :parent)
     "pathlib.Path.as_posix" => @change_path(path, :as_object)
     "pathlib.Path.with_suffix" | "pathlib.Path.with_name" | "pathlib.Path.with_stem" =>

@@ -73,6 +73,8 @@ type Walker {
   sightings: Int = 0,  // of values that involve settings
   idle_work: Map<NodeId, Int?> = Map(),  // spent in each function, until it involves a setting
   mended: Map<Text, Condition> = Map(),  // where a library may have made each path, as it's shown
+  folder: Value = [],  // what the script has changed into, with no case where it hasn't
+  moves: Int = 0,  // how many times it has done that
   visits: Int = 0,
   visits_before_job: Int = 0,
 }
