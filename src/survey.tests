@@ -332,3 +332,12 @@ test "a move that fails doesn't hide the paths that come after it" with scenario
   expect_of_a("os.mkdir('new'); os.chdir('new'); open(a)", "letter.txt", [no_file])
   expect_of_a("try: os.chdir('forms')\nexcept OSError: exit(1)\nopen(a)", "intake.txt", [])
 }
+
+test "a path is followed through an option's default" with scenarios {
+  option =
+    each("'-s', '--sheet-file'", "'-s', dest='sheet_file'", "'sheet_file', type=pathlib.Path")
+  code = "p = argparse.ArgumentParser(); p.add_argument({option}, default=a); open(p.parse_args().sheet_file)"
+  expect_of_a(code, "letter.txt", [])
+  expect_of_a(code, "gone", [no_file])
+  expect_of_a(code.replace(").sheet_file", ").other"), "gone", [])
+}

@@ -74,6 +74,7 @@ fn Walker.start_process(edit self, program: Int?) {
   @mended.clear()
   @folder = []
   @moves = 0
+  @options = none
   @supplied = @add_object(Object { kind: :dictionary })
 }
 

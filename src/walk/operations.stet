@@ -77,6 +77,11 @@ fn Walker.call(edit self, callee: Value, arguments: Arguments) -> Value fails To
 
 fn Walker.call_method(edit self, receiver: Case, name: Str, arguments: Arguments) -> Value {
   if @call_path_method(receiver, name, arguments) is some(value) { return value }
+  if @follows_paths and receiver.shape is :external(_) | :unknown {
+    if name == "add_argument" { @add_option(arguments) }
+    if name == "parse_args" and @options is some(id) { return @certain(:object(id)) }
+  }
+
   if receiver.shape is :unknown | :argument { @note_blind_call(name, arguments) }
   match receiver.shape {
     :constant(:null) => @crash(receiver.origin, "AttributeError")

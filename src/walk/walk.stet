@@ -9,7 +9,7 @@
 part values, lookups, operations, library, branches, stops, text, functions
 part lists, dictionaries, classes, exceptions, imports, leftovers, blur, defaults, markers
 part builtins, sources, switches, callbacks, empty, endings, unpacking, exit_codes
-part spellings, accesses, queries
+part spellings, accesses, queries, options
 
 import ../logic { Condition, Logic, TooComplex, Variable, no, yes }
 import ../needs { Cause }
@@ -75,6 +75,7 @@ type Walker {
   mended: Map<Text, Condition> = Map(),  // where a library may have made each path, as it's shown
   folder: Value = [],  // what the script has changed into, with no case where it hasn't
   moves: Int = 0,  // how many times it has done that
+  options: ObjectId? = none,  // what argparse will return, once an option's default is a setting
   visits: Int = 0,
   visits_before_job: Int = 0,
 }
