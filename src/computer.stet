@@ -32,9 +32,10 @@ pub fn Computer.new(folder: Path, file: Filled, makings: [Making]) -> Computer {
 
 fn Computer.note_made(edit self, at: Int, text: Str, product: Product) {
   if product is :file and (text is "" | ":memory:" or text.ends_with("/")) { return }
-  var path = normalize(join(@start, text))
-  while path != "/" {
-    @made.get_or_insert(path, []).push((at, if product is :file { :file } else { :folder }))
+  var path = tidy(join(@start, text))
+  while normalize(path) != "/" {
+    @made.get_or_insert(normalize(path), [])
+      .push((at, if product is :file { :file } else { :folder }))
     if product is not :folders { break }
     path = folder_of(path)
   }
@@ -51,7 +52,7 @@ pub fn Computer.look_for(
   text = @spell(file, spelling) else return :unknown
   if want is :store and text is "" | ":memory:" { return :there }
   if text.is_empty() { return :missing }
-  path = join(@start, text)
+  path = @without_detours(join(@start, text), is_made)
   match (@thing_at(path, is_made), want) {
     (:file, :folder) | (:folder, :file | :output | :store) => :other_kind
     (:file | :folder, _) => :there
@@ -59,6 +60,19 @@ pub fn Computer.look_for(
       :there
     else => :missing
   }
+}
+
+// The disk can't say where a `..` leads from a folder that's yet to be made.
+fn Computer.without_detours(self, path: Str, is_made: fn(Int) -> Bool) -> Text {
+  if path.size >= max_path_size { return path }
+  var direct = ""
+  for name in steps.parts(path, "/")[1..] {
+    is_detour =
+      name == ".." and thing_on_disk(direct) is :nothing and @thing_at(direct, is_made) is :folder
+    direct = if is_detour { folder_of(tidy(direct)) } else { "{direct}/{name}" }
+  }
+
+  direct
 }
 
 // A script can only make something where there's nothing yet, in a folder.
@@ -98,7 +112,7 @@ fn Computer.change(self, file: Filled, path: Str, change: Change) -> Text? {
       if rest.starts_with("/") { (try @home) + rest } else { none }  // It's another user's.
     }
     :variables_expanded => if path.has('$') { none } else { path }
-    :normalized => normalize(path)
+    :normalized => if path.is_empty() { path } else { normalize(path) }
     :started_in(_) if path is "" | ":memory:" or path.starts_with("/") => path
     :started_in(folder) => {
       full = join(@start, try @spell(file, folder))

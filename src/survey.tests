@@ -45,7 +45,10 @@ test "a path that's listed or changed into has to be a folder" with scenarios {
 test "a path that's written has to be in a folder, and not be one" with scenarios {
   code = each("open(a, 'ab')", "sqlite3.connect(a)", "logging.basicConfig(filename=a)")
   expect_of_a(code, each("new", "forms/new", "letter.txt"), [])
-  expect_of_a(code, each("gone/new", "forms", "new/", "letter.txt/new"), [no_room])
+  expect_of_a(code, each("gone/new", "forms", "letter.txt/new"), [no_room])
+  expect_of_a("open(a, 'w')", each("new/", "gone/../new"), [no_room])
+  expect_of_a("logging.FileHandler(a)", each("new/", "gone/../new"), [])
+  expect_of_a("os.mkdir('made'); open(a)", "made/../letter.txt", [])
 }
 
 test "some outputs may be a folder, or no file at all" with scenarios {

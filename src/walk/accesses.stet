@@ -47,11 +47,13 @@ fn Walker.use_paths(edit self, function: Str, arguments: Arguments) -> Value? {
       @access(arguments.keywords.get("cwd") else [], :folder)
       return @call_unknown(arguments)
     }
-    "logging.FileHandler" | "logging.handlers.RotatingFileHandler" | "shelve.open" | "dbm.open"
-      | "logging.handlers.TimedRotatingFileHandler" | "logging.handlers.WatchedFileHandler" =>
-        @access(path, :output)
+    "logging.FileHandler" | "logging.handlers.RotatingFileHandler"
+      | "logging.handlers.WatchedFileHandler" | "logging.handlers.TimedRotatingFileHandler" =>
+        @access(@as_log(path), :output)
+    "logging.basicConfig" => @access(@as_log(path), :store)
+    "shelve.open" | "dbm.open" => @access(path, :output)
     "sqlite3.connect" if arguments.keywords.has("uri") => @access_unknown(path)
-    "sqlite3.connect" | "logging.basicConfig" => @access(path, :store)
+    "sqlite3.connect" => @access(path, :store)
     "urllib.request.urlretrieve" => @access(arguments.get(1, "filename") else [], :output)
     "shutil.copy" | "shutil.copy2" | "shutil.copyfile" => {
       @access(path, :file)
@@ -83,6 +85,14 @@ fn Walker.use_paths(edit self, function: Str, arguments: Arguments) -> Value? {
   // What's in a file or a folder isn't made from its path.
   @inputs.clear()
   @call_unknown(Arguments {})
+}
+
+// The logging module tidies a path before it opens it.
+fn Walker.as_log(edit self, path: Value) -> Value {
+  @each_case(
+    path,
+    (walker, case) => walker.respelled([case], walker.spelling_of(case).after(:normalized)),
+  )
 }
 
 // A mode that isn't known may be for reading.

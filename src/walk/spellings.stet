@@ -108,7 +108,7 @@ fn Walker.make_path(edit self, function: Str, arguments: Arguments) -> Value? {
     "os.path.expanduser" | "pathlib.Path.expanduser" => @change_path(path, :home_expanded)
     "os.path.expandvars" if path.all(case => not @spelling_of(case).names().is_empty()) =>
       @change_path(path, :variables_expanded)
-    "os.path.normpath" => @change_path(path, :normalized)
+    "os.path.normpath" => @change_path(@change_path(path, :as_object), :normalized)
     "os.path.abspath" => @change_path(@change_path(@rooted(path), :absolute), :normalized)
     "os.path.realpath" | "pathlib.Path.resolve" | "pathlib.Path.absolute" =>
       @change_path(@change_path(@rooted(path), :absolute), :as_object)
