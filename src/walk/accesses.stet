@@ -83,8 +83,9 @@ fn Walker.use_paths(edit self, function: Str, arguments: Arguments) -> Value? {
   }
 
   // What's in a file or a folder isn't made from its path.
+  result = @call_unknown(Arguments {})
   @inputs.clear()
-  @call_unknown(Arguments {})
+  result
 }
 
 // The logging module tidies a path before it opens it.
