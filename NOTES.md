@@ -1,9 +1,6 @@
 # Notes
 
 ## Open questions about the spec
-- **May a script write to a broken link?** Python can if the link leads into a folder that exists. But
-  finding out where it leads means opening the link's folder, and learning more than rule 7 allows. So
-  `--run-in` always calls that a problem, which keeps rule 8.
 - **Is `pandas.read_csv(sheet)` a path that's read?** Here it isn't. Only the standard library's uses are
   recognized, and another library's only by keyword, since such a function may also take a web address.
   So a missing file that's only given to it by position isn't reported.

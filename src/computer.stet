@@ -33,6 +33,7 @@ pub fn Computer.new(folder: Path, file: Filled, makings: [Making]) -> Computer {
 fn Computer.note_made(edit self, at: Int, text: Str, product: Product) {
   if product is :file and (text is "" | ":memory:" or text.ends_with("/")) { return }
   var path = tidy(join(@start, text))
+  if product is :file { path = past_broken_links(path) }
   while normalize(path) != "/" {
     @made.get_or_insert(normalize(path), [])
       .push((at, if product is :file { :file } else { :folder }))
@@ -52,7 +53,7 @@ pub fn Computer.look_for(
   text = @spell(file, spelling) else return :unknown
   if want is :store and text is "" | ":memory:" { return :there }
   if text.is_empty() { return :missing }
-  path = @without_detours(join(@start, text), is_made)
+  path = past_broken_links(@without_detours(join(@start, text), is_made))
   match (@thing_at(path, is_made), want) {
     (:file, :folder) | (:folder, :file | :output | :store) => :other_kind
     (:file | :folder, _) => :there
@@ -147,9 +148,21 @@ fn folder_of(path: Str) -> Text {
   path[..last_letter + 1]
 }
 
+// Writing to a broken link makes the file that it leads to.
+fn past_broken_links(path: Str) -> Text {
+  var at = Text(path)
+  for _ in 0..paths.max_links {
+    if thing_on_disk(at) is not :broken_link { break }
+    target = file_details.link_target(system.any_path(at)) catch _ { break }
+    at = join(folder_of(at), system.decode_file_name(target))
+  }
+
+  at
+}
+
 type Thing = nothing | file | folder | broken_link
 
-// This is all that's ever learned about a path. One that can't be looked at counts as missing.
+// A path that can't be looked at counts as missing.
 fn thing_on_disk(text: Str) -> Thing {
   path = system.any_path(text)
   if (io.stat(path) catch _ { none }) is some(stat) {

@@ -4,6 +4,7 @@
 // call.
 part computer
 
+import file_details
 import io
 import settings
 import system

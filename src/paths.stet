@@ -139,6 +139,9 @@ pub fn Spelling.as_pattern(self) -> Spelling {
 
 const wildcards = ascii_set("*?[")
 
+// Linux takes any more than this for a loop.
+pub const max_links = 40
+
 // Python's `os.path.join`.
 pub fn join(folder: Str, name: Str) -> Text {
   if name.starts_with("/") { return name }

@@ -4,7 +4,7 @@ import file_details
 import io
 import system
 import ./infer { Script }
-import ./paths { tidy }
+import ./paths { max_links, tidy }
 import ./steps
 
 fn last_name(path: Str) -> Str { path.cut_last('/').1 else path }
@@ -53,9 +53,6 @@ fn reach(full: Str, roots: [Root]) -> Path? {
 
   none
 }
-
-// Linux takes any more than this for a loop.
-const max_links = 40
 
 // Returns what a link leads to, if that's there and within something that was named. The tool
 // isn't allowed to follow a link out of its folder, so this goes by the paths that links hold.

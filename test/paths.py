@@ -18,7 +18,7 @@ import warnings
 
 VALUES = ["letter.txt", "forms", "forms/", "forms/letter.txt", "forms/new", "new", "gone/new", "letter.txt/new",
           "./forms/../letter.txt", "gone/../letter.txt", "to_file", "to_folder", "to_folder/../letter.txt", "broken",
-          "loop", "~", "~/letter.txt", "~/gone/new", "TOP/home", "TOP/start/letter.txt", "TOP/gone/new", " forms "]
+          "to_new", "loop", "~", "~/letter.txt", "~/gone/new", "TOP/home", "TOP/start/letter.txt", "TOP/gone/new", " forms "]
 LOOKUPS = ["os.environ['NAME']", "os.getenv('NAME', 'x')", "os.getenv('NAME_OFF', DEFAULT)", "os.getenv('NAME_OFF') or DEFAULT"]
 SPELLINGS = ["v", "v.strip()", "Path(v)", "str(Path(v))", "os.path.expanduser(v)", "Path(v).expanduser()",
              "os.path.abspath(v)", "os.path.normpath(v)", "os.path.join(v, 'letter.txt')", "Path(v) / 'forms' / 'new'",
@@ -50,7 +50,7 @@ def plant():
         os.makedirs(f"{top}/{folder}")
         pathlib.Path(top, folder, "letter.txt").write_text("")
     for link, target in [("to_file", "../home/letter.txt"), ("to_folder", f"{top}/start/forms/forms"),
-                         ("broken", "/no-such-home/jo"), ("loop", "loop")]:
+                         ("broken", "/no-such-home/jo"), ("to_new", "forms/fresh"), ("loop", "loop")]:
         os.symlink(target, f"{top}/start/{link}")
 
 
@@ -90,7 +90,7 @@ before = snapshot()
 run = subprocess.run([os.environ["PROGRAM"], "check", "filled.env", "scripts", "--run-in", "top/start"],
                      capture_output=True, text=True)
 assert run.returncode == 1 and not run.stderr and snapshot() == before, run.stderr
-assert not re.search("gone|to_f|broken|loop|home|~", run.stdout), "a part of a value is shown"
+assert not re.search("gone|to_|broken|loop|home|~", run.stdout), "a part of a value is shown"
 
 levels = {name: level for level, name in re.findall(r"^(\w+): .* for scripts/(\w+)\.py", run.stdout, re.MULTILINE)}
 assert len(levels) == len(run.stdout.splitlines()) - 1
