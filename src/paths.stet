@@ -185,15 +185,9 @@ pub data Access {
   place: Place,
 }
 
-// A script finds out whether a path is as it wants, by a test or by catching an error. `dead_ends`
-// are where it then stops or gives up, if the answer is no.
-pub data Query {
-  spelling: Spelling,
-  shown: Text,
-  want: Want,
-  visit: Visit,
-  dead_ends: List<Condition> = [],
-}
+// A script finds out whether a path is as it wants, by a test or by catching an error. The variable
+// is the answer. Queries share one only if no choice of settings leads to both.
+pub data Query { variable: Variable, spelling: Spelling, shown: Text, want: Want, visit: Visit }
 
 // Whether it's about the same path, a folder above that or something in it.
 pub fn Query.bears_on(self, access: Access) -> Bool {
@@ -211,7 +205,9 @@ pub data Paths {
   tests: Map<Variable, Test> = Map(),
   accesses: List<Access> = [],
   makings: List<Making> = [],
-  queries: Map<Variable, Query> = Map(),  // each with the variable for its answer
+  queries: List<Query> = [],
+  // where a script stops or gives up, if the answer to each query is no
+  dead_ends: Map<Variable, List<Condition>> = Map(),
 }
 
 pub fn or_current(path: Str) -> Text {

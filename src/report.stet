@@ -48,8 +48,8 @@ fn lack_words(paths: Paths, access: Access, line: Int?, lack: Lack) -> Text {
   }
 
   var shown = copy access.shown, want = access.want
-  if lack is :insisted_on(variable) {
-    query = paths.queries[variable]
+  if lack is :insisted_on(at) {
+    query = paths.queries[at]
     is_folder = query.want is :folder or want is :folder or query.shown != shown
     want = if is_folder { Want.folder } else { Want.file }
     shown = query.shown

@@ -3,7 +3,7 @@ part survey, proofs/secrecy
 
 import ./filled { Computer, Filled, Sight }
 import ./logic { Condition, Variable, no }
-import ./paths { Access, Paths, Visit, is_within }
+import ./paths { Access, Paths, Query, Visit, is_within }
 import ./sheet { Comparison, Fact, Outcomes, Place, Setting, Sheet }
 import ./steps { Test }
 import ./trace { may_be_same_program }

@@ -12,7 +12,7 @@ pub type Survey {
   looks: List<Look?> = [],
   given: Map<Variable, Bool> = Map(),
   answers: Map<Variable, Bool> = Map(),
-  asked: Map<Text, List<Variable>> = Map(),  // those answered, by the first name in their path
+  asked: Map<Text, List<Int>> = Map(),  // those answered, by the first name in their path
 }
 
 pub fn Survey.empty() -> Survey { Survey {} }
@@ -20,8 +20,8 @@ pub fn Survey.empty() -> Survey { Survey {} }
 // What's wrong with a path.
 pub type Lack =
   | needed
-  | insisted_on(query: Variable)  // The script's own test asks for more than its use does.
-  | wanted                        // The script may get by without it.
+  | insisted_on(query: Int)  // The script's own test asks for more than its use does.
+  | wanted                   // The script may get by without it.
   | not_looked_for
 
 pub fn survey(known: Sheet, file: Filled, folder: Path) -> Survey {
@@ -32,8 +32,13 @@ pub fn survey(known: Sheet, file: Filled, folder: Path) -> Survey {
   }
 
   excused = troubled_settings(known, findings(known, file))
-  for variable, query in known.paths.queries {
-    if not found.may_reach(known.paths, query.visit.when) { continue }
+  queries = known.paths.queries
+  for variable, sharing in List
+      .filled_by(queries.size, at => at)
+      .group_by(at => queries[at].variable) {
+    [only] =
+      sharing.filter(at => found.may_reach(known.paths, queries[at].visit.when)) else continue
+    query = queries[only]
     sight = computer.look_for(
       file,
       query.spelling,
@@ -42,7 +47,7 @@ pub fn survey(known: Sheet, file: Filled, folder: Path) -> Survey {
     )
     if sight is :unknown { continue }
     found.answers[variable] = sight is :there
-    found.asked.get_or_insert(first_name(query.shown), []).push(variable)
+    found.asked.get_or_insert(first_name(query.shown), []).push(only)
   }
 
   for access in known.paths.accesses {
@@ -84,28 +89,7 @@ fn Survey.value_of(self, variable: Variable) -> Bool? {
   @given.get(variable) else @answers.get(variable)
 }
 
-// What a script finds out about other paths has no bearing on whether it fails for this one.
-fn Survey.answers_about(self, paths: Paths, access: Access) -> Map<Variable, Bool> {
-  asked = @asked.get(first_name(access.shown)) else []
-  Map.of(
-    asked.filter(variable => paths.queries[variable].bears_on(access)),
-    variable => (variable, @answers[variable]),
-  )
-}
-
 fn first_name(shown: Str) -> Str { shown.cut('/').0 }
-
-fn Survey.may_happen(self, paths: Paths, when: Condition, answers: Map<Variable, Bool>) -> Bool {
-  paths.logic.may_hold(when, no, variable => @given.get(variable) else answers.get(variable))
-}
-
-// Returns the queries whose answer makes the script stop or give up.
-fn Survey.refusals(self, paths: Paths, answers: Map<Variable, Bool>) -> List<Variable> {
-  answers.keys().filter(variable => {
-    not answers[variable]
-      and paths.queries[variable].dead_ends.any(when => @may_happen(paths, when, answers))
-  })
-}
 
 // Returns the settings that have a problem, or whose value depends on another variable.
 fn troubled_settings(known: Sheet, found: [Finding]) -> Set<Text> {
@@ -130,18 +114,36 @@ fn is_in_use(access: Access, file: Filled, excused: Set<Text>) -> Bool {
       .any(name => file.passes(Test { name, steps: [:strip] }) == true)
 }
 
+// What a script finds out about other paths has no bearing on whether it fails for this one.
+fn Survey.queries_about(self, paths: Paths, access: Access) -> List<Int> {
+  asked = @asked.get(first_name(access.shown)) else return []
+  asked.filter(at => paths.queries[at].bears_on(access))
+}
+
+fn Survey.may_happen(self, paths: Paths, when: Condition, heeded: Set<Variable>) -> Bool {
+  paths.logic.may_hold(when, no, variable => {
+    if heeded.has(variable) { @value_of(variable) } else { @given.get(variable) }
+  })
+}
+
+// Whether the answer to a query makes the script stop or give up.
+fn Survey.is_refused(self, paths: Paths, query: Query, heeded: Set<Variable>) -> Bool {
+  not @answers[query.variable]
+    and paths.dead_ends[query.variable].any(when => @may_happen(paths, when, heeded))
+}
+
 fn Survey.lack_of(self, paths: Paths, access: Access, sight: Sight) -> Lack? {
-  answers = @answers_about(paths, access)
-  refusals = @refusals(paths, answers)
+  related = @queries_about(paths, access)
+  heeded = Set.of(related.map(at => paths.queries[at].variable))
+  refused = related.filter(at => @is_refused(paths, paths.queries[at], heeded))
   if sight is :there | :unknown {
-    insisted =
-      refusals.first_where(variable => is_within(access.shown, paths.queries[variable].shown))
-    if insisted is some(variable) { return :insisted_on(variable) }
+    insisted = refused.first_where(at => is_within(access.shown, paths.queries[at].shown))
+    if insisted is some(at) { return :insisted_on(at) }
     return if sight is :unknown { :not_looked_for } else { none }
   }
 
   failing = if sight is :missing { access.if_missing } else { access.if_other_kind }
-  if refusals.is_empty() and not @may_happen(paths, failing, answers) { :wanted } else { :needed }
+  if refused.is_empty() and not @may_happen(paths, failing, heeded) { :wanted } else { :needed }
 }
 
 // What one access lacks, and how that path is shown.
@@ -153,11 +155,7 @@ fn shortfalls(paths: Paths, found: Survey) -> List<Shortfall> {
     look = looked else continue
     access = paths.accesses[at]
     lack = found.lack_of(paths, access, look.sight) else continue
-    shown = if lack is :insisted_on(variable) {
-      paths.queries[variable].shown
-    } else {
-      access.shown
-    }
+    shown = if lack is :insisted_on(query) { paths.queries[query].shown } else { access.shown }
 
     all.push(Shortfall { at, line: look.line, lack, shown, place: access.place })
   }

@@ -125,3 +125,28 @@ expect_text "  jobs/lib is a link"
 } > guarded.py
 expect_exit 0 list guarded.py
 test "$(grep -c '^  Required\. .*ends the script early' out)" = 100
+
+# 2,000 paths that are each read, and 100 that are all looked up before any is tested or caught.
+seq 2000 | sed 's/.*/open(os.getenv("A&", "gone"))/' > opened.py
+expect_exit 1 check empty.env opened.py --run-in .
+expect_text 'found 2,000 problems.'
+{
+  seq 100 | sed 's/.*/a& = os.getenv("A&", "gone")/'
+  seq 50 | sed 's/.*/if not os.path.exists(a&): exit()/'
+  echo 'try:'
+  seq 100 | sed 's/.*/  open(a&)/'
+  echo 'except OSError: pass'
+} > tested.py
+expect_exit 1 check empty.env tested.py --run-in .
+test "$(grep -c ^Problem out) $(grep -c ^Warning out) $(wc -l < out)" = "50 50 101"
+
+# A pipe would block if it were opened. A path that can't be looked at is missing, and isn't quoted.
+mkfifo pipe
+printf 'open(os.environ["A"])\nopen(os.environ["B"])\nopen(os.environ["C"])\n' > odd.py
+printf 'A=pipe\nB=hunter2\0\nC=%s\n' "$(seq 2000 | sed 's/.*/hunter2/' | tr -d '\n')" > odd.env
+expect_exit 1 check odd.env odd.py --run-in .
+diff - out <<END
+Problem: line 2: B should be an existing file, for odd.py:2.
+Problem: line 3: C should be an existing file, for odd.py:3.
+Checked 3 settings, and found 2 problems.
+END

@@ -6,15 +6,29 @@ part of walk
 fn Walker.query(edit self, spelling: Spelling, want: Want) -> Condition fails TooComplex {
   if spelling is :unknown { return @maybe() }
   if spelling is :below(folder, _) { return @both(@query(folder, :folder), @maybe()) }
-  variable = @seen.logic.add_variable(is_opaque: false)
-  @seen.paths.queries[variable] = Query {
-    spelling,
-    shown: paths.tidy(spelling.shown()),
-    want,
-    visit: @visit(),
+  variable = @variable_for_query()
+  shown = paths.tidy(spelling.shown())
+  @seen.paths.queries.push(Query { variable, spelling, shown, want, visit: @visit() })
+  @both(@path, @seen.logic.holds(variable))
+}
+
+// The latest query's variable, with the settings under which it's in use.
+type Asked { visit: Int, variable: Variable, when: Condition }
+
+// A setting's value and its default share a variable. With one each, the conditions would double
+// in size for every path.
+fn Walker.variable_for_query(edit self) -> Variable {
+  reach = @project(@path)
+  when = @seen.logic.forget(reach, @queries_in(reach))
+  var asked = match copy @asked {
+    some(last) if last.visit == @visits and @both(last.when, when) == no => last
+    else => Asked { visit: @visits, variable: @seen.logic.add_variable(is_opaque: false), when: no }
   }
 
-  @both(@path, @seen.logic.holds(variable))
+  asked.when = @either(asked.when, when)
+  @asked = asked
+  @seen.paths.dead_ends[asked.variable] = []
+  asked.variable
 }
 
 // Stands for `os.path.exists` and its like.
@@ -27,7 +41,7 @@ fn Walker.test_path(edit self, path: Value, want: Want) -> Value {
 
 fn Walker.queries_in(self, condition: Condition) -> List<Variable> {
   if @seen.paths.queries.is_empty() { return [] }
-  @seen.logic.support(condition).filter(variable => @seen.paths.queries.has(variable))
+  @seen.logic.support(condition).filter(variable => @seen.paths.dead_ends.has(variable))
 }
 
 fn Walker.rests_on_query(self, condition: Condition) -> Bool {
@@ -54,8 +68,11 @@ fn Walker.note_mended(edit self, value: Value) {
     if spelling.names().is_empty() { continue }
     (shown, when) = (paths.tidy(spelling.shown()), @both(@path, case.when))
     for variable in @queries_in(when) {
-      if @seen.paths.queries[variable].shown != shown { continue }
       if @both(when, @seen.logic.holds(variable)) != no { continue }
+      if not @seen.paths.queries.any(query => query.variable == variable and query.shown == shown) {
+        continue
+      }
+
       mended = @either(@mended.get(shown) else no, when)
       @mended[shown] = mended
     }
@@ -78,14 +95,14 @@ fn Walker.note_dead_ends(edit self, stop: Stop, ending: Ending?) {
   for cause in needs.causes_of(edit @seen, stop) {
     for (variable, is_found) in reverse cause.cube {
       if @seen.tests.has(variable) { continue }
-      if not @seen.paths.queries.has(variable) { break }
+      if not @seen.paths.dead_ends.has(variable) { break }
       if is_found { continue }
       when = match ending {
         some(early) => @idle_after([variable], early, cause)
         none => @both(stop.path, @seen.logic.of_cube(cause.cube))
       }
 
-      @seen.paths.queries[variable].dead_ends.push(when)
+      @seen.paths.dead_ends[variable].push(when)
     }
   }
 }
