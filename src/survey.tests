@@ -345,3 +345,12 @@ test "a path is followed through an option's default" with scenarios {
   expect_of_a(code, "gone", [no_file])
   expect_of_a(code.replace(").sheet_file", ").other"), "gone", [])
 }
+
+test "a handler that stops is seen to, however many branches come before it" with scenarios {
+  branches = "  if f(): os.listdir(os.getenv('B', 'forms'))\n".repeat(12)
+  handler = each("exit(1)", "return")
+  expect_missed(
+    "Problem",
+    "def main():\n try:\n{branches}  if f(): open(a)\n except Exception: {handler}\nmain()",
+  )
+}

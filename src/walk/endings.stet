@@ -148,11 +148,11 @@ fn Walker.where_idle(edit self, name: Str, ending: Ending, cause: Cause) -> Cond
     }
   })
 
-  @idle_after(if doubts.is_empty() { @seen.variables_of(name) } else { doubts }, ending, cause)
+  tests = if doubts.is_empty() { @seen.variables_of(name) } else { doubts }
+  @idle_on(@both(ending.stop.path, @seen.logic.of_cube(cause.cube)), tests, ending)
 }
 
-fn Walker.idle_after(edit self, tests: [Variable], ending: Ending, cause: Cause) -> Condition {
-  way = @both(ending.stop.path, @seen.logic.of_cube(cause.cube))
+fn Walker.idle_on(edit self, way: Condition, tests: [Variable], ending: Ending) -> Condition {
   var idle = @project(way)
   for at in reverse ending.work.0..ending.work.1 {
     work = @endings.work[at]

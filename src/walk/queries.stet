@@ -89,20 +89,24 @@ fn Walker.find_dead_ends(edit self) {
   }
 }
 
-// A script that only stops after some later event has carried on.
+// A stop is a dead end where a no makes it certain, and a yes wouldn't. A script that only stops
+// after some later event has carried on.
 fn Walker.note_dead_ends(edit self, stop: Stop, ending: Ending?) {
-  if not @rests_on_query(stop.path) { return }
-  for cause in needs.causes_of(edit @seen, stop) {
-    for (variable, is_found) in reverse cause.cube {
-      if @seen.tests.has(variable) { continue }
-      if not @seen.paths.dead_ends.has(variable) { break }
-      if is_found { continue }
-      when = match ending {
-        some(early) => @idle_after([variable], early, cause)
-        none => @both(stop.path, @seen.logic.of_cube(cause.cube))
-      }
-
-      @seen.paths.dead_ends[variable].push(when)
-    }
+  queries = @queries_in(stop.path)
+  if queries.is_empty() { return }
+  going_on = @without(stop.base, stop.path)
+  events = @seen.logic.support(going_on)
+    .filter(variable => not @seen.tests.has(variable) and not @seen.paths.dead_ends.has(variable))
+  for variable in queries {
+    is_found = @seen.logic.holds(variable)
+    stopped = @without(stop.path, is_found)
+    if stopped == no { continue }
+    later = [variable] + events.filter(event => event > variable)
+    if_found = @seen.logic.forget(@both(going_on, is_found), later)
+    if_missing = @seen.logic.forget(@without(going_on, is_found), later)
+    way = @both(stopped, @without(if_found, if_missing))
+    if way == no { continue }
+    when = if ending is some(early) { @idle_on(way, [variable], early) } else { way }
+    @seen.paths.dead_ends[variable].push(when)
   }
 }

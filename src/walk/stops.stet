@@ -2,7 +2,9 @@
 part of walk
 
 fn Walker.stop_here(edit self, base: Condition) -> Stop {
-  Stop { path: @blurred_path(base), base, first_chance: @first_chance, place: @place(@at) }
+  // Blurring would hide that the lack of a path makes a stop certain.
+  path = if @follows_paths { @path } else { @blurred_path(base) }
+  Stop { path, base, first_chance: @first_chance, place: @place(@at) }
 }
 
 fn Walker.add_stop(edit self, base: Condition) {
