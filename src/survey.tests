@@ -177,6 +177,11 @@ test "what's joined to something unknown isn't looked for" with scenarios {
   expect_of_a(code, "letter.txt", [worked_out])
   expect_of_a("open(os.path.join(f(), a))", "/gone", [no_file])
   expect_of_a("def rows(p): yield from open(p)\nfor row in rows(a): open(row)", "letter.txt", [])
+  expect_found(
+    "a = os.getenv('A')\nclient = connect(a) if a else other()\nclient.open('x')",
+    "",
+    [],
+  )
   expect_of_a("for row in fetch(a): open(row['photo'])", "secret", [])
   expect_found("\nopen(os.getenv('A', pathlib.Path.home() / 'x'))", "", [
     worked_out.replace("line 1: ", ""),

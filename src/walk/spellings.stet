@@ -18,7 +18,8 @@ fn Walker.spelling_of(self, case: Case) -> Spelling {
 
 // Whether a case has been through a path's operations, or is a default that may be a Path.
 fn Walker.has_own_spelling(self, case: Case) -> Bool {
-  case.spelling is not none or (@follows_paths and case.origin is not none and may_be_none(case))
+  case.spelling is not none
+    or (@follows_paths and case.origin is not none and not case.is_split_off and may_be_none(case))
 }
 
 // Text can double at each step, so a path with more pieces than this isn't worked out.
