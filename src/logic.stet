@@ -327,8 +327,32 @@ pub fn Logic.may_hold(
   unless: Condition,
   given: fn(Variable) -> Bool?,
 ) -> Bool {
+  claim every world: World {
+    if @fits(world) and agrees(world, given) and world.has(condition) and not world.has(unless) {
+      result
+    }
+  }
+
   var ruled_out = Set<(Condition, Condition)>()
   @may_hold_with(condition, unless, given, edit ruled_out)
+}
+
+pub spec fn agrees(world: World, given: fn(Variable) -> Bool?) -> Bool {
+  every variable: Variable {
+    if given(variable) is some(value) { world.variables.has(variable) == value }
+  }
+}
+
+spec fn are_ruled_out(
+  logic: Logic,
+  pairs: Set<(Condition, Condition)>,
+  given: fn(Variable) -> Bool?,
+) -> Bool {
+  every world: World {
+    if logic.fits(world) and agrees(world, given) {
+      every pair in pairs { not world.has(pair.0) or world.has(pair.1) }
+    }
+  }
 }
 
 fn Logic.may_hold_with(
@@ -338,6 +362,14 @@ fn Logic.may_hold_with(
   given: fn(Variable) -> Bool?,
   edit ruled_out: Set<(Condition, Condition)>,
 ) -> Bool {
+  proved require are_ruled_out(self, ruled_out, given)
+  claim are_ruled_out(self, ruled_out, given)
+  claim every world: World {
+    if @fits(world) and agrees(world, given) and world.has(condition) and not world.has(unless) {
+      result
+    }
+  }
+
   if condition == yes and unless == no { return true }
   if condition == no or unless == yes or ruled_out.has((condition, unless)) { return false }
   variable = min(@top(condition), @top(unless))

@@ -87,7 +87,7 @@ fn run(command: Command) -> Exit {
 fn check_file(path: Path, named: [cli.File], run_in: cli.File?) -> Exit {
   // The report is printed, and nothing else. It's written from the sheet and the findings alone.
   claim before io.write_stdout(text) {
-    any review.findings(known, _) returned found { text == report.render(known, found).bytes }
+    any review.findings(known, _, _) returned found { text == report.render(known, found).bytes }
   }
 
   claim if succeeds { io.write_stdout returned _ }
@@ -98,10 +98,19 @@ fn check_file(path: Path, named: [cli.File], run_in: cli.File?) -> Exit {
   claim if succeeds and result is :fine {
     any read_sheet(_) returned known {
       any filled.read(_) returned file {
-        review.verdict(known, review.findings(known, file)) is :good
+        if run_in is none {
+          review.verdict(known, review.findings(known, file)) is :good
+        } else {
+          any review.survey(_, _, _) returned looked {
+            review.verdict(known, review.findings(known, file, looked)) is :good
+          }
+        }
       }
     }
   }
+
+  // Nothing is looked for unless I ask.
+  claim if run_in is none { review.survey never called }
 
   file = filled.read(path)
   known = read_sheet(named, follows_paths: run_in is not none)

@@ -278,6 +278,8 @@ test "nothing that's printed changes with a secret, however it's spelled" (
   with_files([("r.py", source), ("one", one), ("two", two)], () => {
     ran = run_command("check one r.py")
     expect ran == run_command("check two r.py") and ran.stdout.contains("Checked ")
+    looked = run_command("check one r.py --run-in .")
+    expect looked == run_command("check two r.py --run-in .") and looked.stdout.contains("Checked ")
   })
 }
 

@@ -1,8 +1,10 @@
 // Checks a filled-in file against the sheet.
 part survey, proofs/secrecy
 
+import file_details
+import io
 import ./filled { Computer, Filled, Sight }
-import ./logic { Condition, Variable, no }
+import ./logic { Condition, Variable, World, no }
 import ./paths { Access, Paths, Query, Visit, is_within }
 import ./sheet { Comparison, Fact, Outcomes, Place, Setting, Sheet }
 import ./steps { Test }
@@ -203,6 +205,8 @@ pub fn findings(known: Sheet, file: Filled, found: Survey = Survey {}) -> List<F
     if surely_holds(rejection.when, file) { has_problem(result) }
   }
 
+  claim tells_all(known.paths, found, result)
+
   findings_from(known, answers_of(known, file), found)
 }
 
@@ -216,8 +220,8 @@ pub fn verdict(known: Sheet, found: [Finding]) -> Verdict {
 }
 
 // Nobody is told that their file is good if the scripts would miss a setting, or may read others.
-pub proof fn good_means_complete(known: Sheet, file: Filled) {
-  claim if findings(known, file) returns found {
+pub proof fn good_means_complete(known: Sheet, file: Filled, looked: Survey) {
+  claim if findings(known, file, looked) returns found {
     if verdict(known, found) is :good {
       known.gaps.is_empty() and every setting in known.settings { not lacks(file, setting) }
     }
@@ -225,7 +229,12 @@ pub proof fn good_means_complete(known: Sheet, file: Filled) {
 }
 
 // This carries what src/infer proves of a run over to any file that may give that run's outcomes.
-pub proof fn what_is_missed_is_reported(known: Sheet, file: Filled, outcomes: Outcomes) {
+pub proof fn what_is_missed_is_reported(
+  known: Sheet,
+  file: Filled,
+  looked: Survey,
+  outcomes: Outcomes,
+) {
   require every test: Test {
     if file.passes(test) is some(passes) { outcomes.passes(test) == passes }
   }
@@ -234,7 +243,7 @@ pub proof fn what_is_missed_is_reported(known: Sheet, file: Filled, outcomes: Ou
     if file.line_of(name) is none { outcomes.lacks(name) }
   }
 
-  claim if findings(known, file) returns found {
+  claim if findings(known, file, looked) returns found {
     every at, setting in known.settings {
       if file.line_of(setting.name) is none and outcomes.meet_any(setting.needs) {
         reports_missing(found, at) and verdict(known, found) is :has_problems

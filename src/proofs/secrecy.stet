@@ -50,12 +50,13 @@ proof fn same_answers(known: Sheet, a: Filled, b: Filled) {
   }
 }
 
-// So a password can be swapped for any other, and the findings stay the same.
-pub proof fn findings_keep_secrets(known: Sheet, a: Filled, b: Filled) {
+// So a password can be swapped for any other, and the findings stay the same, so long as the
+// same is seen of their paths.
+pub proof fn findings_keep_secrets(known: Sheet, a: Filled, b: Filled, looked: Survey) {
   require look_alike(known, a, b)
 
-  claim if findings(known, a) returns first {
-    if findings(known, b) returns second { first == second }
+  claim if findings(known, a, looked) returns first {
+    if findings(known, b, looked) returns second { first == second }
   }
 
   same_answers(known, a, b)
