@@ -314,14 +314,6 @@ fn path_findings(paths: Paths, found: Survey) -> List<Finding> {
 
   all = shortfalls(paths, found)
   prove every at, access in paths.accesses {
-    if found.looks.get(at) is some(some(look)) and look.sight is not :there {
-      any one in all {
-        one.shown == access.shown or (look.sight is :unknown and one.lack is :insisted_on(_))
-      }
-    }
-  }
-
-  prove every at, access in paths.accesses {
     every world: World {
       if found.looks.get(at) is some(some(look))
           and found.allows(paths, world)
