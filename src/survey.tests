@@ -62,6 +62,7 @@ test "the default that reaches each use is judged" with scenarios {
   default = "Problem: A should be an existing file, for a.py:2. The default is in use."
   expect_found(script, "", [default])
   expect_found(script, "A=letter.txt", [])
+  expect_found("\nopen(os.getenv('A', 'gone,letter.txt').split(',')[0])", "", [default])
   expect_found("\nopen(os.getenv('A', '').strip() or 'gone')", "A=' '", [default])
   expect_found(
     "try: a = os.environ['A']; f()\nexcept KeyError: a = 'gone'\nopen(a)",

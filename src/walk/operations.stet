@@ -169,7 +169,8 @@ fn Walker.apply_case(edit self, case: Case, step: Step) -> Value {
       :gives(next) => [Case { ..case, when: @path, shape: :constant(next), identity: none, class }]
       :raises => @crash(case.origin, if literal is :text(_) { "ValueError" } else { "TypeError" })
       :unknown if (step, literal) is (:split(separator), :text(text)) => {
-        parts = steps.parts(text, separator).map(part => @constant(:text(part)))
+        origin = if @follows_paths { case.origin } else { none }
+        parts = steps.parts(text, separator).map(part => @certain(:constant(:text(part)), origin))
         @new_list(Contents { items: parts }).map(list => Case { ..list, origin: case.origin })
       }
       :unknown => @certain(:unknown, case.origin)
