@@ -139,6 +139,9 @@ Looking for paths with `--run-in` (README.md has the uses and the limits)
 - After a script changes into a folder, its relative paths start there. If that's missing, they start at
   FOLDER.
 - What a script makes only counts as there if it's sure to be made first, and can be made.
+- If a script stops or gives up without a path that its use doesn't need, the problem asks for what it
+  tests for, at the line of the use.
 - A test only softens a problem if it's of that path, a folder above it or something in it, and keeps the
   script from the use, or leads it to give the path to a library, which may make it.
+- A handler around the whole job that only prints or logs is carrying on, so each path in it is a warning.
 - A keyword has "file" or "path" in it whatever its case, so `Filename` counts, and so does `profile`.

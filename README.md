@@ -22,6 +22,7 @@ Name any number of scripts, or folders to search. There's an example to try:
     tmp/main list example/rescue
     tmp/main template example/rescue --out tmp/foster.env
     tmp/main check tmp/foster.env example/rescue
+    tmp/main check tmp/foster.env example/rescue --run-in example/rescue
 
 The template has an entry like this for each setting:
 
@@ -48,6 +49,59 @@ Until you fill it in, the check says what's missing. It never shows a value from
 
 Only Python scripts are read, so a shell script's settings aren't found, nor those that a library
 reads by itself. NOTES.md has the finer rules.
+
+### Check that the files are on this computer
+
+Give `check` the folder in which the scripts will be started, as `--run-in FOLDER`, and it also looks for
+each path that comes from a setting. It only looks, and never shows a path from your file:
+
+    Problem: DATA_DIR/letter.txt should be an existing file, for jobs/a.py:5. The default is in use.
+    Problem: line 2: PHOTOS should be an existing folder, for jobs/a.py:8.
+    Problem: line 3: REPORT should be a file in an existing folder, for jobs/a.py:9.
+    Warning: LETTER wasn't looked for, since jobs/a.py:2 works out its path.
+
+A relative path starts at FOLDER, or where the script has gone by `os.chdir`. A leading `~` is your home
+folder only if the script expands it. Links are followed. A path that can't be looked at counts as
+missing, and permissions aren't judged. These uses are recognized:
+
+| What's needed | Uses |
+|-|-|
+| An existing file | `open` for reading, or in a mode that isn't known, and the same in `io`, `codecs`, `gzip`, `bz2`, `lzma`, `tarfile`, `ZipFile` and `Path`; `read_text`, `read_bytes`, `ElementTree.parse`, `fileConfig` and `ConfigParser.read`; what `shutil.copy`, `copy2` or `copyfile` copies; what's moved or renamed, which may be a folder |
+| An existing folder | `os.listdir`, `scandir`, `walk` and `chdir`; `iterdir`, `glob`, `rglob` and a Path's `walk`; the part of a `glob.glob` pattern before its wildcard; what `copytree` copies; `cwd=` in `subprocess` |
+| A file in an existing folder | Those ways of opening, to write or append; `write_text`, `write_bytes` and `touch`; `sqlite3.connect`, `shelve.open` and `dbm.open`; `basicConfig` and logging's file handlers; where something is copied, moved, renamed or saved by `urlretrieve` |
+
+A path is followed through `os.path.join`, `Path`, `/`, `+`, f-strings, `expanduser`, `abspath`, `resolve`
+and tidying such as `strip`, and through an argparse option's default. Written-out names are judged with
+the value. If a name is only known at run time, the part before it has to be a folder. A folder that the
+script is sure to make first, by `makedirs` or `mkdir`, counts as there, and so does a file that it writes
+first.
+
+You only get a warning if the script can get by:
+- It tests for the path, by `exists`, `isfile`, `isdir`, `os.access` or a Path's like of those, or catches
+  the error, and carries on. If it's then sure to stop, or gives up as described below, that's a problem.
+  So it is if the script insists on a path that its use doesn't need, such as a database that must exist.
+- The value goes to another library by a keyword with "file" or "path" in it, and nothing is there.
+
+A path that can't be worked out gets a warning that it wasn't looked for. That's so of a default that
+isn't written out, a relative path that's joined to something unknown such as `__file__`, one that has
+been through `parent`, `with_suffix` or a library, each item of a list, and a relative path after a move
+to an unknown folder, a `contextlib.chdir` or more than five moves. The warning may also name a setting that
+only had a hand in a file's name.
+
+You aren't told of these:
+- A path that goes to another library by position, as in `pandas.read_csv(sheet)`, or that's only tested,
+  removed, made or asked for its size.
+- One that a library hands back later, as a thread does its arguments, or as an item in a loop.
+- A written-out path that no setting is part of.
+
+And you may be told of a problem that the script wouldn't have:
+- What another script, a library or a program makes first doesn't count as there. Nor does what the script
+  makes under a test that the tool can't know, even if the same test guards the use.
+- A test of one path doesn't excuse another, as in `open(a if exists(a) else b)` when only `b` is missing.
+- After `if isdir(work): os.chdir(work)`, a relative path has to be in both folders.
+
+The check takes about twice as long with this option. A script that's near the limit of what can be
+followed may go over it, and is then listed as having too many paths to follow.
 
 ### Name the folder, if you can
 
@@ -169,7 +223,8 @@ And you aren't shown these:
 
 Python's `ast` module parses the scripts, in a sandbox, and never sees your settings file
 (src/syntax.py). The rest is Stet: src/walk follows the scripts, src/infer.stet draws up the sheet,
-and src/review.stet checks a file against it.
+and src/review.stet checks a file against it. For `--run-in`, the scripts get a second walk, and
+src/survey.stet has src/computer.stet look for the paths that it finds.
 
 The proofs start from what src/walk found, and end at the lines of the output. They cover the runs that
 finish. **Finding things in the scripts is only tested,** so if a lookup, a failure or a default is
@@ -187,16 +242,24 @@ missed there, no proof brings it back.
   exception is an empty default that wasn't seen in use, if the same lookup has another that's shown.
 - Every place where the scripts may read more is in the listing and the report, and no command then
   exits with 0.
+- With `--run-in`, each use of a path that your values don't rule out is looked for, unless one of its
+  settings has another problem or a `${…}`, or it's the default of one that you've filled in. If it isn't
+  seen to be there, the report has a line for that path, or for a folder above one that can't be worked
+  out. If a script may then reach the use with nothing to catch the error, the check has a problem, and
+  doesn't exit with 0. What's seen on the disk is only tested.
 - The check prints its report and nothing else. That's written from the sheet and the findings. Two
   files get the same findings if they give the same answers to these questions, however else their
   values differ: which line sets each name; whether a value is empty or has a `${…}`; whether a switch's
   word means yes or no; how each of the scripts' own tests and conversions comes out; and which lines
   are malformed, repeated or unknown, with the nearest known name. So the report can show that a script
-  refuses your value, but it's the same for any two passwords that the scripts only pass on.
+  refuses your value, but it's the same for any two passwords that the scripts only pass on. With
+  `--run-in`, the same also has to be seen of their paths: that each is there, is missing, is of the other
+  kind or can't be worked out.
 
 **Checked by the compiler:** the only way in which the command writes a file is to create a new one,
-and it runs no other program. Unless you name your file as a script, only src/filled.stet holds its text,
-and that can't print. package.stet lists the functions that may be asked about the file, so a new one
+and it runs no other program. It only looks for paths with `--run-in`, and then only asks what's at a
+path and where a link leads. Unless you name your file as a script, only src/filled.stet and its part
+src/computer.stet hold its text, or can name a path from it, and they can't print. package.stet lists the functions that may be asked about the file, so a new one
 can't be used until it's added there.
 
 **Checked on every call:** that a new variable in a condition isn't already in use. The proofs rely on it.
@@ -207,6 +270,8 @@ can't be used until it's added there.
   default is in use, and working out `isinstance`.
 - Whether a stop depends on a setting, whether it's certain, and which setting is to blame.
 - Whether a script gives up for lack of a setting. Once that's found, it counts as a lookup that fails.
+- Finding the uses of paths, working out each path, and looking for it. So is what's made first, whether
+  a script carries on or stops without a path, and that each is reported once and in order.
 - That a setting isn't asked for more often than it's needed.
 - Reading your file, and working out what Python would make of each value. A test holds the answers
   about the file to numbers and yes or no. Another swaps each secret for a different one, in generated
@@ -233,6 +298,7 @@ The scripts in test/ compare the tool with what Python really does:
 | readers.py | That each way of reading a setting is found, or else reported |
 | positions.py | That a lookup is found in every kind of statement and expression |
 | left_out.py | The imports that are listed, and the files that Python loads |
+| paths.py | Whether each of 3,000 scripts fails for lack of a path, on real files and links |
 | links.py | The links that are listed, and where they really lead |
 
 When in doubt, the analysis leans toward "required". But it can't see inside libraries, and it may
