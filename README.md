@@ -244,9 +244,10 @@ missed there, no proof brings it back.
   exits with 0.
 - With `--run-in`, each use of a path that your values don't rule out is looked for, unless one of its
   settings has another problem or a `${…}`, or it's the default of one that you've filled in. If it isn't
-  seen to be there, the report has a line for that path, or for a folder above one that can't be worked
-  out. If a script may then reach the use with nothing to catch the error, the check has a problem, and
-  doesn't exit with 0. What's seen on the disk is only tested.
+  seen to be there, the report has a line for that path, though for one that can't be worked out it may
+  have some other problem instead. If the path is missing or of the other kind, where a script was found
+  to raise an uncaught error for that, the check doesn't exit with 0. Seeing what's on the disk, and
+  whether a script stops itself for a path, are only tested.
 - The check prints its report and nothing else. That's written from the sheet and the findings. Two
   files get the same findings if they give the same answers to these questions, however else their
   values differ: which line sets each name; whether a value is empty or has a `${…}`; whether a switch's
@@ -259,8 +260,8 @@ missed there, no proof brings it back.
 **Checked by the compiler:** the only way in which the command writes a file is to create a new one,
 and it runs no other program. It only looks for paths with `--run-in`, and then only asks what's at a
 path and where a link leads. Unless you name your file as a script, only src/filled.stet and its part
-src/computer.stet hold its text, or can name a path from it, and they can't print. package.stet lists the functions that may be asked about the file, so a new one
-can't be used until it's added there.
+src/computer.stet hold its text, or can name a path from it, and they can't print. package.stet lists the
+functions that may be asked about the file, so a new one can't be used until it's added there.
 
 **Checked on every call:** that a new variable in a condition isn't already in use. The proofs rely on it.
 

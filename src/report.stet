@@ -86,14 +86,22 @@ fn problem_line(known: Sheet, finding: Finding) -> Text {
   "Problem: {finding_words(known, finding)}"
 }
 
+fn warning_line(known: Sheet, finding: Finding) -> Text {
+  "Warning: {finding_words(known, finding)}"
+}
+
 pub fn render(known: Sheet, found: [Finding]) -> Text {
   describe.as_lines(report_lines(known, found))
 }
 
 fn report_lines(known: Sheet, found: [Finding]) -> List<Text> {
-  // No problem and no gap is left out.
+  // No problem, no warning and no gap is left out.
   claim every finding in found {
     if finding.is_problem() { result.has(problem_line(known, finding)) }
+  }
+
+  claim every finding in found {
+    if not finding.is_problem() { result.has(warning_line(known, finding)) }
   }
 
   claim every line in describe.gap_lines(known.gaps) { result.has(line) }
@@ -101,7 +109,7 @@ fn report_lines(known: Sheet, found: [Finding]) -> List<Text> {
   problems = found.filter(finding => finding.is_problem())
   warnings = found.filter(finding => not finding.is_problem())
   var lines = problems.map(finding => problem_line(known, finding))
-    + warnings.map(finding => "Warning: {finding_words(known, finding)}")
+    + warnings.map(finding => warning_line(known, finding))
     + describe.gap_lines(known.gaps)
   checked = known.settings.size.with_noun("setting", "settings")
   lines.push(match review.verdict(known, found) {
