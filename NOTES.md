@@ -1,9 +1,11 @@
 # Notes
 
 ## Open questions about the spec
-- **Is `pandas.read_csv(sheet)` a path that's read?** Here it isn't. Only the standard library's uses are
-  recognized, and another library's only by keyword, since such a function may also take a web address.
-  So a missing file that's only given to it by position isn't reported.
+- **Should a skipped script drop out even if one of my other scripts imports it?** Here it doesn't, since
+  it then runs, and rules 2 to 5 and 8 outrank `--skip`. That's also so if the import only may mean it, as
+  `import config` may mean old/config.py when there's no config.py around the importer.
+- **Is a path that goes to a library by position a problem, if the script tests for it and stops?** By
+  keyword it is. By position it's only a warning, since no answer was to change but for those warnings.
 
 ## Rules that must always hold
 1. Nothing that I wrote in my settings file is ever copied into a report, not even its number of parts.
@@ -21,11 +23,12 @@
    whether it's missing, a file or a folder. Without `--run-in`, it doesn't even look.
 8. With `--run-in`, if a script would fail for lack of a path that it uses in one of the ways that
    README.md lists, I'm told.
+9. The order and the spelling of the skipped paths make no difference to which scripts are skipped.
 
 ## Other rules
 Finding scripts
 - A folder is searched for `.py` and `.pyw` files, and files with no extension and a Python `#!` line.
-- Hidden names, `venv`, `site-packages`, `node_modules` and `__pycache__` are skipped.
+- Hidden names, `venv`, `site-packages`, `node_modules` and `__pycache__` are ignored.
 - A link to a script that's missing, or outside the folder, stops the command with 2.
 - A folder with no scripts also stops it with 2, unless there's a link to list.
 - A script that another imports counts only when it's imported, unless it mentions `"__main__"`.
@@ -35,6 +38,19 @@ Finding scripts
 - `exec`, `eval`, or `expandvars` of text that's only known at run time, stops a file from being called
   good, unless the text is a setting's own value. Nothing that I put in my file can clear that report.
 - A script that isn't Python 3, or has too many paths to follow, is reported, and the others are still read.
+
+Skipping scripts with `--skip`
+- A skipped script's settings, defaults, paths and complaints drop out, and nothing says so. That includes
+  one that can't be read, and one that I also name.
+- A path covers a script, or every script below a folder. It may be a full path, or go through `..` or a
+  link to a folder. A link to a script is a script of its own, so skipping either leaves the other.
+- Each path that covers no script that was found is named, and the command stops with 2. That comes before
+  the error for having no script left.
+- A skipped script that's imported still counts, and so does all that it imports. What only starting it
+  would run doesn't: its `if __name__ == "__main__"` block, and the functions that nothing else leads to.
+- A link or an unreadable folder below a skipped folder drops out too, unless the scripts that count have
+  its name in an import or in a written-out path. If they do, a link to a folder with a skipped script is
+  listed as well.
 
 What's required
 - A lookup doesn't cope if it hands `None` to a library, as `login(user, os.getenv("PASSWORD"))` or an
@@ -145,3 +161,7 @@ Looking for paths with `--run-in` (README.md has the uses and the limits)
   script from the use, or leads it to give the path to a library, which may make it.
 - A handler around the whole job that only prints or logs is carrying on, so each path in it is a warning.
 - A keyword has "file" or "path" in it whatever its case, so `Filename` counts, and so does `profile`.
+- A library's function takes a path first if its name starts with `read_` or `load_`, or has "file" in it,
+  whatever its case. That's its own name, and not one that the script imports it as.
+- What goes to another library is a web address, and gets no warning, if there's a `://` in the value, in the
+  default that's in use or in the text that's joined to it. The uses that README.md lists still need a path.
