@@ -7,6 +7,7 @@ pub type Sight =
   | missing
   | other_kind  // a folder in place of a file, or the other way round
   | unknown     // The path can't be worked out.
+  | address     // It's a web address, so it isn't looked for.
 
 // `start` is the full path of the folder in which the scripts are started. `made` has what they may
 // put at each full path, with the position of the making.
@@ -49,7 +50,9 @@ pub fn Computer.look_for(
   spelling: Spelling,
   want: Want,
   is_made: fn(Int) -> Bool,
+  may_be_address: Bool = false,
 ) -> Sight {
+  if may_be_address and @is_address(file, spelling) { return :address }
   text = @spell(file, spelling) else return :unknown
   if want is :store and text is "" | ":memory:" { return :there }
   if text.is_empty() { return :missing }
@@ -61,6 +64,11 @@ pub fn Computer.look_for(
       :there
     else => :missing
   }
+}
+
+// Each piece is asked, since the whole may not be known, or pathlib may have dropped a slash.
+fn Computer.is_address(self, file: Filled, spelling: Spelling) -> Bool {
+  spelling.pieces().any(piece => @spell(file, piece) is some(text) and text.contains("://"))
 }
 
 // The disk can't say where a `..` leads from a folder that's yet to be made.

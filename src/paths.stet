@@ -172,6 +172,9 @@ pub type Product = file | folder | folders
 
 pub data Making { spelling: Spelling, product: Product, visit: Visit }
 
+// How a path gets to its use. What another library does with one isn't known.
+pub type Route = known_use | by_keyword
+
 // One visit to a line that uses a path. It's reported with the setting that has this `name`.
 // `if_missing` and `if_other_kind` are the parts of the visit where that would go uncaught.
 pub data Access {
@@ -179,6 +182,7 @@ pub data Access {
   shown: Text,
   name: Text,
   want: Want,
+  route: Route,
   visit: Visit,
   if_missing: Condition,
   if_other_kind: Condition,

@@ -112,6 +112,7 @@ fn Survey.look_for_all(
         access.spelling,
         access.want,
         at => @is_made(paths, at, access.visit),
+        may_be_address: access.route is not :known_use,
       )
       looks.push(Look { sight, line: file.line_of(access.name) })
     } else {
@@ -205,6 +206,10 @@ fn Survey.lack_of(self, paths: Paths, access: Access, sight: Sight) -> Lack? {
   related = @queries_about(paths, access)
   heeded = Set.of(related.map(at => paths.queries[at].variable))
   refused = related.filter(at => @is_refused(paths, paths.queries[at], heeded))
+  if sight is :address {
+    return if refused.is_empty() { none } else { :needed }
+  }
+
   if sight is :there | :unknown {
     insisted = refused.first_where(at => is_within(access.shown, paths.queries[at].shown))
     if insisted is some(at) { return :insisted_on(at) }
@@ -294,11 +299,12 @@ spec fn is_fatal(access: Access, sight: Sight, world: World) -> Bool {
     or (sight is :other_kind and world.has(access.if_other_kind))
 }
 
-// Each path that wasn't seen to be there is reported, and there's a problem if a script fails for
-// it. One that can't be worked out may instead have a problem about a folder above it.
+// Each path that wasn't seen to be there, or to be a web address, is reported, and there's a
+// problem if a script fails for it. One that can't be worked out may instead have a problem about a
+// folder above it.
 spec fn tells_all(paths: Paths, looked: Survey, found: [Finding]) -> Bool {
   every at, access in paths.accesses {
-    if looked.looks.get(at) is some(some(look)) and look.sight is not :there {
+    if looked.looks.get(at) is some(some(look)) and look.sight is not :there | :address {
       (reports_path(paths, found, access.shown) or (look.sight is :unknown and has_problem(found)))
         and every world: World {
           if looked.allows(paths, world) and is_fatal(access, look.sight, world) {

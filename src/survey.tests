@@ -269,6 +269,23 @@ test "a path that goes to another library by a keyword only gets a warning" with
   expect_of_a("load(a, key=a, filename=os.path.basename(a))", "gone", [])
 }
 
+test "a web address that goes to another library gets no warning" with scenarios {
+  given = each("a", "pathlib.Path(a)", "pathlib.Path(a).parent", "f'\{a}/\{f()}'", "f'\{f()}/\{a}'")
+  expect_of_a("load(path={given})", each("https://x.example/a", "s3://a"), [])
+  expect_of_a("load(path=f'https://x.example/\{a}')", "gone", [])
+  expect_found("load(path=os.getenv('A', 'https://x.example'))", "", [])
+}
+
+test "only a :// makes a web address, and only for another library" with scenarios {
+  code = "load(path=os.getenv('A', 'https://x.example'))"
+  expect_of_a(code, each("https:/gone", "x//gone"), [no_file.replace("Problem", "Warning")])
+  expect_of_a(
+    each("open(a)", "load(path=a); open(a)", "os.path.exists(a) or exit(1); load(path=a)"),
+    "https://x.example",
+    [no_file],
+  )
+}
+
 test "a folder that the script makes first counts as there" with scenarios {
   making = each(
     "os.makedirs(os.path.dirname(a), exist_ok=True)",

@@ -52,7 +52,7 @@ fn Walker.use_paths(edit self, function: Str, arguments: Arguments) -> Value? {
         @access(@as_log(path), :output)
     "logging.basicConfig" => @access(@as_log(path), :store)
     "shelve.open" | "dbm.open" => @access(path, :output)
-    "sqlite3.connect" if arguments.keywords.has("uri") => @access_unknown(path)
+    "sqlite3.connect" if arguments.keywords.has("uri") => @access_unknown(path, :known_use)
     "sqlite3.connect" => @access(path, :store)
     "urllib.request.urlretrieve" => @access(arguments.get(1, "filename") else [], :output)
     "shutil.copy" | "shutil.copy2" | "shutil.copyfile" => {
@@ -145,20 +145,29 @@ fn errors_of(want: Want, is_database: Bool) -> (List<Str>, List<Str>) {
 }
 
 // `may_fail` is false if what uses the path isn't known to raise an error for it.
-fn Walker.access(edit self, path: Value, want: Want, may_fail: Bool = true) {
+fn Walker.access(
+  edit self,
+  path: Value,
+  want: Want,
+  may_fail: Bool = true,
+  route: Route = :known_use,
+) {
   if want is :output | :store | :destination { @make(path, :file) }
   _ = @each_case(@rooted(path), (walker, case) => {
     if case.shape is :constant(:null) { return [] }
     spelling = walker.spelling_of(case)
     pieces = spelling.pieces()
     if spelling.names().is_empty() {
-      if pieces.any(piece => piece is :unknown | :below(_, _)) { walker.access_unknown([case]) }
+      if pieces.any(piece => piece is :unknown | :below(_, _)) {
+        walker.access_unknown([case], route)
+      }
     } else if pieces.any(piece => piece is :changed(_, :parent | :reworked)) {
-      for name in spelling.names() { walker.add_unknown_access(name) }  // It couldn't be shown.
+      // It couldn't be shown.
+      for name in spelling.names() { walker.add_unknown_access(name, route) }
     } else if spelling is :below(folder, _) {
-      walker.add_access(folder, :folder, may_fail)
+      walker.add_access(folder, :folder, may_fail, route)
     } else {
-      walker.add_access(spelling, want, may_fail)
+      walker.add_access(spelling, want, may_fail, route)
     }
 
     []
@@ -183,18 +192,18 @@ fn Walker.make(edit self, path: Value, product: Product) {
 }
 
 // The script uses a path that it has worked out from this value.
-fn Walker.access_unknown(edit self, value: Value) {
+fn Walker.access_unknown(edit self, value: Value, route: Route) {
   _ = @each_case(value, (walker, case) => {
-    for name in walker.settings_behind(case) { walker.add_unknown_access(name) }
+    for name in walker.settings_behind(case) { walker.add_unknown_access(name, route) }
     []
   })
 }
 
-fn Walker.add_unknown_access(edit self, name: Str) {
-  @add_access(:changed(:value(name), :reworked), :anything, may_fail: false)
+fn Walker.add_unknown_access(edit self, name: Str, route: Route) {
+  @add_access(:changed(:value(name), :reworked), :anything, may_fail: false, route)
 }
 
-fn Walker.add_access(edit self, spelling: Spelling, want: Want, may_fail: Bool) {
+fn Walker.add_access(edit self, spelling: Spelling, want: Want, may_fail: Bool, route: Route) {
   (missing, other_kind) = errors_of(want, is_database: called_name(@forest, @at) == "connect")
   (for_missing, for_other_kind) = (@handler_for(missing), @handler_for(other_kind))
   shown = paths.tidy(spelling.shown())
@@ -204,6 +213,7 @@ fn Walker.add_access(edit self, spelling: Spelling, want: Want, may_fail: Bool) 
     shown,
     name: spelling.names()[0],
     want,
+    route,
     visit: @visit(),
     if_missing: if for_missing is none { failing } else { no },
     if_other_kind: if for_other_kind is none { failing } else { no },
@@ -218,15 +228,16 @@ fn Walker.add_access(edit self, spelling: Spelling, want: Want, may_fail: Bool) 
   }
 }
 
+fn Walker.hand_path_over(edit self, value: Value, route: Route) {
+  from_settings = value.filter(case => not @spelling_of(case).names().is_empty())
+  @access(from_settings, :anything, may_fail: false, route)
+}
+
 // Notes the paths that are given to a library whose use of them isn't known.
 fn Walker.hand_paths_over(edit self, arguments: Arguments) {
   for label, value in arguments.keywords {
     if label.lower_ascii().contains("file") or label.lower_ascii().contains("path") {
-      @access(
-        value.filter(case => not @spelling_of(case).names().is_empty()),
-        :anything,
-        may_fail: false,
-      )
+      @hand_path_over(value, :by_keyword)
     }
   }
 

@@ -13,7 +13,7 @@ part spellings, accesses, queries, options
 
 import ../logic { Condition, Logic, TooComplex, Variable, no, yes }
 import ../needs { Cause }
-import ../paths { Access, Change, Making, Product, Query, Spelling, Visit, Want }
+import ../paths { Access, Change, Making, Product, Query, Route, Spelling, Visit, Want }
 import ../sheet { Default, Fallback, Gap, GapKind, Kind, Place, Reason }
 import ../steps { Order, Step }
 import ../syntax {
