@@ -81,6 +81,10 @@ You only get a warning if the script can get by:
   the error, and carries on. If it's then sure to stop, or gives up as described below, that's a problem.
   So it is if the script insists on a path that its use doesn't need, such as a database that must exist.
 - The value goes to another library by a keyword with "file" or "path" in it, and nothing is there.
+- It's the first argument of a library's function whose name starts with `read_` or `load_`, or has "file"
+  in it, as in `pandas.read_csv(sheet)`, and nothing is there. That's never more than a warning.
+
+A value with `://` in it is a web address, and gets neither of those last two warnings.
 
 A path that can't be worked out gets a warning that it wasn't looked for. That's so of a default that
 isn't written out, a relative path that's joined to something unknown such as `__file__`, one that has
@@ -89,10 +93,14 @@ to an unknown folder, a `contextlib.chdir` or more than five moves. The warning 
 only had a hand in a file's name.
 
 You aren't told of these:
-- A path that goes to another library by position, as in `pandas.read_csv(sheet)`, or that's only tested,
-  removed, made or asked for its size.
+- A path that goes by position to a library's function with any other name, as in `Image.open(photo)` or
+  `joblib.load(model)`, or that isn't its first argument. Nor one that goes by another keyword, such as `io=`.
+- One that's only tested, removed, made or asked for its size.
 - One that a library hands back later, as a thread does its arguments, or as an item in a loop.
 - A written-out path that no setting is part of.
+
+Another library's function is judged by its name alone. So you may be warned of a value that isn't a path,
+as in `read_sql(query)` or `set_profile(name)`, or of a file that's yet to be written, as in `to_file(report)`.
 
 And you may be told of a problem that the script wouldn't have:
 - What another script, a library or a program makes first doesn't count as there. Nor does what the script

@@ -614,3 +614,31 @@ test "a path that can't be judged says so" with scenarios {
 
     """)
 }
+
+test "a missing file that goes to another library by position gets a warning" with scenarios {
+  script = """
+    import os, openpyxl, pandas, slack
+    from google.oauth2.service_account import Credentials
+    print(pandas.read_csv(os.environ["SHEET"]))
+    print(Credentials.from_service_account_file(os.environ["CREDS"]))
+    print(openpyxl.load_workbook(os.environ["BOOK"]))
+    print(pandas.read_csv(os.environ["FEED"]))
+    print(pandas.read_csv(filepath_or_buffer=os.environ["ROTA"]))
+    slack.post(os.environ["NOTE"])
+    """
+  settings = """
+    SHEET=gone.csv
+    CREDS=gone.json
+    BOOK=here.xlsx
+    FEED=https://example.org/a.csv
+    ROTA=https://example.org/b.csv
+    NOTE=hello
+    """
+  files: List<(Str, [u8])> = [("jobs/a.py", script), ("f.env", settings), ("jobs/here.xlsx", "x")]
+  expect_report(files, "check f.env jobs --run-in jobs", 0, """
+    Warning: line 2: CREDS should be an existing file, for jobs/a.py:4.
+    Warning: line 1: SHEET should be an existing file, for jobs/a.py:3.
+    Checked 6 settings, and found no problems.
+
+    """)
+}

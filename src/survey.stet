@@ -203,7 +203,8 @@ fn Survey.lack_of(self, paths: Paths, access: Access, sight: Sight) -> Lack? {
     if @allows(paths, world) and is_fatal(access, sight, world) { result is some(:needed) }
   }
 
-  related = @queries_about(paths, access)
+  // One that goes by position only ever gets a warning, whatever the script's own tests say.
+  related = if access.route is :by_position { [] } else { @queries_about(paths, access) }
   heeded = Set.of(related.map(at => paths.queries[at].variable))
   refused = related.filter(at => @is_refused(paths, paths.queries[at], heeded))
   if sight is :address {

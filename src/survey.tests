@@ -269,6 +269,42 @@ test "a path that goes to another library by a keyword only gets a warning" with
   expect_of_a("load(a, key=a, filename=os.path.basename(a))", "gone", [])
 }
 
+test "so does one that goes first to a function that's named for reading or for files"
+    with scenarios {
+  code = each(
+    "pandas.read_csv(a, os.getenv('B', 'gone'))",
+    "print(load_workbook(pathlib.Path(a)))",
+    "pandas.ExcelFile(a.strip())",
+    "client().bucket.upload_file(a)",
+    "rows = pandas.read_csv; rows(a)",
+    "bucket().read_text(a)",
+    "def rows(reader): reader.read_csv(a)",
+  )
+  expect_of_a(code, "gone", [no_file.replace("Problem", "Warning")])
+  expect_of_a(code, each("letter.txt", "forms", "https://x.example/a"), [])
+  expect_of_a("read_csv(f'\{f()}/\{a}')", "letter.txt", [worked_out])
+}
+
+test "other functions, other arguments and the script's own functions get no warning"
+    with scenarios {
+  code = each(
+    "read(a); load(a); reader(a); thread_for(a); upload_to(a); find_path(a)",
+    "files.send(a); read_csv('x').send(a)",
+    "read_csv('x', a); read_csv(sep=a); read_csv(*f(), a); read_csv()",
+    "read_out = slack.post; read_out(a)",
+    "pathlib.Path('x').read_text(a)",
+    "def read_rows(name): f() and read_rows(name)\nread_rows(a)",
+  )
+  expect_of_a(code, "gone", [])
+}
+
+test "a path that goes by position neither makes a problem nor hides one" with scenarios {
+  tested = "os.path.isdir(a) or exit(1); read_csv(a)"
+  expect_of_a(tested, "gone", [no_file.replace("Problem", "Warning")])
+  expect_of_a(tested, each("letter.txt", "https://x.example"), [])
+  expect_of_a("read_csv(a)\nopen(a)", "gone", [no_file.replace(":2", ":3")])
+}
+
 test "a web address that goes to another library gets no warning" with scenarios {
   given = each("a", "pathlib.Path(a)", "pathlib.Path(a).parent", "f'\{a}/\{f()}'", "f'\{f()}/\{a}'")
   expect_of_a("load(path={given})", each("https://x.example/a", "s3://a"), [])

@@ -17,7 +17,8 @@ fn Walker.call_with_paths(edit self, function: Str, arguments: Arguments) -> Val
 fn Walker.call_path_method(edit self, path: Case, method: Str, arguments: Arguments) -> Value? {
   is_telling = method is "read_text" | "read_bytes" | "write_text" | "write_bytes" | "iterdir"
   if not (@has_own_spelling(path) or (is_telling and path.shape is :unknown)) { return none }
-  if method == "replace" and arguments.positional.size > 1 { return none }  // It's text's.
+  if method == "replace" and arguments.positional.size > 1 { return none }     // It's text's.
+  if not @has_own_spelling(path) { @hand_first_path_over(method, arguments) }  // It may not be one.
   own: Value = [path]
   @call_with_paths("pathlib.Path.{method}", Arguments {
     ..arguments,
@@ -231,6 +232,15 @@ fn Walker.add_access(edit self, spelling: Spelling, want: Want, may_fail: Bool, 
 fn Walker.hand_path_over(edit self, value: Value, route: Route) {
   from_settings = value.filter(case => not @spelling_of(case).names().is_empty())
   @access(from_settings, :anything, may_fail: false, route)
+}
+
+// A library's function is taken to want a path first if its name suggests that.
+fn Walker.hand_first_path_over(edit self, function: Str, arguments: Arguments) {
+  if not @follows_paths { return }
+  name = function.lower_ascii()
+  if name.starts_with("read_") or name.starts_with("load_") or name.contains("file") {
+    @hand_path_over(arguments.get(0) else [], :by_position)
+  }
 }
 
 // Notes the paths that are given to a library whose use of them isn't known.

@@ -126,7 +126,10 @@ fn Walker.call_library(edit self, name: Str, arguments: Arguments) -> Value {
       _ = @call_unknown(arguments)
       @certain(:external("re.compile()"))
     }
-    else => @call_with_text(owner, method, arguments)
+    else => {
+      @hand_first_path_over(method, arguments)
+      @call_with_text(owner, method, arguments)
+    }
   }
 }
 

@@ -71,7 +71,10 @@ fn Walker.call(edit self, callee: Value, arguments: Arguments) -> Value fails To
     :object(id) if walker.objects[id].kind is :class => walker.instantiate(id, arguments)
     :external(name) => walker.call_library(name, arguments)
     :constant(:null) => walker.crash(case.origin, "TypeError")
-    else => walker.call_unknown(arguments)
+    else => {
+      walker.hand_first_path_over(called_name(walker.forest, walker.at), arguments)
+      walker.call_unknown(arguments)
+    }
   })
 }
 
