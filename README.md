@@ -50,6 +50,17 @@ Until you fill it in, the check says what's missing. It never shows a value from
 Only Python scripts are read, so a shell script's settings aren't found, nor those that a library
 reads by itself. NOTES.md has the finer rules.
 
+### Skip the scripts that you never start
+
+Give any command `--skip PATH`, as often as you like, where PATH is a script or a folder of them:
+
+    tmp/main list example/rescue --skip example/rescue/digest.py
+
+Their settings, defaults, paths and complaints drop out, and nothing is printed about that. A name in your
+file that only they read gets the warning for an unknown name. PATH starts at the current folder, and its
+spelling doesn't matter, but `jobs/old` doesn't cover `jobs/old.py` or `jobs/older`. If it covers none of the
+scripts that were found, or no script is left, the command exits with 2.
+
 ### Check that the files are on this computer
 
 Give `check` the folder in which the scripts will be started, as `--run-in FOLDER`, and it also looks for
@@ -139,7 +150,7 @@ the scripts may read more:
     jobs/lib is a link that wasn't followed, so name it too.
 
 It isn't listed if you name it too, if it leads to a file or to a folder that's searched anyway, or if
-its name is one that's skipped, such as `venv`.
+its name is one that's ignored, such as `venv`.
 
 The tool can't see what a link leads to if that's missing, or outside all that you named. **A name with
 no dot then counts as a folder's.** So a link to a folder that's called `lib.old` is missed, and one to a
@@ -308,6 +319,7 @@ The scripts in test/ compare the tool with what Python really does:
 | positions.py | That a lookup is found in every kind of statement and expression |
 | left_out.py | The imports that are listed, and the files that Python loads |
 | paths.py | Whether each of 3,000 scripts fails for lack of a path, on real files and links |
+| skipping.py | What's left by 100 choices of skipped paths, in any order and spelling, and by deleting the scripts |
 | links.py | The links that are listed, and where they really lead |
 
 When in doubt, the analysis leans toward "required". But it can't see inside libraries, and it may

@@ -1,6 +1,6 @@
-// settings-sheet list SCRIPTS...
-// settings-sheet template SCRIPTS... [--out FILE]
-// settings-sheet check FILE SCRIPTS... [--run-in FOLDER]
+// settings-sheet list SCRIPTS... [--skip PATH]...
+// settings-sheet template SCRIPTS... [--skip PATH]... [--out FILE]
+// settings-sheet check FILE SCRIPTS... [--skip PATH]... [--run-in FOLDER]
 import cli
 import io
 import system
@@ -16,9 +16,13 @@ import ./template
 
 // Finds the environment settings that Python scripts read. SCRIPTS are files or folders.
 type Command =
-  | list(scripts: Scripts)                          // describe each setting
-  | template(scripts: Scripts, Destination)         // write a settings file to fill in
-  | check(file: cli.File, scripts: Scripts, Start)  // check a filled-in settings file
+  | list(scripts: Scripts, Skipping)                          // describe each setting
+  | template(scripts: Scripts, Skipping, Destination)         // write a settings file to fill in
+  | check(file: cli.File, scripts: Scripts, Skipping, Start)  // check a filled-in settings file
+
+data Skipping {
+  skip: List<cli.File>,  // leave out this script or folder of scripts, which is never started
+}
 
 data Destination {
   out: cli.File?,  // save it in this new file, and don't print it
@@ -31,6 +35,7 @@ data Start {
 type Scripts = List<cli.File> where it.size > 0
 
 Command is cli.Cli
+Skipping is cli.Cli { skip as "--skip PATH" }
 Destination is cli.Cli { out as "-o --out FILE" }
 Start is cli.Cli { run_in as "--run-in FOLDER" }
 
@@ -43,8 +48,8 @@ table Exit   | code: u8 {
 
 type NoScripts {}
 
-fn read_sheet(named: [cli.File], follows_paths: Bool = false) -> Sheet {
-  found = scripts.read_all(named)
+fn read_sheet(named: [cli.File], skipping: Skipping, follows_paths: Bool = false) -> Sheet {
+  found = scripts.read_all(named, skipping.skip)
   if found.scripts.is_empty() and found.links.is_empty() { fail NoScripts {} }
   infer.infer(found.scripts, found.links, follows_paths)
 }
@@ -60,13 +65,13 @@ fn run(command: Command) -> Exit {
   }
 
   match command {
-    :list(named) => {
-      found = read_sheet(named)
+    :list(named, skipping) => {
+      found = read_sheet(named, skipping)
       io.write_stdout(describe.listing(found))
       completeness(found)
     }
-    :template(named, destination) => {
-      found = read_sheet(named)
+    :template(named, skipping, destination) => {
+      found = read_sheet(named, skipping)
       if destination.out is some(file) {
         system.private_file_modes()  // It's about to be filled with passwords.
         io.save_new(file.path(), template.render(found))
@@ -80,11 +85,11 @@ fn run(command: Command) -> Exit {
 
       completeness(found)
     }
-    :check(file, named, start) => check_file(file.path(), named, start.run_in)
+    :check(file, named, skipping, start) => check_file(file.path(), named, skipping, start.run_in)
   }
 }
 
-fn check_file(path: Path, named: [cli.File], run_in: cli.File?) -> Exit {
+fn check_file(path: Path, named: [cli.File], skipping: Skipping, run_in: cli.File?) -> Exit {
   // The report is printed, and nothing else. It's written from the sheet and the findings alone.
   claim before io.write_stdout(text) {
     any review.findings(known, _, _) returned found { text == report.render(known, found).bytes }
@@ -113,7 +118,7 @@ fn check_file(path: Path, named: [cli.File], run_in: cli.File?) -> Exit {
   claim if run_in is none { review.survey never called }
 
   file = filled.read(path)
-  known = read_sheet(named, follows_paths: run_in is not none)
+  known = read_sheet(named, skipping, follows_paths: run_in is not none)
   survey = if run_in is some(folder) {
     review.survey(known, file, folder.path())
   } else {
@@ -142,6 +147,7 @@ fn main() -> u8 {
     message = match e {
       io.Error(error) => "{error}"
       NoScripts(_) => "there are no Python scripts there"
+      scripts.NothingToSkip(typos) => "none of the scripts is at {typos.given.map(path => "\"{path}\"").join(" or ")}, so there's nothing to skip"
       TooComplex(_) => "the scripts have too many paths to follow, so try fewer at a time"
     }
 

@@ -5,12 +5,13 @@ import io
 import system
 import ./infer { Script }
 import ./paths { max_links, tidy }
+import ./skips { Location, Skips }
 import ./steps
 
 fn last_name(path: Str) -> Str { path.cut_last('/').1 else path }
 
 // These hold other people's code, whose settings would bury the scripts' own.
-fn is_skipped(folder: Str) -> Bool {
+fn is_ignored(folder: Str) -> Bool {
   name = last_name(folder)
   name.starts_with(".") or name is "__pycache__" | "site-packages" | "node_modules" | "venv"
 }
@@ -93,25 +94,39 @@ fn may_hide_scripts(link: Link, named: [cli.File], searched: [io.Stat]) -> Bool 
 // `links` names those that may lead to a folder that wasn't searched.
 pub data Search { scripts: List<Script>, links: List<Text> }
 
+// These paths were given after `--skip`, and cover no script.
+pub data NothingToSkip { given: List<Text> }
+
 // A file that's named is always a script. A folder is searched for them.
-pub fn read_all(named: [cli.File]) -> Search {
+pub fn read_all(named: [cli.File], to_skip: [cli.File]) -> Search {
+  skips = Skips.new(to_skip)
+  var skipped = List<Location>()
   var all = Map<Text, Found>(), in_folders = Map<Text, Found>()
   var folders = List<io.Stat>(), links = Map<Text, Link>()
   for file in named {
+    location = skips.locate(file)
     if io.stat(file.path()) is some(stat) and stat.kind is :folder {
       folders.push(stat)
+    } else if skips.cover(location) and io.stat_no_follow(file.path()) is not none {
+      skipped.push(location)
+      continue
     } else {
       all[tidy(file.text())] = Found { path: file.path(), source: io.read(file.path()) }
       continue
     }
 
-    for entry in io.walk(file.path(), enter: below => not is_skipped(below)) {
+    for entry in io.walk(file.path(), enter: below => not is_ignored(below)) {
       name = tidy("{file.text()}/{entry.name}")
       if is_script(entry) {
+        if skips.cover(location.inside(entry.name)) {
+          skipped.push(location.inside(entry.name))
+          continue
+        }
+
         found = Found { path: entry.path, source: io.read(entry.path) }
         all[name] = found
         in_folders[name] = found
-      } else if not is_skipped(entry.name) {
+      } else if not is_ignored(entry.name) {
         if entry.stat.kind is :folder { folders.push(entry.stat) }
         if entry.stat.kind is :link {
           links[name] = Link { folder: file.path(), below: entry.name }
@@ -119,6 +134,9 @@ pub fn read_all(named: [cli.File]) -> Search {
       }
     }
   }
+
+  unmatched = skips.unmatched(skipped)
+  if not unmatched.is_empty() { fail NothingToSkip { given: unmatched } }
 
   searched = in_folders.values()
   scripts = all.map((name, found) => Script {

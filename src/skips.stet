@@ -1,0 +1,53 @@
+// Which scripts the paths after `--skip` cover. That goes by where each path leads, and not by how
+// it's spelled.
+import cli
+import io
+import system { Setting }
+import ./paths { is_within }
+
+// `full` is none if the path has a `..` that leads nowhere.
+type Skip { given: Text, full: Text? }
+
+pub type Skips { all: List<Skip> }
+
+pub fn Skips.new(given: [cli.File]) -> Skips {
+  Skips { all: given.map(file => Skip { given: file.text(), full: full_paths(file).last() }) }
+}
+
+// Returns a full path by way of each folder in a name, since a/link/b.py is below a, wherever the
+// link leads. The last has no links in it, except that a link to a file is a file of its own.
+fn full_paths(file: cli.File) -> List<Text> {
+  var at: Setting = if file.text().starts_with("/") { "/" } else { "." }
+  var all = List<Text>()
+  for name in [copy at] + file.setting().split_settings("/") {
+    if name == ".." { all.clear() }
+    if name is not "" | "." { all = all.map(folder => "{folder}/{name}") }
+    at = at.join_path(name)
+    if io.stat("{at}")?.kind == :folder { all.push(io.real_path("{at}").trim_suffix("/")) }
+  }
+
+  all
+}
+
+// Where a script or a folder is, as each of its full paths.
+pub type Location { full_paths: List<Text> }
+
+// The disk is only asked if there's something to skip.
+pub fn Skips.locate(self, file: cli.File) -> Location {
+  Location { full_paths: if @all.is_empty() { [] } else { full_paths(file) } }
+}
+
+pub fn Location.inside(self, below: Str) -> Location {
+  Location { full_paths: @full_paths.map(folder => "{folder}/{below}") }
+}
+
+fn Skip.covers(self, location: Location) -> Bool {
+  @full is some(folder) and location.full_paths.any(path => is_within(path, folder))
+}
+
+pub fn Skips.cover(self, location: Location) -> Bool { @all.any(skip => skip.covers(location)) }
+
+// Returns the paths, as they were given, that cover none of these scripts.
+pub fn Skips.unmatched(self, scripts: [Location]) -> List<Text> {
+  @all.filter(skip => not scripts.any(script => skip.covers(script))).map(skip => skip.given)
+}

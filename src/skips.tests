@@ -1,0 +1,133 @@
+// These tests run the commands with `--skip` on a simulated machine.
+import server/scenarios { CommandResult, read_file, run_command }
+import ./main
+
+fn with_files(files: [(Str, [u8])], scene: fn()) {
+  scenarios.run(main.main, autostart: false, files: files, scene)
+}
+
+fn with_experiments(scene: fn()) {
+  files: List<(Str, [u8])> = [
+    ("jobs/remind.py", "import os\nprint(os.environ['TOKEN'], os.getenv('PORT', '587'))"),
+    ("jobs/old/tweet.py", "import os\nprint(os.environ['TWITTER_KEY'], os.getenv('PORT', '25'))"),
+    ("jobs/old/2016/count.py", "print \"hello\""),
+    ("f.env", "TOKEN=x\nTWITTER_KEY=y\n"),
+  ]
+  with_files(files, scene)
+}
+
+test "a name that only skipped scripts read is unknown, and their complaints drop out"
+    with scenarios {
+  expected = """
+    Warning: line 2 sets a name that the scripts don't read.
+    Checked 2 settings, and found no problems.
+
+    """
+  with_experiments(() => {
+    expect run_command("check f.env jobs --skip jobs/old") == CommandResult { stdout: expected }
+  })
+}
+
+test "skipped paths may overlap, and be spelled in any way" with scenarios {
+  expected = """
+    PORT
+      Type: text.
+      Optional.
+      Default: "587" at jobs/remind.py:2.
+      Read at jobs/remind.py:2.
+
+    TOKEN
+      Type: text.
+      Required. Without it, jobs/remind.py:2 has nothing to fall back on.
+      Read at jobs/remind.py:2.
+
+    Found 2 settings.
+
+    """
+  arguments = each(
+    "jobs --skip ./jobs/old/ --skip jobs/old/tweet.py",
+    "--skip jobs/old/tweet.py --skip jobs//old jobs",
+    ". --skip jobs/old/2016/.. --skip jobs/old/.",
+    "jobs jobs/../jobs/old --skip jobs/old/2016 --skip ./jobs/old/tweet.py",
+  )
+  with_experiments(() => {
+    expect run_command("list {arguments}") == CommandResult { stdout: expected }
+  })
+}
+
+test "a script that's both named and skipped is skipped" with scenarios {
+  expected = """
+    # Write each value after its = sign. Put it in 'single quotes' if it has a space, a # or a $.
+    # A setting that starts with # is left out. To set it, remove the #.
+    # Keep your filled-in copy private, since it may hold passwords.
+
+    # ======== Required ========
+
+    # Type: text.
+    # Required. Without it, jobs/remind.py:2 has nothing to fall back on.
+    # Read at jobs/remind.py:2.
+    TOKEN=
+
+    # ======== Optional ========
+
+    # Type: text.
+    # Optional.
+    # Default: "587" at jobs/remind.py:2.
+    # Read at jobs/remind.py:2.
+    #PORT=
+
+    """
+  with_experiments(() => {
+    skip = each("jobs/old/tweet.py", "jobs/old")
+    expect run_command("template jobs/remind.py jobs/old/tweet.py --skip {skip}")
+      == CommandResult { stdout: expected }
+  })
+}
+
+test "a folder doesn't cover the names that only start like it" with scenarios {
+  files: List<(Str, [u8])> = [
+    ("f.env", "SHEET=gone.csv\n"),
+    ("jobs/old/a.py", "import os\nprint(open(os.environ['SHEET']).read(), os.environ['A'])"),
+    ("jobs/old.py", "import os\nprint(os.environ['B'], os.environ['SHEET'])"),
+    ("jobs/older/c.py", "import os\nprint(os.environ['C'])"),
+  ]
+  expected = """
+    Problem: B needs a value. Without it, jobs/old.py:2 has nothing to fall back on.
+    Problem: C needs a value. Without it, jobs/older/c.py:2 has nothing to fall back on.
+    Checked 3 settings, and found 2 problems.
+
+    """
+  with_files(files, () => {
+    expect run_command("check f.env jobs --skip jobs/old --run-in jobs")
+      == CommandResult { exit_code: 1, stdout: expected }
+  })
+}
+
+fn failure(message: Str) -> CommandResult {
+  CommandResult { exit_code: 2, stderr: "settings-sheet: {message}\n" }
+}
+
+test "a path that covers no script is named" with scenarios {
+  typo = each("jobs/olf", "old", "jobs/ol", "f.env", "jobs/remind.py/x", "jobs/gone/../old")
+  command = each("list", "check f.env", "template --out new.env")
+  with_experiments(() => {
+    expect run_command("{command} jobs --skip jobs/old --skip {typo}")
+      == failure("none of the scripts is at \"{typo}\", so there's nothing to skip")
+    expect read_file("new.env") is none
+  })
+}
+
+test "a path has to cover a script that was found" with scenarios {
+  with_experiments(() => {
+    expect run_command("list jobs/remind.py --skip jobs/old --skip x")
+      == failure("none of the scripts is at \"jobs/old\" or \"x\", so there's nothing to skip")
+    expect run_command("list jobs x.py --skip x.py") == failure("\"x.py\": no such file or folder")
+  })
+}
+
+test "some script has to be left" with scenarios {
+  with_experiments(() => {
+    skip = each("jobs/old --skip jobs/remind.py", "jobs", ".", "/")
+    expect run_command("list jobs --skip {skip}") == failure("there are no Python scripts there")
+  })
+}
