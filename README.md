@@ -61,6 +61,14 @@ file that only they read gets the warning for an unknown name. PATH starts at th
 spelling doesn't matter, but `jobs/old` doesn't cover `jobs/old.py` or `jobs/older`. If it covers none of the
 scripts that were found, or no script is left, the command exits with 2.
 
+**A skipped script still counts if one of your other scripts imports it,** since it then runs. So does all
+that it imports in turn. These are the limits of that:
+- An import counts even if it never runs, and `from package import *` counts each script in the package.
+- If there's no script of that name around the importer, each one elsewhere may be meant. So a skipped
+  `old/twilio.py` counts if you import the library `twilio`. Renaming it clears that.
+- A script isn't known to be used if it's run as another program, or imported by a name that's only known at
+  run time, so don't skip those.
+
 ### Check that the files are on this computer
 
 Give `check` the folder in which the scripts will be started, as `--run-in FOLDER`, and it also looks for
@@ -317,7 +325,7 @@ The scripts in test/ compare the tool with what Python really does:
 | bystanders.py, namesakes.py | That a test, an unused function or a copy of a module doesn't excuse it |
 | readers.py | That each way of reading a setting is found, or else reported |
 | positions.py | That a lookup is found in every kind of statement and expression |
-| left_out.py | The imports that are listed, and the files that Python loads |
+| left_out.py | The imports that are listed, the skipped scripts that count, and the files that Python loads |
 | paths.py | Whether each of 3,000 scripts fails for lack of a path, on real files and links |
 | skipping.py | What's left by 100 choices of skipped paths, in any order and spelling, and by deleting the scripts |
 | links.py | The links that are listed, and where they really lead |

@@ -7,6 +7,8 @@ import ./infer { Script }
 import ./paths { max_links, tidy }
 import ./skips { Location, Skips }
 import ./steps
+import ./syntax { Parser }
+import ./walk/walk
 
 fn last_name(path: Str) -> Str { path.cut_last('/').1 else path }
 
@@ -29,7 +31,12 @@ fn is_script(entry: io.WalkEntry) -> Bool {
   entry.stat.kind is :file and not name.has('.') and has_python_shebang(entry.path)
 }
 
-type Found { path: Path, source: List<u8> }
+// A skipped script has no source, unless it turns out to be imported.
+type Found { path: Path, source: List<u8>? }
+
+fn Found.new(path: Path, is_skipped: Bool) -> Found {
+  Found { path, source: if is_skipped { none } else { io.read(path) } }
+}
 
 // The same file may be reached by several paths.
 fn is_among(script: Found, others: [Found]) -> Bool {
@@ -100,32 +107,26 @@ pub data NothingToSkip { given: List<Text> }
 // A file that's named is always a script. A folder is searched for them.
 pub fn read_all(named: [cli.File], to_skip: [cli.File]) -> Search {
   skips = Skips.new(to_skip)
-  var skipped = List<Location>()
-  var all = Map<Text, Found>(), in_folders = Map<Text, Found>()
+  var all = Map<Text, Found>(), in_folders = Set<Text>(), skipped = List<Location>()
   var folders = List<io.Stat>(), links = Map<Text, Link>()
   for file in named {
     location = skips.locate(file)
     if io.stat(file.path()) is some(stat) and stat.kind is :folder {
       folders.push(stat)
-    } else if skips.cover(location) and io.stat_no_follow(file.path()) is not none {
-      skipped.push(location)
-      continue
     } else {
-      all[tidy(file.text())] = Found { path: file.path(), source: io.read(file.path()) }
+      is_skipped = skips.cover(location) and io.stat_no_follow(file.path()) is not none
+      if is_skipped { skipped.push(location) }
+      all[tidy(file.text())] = Found.new(file.path(), is_skipped)
       continue
     }
 
     for entry in io.walk(file.path(), enter: below => not is_ignored(below)) {
       name = tidy("{file.text()}/{entry.name}")
+      is_skipped = skips.cover(location.inside(entry.name))
       if is_script(entry) {
-        if skips.cover(location.inside(entry.name)) {
-          skipped.push(location.inside(entry.name))
-          continue
-        }
-
-        found = Found { path: entry.path, source: io.read(entry.path) }
-        all[name] = found
-        in_folders[name] = found
+        if is_skipped { skipped.push(location.inside(entry.name)) }
+        all[name] = Found.new(entry.path, is_skipped)
+        in_folders.add(name)
       } else if not is_ignored(entry.name) {
         if entry.stat.kind is :folder { folders.push(entry.stat) }
         if entry.stat.kind is :link {
@@ -137,11 +138,12 @@ pub fn read_all(named: [cli.File], to_skip: [cli.File]) -> Search {
 
   unmatched = skips.unmatched(skipped)
   if not unmatched.is_empty() { fail NothingToSkip { given: unmatched } }
+  if not skipped.is_empty() { read_imported(edit all) }
 
-  searched = in_folders.values()
-  scripts = all.map((name, found) => Script {
+  searched = all.filter((name, _) => in_folders.has(name)).values()
+  scripts = all.filter_map((name, found) => Script {
     name,
-    source: found.source,
+    source: try found.source,
     is_alone: not (in_folders.has(name) or is_among(found, searched)),
   })
 
@@ -149,5 +151,19 @@ pub fn read_all(named: [cli.File], to_skip: [cli.File]) -> Search {
   Search {
     scripts,
     links: links.filter((_, link) => may_hide_scripts(link, named, folders)).keys(),
+  }
+}
+
+// A script that's never started still runs if it's imported, so its settings may be needed.
+fn read_imported(edit all: Map<Text, Found>) {
+  modules = walk.module_paths(all.keys())
+  var importers = all.filter((_, found) => found.source is not none).keys()
+  while not importers.is_empty() {
+    forest = Parser.parse(importers.filter_map(name => copy all[name].source))
+    imported = walk.imported_modules(forest, importers, modules)
+    importers = all
+      .filter((name, found) => found.source is none and imported.has(walk.module_path(name)))
+      .keys()
+    for name in importers { all[name].source = io.read(all[name].path) }
   }
 }

@@ -131,3 +131,58 @@ test "some script has to be left" with scenarios {
     expect run_command("list jobs --skip {skip}") == failure("there are no Python scripts there")
   })
 }
+
+// Lists jobs without jobs/old, and expects these settings. Each script there reads one of its own.
+fn expect_settings(reminder: Str, expected: Str) {
+  files: List<(Str, [u8])> = [
+    ("jobs/remind.py", reminder),
+    ("jobs/config.py", ""),
+    ("jobs/old/__init__.py", "os.environ['PACKAGE']"),
+    ("jobs/old/config.py", "os.environ['CONFIG']"),
+    ("jobs/old/secrets.py", "os.environ['SECRETS']"),
+    ("jobs/old/tweet.py", "from . import config, tweet\nos.environ['TWEET']"),
+    ("jobs/old/plain/dates.py", "os.environ['DATES']"),
+  ]
+  with_files(files, () => {
+    ran = run_command("list jobs --skip jobs/old")
+    names = ran.stdout.lines().filter(line => not line.is_empty() and not line.has(' '))
+    expect ran.exit_code == 0 and names.join(" ") == expected
+  })
+}
+
+test "a skipped script still counts if it's imported" with scenarios {
+  expect_settings(
+    each(
+      "import old.config",
+      "from old import config as c",
+      "from .old.config import *",
+      "importlib.import_module('old.config')",
+      "def never_called():\n  if False: import jobs.old.config",
+    ),
+    "CONFIG PACKAGE",
+  )
+  expect_settings("import old.tweet", "CONFIG PACKAGE TWEET")
+  expect_settings("from old import *", "CONFIG PACKAGE SECRETS TWEET")
+}
+
+test "so does one that an import may mean, but not a namesake of the one that's meant"
+    with scenarios {
+  expect_settings("sys.path.insert(0, 'old'); import secrets", "SECRETS")
+  expect_settings("sys.path.append('old'); from plain import dates", "DATES")
+  expect_settings(each("import config", "from . import *", "from os import tweet"), "")
+}
+
+test "a file isn't called good if it lacks what an imported script needs" with scenarios {
+  files: List<(Str, [u8])> = [
+    ("jobs/remind.py", "import secrets\nif os.getenv('SMS'): send(secrets.TOKEN)"),
+    ("jobs/secrets.py", "TOKEN = os.getenv('TOKEN')"),
+    ("off.env", ""),
+    ("on.env", "SMS=1"),
+  ]
+  with_files(files, () => {
+    (file, named) = (each("off.env", "on.env"), each("jobs", "jobs/remind.py jobs/secrets.py"))
+    ran = run_command("check {file} {named} --skip jobs/secrets.py")
+    expect ran == run_command("check {file} {named}")
+    expect ran.exit_code == if file == "on.env" { 1 } else { 0 }
+  })
+}

@@ -38,17 +38,26 @@ def check(*named):
     return run.returncode, run.stdout.count("jobs/main.py:1 ")
 
 
+def listed(*arguments):
+    run = subprocess.run([os.environ["PROGRAM"], "list", *arguments], capture_output=True, text=True, check=True)
+    return {name for name in NEIGHBORS if f"Read at jobs/{name}:" in run.stdout}
+
+
 def main():
     for name, source in NEIGHBORS.items():
         file = pathlib.Path("jobs", name)
         file.parent.mkdir(parents=True, exist_ok=True)
-        file.write_text(source)
+        file.write_text(f"{source}\nimport os; os.getenv({name!r})")
     pathlib.Path("empty.env").write_text("")
 
     for line in IMPORTS:
         pathlib.Path("jobs/main.py").write_text(line)
         loaded = loaded_by_python()
         assert check("jobs") == (0, 0), line
+
+        # Skipping the neighbors loses no setting of one that's loaded.
+        skips = [word for name in NEIGHBORS for word in ["--skip", f"jobs/{name}"]]
+        assert loaded <= listed("jobs", *skips) <= loaded | ({"pkg/a.py"} if line == "from pkg import *" else set()), line
 
         # A neighbor that has nothing to do with it makes no difference.
         others = [name for name in NEIGHBORS if name not in loaded]

@@ -19,7 +19,7 @@ fn inside(folder: Str, name: Str) -> Text {
 }
 
 // Both a/b.py and a/b/__init__.py are the module a/b.
-fn module_path(script_name: Str) -> Str {
+pub fn module_path(script_name: Str) -> Str {
   if script_name == "__init__.py" {
     ""
   } else {
@@ -113,7 +113,7 @@ fn Walker.run_module(edit self, script: Int, object: ObjectId, name: Str) {
 
 fn Walker.import_module(edit self, name: Str, level: Int) -> Value {
   @note_risk(@path)
-  folders = @import_roots(@forest.nodes[@at].script, name, level)
+  folders = import_roots(@module_paths, @script_names[@forest.nodes[@at].script], name, level)
   if folders.is_empty() {
     if level > 0 or reads_settings_itself(name.cut('.').0) { @add_gap(:other_code) }
     return @certain(:external(name))
@@ -143,26 +143,25 @@ fn Walker.import_from(edit self, folder: Str, name: Str) -> Value {
 
 // Returns the folders among the scripts that a module's name may start from. Scripts often add to
 // sys.path, so if there's none around the importing script, it may be any other.
-fn Walker.import_roots(self, script: Int, name: Str, level: Int) -> List<Text> {
+fn import_roots(modules: Map<Text, Int?>, importer: Str, name: Str, level: Int) -> List<Text> {
   relative = name.replace(".", "/")
-  importer = @script_names[script]
   var folder = folder_of(importer)
   for _ in 1..level { folder = folder_of(folder) }
   if level > 0 {
-    return if @module_paths.has(inside(folder, relative)) { [Text(folder)] } else { [] }
+    return if modules.has(inside(folder, relative)) { [Text(folder)] } else { [] }
   }
 
   if name.cut('.').0 is "os" | "sys" | "logging" | "json" | "argparse" | "dataclasses" { return [] }
 
   loop {
     path = inside(folder, relative)
-    if @module_paths.has(path) and path != module_path(importer) { return [Text(folder)] }
+    if modules.has(path) and path != module_path(importer) { return [Text(folder)] }
     if folder.is_empty() { break }
     folder = folder_of(folder)
   }
 
   var roots = List<Text>()
-  for path, other in @module_paths {
+  for path, other in modules {
     is_other_script = other is not none and path != module_path(importer)
     if is_other_script and path.strip_suffix("/{relative}") is some(root) {
       roots.push(if root.is_empty() { "/" } else { Text(root) })
@@ -172,8 +171,53 @@ fn Walker.import_roots(self, script: Int, name: Str, level: Int) -> List<Text> {
   roots
 }
 
+// Returns the paths of the modules that any import in the forest may run, whether or not it's
+// reached. `importers` names the forest's scripts.
+pub fn imported_modules(forest: Forest, importers: [Text], modules: Map<Text, Int?>) -> Set<Text> {
+  var found = Set<Text>()
+  for (script, name, level) in wanted_modules(forest) {
+    for root in import_roots(
+      modules,
+      importers[script],
+      name.trim_suffix("*").trim_suffix("."),
+      level,
+    ) {
+      var path = copy root
+      if level > 0 { found.add(path) }
+      for part in name.split('.') {
+        if part != "*" {
+          path = inside(path, part)
+          found.add(path)
+        } else if modules[path] is not none {
+          // A package's `__all__` may name any of its scripts.
+          found.extend(modules.keys().filter(other => folder_of(other) == path))
+        }
+      }
+    }
+  }
+
+  found
+}
+
+// Returns each importer, with a module's name and its level. What's taken from a module may be one.
+fn wanted_modules(forest: Forest) -> Set<(Int, Text, Int)> {
+  var all = Set.of(forest.imports.map(one => (one.script, copy one.module_name, one.level)))
+  for id, node in forest.nodes {
+    (source, taken): (NodeId, Str) = match node.form {
+      :attribute(owner, name) => (owner, name)
+      :import_all(owner) => (owner, "*")
+      else => (id, "")
+    }
+
+    :imported(module, level) = forest.nodes[source].form else continue
+    all.add((node.script, "{module}.{taken}".trim_chars("."), level))
+  }
+
+  all
+}
+
 // Returns each module's script. A folder is a module too, and may have none.
-fn module_paths(script_names: [Text]) -> Map<Text, Int?> {
+pub fn module_paths(script_names: [Text]) -> Map<Text, Int?> {
   var paths = Map<Text, Int?>()
   for script, name in script_names {
     paths[module_path(name)] = script
@@ -261,7 +305,7 @@ fn Walker.has_all_of(self, wanted: Import) -> Bool {
 }
 
 fn Walker.path_of(self, wanted: Import, module: Str) -> Text? {
-  roots = @import_roots(wanted.script, module, wanted.level)
+  roots = import_roots(@module_paths, @script_names[wanted.script], module, wanted.level)
   inside(try roots.first(), module.replace(".", "/"))
 }
 
