@@ -68,6 +68,8 @@ that it imports in turn. These are the limits of that:
   `old/twilio.py` counts if you import the library `twilio`. Renaming it clears that.
 - A script isn't known to be used if it's run as another program, or imported by a name that's only known at
   run time, so don't skip those.
+- A link below a skipped folder is only listed if your other scripts have its name in an import or in a
+  written-out path. If they do, so is a link that leads to skipped scripts.
 
 ### Check that the files are on this computer
 

@@ -62,11 +62,16 @@ fn reach(full: Str, roots: [Root]) -> Path? {
   none
 }
 
-// Returns what a link leads to, if that's there and within something that was named. The tool
-// isn't allowed to follow a link out of its folder, so this goes by the paths that links hold.
-fn destination(link: Link, named: [cli.File]) -> io.Stat? {
+// Returns what a link leads to, with its full path, if that's there and within something that was
+// named. The tool isn't allowed to follow a link out of its folder, so this goes by the paths that
+// links hold.
+fn destination(link: Link, named: [cli.File]) -> (io.Stat, Text)? {
   var roots = List<Root>()
-  for file in named { roots.push(root_at(file.path())) }
+  for file in named {
+    // A broken link may be named, if it's skipped.
+    if io.stat(file.path()) is not none { roots.push(root_at(file.path())) }
+  }
+
   var at = root_at(link.folder).real
   var pending = steps.parts(link.below, "/").reversed()
   var followed = 0
@@ -86,16 +91,22 @@ fn destination(link: Link, named: [cli.File]) -> io.Stat? {
     pending.append(steps.parts(target, "/").reversed())
   }
 
-  io.stat(try reach(at, roots))
+  (try io.stat(try reach(at, roots)), at)
 }
 
 // A link that was found at `below` in a folder that was named.
-type Link { folder: Path, below: Text }
+type Link { folder: Path, below: Text, is_skipped: Bool }
 
-fn may_hide_scripts(link: Link, named: [cli.File], searched: [io.Stat]) -> Bool {
+fn may_hide_scripts(
+  link: Link,
+  named: [cli.File],
+  searched: [io.Stat],
+  skipped: [Location],
+) -> Bool {
   seen = destination(link, named) catch _ { none }
-  stat = seen else return not last_name(link.below).has('.')
-  stat.kind is :folder and not searched.any(folder => folder.is_same_file(stat))
+  (stat, full) = seen else return not last_name(link.below).has('.')
+  is_searched = searched.any(folder => folder.is_same_file(stat))
+  stat.kind is :folder and (not is_searched or skipped.any(script => script.is_in(full)))
 }
 
 // `links` names those that may lead to a folder that wasn't searched.
@@ -108,7 +119,7 @@ pub data NothingToSkip { given: List<Text> }
 pub fn read_all(named: [cli.File], to_skip: [cli.File]) -> Search {
   skips = Skips.new(to_skip)
   var all = Map<Text, Found>(), in_folders = Set<Text>(), skipped = List<Location>()
-  var folders = List<io.Stat>(), links = Map<Text, Link>()
+  var folders = List<io.Stat>(), links = Map<Text, Link>(), unread = List<(Text, io.Error)>()
   for file in named {
     location = skips.locate(file)
     if io.stat(file.path()) is some(stat) and stat.kind is :folder {
@@ -120,17 +131,28 @@ pub fn read_all(named: [cli.File], to_skip: [cli.File]) -> Search {
       continue
     }
 
-    for entry in io.walk(file.path(), enter: below => not is_ignored(below)) {
+    entries = io.walk(
+      file.path(),
+      enter: below => not is_ignored(below),
+      on_failure: (below, e) => {
+        if not skips.cover(location.inside(below)) { fail e }
+        unread.push((last_name(below), e))
+      },
+    )
+
+    for entry in entries {
       name = tidy("{file.text()}/{entry.name}")
       is_skipped = skips.cover(location.inside(entry.name))
-      if is_script(entry) {
+      if (is_script(entry) catch e {
+        if is_skipped { true } else { fail e }
+      }) {
         if is_skipped { skipped.push(location.inside(entry.name)) }
         all[name] = Found.new(entry.path, is_skipped)
         in_folders.add(name)
       } else if not is_ignored(entry.name) {
         if entry.stat.kind is :folder { folders.push(entry.stat) }
         if entry.stat.kind is :link {
-          links[name] = Link { folder: file.path(), below: entry.name }
+          links[name] = Link { folder: file.path(), below: entry.name, is_skipped }
         }
       }
     }
@@ -138,7 +160,10 @@ pub fn read_all(named: [cli.File], to_skip: [cli.File]) -> Search {
 
   unmatched = skips.unmatched(skipped)
   if not unmatched.is_empty() { fail NothingToSkip { given: unmatched } }
-  if not skipped.is_empty() { read_imported(edit all) }
+
+  // A link or a folder that the scripts name may be their way to one that's skipped.
+  in_use = if skipped.is_empty() { Set<Text>() } else { read_imported(edit all) }
+  if unread.first_where(((name, _)) => in_use.has(name)) is some((_, e)) { fail e }
 
   searched = all.filter((name, _) => in_folders.has(name)).values()
   scripts = all.filter_map((name, found) => Script {
@@ -148,22 +173,29 @@ pub fn read_all(named: [cli.File], to_skip: [cli.File]) -> Search {
   })
 
   for file in named { _ = links.swap_remove(tidy(file.text())) }
-  Search {
-    scripts,
-    links: links.filter((_, link) => may_hide_scripts(link, named, folders)).keys(),
-  }
+  links.retain((_, link) => {
+    if in_use.has(last_name(link.below)) { return may_hide_scripts(link, named, folders, skipped) }
+    not link.is_skipped and may_hide_scripts(link, named, folders, skipped: [])
+  })
+
+  Search { scripts, links: links.keys() }
 }
 
-// A script that's never started still runs if it's imported, so its settings may be needed.
-fn read_imported(edit all: Map<Text, Found>) {
+// A script that's never started still runs if it's imported, so its settings may be needed. Returns
+// the names that the scripts which count may have for folders.
+fn read_imported(edit all: Map<Text, Found>) -> Set<Text> {
+  var names = Set<Text>()
   modules = walk.module_paths(all.keys())
   var importers = all.filter((_, found) => found.source is not none).keys()
   while not importers.is_empty() {
     forest = Parser.parse(importers.filter_map(name => copy all[name].source))
+    names.add_all(walk.folder_names(forest))
     imported = walk.imported_modules(forest, importers, modules)
     importers = all
       .filter((name, found) => found.source is none and imported.has(walk.module_path(name)))
       .keys()
     for name in importers { all[name].source = io.read(all[name].path) }
   }
+
+  names
 }

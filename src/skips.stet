@@ -41,8 +41,12 @@ pub fn Location.inside(self, below: Str) -> Location {
   Location { full_paths: @full_paths.map(folder => "{folder}/{below}") }
 }
 
+pub fn Location.is_in(self, folder: Str) -> Bool {
+  @full_paths.any(path => is_within(path, folder))
+}
+
 fn Skip.covers(self, location: Location) -> Bool {
-  @full is some(folder) and location.full_paths.any(path => is_within(path, folder))
+  @full is some(folder) and location.is_in(folder)
 }
 
 pub fn Skips.cover(self, location: Location) -> Bool { @all.any(skip => skip.covers(location)) }

@@ -1,4 +1,6 @@
 // These tests run the commands with `--skip` on a simulated machine.
+import file_details
+import system
 import server/scenarios { CommandResult, read_file, run_command }
 import ./main
 
@@ -184,5 +186,33 @@ test "a file isn't called good if it lacks what an imported script needs" with s
     ran = run_command("check {file} {named} --skip jobs/secrets.py")
     expect ran == run_command("check {file} {named}")
     expect ran.exit_code == if file == "on.env" { 1 } else { 0 }
+  })
+}
+
+test "what can't be read only stops the command if it isn't skipped, or is imported"
+    with scenarios {
+  (denied, line) = each(
+    ("jobs/old/tweet.py", "import old.tweet"),
+    ("jobs/old/nightly", "import nightly"),
+    ("jobs/old/lib", "import old.lib.dates"),
+  )
+  files: List<(Str, [u8])> = [
+    ("jobs/a.py", ""),
+    ("jobs/b.py", line),
+    ("jobs/old/tweet.py", ""),
+    ("jobs/old/nightly", "#!/usr/bin/python3"),
+    ("jobs/old/lib/dates.py", ""),
+  ]
+  with_files(files, () => {
+    scenarios.main_host().edit_disk(disk => {
+      with Fs, Disk, FileInfo, FileControl = edit disk {
+        file_details.chmod(system.any_path(denied), 0)
+      }
+    })
+
+    expect run_command("list jobs --skip jobs/old --skip jobs/b.py")
+      == CommandResult { stdout: "Found 0 settings.\n" }
+    ran = run_command("list jobs --skip {each("jobs/old", "jobs/b.py")}")
+    expect ran == failure("\"{denied}\": access is denied")
   })
 }

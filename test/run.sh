@@ -118,6 +118,33 @@ rm jobs/a.py
 expect_exit 3 list jobs
 expect_text "  jobs/lib is a link"
 
+# The links in a skipped folder drop out, and a link to a script is a script of its own.
+mkdir -p work/old
+echo "os.environ['TWEET']" > work/old/tweet.py
+: > work/a.py
+ln -s ../../shared work/old/lib
+ln -s gone.py work/old/broken.py
+ln -s ../a.py work/old/a.py
+ln -s old work/attic
+expect_exit 2 list work
+expect_exit 0 check empty.env work --skip work/old
+expect_exit 0 check empty.env work work/old/lib work/old/broken.py --skip work/attic
+ln -s old/tweet.py work/current.py
+expect_exit 1 check empty.env work --skip work/old
+expect_exit 1 check empty.env work --skip work/current.py --skip work/old/broken.py
+rm work/current.py
+
+# A link that a script may import through is still listed, and naming it finds the setting.
+for case in "old/lib import old.lib.conf" "old/lib sys.path.append('old/lib'); import conf" \
+    "attic import attic.tweet"; do
+  link=work/${case%% *}
+  echo "${case#* }" > work/a.py
+  expect_exit 3 check empty.env work --skip work/old
+  expect_text "  $link is a link"
+  expect_exit 1 check empty.env work "$link" --skip work/old
+  expect_text 'found 1 problem.'
+done
+
 # 100 settings, each of which is only read if the script hasn't given up for lack of an earlier one.
 {
   printf 'def need(name):\n  if not os.getenv(name): exit()\n  return os.getenv(name)\n'

@@ -199,6 +199,17 @@ pub fn imported_modules(forest: Forest, importers: [Text], modules: Map<Text, In
   found
 }
 
+// Returns the names by which the scripts may get at a folder, in an import or for `sys.path`.
+pub fn folder_names(forest: Forest) -> Set<Text> {
+  var names = Set<Text>()
+  for (_, module, _) in wanted_modules(forest) { names.extend(steps.parts(module, ".")) }
+  for node in forest.nodes {
+    if node.form is :literal(:text(text)) { names.extend(steps.parts(text, "/")) }
+  }
+
+  names
+}
+
 // Returns each importer, with a module's name and its level. What's taken from a module may be one.
 fn wanted_modules(forest: Forest) -> Set<(Int, Text, Int)> {
   var all = Set.of(forest.imports.map(one => (one.script, copy one.module_name, one.level)))
