@@ -34,10 +34,6 @@ fn is_script(entry: io.WalkEntry) -> Bool {
 // A skipped script has no source, unless it turns out to be imported.
 type Found { path: Path, source: List<u8>? }
 
-fn Found.new(path: Path, is_skipped: Bool) -> Found {
-  Found { path, source: if is_skipped { none } else { io.read(path) } }
-}
-
 // The same file may be reached by several paths.
 fn is_among(script: Found, others: [Found]) -> Bool {
   for other in others {
@@ -115,67 +111,83 @@ pub data Search { scripts: List<Script>, links: List<Text> }
 // These paths were given after `--skip`, and cover no script.
 pub data NothingToSkip { given: List<Text> }
 
-// A file that's named is always a script. A folder is searched for them.
-pub fn read_all(named: [cli.File], to_skip: [cli.File]) -> Search {
-  skips = Skips.new(to_skip)
-  var all = Map<Text, Found>(), in_folders = Set<Text>(), skipped = List<Location>()
-  var folders = List<io.Stat>(), links = Map<Text, Link>(), unread = List<(Text, io.Error)>()
-  for file in named {
-    location = skips.locate(file)
-    if io.stat(file.path()) is some(stat) and stat.kind is :folder {
-      folders.push(stat)
-    } else {
-      is_skipped = skips.cover(location) and io.stat_no_follow(file.path()) is not none
-      if is_skipped { skipped.push(location) }
-      all[tidy(file.text())] = Found.new(file.path(), is_skipped)
-      continue
+// What has been seen so far. Scripts and links are kept by name.
+type Searcher {
+  skips: Skips,
+  all: Map<Text, Found> = Map(),
+  in_folders: Set<Text> = Set(),
+  skipped: List<Location> = [],
+  folders: List<io.Stat> = [],
+  links: Map<Text, Link> = Map(),
+  unread: Map<Text, io.Error> = Map(),  // skipped folders, by their last names
+}
+
+fn Searcher.add_script(edit self, name: Str, path: Path, location: Location) {
+  // A name that isn't there is an error, even if it's skipped.
+  is_skipped = @skips.cover(location) and io.stat_no_follow(path) is not none
+  if is_skipped { @skipped.push(location) }
+  @all[name] = Found { path, source: if is_skipped { none } else { io.read(path) } }
+}
+
+fn Searcher.search(edit self, folder: cli.File, location: Location) {
+  entries = io.walk(folder.path(), below => not is_ignored(below), on_failure: (below, e) => {
+    if not @skips.cover(location.inside(below)) { fail e }
+    @unread[last_name(below)] = e
+  })
+
+  for entry in entries {
+    (name, own) = (tidy("{folder.text()}/{entry.name}"), location.inside(entry.name))
+    is_skipped = @skips.cover(own)
+    may_be_script = is_script(entry) catch e {
+      if is_skipped { true } else { fail e }
     }
 
-    entries = io.walk(
-      file.path(),
-      enter: below => not is_ignored(below),
-      on_failure: (below, e) => {
-        if not skips.cover(location.inside(below)) { fail e }
-        unread.push((last_name(below), e))
-      },
-    )
-
-    for entry in entries {
-      name = tidy("{file.text()}/{entry.name}")
-      is_skipped = skips.cover(location.inside(entry.name))
-      if (is_script(entry) catch e {
-        if is_skipped { true } else { fail e }
-      }) {
-        if is_skipped { skipped.push(location.inside(entry.name)) }
-        all[name] = Found.new(entry.path, is_skipped)
-        in_folders.add(name)
-      } else if not is_ignored(entry.name) {
-        if entry.stat.kind is :folder { folders.push(entry.stat) }
-        if entry.stat.kind is :link {
-          links[name] = Link { folder: file.path(), below: entry.name, is_skipped }
-        }
+    if may_be_script {
+      @add_script(name, entry.path, own)
+      @in_folders.add(name)
+    } else if not is_ignored(entry.name) {
+      if entry.stat.kind is :folder { @folders.push(entry.stat) }
+      if entry.stat.kind is :link {
+        @links[name] = Link { folder: folder.path(), below: entry.name, is_skipped }
       }
     }
   }
+}
 
-  unmatched = skips.unmatched(skipped)
+// A file that's named is always a script. A folder is searched for them.
+pub fn read_all(named: [cli.File], to_skip: [cli.File]) -> Search {
+  var seen = Searcher { skips: Skips.new(to_skip) }
+  for file in named {
+    location = seen.skips.locate(file)
+    if io.stat(file.path()) is some(stat) and stat.kind is :folder {
+      seen.folders.push(stat)
+      seen.search(file, location)
+    } else {
+      seen.add_script(tidy(file.text()), file.path(), location)
+    }
+  }
+
+  unmatched = seen.skips.unmatched(seen.skipped)
   if not unmatched.is_empty() { fail NothingToSkip { given: unmatched } }
 
   // A link or a folder that the scripts name may be their way to one that's skipped.
-  in_use = if skipped.is_empty() { Set<Text>() } else { read_imported(edit all) }
-  if unread.first_where(((name, _)) => in_use.has(name)) is some((_, e)) { fail e }
+  in_use = if to_skip.is_empty() { Set<Text>() } else { read_imported(edit seen.all) }
+  for name, error in seen.unread {
+    if in_use.has(name) { fail error }
+  }
 
-  searched = all.filter((name, _) => in_folders.has(name)).values()
-  scripts = all.filter_map((name, found) => Script {
-    name,
-    source: try found.source,
-    is_alone: not (in_folders.has(name) or is_among(found, searched)),
+  for file in named { _ = seen.links.swap_remove(tidy(file.text())) }
+  links = seen.links.filter((_, link) => if in_use.has(last_name(link.below)) {
+    may_hide_scripts(link, named, seen.folders, seen.skipped)
+  } else {
+    not link.is_skipped and may_hide_scripts(link, named, seen.folders, skipped: [])
   })
 
-  for file in named { _ = links.swap_remove(tidy(file.text())) }
-  links.retain((_, link) => {
-    if in_use.has(last_name(link.below)) { return may_hide_scripts(link, named, folders, skipped) }
-    not link.is_skipped and may_hide_scripts(link, named, folders, skipped: [])
+  searched = seen.all.filter((name, _) => seen.in_folders.has(name)).values()
+  scripts = seen.all.filter_map((name, found) => Script {
+    name,
+    source: try found.source,
+    is_alone: not (seen.in_folders.has(name) or is_among(found, searched)),
   })
 
   Search { scripts, links: links.keys() }
