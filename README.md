@@ -62,7 +62,10 @@ spelling doesn't matter, but `jobs/old` doesn't cover `jobs/old.py` or `jobs/old
 scripts that were found, or no script is left, the command exits with 2.
 
 **A skipped script still counts if one of your other scripts imports it,** since it then runs. So does all
-that it imports in turn. These are the limits of that:
+that it imports in turn. Only its `if __name__ == "__main__"` block drops out, with the functions that nothing
+else leads to. These are the limits of that:
+- Its classes and decorated functions always count. So do its other functions, if any script has an attribute
+  of that name, gives a module to a library, or uses `import *`, `getattr`, `globals` or the like.
 - An import counts even if it never runs, and `from package import *` counts each script in the package.
 - If there's no script of that name around the importer, each one elsewhere may be meant. So a skipped
   `old/twilio.py` counts if you import the library `twilio`. Renaming it clears that.

@@ -7,8 +7,9 @@ import ./syntax { Parser }
 import ./trace { Fault, Lookup, LookupId, Run, Trace }
 import ./walk/walk
 
-// A script is alone if it was named as a file, and wasn't also found in a folder.
-pub data Script { name: Text, source: List<u8>, is_alone: Bool = false }
+// A script is alone if it was named as a file, and wasn't also found in a folder. One that's
+// skipped is imported, but never started.
+pub data Script { name: Text, source: List<u8>, is_alone: Bool = false, is_skipped: Bool = false }
 
 // `links` are those that may lead to more scripts.
 pub fn infer(scripts: [Script], links: [Text] = [], follows_paths: Bool = false) -> Sheet {
@@ -18,12 +19,13 @@ pub fn infer(scripts: [Script], links: [Text] = [], follows_paths: Bool = false)
 
   forest = Parser.parse(scripts.map(script => script.source))
   (names, is_alone) = (scripts.map(script => script.name), scripts.map(script => script.is_alone))
-  var seen = walk.walk(forest, names, is_alone, follows_paths: false), found = Paths {}
+  is_skipped = scripts.map(script => script.is_skipped)
+  var seen = walk.walk(forest, names, is_alone, is_skipped, follows_paths: false), found = Paths {}
   for link in links { seen.gaps.add(sheet.link_gap(link)) }
 
   // Paths have a walk of their own, so that following them changes no other answer.
   if follows_paths {
-    again = walk.walk(forest, names, is_alone, follows_paths: true)
+    again = walk.walk(forest, names, is_alone, is_skipped, follows_paths: true)
     seen.gaps.add_all(again.gaps.filter(gap => gap.kind is :too_complex))
     found = Paths { ..again.paths, logic: again.logic, tests: again.tests }
   }

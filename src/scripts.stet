@@ -32,7 +32,7 @@ fn is_script(entry: io.WalkEntry) -> Bool {
 }
 
 // A skipped script has no source, unless it turns out to be imported.
-type Found { path: Path, source: List<u8>? }
+type Found { path: Path, is_skipped: Bool, source: List<u8>? }
 
 // The same file may be reached by several paths.
 fn is_among(script: Found, others: [Found]) -> Bool {
@@ -126,7 +126,7 @@ fn Searcher.add_script(edit self, name: Str, path: Path, location: Location) {
   // A name that isn't there is an error, even if it's skipped.
   is_skipped = @skips.cover(location) and io.stat_no_follow(path) is not none
   if is_skipped { @skipped.push(location) }
-  @all[name] = Found { path, source: if is_skipped { none } else { io.read(path) } }
+  @all[name] = Found { path, is_skipped, source: if is_skipped { none } else { io.read(path) } }
 }
 
 fn Searcher.search(edit self, folder: cli.File, location: Location) {
@@ -188,6 +188,7 @@ pub fn read_all(named: [cli.File], to_skip: [cli.File]) -> Search {
     name,
     source: try found.source,
     is_alone: not (seen.in_folders.has(name) or is_among(found, searched)),
+    is_skipped: found.is_skipped,
   })
 
   Search { scripts, links: links.keys() }

@@ -174,6 +174,18 @@ test "so does one that an import may mean, but not a namesake of the one that's 
   expect_settings(each("import config", "from . import *", "from os import tweet"), "")
 }
 
+test "an imported script isn't taken to be started" with scenarios {
+  files: List<(Str, [u8])> = [
+    ("jobs/remind.py", "import tweet"),
+    ("jobs/tweet.py", "def main(): open(os.environ['KEY'])\nif __name__ == '__main__': main()"),
+    ("f.env", ""),
+  ]
+  with_files(files, () => {
+    expect run_command("check f.env jobs --skip jobs/tweet.py --run-in jobs")
+      == CommandResult { stdout: "Checked 0 settings, and found no problems.\n" }
+  })
+}
+
 test "a file isn't called good if it lacks what an imported script needs" with scenarios {
   files: List<(Str, [u8])> = [
     ("jobs/remind.py", "import secrets\nif os.getenv('SMS'): send(secrets.TOKEN)"),

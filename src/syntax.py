@@ -346,8 +346,8 @@ class Lowering(ast.NodeVisitor):
         ]
 
     def visit_Lambda(self, node):
-        body = self.add(Form.leave_function(self.visit(node.body)))
-        function = Function("", self.parameters(node.args), body, False, texts_in([node.body]))
+        start, body = len(self.nodes), self.add(Form.leave_function(self.visit(node.body)))
+        function = Function("", self.parameters(node.args), start, body, False, texts_in([node.body]))
         return self.add(Form.function(function))
 
     def define(self, node, form):
@@ -359,8 +359,8 @@ class Lowering(ast.NodeVisitor):
     def visit_FunctionDef(self, node):
         self.set_aside([node.returns])
         yields = any(isinstance(n, (ast.Yield, ast.YieldFrom)) for n in own_nodes(node.body))
-        parameters, body = self.parameters(node.args), self.block(node.body)
-        function = Function(node.name, parameters, body, yields, texts_in(node.body))
+        parameters, start, body = self.parameters(node.args), len(self.nodes), self.block(node.body)
+        function = Function(node.name, parameters, start, body, yields, texts_in(node.body))
         return self.define(node, Form.function(function))
 
     visit_AsyncFunctionDef = visit_FunctionDef

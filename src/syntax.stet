@@ -18,10 +18,11 @@ pub type Argument = plain(NodeId) | labeled(Text, NodeId) | starred(NodeId) | do
 pub type ParameterKind = positional | keyword_only | extra_positional | extra_keywords
 pub data Parameter { label: Text, kind: ParameterKind, fallback: NodeId? }
 
-// `texts` lists the text literals in the body.
+// `start` is the body's first node, and `texts` lists the text literals in the body.
 pub data Function {
   title: Text,
   parameters: List<Parameter>,
+  start: NodeId,
   body: NodeId,
   is_generator: Bool,
   texts: List<Text>,

@@ -42,7 +42,7 @@ fn Walker.define_function(edit self, id: NodeId) -> Value {
   }
 
   function = Callable { node: id, closure, owner }
-  if not @called.has(id) {
+  if not @called.has(id) and not @dormant.has(id) {
     // Another program may have defined it under other settings.
     when = @project(@path)
     var definitions = List<Definition>()

@@ -31,11 +31,11 @@ pub fn module_path(script_name: Str) -> Str {
 fn Walker.run_programs(edit self) {
   forest = @forest
   var imported = Set<Text>(), has_main = Set<Int>()
-  for node in forest.nodes {
+  for id, node in forest.nodes {
     match node.form {
       :imported(name, _) => imported.extend(steps.parts(name, "."))
       :attribute(owner, name) if forest.nodes[owner].form is :imported(_, _) => imported.add(name)
-      :literal(:text("__main__")) => has_main.add(node.script)
+      :literal(:text("__main__")) if not @dormant.has(id) => has_main.add(node.script)
       else => {}
     }
   }

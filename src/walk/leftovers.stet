@@ -88,7 +88,7 @@ fn Walker.run_unreached(edit self) {
   forest = @forest
   written = assignment_targets(forest)
   for id, node in forest.nodes {
-    if @is_reached[id] or written.has(id) { continue }
+    if @is_reached[id] or written.has(id) or @dormant.has(id) { continue }
     reader = literal_lookup(forest, id) else continue
     @scope = @module_scopes.get(node.script) else continue  // That script is already a gap.
     @at = id

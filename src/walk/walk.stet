@@ -9,7 +9,7 @@
 part values, lookups, operations, library, branches, stops, text, functions
 part lists, dictionaries, classes, exceptions, imports, leftovers, blur, defaults, markers
 part builtins, sources, switches, callbacks, empty, endings, unpacking, exit_codes
-part spellings, accesses, queries, options
+part spellings, accesses, queries, options, dormant
 
 import ../logic { Condition, Logic, TooComplex, Variable, no, yes }
 import ../needs { Cause }
@@ -29,6 +29,7 @@ type Walker {
   forest: read Forest,
   script_names: [Text],
   is_alone: [Bool],  // of each script, whether it was only named as a file
+  dormant: Set<NodeId>,
   follows_paths: Bool,
   module_paths: Map<Text, Int?>,
   unpacked: Map<NodeId, Int>,
@@ -81,10 +82,18 @@ type Walker {
   visits_before_job: Int = 0,
 }
 
-pub fn walk(forest: Forest, script_names: [Text], is_alone: [Bool], follows_paths: Bool) -> Trace {
-  (seen, markers) = walk_with(forest, script_names, is_alone, follows_paths, markers: Set())
+pub fn walk(
+  forest: Forest,
+  script_names: [Text],
+  is_alone: [Bool],
+  is_skipped: [Bool],
+  follows_paths: Bool,
+) -> Trace {
+  dormant = dormant_nodes(forest, is_skipped)
+  (seen, markers) =
+    walk_with(forest, script_names, is_alone, dormant, follows_paths, markers: Set())
   if markers.is_empty() { return seen }
-  walk_with(forest, script_names, is_alone, follows_paths, markers).0
+  walk_with(forest, script_names, is_alone, dormant, follows_paths, markers).0
 }
 
 // Also returns any more markers that it finds.
@@ -92,6 +101,7 @@ fn walk_with(
   forest: Forest,
   script_names: [Text],
   is_alone: [Bool],
+  dormant: Set<NodeId>,
   follows_paths: Bool,
   take markers: Set<Identity>,
 ) -> (Trace, Set<Identity>) {
@@ -99,6 +109,7 @@ fn walk_with(
     forest,
     script_names,
     is_alone,
+    dormant,
     follows_paths,
     module_paths: module_paths(script_names),
     unpacked: unpacked_nodes(forest),
@@ -112,6 +123,10 @@ fn walk_with(
   walker.run_uncalled()
   walker.run_unreached()
   walker.escape_unused_variables()
+  if walker.may_wake_dormant() {
+    return walk_with(forest, script_names, is_alone, dormant: Set(), follows_paths, walker.markers)
+  }
+
   if follows_paths { walker.find_dead_ends() } else { walker.judge_endings() }
   walker.drop_exit_codes()
   walker.report_left_out()
