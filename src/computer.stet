@@ -52,6 +52,8 @@ pub fn Computer.look_for(
   is_made: fn(Int) -> Bool,
   may_be_address: Bool = false,
 ) -> Sight {
+  claim if result is :address { may_be_address }
+
   if may_be_address and @is_address(file, spelling) { return :address }
   text = @spell(file, spelling) else return :unknown
   if want is :store and text is "" | ":memory:" { return :there }

@@ -49,9 +49,43 @@ fn Skip.covers(self, location: Location) -> Bool {
   @full is some(folder) and location.is_in(folder)
 }
 
-pub fn Skips.cover(self, location: Location) -> Bool { @all.any(skip => skip.covers(location)) }
+// It's the skipped path itself, or goes on from that with a slash.
+spec fn is_at_or_below(path: Str, skipped: Str) -> Bool {
+  path.starts_with(skipped) and (path.size == skipped.size or path[skipped.size] == '/')
+}
+
+pub fn Skips.cover(self, location: Location) -> Bool {
+  claim result == any skip in @all {
+    skip.full is some(full) and any path in location.full_paths { is_at_or_below(path, full) }
+  }
+
+  @all.any(skip => skip.covers(location))
+}
+
+spec fn Skips.leads_to(self, full: Text) -> Bool {
+  any skip in @all { skip.full == some(full) }
+}
+
+// All that matters is where the paths lead: not their order, their spelling or how often they come.
+pub proof fn only_destinations_matter(a: Skips, b: Skips, script: Location) {
+  require every full: Text { a.leads_to(full) == b.leads_to(full) }
+
+  claim a.cover(script) == b.cover(script)
+
+  prove every skip in a.all + b.all {
+    if skip.full is some(full) { a.leads_to(full) and b.leads_to(full) }
+  }
+}
 
 // Returns the paths, as they were given, that cover none of these scripts.
 pub fn Skips.unmatched(self, scripts: [Location]) -> List<Text> {
+  claim result.is_empty() == every skip in @all {
+    any script in scripts { skip.covers(script) }
+  }
+
+  claim every skip in @all {
+    result.has(skip.given) or any script in scripts { skip.covers(script) }
+  }
+
   @all.filter(skip => not scripts.any(script => skip.covers(script))).map(skip => skip.given)
 }

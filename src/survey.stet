@@ -48,6 +48,15 @@ pub fn survey(known: Sheet, file: Filled, folder: Path) -> Survey {
     }
   }
 
+  // Only what goes to another library is let off as a web address.
+  claim if succeeds {
+    every at, access in known.paths.accesses {
+      if result.looks.get(at) is some(some(look)) and look.sight is :address {
+        access.route is not :known_use
+      }
+    }
+  }
+
   computer = Computer.new(folder, file, known.paths.makings)
   var found = Survey { given: test_results(known.paths, file) }
   found.answer_queries(known.paths, file, computer)
@@ -102,6 +111,10 @@ fn Survey.look_for_all(
   claim every at, access in paths.accesses {
     (result[at] is not none)
       == (is_in_use(access, file, excused) and @may_reach(paths, access.visit.when))
+  }
+
+  claim every at, access in paths.accesses {
+    if result[at] is some(look) and look.sight is :address { access.route is not :known_use }
   }
 
   var looks = List<Look?>()
@@ -198,6 +211,13 @@ fn Survey.is_refused(self, paths: Paths, query: Query, heeded: Set<Variable>) ->
 
 fn Survey.lack_of(self, paths: Paths, access: Access, sight: Sight) -> Lack? {
   claim if sight is :missing | :other_kind { result is some(:needed | :wanted) }
+
+  // A web address gets no warning, and what goes by position gets nothing worse than one.
+  claim if sight is :address { result is none or result is some(:needed) }
+  claim if access.route is :by_position and access.if_missing == no and access.if_other_kind == no {
+    result is not some(:needed | :insisted_on(_))
+  }
+
   claim if sight is :unknown { result is some(:insisted_on(_) | :not_looked_for) }
   claim every world: World {
     if @allows(paths, world) and is_fatal(access, sight, world) { result is some(:needed) }
