@@ -59,7 +59,8 @@ Give any command `--skip PATH`, as often as you like, where PATH is a script or 
 Their settings, defaults, paths and complaints drop out, and nothing is printed about that. A name in your
 file that only they read gets the warning for an unknown name. PATH starts at the current folder, and its
 spelling doesn't matter, but `jobs/old` doesn't cover `jobs/old.py` or `jobs/older`. If it covers none of the
-scripts that were found, or no script is left, the command exits with 2.
+scripts that were found, or no script is left, the command exits with 2. The option can double the time
+that a command takes.
 
 **A skipped script still counts if one of your other scripts imports it,** since it then runs. So does all
 that it imports in turn. Only its `if __name__ == "__main__"` block drops out, with the functions that nothing
@@ -255,8 +256,9 @@ And you aren't shown these:
 
 Python's `ast` module parses the scripts, in a sandbox, and never sees your settings file
 (src/syntax.py). The rest is Stet: src/walk follows the scripts, src/infer.stet draws up the sheet,
-and src/review.stet checks a file against it. For `--run-in`, the scripts get a second walk, and
-src/survey.stet has src/computer.stet look for the paths that it finds.
+and src/review.stet checks a file against it. src/skips.stet says which scripts are skipped. For
+`--run-in`, the scripts get a second walk, and src/survey.stet has src/computer.stet look for the paths
+that it finds.
 
 The proofs start from what src/walk found, and end at the lines of the output. They cover the runs that
 finish. **Finding things in the scripts is only tested,** so if a lookup, a failure or a default is
@@ -278,8 +280,12 @@ missed there, no proof brings it back.
   settings has another problem or a `${…}`, or it's the default of one that you've filled in. If it isn't
   seen to be there, the report has a line for that path, though for one that can't be worked out it may
   have some other problem instead. If the path is missing or of the other kind, where a script was found
-  to raise an uncaught error for that, the check doesn't exit with 0. Seeing what's on the disk, and
-  whether a script stops itself for a path, are only tested.
+  to raise an uncaught error for that, the check doesn't exit with 0. A web address is let off, but only
+  where it goes to another library. Seeing what's on the disk, telling a web address, and whether a script
+  stops itself for a path, are only tested.
+- `--skip` covers a script just if the script is at or below where one of the paths leads. So their order,
+  and how they're spelled, make no difference. Working out where a path leads, and leaving out the scripts
+  that are covered, are only tested.
 - The check prints its report and nothing else. That's written from the sheet and the findings. Two
   files get the same findings if they give the same answers to these questions, however else their
   values differ: which line sets each name; whether a value is empty or has a `${…}`; whether a switch's
@@ -287,7 +293,7 @@ missed there, no proof brings it back.
   are malformed, repeated or unknown, with the nearest known name. So the report can show that a script
   refuses your value, but it's the same for any two passwords that the scripts only pass on. With
   `--run-in`, the same also has to be seen of their paths: that each is there, is missing, is of the other
-  kind or can't be worked out.
+  kind, is a web address or can't be worked out.
 
 **Checked by the compiler:** the only way in which the command writes a file is to create a new one,
 and it runs no other program. It only looks for paths with `--run-in`, and then only asks what's at a
@@ -305,6 +311,7 @@ functions that may be asked about the file, so a new one can't be used until it'
 - Whether a script gives up for lack of a setting. Once that's found, it counts as a lookup that fails.
 - Finding the uses of paths, working out each path, and looking for it. So is what's made first, whether
   a script carries on or stops without a path, and that each is reported once and in order.
+- Which skipped scripts are imported, and which of their code only starting them would run.
 - That a setting isn't asked for more often than it's needed.
 - Reading your file, and working out what Python would make of each value. A test holds the answers
   about the file to numbers and yes or no. Another swaps each secret for a different one, in generated
