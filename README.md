@@ -262,38 +262,44 @@ that it finds.
 
 The proofs start from what src/walk found, and end at the lines of the output. They cover the runs that
 finish. **Finding things in the scripts is only tested,** so if a lookup, a failure or a default is
-missed there, no proof brings it back.
+missed there, no proof brings it back. REVIEWS.md has cases that are known to be missed. Reading your file
+is also only tested, and so is the last step from the command's verdict to its exit code.
 
 **Proved,** of whatever was found:
 - Every setting that's looked up has its entry in the listing, and a line for its value in the template.
-- Wherever a lookup fails for lack of a setting, or a script stops and that setting is blamed, the sheet
-  says that it's needed. No such case is lost as the conditions are combined and simplified. A setting
-  is described as "Optional." just if the sheet has no case in which it's needed.
+- If a lookup fails or a script stops for lack of a setting, the sheet says that the setting is needed in
+  that case. A setting is described as "Optional." just if the sheet has no such case.
 - If a setting is absent or left blank, and your other values don't rule out a case in which it's
-  needed, the report has a problem for it. So it does if the sheet says that a script is sure to refuse
-  your values, and the sheet keeps every such case. The check then doesn't exit with 0.
-- Every default has its line in the setting's entry, and two different texts always conflict. The one
-  exception is an empty default that wasn't seen in use, if the same lookup has another that's shown.
+  needed, the report has a problem for it, and your file doesn't pass.
+- If a script is sure to stop itself because of your values, your file doesn't pass. Reporting a value of
+  the wrong type, such as `PORT=auto`, or a switch that would be misread, is only tested.
+- Every default has its line in the setting's entry. The one exception is an empty default that wasn't
+  seen in use, if the same lookup has another that's shown.
+- Two defaults that are different written-out texts always count as a conflict. Printing the line that
+  says so is only tested. Two that the scripts work out, such as `60*60` and `30*60`, never count as one.
 - Every place where the scripts may read more is in the listing and the report, and no command then
-  exits with 0.
-- With `--run-in`, each use of a path that your values don't rule out is looked for, unless one of its
-  settings has another problem or a `${…}`, or it's the default of one that you've filled in. If it isn't
-  seen to be there, the report has a line for that path, though for one that can't be worked out it may
-  have some other problem instead. If the path is missing or of the other kind, where a script was found
-  to raise an uncaught error for that, the check doesn't exit with 0. A web address is let off, but only
-  where it goes to another library. Seeing what's on the disk, telling a web address, and whether a script
-  stops itself for a path, are only tested.
-- `--skip` covers a script just if the script is at or below where one of the paths leads. So their order,
-  and how they're spelled, make no difference. Working out where a path leads, and leaving out the scripts
-  that are covered, are only tested.
-- The check prints its report and nothing else. That's written from the sheet and the findings. Two
-  files get the same findings if they give the same answers to these questions, however else their
-  values differ: which line sets each name; whether a value is empty or has a `${…}`; whether a switch's
-  word means yes or no; how each of the scripts' own tests and conversions comes out; and which lines
-  are malformed, repeated or unknown, with the nearest known name. So the report can show that a script
-  refuses your value, but it's the same for any two passwords that the scripts only pass on. With
-  `--run-in`, the same also has to be seen of their paths: that each is there, is missing, is of the other
-  kind, is a web address or can't be worked out.
+  says that all is well.
+- With `--run-in`, each use of a path that your values don't rule out is looked for, unless it's excused.
+  It's excused if one of its settings has another problem or a `${…}`, or if it's a default that you've
+  replaced. Deciding which are excused, and seeing what's on the disk, are only tested.
+- If such a path isn't seen to be there, the report has a line for it. If it can't be worked out, the
+  report may have another problem instead. A web address is let off, but only where it goes to another
+  library. Telling a web address is only tested.
+- If a script would raise an uncaught error because such a path is missing, or is a file in place of a
+  folder or the reverse, your file doesn't pass. Where the script tests for the path and stops itself,
+  that's only tested.
+- `--skip` covers a script just if the script is at or below where one of the paths leads, whatever their
+  order. That different spellings lead to the same place, and that the covered scripts then drop out, are
+  only tested.
+- The check prints only its report, which is written from the sheet and the findings. The findings depend
+  only on the facts below, and not otherwise on your values. So the report can show that a script refuses
+  your value, but it's the same for any two passwords that the scripts only pass on.
+  - Which line sets each name, and whether its value is empty or has a `${…}`.
+  - Whether a switch's word means yes or no.
+  - How each of the scripts' own tests and conversions comes out.
+  - Which lines are malformed, repeated or unknown, with the nearest known name.
+  - With `--run-in`, whether each path is there, is missing, is of the other kind, is a web address or
+    can't be worked out.
 
 **Checked by the compiler:** the only way in which the command writes a file is to create a new one,
 and it runs no other program. It only looks for paths with `--run-in`, and then only asks what's at a
