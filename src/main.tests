@@ -642,3 +642,89 @@ test "a missing file that goes to another library by position gets a warning" wi
 
     """)
 }
+
+test "settings that a script collects before it stops are each asked for" with scenarios {
+  a = """
+    import os, sys
+    missing = [n for n in ("USER", "TOKEN") if not os.getenv(n)]
+    missing.sort()
+    if missing:
+        sys.exit(f"missing \{missing}")
+    """
+  b = """
+    import os, sys
+    missing = ", ".join(n for n in ("USER", "SHEET") if not os.getenv(n))
+    if missing:
+        sys.exit("missing " + missing)
+    """
+  c = """
+    import os, sys
+    ok = True
+    for n in ("USER", "HOST"):
+        ok &= bool(os.getenv(n))
+    if not ok:
+        sys.exit(1)
+    """
+  d = """
+    import os, sys
+    user, key = os.getenv("USER", ""), os.getenv("KEY", "")
+    for n, v in zip(["USER", "KEY"], [user, key]):
+        if not v:
+            sys.exit(n)
+    """
+  e = """
+    import os, sys
+    bad = sum(1 for n in ("USER", "PHONE") if not os.getenv(n))
+    if bad:
+        sys.exit(1)
+    """
+  files: List<(Str, [u8])> = [
+    ("f.env", "USER=ann\n"),
+    ("jobs/a.py", a),
+    ("jobs/b.py", b),
+    ("jobs/c.py", c),
+    ("jobs/d.py", d),
+    ("jobs/e.py", e),
+  ]
+  expect_report(files, "check f.env jobs", 1, """
+    Problem: HOST needs a value. Without it, jobs/c.py:6 stops with an error.
+    Problem: KEY needs a value. Without it, jobs/d.py:5 stops with an error.
+    Problem: PHONE needs a value. Without it, jobs/e.py:4 stops with an error.
+    Problem: SHEET needs a value. Without it, jobs/b.py:4 stops with an error.
+    Problem: TOKEN needs a value. Without it, jobs/a.py:5 stops with an error.
+    Checked 6 settings, and found 5 problems.
+
+    """)
+}
+
+test "a setting stays optional if it's only reported, or it's the work that fails" with scenarios {
+  a = """
+    import os
+    missing = [n for n in ("CC", "FOOTER") if not os.getenv(n)]
+    missing.sort()
+    if missing:
+        print("not set:", ", ".join(missing))
+    """
+  b = """
+    import os, sys, requests
+    r = requests.get("https://example.org", params=\{"tag": os.getenv("TAG", "")})
+    if not r.ok:
+        sys.exit("the request failed")
+    """
+  c = """
+    import argparse, os
+    p = argparse.ArgumentParser()
+    p.add_argument("--days", type=int, default=os.getenv("DAYS", "3"))
+    p.add_argument("--note", default=os.getenv("NOTE", ""))
+    args = p.parse_args()
+    if args.days < 1:
+        p.error("too few days")
+    if args.note:
+        print(args.note)
+    """
+  files: List<(Str, [u8])> = [("f.env", ""), ("jobs/a.py", a), ("jobs/b.py", b), ("jobs/c.py", c)]
+  expect_report(files, "check f.env jobs", 0, """
+    Checked 5 settings, and found no problems.
+
+    """)
+}
