@@ -335,6 +335,7 @@ The scripts in test/ compare the tool with what Python really does:
 | conditions.py | How each kind of test of a value comes out, on many texts |
 | parts.py | Which values can be split and unpacked |
 | absent.py, empty.py | Which uses of an absent setting, or of an empty default, raise an exception |
+| gathering.py | Which files stop a script that sorts, joins, counts or otherwise gathers what's missing |
 | undefined.py | The same, for a variable or an attribute that's only assigned if the setting is set |
 | exits.py, dropped_work.py | Which ways of exiting, and of catching an error, leave the work undone |
 | giving_up.py | Which ways of ending with 0 leave the work undone |

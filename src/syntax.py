@@ -6,8 +6,8 @@ import sys
 import warnings
 
 from stet import (
-    Argument, Attempt, Class, Forest, Form, Function, Handler, Import, Literal, Loop, Node,
-    Parameter, ParameterKind, Parsed, Relation,
+    Argument, Attempt, Bitwise, Class, Forest, Form, Function, Handler, Import, Literal, Loop,
+    Node, Parameter, ParameterKind, Parsed, Relation,
 )
 
 # Each operator's relation, and whether it's negated.
@@ -17,6 +17,13 @@ RELATIONS = {
     ast.In: (Relation.member, False), ast.NotIn: (Relation.member, True),
     ast.Lt: (Relation.less, False), ast.LtE: (Relation.at_most, False),
     ast.Gt: (Relation.greater, False), ast.GtE: (Relation.at_least, False),
+}
+
+# The form of each operator that's followed.
+OPERATORS = {
+    ast.Add: Form.plus, ast.Div: Form.divided,
+    ast.BitAnd: lambda left, right: Form.bitwise(left, Bitwise.both, right),
+    ast.BitOr: lambda left, right: Form.bitwise(left, Bitwise.either, right),
 }
 
 # No Python variable can have this name.
@@ -269,10 +276,8 @@ class Lowering(ast.NodeVisitor):
 
     def visit_BinOp(self, node):
         match node:
-            case ast.BinOp(op=ast.Add()):
-                return self.add(Form.plus(self.visit(node.left), self.visit(node.right)))
-            case ast.BinOp(op=ast.Div()):
-                return self.add(Form.divided(self.visit(node.left), self.visit(node.right)))
+            case ast.BinOp(op=operator) if type(operator) in OPERATORS:
+                return self.add(OPERATORS[type(operator)](self.visit(node.left), self.visit(node.right)))
             case ast.BinOp(op=ast.Mod(), left=ast.Constant(value=str(pattern))):
                 values = node.right.elts if isinstance(node.right, ast.Tuple) else [node.right]
                 return self.fill(pattern, values)
@@ -412,7 +417,7 @@ class Lowering(ast.NodeVisitor):
 
     def visit_AugAssign(self, node):
         target, value = self.each([node.target, node.value])
-        form = {ast.Add: Form.plus, ast.Div: Form.divided}.get(type(node.op))
+        form = OPERATORS.get(type(node.op))
         result = self.add(form(target, value) if form else Form.other([target, value]))
         return self.add(Form.assignment([target], result))
 

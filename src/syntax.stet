@@ -13,6 +13,9 @@ pub type Literal = null | boolean(Bool) | integer(Int) | decimal(Text) | text(Te
 // `!=`, `is not` and `not in` are negations of these.
 pub type Relation = equal | same | member | less | at_most | greater | at_least
 
+// `&` and `|`.
+pub type Bitwise = both | either
+
 pub type Argument = plain(NodeId) | labeled(Text, NodeId) | starred(NodeId) | double_starred(NodeId)
 
 pub type ParameterKind = positional | keyword_only | extra_positional | extra_keywords
@@ -68,6 +71,7 @@ pub type Form =
   | negation(NodeId)
   | plus(NodeId, NodeId)
   | divided(NodeId, NodeId)
+  | bitwise(NodeId, Bitwise, NodeId)
   | formatted(List<NodeId>)
   | sequence(List<Argument>)
   | dictionary(List<(NodeId?, NodeId)>)

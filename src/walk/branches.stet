@@ -28,6 +28,7 @@ fn Walker.truth(edit self, value: Value) -> Condition fails TooComplex {
         @truth_of_reading(lookup, taken)
       }
       :object(id) if @objects[id].kind is :list | :dictionary => @is_filled(id)
+      :built(_) if case.is_filled => yes
       :function(_) => yes
       :object(_) => yes
       else => @without(@maybe(), @doubt(case))

@@ -52,9 +52,26 @@ fn Walker.put(edit self, id: ObjectId, key: Value, value: Value) {
   })
 }
 
+// Returns the keys and values in a list such as `zip(names, values)`, if they're all known.
+fn Walker.pairs_in(edit self, list: Case) -> List<(Value, Value)>? {
+  var pairs = List<(Value, Value)>()
+  for item in try @exact_items(list) {
+    [only] = item else return none
+    [key, value] = try @exact_items(only) else return none
+    pairs.push((key, value))
+  }
+
+  pairs
+}
+
 fn Walker.put_all(edit self, id: ObjectId, source: Value) {
   @note_held(id, source)
   _ = @each_case(source, (walker, case) => {
+    if walker.pairs_in(case) is some(pairs) {
+      for (key, value) in pairs { walker.put(id, key, value) }
+      return []
+    }
+
     other = walker.dictionary_in(case) else {
       walker.open_up(id, walker.path)
       return walker.consume([[case]])

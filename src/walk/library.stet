@@ -37,6 +37,7 @@ fn Walker.call_library(edit self, name: Str, arguments: Arguments) -> Value {
   }
 
   if owner == "logging" and is_logging(method) { return @note_printed(arguments) }
+  if @gather(name, arguments) is some(value) { return value }
   is_decimal = name != "int"
     or arguments.get(1, "base").map(base => only_literal(base) == :integer(10)) != false
   if conversion(name) is some(step) and is_decimal and arguments.get(0) is some(value) {
@@ -178,7 +179,7 @@ fn Walker.call_text_method(edit self, text: Case, method: Str, arguments: Argume
 
   @escape_case(text)
   unknown = @call_unknown(arguments)
-  if method == "join" { @certain(:built([])) } else { unknown }
+  if method == "join" { @join_items(arguments.get(0) else []) } else { unknown }
 }
 
 // Returns the tests that a call such as `startswith(("a", "b"))` tries in turn.

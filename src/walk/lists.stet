@@ -88,7 +88,11 @@ fn Walker.items_of(edit self, id: ObjectId) -> List<Value> {
 // Returns a list's items, if each is sure to be at its position.
 fn Walker.exact_items(edit self, case: Case) -> List<Value>? {
   :object(id) = case.shape else return none
-  if @objects[id].kind is not :list or @is_open(id) { return none }
+  if @objects[id].kind is :list { @whole_items(id) } else { none }
+}
+
+fn Walker.whole_items(edit self, id: ObjectId) -> List<Value>? {
+  if @objects[id].is_shuffled or @is_open(id) { return none }
   items = @items_of(id)
   if items.all(item => @coverage(item) == @path) { items } else { none }
 }
@@ -147,6 +151,14 @@ fn Walker.call_list_method(edit self, list: ObjectId, method: Str, arguments: Ar
   match (method, copy arguments.positional) {
     ("append" | "add", [item]) => @extend(list, Contents { items: [item] })
     ("extend" | "update", [more]) => @extend(list, @contents(more))
+    ("insert", [_, item]) => {
+      @extend(list, Contents { items: [item] })
+      @objects[list].is_shuffled = true
+    }
+    ("sort" | "reverse", []) => {
+      _ = @consume([@certain(:object(list))] + arguments.keywords.values())
+      @objects[list].is_shuffled = true
+    }
     ("copy", []) => return @new_list(@contents(@certain(:object(list))))
     else => {
       @lose_track(list)
@@ -208,11 +220,7 @@ fn Walker.is_filled(edit self, id: ObjectId) -> Condition {
 }
 
 fn Walker.count(edit self, contents: Contents) -> Value {
-  var total = @constant(:integer(0))
-  for item in contents.items {
-    total = @blur(@join(total, @apply(@boolean(@coverage(@blur(item))), :to_integer)))
-  }
-
+  total = @add_up(contents.items.map(item => @one_where(@coverage(@blur(item)))))
   if contents.others.is_empty() { total } else { @or_unknown(@within(total, @maybe())) }
 }
 

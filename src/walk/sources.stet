@@ -21,6 +21,7 @@ fn is_operation(form: Form) -> Bool {
     | :negation(_)
     | :plus(_, _)
     | :divided(_, _)
+    | :bitwise(_, _, _)
     | :formatted(_)
     | :other(_)
 }

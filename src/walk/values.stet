@@ -23,6 +23,7 @@ type Case {
   sources: Sources = Map(),
   is_split_off: Bool = false,  // it's the default of a value whose steps the walk doesn't know
   is_no_number: Bool = false,  // it's the script's own None, in place of a setting's number
+  is_filled: Bool = false,     // it's built text that can't be empty
   spelling: Spelling? = none,  // how it was made as a path, if its shape doesn't say
   // those that stand in for a result, in the value that it's from
   defaults: Set<DefaultId> = Set(),
@@ -41,6 +42,7 @@ type Object {
   items: List<Value> = [],
   sources: Set<Source> = Set(),  // of all that has been put in it
   depth: Int = 0,  // the opaque depth of the path that made a list
+  is_shuffled: Bool = false,  // a list's items may be in another order
   open: Condition = no,  // where it may hold more than is known
   escaped: Condition = no,  // where all that it now holds has escaped
   bases: List<ObjectId> = [],  // an instance's class, or a class's bases
@@ -88,6 +90,7 @@ fn Walker.merge(edit self, edit value: Value, take more: Value) {
 fn Walker.is_alike(edit self, a: Case, b: Case) -> Bool {
   if a.shape != b.shape or a.origin != b.origin or a.class != b.class { return false }
   if a.is_no_number != b.is_no_number or a.spelling != b.spelling { return false }
+  if a.is_filled != b.is_filled { return false }
   a.identity == b.identity
     or not (@is_marker(a) or @is_marker(b) or @is_named_stand_in(a, b) or @is_named_stand_in(b, a))
 }

@@ -9,7 +9,7 @@
 part values, lookups, operations, library, branches, stops, text, functions
 part lists, dictionaries, classes, exceptions, imports, leftovers, blur, defaults, markers
 part builtins, sources, switches, callbacks, empty, endings, unpacking, exit_codes
-part spellings, accesses, queries, options, dormant
+part spellings, accesses, queries, options, dormant, gathering
 
 import ../logic { Condition, Logic, TooComplex, Variable, no, yes }
 import ../needs { Cause }
@@ -17,7 +17,7 @@ import ../paths { Access, Change, Making, Product, Query, Route, Spelling, Visit
 import ../sheet { Default, Fallback, Gap, GapKind, Kind, Place, Reason }
 import ../steps { Order, Step }
 import ../syntax {
-  Argument, Attempt, Class, Forest, Form, Function, Handler, Import, Literal, Loop, NodeId,
+  Argument, Attempt, Bitwise, Class, Forest, Form, Function, Handler, Import, Literal, Loop, NodeId,
   Parameter, Relation,
 }
 import ../trace { Fault, Lookup, LookupId, Stop, Trace, Use, may_be_same_program }
@@ -222,6 +222,7 @@ fn Walker.evaluate_form(edit self, id: NodeId) -> Value {
     :branch(condition, then, otherwise) => @note_defaults(@run_branch(condition, then, otherwise))
     :plus(left, right) => @plus(@evaluate(left), @evaluate(right))
     :divided(left, right) => @divide(@evaluate(left), @evaluate(right))
+    :bitwise(left, operator, right) => @combine(@evaluate(left), operator, @evaluate(right))
     :formatted(parts) => @format(parts.map(part => @evaluate(part)))
     :function(_) => @define_function(id)
     :type_definition(definition) => @define_class(definition)
