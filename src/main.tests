@@ -728,3 +728,26 @@ test "a setting stays optional if it's only reported, or it's the work that fail
 
     """)
 }
+
+test "a setting that's an option's default is checked further" with scenarios {
+  a = """
+    import argparse, os
+    p = argparse.ArgumentParser()
+    p.add_argument("--token", default=os.getenv("TOKEN", ""))
+    p.add_argument("--port", type=int, default=os.getenv("PORT", "25"))
+    p.add_argument("--days-ahead", default=os.getenv("DAYS", "3"))
+    args = p.parse_args()
+    days = int(args.days_ahead)
+    if not args.token:
+        p.error("need a token")
+    print(args.token, args.port, days)
+    """
+  files: List<(Str, [u8])> = [("f.env", "PORT=abc\nDAYS=three\n"), ("jobs/a.py", a)]
+  expect_report(files, "check f.env jobs", 1, """
+    Problem: line 2: DAYS has to be a whole number, for jobs/a.py:7.
+    Problem: line 1: PORT has to be a whole number, for jobs/a.py:4.
+    Problem: TOKEN needs a value. Without it, jobs/a.py:9 stops with an error.
+    Checked 3 settings, and found 3 problems.
+
+    """)
+}
