@@ -3,14 +3,11 @@
 
 Each script reads two settings, and is run in Python with each of them absent, empty and filled in.
 """
-import contextlib
-import io
 import itertools
-import os
-import pathlib
-import re
-import subprocess
 import sys
+
+sys.dont_write_bytecode = True
+from verdicts import compare
 
 # Each defines `get`, for the names in NAMES.
 READS = ["get = os.getenv", "def get(name): return os.environ.get(name, '').strip()"]
@@ -46,35 +43,6 @@ GATHERINGS = [
 ]
 ENDINGS = ["if bad: sys.exit(1)", "if bad: print('not set:', bad)", "print(bad)\nif not send('x'): sys.exit(1)"]
 
-
-def stops(source):
-    try:
-        with contextlib.redirect_stdout(io.StringIO()):
-            exec(source, {"send": bool})
-    except SystemExit:
-        return True
-    return False
-
-
-scripts = {}
-pathlib.Path("scripts").mkdir()
-for number, parts in enumerate(itertools.product(READS, GATHERINGS, ENDINGS)):
-    scripts[f"S{number}_"] = "\n".join(["import os, sys", f"NAMES = ['S{number}_A', 'S{number}_B']", *parts])
-    pathlib.Path(f"scripts/s{number}.py").write_text(scripts[f"S{number}_"])
-
-wrong = {}
-for values in itertools.product([None, "", "x"], repeat=2):
-    settings = {start + letter: value for start in scripts for letter, value in zip("AB", values) if value is not None}
-    pathlib.Path("filled.env").write_text("".join(f"{name}='{value}'\n" for name, value in settings.items()))
-    run = subprocess.run([os.environ["PROGRAM"], "check", "filled.env", "scripts"], capture_output=True, text=True)
-    assert "Checked" in run.stdout and "may read more" not in run.stdout, run.stderr + run.stdout[-500:]
-    refused = set(re.findall(r"^Problem: .*?(S\d+_)", run.stdout, re.MULTILINE))
-    os.environ.update(settings)
-    for start, source in scripts.items():
-        if stops(source) != (start in refused):
-            wrong[source] = f"{'refused' if start in refused else 'passed'} with {values}: {source!r}"
-    for name in settings:
-        del os.environ[name]
-
-if wrong:
-    sys.exit("\n".join([*wrong.values(), f"gathering: {len(wrong)} of {len(scripts)} scripts were misjudged"]))
+compare("gathering",
+        ["\n".join(["NAMES = ['NAME', 'OTHER']", *parts]) for parts in itertools.product(READS, GATHERINGS, ENDINGS)],
+        [{"NAME": first, "OTHER": second} for first, second in itertools.product([None, "", "x"], repeat=2)])
