@@ -212,6 +212,16 @@ Parts aren't counted if the split is at any whitespace, or is of each item of a 
 through a variable, a `return` or a conversion. A test such as `":" in value` is understood, but
 `value.count(":") == 1` isn't, so a value that it would keep away from the split is still refused.
 
+### Settings that are an option's default
+
+A script is taken to be started with no arguments. So after `p.add_argument("--port", type=int,
+default=os.getenv("PORT", "25"))`, `args.port` is PORT's value, and all that the script does with it counts.
+The option's `type` counts as a conversion at the option's line. A default of `None` is still required.
+
+That's only followed for argparse, through `add_argument` and `set_defaults`, and not for click or optparse.
+An option that isn't from a setting may be anything, so what only `--sms` would need is still asked for.
+Options of the same name in one program's parsers are each taken to be meant.
+
 ### What counts as a default
 
 If a variable, or a helper's result, is made from a setting's value when that's set, and is something
@@ -335,8 +345,9 @@ The scripts in test/ compare the tool with what Python really does:
 | conditions.py | How each kind of test of a value comes out, on many texts |
 | parts.py | Which values can be split and unpacked |
 | absent.py, empty.py | Which uses of an absent setting, or of an empty default, raise an exception |
-| gathering.py | Which files stop a script that sorts, joins, counts or otherwise gathers what's missing |
 | undefined.py | The same, for a variable or an attribute that's only assigned if the setting is set |
+| gathering.py | Which files stop a script that sorts, joins, counts or otherwise gathers what's missing |
+| options.py | Which files stop a script that takes a setting as an option's default |
 | exits.py, dropped_work.py | Which ways of exiting, and of catching an error, leave the work undone |
 | giving_up.py | Which ways of ending with 0 leave the work undone |
 | callbacks.py, round_trips.py | That a setting is needed if it's a library that calls the function or the method |

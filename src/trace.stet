@@ -8,6 +8,7 @@ import ./steps { Step, Test }
 pub type LookupId = Int
 
 // One visit to a lookup. `is_used` is true if its value goes anywhere but into tests and logs.
+// `is_option` is true if it's an option's default. Printing it then counts as a use.
 // `has_default` is true if it was passed one that isn't None or empty.
 // `has_unknown_default` is true if only the running script knows its default. Once the script has
 // tested that, `doubt` is the opaque variable that says whether it's None.
@@ -19,6 +20,7 @@ pub data Lookup {
   place: Place,
   program: Int?,
   is_used: Bool = false,
+  is_option: Bool = false,
   has_default: Bool = false,
   has_unknown_default: Bool = false,
   doubt: Variable? = none,

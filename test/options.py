@@ -21,8 +21,8 @@ WAYS = [
 ]
 DEFAULTS = ["os.getenv('NAME', '')", "os.getenv('NAME', '3')", "os.getenv('NAME') or '0'", "os.environ['NAME']"]
 NUMBERS = ["print(a)", "if a < 1: p.error('too few')"]
-TEXTS = ["print(a)", "if not a: p.error('needed')", "int(a)", "if a: float(a)", "if a not in ('3', 'x'): sys.exit(1)",
-         "if a == 'x': os.environ['OTHER']"]
+TEXTS = ["print(a)", "if not a: p.error('needed')\nprint(a)", "int(a)", "if a: float(a)",
+         "if a not in ('3', 'x'): sys.exit(1)", "if a == 'x': os.environ['OTHER']"]
 TYPES = {"": TEXTS, ", type=str.strip": TEXTS, ", type=int": NUMBERS, ", type=lambda text: float(text)": NUMBERS}
 
 sources = [way.replace("<DEFAULT>", default).replace("<TYPE>", kind) + "\n" + use
@@ -33,6 +33,8 @@ sources += [
     "p.add_argument('--day', type=lambda text: int(text.strip()), default=os.getenv('NAME', 3))\np.parse_args()",
     "p.add_argument('--day', type=lambda text: text.strip(), default=int(os.getenv('NAME', 3)))\np.parse_args()",
     "a = os.getenv('NAME', '')\np.add_argument('--day', default=a, required=not a)\nsend(p.parse_args().day)",
+    "def job(args): int(args.day)\np.set_defaults(job=job)\np.add_argument('--day', default=os.getenv('NAME', ''))\n"
+    "args = p.parse_args()\nargs.job(args)",
 ]
 
 compare("options", [f"import argparse\np = argparse.ArgumentParser()\n{source}" for source in sources],

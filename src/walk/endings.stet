@@ -62,7 +62,8 @@ fn values_in(case: Case) -> List<LookupId> {
 fn Walker.note_value_used(edit self, value: Value) {
   printed_at: Condition? = if @endings.is_printing { @path } else { none }
   for lookup in value.flat_map(values_in) {
-    Lookup { name, program, .. } = copy @seen.lookups[lookup]
+    Lookup { name, program, is_option, .. } = copy @seen.lookups[lookup]
+    if is_option { @seen.lookups[lookup].is_used = true }
     @endings.uses.get_or_insert(name, Set()).add(ValueUse { program, printed_at })
   }
 }

@@ -102,6 +102,7 @@ fn Walker.gather(edit self, function: Str, arguments: Arguments) -> Value? {
   start = arguments.get(1, "start") else @constant(:integer(0))
   match function {
     "sum" => @sum(try arguments.get(0), start)
+    "vars" => @options_as_dictionary(try arguments.get(0))
     "zip" => @zip(arguments.positional)
     "enumerate" => @enumerate(try arguments.get(0), start)
     else => none

@@ -74,7 +74,7 @@ fn Walker.start_process(edit self, program: Int?) {
   @mended.clear()
   @folder = []
   @moves = 0
-  @options = none
+  @options = Options { values: @add_object(Object { kind: :scope }) }
   @supplied = @add_object(Object { kind: :dictionary })
 }
 

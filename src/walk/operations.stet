@@ -80,11 +80,7 @@ fn Walker.call(edit self, callee: Value, arguments: Arguments) -> Value fails To
 
 fn Walker.call_method(edit self, receiver: Case, name: Str, arguments: Arguments) -> Value {
   if @call_path_method(receiver, name, arguments) is some(value) { return value }
-  if @follows_paths and receiver.shape is :external(_) | :unknown {
-    if name == "add_argument" { @add_option(arguments) }
-    if name == "parse_args" and @options is some(id) { return @certain(:object(id)) }
-  }
-
+  if @call_parser(receiver, name, arguments) is some(value) { return value }
   if receiver.shape is :unknown | :argument { @note_blind_call(name, arguments) }
   match receiver.shape {
     :constant(:null) => @crash(receiver.origin, "AttributeError")
@@ -127,6 +123,7 @@ fn Walker.attribute(edit self, owner: Value, name: Str) -> Value {
     :object(id) if walker.objects[id].kind is :module => walker.module_attribute(id, name)
     :object(id) => walker.object_attribute(id, name)
     :function(_) => walker.unknown()
+    :argument if walker.has_option(name) => walker.option_or_unknown(name)
     _ if name == "parent" and walker.has_own_spelling(case) => walker.change_path([case], :parent)
     else => walker.consume([[case]])
   })

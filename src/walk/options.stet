@@ -1,6 +1,13 @@
-// A path often gets to its use by way of argparse, as in `default=os.getenv("SHEET")`. That's only
-// followed along with paths.
+// A setting often gets to its use by way of argparse, as in `default=os.getenv("PORT", "25")`. The
+// script is taken to be started with no arguments, so the option's value is then the setting's. Any
+// other option may be anything.
 part of walk
+
+// The options of all of a program's parsers. `values` is what parsing returns.
+type Options {
+  values: ObjectId = 0,
+  types: Map<Text, (Value, NodeId)> = Map(),  // each with the call that gave it
+}
 
 // Returns the attribute that holds an option's value.
 fn destination_of(arguments: Arguments) -> Text? {
@@ -10,17 +17,109 @@ fn destination_of(arguments: Arguments) -> Text? {
   longest.trim_prefix("-").trim_prefix("-").replace("-", "_")
 }
 
-// The command line may give the option some other value.
-fn Walker.add_option(edit self, arguments: Arguments) {
-  var default = arguments.keywords.get("default") else return
-  name = destination_of(arguments) else return
-  if not @involves_settings(default) { return }
-  if arguments.keywords.get("type") is some(convert) {
-    default =
-      made_from(@call(convert, Arguments { positional: [copy default] }), @sources_of(default))
+// Returns none unless this is one of a parser's methods, and a setting is involved.
+fn Walker.call_parser(edit self, receiver: Case, method: Str, arguments: Arguments) -> Value? {
+  is_a_librarys = match receiver.shape {
+    :object(id) => @objects[id].kind is :instance and not @defines(id, method)
+    shape => shape is :external(_) | :unknown | :argument
   }
 
-  id = @options else @add_object(Object { kind: :scope })
-  @options = id
-  @store(id, name, @or_unknown(@within(default, @maybe())))
+  if not is_a_librarys { return none }
+  match method {
+    "add_argument" => @add_option(try destination_of(arguments), arguments)
+    "set_defaults" => {
+      var rest = copy arguments
+      for name, default in arguments.keywords { rest.keywords[name] = @set_option(name, default) }
+      @call_unknown(rest)
+    }
+    "parse_args" | "parse_intermixed_args" => @parse_options(arguments)
+    "parse_known_args" | "parse_known_intermixed_args" =>
+      @new_list(Contents { items: [try @parse_options(arguments), @unknown()] })
+    else => none
+  }
+}
+
+fn Walker.add_option(edit self, name: Str, arguments: Arguments) -> Value {
+  if arguments.keywords.get("type") is some(convert) { @options.types[name] = (convert, @at) }
+  var rest = copy arguments
+  earlier = @within(@slot(@options.values, name), @path)
+  default = arguments.keywords.get("default") else []
+  if @involves_settings(default) {
+    rest.keywords["default"] = @set_option(name, default)
+
+    // It isn't known which parser's option of that name will be parsed.
+    if @involves_settings(earlier) {
+      _ = @only_where(@both(@maybe(), @coverage(earlier)), walker => {
+        walker.store(walker.options.values, name, earlier)
+        []
+      })
+    }
+  } else {
+    _ = @set_option(name, earlier)  // It may be from `set_defaults`, and yet to be converted.
+  }
+
+  if arguments.keywords.get("required") is some(flag) and @involves_settings(flag) {
+    entry = @path
+    _ = @only_where(@truth(flag), walker => {
+      walker.add_stop(entry)
+      []
+    })
+  }
+
+  @call_unknown(rest)
+}
+
+// Returns the part of the default that's still left to the library, which includes any None.
+fn Walker.set_option(edit self, name: Str, default: Value) -> Value {
+  if not @involves_settings(default) {
+    @store(@options.values, name, @unknown())
+    return default
+  }
+
+  for lookup in default.flat_map(values_in) { @seen.lookups[lookup].is_option = true }
+  value = @each_case(default, (walker, case) => walker.convert_option(name, case))
+  @store(@options.values, name, @or_unknown(value))
+  default.filter(
+    case => case.shape is :constant(:null) or case.shape is not :constant(_) | :reading(_, _)
+  )
+}
+
+// An option's type is only applied to a default that's text.
+fn Walker.convert_option(edit self, name: Str, default: Case) -> Value {
+  (convert, node) = copy @options.types.get(name) else return [default]
+  if not @is_text(default) and not may_be_none(default) { return [default] }
+  outer = replace(edit @at, node)
+  value = if convert is [Case { shape: :external(function), .. }]
+      and function.strip_prefix("str.") is some(method) {
+    @call_method(default, method, Arguments {})
+  } else {
+    @call(convert, Arguments { positional: [[default]] })
+  }
+
+  @at = outer
+  made_from(value, @sources_of([default]))
+}
+
+// Whether there's an option of this name whose value may be a setting's.
+fn Walker.has_option(edit self, name: Str) -> Bool {
+  @involves_settings(@within(@slot(@options.values, name), @path))
+}
+
+// A caller who can't be seen may hand a function the options, as in `args.command(args)`.
+fn Walker.option_or_unknown(edit self, name: Str) -> Value {
+  @note_risk(@path)
+  @or_unknown(@within(@slot(@options.values, name), @maybe()))
+}
+
+fn Walker.parse_options(edit self, arguments: Arguments) -> Value? {
+  if not @objects[@options.values].slots.keys().any(name => @has_option(name)) { return none }
+  _ = @call_unknown(arguments)
+  @certain(:object(@options.values))
+}
+
+// Stands for `vars(value)`. Returns none unless that's what a parser returned.
+fn Walker.options_as_dictionary(edit self, value: Value) -> Value? {
+  [Case { shape: :object(id), .. }] = value else return none
+  if @objects[id].kind is not :scope { return none }
+  @new_dictionary(entries_in(Arguments { keywords: @objects[id].slots }))
 }

@@ -76,7 +76,7 @@ type Walker {
   mended: Map<Text, Condition> = Map(),  // where a library may have made each path, as it's shown
   folder: Value = [],  // what the script has changed into, with no case where it hasn't
   moves: Int = 0,  // how many times it has done that
-  options: ObjectId? = none,  // what argparse will return, once an option's default is a setting
+  options: Options = Options {},
   asked: Asked? = none,
   visits: Int = 0,
   visits_before_job: Int = 0,
