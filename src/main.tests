@@ -751,3 +751,35 @@ test "a setting that's an option's default is checked further" with scenarios {
 
     """)
 }
+
+test "a setting that a try may fail to replace is asked for" with scenarios {
+  a = """
+    import os, sys
+    token = os.getenv("TOKEN")
+    try:
+        token = open("token.txt").read()
+    except FileNotFoundError:
+        pass
+    if not token:
+        sys.exit("no token")
+    print(token)
+    """
+  b = """
+    import os, sys
+    KEY = os.getenv("KEY")
+    try:
+        from local_settings import KEY
+    except ImportError:
+        pass
+    if not KEY:
+        sys.exit("no key")
+    print(KEY)
+    """
+  files: List<(Str, [u8])> = [("f.env", ""), ("jobs/a.py", a), ("jobs/b.py", b)]
+  expect_report(files, "check f.env jobs", 1, """
+    Problem: KEY needs a value. Without it, jobs/b.py:8 stops with an error.
+    Problem: TOKEN needs a value. Without it, jobs/a.py:8 stops with an error.
+    Checked 2 settings, and found 2 problems.
+
+    """)
+}
