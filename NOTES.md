@@ -88,6 +88,9 @@ What's required
   conversions, a handler for every error has to put something other than `None` or `False` in the
   place of its result. What any other handler leaves in the setting's place is shown as a default, and
   the setting stays required.
+- A `try` or a `with suppress(…)` that would replace a setting's value may fail first, and leave it as it
+  was. So a file such as token.txt doesn't excuse a setting, even if it's there. Importing the name from one
+  of the scripts does, if that script assigns it.
 - If a script stops when several settings are all absent, those whose values it uses are required,
   and not mere switches or those with a default.
 - A setting that's only ever tested isn't required by an error that also depends on a later event,

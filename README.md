@@ -348,6 +348,7 @@ The scripts in test/ compare the tool with what Python really does:
 | undefined.py | The same, for a variable or an attribute that's only assigned if the setting is set |
 | gathering.py | Which files stop a script that sorts, joins, counts or otherwise gathers what's missing |
 | options.py | Which files stop a script that takes a setting as an option's default |
+| replacing.py | That a setting is needed if a `try` that would replace it fails |
 | exits.py, dropped_work.py | Which ways of exiting, and of catching an error, leave the work undone |
 | giving_up.py | Which ways of ending with 0 leave the work undone |
 | callbacks.py, round_trips.py | That a setting is needed if it's a library that calls the function or the method |

@@ -152,11 +152,13 @@ fn reach(edit seen: Trace, cause: Cause) -> Condition {
   seen.logic.project(seen.logic.both(cause.stop.path, seen.logic.of_cube(cause.cube)))
 }
 
-// A default's being None is no later event, even if it's only tested later.
+// A default's being None is no later event, even if it's only tested later. Nor is a setting's not
+// having been replaced.
 fn is_certain(seen: Trace, stop: Stop, cause: Cube) -> Bool {
   cause.all(((variable, holds)) => {
     seen.tests.has(variable)
       or variable < stop.first_chance
+      or (not holds and seen.replacements.has(variable))
       or (holds and seen.lookups.any(lookup => lookup.doubt == variable))
   })
 }

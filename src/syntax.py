@@ -488,7 +488,7 @@ class Lowering(ast.NodeVisitor):
                 case ast.Call(func=function, args=[_, *_] as types) if last_name(function) == "suppress":
                     handler = Handler([last_name(t) for t in types], self.steps(), False, False)
                     attempt = Attempt(body, False, [], [handler], self.steps(), self.steps())
-                    body = self.add(Form.suppressing(self.add(Form.attempt(attempt))))
+                    body = self.add(Form.attempt(attempt))
         return self.steps(*entries, body)
 
     visit_AsyncWith = visit_With

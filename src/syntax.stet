@@ -88,8 +88,7 @@ pub type Form =
   | outer_names(names: List<Text>, is_global: Bool)
   | branch(condition: NodeId, yes: NodeId, no: NodeId)
   | repeat(Loop)
-  | attempt(Attempt)
-  | suppressing(attempt: NodeId)  // `with suppress(…)`, as the `try` that it stands for
+  | attempt(Attempt)  // a `try`, or a `with suppress(…)`
   | leave_function(NodeId)
   | leave_loop
   | next_turn

@@ -50,7 +50,8 @@ pub type Trace {
   pub uses: Map<Text, Set<Use>> = Map(),
   pub defaults: List<(LookupId, Default)> = [],
   pub faults: List<Fault> = [],
-  pub stops: Set<Stop> = Set(),  // those with an error
+  pub stops: Set<Stop> = Set(),             // those with an error
+  pub replacements: Set<Variable> = Set(),  // each says whether a setting's value was replaced
   pub gaps: Set<Gap> = Set(),
   pub paths: Paths = Paths {},  // whose conditions are those of `logic`
 }

@@ -101,6 +101,10 @@ fn Walker.entry(edit self, id: ObjectId, key: Value) -> Value {
 
   // An unknown change may have added the entry, or replaced it.
   if @is_open(id) {
+    if found.any(case => case.origin is not none) {
+      @seen.replacements.add(@seen.logic.next_variable())
+    }
+
     is_changed = @maybe()
     found = @within(found, @without(yes, is_changed))
     @merge(edit found, @within(@unknown(), is_changed))

@@ -4,12 +4,18 @@ part of walk
 // A `try` whose body is running.
 type Catcher {
   attempt: NodeId,
-  depth: Int,  // how many frames there were
+  depth: Int,               // how many frames there were
   caught: List<Condition>,  // where each handler has been reached
+  objects: Int,             // and how many objects
   at_risk: Condition = no,  // where something that isn't followed may have raised
+  unsure: Condition = no,   // the same, apart from importing one of the scripts
+  replaced: Map<(ObjectId, Text), Replaced> = Map(),
   missed: List<Map<Text, Condition>>,  // where each handler catches a setting's absence
   overwritten: Map<(ObjectId, Text), Value> = Map(),  // what slots held when the body first failed
 }
+
+// What a slot still holds if the body fails before it's assigned, and where that may happen.
+type Replaced { value: Value = [], when: Condition = no }
 
 fn attempt_at(forest: Forest, id: NodeId) -> read Attempt {
   :attempt(attempt) = forest.nodes[id].form else panic("a catcher's node is a try")
@@ -106,6 +112,37 @@ fn Walker.note_overwritten(edit self, object: ObjectId, name: Str) {
   }
 }
 
+// Notes a setting's value that's about to be replaced, if a `try` may have failed by now.
+fn Walker.note_replaced(edit self, object: ObjectId, name: Str) {
+  var unsure = no
+  for at in reverse 0..@catchers.size {
+    unsure = @either(unsure, @catchers[at].unsure)
+    if unsure == no or object >= @catchers[at].objects { continue }
+    var replaced = @catchers[at].replaced.get((object, Text(name))) else Replaced {}
+    when = @without(unsure, replaced.when)
+    previous = @within(@member(object, name), when)
+
+    // Where the script hasn't set a variable of its environment, that's the setting's own.
+    is_supplied = object == @supplied
+    if not is_supplied and not @involves_settings(previous) { continue }
+    replaced.when = @either(replaced.when, if is_supplied { when } else { @coverage(previous) })
+    @merge(edit replaced.value, previous)
+    @catchers[at].replaced[(object, Text(name))] = replaced
+  }
+}
+
+// A handler may be reached before the body has replaced those values.
+fn Walker.put_back(edit self, catcher: Catcher) {
+  if catcher.replaced.is_empty() { return }
+  is_early = @maybe()
+  for (object, name), replaced in catcher.replaced {
+    _ = @only_where(@both(is_early, replaced.when), walker => {
+      walker.store(object, name, replaced.value)
+      []
+    })
+  }
+}
+
 // A handler that's reached by `chance` also runs where these settings are absent. Even if that
 // isn't coping, the script does go on, so what's left in their place is a default.
 fn Walker.rescue(edit self, catcher: Catcher, missed: Map<Text, Condition>, chance: Variable) {
@@ -137,9 +174,12 @@ fn Walker.names_behind(self, condition: Condition) -> Set<Text> {
   involved
 }
 
-fn Walker.note_risk(edit self, condition: Condition) {
+fn Walker.note_risk(edit self, condition: Condition) { @add_risks(condition, unsure: condition) }
+
+fn Walker.add_risks(edit self, at_risk: Condition, unsure: Condition) {
   var catcher = @catchers.pop() else return
-  catcher.at_risk = @either(catcher.at_risk, @project(condition))
+  catcher.at_risk = @either(catcher.at_risk, @project(at_risk))
+  catcher.unsure = @either(catcher.unsure, @project(unsure))
   @catchers.push(catcher)
 }
 
@@ -150,13 +190,14 @@ fn Walker.run_attempt(edit self, id: NodeId) -> Value {
   @catchers.push(Catcher {
     attempt: id,
     depth: @frames.size,
+    objects: @objects.size,
     caught: attempt.handlers.map(_ => no),
     missed: attempt.handlers.map(_ => Map<Text, Condition>()),
   })
 
   _ = @evaluate(attempt.body)
   catcher = @catchers.pop() else panic("the catcher was pushed above")
-  @note_risk(catcher.at_risk)
+  @add_risks(catcher.at_risk, catcher.unsure)
 
   var finished = @path, handled = no, unclaimed = entry
   for caught in catcher.caught { unclaimed = @without(unclaimed, caught) }
@@ -164,6 +205,7 @@ fn Walker.run_attempt(edit self, id: NodeId) -> Value {
     @path = @both(unclaimed, catcher.at_risk)
     (chance, by_chance) = (@seen.logic.next_variable(), @maybe())
     @path = by_chance
+    @put_back(catcher)
     @rescue(catcher, catcher.missed[at], chance)
     unclaimed = @without(unclaimed, by_chance)
     finished = @without(finished, by_chance)

@@ -112,8 +112,8 @@ fn Walker.run_module(edit self, script: Int, object: ObjectId, name: Str) {
 }
 
 fn Walker.import_module(edit self, name: Str, level: Int) -> Value {
-  @note_risk(@path)
   folders = import_roots(@module_paths, @script_names[@forest.nodes[@at].script], name, level)
+  @add_risks(@path, unsure: if folders.is_empty() { @path } else { no })
   if folders.is_empty() {
     if level > 0 or reads_settings_itself(name.cut('.').0) { @add_gap(:other_code) }
     return @certain(:external(name))
@@ -269,6 +269,7 @@ fn Walker.module_attribute(edit self, id: ObjectId, name: Str) -> Value {
     if @module_paths.has(inside(package, name)) { return @load(inside(package, name)) }
   }
 
+  if not @defines(id, name) { @note_risk(@path) }
   @defined_attribute(id, name)
 }
 

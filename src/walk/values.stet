@@ -133,6 +133,7 @@ fn Walker.slot(self, object: ObjectId, name: Str) -> Value {
 
 fn Walker.store(edit self, object: ObjectId, name: Str, value: Value) {
   @note_overwritten(object, name)
+  @note_replaced(object, name)
   @note_held(object, value)
   stored = @overwrite(@slot(object, name), value)
   @objects[object].slots[name] = stored

@@ -242,8 +242,6 @@ fn Walker.evaluate_form(edit self, id: NodeId) -> Value {
       value
     }
     :attempt(_) => @run_attempt(id)
-    :suppressing(attempt) =>
-      @evaluate(if @follows_paths { attempt } else { attempt_at(forest, attempt).body })
     :throw(exception) => @run_raise(exception)
     :imported(name, level) => @import_module(name, level)
     :import_all(source) => @import_all(@evaluate(source))
