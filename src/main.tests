@@ -783,3 +783,33 @@ test "a setting that a try may fail to replace is asked for" with scenarios {
 
     """)
 }
+
+test "a default that a script puts in its own environment is shown" with scenarios {
+  a = """
+    import os
+    if "PORT" not in os.environ: os.environ["PORT"] = "25"
+    print(int(os.environ["PORT"]))
+    """
+  b = """
+    import os
+    print(int(os.getenv("PORT", "587")))
+    """
+  c = """
+    import os
+    os.environ["PORT"] = "2525"
+    print(int(os.environ["PORT"]))
+    """
+  files: List<(Str, [u8])> = [("jobs/a.py", a), ("jobs/b.py", b), ("jobs/c.py", c)]
+  expect_report(files, "list jobs", 0, """
+    PORT
+      Type: a whole number.
+      Optional.
+      Default: "25" at jobs/a.py:2.
+      Default: "587" at jobs/b.py:2.
+      These defaults conflict, so it's best to set a value.
+      Read at jobs/a.py:2, jobs/a.py:3, jobs/b.py:2.
+
+    Found 1 setting.
+
+    """)
+}
