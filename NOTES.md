@@ -79,8 +79,9 @@ What's required
 - So does a method of an object or a module that's given to a library, if a method of that name is
   called on something unknown. For `get`, the call has to have a name in capitals.
 - A loop or a callback may run again, with whatever its first turn left behind.
-- A variable that a script puts in its own environment excuses its own later lookups, and those of the
-  scripts that import it. It doesn't excuse the scripts that a program imports, since that may be a test.
+- A variable that a script puts in its own environment, by assignment or `update`, excuses its own later
+  lookups, and those of the scripts that import it. It doesn't excuse the scripts that a program imports,
+  since that may be a test.
 - A lookup in an annotation, a class's keywords, an `except` clause's type or a `raise`'s cause counts.
 - A `None` in a variable that nothing uses, in a script that nothing imports, doesn't cope.
 - A `try` copes only if its body just assigns or returns values. If the error comes from another

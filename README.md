@@ -233,6 +233,9 @@ It's shown at the call that names the setting, or else at the line of its `if` o
 `ZoneInfo("UTC")` is "a value that the script works out". A helper's `True` or `False` counts as made
 from the value if the value's words decide which it is.
 
+So is what a script puts in its own environment for an absent setting, as in
+`if "PORT" not in os.environ: os.environ["PORT"] = "25"`, but not what it puts there regardless of your value.
+
 These aren't defaults: `None`, a marker, anything after a stop, an early `return False` from a function
 that otherwise does its work and returns `True`, and a value that's only picked by testing the setting,
 as in `"test.csv" if mode == "test" else "real.csv"`. Nor is a result that only serves as the exit code,
@@ -342,6 +345,7 @@ The scripts in test/ compare the tool with what Python really does:
 | against_python.py | Whether each of 300 generated scripts fails, and whether the check says so |
 | with_imports.py | The same, for 120 programs whose scripts import each other |
 | types_and_defaults.py | The types, defaults, places, conflicts and refused values of 400 generated scripts |
+| own_defaults.py | Which values that a script puts in its own environment are defaults, and their places |
 | conditions.py | How each kind of test of a value comes out, on many texts |
 | parts.py | Which values can be split and unpacked |
 | absent.py, empty.py | Which uses of an absent setting, or of an empty default, raise an exception |

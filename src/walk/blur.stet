@@ -94,6 +94,7 @@ fn is_split_unknown(case: Case) -> Bool { case.is_split_off and case.shape is :u
 fn Walker.settle(edit self, mark: Int) {
   for place in Set.of(@written.split_off(mark)) {
     (object, name) = place
+    if @environments.has(object) { @note_own_default(object, name) }
     inside = @within(@slot(object, name), @path)
     if name != syntax.temporary and (is_mixed(inside) or @is_tangled(inside)) {
       noted = @note_defaults(inside)

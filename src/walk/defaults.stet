@@ -48,6 +48,23 @@ fn Walker.note_defaults(edit self, take value: Value) -> Value {
   blurred
 }
 
+// Wherever a script hasn't set a variable of its environment, that still has the setting's value.
+// So `if "A" not in os.environ: os.environ["A"] = "x"` gives a default as any other `if` would.
+fn Walker.note_own_default(edit self, entries: ObjectId, name: Str) {
+  var value = @within(@slot(entries, name), @path)
+  is_own = @coverage(value)
+  if is_own == @path or value.all(case => case.origin is not none) { return }
+  lookup = @seen.lookups.find_last_where(known => {
+    known.name == name and known.program == @program and not known.has_default
+  }) else return
+
+  is_kept = @without(@both(@path, @seen.is_set(name)), is_own)
+  @merge(edit value, [Case { when: is_kept, shape: :reading(lookup, []) }])
+  noted = @within(@note_defaults(value), is_own)
+  stored = @overwrite(@slot(entries, name), noted)
+  @objects[entries].slots[name] = stored
+}
+
 fn Walker.portions_of(edit self, value: Value) -> List<Portion> {
   var portions = List<Portion>()
   for case in value {

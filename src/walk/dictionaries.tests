@@ -53,3 +53,27 @@ test "a table of defaults may be merged with the environment" {
   expect defaults(source + "\nsend(c['A'])") == "'x' at 2"
   expect needs(source + "\nsend(c['A'], c['B'])") == "A optional; B required"
 }
+
+test "what a script fills in for an absent setting is a default" {
+  source = each(
+    "if 'A' not in os.environ:\n  os.environ['A'] = 'x'\nsend(os.environ['A'])",
+    "if not os.getenv('A'): os.environ.update(A='x')",
+    "if 'A' not in (e := os.environ.copy()): e['A'] = 'x'\nsend(e['A'])",
+    "try: os.environ['A']\nexcept KeyError: os.environ['A'] = 'x'",
+  )
+  expect defaults(source) == "'x' at 1"
+  expect defaults("if not os.getenv('A'): os.environ['A'] = f()")
+    == "a value that the script works out at 1"
+  expect defaults("if not os.getenv('A'): os.environ['A'] = os.getenv('B', 'x')")
+    == "the value of B at 1"
+}
+
+test "what it sets regardless of the setting isn't" {
+  change = each(
+    "os.environ['A'] = 'x'",
+    "if late(): os.environ['A'] = 'x'",
+    "if os.getenv('A') == 'old': os.environ['A'] = 'x'",
+    "try: os.environ['A'] = open('a.txt').read()\nexcept OSError: pass",
+  )
+  expect defaults("print(os.getenv('A'))\n{change}\nprint(os.getenv('A'))") == ""
+}

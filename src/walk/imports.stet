@@ -75,7 +75,7 @@ fn Walker.start_process(edit self, program: Int?) {
   @folder = []
   @moves = 0
   @options = Options { values: @add_object(Object { kind: :scope }) }
-  @supplied = @add_object(Object { kind: :dictionary })
+  @supplied = @new_environment()
 }
 
 // Whether the running code is in a script that was started, and not in one that was imported.

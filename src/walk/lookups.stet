@@ -34,9 +34,16 @@ fn is_only_environment(value: Value) -> Bool {
   not value.is_empty() and value.all(case => case.shape is :external(name) and is_environment(name))
 }
 
+// Returns a dictionary for what a script puts in its environment, or in a copy of it.
+fn Walker.new_environment(edit self) -> ObjectId {
+  id = @add_object(Object { kind: :dictionary })
+  @environments.add(id)
+  id
+}
+
 // Stands for `{**defaults, **os.environ, "A": "x"}`, which takes entries as `new_dictionary` does.
 fn Walker.copy_environment(edit self, entries: [(Value?, Value)]) -> Value {
-  id = @add_object(Object { kind: :dictionary })
+  id = @new_environment()
   for (key, value) in entries {
     if key is not none or not is_only_environment(value) {
       @escape(value)
@@ -130,6 +137,22 @@ fn Walker.supply(edit self, owner: Str, key: Value, value: Value) {
   }
 }
 
+// Stands for `os.environ.update(…)`.
+fn Walker.supply_all(edit self, owner: Str, arguments: Arguments) -> Value {
+  result = @call_unknown(arguments)
+  given = @add_object(Object { kind: :dictionary })
+  @update(given, entries_in(arguments))
+  for name, value in copy @objects[given].slots {
+    text = value.filter(case => case.shape is not :constant(:null))  // A None is already a fault.
+    _ = @only_where(@coverage(text), walker => {
+      walker.supply(owner, walker.constant(:text(name)), text)
+      []
+    })
+  }
+
+  result
+}
+
 // A program that sets a variable for another script may only be a test or a demo of it, so that
 // script may also run without.
 fn Walker.supplied_value(edit self, owner: Str, name: Str) -> Value {
@@ -191,7 +214,7 @@ fn Walker.call_environment(edit self, owner: Str, method: Str, arguments: Argume
       @supply(owner, key, value)
       value
     }
-    "update" => @call_unknown(arguments)
+    "update" => @supply_all(owner, arguments)
     "copy" => @copy_environment([(none, @certain(:external(owner)))])
     else => {
       @add_gap(:all_settings)

@@ -42,8 +42,9 @@ type Walker {
   program: Int? = none,  // the script that was started, as in a Lookup
   objects: List<Object> = [],
   scope: ObjectId = 0,
-  supplied: ObjectId = 0,              // what the running script has put in its own environment
-  suppliers: Map<Text, Text> = Map(),  // the program that set each of those, unless a module did
+  supplied: ObjectId = 0,               // what the running script has put in its own environment
+  environments: Set<ObjectId> = Set(),  // that, and what it has put in each copy
+  suppliers: Map<Text, Text> = Map(),   // the program that set each of those, unless a module did
   at: NodeId = 0,
   inputs: Set<Source> = Set(),  // what has gone into the current operation
   path: Condition = yes,
