@@ -813,3 +813,27 @@ test "a default that a script puts in its own environment is shown" with scenari
 
     """)
 }
+
+test "a part that a script can't convert is a problem" with scenarios {
+  a = """
+    import os
+    h, m = os.environ["SEND_AT"].split(":")
+    print(int(h), int(m))
+    host, port = os.environ["SERVER"].split(":")
+    print(host, int(port))
+    print(int(os.environ["START"].split(":")[0]))
+    first, last = os.environ["WINDOW"].split("-")
+    print(int(first), int(last))
+    """
+  files: List<(Str, [u8])> = [
+    ("f.env", "SEND_AT=9:30am\nSERVER=mail.example.org:587\nSTART=9am\nWINDOW=late\n"),
+    ("jobs/a.py", a),
+  ]
+  expect_report(files, "check f.env jobs", 1, """
+    Problem: line 1: SEND_AT has a part that has to be a whole number, for jobs/a.py:3.
+    Problem: line 3: START has a part that has to be a whole number, for jobs/a.py:6.
+    Problem: line 4: WINDOW has to have 2 parts, for jobs/a.py:7.
+    Checked 4 settings, and found 3 problems.
+
+    """)
+}
