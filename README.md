@@ -212,6 +212,15 @@ Parts aren't counted if the split is at any whitespace, or is of each item of a 
 through a variable, a `return` or a conversion. A test such as `":" in value` is understood, but
 `value.count(":") == 1` isn't, so a value that it would keep away from the split is still refused.
 
+A part that's unpacked into a name, or taken by a written-out index, has to suit what it's converted to. That
+goes for `split`, `rsplit`, `partition` and `rpartition`, and it doesn't change the setting's type:
+
+    Problem: line 1: SEND_AT has a part that has to be a whole number, for jobs/a.py:3.
+
+Tests of a part, and of `len(parts)`, are understood, except within each item of a list. A part isn't followed
+through a slice or a comprehension, as in `h, m = value.split(":")[:2]`. And you aren't told that your value
+has no part at an index, as with `SEND_AT=9` for `int(value.split(":")[1])`.
+
 ### Settings that are an option's default
 
 A script is taken to be started with no arguments. So after `p.add_argument("--port", type=int,
@@ -348,6 +357,7 @@ The scripts in test/ compare the tool with what Python really does:
 | own_defaults.py | Which values that a script puts in its own environment are defaults, and their places |
 | conditions.py | How each kind of test of a value comes out, on many texts |
 | parts.py | Which values can be split and unpacked |
+| converted_parts.py | Which values have a part that can't be converted |
 | absent.py, empty.py | Which uses of an absent setting, or of an empty default, raise an exception |
 | undefined.py | The same, for a variable or an attribute that's only assigned if the setting is set |
 | gathering.py | Which files stop a script that sorts, joins, counts or otherwise gathers what's missing |

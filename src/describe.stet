@@ -30,7 +30,16 @@ table order_words(order: Order) -> Str {
 
 fn fact_words(fact: Fact) -> Text {
   test = fact.test
-  subject = if test.steps.has(:length) { "the length of {test.name}" } else { test.name }
+  var subject = copy test.name
+  for step in test.steps {
+    match step {
+      :one_part(_, _, _) => subject = "a part of {subject}"
+      :count_parts(_) => subject = "the number of parts in {subject}"
+      :length => subject = "the length of {subject}"
+      else => {}
+    }
+  }
+
   state = match test.steps.last() else :strip {
     :exists => "set"
     :one_of(choices) => choice_words(choices)
@@ -39,7 +48,7 @@ fn fact_words(fact: Fact) -> Text {
     :ends_with(end) => "text that ends with {literal_words(:text(end))}"
     :contains(piece) => "text that contains {literal_words(:text(piece))}"
     :is_digits => "all digits"
-    :to_integer | :to_number | :length => "a number other than 0"
+    :to_integer | :to_number | :length | :count_parts(_) => "a number other than 0"
     :parse_boolean | :to_boolean | :parse_json => "on"
     :negate => "off"
     :lower
@@ -49,6 +58,8 @@ fn fact_words(fact: Fact) -> Text {
       | :replace(_, _)
       | :split(_)
       | :each_part
+      | :cut(_)
+      | :one_part(_, _, _)
       | :unpack(_, _, _) => "filled in"
   }
 

@@ -6,6 +6,7 @@ import ./trace { Trace, Use }
 
 // Returns what one chain of steps shows about a setting.
 fn clue(taken: [Step]) -> Kind? {
+  if steps.takes_apart(taken) { return none }
   conversion = try taken.first_where(step => step.is_conversion() or step is :split(_))
   match conversion {
     :split(separator) if taken.has(:to_integer) => :list(separator, :whole_numbers)

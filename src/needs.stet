@@ -358,7 +358,8 @@ pub fn conversions(edit seen: Trace, uses: [Use]) -> List<Conversion> {
     }
   }
 
-  found
+  // What's wrong with a whole value, such as its number of parts, is what gets reported.
+  found.sorted_by(conversion => steps.takes_apart(conversion.steps))
 }
 
 fn when_needed(edit seen: Trace, faults: Faults, name: Str) -> Condition {

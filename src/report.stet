@@ -5,6 +5,12 @@ import ./review { Finding, Flaw, Lack }
 import ./sheet { Setting, Sheet }
 import ./steps { Step }
 
+fn conversion_words(taken: [Step]) -> Text {
+  at = taken.find_last_where(step => step is :one_part(_, _, _))
+    else return "has to {expectation(taken)}"
+  "has a part that has to {expectation(taken[at..])}"
+}
+
 fn expectation(taken: [Step]) -> Text {
   is_list = taken.has(:each_part)
   match taken.first_where(step => step.is_conversion()) {
@@ -27,7 +33,7 @@ fn flaw_words(setting: Setting, flaw: Flaw) -> Text {
     }
     :wrong_type(at) => {
       conversion = setting.conversions[at]
-      "has to {expectation(conversion.steps)}, for {conversion.place}."
+      "{conversion_words(conversion.steps)}, for {conversion.place}."
     }
     :misread(at) =>
       "isn't spelled in a way that {setting.comparisons[at].place} understands. See the template."

@@ -127,3 +127,44 @@ test "unpacking a split doesn't change a setting's type" {
   split = "os.environ['A']." + each("split(':')", "split(':', 1)", "rsplit(':')")
   expect sheet_of("a, b = {split}").settings[0].kind == sheet_of("a = {split}").settings[0].kind
 }
+
+test "a part that can't be converted is reported at its conversion" {
+  (code, words) = each(
+    ("int(b)", "be a whole number"),
+    ("float(b.strip())", "be a number"),
+    ("json.loads(b)", "be JSON"),
+    ("distutils.util.strtobool(b)", "be yes or no"),
+    ("[int(n) for n in b.split(',')]", "be a list of whole numbers"),
+  )
+  source = each(
+    "a, b = os.environ['A'].split(':')\n\n{code}",
+    "def read(name):\n  b = os.environ[name].split(':')[1]\n  {code}\nread('A')",
+    "for item in os.environ['A'].split(';'):\n  a, b = item.split(':')\n  {code}",
+  )
+  expect checked(source, "A=1:hunter2")
+    == "Problem: line 1: A has a part that has to {words}, for a.py:3.\nChecked 1 setting, and found 1 problem.\n"
+  expect checked(source, "A=x:1").ends_with("found no problems.\n")
+}
+
+test "a wrong number of parts is the only problem" {
+  source = "int(os.environ['A'].split(':')[0])\na, b = os.environ['A'].split(':')\nint(a)"
+  expect checked(source, each("A=x", "A=x:y:z"))
+    == "Problem: line 1: A has to have 2 parts, for a.py:2.\nChecked 1 setting, and found 1 problem.\n"
+}
+
+test "what's done with a part changes neither the setting's type nor its defaults" {
+  read = each("os.getenv('A', '9:30')", "(os.getenv('A') or '9:30')")
+  split = "{read}." + each("split(':')", "split(':', 1)", "rsplit(':')")
+  code = each("int(a)", "open(a)", "a == 'yes'", "a in ('x', 'y')", "a.split(',')")
+  whole = sheet_of("send({split})").settings[0]
+  apart = sheet_of(each("a, b = {split}", "a = {split}[0]") + "\n{code}").settings[0]
+  expect apart.kind == whole.kind and apart.defaults == whole.defaults
+}
+
+test "a part may enable another setting" {
+  source = "scheme, _, host = os.environ['A'].partition(':')\nif scheme == 'tls': os.environ['B']"
+  expect checked(source, "A=plain:x").ends_with("found no problems.\n")
+  expect checked(source, "A=tls:x").starts_with("Problem: B needs a value")
+  expect describe.situation_words(sheet_of(source).settings[1].needs[0].when)
+    == "a part of A is \"tls\""
+}

@@ -6,6 +6,15 @@ import ./syntax { Literal }
 
 pub type Order = less | at_most | greater | at_least
 
+// A call of `split`, `rsplit`, `partition` or `rpartition`. The separator is as in `Step.split`,
+// and a negative `max_splits` is no limit.
+pub data Cut {
+  separator: Text,
+  max_splits: Int = -1,
+  is_from_end: Bool = false,
+  keeps_separator: Bool = false,
+}
+
 pub type Step =
   | exists
   | lower
@@ -29,6 +38,9 @@ pub type Step =
   | split(Text)  // at whitespace, if the separator is empty
   | each_part  // the steps after this apply to each part of a split
   | unpack(separator: Text, max_splits: Int, count: Int)  // a negative `max_splits` is no limit
+  | cut(Cut)  // any other split, which doesn't make the setting a list
+  | count_parts(Cut)
+  | one_part(Cut, index: Int, count: Int?)  // unknown if there isn't one, or there aren't `count`
 
 // Text can double at each step, so it's only worked out up to the most that Linux allows a
 // variable.
@@ -42,6 +54,11 @@ pub fn Step.is_tidying(self) -> Bool {
 // These raise an exception if they're given the wrong text.
 pub fn Step.is_conversion(self) -> Bool {
   self is :to_integer | :to_number | :parse_boolean | :parse_json | :unpack(_, _, _)
+}
+
+// Whether these steps take a value apart, so that they say nothing about the whole of it.
+pub fn takes_apart(steps: [Step]) -> Bool {
+  steps.any(step => step is :cut(_) | :count_parts(_) | :one_part(_, _, _))
 }
 
 pub fn Step.is_test(self) -> Bool {
@@ -120,6 +137,28 @@ pub fn parts(text: Str, separator: Str) -> List<Text> {
   text.split_text(separator).map(part => Text(part))
 }
 
+fn reversed(text: Str) -> Text {
+  var backward = ""
+  for c in reverse text.char_list() { backward.push_char(c) }
+  backward
+}
+
+fn Cut.parts_of(self, text: Str) -> List<Text> {
+  if @is_from_end {
+    forward = Cut { ..self, separator: reversed(@separator), is_from_end: false }
+    return forward.parts_of(reversed(text)).map(part => reversed(part)).reversed()
+  }
+
+  if @keeps_separator {
+    (before, some(after)) = text.cut_text(@separator) else return [Text(text), "", ""]
+    return [Text(before), copy @separator, Text(after)]
+  }
+
+  var all = parts(text, @separator)
+  if 0 <= @max_splits < all.size { all.push(all.split_off(@max_splits).join(@separator)) }
+  all
+}
+
 pub fn run(steps: [Step], value: Literal) -> Outcome {
   [first, ..] = steps else return :gives(value)
   if steps is [:split(separator), :each_part, ..] and value is :text(text) {
@@ -175,6 +214,12 @@ fn apply_to_text(step: Step, text: Str) -> Outcome {
       found = text.count(separator)
       splits = if max_splits < 0 { found } else { min(found, max_splits) }
       if splits + 1 == count { :unknown } else { :raises }
+    }
+    :count_parts(cut) => :gives(:integer(cut.parts_of(text).size))
+    :one_part(cut, index, count) => {
+      all = cut.parts_of(text)
+      if count is some(wanted) and wanted != all.size { return :unknown }
+      :gives(:text(all.get(if index < 0 { all.size + index } else { index }) else return :unknown))
     }
     :is_digits if text.is_ascii() =>
       answer(not text.is_empty() and text.bytes.all(byte => byte.is_digit()))

@@ -42,7 +42,7 @@ fn Walker.truth(edit self, value: Value) -> Condition fails TooComplex {
 
 // Tests that mean the same should share a variable, so the last steps are simplified first.
 fn Walker.truth_of_reading(edit self, lookup: LookupId, taken: [Step]) -> Condition {
-  if taken.any(step => step is :split(_) | :parse_json) { return @maybe() }
+  if taken.any(step => step is :split(_) | :cut(_) | :parse_json) { return @maybe() }
   earlier = taken.first_items(max(taken.size - 1, 0))
   match taken.last() {
     some(:to_boolean | :lower | :upper | :length) => @truth_of_reading(lookup, earlier)

@@ -70,7 +70,10 @@ fn Walker.portions_of(edit self, value: Value) -> List<Portion> {
   for case in value {
     if case.shape is :reading(lookup, taken) {
       is_test = taken.any(step => step.is_test())
-      portions.push(Portion { lookup, when: case.when, steps: taken, is_test })
+
+      // A default's own parts aren't further defaults, so a part counts as any other result does.
+      known = if steps.takes_apart(taken) { none } else { some(copy taken) }
+      portions.push(Portion { lookup, when: case.when, steps: known, is_test })
       continue
     }
 
@@ -223,7 +226,7 @@ fn Walker.add_defaults(edit self, lookup: LookupId, cases: [Case]) {
 
 // Returns the settings whose value a case is.
 fn Walker.settings_in(edit self, case: Case) -> List<LookupId> {
-  if case.shape is :reading(lookup, _) { [lookup] } else { @switches_in(case) }
+  if whole_reading(case) is some(lookup) { [lookup] } else { @switches_in(case) }
 }
 
 // Whether a case is the value of one of these settings, its default, or made up past its stop. In

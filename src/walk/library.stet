@@ -47,7 +47,7 @@ fn Walker.call_library(edit self, name: Str, arguments: Arguments) -> Value {
   }
 
   for case in arguments.get(0) else [] {
-    if case.shape is :reading(lookup, _) and expected_kind(owner, method) is some(kind) {
+    if whole_reading(case) is some(lookup) and expected_kind(owner, method) is some(kind) {
       @seen.lookups[lookup].hint = kind
     }
   }
@@ -164,7 +164,8 @@ fn is_tidying(method: Str, arguments: Arguments) -> Bool {
 }
 
 fn Walker.call_text_method(edit self, text: Case, method: Str, arguments: Arguments) -> Value {
-  @note_unpacking(text, method, arguments)
+  cut = cut_by(method, arguments)
+  if cut is some(known) { @note_unpacking(text, known) }
   if text_step(method, arguments.positional) is some(step) { return @apply_case(text, step) }
   if method == "format" { return @format_method(text, arguments) }
   if only_text([text]) == "" and @method_of_empty(text, method, arguments) is some(value) {
@@ -179,6 +180,7 @@ fn Walker.call_text_method(edit self, text: Case, method: Str, arguments: Argume
 
   @escape_case(text)
   unknown = @call_unknown(arguments)
+  if cut is some(known) and text.shape is :reading(_, _) { return @apply_case(text, :cut(known)) }
   if method == "join" { @join_items(arguments.get(0) else []) } else { unknown }
 }
 

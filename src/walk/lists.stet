@@ -128,7 +128,8 @@ fn Walker.unpack(edit self, targets: [Argument], value: Value) {
     if not is_exact { walker.escape_case(case) }
     for at, target in targets {
       (:plain(id) | :starred(id)) = target else panic("a list has no keywords")
-      walker.assign(id, made_from(if is_exact { items[at] } else { walker.unknown() }, sources))
+      item = if is_exact { items[at] } else { walker.unpacked_item(case, targets, at) }
+      walker.assign(id, made_from(item, sources))
     }
 
     []
@@ -141,6 +142,11 @@ fn Walker.item_at(edit self, list: Case, index: Value) -> Value {
     if @exact_items(list) is some(items)
         and items.get(if at < 0 { items.size + at } else { at }) is some(item) {
       return item
+    }
+
+    if @of_parts(list, cut => :one_part(cut, at, none)) is some(part) {
+      _ = @consume([[list]])
+      return part
     }
   }
 

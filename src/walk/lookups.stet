@@ -98,7 +98,13 @@ fn Walker.add_lookup(edit self, name: Str) -> LookupId {
 }
 
 fn Walker.add_use(edit self, lookup: LookupId, take taken: List<Step>) {
-  @add_use_at(@place_naming(@seen.lookups[lookup].name), lookup, taken)
+  place = if steps.takes_apart(taken) {
+    @place(@at)
+  } else {
+    @place_naming(@seen.lookups[lookup].name)
+  }
+
+  @add_use_at(place, lookup, taken)
 }
 
 fn Walker.add_use_at(edit self, take place: Place, lookup: LookupId, take taken: List<Step>) {

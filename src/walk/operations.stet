@@ -175,6 +175,7 @@ fn Walker.apply_case(edit self, case: Case, step: Step) -> Value {
       }
       :unknown => @certain(:unknown, case.origin)
     }
+    _ if step is :length and @of_parts(case, cut => :count_parts(cut)) is some(count) => count
     :reading(lookup, earlier) => {
       @add_use(lookup, earlier + [step])
       of_class(@certain(:reading(lookup, earlier + [step]), case.origin), class)

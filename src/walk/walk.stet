@@ -15,7 +15,7 @@ import ../logic { Condition, Logic, TooComplex, Variable, no, yes }
 import ../needs { Cause }
 import ../paths { Access, Change, Making, Product, Query, Route, Spelling, Visit, Want }
 import ../sheet { Default, Fallback, Gap, GapKind, Kind, Place, Reason }
-import ../steps { Order, Step }
+import ../steps { Cut, Order, Step }
 import ../syntax {
   Argument, Attempt, Bitwise, Class, Forest, Form, Function, Handler, Import, Literal, Loop, NodeId,
   Parameter, Relation,
