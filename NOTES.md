@@ -1,11 +1,10 @@
 # Notes
 
 ## Open questions about the spec
-- **Should a skipped script drop out even if one of my other scripts imports it?** Here it doesn't, since
-  it then runs, and rules 2 to 5 and 8 outrank `--skip`. That's also so if the import only may mean it, as
-  `import config` may mean old/config.py when there's no config.py around the importer.
-- **Is a path that goes to a library by position a problem, if the script tests for it and stops?** By
-  keyword it is. By position it's only a warning, since no answer was to change but for those warnings.
+- **Is a value a problem if it has no part at an index that a script takes?** Here it isn't, as with
+  `SEND_AT=9` for `int(value.split(":")[1])`, since a wrong number of parts was to get no new problem.
+- **Does starting a script with no arguments also settle the options that aren't from a setting?** Here it
+  doesn't, so a setting that only `--sms` would need is still asked for.
 
 ## Rules that must always hold
 1. Nothing that I wrote in my settings file is ever copied into a report, not even its number of parts.

@@ -107,9 +107,10 @@ You only get a warning if the script can get by:
   So it is if the script insists on a path that its use doesn't need, such as a database that must exist.
 - The value goes to another library by a keyword with "file" or "path" in it, and nothing is there.
 - It's the first argument of a library's function whose name starts with `read_` or `load_`, or has "file"
-  in it, as in `pandas.read_csv(sheet)`, and nothing is there. That's never more than a warning.
+  in it, as in `pandas.read_csv(sheet)`, and nothing is there.
 
-A value with `://` in it is a web address, and gets neither of those last two warnings.
+Those last two are also problems if the script tests for the path and stops. A value with `://` in it is a web
+address, and gets neither of their warnings.
 
 A path that can't be worked out gets a warning that it wasn't looked for. That's so of a default that
 isn't written out, a relative path that's joined to something unknown such as `__file__`, one that has

@@ -837,3 +837,22 @@ test "a part that a script can't convert is a problem" with scenarios {
 
     """)
 }
+
+test "a missing path that goes by position is a problem if the script stops without it"
+    with scenarios {
+  a = """
+    import os, sys, pandas
+    sheet = os.environ["SHEET"]
+    if not os.path.exists(sheet):
+        sys.exit("no sheet")
+    print(pandas.read_csv(sheet))
+    print(pandas.read_csv(os.environ["ROTA"]))
+    """
+  files: List<(Str, [u8])> = [("f.env", "SHEET=gone.csv\nROTA=gone.csv\n"), ("jobs/a.py", a)]
+  expect_report(files, "check f.env jobs --run-in jobs", 1, """
+    Problem: line 1: SHEET should be an existing file, for jobs/a.py:5.
+    Warning: line 2: ROTA should be an existing file, for jobs/a.py:6.
+    Checked 2 settings, and found 1 problem.
+
+    """)
+}

@@ -173,7 +173,7 @@ pub type Product = file | folder | folders
 pub data Making { spelling: Spelling, product: Product, visit: Visit }
 
 // How a path gets to its use. What another library does with one isn't known.
-pub type Route = known_use | by_keyword | by_position
+pub type Route = known_use | other_library
 
 // One visit to a line that uses a path. It's reported with the setting that has this `name`.
 // `if_missing` and `if_other_kind` are the parts of the visit where that would go uncaught.

@@ -212,19 +212,14 @@ fn Survey.is_refused(self, paths: Paths, query: Query, heeded: Set<Variable>) ->
 fn Survey.lack_of(self, paths: Paths, access: Access, sight: Sight) -> Lack? {
   claim if sight is :missing | :other_kind { result is some(:needed | :wanted) }
 
-  // A web address gets no warning, and what goes by position gets nothing worse than one.
+  // A web address gets no warning.
   claim if sight is :address { result is none or result is some(:needed) }
-  claim if access.route is :by_position and access.if_missing == no and access.if_other_kind == no {
-    result is not some(:needed | :insisted_on(_))
-  }
-
   claim if sight is :unknown { result is some(:insisted_on(_) | :not_looked_for) }
   claim every world: World {
     if @allows(paths, world) and is_fatal(access, sight, world) { result is some(:needed) }
   }
 
-  // One that goes by position only ever gets a warning, whatever the script's own tests say.
-  related = if access.route is :by_position { [] } else { @queries_about(paths, access) }
+  related = @queries_about(paths, access)
   heeded = Set.of(related.map(at => paths.queries[at].variable))
   refused = related.filter(at => @is_refused(paths, paths.queries[at], heeded))
   if sight is :address {

@@ -298,10 +298,18 @@ test "other functions, other arguments and the script's own functions get no war
   expect_of_a(code, "gone", [])
 }
 
-test "a path that goes by position neither makes a problem nor hides one" with scenarios {
-  tested = "os.path.isdir(a) or exit(1); read_csv(a)"
-  expect_of_a(tested, "gone", [no_file.replace("Problem", "Warning")])
-  expect_of_a(tested, each("letter.txt", "https://x.example"), [])
+test "a path that goes to a library is a problem if the script tests for it and stops"
+    with scenarios {
+  use = each("read_csv(a)", "load(path=a)")
+  tested = "os.path.exists(a) or {each("exit(1)", "exit()")}; {use}"
+  expect_of_a(tested, each("gone", "https://x.example"), [no_file])
+  expect_of_a(tested, "letter.txt", [])
+  expect_of_a("os.path.isdir(a) or exit(1); {use}", "gone", [no_file])
+  expect_of_a("os.path.isdir(a) or exit(1); {use}", "letter.txt", [no_folder])
+  expect_of_a("os.path.exists(a) and {use}", "gone", [no_file.replace("Problem", "Warning")])
+}
+
+test "a path that goes by position doesn't hide a problem" with scenarios {
   expect_of_a("read_csv(a)\nopen(a)", "gone", [no_file.replace(":2", ":3")])
 }
 

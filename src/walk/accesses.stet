@@ -229,9 +229,9 @@ fn Walker.add_access(edit self, spelling: Spelling, want: Want, may_fail: Bool, 
   }
 }
 
-fn Walker.hand_path_over(edit self, value: Value, route: Route) {
+fn Walker.hand_path_over(edit self, value: Value) {
   from_settings = value.filter(case => not @spelling_of(case).names().is_empty())
-  @access(from_settings, :anything, may_fail: false, route)
+  @access(from_settings, :anything, may_fail: false, route: :other_library)
 }
 
 // A library's function is taken to want a path first if its name suggests that.
@@ -239,7 +239,7 @@ fn Walker.hand_first_path_over(edit self, function: Str, arguments: Arguments) {
   if not @follows_paths { return }
   name = function.lower_ascii()
   if name.starts_with("read_") or name.starts_with("load_") or name.contains("file") {
-    @hand_path_over(arguments.get(0) else [], :by_position)
+    @hand_path_over(arguments.get(0) else [])
   }
 }
 
@@ -247,7 +247,7 @@ fn Walker.hand_first_path_over(edit self, function: Str, arguments: Arguments) {
 fn Walker.hand_paths_over(edit self, arguments: Arguments) {
   for label, value in arguments.keywords {
     if label.lower_ascii().contains("file") or label.lower_ascii().contains("path") {
-      @hand_path_over(value, :by_keyword)
+      @hand_path_over(value)
     }
   }
 
