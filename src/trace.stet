@@ -50,8 +50,9 @@ pub type Trace {
   pub uses: Map<Text, Set<Use>> = Map(),
   pub defaults: List<(LookupId, Default)> = [],
   pub faults: List<Fault> = [],
-  pub stops: Set<Stop> = Set(),             // those with an error
+  pub stops: Set<Stop> = Set(),  // those with an error
   pub replacements: Set<Variable> = Set(),  // each says whether a setting's value was replaced
+  pub guesses: List<Variable> = [],  // these aren't opaque, but no settings file decides them
   pub gaps: Set<Gap> = Set(),
   pub paths: Paths = Paths {},  // whose conditions are those of `logic`
 }
@@ -123,6 +124,17 @@ pub fn Trace.if_absent(edit self, condition: Condition, name: Str) -> Condition 
   }
 
   @logic.assume_false(condition, @variables_of(name))
+}
+
+// Returns where `condition` holds for some outcome of the guesses.
+pub fn Trace.without_guesses(edit self, condition: Condition) -> Condition {
+  claim if succeeds {
+    every run: Run {
+      if @allows(run) and run.world.has(condition) { run.world.has(result) }
+    }
+  }
+
+  @logic.forget(condition, @guesses)
 }
 
 pub fn Trace.tested_in(self, condition: Condition) -> List<Variable> {

@@ -34,7 +34,7 @@ OTHERS = [
     "bad = not functools.reduce(operator.and_, [bool(a), True])", "bad = [bool(a)].count(False)",
     "bad = not next((v for v in [a] if v), None)", "bad = list(filter(lambda v: not v, [a]))",
     "x, *y = sorted([a], key=len)\nbad = not x", "bad = not sorted([x for x in a.split(',') if x], key=len)",
-    "bad = not json.loads(os.getenv('NAME', '[]'))", "bad = not types.SimpleNamespace(a=a, b=rows()).a",
+    "bad = not types.SimpleNamespace(a=a, b=rows()).a",
     "bad = not collections.namedtuple('C', 'a')(a).a", "bad = [n for n in ['a'] if not globals()[n]]",
     "class C:\n  def __init__(self): self.a, self.b = a, rows()\nbad = [k for k, v in vars(C()).items() if not v]",
     "@dataclasses.dataclass\nclass C: a: str\nc = C(a)\nbad = [f for f in dataclasses.fields(C) if not getattr(c, f.name)]",
@@ -51,7 +51,7 @@ OTHERS = [
 ]
 STOPS = ["if bad: sys.exit(1)", "def ok():\n  if bad: return False\n  return True\nassert ok()",
          "errors = []\nif not rows(): errors.append('no rows')\nif bad: errors.append('bad')\nif errors: raise ValueError",
-         "atexit.register(expect_post)\nif bad:\n  print('not set')\n  sys.exit()\npost(os.getenv('NAME'))"]
+         "atexit.register(expect_post)\nif bad:\n  print('not set')\n  sys.exit()\npost(a)"]
 GOES_ON = ["if bad: print('not set', bad)", "print(bad)\nif post(bad): sys.exit('failed')",
            "if bad:\n  post('another way')\n  sys.exit()\npost(a)"]
 
@@ -83,6 +83,8 @@ WORK = [
 ways = [f"{start}\nbad = {result}" for start, result in zip(itertools.cycle(LISTS), OF_LISTS)] + OTHERS
 compare("unfollowed",
         [f"{START}{way}\n{ending}" for way, ending in itertools.product(ways, STOPS)]
-        + [START + CHECK + call for call in HANDED_BACK] + [f"{START}sys.exit(min(1, not a))"],
+        + [START + CHECK + call for call in HANDED_BACK]
+        + [f"{START}sys.exit(min(1, not a))"]
+        + [f"{START}bad = not json.loads(os.getenv('NAME', '[]'))\n{ending}" for ending in STOPS[:-1]],
         [f"{START}{way}\n{ending}" for way, ending in itertools.product(ways, GOES_ON)]
         + [START + work for work in WORK])

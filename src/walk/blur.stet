@@ -16,6 +16,7 @@ fn Walker.involves_settings(edit self, value: Value) -> Bool {
   everywhere = @project(@path)
   value.any(case => {
     case.origin is not none
+      or has_absences(case)
       or case.shape is :reading(_, _) | :built([_, ..])
       or (case.spelling is some(path) and not path.names().is_empty())
       or @project(case.when) != everywhere
@@ -110,6 +111,7 @@ fn Walker.settle(edit self, mark: Int) {
 // A long list stops keeping track of plain items that opaque tests decide on. One that a loop adds
 // to may hold any number of unknown items anyway.
 fn Walker.is_clutter(edit self, list: ObjectId, item: Value) -> Bool {
+  if @rests_on_guess(@path) { return false }
   is_unknown = item.all(case => case.shape is :unknown | :argument)
   if list < @objects_before_loop and is_unknown and not @involves_settings(item) { return true }
 

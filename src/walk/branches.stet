@@ -31,7 +31,7 @@ fn Walker.truth(edit self, value: Value) -> Condition fails TooComplex {
       :built(_) if case.is_filled => yes
       :function(_) => yes
       :object(_) => yes
-      else => @without(@maybe(), @doubt(case))
+      else => @without(@guess(case.absences), @doubt(case))
     }
 
     union = @either(union, @both(case.when, is_true))
@@ -155,7 +155,7 @@ fn Walker.is_equal(edit self, a: Case, b: Case) -> Value {
 }
 
 fn Walker.is_unknown_equal(edit self, case: Case, literal: Literal) -> Value {
-  if not @is_unknown_default(case) { return @unknown() }
+  if not @is_unknown_default(case) { return @unfollowed() }
   is_none = @doubt(case)
   @answer_about(case, if literal is :null { is_none } else { @without(@maybe(), is_none) })
 }

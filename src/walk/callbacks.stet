@@ -112,11 +112,14 @@ fn Walker.call_back(edit self, function: Callable) {
   entry = replace(edit @path, @maybe())
   outer_base = replace(edit @base, @path)
   outer_catchers = replace(edit @catchers, [])
-  inputs = copy @inputs
+  (inputs, work) = (copy @inputs, @endings.work.size)
+  operation = replace(edit @operation, Operation {})
   outer_objects = replace(edit @objects_before_loop, @objects.size)
   @escape(@call_function(function, Arguments { has_more: true }))
   @objects_before_loop = outer_objects
   @inputs = inputs
+  @operation = operation
+  if @endings.work.size > work { @operation.has_done_work = true }
   @path = entry
   @base = outer_base
   @catchers = outer_catchers

@@ -47,6 +47,7 @@ fn Walker.put(edit self, id: ObjectId, key: Value, value: Value) {
       return []
     }
 
+    walker.hold_absences(id, if walker.is_past_no_work() { case.absences } else { none })
     walker.lose_track(id)
     walker.consume([[case], value])
   })
@@ -73,6 +74,7 @@ fn Walker.put_all(edit self, id: ObjectId, source: Value) {
     }
 
     other = walker.dictionary_in(case) else {
+      walker.hold_absences(id, walker.absences_in_all([[case]]))
       walker.open_up(id, walker.path)
       return walker.consume([[case]])
     }
@@ -107,7 +109,7 @@ fn Walker.entry(edit self, id: ObjectId, key: Value) -> Value {
 
     is_changed = @maybe()
     found = @within(found, @without(yes, is_changed))
-    @merge(edit found, @within(@unknown(), is_changed))
+    @merge(edit found, @within(@unknown_item(id), is_changed))
   }
 
   found
@@ -131,7 +133,7 @@ fn Walker.required_entry(edit self, id: ObjectId, key: Value) -> Value {
   var found = @entry(id, key)
   is_absent = if @is_open(id) { no } else { @without(@path, @coverage(found)) }
   @merge(edit found, @only_where(is_absent, walker => walker.throw("KeyError", entry)))
-  @or_unknown(found)
+  @or_else(found, @unknown_item(id))
 }
 
 fn Walker.call_dictionary_method(
@@ -159,14 +161,14 @@ fn Walker.call_dictionary_method(
       @unknown()
     }
     else => {
-      @lose_track(id)
+      @lose_track_in_method(id)
       @call_unknown(arguments)
     }
   }
 }
 
 fn Walker.list_entries(edit self, id: ObjectId, with_keys: Bool) -> Value {
-  var entries = Contents { others: if @is_open(id) { @unknown() } else { [] } }
+  var entries = Contents { others: if @is_open(id) { @unknown_item(id) } else { [] } }
   for key, value in copy @objects[id].slots {
     pair = Contents { items: [@constant(:text(key)), value] }
     entries.items.push(if with_keys { @within(@new_list(pair), @coverage(value)) } else { value })

@@ -29,6 +29,7 @@ fn Walker.extend(edit self, list: ObjectId, contents: Contents) {
   @note_change(list)
   if not contents.others.is_empty() {
     @escape(contents.others)
+    @hold_absences(list, absences_of(contents.others))
     @open_up(list, @coverage(contents.others))
   }
 }
@@ -52,18 +53,28 @@ fn Walker.contents(edit self, value: Value) -> Contents {
   found.others = @each_case(value, (walker, case) => match case.shape {
     :object(id) if walker.objects[id].kind is :list | :dictionary => {
       found.items.append(walker.items_of(id).map(item => as_part_of(item, case)))
-      walker.within(walker.unknown(), walker.objects[id].open)
+      walker.within(walker.unknown_item(id), walker.objects[id].open)
     }
     :reading(_, [.., :split(_)]) => walker.apply_case(case, :each_part)
     :constant(:null) => walker.crash(case.origin, "TypeError")
     :argument => [case]
-    else => walker.consume([[case]])
+    else => walker.with_absences(walker.consume([[case]]), walker.absences_in_all([[case]]))
   })
 
   @take_in(value)
   found.others = made_from(found.others, @sources_of(value))
   if @follows_paths { @forget_work(edit found.others) }
   found
+}
+
+// Returns something that an open list or dictionary may hold.
+fn Walker.unknown_item(edit self, id: ObjectId) -> Value {
+  @with_absences(@unknown(), copy @objects[id].absences)
+}
+
+fn Walker.hold_absences(edit self, id: ObjectId, absences: Absences?) {
+  if @objects[id].open == no { @objects[id].absences = Absences() }
+  add_absences(edit @objects[id].absences, absences)
 }
 
 // The items of a default aren't further defaults.
@@ -126,9 +137,15 @@ fn Walker.unpack(edit self, targets: [Argument], value: Value) {
     items = walker.exact_items(case) else []
     is_exact = items.size == targets.size and targets.all(target => target is :plain(_))
     if not is_exact { walker.escape_case(case) }
+    absences = if is_exact { none } else { walker.absences_in_all([[case]]) }
     for at, target in targets {
       (:plain(id) | :starred(id)) = target else panic("a list has no keywords")
-      item = if is_exact { items[at] } else { walker.unpacked_item(case, targets, at) }
+      item = if is_exact {
+        items[at]
+      } else {
+        walker.with_absences(walker.unpacked_item(case, targets, at), absences)
+      }
+
       walker.assign(id, made_from(item, sources))
     }
 
@@ -167,7 +184,7 @@ fn Walker.call_list_method(edit self, list: ObjectId, method: Str, arguments: Ar
     }
     ("copy", []) => return @new_list(@contents(@certain(:object(list))))
     else => {
-      @lose_track(list)
+      @lose_track_in_method(list)
       for value in arguments.positional { @note_held(list, value) }
       _ = @call_unknown(arguments)
     }
@@ -183,6 +200,13 @@ fn Walker.lose_track(edit self, id: ObjectId) {
   @objects[id].items = items
   for key in @objects[id].slots.keys() { @store(id, key, []) }
   @open_up(id, @path)
+}
+
+// The same, where one of its own methods has changed it, or may have.
+fn Walker.lose_track_in_method(edit self, id: ObjectId) {
+  @hold_absences(id, @absences_in_all([@certain(:object(id))]))
+  add_absences(edit @objects[id].absences, @absences_deciding(@path, @base))
+  @lose_track(id)
 }
 
 fn Walker.escape_object(edit self, id: ObjectId) {
@@ -209,7 +233,7 @@ fn Walker.any_item(
   var found = if contents.others.is_empty() {
     no
   } else {
-    @both(@maybe(), @coverage(contents.others))
+    @both(@guess(absences_of(contents.others)), @coverage(contents.others))
   }
 
   for stored in contents.items {
@@ -227,7 +251,9 @@ fn Walker.is_filled(edit self, id: ObjectId) -> Condition {
 
 fn Walker.count(edit self, contents: Contents) -> Value {
   total = @add_up(contents.items.map(item => @one_where(@coverage(@blur(item)))))
-  if contents.others.is_empty() { total } else { @or_unknown(@within(total, @maybe())) }
+  if contents.others.is_empty() { return total }
+  absences = absences_of(contents.others)
+  @or_else(@within(total, @guess(absences)), @with_absences(@unknown(), absences))
 }
 
 fn Walker.is_item(edit self, wanted: Value, container: Case) -> Value {
@@ -262,7 +288,10 @@ fn Walker.map_items(edit self, function: Value, contents: Contents) -> Value {
 }
 
 fn Walker.map_item(edit self, function: Value, item: Value) -> Value {
-  @only_where(@coverage(item), walker => walker.call(function, Arguments { positional: [item] }))
+  outer = replace(edit @operation, Operation { operands: [function, item] })
+  value =
+    @only_where(@coverage(item), walker => walker.call(function, Arguments { positional: [item] }))
+  @keep_absences_of_call(value, method: none, replace(edit @operation, outer))
 }
 
 fn Walker.run_loop(edit self, repeat: Loop) -> Value {
@@ -284,7 +313,7 @@ fn Walker.run_loop(edit self, repeat: Loop) -> Value {
     }
 
     @repeatedly(walker => {
-      item = walker.within(contents.others, walker.maybe())
+      item = walker.within(contents.others, walker.guess(absences_of(contents.others)))
       left = walker.either(left, walker.run_turn(repeat, item))
     })
   }

@@ -112,7 +112,7 @@ fn Walker.call_unknown(edit self, arguments: Arguments) -> Value {
   }
 
   @note_worked_with()
-  @or_marker(@unknown(), arguments.get(1, "default") else arguments.get(2, "fallback"))
+  @or_marker(@unfollowed(), arguments.get(1, "default") else arguments.get(2, "fallback"))
 }
 
 fn Walker.attribute(edit self, owner: Value, name: Str) -> Value {

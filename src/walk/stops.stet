@@ -63,7 +63,7 @@ fn Walker.exit(edit self, code: Value) -> Value {
   @each_case(code, (walker, case) => {
     match case.shape {
       _ if is_success(case) => walker.path = no
-      :unknown | :argument => walker.add_stop_perhaps(base)
+      :unknown | :argument => walker.add_stop_perhaps(base, case)
       else => walker.add_stop(base)
     }
 
@@ -71,8 +71,8 @@ fn Walker.exit(edit self, code: Value) -> Value {
   })
 }
 
-fn Walker.add_stop_perhaps(edit self, base: Condition) {
-  whole = replace(edit @path, @maybe())
+fn Walker.add_stop_perhaps(edit self, base: Condition, code: Case) {
+  whole = replace(edit @path, @guess(if @is_past_no_work() { code.absences } else { none }))
   @add_stop(base)
   @path = whole
 }

@@ -41,7 +41,7 @@ fn Walker.to_text(edit self, value: Value) -> Value fails TooComplex {
       )
     }
     :external(_) => walker.consume([[case]])
-    else => walker.unknown()
+    else => walker.unfollowed()
   })
 }
 
@@ -89,6 +89,7 @@ fn Walker.mix(edit self, cases: [Case]) -> Value {
     }
   }
 
+  @operation.is_followed = false
   @certain(:built(when_none.map((lookup, when) => Ingredient { lookup, when_none: when })))
 }
 

@@ -25,6 +25,7 @@ type Case {
   is_no_number: Bool = false,  // it's the script's own None, in place of a setting's number
   is_filled: Bool = false,     // it's built text that can't be empty
   spelling: Spelling? = none,  // how it was made as a path, if its shape doesn't say
+  absences: Absences? = none,  // those that an unknown value keeps, or none if it's from work
   // those that stand in for a result, in the value that it's from
   defaults: Set<DefaultId> = Set(),
 }
@@ -44,6 +45,7 @@ type Object {
   depth: Int = 0,  // the opaque depth of the path that made a list
   is_shuffled: Bool = false,  // a list's items may be in another order
   open: Condition = no,  // where it may hold more than is known
+  absences: Absences? = none,  // those of what it holds that isn't known, as in a Case
   escaped: Condition = no,  // where all that it now holds has escaped
   bases: List<ObjectId> = [],  // an instance's class, or a class's bases
   fields: List<Text> = [],  // a class's annotated attributes
@@ -78,6 +80,7 @@ fn Walker.merge(edit self, edit value: Value, take more: Value) {
       some(at) => {
         value[at].sources = @joined_sources(value[at], case)
         value[at].defaults.add_all(case.defaults)
+        add_absences(edit value[at].absences, case.absences)
         value[at].when = @either(value[at].when, case.when)
         if value[at].identity != case.identity { value[at].identity = none }
       }
@@ -210,5 +213,5 @@ fn Walker.escape_case(edit self, case: Case) {
 fn Walker.consume(edit self, operands: [Value]) -> Value {
   @note_risk(@path)
   for operand in operands { @escape(operand) }
-  @unknown()
+  @unfollowed()
 }

@@ -9,7 +9,7 @@
 part values, lookups, operations, library, branches, stops, text, functions
 part lists, dictionaries, classes, exceptions, imports, leftovers, blur, defaults, markers
 part builtins, sources, switches, callbacks, empty, endings, unpacking, exit_codes
-part spellings, accesses, queries, options, dormant, gathering
+part spellings, accesses, queries, options, dormant, gathering, unfollowed
 
 import ../logic { Condition, Logic, TooComplex, Variable, no, yes }
 import ../needs { Cause }
@@ -47,6 +47,8 @@ type Walker {
   suppliers: Map<Text, Text> = Map(),   // the program that set each of those, unless a module did
   at: NodeId = 0,
   inputs: Set<Source> = Set(),  // what has gone into the current operation
+  operation: Operation = Operation {},
+  guessed: Map<Variable, Absences> = Map(),
   path: Condition = yes,
   base: Condition = yes,  // the path before the tests that would be to blame for a stop here
   first_chance: Variable = 0,  // as in a Stop
@@ -129,6 +131,7 @@ fn walk_with(
   }
 
   if follows_paths { walker.find_dead_ends() } else { walker.judge_endings() }
+  walker.judge_guesses()
   walker.drop_exit_codes()
   walker.report_left_out()
   found = walker.find_markers()
@@ -178,9 +181,15 @@ fn Walker.evaluate(edit self, id: NodeId) -> Value fails TooComplex {
   outer = replace(edit @at, id)
   mark = @written.size
   outer_inputs = replace(edit @inputs, Set())
+  outer_operation = replace(edit @operation, Operation {})
   var value = @evaluate_form(id)
   inputs = replace(edit @inputs, outer_inputs)
-  if is_operation(@forest.nodes[id].form) { value = made_from(value, inputs) }
+  operation = replace(edit @operation, outer_operation)
+  if is_operation(@forest.nodes[id].form) {
+    value = made_from(value, inputs)
+    if not operation.is_followed { value = @keep_absences(value, id, operation) }
+  }
+
   is_at_top = @forest.scripts[@forest.nodes[id].script] == :tree(outer)
   if is_at_top
       or @forest.nodes[id].form is :branch(_, _, _) | :repeat(_) | :attempt(_) | :call(_, _) {
@@ -201,6 +210,7 @@ fn Walker.evaluate(edit self, id: NodeId) -> Value fails TooComplex {
   blurred = @blur(value)
   if is_operation(@forest.nodes[outer].form) {
     for case in blurred { add_sources(edit @inputs, case) }
+    @operation.operands.push(blurred)
   }
 
   if @involves_settings(blurred) { @sightings += 1 }

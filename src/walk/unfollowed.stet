@@ -1,0 +1,287 @@
+// A safety net for operations that the walk doesn't follow, such as `missing[:3]`. If Python works
+// out a result by itself, from something that shows a setting to be absent, the result keeps that
+// absence. A test of the result is then a guess, and if a guess can stop the script, the setting is
+// required. What a library has worked on, or been mixed with, is the outcome of work, and keeps
+// none.
+part of walk
+
+// Under this condition, a value is different because this setting is absent.
+type Absence { name: Text, when: Condition }
+
+type Absences = Set<Absence>
+
+// The operation that's being evaluated. A call's first operand is its function, or its receiver.
+type Operation { operands: List<Value> = [], is_followed: Bool = true, has_done_work: Bool = false }
+
+// Returns the result of an operation that isn't followed.
+fn Walker.unfollowed(edit self) -> Value {
+  @operation.is_followed = false
+  @unknown()
+}
+
+fn may_keep_absences(case: Case) -> Bool { case.shape is :unknown | :argument | :built(_) }
+
+fn has_absences(case: Case) -> Bool { case.absences?.is_empty() == false }
+
+// Allows for one more thing that a value may be or hold. None is the outcome of work, and counts
+// only while there's no absence to keep.
+fn add_absences(edit all: Absences?, more: Absences?) {
+  if more is none and all?.is_empty() == true { all = none }
+  added = more else return
+  if edit all is some(known) { known.add_all(added) } else if not added.is_empty() { all = added }
+}
+
+// Whether a library's function only works out a value from those that it's given.
+fn only_computes(function: Str) -> Bool {
+  match function.cut('.') {
+    ("os", some(rest)) => rest is "path.basename" | "path.dirname" | "path.expanduser"
+      | "path.expandvars" | "path.join" | "path.split" | "path.splitext" | "fspath"
+    ("urllib", some(rest)) => rest.starts_with("parse.")
+    ("email", some(rest)) => rest.starts_with("utils.")
+    (first, _) => first is "abs" | "all" | "any" | "bool" | "bytes" | "dict" | "dir" | "divmod"
+      | "enumerate" | "filter" | "float" | "format" | "frozenset" | "getattr" | "hasattr" | "int"
+      | "iter" | "len" | "list" | "map" | "max" | "min" | "next" | "range" | "repr" | "reversed"
+      | "round" | "set" | "sorted" | "str" | "sum" | "tuple" | "vars" | "zip" | "ast" | "base64"
+      | "collections" | "copy" | "dataclasses" | "functools" | "heapq" | "itertools" | "json"
+      | "math" | "operator" | "pprint" | "re" | "shlex" | "statistics" | "string" | "textwrap"
+      | "types"
+  }
+}
+
+// Whether this is a method of Python's own text or collections, that only answers about them.
+fn only_answers(method: Str) -> Bool {
+  only_converts(method)
+    or method.starts_with("is")
+    or method is "copy" | "count" | "decode" | "difference" | "elements" | "empty" | "encode"
+      | "find" | "format" | "get" | "getvalue" | "group" | "groups" | "index" | "intersection"
+      | "items" | "keys" | "most_common" | "partition" | "pop" | "qsize" | "removeprefix"
+      | "removesuffix" | "replace" | "rpartition" | "rsplit" | "swapcase" | "total" | "union"
+      | "values" | "_asdict"
+}
+
+// Whether it's work to call a case, or else this method of it.
+fn Walker.is_work(self, callee: Case, method: Str?) -> Bool {
+  match callee.shape {
+    :external(name) => not only_computes(if method is some(own) { "{name}.{own}" } else { name })
+    :object(id) => @objects[id].kind is not :list | :dictionary
+    :function(_) => true
+    :unknown | :argument => has_absences(callee) and not only_answers(method else "")
+    :constant(_) | :reading(_, _) | :built(_) => false
+  }
+}
+
+// Gives the result of a node's operation the absences that went into it.
+fn Walker.keep_absences(edit self, value: Value, id: NodeId, take operation: Operation) -> Value {
+  forest = @forest
+  form = forest.nodes[id].form
+  if form is :call(callee, _) {
+    method: Str? = if forest.nodes[callee].form is :attribute(_, name) { name } else { none }
+    return @keep_absences_of_call(value, method, operation)
+  }
+
+  // An empty text leaves no mark on the text that it's joined to.
+  if form is :plus(_, _) | :formatted(_) {
+    for edit operand in operation.operands {
+      for edit case in operand {
+        if is_empty_default(case) { case.shape = :constant(:text(" ")) }
+      }
+    }
+  }
+
+  @with_absences(value, @absences_in_all(operation.operands))
+}
+
+fn Walker.keep_absences_of_call(
+  edit self,
+  value: Value,
+  method: Str?,
+  take operation: Operation,
+) -> Value {
+  edit callee = operation.operands.first() else return value
+  if operation.is_followed or operation.has_done_work { return value }
+  if callee.any(case => @is_work(case, method)) { return value }
+  if callee.all(case => case.shape is :external(_)) { callee.clear() }
+  @with_absences(value, @absences_in_all(operation.operands))
+}
+
+fn Walker.with_absences(edit self, value: Value, absences: Absences?) -> Value {
+  var marked = copy value
+  for edit case in marked {
+    if not may_keep_absences(case) { continue }
+    reach = @project(case.when)
+    var kept = Absences()
+    for absence in absences else return value {
+      when = @both(absence.when, reach)
+      if when != no { kept.add(Absence { ..absence, when }) }
+    }
+
+    case.absences = kept
+  }
+
+  marked
+}
+
+// Returns none if any of these is the outcome of work.
+fn Walker.absences_in_all(edit self, operands: [Value]) -> Absences? {
+  if @follows_paths { return none }
+  var all = Absences()
+  for operand in operands {
+    var opened = Set<ObjectId>()
+    all.add_all(try @absences_in(@within(operand, @path), edit opened))
+  }
+
+  all
+}
+
+// Returns the absences that show in a value, or in anything that it holds.
+fn Walker.absences_in(edit self, value: Value, edit opened: Set<ObjectId>) -> Absences?
+    fails TooComplex {
+  var found: Absences? = Absences()
+  for case in value {
+    own: Absences? = match case.shape {
+      :unknown | :argument | :built(_) => case.absences
+      :external(name) => if only_computes(name) { Absences() } else { none }
+      :constant(literal) if @may_show_absence(case, literal) => @absences_deciding(case.when, @path)
+      :object(id) if not opened.has(id) => @absences_held(case, id, edit opened)
+      else => Absences()
+    }
+
+    add_absences(edit found, own)
+  }
+
+  add_absences(edit found, @absences_deciding_item(value))
+  found
+}
+
+// A real default doesn't, and nor does a text that's only picked by a test.
+fn Walker.may_show_absence(self, case: Case, literal: Literal) -> Bool {
+  lookup = case.origin else return literal is not :text(_) or literal == :text("")
+  match literal {
+    :null | :text("") | :boolean(_) => not @seen.lookups[lookup].has_default
+    :integer(0) => not @has_real_default(lookup)
+    else => false
+  }
+}
+
+fn Walker.has_real_default(self, lookup: LookupId) -> Bool {
+  @seen.defaults.any(((id, default)) => id == lookup and default.fallback != :literal(:text("")))
+}
+
+fn Walker.absences_held(
+  edit self,
+  holder: Case,
+  id: ObjectId,
+  edit opened: Set<ObjectId>,
+) -> Absences? {
+  opened.add(id)
+  var found = if @is_open(id) { copy @objects[id].absences } else { some(Absences()) }
+  bases = @objects[id].bases.map(base => @certain(:object(base)))
+  for stored in @objects[id].items + @objects[id].slots.values() + bases {
+    item = as_part_of(@within(stored, holder.when), holder)
+    add_absences(edit found, @absences_in(item, edit opened))
+  }
+
+  found
+}
+
+// Returns the absences that decide whether an item is in its list.
+fn Walker.absences_deciding_item(edit self, item: Value) -> Absences {
+  if item.all(case => case.origin is not none) { return Absences() }  // It's part of a default.
+  is_there = @coverage(item)
+  var found = @absences_deciding(is_there, @path)
+  for case in item {
+    :reading(lookup, taken) = case.shape else continue
+    if not taken.has(:each_part) or @has_real_default(lookup) { continue }
+    name = copy @seen.lookups[lookup].name
+    found.add(Absence { name, when: @without(@project(@path), @seen.is_set(name)) })
+  }
+
+  found
+}
+
+// Returns the absences that decide whether `part` of `whole` holds.
+fn Walker.absences_deciding(edit self, part: Condition, whole: Condition) -> Absences {
+  if part == whole { return Absences() }
+  @absences_behind(part, whole).union(@absences_behind(@without(whole, part), whole))
+}
+
+// Returns the absences that lead to `part` of `whole`. There are none if the script may also get
+// there with all filled in, so `not sms or token` doesn't call for SMS.
+fn Walker.absences_behind(edit self, part: Condition, whole: Condition) -> Absences {
+  (inside, all) = (@project(part), @project(whole))
+  var found = Absences(), all_filled = all
+  if inside == all or @follows_paths { return found }
+  settings = @seen.names_in(inside)
+  for name in settings {
+    narrower = @both(all_filled, @seen.has_value(name, "word"))
+    if narrower != no { all_filled = narrower }
+  }
+
+  if @both(inside, all_filled) != no { return found }
+  for name in settings {
+    elsewhere = @both(@without(all, inside), @seen.has_value(name, "word"))
+    is_mended = @seen.logic.forget(elsewhere, @seen.variables_of(name))
+    when = @both(@without(inside, @seen.is_set(name)), is_mended)
+    if when != no and @seen.lookups.any(lookup => lookup.name == name and not lookup.has_default) {
+      found.add(Absence { name, when })
+    }
+  }
+
+  found
+}
+
+// Returns a part of the path, as `maybe` does, for a test of something that has these absences.
+// A guess isn't opaque, so it's never blurred with the outcome of work.
+fn Walker.guess(edit self, absences: Absences?) -> Condition {
+  lost = absences else return @maybe()
+  if lost.is_empty() { return @maybe() }
+  variable = @seen.logic.add_variable(is_opaque: false)
+  @seen.guesses.push(variable)
+  @guessed[variable] = lost
+  @both(@path, @seen.logic.holds(variable))
+}
+
+fn Walker.rests_on_guess(self, condition: Condition) -> Bool {
+  not @guessed.is_empty() and @seen.logic.support(condition).any(variable => @guessed.has(variable))
+}
+
+// Returns the absences of whichever of these cases.
+fn absences_of(value: Value) -> Absences? {
+  var all: Absences? = Absences()
+  for case in value { add_absences(edit all, case.absences) }
+  all
+}
+
+// Whether the script gets here whatever comes of its work.
+fn Walker.is_past_no_work(self) -> Bool { @seen.logic.opaque_depth(@path) == 0 }
+
+// These faults come last, so that a fault that was followed is the one that's shown.
+fn Walker.judge_guesses(edit self) {
+  if @guessed.is_empty() { return }
+  for stop in @seen.stops.keys() {
+    @run_job(stop.place, walker => walker.blame_absences(stop, ending: none))
+  }
+
+  for ending in copy @endings.found {
+    @run_job(ending.stop.place, walker => walker.blame_absences(ending.stop, ending))
+  }
+}
+
+fn Walker.blame_absences(edit self, stop: Stop, ending: Ending?) {
+  if not @rests_on_guess(stop.path) { return }
+  for cause in needs.causes_of(edit @seen, stop) {
+    variables = cause.cube.map(pair => pair.0)
+    guesses = variables.filter(variable => @guessed.has(variable))
+    last = guesses.max() else continue
+
+    // Something else has to go wrong after the guess, such as a request.
+    if variables.any(variable => variable > last and not @seen.tests.has(variable)) { continue }
+    way = @both(stop.path, @seen.logic.of_cube(cause.cube))
+    reach = if ending is some(early) { @idle_on(way, guesses, early) } else { @project(way) }
+    reason: Reason = if ending is none { :stops } else { :ends_early }
+    for Absence { name, when } in guesses.flat_map(guess => @guessed[guess].keys()) {
+      if ending is some(early) and not @would_use(name, early) { continue }
+      @seen.faults.push(Fault { name, when: @both(when, reach), place: stop.place, reason })
+    }
+  }
+}
