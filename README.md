@@ -201,6 +201,37 @@ And a setting is still called optional in these cases:
   in the setting's place earlier, if only to print it. That's taken for the default that it's testing.
 - It's a function with another name that returns, even under `sys.exit(run())`.
 
+### Where a setting can't be followed
+
+The tool follows a setting through the usual ways of gathering what's missing, such as `sort`, `join`, `sum`,
+`&=` and `zip`. For the rest it has one rule. **If Python itself works out a value from an absent setting,
+and a test of that value can stop the script or make it give up, the setting is required:**
+
+    missing = [n for n in ("USER", "TOKEN") if not os.getenv(n)]
+    if missing[:3]: sys.exit(1)
+
+"Python itself" is its operators, its built-in functions, the methods of its text and collections, generators,
+and the parts of its library that only compute, such as `itertools`, `collections`, `re`, `json` and
+`urllib.parse`. The value may come from an empty default, from a True, a False or a count that depends on
+whether the setting is there, or from a list that does. Printing it, or stopping because a request or other
+work failed, leaves the setting optional.
+
+The rule doesn't know what the value means, so you may be asked for more than you need:
+- It doesn't know which way the test goes. So `if cc.count("@") > 1: sys.exit(1)` requires CC, if its default is "".
+- Every such setting that went into the value is required, even if the script only tests one of them.
+
+And these are its limits, where a setting is still called optional:
+- What any other library makes of a value is taken for the outcome of work, as with `validators.url(url)` or
+  `Path(folder).name`. So is a value that's worked out together with such an outcome, as in `rows + extra[:3]`.
+- The stop also takes something later that the tool can't know, as in `if missing[:3] and not quiet()`. A count
+  that's kept in a loop over unknown items is like that.
+- The setting has a default that isn't empty, or its empty default is first joined to other text.
+- It's the fallback for something unknown, as in `args.token or os.getenv("TOKEN", "")`, and the script
+  gathers its absence in one list with the failures of its work.
+- A library hands it to one of the script's functions, other than by `args=`, `kwargs=`, `partial`, `submit`,
+  `register` or `do`.
+- It's put in a library's object, and read back under another name or by another method.
+
 ### Values with several parts
 
 If a value is split at a written-out separator and unpacked straight into a fixed number of names, as in
@@ -337,6 +368,7 @@ functions that may be asked about the file, so a new one can't be used until it'
   read more. That includes which links to list, telling a marker from a default, whether an empty
   default is in use, and working out `isinstance`.
 - Whether a stop depends on a setting, whether it's certain, and which setting is to blame.
+- Which values keep a setting's absence where it can't be followed.
 - Whether a script gives up for lack of a setting. Once that's found, it counts as a lookup that fails.
 - Finding the uses of paths, working out each path, and looking for it. So is what's made first, whether
   a script carries on or stops without a path, and that each is reported once and in order.
@@ -362,6 +394,7 @@ The scripts in test/ compare the tool with what Python really does:
 | absent.py, empty.py | Which uses of an absent setting, or of an empty default, raise an exception |
 | undefined.py | The same, for a variable or an attribute that's only assigned if the setting is set |
 | gathering.py | Which files stop a script that sorts, joins, counts or otherwise gathers what's missing |
+| unfollowed.py | That a setting is needed if its absence goes through operations that aren't followed, to a stop |
 | options.py | Which files stop a script that takes a setting as an option's default |
 | replacing.py | That a setting is needed if a `try` that would replace it fails |
 | exits.py, dropped_work.py | Which ways of exiting, and of catching an error, leave the work undone |

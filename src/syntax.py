@@ -308,6 +308,11 @@ class Lowering(ast.NodeVisitor):
     def visit_IfExp(self, node):
         return self.add(Form.branch(*self.each([node.test, node.body, node.orelse])))
 
+    def visit_Yield(self, node):
+        return self.add(Form.yielded(self.visit(node.value) if node.value else self.constant(None)))
+
+    visit_YieldFrom = visit_Yield
+
     def visit_NamedExpr(self, node):
         return self.add(Form.assignment([self.visit(node.target)], self.visit(node.value)))
 

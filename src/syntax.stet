@@ -90,6 +90,7 @@ pub type Form =
   | repeat(Loop)
   | attempt(Attempt)  // a `try`, or a `with suppress(…)`
   | leave_function(NodeId)
+  | yielded(NodeId)
   | leave_loop
   | next_turn
   | throw(exception: Text)

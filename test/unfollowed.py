@@ -46,14 +46,16 @@ OTHERS = [
     "c = collections.Counter()\nif not a: c['missing'] += 1\nbad = c['missing']",
     "out = io.StringIO()\nif not a: out.write('NAME')\nbad = out.getvalue()",
     "c = collections.UserDict()\nc['a'] = a\nbad = not c['a']",
-    "import argparse\np = argparse.ArgumentParser()\np.add_argument('--a')\nargs = p.parse_args()\n"
-    "args.a = args.a or a\nbad = not args.a",
 ]
 STOPS = ["if bad: sys.exit(1)", "def ok():\n  if bad: return False\n  return True\nassert ok()",
          "errors = []\nif not rows(): errors.append('no rows')\nif bad: errors.append('bad')\nif errors: raise ValueError",
          "atexit.register(expect_post)\nif bad:\n  print('not set')\n  sys.exit()\npost(a)"]
 GOES_ON = ["if bad: print('not set', bad)", "print(bad)\nif post(bad): sys.exit('failed')",
            "if bad:\n  post('another way')\n  sys.exit()\npost(a)"]
+
+# README.md has a limit for a fallback like this one, if it's gathered with the failures of work.
+FALLBACK = ("import argparse\np = argparse.ArgumentParser()\np.add_argument('--a')\nargs = p.parse_args()\n"
+            "args.a = args.a or a\nbad = not args.a")
 
 # A library calls these functions, and hands the setting back.
 CHECK = "def job(b, token):\n  if not token: raise ValueError\n"
@@ -84,7 +86,8 @@ ways = [f"{start}\nbad = {result}" for start, result in zip(itertools.cycle(LIST
 compare("unfollowed",
         [f"{START}{way}\n{ending}" for way, ending in itertools.product(ways, STOPS)]
         + [START + CHECK + call for call in HANDED_BACK]
+        + [f"{START}{FALLBACK}\n{ending}" for ending in STOPS if "errors" not in ending]
         + [f"{START}sys.exit(min(1, not a))"]
         + [f"{START}bad = not json.loads(os.getenv('NAME', '[]'))\n{ending}" for ending in STOPS[:-1]],
-        [f"{START}{way}\n{ending}" for way, ending in itertools.product(ways, GOES_ON)]
+        [f"{START}{way}\n{ending}" for way, ending in itertools.product([*ways, FALLBACK], GOES_ON)]
         + [START + work for work in WORK])

@@ -28,7 +28,8 @@ fn Walker.involves_settings(edit self, value: Value) -> Bool {
 fn Walker.blur(edit self, value: Value) -> Value {
   inside = @within(value, @path)
   if inside is [only] and only.when == @path { return inside }
-  if @involves_settings(inside) and not @is_tangled(inside) { return inside }
+  matters = @involves_settings(inside) or inside.any(case => @rests_on_guess(case.when))
+  if matters and not @is_tangled(inside) { return inside }
   everywhere = @project(@path)
 
   // Which case came from which source is blurred too, or one might seem to be another's default.

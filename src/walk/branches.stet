@@ -28,7 +28,7 @@ fn Walker.truth(edit self, value: Value) -> Condition fails TooComplex {
         @truth_of_reading(lookup, taken)
       }
       :object(id) if @objects[id].kind is :list | :dictionary => @is_filled(id)
-      :built(_) if case.is_filled => yes
+      _ if case.is_true => yes
       :function(_) => yes
       :object(_) => yes
       else => @without(@guess(case.absences), @doubt(case))
@@ -113,7 +113,14 @@ fn Walker.short_circuit(edit self, left: NodeId, right: NodeId, keeps_true: Bool
   is_true = @truth(first)
   kept = if keeps_true { is_true } else { @without(@path, is_true) }
   var value = @within(first, kept)
-  @merge(edit value, @only_where(@without(yes, kept), walker => walker.evaluate(right)))
+  second = @only_where(@without(yes, kept), walker => walker.evaluate(right))
+
+  // After `token = args.token or os.getenv("TOKEN")`, only the setting can leave it false.
+  if keeps_true and @involves_settings(second) {
+    for edit case in value { case.is_true = case.is_true or case.shape is :unknown }
+  }
+
+  @merge(edit value, second)
   value
 }
 

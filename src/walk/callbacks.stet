@@ -9,8 +9,8 @@ fn only_wraps(forest: Forest, decorator: NodeId) -> Bool {
   match forest.nodes[decorator].form {
     :call(callee, _) => only_wraps(forest, callee)
     :attribute(_, name) | :variable(name) => name is "cache" | "lru_cache" | "cached" | "wraps"
-      | "contextmanager" | "asynccontextmanager" | "retry" | "on_exception" | "setter"
-      | "abstractmethod" | "overload" | "override" | "final"
+      | "contextmanager" | "asynccontextmanager" | "retry" | "on_exception" | "abstractmethod"
+      | "overload" | "override" | "final"
     else => false
   }
 }
@@ -106,8 +106,36 @@ fn Walker.run_definition(edit self, definition: Definition, is_unused: Bool) {
   @is_in_unused_helper = false
 }
 
+// Returns the function that a library is given, with the arguments that it's to hand back, as in
+// `Thread(target=job, args=(token,))` and `partial(job, token)`.
+fn Walker.job_in(edit self, arguments: Arguments) -> (Callable, Arguments)? {
+  all = arguments.positional + arguments.keywords.values()
+  at = try all.find_where(value => value is [Case { shape: :function(_), .. }])
+  :function(job) = all[at][0].shape else panic("it was found by its shape")
+  var given = Arguments { has_more: true }
+  if called_name(@forest, @at) is "partial" | "do" | "submit" | "register" {
+    positional = arguments.positional.last_items(max(arguments.positional.size - at - 1, 0))
+    given = Arguments { ..arguments, positional, has_more: true }
+  }
+
+  if arguments.keywords.get("args") is some([list]) { given.positional = try @exact_items(list) }
+  if arguments.keywords.get("kwargs") is some(named) { @spread_keywords(named, edit given) }
+  (job, given)
+}
+
+// A job may stop at an absent setting that it's handed back.
+fn Walker.hand_back(edit self, arguments: Arguments) {
+  (job, given) = @job_in(arguments) else return
+  values = given.positional + given.keywords.values()
+  if values.any(value => @absences_in_all([value])?.is_empty() == false) { @call_back(job, given) }
+}
+
 // Runs a function as a library would, with arguments that aren't known, and perhaps not at all.
-fn Walker.call_back(edit self, function: Callable) {
+fn Walker.call_back(
+  edit self,
+  function: Callable,
+  given: Arguments = Arguments { has_more: true },
+) {
   if @is_running(function) { return }
   entry = replace(edit @path, @maybe())
   outer_base = replace(edit @base, @path)
@@ -115,7 +143,7 @@ fn Walker.call_back(edit self, function: Callable) {
   (inputs, work) = (copy @inputs, @endings.work.size)
   operation = replace(edit @operation, Operation {})
   outer_objects = replace(edit @objects_before_loop, @objects.size)
-  @escape(@call_function(function, Arguments { has_more: true }))
+  @escape(@call_function(function, given))
   @objects_before_loop = outer_objects
   @inputs = inputs
   @operation = operation

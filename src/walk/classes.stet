@@ -140,6 +140,14 @@ fn Walker.call_back_method(edit self, function: Callable, class: ObjectId) {
   }
 }
 
+// Stands for `SimpleNamespace(…)`.
+fn Walker.new_namespace(edit self, arguments: Arguments) -> Value {
+  _ = @call_unknown(arguments)
+  id = @add_object(Object { kind: :scope })
+  for name, value in arguments.keywords { @store(id, name, value) }
+  @certain(:object(id))
+}
+
 // Stands for `dataclasses.field(…)`.
 fn Walker.field_default(edit self, arguments: Arguments) -> Value {
   if arguments.keywords.get("default_factory") is some(factory) {

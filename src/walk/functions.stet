@@ -15,8 +15,9 @@ type Frame {
   site: NodeId,
   texts: List<Text>,
   returned: Value = [],
-  raised: Condition = no,    // where the walk has carried on past a `raise`
-  lookup: LookupId? = none,  // its latest lookup of one of `texts`
+  yielded: Absences? = Absences(),  // those that show in what a generator gives
+  raised: Condition = no,           // where the walk has carried on past a `raise`
+  lookup: LookupId? = none,         // its latest lookup of one of `texts`
   deliberation: Deliberation = Deliberation {},
 }
 
@@ -60,6 +61,12 @@ fn Walker.define_function(edit self, id: NodeId) -> Value {
 // later.
 fn Walker.decorate(edit self, written: NodeId, defined: NodeId) -> Value {
   (decorator, definition) = (@evaluate(written), @evaluate(defined))
+
+  // A property is still read by its getter.
+  if @forest.nodes[written].form is :attribute(property, "setter" | "deleter") {
+    return @evaluate(copy property)
+  }
+
   @each_case(decorator, (walker, case) => match case.shape {
     :function(_) => walker.call([case], Arguments { positional: [definition] })
     :external(name) if binding_of(name) is some(binding) => walker.rebind(definition, binding)
@@ -152,7 +159,12 @@ fn Walker.run_function(edit self, function: Callable, arguments: Arguments) -> V
   frame = copy @frames[@frames.size - 1]
   returned = @mark_switches(frame.deliberation, @result_of(frame))
   @path = @coverage(returned)
-  value = if definition.is_generator { @unknown() } else { @note_defaults(returned) }
+  value = if definition.is_generator {
+    @with_absences(@unknown(), frame.yielded)
+  } else {
+    @note_defaults(returned)
+  }
+
   if not definition.is_generator { @inputs.clear() }  // What it returns has its own sources.
   _ = @frames.pop()
   @note_answers(value)
@@ -218,6 +230,13 @@ fn Walker.run_return(edit self, value: Value) -> Value {
   }
 
   @leave_function(value)
+}
+
+fn Walker.run_yield(edit self, value: Value) -> Value {
+  var absences = @absences_in_all([value])
+  if absences is not none { add_absences(edit absences, @absences_behind(@path, @base)) }
+  if edit @frames.last() is some(frame) { add_absences(edit frame.yielded, absences) }
+  @consume([value])
 }
 
 fn Walker.leave_function(edit self, value: Value) -> Value {

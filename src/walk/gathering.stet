@@ -60,7 +60,7 @@ fn Walker.join_items(edit self, items: Value) -> Value {
 
   has_words = @any_item(contents, (_, item) => item)
   is_empty = @without(@path, @any_item(contents, (walker, _) => walker.constant(:boolean(true))))
-  var value = @within(text, has_words).map(case => Case { ..case, is_filled: true })
+  var value = @within(text, has_words).map(case => Case { ..case, is_true: true })
   @merge(edit value, @within(@constant(:text("")), is_empty))
   @or_else(value, text)
 }
@@ -102,7 +102,7 @@ fn Walker.gather(edit self, function: Str, arguments: Arguments) -> Value? {
   start = arguments.get(1, "start") else @constant(:integer(0))
   match function {
     "sum" => @sum(try arguments.get(0), start)
-    "vars" => @options_as_dictionary(try arguments.get(0))
+    "vars" => @namespace_as_dictionary(try arguments.get(0))
     "zip" => @zip(arguments.positional)
     "enumerate" => @enumerate(try arguments.get(0), start)
     else => none

@@ -72,6 +72,7 @@ fn Walker.start_process(edit self, program: Int?) {
   @blind_calls.clear()
   @suppliers.clear()
   @mended.clear()
+  @changed.clear()
   @folder = []
   @moves = 0
   @options = Options { values: @add_object(Object { kind: :scope }) }

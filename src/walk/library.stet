@@ -80,6 +80,10 @@ fn Walker.call_library(edit self, name: Str, arguments: Arguments) -> Value {
     }
     "list" | "tuple" | "set" | "frozenset" if arguments.keywords.is_empty() =>
       @new_list(@contents(arguments.get(0) else []))
+    "types.SimpleNamespace" | "argparse.Namespace" => @new_namespace(arguments)
+    "globals" | "locals" => @certain(:external("globals()"))
+    "globals().get" if only_text(arguments.get(0) else []) is some(variable) =>
+      @read_variable(variable)
     "dict" => @new_dictionary(entries_in(arguments))
     "os.path.expandvars" if arguments.positional is [text] => @expand_variables(@refuse_none(text))
     "functools.wraps" => @certain(:external("functools.wraps()"))

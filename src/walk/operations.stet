@@ -52,6 +52,7 @@ fn Walker.evaluate_call(edit self, callee: NodeId, written: [Argument]) -> Value
   if prints(called_name(forest, @at)) { @endings.is_printing = true }
   value = if forest.nodes[callee].form is :attribute(owner, name) {
     (receiver, arguments) = (@evaluate(owner), @evaluate_arguments(written))
+    if adds_to(name) { @note_changed(receiver, owner, value: []) }
     @each_case(receiver, (walker, case) => walker.call_method(case, name, arguments))
   } else {
     @call(@evaluate(callee), @evaluate_arguments(written))
@@ -111,6 +112,7 @@ fn Walker.call_unknown(edit self, arguments: Arguments) -> Value {
     @escape(value.filter(case => not case.is_no_number))
   }
 
+  @hand_back(arguments)
   @note_worked_with()
   @or_marker(@unfollowed(), arguments.get(1, "default") else arguments.get(2, "fallback"))
 }
@@ -132,6 +134,7 @@ fn Walker.attribute(edit self, owner: Value, name: Str) -> Value {
 fn Walker.subscript(edit self, owner: Value, key: Value) -> Value {
   @each_case(owner, (walker, case) => match case.shape {
     :external(name) if is_environment(name) => read_from(name, walker.look_up(name, key, none))
+    :external("globals()") if only_text(key) is some(variable) => walker.read_variable(variable)
     :external("sys.modules") if only_text(key) == "os" => walker.certain(:external("os"))
     :constant(:null) => walker.crash(case.origin, "TypeError")
     :object(id) if walker.objects[id].kind is :dictionary => walker.required_entry(id, key)
@@ -172,6 +175,10 @@ fn Walker.apply_case(edit self, case: Case, step: Step) -> Value {
         origin = if @follows_paths { case.origin } else { none }
         parts = steps.parts(text, separator).map(part => @certain(:constant(:text(part)), origin))
         @new_list(Contents { items: parts }).map(list => Case { ..list, origin: case.origin })
+      }
+      :unknown if (step, literal) is (:parse_json, :text("[]" | "\{}")) => {
+        empty = if literal is :text("[]") { @new_list(Contents {}) } else { @new_dictionary([]) }
+        empty.map(object => Case { ..object, origin: case.origin })
       }
       :unknown => @certain(:unknown, case.origin)
     }

@@ -17,7 +17,7 @@ fn destination_of(arguments: Arguments) -> Text? {
   longest.trim_prefix("-").trim_prefix("-").replace("-", "_")
 }
 
-// Returns none unless this is one of a parser's methods, and a setting is involved.
+// Returns none unless this is one of a parser's methods.
 fn Walker.call_parser(edit self, receiver: Case, method: Str, arguments: Arguments) -> Value? {
   is_a_librarys = match receiver.shape {
     :object(id) => @objects[id].kind is :instance and not @defines(id, method)
@@ -112,13 +112,13 @@ fn Walker.option_or_unknown(edit self, name: Str) -> Value {
 }
 
 fn Walker.parse_options(edit self, arguments: Arguments) -> Value? {
-  if not @objects[@options.values].slots.keys().any(name => @has_option(name)) { return none }
+  if @objects[@options.values].slots.is_empty() { return none }
   _ = @call_unknown(arguments)
   @certain(:object(@options.values))
 }
 
-// Stands for `vars(value)`. Returns none unless that's what a parser returned.
-fn Walker.options_as_dictionary(edit self, value: Value) -> Value? {
+// Stands for `vars(value)`. Returns none unless that's a namespace, such as a parser returns.
+fn Walker.namespace_as_dictionary(edit self, value: Value) -> Value? {
   [Case { shape: :object(id), .. }] = value else return none
   if @objects[id].kind is not :scope { return none }
   @new_dictionary(entries_in(Arguments { keywords: @objects[id].slots }))

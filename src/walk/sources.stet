@@ -23,6 +23,7 @@ fn is_operation(form: Form) -> Bool {
     | :divided(_, _)
     | :bitwise(_, _, _)
     | :formatted(_)
+    | :yielded(_)
     | :other(_)
 }
 

@@ -230,6 +230,42 @@ fn Walker.absences_behind(edit self, part: Condition, whole: Condition) -> Absen
   found
 }
 
+fn adds_to(method: Str) -> Bool {
+  method is "add" | "append" | "appendleft" | "extend" | "insert" | "put" | "update" | "write"
+}
+
+// Returns how a variable, or a part of one, is written.
+fn written_as(forest: Forest, id: NodeId) -> Text? {
+  match forest.nodes[id].form {
+    :variable(name) => name
+    :attribute(owner, name) => "{try written_as(forest, owner)}.{name}"
+    :subscript(owner, key) if forest.nodes[key].form is :literal(literal) =>
+      "{try written_as(forest, owner)}[{steps.text_of(literal)}]"
+    :subscript(owner, _) => "{try written_as(forest, owner)}[]"
+    else => none
+  }
+}
+
+// Notes a change to `target`, if that's in a library's object such as a deque. The walk has no such
+// objects, so it goes by how the target is written.
+fn Walker.note_changed(edit self, owner: Value, target: NodeId, value: Value) fails TooComplex {
+  if not owner.any(case => case.shape is :unknown) { return }
+  absences = @absences_behind(@path, @base).union(@absences_in_all([value]) else Set())
+  if absences.is_empty() { return }
+  forest = @forest
+  @changed.get_or_insert(written_as(forest, target) else return, Set()).add_all(absences)
+  if value.is_empty() and forest.nodes[target].form is :subscript(whole, _) {
+    @note_changed(owner, whole, value: [])
+  }
+}
+
+fn Walker.recall_changes(self, edit value: Value, id: NodeId) {
+  absences = @changed.get(written_as(@forest, id) else return) else return
+  for edit case in value {
+    if case.shape is :unknown { add_absences(edit case.absences, absences) }
+  }
+}
+
 // Returns a part of the path, as `maybe` does, for a test of something that has these absences.
 // A guess isn't opaque, so it's never blurred with the outcome of work.
 fn Walker.guess(edit self, absences: Absences?) -> Condition {

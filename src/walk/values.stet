@@ -23,7 +23,7 @@ type Case {
   sources: Sources = Map(),
   is_split_off: Bool = false,  // it's the default of a value whose steps the walk doesn't know
   is_no_number: Bool = false,  // it's the script's own None, in place of a setting's number
-  is_filled: Bool = false,     // it's built text that can't be empty
+  is_true: Bool = false,       // it's known to be true, though its shape doesn't say
   spelling: Spelling? = none,  // how it was made as a path, if its shape doesn't say
   absences: Absences? = none,  // those that an unknown value keeps, or none if it's from work
   // those that stand in for a result, in the value that it's from
@@ -93,7 +93,7 @@ fn Walker.merge(edit self, edit value: Value, take more: Value) {
 fn Walker.is_alike(edit self, a: Case, b: Case) -> Bool {
   if a.shape != b.shape or a.origin != b.origin or a.class != b.class { return false }
   if a.is_no_number != b.is_no_number or a.spelling != b.spelling { return false }
-  if a.is_filled != b.is_filled { return false }
+  if a.is_true != b.is_true { return false }
   a.identity == b.identity
     or not (@is_marker(a) or @is_marker(b) or @is_named_stand_in(a, b) or @is_named_stand_in(b, a))
 }

@@ -48,6 +48,7 @@ type Walker {
   at: NodeId = 0,
   inputs: Set<Source> = Set(),  // what has gone into the current operation
   operation: Operation = Operation {},
+  changed: Map<Text, Absences> = Map(),  // those of what has been changed in place, as it's written
   guessed: Map<Variable, Absences> = Map(),
   path: Condition = yes,
   base: Condition = yes,  // the path before the tests that would be to blame for a stop here
@@ -190,6 +191,7 @@ fn Walker.evaluate(edit self, id: NodeId) -> Value fails TooComplex {
     if not operation.is_followed { value = @keep_absences(value, id, operation) }
   }
 
+  if not @changed.is_empty() { @recall_changes(edit value, id) }
   is_at_top = @forest.scripts[@forest.nodes[id].script] == :tree(outer)
   if is_at_top
       or @forest.nodes[id].form is :branch(_, _, _) | :repeat(_) | :attempt(_) | :call(_, _) {
@@ -240,6 +242,7 @@ fn Walker.evaluate_form(edit self, id: NodeId) -> Value {
     :decorated(decorator, definition) => @decorate(decorator, definition)
     :outer_names(names, is_global) => @declare_outer(names, is_global)
     :leave_function(value) => @run_return(@evaluate(value))
+    :yielded(value) => @run_yield(@evaluate(value))
     :sequence(items) => @evaluate_sequence(items)
     :dictionary(entries) =>
       @new_dictionary(entries.map(((key, value)) => (key.map(k => @evaluate(k)), @evaluate(value))))
@@ -290,8 +293,17 @@ fn Walker.assign(edit self, target: NodeId, value: Value) fails TooComplex {
   match forest.nodes[target].form {
     :variable(name) => @write_variable(name, value)
     :sequence(targets) => @unpack(targets, value)
-    :subscript(owner, key) => @assign_item(@evaluate(owner), @evaluate(key), value)
-    :attribute(owner, name) => @assign_attribute(@evaluate(owner), name, value)
+    :subscript(owner, key) => {
+      container = @evaluate(owner)
+      @assign_item(container, @evaluate(key), value)
+      @note_changed(container, target, value)
+      @note_changed(container, owner, value: [])
+    }
+    :attribute(owner, name) => {
+      object = @evaluate(owner)
+      @assign_attribute(object, name, value)
+      @note_changed(object, target, value)
+    }
     else => @escape(value)
   }
 }
