@@ -25,8 +25,10 @@ TRIES = [
     "for path in 'a', 'b':\n  try: <BODY>\n  except OSError: continue\n  break",
     "import contextlib\nwith contextlib.suppress(OSError): <BODY>",
 ]
-NEEDS = ["if not <READ>: sys.exit('no token')", "send(<READ> or None)\nassert <READ>", "int(<READ>)"]
-COPES = ["if <READ>: send(<READ>)", "print(<READ> or 'none')"]
+NEEDS = ["if not <READ>: sys.exit('no token')", "send(<READ> or None)\nassert <READ>", "int(<READ>)",
+         "def ready():\n  if not <READ>: return False\n  return True\nassert ready()",
+         "errors = []\nif not rows(): errors.append('rows')\nif not <READ>: errors.append('a')\nassert not errors"]
+COPES = ["if <READ>: send(<READ>)", "print(<READ> or 'none')", "if post(<READ> or 'none'): sys.exit(1)"]
 
 
 def programs(uses):
