@@ -152,13 +152,12 @@ fn reach(edit seen: Trace, cause: Cause) -> Condition {
   seen.logic.project(seen.logic.both(cause.stop.path, seen.logic.of_cube(cause.cube)))
 }
 
-// A default's being None is no later event, even if it's only tested later. Nor is a setting's not
-// having been replaced.
+// A default's being None is no later event, even if it's only tested later.
 fn is_certain(seen: Trace, stop: Stop, cause: Cube) -> Bool {
   cause.all(((variable, holds)) => {
     seen.tests.has(variable)
-      or (variable < stop.first_chance and not seen.guesses.has(variable))
-      or (not holds and seen.replacements.has(variable))
+      or (variable < stop.first_chance
+        and (seen.kept.has(variable) or not seen.guesses.has(variable)))
       or (holds and seen.lookups.any(lookup => lookup.doubt == variable))
   })
 }
@@ -210,7 +209,11 @@ fn blamed(seen: Trace, stop: Stop, cause: Cube) -> List<Text> {
   bare = suspects.filter(
     name => seen.lookups.any(lookup => lookup.name == name and lacks_default(lookup, cause))
   )
-  used = bare.filter(name => seen.lookups.any(lookup => lookup.name == name and lookup.is_used))
+  used = bare.filter(name => {
+    seen.lookups.any(lookup => lookup.name == name and lookup.is_used)
+      or cause.any(((variable, holds)) => holds and seen.kept.get(variable)?.has(name) == true)
+  })
+
   if not is_certain(seen, stop, cause) { return used }
 
   // One setting only excuses the others if the cause is that it's absent, and not that it has some

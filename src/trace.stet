@@ -51,8 +51,8 @@ pub type Trace {
   pub defaults: List<(LookupId, Default)> = [],
   pub faults: List<Fault> = [],
   pub stops: Set<Stop> = Set(),  // those with an error
-  pub replacements: Set<Variable> = Set(),  // each says whether a setting's value was replaced
-  pub guesses: List<Variable> = [],  // these aren't opaque, but no settings file decides them
+  pub readonly guesses: List<Variable> = [],
+  pub kept: Map<Variable, List<Text>> = Map(),  // the guesses that say these weren't replaced
   pub gaps: Set<Gap> = Set(),
   pub paths: Paths = Paths {},  // whose conditions are those of `logic`
 }
@@ -124,6 +124,14 @@ pub fn Trace.if_absent(edit self, condition: Condition, name: Str) -> Condition 
   }
 
   @logic.assume_false(condition, @variables_of(name))
+}
+
+// A guess is about something that only the running script knows, but it isn't opaque. So conditions
+// keep it until the walk is over.
+pub fn Trace.add_guess(edit self) -> Condition {
+  variable = @logic.add_variable(is_opaque: false)
+  @guesses.push(variable)
+  @logic.holds(variable)
 }
 
 // Returns where `condition` holds for some outcome of the guesses.

@@ -75,11 +75,11 @@ fn Walker.put_all(edit self, id: ObjectId, source: Value) {
 
     other = walker.dictionary_in(case) else {
       walker.hold_absences(id, walker.absences_in_all([[case]]))
-      walker.open_up(id, walker.path)
+      walker.open_to_changes(id)
       return walker.consume([[case]])
     }
 
-    if walker.is_open(other) { walker.open_up(id, walker.path) }
+    if walker.is_open(other) { walker.open_to_changes(id) }
     for key, value in copy walker.objects[other].slots {
       _ = walker.only_where(walker.coverage(value), inner => {
         inner.store(id, key, value)
@@ -89,6 +89,19 @@ fn Walker.put_all(edit self, id: ObjectId, source: Value) {
 
     []
   })
+}
+
+// Entries that aren't known are put in a dictionary, and may or may not replace its settings.
+fn Walker.open_to_changes(edit self, id: ObjectId) {
+  cases = @objects[id].slots.values().flat_map(value => value)
+  settings = cases.flat_map(case => @settings_behind(case))
+  if not settings.is_empty() and @objects[id].open == no {
+    outer = replace(edit @path, yes)
+    @objects[id].intact = @may_keep(settings)
+    @path = outer
+  }
+
+  @open_up(id, @path)
 }
 
 // Returns what's stored under `key`, with no case where there's nothing.
@@ -103,11 +116,7 @@ fn Walker.entry(edit self, id: ObjectId, key: Value) -> Value {
 
   // An unknown change may have added the entry, or replaced it.
   if @is_open(id) {
-    if found.any(case => case.origin is not none) {
-      @seen.replacements.add(@seen.logic.next_variable())
-    }
-
-    is_changed = @maybe()
+    is_changed = @without(@maybe(), @objects[id].intact)
     found = @within(found, @without(yes, is_changed))
     @merge(edit found, @within(@unknown_item(id), is_changed))
   }

@@ -131,12 +131,28 @@ fn Walker.note_replaced(edit self, object: ObjectId, name: Str) {
   }
 }
 
-// A handler may be reached before the body has replaced those values.
-fn Walker.put_back(edit self, catcher: Catcher) {
-  if catcher.replaced.is_empty() { return }
-  is_early = @maybe()
+// Returns a part of the path, as `maybe` does, where these settings aren't replaced after all. That
+// isn't opaque, or a later test of them could go either way whatever they are, and be blurred.
+fn Walker.may_keep(edit self, settings: List<Text>) -> Condition {
+  if settings.is_empty() or @follows_paths { return @maybe() }
+  @seen.kept[@seen.logic.next_variable()] = settings
+  @both(@path, @seen.add_guess())
+}
+
+fn Walker.settings_replaced(self, catcher: Catcher) -> List<Text> {
+  var settings = List<Text>()
   for (object, name), replaced in catcher.replaced {
-    _ = @only_where(@both(is_early, replaced.when), walker => {
+    if object == @supplied { settings.push(name) }
+    for case in replaced.value { settings.append(@settings_behind(case)) }
+  }
+
+  settings
+}
+
+// A handler is taken to be reached before the body has replaced those values.
+fn Walker.put_back(edit self, catcher: Catcher) {
+  for (object, name), replaced in catcher.replaced {
+    _ = @only_where(replaced.when, walker => {
       walker.store(object, name, replaced.value)
       []
     })
@@ -203,7 +219,7 @@ fn Walker.run_attempt(edit self, id: NodeId) -> Value {
   for caught in catcher.caught { unclaimed = @without(unclaimed, caught) }
   for at, handler in attempt.handlers {
     @path = @both(unclaimed, catcher.at_risk)
-    (chance, by_chance) = (@seen.logic.next_variable(), @maybe())
+    (chance, by_chance) = (@seen.logic.next_variable(), @may_keep(@settings_replaced(catcher)))
     @path = by_chance
     @put_back(catcher)
     @rescue(catcher, catcher.missed[at], chance)

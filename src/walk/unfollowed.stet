@@ -271,10 +271,8 @@ fn Walker.recall_changes(self, edit value: Value, id: NodeId) {
 fn Walker.guess(edit self, absences: Absences?) -> Condition {
   lost = absences else return @maybe()
   if lost.is_empty() { return @maybe() }
-  variable = @seen.logic.add_variable(is_opaque: false)
-  @seen.guesses.push(variable)
-  @guessed[variable] = lost
-  @both(@path, @seen.logic.holds(variable))
+  @guessed[@seen.logic.next_variable()] = lost
+  @both(@path, @seen.add_guess())
 }
 
 fn Walker.rests_on_guess(self, condition: Condition) -> Bool {

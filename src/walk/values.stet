@@ -45,6 +45,7 @@ type Object {
   depth: Int = 0,  // the opaque depth of the path that made a list
   is_shuffled: Bool = false,  // a list's items may be in another order
   open: Condition = no,  // where it may hold more than is known
+  intact: Condition = no,  // where that has left a dictionary's known entries as they were
   absences: Absences? = none,  // those of what it holds that isn't known, as in a Case
   escaped: Condition = no,  // where all that it now holds has escaped
   bases: List<ObjectId> = [],  // an instance's class, or a class's bases
