@@ -150,13 +150,19 @@ fn Walker.settings_replaced(self, catcher: Catcher) -> List<Text> {
 }
 
 // A handler is taken to be reached before the body has replaced those values.
-fn Walker.put_back(edit self, catcher: Catcher) {
-  for (object, name), replaced in catcher.replaced {
+fn Walker.put_back(edit self, slots: Map<(ObjectId, Text), Replaced>) {
+  for (object, name), replaced in slots {
     _ = @only_where(replaced.when, walker => {
       walker.store(object, name, replaced.value)
       []
     })
   }
+}
+
+// Whether one of the stops from this position on is sure to end the script under a condition.
+fn Walker.has_stopped(edit self, first: Int, condition: Condition) -> Bool {
+  @seen.stops.size > first
+    and @seen.stops.keys()[first..].any(stop => @without(condition, stop.path) == no)
 }
 
 // A handler that's reached by `chance` also runs where these settings are absent. Even if that
@@ -217,11 +223,13 @@ fn Walker.run_attempt(edit self, id: NodeId) -> Value {
 
   var finished = @path, handled = no, unclaimed = entry
   for caught in catcher.caught { unclaimed = @without(unclaimed, caught) }
+  var left_by_body = copy catcher.replaced
+  for (object, name), edit replaced in left_by_body { replaced.value = @slot(object, name) }
   for at, handler in attempt.handlers {
     @path = @both(unclaimed, catcher.at_risk)
     (chance, by_chance) = (@seen.logic.next_variable(), @may_keep(@settings_replaced(catcher)))
     @path = by_chance
-    @put_back(catcher)
+    @put_back(catcher.replaced)
     @rescue(catcher, catcher.missed[at], chance)
     unclaimed = @without(unclaimed, by_chance)
     finished = @without(finished, by_chance)
@@ -229,7 +237,17 @@ fn Walker.run_attempt(edit self, id: NodeId) -> Value {
     // No setting is to blame for an error that the walk didn't see.
     @path = @either(catcher.caught[at], by_chance)
     @base = if catcher.caught[at] == no { @path } else { entry }
+    stops = @seen.stops.size
     _ = @evaluate(handler.body)
+
+    // The walk carries on after a stop, but the script doesn't get to use what was put back.
+    if not left_by_body.is_empty() and @has_stopped(stops, by_chance) {
+      _ = @only_where(by_chance, walker => {
+        walker.put_back(left_by_body)
+        []
+      })
+    }
+
     handled = @either(handled, @path)
   }
 

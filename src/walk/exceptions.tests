@@ -68,3 +68,9 @@ test "an attribute that's only made if a setting is set" {
   expect needs("class C: pass\nif os.getenv('A'): C.client = connect()\nC.client.send()")
     == "A required"
 }
+
+test "a setting that's replaced isn't needed if the script stops whenever that fails" {
+  handler = each("exit('no file')", "raise", "log.error('no file'); raise E")
+  source = "a = os.getenv('A')\ntry: a = open('a.txt').read()\nexcept OSError: {handler}\n"
+  expect needs(source + each("send(a)", "if not a: exit(1)")) == "A optional"
+}
