@@ -121,7 +121,8 @@ Types and defaults (README.md says what counts as a default)
   stops when it's empty, converts it to a number or a date, opens it, or takes a part that it lacks.
 - A regular expression is taken not to match an empty default.
 - If a value is converted in several ways, the strictest type is shown, and each is checked.
-- A setting that's an option's default isn't taken for a flag if the script prints it.
+- The default of an option that takes a value isn't taken for a flag if the script prints it, and isn't
+  excused as a setting that's only ever tested.
 - Web addresses are labeled, but not checked. Paths are only checked with `--run-in`.
 - A number in a base other than 10 is shown as text, and isn't checked.
 - Numbers have to be in ASCII digits, and JSON can't have `NaN`, though Python allows more.

@@ -210,7 +210,7 @@ fn blamed(seen: Trace, stop: Stop, cause: Cube) -> List<Text> {
     name => seen.lookups.any(lookup => lookup.name == name and lacks_default(lookup, cause))
   )
   used = bare.filter(name => {
-    seen.lookups.any(lookup => lookup.name == name and lookup.is_used)
+    seen.lookups.any(lookup => lookup.name == name and (lookup.is_used or lookup.is_option))
       or cause.any(((variable, holds)) => holds and seen.kept.get(variable)?.has(name) == true)
   })
 

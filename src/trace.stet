@@ -8,8 +8,8 @@ import ./steps { Step, Test }
 pub type LookupId = Int
 
 // One visit to a lookup. `is_used` is true if its value goes anywhere but into tests and logs.
-// `is_option` is true if it's an option's default. Printing it then counts as a use.
-// `has_default` is true if it was passed one that isn't None or empty.
+// `is_option` is true if it's the default of an option that takes a value, and so is no mere
+// switch. `has_default` is true if it was passed one that isn't None or empty.
 // `has_unknown_default` is true if only the running script knows its default. Once the script has
 // tested that, `doubt` is the opaque variable that says whether it's None.
 // `keeps_empty` is true if an empty default may be more than a step on the way to another.

@@ -58,6 +58,13 @@ fn Walker.add_option(edit self, name: Str, arguments: Arguments) -> Value {
     _ = @set_option(name, earlier)  // It may be from `set_defaults`, and yet to be converted.
   }
 
+  action = only_text(arguments.keywords.get("action") else @constant(:text("store")))
+  if action is some("store" | "append") {
+    for lookup in @slot(@options.values, name).flat_map(values_in) {
+      @seen.lookups[lookup].is_option = true
+    }
+  }
+
   if arguments.keywords.get("required") is some(flag) and @involves_settings(flag) {
     entry = @path
     _ = @only_where(@truth(flag), walker => {
@@ -76,7 +83,6 @@ fn Walker.set_option(edit self, name: Str, default: Value) -> Value {
     return default
   }
 
-  for lookup in default.flat_map(values_in) { @seen.lookups[lookup].is_option = true }
   value = @each_case(default, (walker, case) => walker.convert_option(name, case))
   @store(@options.values, name, @or_unknown(value))
   default.filter(

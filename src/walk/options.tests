@@ -46,3 +46,9 @@ test "an option's name may be in several parsers" {
   expect needs(other + parsed("default=os.getenv('A', '')", "if not args.a: exit(1)"))
     == "A required; B required"
 }
+
+test "a stop that also depends on another option blames a value, but not a switch" {
+  code = "if not args.a and not args.dry_run: exit(1)"
+  expect needs(parsed("default=os.getenv('A', '')", code)) == "A required"
+  expect needs(parsed("default=os.getenv('A', ''), action='store_true'", code)) == "A optional"
+}
