@@ -421,6 +421,9 @@ class Lowering(ast.NodeVisitor):
         return self.visit_NamedExpr(node) if node.value else self.steps()
 
     def visit_AugAssign(self, node):
+        match node:
+            case ast.AugAssign(op=ast.Sub(), value=ast.Constant(value=int(step))):  # It may be counting down.
+                return self.visit(ast.AugAssign(node.target, ast.Add(), ast.Constant(-step)))
         target, value = self.each([node.target, node.value])
         form = OPERATORS.get(type(node.op))
         result = self.add(form(target, value) if form else Form.other([target, value]))

@@ -29,6 +29,7 @@ GATHERINGS = [
     "bad = sum(not get(n) for n in NAMES) > 1",
     "bad = sum([0 if get(n) else 1 for n in NAMES], 0) != 0",
     "bad = sum(map(bool, map(get, NAMES))) < len(NAMES)",
+    "bad = len(NAMES)\nfor n in NAMES:\n  if get(n): bad -= 1",
     "ok = True\nfor n in NAMES: ok &= bool(get(n))\nbad = not ok",
     "ok = False\nfor n in NAMES: ok |= bool(get(n))\nbad = not ok",
     "ok = 1\nfor n in NAMES: ok = ok & (n in os.environ)\nbad = not ok",
