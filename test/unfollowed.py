@@ -71,6 +71,7 @@ WORK = [
     "failed = {}\nfor to in re.split(',', a):\n  if post(to): failed[to] = 1\nif failed: sys.exit(1)",
     "n = 0\nfor to in shlex.split(a):\n  if post(to): n += 1\nif n: sys.exit(1)",
     "failed = []\nif a and post(a): failed.append('cc')\nif failed[:3]: sys.exit(1)",
+    "todo = list(rows())\nif a: todo.pop()\nif not todo: sys.exit(1)",
     "if post(a): sys.exit(json.dumps({'tag': a}))", "if functools.partial(post, a)(): sys.exit(1)",
     "def job(tag): return not post(tag)\nif not all(itertools.starmap(job, [(a,)])): sys.exit(1)",
     "class C:\n  a = a\n  def job(self): return not post(self.a)\nif not getattr(C(), 'job'[:])(): sys.exit(1)",

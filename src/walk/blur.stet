@@ -16,7 +16,6 @@ fn Walker.involves_settings(edit self, value: Value) -> Bool {
   everywhere = @project(@path)
   value.any(case => {
     case.origin is not none
-      or has_absences(case)
       or case.shape is :reading(_, _) | :built([_, ..])
       or (case.spelling is some(path) and not path.names().is_empty())
       or @project(case.when) != everywhere

@@ -124,7 +124,9 @@ fn Walker.note_replaced(edit self, object: ObjectId, name: Str) {
 
     // Where the script hasn't set a variable of its environment, that's the setting's own.
     is_supplied = object == @supplied
-    if not is_supplied and not @involves_settings(previous) { continue }
+    is_setting = not @settings_held(previous).is_empty()
+      or (previous.size > 1 and @involves_settings(previous))
+    if not is_supplied and not is_setting { continue }
     replaced.when = @either(replaced.when, if is_supplied { when } else { @coverage(previous) })
     @merge(edit replaced.value, previous)
     @catchers[at].replaced[(object, Text(name))] = replaced
@@ -139,11 +141,16 @@ fn Walker.may_keep(edit self, settings: List<Text>) -> Condition {
   @both(@path, @seen.add_guess())
 }
 
+// Returns the settings whose own values these may be.
+fn Walker.settings_held(self, value: Value) -> List<Text> {
+  value.filter_map(case => @seen.lookups[try whole_reading(case)].name)
+}
+
 fn Walker.settings_replaced(self, catcher: Catcher) -> List<Text> {
   var settings = List<Text>()
   for (object, name), replaced in catcher.replaced {
     if object == @supplied { settings.push(name) }
-    for case in replaced.value { settings.append(@settings_behind(case)) }
+    settings.append(@settings_held(replaced.value))
   }
 
   settings

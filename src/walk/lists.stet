@@ -204,8 +204,9 @@ fn Walker.lose_track(edit self, id: ObjectId) {
 
 // The same, where one of its own methods has changed it, or may have.
 fn Walker.lose_track_in_method(edit self, id: ObjectId) {
-  @hold_absences(id, @absences_in_all([@certain(:object(id))]))
-  add_absences(edit @objects[id].absences, @absences_deciding(@path, @base))
+  var held = @absences_in_all([@certain(:object(id))])
+  if held is not none { add_absences(edit held, @absences_deciding(@path, @base)) }
+  @hold_absences(id, held)
   @lose_track(id)
 }
 

@@ -193,7 +193,8 @@ fn Walker.absences_deciding_item(edit self, item: Value) -> Absences {
     :reading(lookup, taken) = case.shape else continue
     if not taken.has(:each_part) or @has_real_default(lookup) { continue }
     name = copy @seen.lookups[lookup].name
-    found.add(Absence { name, when: @without(@project(@path), @seen.is_set(name)) })
+    elsewhere = @without(@project(@path), @project(is_there))
+    found.add(Absence { name, when: @without(elsewhere, @seen.is_set(name)) })
   }
 
   found
