@@ -39,12 +39,16 @@ fn Walker.call_parser(edit self, receiver: Case, method: Str, arguments: Argumen
   }
 }
 
+fn Walker.is_from_settings(edit self, default: Value) -> Bool {
+  @involves_settings(default) or default.any(has_absences)
+}
+
 fn Walker.add_option(edit self, name: Str, arguments: Arguments) -> Value {
   if arguments.keywords.get("type") is some(convert) { @options.types[name] = (convert, @at) }
   var rest = copy arguments
   earlier = @within(@slot(@options.values, name), @path)
   default = arguments.keywords.get("default") else []
-  if @involves_settings(default) {
+  if @is_from_settings(default) {
     rest.keywords["default"] = @set_option(name, default)
 
     // It isn't known which parser's option of that name will be parsed.
@@ -78,7 +82,7 @@ fn Walker.add_option(edit self, name: Str, arguments: Arguments) -> Value {
 
 // Returns the part of the default that's still left to the library, which includes any None.
 fn Walker.set_option(edit self, name: Str, default: Value) -> Value {
-  if not @involves_settings(default) {
+  if not @is_from_settings(default) {
     @store(@options.values, name, @unknown())
     return default
   }

@@ -52,3 +52,8 @@ test "a stop that also depends on another option blames a value, but not a switc
   expect needs(parsed("default=os.getenv('A', '')", code)) == "A required"
   expect needs(parsed("default=os.getenv('A', ''), action='store_true'", code)) == "A optional"
 }
+
+test "an absence that isn't followed is kept through an option" {
+  option = "default=os.path.expanduser(os.getenv('A', ''))"
+  expect needs(parsed(option, "if not args.a: exit(1)")) == "A required"
+}
