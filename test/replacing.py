@@ -15,6 +15,8 @@ PLACES = [
     ("import json\nc = {'a': os.getenv('NAME', '')}", "c.update(json.loads(<NEW>))", "c['a']"),
     ("class C: pass\nc = C()\nc.a = os.getenv('NAME')", "c.a = <NEW>", "c.a"),
     ("class C: a = os.getenv('NAME')\nc = C()", "c.a = <NEW>", "c.a"),
+    ("import json\nc = {'a': os.getenv('NAME')}", "c = json.loads(<NEW>)", "c['a']"),
+    ("class C: a = os.getenv('NAME', '')\nc = C()", "c = post(<NEW>)", "c.a"),
     ("pass", "os.environ['NAME'] = <NEW>", "os.getenv('NAME')"),
 ]
 TRIES = [

@@ -112,7 +112,11 @@ fn Walker.find_defaults(edit self, portion: Portion, value: Value) -> Value {
   among = if portion.steps is none { @without(yes, @made_from_setting(value, name)) } else { yes }
   if value.all(other => other.origin is not none or @both(other.when, among) == no) { return [] }
 
-  rescues = @rescues_in(portion.when).filter(chance => @rescues[chance].has(name))
+  // Nothing stands in for what a handler was left with, when the body failed to replace it.
+  rescues = @rescues_in(portion.when).filter(chance => {
+    @rescues[chance].has(name) and @seen.logic.assume_false(portion.when, [chance]) != no
+  })
+
   whatever_its_value = @seen.logic.forget(portion.when, @seen.variables_of(name) + rescues)
   is_absent = @both(among, @without(whatever_its_value, @seen.is_set(name)))
   chosen = value.filter(

@@ -93,7 +93,7 @@ fn Walker.put_all(edit self, id: ObjectId, source: Value) {
 
 // Entries that aren't known are put in a dictionary, and may or may not replace its settings.
 fn Walker.open_to_changes(edit self, id: ObjectId) {
-  settings = @objects[id].slots.values().flat_map(value => @settings_held(value))
+  settings = @settings_held(@certain(:object(id)))
   if not settings.is_empty() and @objects[id].open == no {
     outer = replace(edit @path, yes)
     @objects[id].intact = @may_keep(settings)

@@ -141,9 +141,18 @@ fn Walker.may_keep(edit self, settings: List<Text>) -> Condition {
   @both(@path, @seen.add_guess())
 }
 
-// Returns the settings whose own values these may be.
+// Returns the settings whose own values a value may be, or hold.
 fn Walker.settings_held(self, value: Value) -> List<Text> {
-  value.filter_map(case => @seen.lookups[try whole_reading(case)].name)
+  var found = List<Text>(), pending = copy value, opened = Set<ObjectId>()
+  while pending.pop() is some(case) {
+    if whole_reading(case) is some(lookup) { found.push(@seen.lookups[lookup].name) }
+    :object(id) = case.shape else continue
+    if opened.has(id) { continue }
+    opened.add(id)
+    for held in @held_by(id) { pending.extend(held) }
+  }
+
+  found
 }
 
 fn Walker.settings_replaced(self, catcher: Catcher) -> List<Text> {

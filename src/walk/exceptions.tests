@@ -1,4 +1,4 @@
-import ../helpers { needs, sheet_of_all, summary }
+import ../helpers { defaults, needs, sheet_of_all, summary }
 
 test "a try that supplies a fallback copes" {
   source = each(
@@ -73,4 +73,8 @@ test "a setting that's replaced isn't needed if the script stops whenever that f
   handler = each("exit('no file')", "raise", "log.error('no file'); raise E")
   source = "a = os.getenv('A')\ntry: a = open('a.txt').read()\nexcept OSError: {handler}\n"
   expect needs(source + each("send(a)", "if not a: exit(1)")) == "A optional"
+}
+
+test "what a try makes of a setting is no default for it" {
+  expect defaults("a = os.getenv('A')\ntry: a = Path(a).resolve()\nexcept Exception: pass") == ""
 }

@@ -175,8 +175,7 @@ fn Walker.absences_held(
 ) -> Absences? {
   opened.add(id)
   var found = if @is_open(id) { copy @objects[id].absences } else { some(Absences()) }
-  bases = @objects[id].bases.map(base => @certain(:object(base)))
-  for stored in @objects[id].items + @objects[id].slots.values() + bases {
+  for stored in @held_by(id) {
     item = as_part_of(@within(stored, holder.when), holder)
     add_absences(edit found, @absences_in(item, edit opened))
   }

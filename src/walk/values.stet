@@ -135,6 +135,12 @@ fn Walker.slot(self, object: ObjectId, name: Str) -> Value {
   @objects[object].slots.get(name) else []
 }
 
+// Returns an object's items and attributes, and those that it may inherit more from.
+fn Walker.held_by(self, id: ObjectId) -> List<Value> {
+  bases = @objects[id].bases.map(base => @certain(:object(base)))
+  @objects[id].items + @objects[id].slots.values() + bases
+}
+
 fn Walker.store(edit self, object: ObjectId, name: Str, value: Value) {
   @note_overwritten(object, name)
   @note_replaced(object, name)
