@@ -6,6 +6,7 @@ part of walk
 // The options of all of a program's parsers. `values` is what parsing returns.
 type Options {
   values: ObjectId = 0,
+  switches: Set<Text> = Set(),                // those that take no value
   types: Map<Text, (Value, NodeId)> = Map(),  // each with the call that gave it
 }
 
@@ -45,6 +46,8 @@ fn Walker.is_from_settings(edit self, default: Value) -> Bool {
 
 fn Walker.add_option(edit self, name: Str, arguments: Arguments) -> Value {
   if arguments.keywords.get("type") is some(convert) { @options.types[name] = (convert, @at) }
+  action = only_text(arguments.keywords.get("action") else @constant(:text("store")))
+  if action is not some("store" | "append") { @options.switches.add(name) }
   var rest = copy arguments
   earlier = @within(@slot(@options.values, name), @path)
   default = arguments.keywords.get("default") else []
@@ -60,13 +63,6 @@ fn Walker.add_option(edit self, name: Str, arguments: Arguments) -> Value {
     }
   } else {
     _ = @set_option(name, earlier)  // It may be from `set_defaults`, and yet to be converted.
-  }
-
-  action = only_text(arguments.keywords.get("action") else @constant(:text("store")))
-  if action is some("store" | "append") {
-    for lookup in @slot(@options.values, name).flat_map(values_in) {
-      @seen.lookups[lookup].is_option = true
-    }
   }
 
   if arguments.keywords.get("required") is some(flag) and @involves_settings(flag) {
@@ -85,6 +81,10 @@ fn Walker.set_option(edit self, name: Str, default: Value) -> Value {
   if not @is_from_settings(default) {
     @store(@options.values, name, @unknown())
     return default
+  }
+
+  for lookup in default.flat_map(values_in) {
+    if not @options.switches.has(name) { @seen.lookups[lookup].is_option = true }
   }
 
   value = @each_case(default, (walker, case) => walker.convert_option(name, case))
