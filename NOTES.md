@@ -7,10 +7,12 @@
   doesn't, so a setting that only `--sms` would need is still asked for.
 
 ## Rules that must always hold
-1. Nothing that I wrote in my settings file is ever copied into a report, not even its number of parts.
+1. Nothing that I wrote in my settings file is ever copied into a report, not even one of a value's parts,
+   or how many it has.
    No part of a path from it appears in any output, even in an error.
-2. A setting is called optional only if every lookup of it can cope with its absence. Finding one more
-   default never excuses a setting that the scripts stop without.
+2. A setting is called optional only if every lookup of it can cope with its absence, however the scripts
+   gather or pass on its value, within README.md's limits. Finding one more default never excuses a setting
+   that the scripts stop without.
 3. If my file leaves out a setting that the scripts need, given my other settings, the check says so.
    That includes one without which a script gives up, even if it then ends with 0.
 4. I'm shown every default that a setting has, each with its place, however its value is converted,
@@ -91,6 +93,7 @@ What's required
 - A `try` or a `with suppress(…)` that would replace a setting's value may fail first, and leave it as it
   was. So a file such as token.txt doesn't excuse a setting, even if it's there. Importing the name from one
   of the scripts does, if that script assigns it.
+- An option whose `required=` comes out true for lack of a setting stops the script.
 - If a script stops when several settings are all absent, those whose values it uses are required,
   and not mere switches or those with a default.
 - A setting that's only ever tested isn't required by an error that also depends on a later event,
@@ -119,6 +122,8 @@ Types and defaults (README.md says what counts as a default)
 - A value that's made from several settings gives its default to each of them.
 - An empty default is a default: `os.getenv("PASSWORD", "")` is optional, unless the script then
   stops when it's empty, converts it to a number or a date, opens it, or takes a part that it lacks.
+- A default of `"[]"` or `"{}"` that's read as JSON is empty, so it doesn't excuse a setting if the script
+  stops with an error at that.
 - A regular expression is taken not to match an empty default.
 - If a value is converted in several ways, the strictest type is shown, and each is checked.
 - The default of an option that takes a value isn't taken for a flag if the script prints it, and isn't
@@ -128,7 +133,7 @@ Types and defaults (README.md says what counts as a default)
 - Numbers have to be in ASCII digits, and JSON can't have `NaN`, though Python allows more.
 - A blank part of a list, as in `1,,2`, isn't converted, since scripts usually skip those.
 - Defaults such as `"25"` and `25`, or `"no"` and `False`, don't conflict.
-- A lookup in a helper is shown at the call that names the setting.
+- A lookup in a helper is shown at the call that names the setting, but a part's conversion at its own line.
 
 The settings file
 - It has `NAME=value` lines, as a `.env` file does, in UTF-8. It may have `export`, comments, and
@@ -137,7 +142,7 @@ The settings file
 - A value with `${…}` outside single quotes isn't judged. It gets a warning, and counts as possibly
   enabling other settings.
 - `PORT=auto` is a problem even if the script catches the `ValueError` and uses 25, since it's then
-  ignored. So is a value with the wrong number of parts.
+  ignored. So is a value with the wrong number of parts, or with a part that can't be converted.
 - A switch that a script would misread is a problem, such as `True` where it looks for `true`, or
   `false` where any value means on.
 - An unknown name, a repeated name, an unlisted choice and a blank that hides a default are warnings.

@@ -325,8 +325,8 @@ is also only tested, and so is the last step from the command's verdict to its e
   that case. A setting is described as "Optional." just if the sheet has no such case.
 - If a setting is absent or left blank, and your other values don't rule out a case in which it's
   needed, the report has a problem for it, and your file doesn't pass.
-- If a script is sure to stop itself because of your values, your file doesn't pass. Reporting a value of
-  the wrong type, such as `PORT=auto`, or a switch that would be misread, is only tested.
+- If a script is sure to stop itself because of your values, your file doesn't pass. Reporting a value or a
+  part of the wrong type, such as `PORT=auto`, or a switch that would be misread, is only tested.
 - Every default has its line in the setting's entry. The one exception is an empty default that wasn't
   seen in use, if the same lookup has another that's shown.
 - Two defaults that are different written-out texts always count as a conflict. Printing the line that
@@ -350,7 +350,7 @@ is also only tested, and so is the last step from the command's verdict to its e
   your value, but it's the same for any two passwords that the scripts only pass on.
   - Which line sets each name, and whether its value is empty or has a `${…}`.
   - Whether a switch's word means yes or no.
-  - How each of the scripts' own tests and conversions comes out.
+  - How each of the scripts' own tests and conversions comes out, whether of a value or of a part of one.
   - Which lines are malformed, repeated or unknown, with the nearest known name.
   - With `--run-in`, whether each path is there, is missing, is of the other kind, is a web address or
     can't be worked out.

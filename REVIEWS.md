@@ -1,4 +1,6 @@
 # Reviews
+These have been mended since: the first review's bugs 1 and 3, and the first two rows of its bug 4; the second
+review's bugs 1 to 3, and the two rows of its bug 8 in which the file is empty.
 
 ## 2027-01-08, at 876c524
 I gave the built program about 250 small cases, and ran most of their scripts in Python 3.11 to compare. They

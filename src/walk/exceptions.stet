@@ -5,8 +5,8 @@ part of walk
 type Catcher {
   attempt: NodeId,
   depth: Int,               // how many frames there were
-  caught: List<Condition>,  // where each handler has been reached
   objects: Int,             // and how many objects
+  caught: List<Condition>,  // where each handler has been reached
   at_risk: Condition = no,  // where something that isn't followed may have raised
   unsure: Condition = no,   // the same, apart from importing one of the scripts
   replaced: Map<(ObjectId, Text), Replaced> = Map(),
