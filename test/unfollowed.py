@@ -45,6 +45,9 @@ OTHERS = [
     "bad = collections.defaultdict(list)\nif not a: bad['env'].append('NAME')",
     "c = collections.Counter()\nif not a: c['missing'] += 1\nbad = c['missing']",
     "out = io.StringIO()\nif not a: out.write('NAME')\nbad = out.getvalue()",
+    "class C:\n  def __init__(self): self.a = a\nbad = not all(C().__dict__.values())",
+    "bad = {True: 0, False: 1}[bool(a)]", "bad = not {1: a}[1]",
+    "bad = 0\nif 'OTHER' in os.environ: bad |= 1\nif not a: bad |= 2\nbad &= 2",
     "c = collections.UserDict()\nc['a'] = a\nbad = not c['a']",
 ]
 STOPS = ["if bad: sys.exit(1)", "def ok():\n  if bad: return False\n  return True\nassert ok()",

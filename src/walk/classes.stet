@@ -56,7 +56,11 @@ fn Walker.defined_attribute(edit self, id: ObjectId, name: Str) -> Value {
 }
 
 fn Walker.object_attribute(edit self, id: ObjectId, name: Str) -> Value {
-  if name == "__dict__" and not @defines(id, name) { @escape_object(id) }
+  if name == "__dict__" and not @defines(id, name) {
+    @escape_object(id)
+    return @unfollowed()
+  }
+
   found = @defined_attribute(id, name)
   is_from_class = @objects[id].kind is :class or not @objects[id].slots.has(name)
   if is_from_class { @bind_to(id, found) } else { found }

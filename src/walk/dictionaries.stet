@@ -47,7 +47,8 @@ fn Walker.put(edit self, id: ObjectId, key: Value, value: Value) {
       return []
     }
 
-    walker.hold_absences(id, if walker.is_past_no_work() { case.absences } else { none })
+    held = if case.shape is :constant(_) { walker.absences_in_all([value]) } else { case.absences }
+    walker.hold_absences(id, if walker.is_past_no_work() { held } else { none })
     walker.lose_track(id)
     walker.consume([[case], value])
   })
@@ -107,7 +108,10 @@ fn Walker.open_to_changes(edit self, id: ObjectId) {
 fn Walker.entry(edit self, id: ObjectId, key: Value) -> Value {
   var found = @each_case(key, (walker, case) => match case.shape {
     :constant(:text(name)) => walker.within(walker.slot(id, name), walker.path)
-    :constant(_) => []
+    :constant(_) => {
+      walker.operation.is_followed = false  // Only the entries under a text are kept.
+      []
+    }
     :reading(_, _) if walker.objects[id].slots.size <= max_choices =>
       walker.entry_chosen_by(id, case)
     else => walker.consume([[case], walker.certain(:object(id))])

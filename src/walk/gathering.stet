@@ -10,6 +10,10 @@ fn is_boolean(case: Case) -> Bool {
 fn Walker.combine(edit self, left: Value, operator: Bitwise, right: Value) -> Value {
   all = left + right
   if operator is :either and all.all(case => @is_list(case)) { return @join(left, right) }
+  are_numbers = all.all(case => case.shape is :constant(:integer(_)))
+  if are_numbers and left.size * right.size <= max_combinations {
+    return @combine_numbers(left, operator, right)
+  }
 
   // The other side may be the 1 or the 0 that the answers start from, or the outcome of some work.
   are_answers = (left.all(is_boolean) or right.all(is_boolean))
@@ -17,6 +21,15 @@ fn Walker.combine(edit self, left: Value, operator: Bitwise, right: Value) -> Va
   if not are_answers { return @consume([left, right]) }
   (first, second) = (@truth(left), @truth(right))
   @boolean(if operator is :both { @both(first, second) } else { @either(first, second) })
+}
+
+fn Walker.combine_numbers(edit self, left: Value, operator: Bitwise, right: Value) -> Value {
+  @each_case(left, (outer, a) => {
+    outer.each_case(right, (walker, b) => {
+      (:constant(:integer(x)), :constant(:integer(y))) = (a.shape, b.shape) else return []
+      walker.constant(:integer(if operator is :both { x & y } else { x | y }))
+    })
+  })
 }
 
 fn Walker.is_list(self, case: Case) -> Bool {
