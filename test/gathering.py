@@ -30,6 +30,8 @@ GATHERINGS = [
     "bad = sum([0 if get(n) else 1 for n in NAMES], 0) != 0",
     "bad = sum(map(bool, map(get, NAMES))) < len(NAMES)",
     "bad = len(NAMES)\nfor n in NAMES:\n  if get(n): bad -= 1",
+    "bad = len([n for n in NAMES if not get(n)])",
+    "bad = 0\nfor n, bit in zip(NAMES, [1, 2]):\n  if not get(n): bad |= bit",
     "ok = True\nfor n in NAMES: ok &= bool(get(n))\nbad = not ok",
     "ok = False\nfor n in NAMES: ok |= bool(get(n))\nbad = not ok",
     "ok = 1\nfor n in NAMES: ok = ok & (n in os.environ)\nbad = not ok",
@@ -42,7 +44,8 @@ GATHERINGS = [
     "bad = not dict(zip(['a', 'b'], map(get, NAMES)))['b']",
     "bad = [at for at, v in enumerate(map(get, NAMES), 1) if at > 1 and not v]",
 ]
-ENDINGS = ["if bad: sys.exit(1)", "if bad: print('not set:', bad)", "print(bad)\nif not send('x'): sys.exit(1)"]
+ENDINGS = ["if bad: sys.exit(1)", "if bad: sys.exit(bad)", "if bad: print('not set:', bad)",
+           "print(bad)\nif not send('x'): sys.exit(1)"]
 
 compare("gathering",
         ["\n".join(["NAMES = ['NAME', 'OTHER']", *parts]) for parts in itertools.product(READS, GATHERINGS, ENDINGS)],

@@ -59,6 +59,14 @@ fn is_success(code: Case) -> Bool {
 fn Walker.exit(edit self, code: Value) -> Value {
   @note_exit_code(code)
   if code.any(is_success) { @add_ending() }
+
+  // As in `if count: sys.exit(count)`, where it makes no difference which code is picked.
+  always_fails = code.all(case => not is_success(case) and case.shape is not :unknown | :argument)
+  if always_fails and @nesting is :in_test_of_settings {
+    @add_stop(@base)
+    return @unknown()
+  }
+
   base = if code.size > 1 { @path } else { @base }
   @each_case(code, (walker, case) => {
     match case.shape {

@@ -192,6 +192,20 @@ test "an empty default doesn't excuse a setting if the script fails on it" {
   expect needs("a = os.getenv('A', '')\n" + use) == "A required"
 }
 
+test "a stop is blamed on each absent setting, though they also pick its code" {
+  source = each(
+    "m = [n for n in ['A', 'B'] if not os.getenv(n)]\nif m: sys.exit(len(m))",
+    "n = sum(not os.getenv(n) for n in ['A', 'B'])\nif n: sys.exit(n)",
+    "n = 0\nif not os.getenv('A'): n = 1\nif not os.getenv('B'): n = 2\nif n: sys.exit(n)",
+  )
+  expect needs(source) == "A required; B required"
+}
+
+test "a script that never ends well still needs the setting that ends it early" {
+  source = "def main():\n  if not os.getenv('A'): return 2\n  serve()\n  return 1\nsys.exit(main())"
+  expect needs(source) == "A required"
+}
+
 test "an exit code counts however it gets out" {
   source = each(
     "async def main(): return 0 if os.getenv('A') else 1\nsys.exit(asyncio.run(main()))",
