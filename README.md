@@ -225,6 +225,8 @@ And these are its limits, where a setting is still called optional:
   `Path(folder).name`. So is a value that's worked out together with such an outcome, as in `rows + extra[:3]`.
 - The stop also takes something later that the tool can't know, as in `if missing[:3] and not quiet()`. A count
   that's kept in a loop over unknown items is like that.
+- The exit code is unknown, so it may be 0, as in `sys.exit(report(missing))` if `report` is a library's, or in
+  `while missing: sys.exit(missing.pop())`.
 - The setting has a default that isn't empty, or its empty default is first joined to other text.
 - It's the fallback for something unknown, as in `args.token or os.getenv("TOKEN", "")`, and the script
   gathers its absence in one list with the failures of its work.

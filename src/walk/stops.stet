@@ -67,11 +67,18 @@ fn Walker.exit(edit self, code: Value) -> Value {
     return @unknown()
   }
 
+  // The same goes for a code that's worked out from what's absent, as in `sys.exit(missing[0])`.
+  if code.all(has_absences) and @nesting is :in_test_of_settings {
+    absences = @absences_behind(@path, @base).union(absences_of(code) else Set())
+    @add_stop_perhaps(@base, absences)
+    return @unknown()
+  }
+
   base = if code.size > 1 { @path } else { @base }
   @each_case(code, (walker, case) => {
     match case.shape {
       _ if is_success(case) => walker.path = no
-      :unknown | :argument => walker.add_stop_perhaps(base, case)
+      :unknown | :argument => walker.add_stop_perhaps(base, case.absences)
       else => walker.add_stop(base)
     }
 
@@ -79,8 +86,8 @@ fn Walker.exit(edit self, code: Value) -> Value {
   })
 }
 
-fn Walker.add_stop_perhaps(edit self, base: Condition, code: Case) {
-  whole = replace(edit @path, @guess(if @is_past_no_work() { code.absences } else { none }))
+fn Walker.add_stop_perhaps(edit self, base: Condition, absences: Absences?) {
+  whole = replace(edit @path, @guess(if @is_past_no_work() { absences } else { none }))
   @add_stop(base)
   @path = whole
 }

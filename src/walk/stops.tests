@@ -195,6 +195,8 @@ test "an empty default doesn't excuse a setting if the script fails on it" {
 test "a stop is blamed on each absent setting, though they also pick its code" {
   source = each(
     "m = [n for n in ['A', 'B'] if not os.getenv(n)]\nif m: sys.exit(len(m))",
+    "m = [n for n in ['A', 'B'] if not os.getenv(n)]\nif m: sys.exit(m[0])",
+    "m = [n for n in ['A', 'B'] if not os.getenv(n)]\nif m: sys.exit(min(len(m), 125))",
     "n = sum(not os.getenv(n) for n in ['A', 'B'])\nif n: sys.exit(n)",
     "n = 0\nif not os.getenv('A'): n = 1\nif not os.getenv('B'): n = 2\nif n: sys.exit(n)",
   )
