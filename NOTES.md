@@ -1,11 +1,5 @@
 # Notes
 
-## Open questions about the spec
-- **Is a value a problem if it has no part at an index that a script takes?** Here it isn't, as with
-  `SEND_AT=9` for `int(value.split(":")[1])`, since a wrong number of parts was to get no new problem.
-- **Does starting a script with no arguments also settle the options that aren't from a setting?** Here it
-  doesn't, so a setting that only `--sms` would need is still asked for.
-
 ## Rules that must always hold
 1. Nothing that I wrote in my settings file is ever copied into a report, not even one of a value's parts,
    or how many it has.
@@ -39,6 +33,8 @@ Finding scripts
 - `exec`, `eval`, or `expandvars` of text that's only known at run time, stops a file from being called
   good, unless the text is a setting's own value. Nothing that I put in my file can clear that report.
 - A script that isn't Python 3, or has too many paths to follow, is reported, and the others are still read.
+  But if the paths can be followed, and it's too much to work out which settings a stop is for, the whole
+  command ends with 2. That's so of 20 settings in one `all(…)`.
 
 Skipping scripts with `--skip`
 - A skipped script's settings, defaults, paths and complaints drop out, and nothing says so. That includes
@@ -93,6 +89,7 @@ What's required
 - A `try` or a `with suppress(…)` that would replace a setting's value may fail first, and leave it as it
   was. So a file such as token.txt doesn't excuse a setting, even if it's there. Importing the name from one
   of the scripts does, if that script assigns it.
+- An option that isn't from a setting may be anything.
 - An option whose `required=` comes out true for lack of a setting stops the script.
 - If a script stops when several settings are all absent, those whose values it uses are required,
   and not mere switches or those with a default.
@@ -143,6 +140,7 @@ The settings file
   enabling other settings.
 - `PORT=auto` is a problem even if the script catches the `ValueError` and uses 25, since it's then
   ignored. So is a value with the wrong number of parts, or with a part that can't be converted.
+- A value isn't reported for having no part at an index that a script takes.
 - A switch that a script would misread is a problem, such as `True` where it looks for `true`, or
   `false` where any value means on.
 - An unknown name, a repeated name, an unlisted choice and a blank that hides a default are warnings.
