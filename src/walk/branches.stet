@@ -31,7 +31,7 @@ fn Walker.truth(edit self, value: Value) -> Condition fails TooComplex {
       _ if case.is_true => yes
       :function(_) => yes
       :object(_) => yes
-      else => @without(@guess(case.absences), @doubt(case))
+      else => @without(@guess(case.lineage), @doubt(case))
     }
 
     union = @either(union, @both(case.when, is_true))

@@ -127,7 +127,7 @@ fn Walker.job_in(edit self, arguments: Arguments) -> (Callable, Arguments)? {
 fn Walker.hand_back(edit self, arguments: Arguments) {
   (job, given) = @job_in(arguments) else return
   values = given.positional + given.keywords.values()
-  if values.any(value => @absences_in_all([value])?.is_empty() == false) { @call_back(job, given) }
+  if values.any(value => @lineage_from([value]) is :absent(_)) { @call_back(job, given) }
 }
 
 // Runs a function as a library would, with arguments that aren't known, and perhaps not at all.

@@ -47,8 +47,8 @@ fn Walker.put(edit self, id: ObjectId, key: Value, value: Value) {
       return []
     }
 
-    held = if case.shape is :constant(_) { walker.absences_in_all([value]) } else { case.absences }
-    walker.hold_absences(id, if walker.is_past_no_work() { held } else { none })
+    held = if case.shape is :constant(_) { walker.lineage_from([value]) } else { case.lineage }
+    walker.hold_unknown(id, if walker.is_past_no_work() { held } else { :work })
     walker.lose_track(id)
     walker.consume([[case], value])
   })
@@ -75,7 +75,7 @@ fn Walker.put_all(edit self, id: ObjectId, source: Value) {
     }
 
     other = walker.dictionary_in(case) else {
-      walker.hold_absences(id, walker.absences_in_all([[case]]))
+      walker.hold_unknown(id, walker.lineage_from([[case]]))
       walker.open_to_changes(id)
       return walker.consume([[case]])
     }

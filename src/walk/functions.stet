@@ -15,9 +15,9 @@ type Frame {
   site: NodeId,
   texts: List<Text>,
   returned: Value = [],
-  yielded: Absences? = Absences(),  // those that show in what a generator gives
-  raised: Condition = no,           // where the walk has carried on past a `raise`
-  lookup: LookupId? = none,         // its latest lookup of one of `texts`
+  yielded: Lineage = :computed,  // that of what a generator gives
+  raised: Condition = no,        // where the walk has carried on past a `raise`
+  lookup: LookupId? = none,      // its latest lookup of one of `texts`
   deliberation: Deliberation = Deliberation {},
 }
 
@@ -160,7 +160,7 @@ fn Walker.run_function(edit self, function: Callable, arguments: Arguments) -> V
   returned = @mark_switches(frame.deliberation, @result_of(frame))
   @path = @coverage(returned)
   value = if definition.is_generator {
-    @with_absences(@unknown(), frame.yielded)
+    @with_lineage(@unknown(), frame.yielded)
   } else {
     @note_defaults(returned)
   }
@@ -233,9 +233,12 @@ fn Walker.run_return(edit self, value: Value) -> Value {
 }
 
 fn Walker.run_yield(edit self, value: Value) -> Value {
-  var absences = @absences_in_all([value])
-  if absences is not none { add_absences(edit absences, @absences_behind(@path, @base)) }
-  if edit @frames.last() is some(frame) { add_absences(edit frame.yielded, absences) }
+  var lineage = @lineage_from([value])
+  if lineage is not :work {
+    lineage.allow_for(computed_from(@what_leads_to(@path, @base)))
+  }
+
+  if edit @frames.last() is some(frame) { frame.yielded.allow_for(lineage) }
   @consume([value])
 }
 

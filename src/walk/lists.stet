@@ -29,7 +29,7 @@ fn Walker.extend(edit self, list: ObjectId, contents: Contents) {
   @note_change(list)
   if not contents.others.is_empty() {
     @escape(contents.others)
-    @hold_absences(list, absences_of(contents.others))
+    @hold_unknown(list, recorded_lineage(contents.others))
     @open_up(list, @coverage(contents.others))
   }
 }
@@ -58,7 +58,7 @@ fn Walker.contents(edit self, value: Value) -> Contents {
     :reading(_, [.., :split(_)]) => walker.apply_case(case, :each_part)
     :constant(:null) => walker.crash(case.origin, "TypeError")
     :argument => [case]
-    else => walker.with_absences(walker.consume([[case]]), walker.absences_in_all([[case]]))
+    else => walker.with_lineage(walker.consume([[case]]), walker.lineage_from([[case]]))
   })
 
   @take_in(value)
@@ -69,12 +69,13 @@ fn Walker.contents(edit self, value: Value) -> Contents {
 
 // Returns something that an open list or dictionary may hold.
 fn Walker.unknown_item(edit self, id: ObjectId) -> Value {
-  @with_absences(@unknown(), copy @objects[id].absences)
+  @with_lineage(@unknown(), copy @objects[id].lineage)
 }
 
-fn Walker.hold_absences(edit self, id: ObjectId, absences: Absences?) {
-  if @objects[id].open == no { @objects[id].absences = Absences() }
-  add_absences(edit @objects[id].absences, absences)
+// Something of this lineage is about to be among what an object holds that isn't known.
+fn Walker.hold_unknown(edit self, id: ObjectId, lineage: Lineage) {
+  if @objects[id].open == no { @objects[id].lineage = :computed }
+  @objects[id].lineage.allow_for(lineage)
 }
 
 // The items of a default aren't further defaults.
@@ -137,13 +138,13 @@ fn Walker.unpack(edit self, targets: [Argument], value: Value) {
     items = walker.exact_items(case) else []
     is_exact = items.size == targets.size and targets.all(target => target is :plain(_))
     if not is_exact { walker.escape_case(case) }
-    absences = if is_exact { none } else { walker.absences_in_all([[case]]) }
+    lineage: Lineage = if is_exact { :work } else { walker.lineage_from([[case]]) }
     for at, target in targets {
       (:plain(id) | :starred(id)) = target else panic("a list has no keywords")
       item = if is_exact {
         items[at]
       } else {
-        walker.with_absences(walker.unpacked_item(case, targets, at), absences)
+        walker.with_lineage(walker.unpacked_item(case, targets, at), lineage)
       }
 
       walker.assign(id, made_from(item, sources))
@@ -204,9 +205,9 @@ fn Walker.lose_track(edit self, id: ObjectId) {
 
 // The same, where one of its own methods has changed it, or may have.
 fn Walker.lose_track_in_method(edit self, id: ObjectId) {
-  var held = @absences_in_all([@certain(:object(id))])
-  if held is not none { add_absences(edit held, @absences_deciding(@path, @base)) }
-  @hold_absences(id, held)
+  var held = @lineage_from([@certain(:object(id))])
+  if held is not :work { held.allow_for(computed_from(@what_decides(@path, @base))) }
+  @hold_unknown(id, held)
   @lose_track(id)
 }
 
@@ -234,7 +235,7 @@ fn Walker.any_item(
   var found = if contents.others.is_empty() {
     no
   } else {
-    @both(@guess(absences_of(contents.others)), @coverage(contents.others))
+    @both(@guess(recorded_lineage(contents.others)), @coverage(contents.others))
   }
 
   for stored in contents.items {
@@ -253,8 +254,8 @@ fn Walker.is_filled(edit self, id: ObjectId) -> Condition {
 fn Walker.count(edit self, contents: Contents) -> Value {
   total = @add_up(contents.items.map(item => @one_where(@coverage(@blur(item)))))
   if contents.others.is_empty() { return total }
-  absences = absences_of(contents.others)
-  @or_else(@within(total, @guess(absences)), @with_absences(@unknown(), absences))
+  lineage = recorded_lineage(contents.others)
+  @or_else(@within(total, @guess(lineage)), @with_lineage(@unknown(), lineage))
 }
 
 fn Walker.is_item(edit self, wanted: Value, container: Case) -> Value {
@@ -292,7 +293,7 @@ fn Walker.map_item(edit self, function: Value, item: Value) -> Value {
   outer = replace(edit @operation, Operation { operands: [function, item] })
   value =
     @only_where(@coverage(item), walker => walker.call(function, Arguments { positional: [item] }))
-  @keep_absences_of_call(value, method: none, replace(edit @operation, outer))
+  @mark_result_of_call(value, method: none, replace(edit @operation, outer))
 }
 
 fn Walker.run_loop(edit self, repeat: Loop) -> Value {
@@ -314,7 +315,7 @@ fn Walker.run_loop(edit self, repeat: Loop) -> Value {
     }
 
     @repeatedly(walker => {
-      item = walker.within(contents.others, walker.guess(absences_of(contents.others)))
+      item = walker.within(contents.others, walker.guess(recorded_lineage(contents.others)))
       left = walker.either(left, walker.run_turn(repeat, item))
     })
   }

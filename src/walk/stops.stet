@@ -69,8 +69,8 @@ fn Walker.exit(edit self, code: Value) -> Value {
 
   // The same goes for a code that's worked out from what's absent, as in `sys.exit(missing[0])`.
   if code.all(has_absences) and @nesting is :in_test_of_settings {
-    absences = @absences_behind(@path, @base).union(absences_of(code) else Set())
-    @add_stop_perhaps(@base, absences)
+    absences = @what_leads_to(@path, @base).union(recorded_lineage(code).absences())
+    @add_stop_perhaps(@base, computed_from(absences))
     return @unknown()
   }
 
@@ -78,7 +78,7 @@ fn Walker.exit(edit self, code: Value) -> Value {
   @each_case(code, (walker, case) => {
     match case.shape {
       _ if is_success(case) => walker.path = no
-      :unknown | :argument => walker.add_stop_perhaps(base, case.absences)
+      :unknown | :argument => walker.add_stop_perhaps(base, case.lineage)
       else => walker.add_stop(base)
     }
 
@@ -86,8 +86,8 @@ fn Walker.exit(edit self, code: Value) -> Value {
   })
 }
 
-fn Walker.add_stop_perhaps(edit self, base: Condition, absences: Absences?) {
-  whole = replace(edit @path, @guess(if @is_past_no_work() { absences } else { none }))
+fn Walker.add_stop_perhaps(edit self, base: Condition, lineage: Lineage) {
+  whole = replace(edit @path, @guess(if @is_past_no_work() { lineage } else { :work }))
   @add_stop(base)
   @path = whole
 }

@@ -10,6 +10,41 @@ type Absence { name: Text, when: Condition }
 
 type Absences = Set<Absence>
 
+// How an unknown value came about.
+type Lineage =
+  | computed          // Python worked it out, from nothing that shows an absence
+  | work              // it's the outcome of work, or nothing is known of it
+  | absent(Absences)  // Python worked it out from these, of which there's at least one
+
+fn computed_from(take absences: Absences) -> Lineage {
+  if absences.is_empty() { :computed } else { :absent(absences) }
+}
+
+fn Lineage.absences(self) -> Absences {
+  if self is :absent(all) { all } else { Absences() }
+}
+
+// Allows for one more thing that a value may be or hold. An absence outranks work, so that a list
+// of what's missing still shows it if the list may also hold the failure of a request.
+fn Lineage.allow_for(edit self, other: Lineage) {
+  match other {
+    :computed => {}
+    :work => if self is :computed { self = :work }
+    :absent(more) => if edit self is :absent(known) { known.add_all(more) } else { self = other }
+  }
+}
+
+// Returns the lineage that these cases already have, whichever of them holds.
+fn recorded_lineage(value: Value) -> Lineage {
+  var all = Lineage.computed
+  for case in value { all.allow_for(case.lineage) }
+  all
+}
+
+// Only the walk for settings decides what's required. In the walk for paths an absence would be of
+// no use, and each guess would add to conditions that are already larger.
+fn Walker.follows_absences(self) -> Bool { not @follows_paths }
+
 // The operation that's being evaluated. A call's first operand is its function, or its receiver.
 type Operation { operands: List<Value> = [], is_followed: Bool = true, has_done_work: Bool = false }
 
@@ -19,17 +54,7 @@ fn Walker.unfollowed(edit self) -> Value {
   @unknown()
 }
 
-fn may_keep_absences(case: Case) -> Bool { case.shape is :unknown | :argument | :built(_) }
-
-fn has_absences(case: Case) -> Bool { case.absences?.is_empty() == false }
-
-// Allows for one more thing that a value may be or hold. None is the outcome of work, and counts
-// only while there's no absence to keep.
-fn add_absences(edit all: Absences?, more: Absences?) {
-  if more is none and all?.is_empty() == true { all = none }
-  added = more else return
-  if edit all is some(known) { known.add_all(added) } else if not added.is_empty() { all = added }
-}
+fn has_absences(case: Case) -> Bool { case.lineage is :absent(_) }
 
 // Whether a library's function only works out a value from those that it's given.
 fn only_computes(function: Str) -> Bool {
@@ -70,90 +95,113 @@ fn Walker.is_work(self, callee: Case, method: Str?) -> Bool {
   }
 }
 
-// Gives the result of a node's operation the absences that went into it.
-fn Walker.keep_absences(edit self, value: Value, id: NodeId, take operation: Operation) -> Value {
+// Marks the result of a node's operation with what went into it.
+fn Walker.mark_result(edit self, value: Value, id: NodeId, operation: Operation) -> Value {
   forest = @forest
   form = forest.nodes[id].form
   if form is :call(callee, _) {
     method: Str? = if forest.nodes[callee].form is :attribute(_, name) { name } else { none }
-    return @keep_absences_of_call(value, method, operation)
+    return @mark_result_of_call(value, method, operation)
   }
 
-  // An empty text leaves no mark on the text that it's joined to.
-  if form is :plus(_, _) | :formatted(_) {
-    for edit operand in operation.operands {
-      for edit case in operand {
-        if is_empty_default(case) { case.shape = :constant(:text(" ")) }
-      }
-    }
-  }
-
-  @with_absences(value, @absences_in_all(operation.operands))
+  joins_text = form is :plus(_, _) | :formatted(_)
+  @with_lineage(value, @lineage_from(operation.operands, joins_text))
 }
 
-fn Walker.keep_absences_of_call(
+fn Walker.mark_result_of_call(
   edit self,
   value: Value,
   method: Str?,
-  take operation: Operation,
+  operation: Operation,
 ) -> Value {
-  edit callee = operation.operands.first() else return value
+  callee = operation.operands.first() else return value
   if operation.is_followed or operation.has_done_work { return value }
   if callee.any(case => @is_work(case, method)) { return value }
-  if callee.all(case => case.shape is :external(_)) { callee.clear() }
-  @with_absences(value, @absences_in_all(operation.operands))
+
+  // A library's function, or the module that it's in, is no part of what it works on.
+  first = if callee.all(case => case.shape is :external(_)) { 1 } else { 0 }
+  @with_lineage(value, @lineage_from(operation.operands[first..]))
 }
 
-fn Walker.with_absences(edit self, value: Value, absences: Absences?) -> Value {
+// Gives each unknown case the part of a lineage that can apply to it. Work leaves it as it is.
+fn Walker.with_lineage(edit self, value: Value, lineage: Lineage) -> Value {
+  if lineage is :work { return value }
+  absences = lineage.absences()
   var marked = copy value
   for edit case in marked {
-    if not may_keep_absences(case) { continue }
+    if case.shape is not :unknown | :argument | :built(_) { continue }
     reach = @project(case.when)
     var kept = Absences()
-    for absence in absences else return value {
+    for absence in absences {
       when = @both(absence.when, reach)
       if when != no { kept.add(Absence { ..absence, when }) }
     }
 
-    case.absences = kept
+    case.lineage = computed_from(kept)
   }
 
   marked
 }
 
-// Returns none if any of these is the outcome of work.
-fn Walker.absences_in_all(edit self, operands: [Value]) -> Absences? {
-  if @follows_paths { return none }
-  var all = Absences()
+// Returns the lineage of a value that Python works out from all of these. It's the outcome of work
+// if any of them is.
+fn Walker.lineage_from(edit self, operands: [Value], joins_text: Bool = false) -> Lineage {
+  if not @follows_absences() { return :work }
+  var all = Lineage.computed
   for operand in operands {
     var opened = Set<ObjectId>()
-    all.add_all(try @absences_in(@within(operand, @path), edit opened))
+    own = @examine_value(@within(operand, @path), edit opened, joins_text)
+    if own is :work { return :work }
+    all.allow_for(own)
   }
 
   all
 }
 
-// Returns the absences that show in a value, or in anything that it holds.
-fn Walker.absences_in(edit self, value: Value, edit opened: Set<ObjectId>) -> Absences?
-    fails TooComplex {
-  var found: Absences? = Absences()
+// Finds what shows in a value, or in anything that it holds.
+fn Walker.examine_value(
+  edit self,
+  value: Value,
+  edit opened: Set<ObjectId>,
+  joins_text: Bool = false,
+) -> Lineage fails TooComplex {
+  var found = Lineage.computed
   for case in value {
-    own: Absences? = match case.shape {
-      :unknown | :argument | :built(_) => case.absences
-      :external(name) => if only_computes(name) { Absences() } else { none }
-      :constant(literal) if @may_show_absence(case, literal) => @absences_deciding(case.when, @path)
-      :object(id) if not opened.has(id) => @absences_held(case, id, edit opened)
-      else => Absences()
-    }
+    found.allow_for(match case.shape {
+      :unknown | :argument | :built(_) => case.lineage
+      :external(name) => if only_computes(name) { :computed } else { :work }
 
-    add_absences(edit found, own)
+      // An empty text leaves no mark on the text that it's joined to.
+      :constant(_) if joins_text and is_empty_default(case) => :computed
+      :constant(literal) if @may_show_absence(case, literal) =>
+        computed_from(@what_decides(case.when, @path))
+      :object(id) if not opened.has(id) => @examine_object(case, id, edit opened)
+      else => :computed
+    })
   }
 
-  add_absences(edit found, @absences_deciding_item(value))
+  found.allow_for(computed_from(@what_drops_item(value)))
   found
 }
 
-// A real default doesn't, and nor does a text that's only picked by a test.
+fn Walker.examine_object(
+  edit self,
+  holder: Case,
+  id: ObjectId,
+  edit opened: Set<ObjectId>,
+) -> Lineage {
+  opened.add(id)
+  var found: Lineage = if @is_open(id) { copy @objects[id].lineage } else { :computed }
+  for stored in @held_by(id) {
+    item = as_part_of(@within(stored, holder.when), holder)
+    found.allow_for(@examine_value(item, edit opened))
+  }
+
+  found
+}
+
+// Whether a constant may show that a setting is absent. A real default doesn't, and nor does a text
+// that's only picked by a test.
 fn Walker.may_show_absence(self, case: Case, literal: Literal) -> Bool {
   lookup = case.origin else return literal is not :text(_) or literal == :text("")
   match literal {
@@ -167,27 +215,11 @@ fn Walker.has_real_default(self, lookup: LookupId) -> Bool {
   @seen.defaults.any(((id, default)) => id == lookup and default.fallback != :literal(:text("")))
 }
 
-fn Walker.absences_held(
-  edit self,
-  holder: Case,
-  id: ObjectId,
-  edit opened: Set<ObjectId>,
-) -> Absences? {
-  opened.add(id)
-  var found = if @is_open(id) { copy @objects[id].absences } else { some(Absences()) }
-  for stored in @held_by(id) {
-    item = as_part_of(@within(stored, holder.when), holder)
-    add_absences(edit found, @absences_in(item, edit opened))
-  }
-
-  found
-}
-
 // Returns the absences that decide whether an item is in its list.
-fn Walker.absences_deciding_item(edit self, item: Value) -> Absences {
+fn Walker.what_drops_item(edit self, item: Value) -> Absences {
   if item.all(case => case.origin is not none) { return Absences() }  // It's part of a default.
   is_there = @coverage(item)
-  var found = @absences_deciding(is_there, @path)
+  var found = @what_decides(is_there, @path)
   for case in item {
     :reading(lookup, taken) = case.shape else continue
     if not taken.has(:each_part) or @has_real_default(lookup) { continue }
@@ -200,17 +232,17 @@ fn Walker.absences_deciding_item(edit self, item: Value) -> Absences {
 }
 
 // Returns the absences that decide whether `part` of `whole` holds.
-fn Walker.absences_deciding(edit self, part: Condition, whole: Condition) -> Absences {
+fn Walker.what_decides(edit self, part: Condition, whole: Condition) -> Absences {
   if part == whole { return Absences() }
-  @absences_behind(part, whole).union(@absences_behind(@without(whole, part), whole))
+  @what_leads_to(part, whole).union(@what_leads_to(@without(whole, part), whole))
 }
 
 // Returns the absences that lead to `part` of `whole`. There are none if the script may also get
 // there with all filled in, so `not sms or token` doesn't call for SMS.
-fn Walker.absences_behind(edit self, part: Condition, whole: Condition) -> Absences {
+fn Walker.what_leads_to(edit self, part: Condition, whole: Condition) -> Absences {
   (inside, all) = (@project(part), @project(whole))
   var found = Absences(), all_filled = all
-  if inside == all or @follows_paths { return found }
+  if inside == all or not @follows_absences() { return found }
   settings = @seen.names_in(inside)
   for name in settings {
     narrower = @both(all_filled, @seen.has_value(name, "word"))
@@ -250,7 +282,7 @@ fn written_as(forest: Forest, id: NodeId) -> Text? {
 // objects, so it goes by how the target is written.
 fn Walker.note_changed(edit self, owner: Value, target: NodeId, value: Value) fails TooComplex {
   if not owner.any(case => case.shape is :unknown) { return }
-  absences = @absences_behind(@path, @base).union(@absences_in_all([value]) else Set())
+  absences = @what_leads_to(@path, @base).union(@lineage_from([value]).absences())
   if absences.is_empty() { return }
   forest = @forest
   @changed.get_or_insert(written_as(forest, target) else return, Set()).add_all(absences)
@@ -260,30 +292,22 @@ fn Walker.note_changed(edit self, owner: Value, target: NodeId, value: Value) fa
 }
 
 fn Walker.recall_changes(self, edit value: Value, id: NodeId) {
-  absences = @changed.get(written_as(@forest, id) else return) else return
+  lineage = computed_from(@changed.get(written_as(@forest, id) else return) else return)
   for edit case in value {
-    if case.shape is :unknown { add_absences(edit case.absences, absences) }
+    if case.shape is :unknown { case.lineage.allow_for(lineage) }
   }
 }
 
-// Returns a part of the path, as `maybe` does, for a test of something that has these absences.
+// Returns a part of the path, as `maybe` does, for a test of something that has this lineage.
 // A guess isn't opaque, so it's never blurred with the outcome of work.
-fn Walker.guess(edit self, absences: Absences?) -> Condition {
-  lost = absences else return @maybe()
-  if lost.is_empty() { return @maybe() }
+fn Walker.guess(edit self, lineage: Lineage) -> Condition {
+  :absent(lost) = lineage else return @maybe()
   @guessed[@seen.logic.next_variable()] = lost
   @both(@path, @seen.add_guess())
 }
 
 fn Walker.rests_on_guess(self, condition: Condition) -> Bool {
   not @guessed.is_empty() and @seen.logic.support(condition).any(variable => @guessed.has(variable))
-}
-
-// Returns the absences of whichever of these cases.
-fn absences_of(value: Value) -> Absences? {
-  var all: Absences? = Absences()
-  for case in value { add_absences(edit all, case.absences) }
-  all
 }
 
 // Whether the script gets here whatever comes of its work.

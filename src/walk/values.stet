@@ -25,7 +25,7 @@ type Case {
   is_no_number: Bool = false,  // it's the script's own None, in place of a setting's number
   is_true: Bool = false,       // it's known to be true, though its shape doesn't say
   spelling: Spelling? = none,  // how it was made as a path, if its shape doesn't say
-  absences: Absences? = none,  // those that an unknown value keeps, or none if it's from work
+  lineage: Lineage = :work,    // how it came about, if it's unknown
   // those that stand in for a result, in the value that it's from
   defaults: Set<DefaultId> = Set(),
 }
@@ -46,7 +46,7 @@ type Object {
   is_shuffled: Bool = false,  // a list's items may be in another order
   open: Condition = no,  // where it may hold more than is known
   intact: Condition = no,  // where that has left a dictionary's known entries as they were
-  absences: Absences? = none,  // those of what it holds that isn't known, as in a Case
+  lineage: Lineage = :work,  // that of what it holds that isn't known
   escaped: Condition = no,  // where all that it now holds has escaped
   bases: List<ObjectId> = [],  // an instance's class, or a class's bases
   fields: List<Text> = [],  // a class's annotated attributes
@@ -81,7 +81,7 @@ fn Walker.merge(edit self, edit value: Value, take more: Value) {
       some(at) => {
         value[at].sources = @joined_sources(value[at], case)
         value[at].defaults.add_all(case.defaults)
-        add_absences(edit value[at].absences, case.absences)
+        value[at].lineage.allow_for(case.lineage)
         value[at].when = @either(value[at].when, case.when)
         if value[at].identity != case.identity { value[at].identity = none }
       }

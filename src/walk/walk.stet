@@ -188,7 +188,7 @@ fn Walker.evaluate(edit self, id: NodeId) -> Value fails TooComplex {
   operation = replace(edit @operation, outer_operation)
   if is_operation(@forest.nodes[id].form) {
     value = made_from(value, inputs)
-    if not operation.is_followed { value = @keep_absences(value, id, operation) }
+    if not operation.is_followed { value = @mark_result(value, id, operation) }
   }
 
   if not @changed.is_empty() { @recall_changes(edit value, id) }
