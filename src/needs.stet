@@ -78,7 +78,7 @@ pub fn faults_by_name(edit seen: Trace, causes: [Cause]) -> Faults {
       }
     }
 
-    when = seen.if_absent(seen.without_guesses(fault.when), fault.name)
+    when = seen.if_absent(seen.without_assumptions(fault.when), fault.name)
     if when != no {
       by_name.get_or_insert(fault.name, []).push(Fault { ..fault, when })
     }
@@ -157,7 +157,7 @@ fn is_certain(seen: Trace, stop: Stop, cause: Cube) -> Bool {
   cause.all(((variable, holds)) => {
     seen.tests.has(variable)
       or (variable < stop.first_chance
-        and (seen.kept.has(variable) or not seen.guesses.has(variable)))
+        and (seen.kept.has(variable) or not seen.assumptions.has(variable)))
       or (holds and seen.lookups.any(lookup => lookup.doubt == variable))
   })
 }
@@ -337,7 +337,7 @@ fn rejections_for(edit seen: Trace, cause: Cause) -> List<Rejection> {
     }
   }
 
-  when = seen.without_guesses(reach(edit seen, cause))
+  when = seen.without_assumptions(reach(edit seen, cause))
   cubes = simplest_cover(edit seen, when, when)
   cubes.map(cube => Rejection {
     names: cause.tested,
@@ -352,7 +352,7 @@ pub fn conversions(edit seen: Trace, uses: [Use]) -> List<Conversion> {
   var found = List<Conversion>()
   for use in uses {
     if use.steps.last()?.is_conversion() != true { continue }
-    when = seen.without_guesses(use.when)
+    when = seen.without_assumptions(use.when)
     for cube in simplest_cover(edit seen, when, when) {
       found.push_unique(Conversion {
         steps: copy use.steps,

@@ -51,8 +51,8 @@ pub type Trace {
   pub defaults: List<(LookupId, Default)> = [],
   pub faults: List<Fault> = [],
   pub stops: Set<Stop> = Set(),  // those with an error
-  pub readonly guesses: List<Variable> = [],
-  pub kept: Map<Variable, List<Text>> = Map(),  // the guesses that say these weren't replaced
+  pub readonly assumptions: List<Variable> = [],
+  pub kept: Map<Variable, List<Text>> = Map(),  // the assumptions that these weren't replaced
   pub gaps: Set<Gap> = Set(),
   pub paths: Paths = Paths {},  // whose conditions are those of `logic`
 }
@@ -126,23 +126,24 @@ pub fn Trace.if_absent(edit self, condition: Condition, name: Str) -> Condition 
   @logic.assume_false(condition, @variables_of(name))
 }
 
-// A guess is about something that only the running script knows, but it isn't opaque. So conditions
-// keep it until the walk is over.
-pub fn Trace.add_guess(edit self) -> Condition {
+// An assumption is about something that only the running script knows, but it isn't opaque. So
+// conditions keep it until the walk is over. The walk makes two kinds: a guess at how a test comes
+// out, and that some settings were `kept` by something that might have replaced them.
+pub fn Trace.add_assumption(edit self) -> Condition {
   variable = @logic.add_variable(is_opaque: false)
-  @guesses.push(variable)
+  @assumptions.push(variable)
   @logic.holds(variable)
 }
 
-// Returns where `condition` holds for some outcome of the guesses.
-pub fn Trace.without_guesses(edit self, condition: Condition) -> Condition {
+// Returns where `condition` holds for some outcome of the assumptions.
+pub fn Trace.without_assumptions(edit self, condition: Condition) -> Condition {
   claim if succeeds {
     every run: Run {
       if @allows(run) and run.world.has(condition) { run.world.has(result) }
     }
   }
 
-  @logic.forget(condition, @guesses)
+  @logic.forget(condition, @assumptions)
 }
 
 pub fn Trace.tested_in(self, condition: Condition) -> List<Variable> {

@@ -133,12 +133,13 @@ fn Walker.note_replaced(edit self, object: ObjectId, name: Str) {
   }
 }
 
-// Returns a part of the path, as `maybe` does, where these settings aren't replaced after all. That
-// isn't opaque, or a later test of them could go either way whatever they are, and be blurred.
+// Returns a part of the path, as `maybe` does, where these settings aren't replaced after all.
+// That's an assumption, or a later test of them could go either way whatever they are, and be
+// blurred.
 fn Walker.may_keep(edit self, settings: List<Text>) -> Condition {
-  if settings.is_empty() or @follows_paths { return @maybe() }
+  if settings.is_empty() or not @follows_absences() { return @maybe() }
   @seen.kept[@seen.logic.next_variable()] = settings
-  @both(@path, @seen.add_guess())
+  @both(@path, @seen.add_assumption())
 }
 
 // Returns the settings whose own values a value may be, or hold.

@@ -9,7 +9,8 @@
 part values, lookups, operations, library, branches, stops, text, functions
 part lists, dictionaries, classes, exceptions, imports, leftovers, blur, defaults, markers
 part builtins, sources, switches, callbacks, empty, endings, unpacking, exit_codes
-part spellings, accesses, queries, options, dormant, gathering, unfollowed
+part spellings, accesses, queries, options, dormant, gathering
+part unfollowed, absences, changes, guesses
 
 import ../logic { Condition, Logic, TooComplex, Variable, no, yes }
 import ../needs { Cause }
@@ -49,7 +50,7 @@ type Walker {
   inputs: Set<Source> = Set(),  // what has gone into the current operation
   operation: Operation = Operation {},
   changed: Map<Text, Absences> = Map(),  // those of what has been changed in place, as it's written
-  guessed: Map<Variable, Absences> = Map(),
+  guesses: Map<Variable, Absences> = Map(),
   path: Condition = yes,
   base: Condition = yes,  // the path before the tests that would be to blame for a stop here
   first_chance: Variable = 0,  // as in a Stop
