@@ -112,10 +112,13 @@ const max_moves = 5
 
 // The script is in `next` even where the move fails, since the check finds out whether it does.
 fn Walker.change_into(edit self, path: Value, next: Value) {
-  @moves += 1
-  moved = @overwrite(copy @folder, @or_unknown(if @moves > max_moves { [] } else { next }))
+  @process.moves += 1
+  moved = @overwrite(
+    copy @process.folder,
+    @or_unknown(if @process.moves > max_moves { [] } else { next }),
+  )
   @access(path, :folder)
-  @folder = moved
+  @process.folder = moved
 }
 
 // Even with no wildcard, a pattern's last name is only searched for.
@@ -176,7 +179,7 @@ fn Walker.access(
 }
 
 fn Walker.visit(self) -> Visit {
-  Visit { when: @path, program: @program, makings: @seen.paths.makings.size }
+  Visit { when: @path, program: @process.program, makings: @seen.paths.makings.size }
 }
 
 fn Walker.make(edit self, path: Value, product: Product) {
@@ -208,7 +211,7 @@ fn Walker.add_access(edit self, spelling: Spelling, want: Want, may_fail: Bool, 
   (missing, other_kind) = errors_of(want, is_database: called_name(@forest, @at) == "connect")
   (for_missing, for_other_kind) = (@handler_for(missing), @handler_for(other_kind))
   shown = paths.tidy(spelling.shown())
-  failing = if may_fail { @without(@path, @mended.get(shown) else no) } else { no }
+  failing = if may_fail { @without(@path, @process.mended.get(shown) else no) } else { no }
   @seen.paths.accesses.push(Access {
     spelling,
     shown,
@@ -251,6 +254,6 @@ fn Walker.hand_paths_over(edit self, arguments: Arguments) {
     }
   }
 
-  if @endings.is_printing { return }
+  if @body.is_printing { return }
   for value in arguments.positional + arguments.keywords.values() { @note_mended(value) }
 }

@@ -93,7 +93,7 @@ fn is_split_unknown(case: Case) -> Bool { case.is_split_off and case.shape is :u
 
 // Tidies what has been stored since `mark`, now that the branches that stored it have rejoined.
 fn Walker.settle(edit self, mark: Int) {
-  for place in Set.of(@written.split_off(mark)) {
+  for place in Set.of(@job.written.split_off(mark)) {
     (object, name) = place
     if @environments.has(object) { @note_own_default(object, name) }
     inside = @within(@slot(object, name), @path)
@@ -104,7 +104,7 @@ fn Walker.settle(edit self, mark: Int) {
       @objects[object].slots[name] = stored
     }
 
-    @written.push(place)
+    @job.written.push(place)
   }
 }
 
@@ -113,7 +113,9 @@ fn Walker.settle(edit self, mark: Int) {
 fn Walker.is_clutter(edit self, list: ObjectId, item: Value) -> Bool {
   if @rests_on_guess(@path) { return false }
   is_unknown = item.all(case => case.shape is :unknown | :argument)
-  if list < @objects_before_loop and is_unknown and not @involves_settings(item) { return true }
+  if list < @around.objects_before_loop and is_unknown and not @involves_settings(item) {
+    return true
+  }
 
   @objects[list].items.size >= max_plain_cases
     and @seen.logic.opaque_depth(@path) > @objects[list].depth

@@ -84,11 +84,11 @@ fn Walker.decide_where(edit self, condition: Condition, id: NodeId) -> Condition
 }
 
 fn Walker.run_branch(edit self, condition: NodeId, then: NodeId, otherwise: NodeId) -> Value {
-  (first_variable, sightings) = (@seen.logic.next_variable(), @sightings)
+  (first_variable, sightings) = (@seen.logic.next_variable(), @counts.sightings)
   is_true = @decide(condition)
-  (entry, outer_base, outer_nesting, outer_chance) = (@path, @base, @nesting, @first_chance)
+  (entry, outer_base, outer_nesting, outer_chance) = (@path, @base, @body.nesting, @first_chance)
   is_foregone = is_true == no or is_true == @path
-  is_about_setting = @sightings != sightings
+  is_about_setting = @counts.sightings != sightings
   if is_about_setting {
     @first_chance = first_variable
     if is_foregone { @blame_earlier_tests() }
@@ -98,9 +98,9 @@ fn Walker.run_branch(edit self, condition: NodeId, then: NodeId, otherwise: Node
   var value = @only_where(is_true, walker => walker.evaluate(then))
   @merge(edit value, @only_where(@without(yes, is_true), walker => walker.evaluate(otherwise)))
   @base = outer_base
-  @nesting = outer_nesting
+  @body.nesting = outer_nesting
   other_side = @forest.nodes[if is_true == no { then } else { otherwise }].form
-  if is_foregone and (other_side != :block([]) or @path != entry) { @foregone_tests += 1 }
+  if is_foregone and (other_side != :block([]) or @path != entry) { @counts.foregone_tests += 1 }
 
   // A branch that's never taken here may be the `return` that would have avoided a later stop.
   if @path == entry and not (is_about_setting and is_true == no) { @first_chance = outer_chance }

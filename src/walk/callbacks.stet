@@ -18,23 +18,24 @@ fn only_wraps(forest: Forest, decorator: NodeId) -> Bool {
 fn Walker.hand_over(edit self, value: Value) {
   for case in @within(value, @path) {
     :function(function) = case.shape else continue
-    @handed_over.add(Definition { function, when: case.when })
+    @functions.handed_over.add(Definition { function, when: case.when })
   }
 }
 
 // A scheduler or a server calls its functions once the script has set everything else up.
 fn Walker.run_handed_over(edit self) {
   var done = Set<NodeId>()
-  while not @handed_over.is_empty() {
+  while not @functions.handed_over.is_empty() {
     // A function may hand over new copies of itself without end.
-    waiting =
-      replace(edit @handed_over, Set()).keys().filter(next => not done.has(next.function.node))
+    waiting = replace(edit @functions.handed_over, Set())
+      .keys()
+      .filter(next => not done.has(next.function.node))
     var undecided = List<Definition>()
     for next in waiting {
       done.add(next.function.node)
-      foregone = @foregone_tests
+      foregone = @counts.foregone_tests
       @run_definition(next, is_unused: false)
-      if @foregone_tests != foregone { undecided.push(next) }
+      if @counts.foregone_tests != foregone { undecided.push(next) }
     }
 
     // As in a loop, their tests may go another way after what they've all left behind.
@@ -49,21 +50,23 @@ fn Walker.note_blind_call(edit self, method: Str, arguments: Arguments) {
     if key != key.upper_ascii() or key == key.lower_ascii() { return }
   }
 
-  @blind_calls.add(method)
+  @process.blind_calls.add(method)
 }
 
 // What's unknown may be an object that a library has handed back, as a thread does its arguments.
 // This runs each method that may have been called that way, unless it's among `done`.
 fn Walker.run_exposed(edit self, first_object: ObjectId, edit done: Set<NodeId>) {
   loop {
-    for (id, when) in @exposed.keys().filter(((id, _)) => id >= first_object) {
-      for method in @methods_of(id, @blind_calls) {
-        if not done.has(method.node) { @handed_over.add(Definition { function: method, when }) }
+    for (id, when) in @functions.exposed.keys().filter(((id, _)) => id >= first_object) {
+      for method in @methods_of(id, @process.blind_calls) {
+        if not done.has(method.node) {
+          @functions.handed_over.add(Definition { function: method, when })
+        }
       }
     }
 
-    if @handed_over.is_empty() { return }
-    for next in @handed_over { done.add(next.function.node) }
+    if @functions.handed_over.is_empty() { return }
+    for next in @functions.handed_over { done.add(next.function.node) }
     @run_handed_over()
   }
 }
@@ -93,8 +96,8 @@ fn Walker.run_definition(edit self, definition: Definition, is_unused: Bool) {
   if @seen.gaps.has(Gap { place: @place(function.node), kind: :too_complex }) { return }
   @path = definition.when
   @at = function.node
-  @is_in_unused_helper = is_unused
   @run_job(@place(function.node), walker => {
+    walker.job.is_unused_helper = is_unused
     needs_receiver = function.receiver is none and function.binding is not :static_method
     if needs_receiver and function.owner is some(class) {
       walker.call_back_method(function, class)
@@ -102,8 +105,6 @@ fn Walker.run_definition(edit self, definition: Definition, is_unused: Bool) {
       walker.call_back(function)
     }
   })
-
-  @is_in_unused_helper = false
 }
 
 // Returns the function that a library is given, with the arguments that it's to hand back, as in
@@ -139,16 +140,19 @@ fn Walker.call_back(
   if @is_running(function) { return }
   entry = replace(edit @path, @maybe())
   outer_base = replace(edit @base, @path)
-  outer_catchers = replace(edit @catchers, [])
+  outer_around = replace(edit @around, Surroundings { objects_before_loop: @objects.size })
+  @during_operation(walker => walker.escape(walker.call_function(function, given)))
+  @around = outer_around
+  @base = outer_base
+  @path = entry
+}
+
+// Runs code in the middle of the current operation, which only learns whether that did any work.
+fn Walker.during_operation(edit self, action: fn(edit Walker) fails TooComplex) {
   (inputs, work) = (copy @inputs, @endings.work.size)
   operation = replace(edit @operation, Operation {})
-  outer_objects = replace(edit @objects_before_loop, @objects.size)
-  @escape(@call_function(function, given))
-  @objects_before_loop = outer_objects
+  action(edit self)
   @inputs = inputs
   @operation = operation
   if @endings.work.size > work { @operation.has_done_work = true }
-  @path = entry
-  @base = outer_base
-  @catchers = outer_catchers
 }

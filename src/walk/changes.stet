@@ -24,7 +24,7 @@ fn Walker.note_changed(edit self, owner: Value, target: NodeId, value: Value) fa
   absences = @what_leads_to(@path, @base).union(@lineage_from([value]).absences())
   if absences.is_empty() { return }
   forest = @forest
-  @changed.get_or_insert(written_as(forest, target) else return, Set()).add_all(absences)
+  @process.changed.get_or_insert(written_as(forest, target) else return, Set()).add_all(absences)
   if value.is_empty() and forest.nodes[target].form is :subscript(whole, _) {
     @note_changed(owner, whole, value: [])
   }
@@ -32,7 +32,7 @@ fn Walker.note_changed(edit self, owner: Value, target: NodeId, value: Value) fa
 
 // Gives a node's value the absences that led to changes in it.
 fn Walker.recall_changes(self, edit value: Value, id: NodeId) {
-  lineage = computed_from(@changed.get(written_as(@forest, id) else return) else return)
+  lineage = computed_from(@process.changed.get(written_as(@forest, id) else return) else return)
   for edit case in value {
     if case.shape is :unknown { case.lineage.allow_for(lineage) }
   }

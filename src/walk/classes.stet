@@ -12,7 +12,7 @@ table binding_of(decorator: Str) -> Binding? {
 }
 
 fn Walker.define_class(edit self, definition: Class) -> Value {
-  var class = Object { kind: :class, parent: @scope }
+  var class = Object { kind: :class, parent: @body.scope }
   for base in definition.bases.flat_map(base => @evaluate(base)) {
     if base.shape is :external(name) and name.ends_with("BaseSettings") { @add_gap(:other_code) }
     if base.shape is :object(id) {
@@ -23,9 +23,9 @@ fn Walker.define_class(edit self, definition: Class) -> Value {
 
   for field in definition.fields { class.fields.push_unique(field) }
   id = @add_object(class)
-  outer = replace(edit @scope, id)
+  outer = replace(edit @body.scope, id)
   _ = @evaluate(definition.body)
-  @scope = outer
+  @body.scope = outer
   @certain(:object(id))
 }
 
@@ -86,7 +86,7 @@ fn Walker.bind_to(edit self, id: ObjectId, member: Value) -> Value {
 
 // Stands for `super().name`.
 fn Walker.super_attribute(edit self, name: Str) -> Value {
-  function = @frames.last()?.function else return @unknown()
+  function = @job.frames.last()?.function else return @unknown()
   (some(class), some(receiver)) = (function.owner, function.receiver) else return @unknown()
   @bind_to(receiver, @inherited(class, name))
 }

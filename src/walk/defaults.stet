@@ -55,7 +55,7 @@ fn Walker.note_own_default(edit self, entries: ObjectId, name: Str) {
   is_own = @coverage(value)
   if is_own == @path or value.all(case => case.origin is not none) { return }
   lookup = @seen.lookups.find_last_where(known => {
-    known.name == name and known.program == @program and not known.has_default
+    known.name == name and known.program == @process.program and not known.has_default
   }) else return
 
   is_kept = @without(@both(@path, @seen.is_set(name)), is_own)
@@ -151,7 +151,9 @@ fn Walker.is_no_number(self, other: Case, portion: Portion) -> Bool {
   portion.steps?.last() is some(:to_integer | :to_number)
     and other.shape is :constant(:null)
     and not @is_marker(other)
-    and not @frames.any(frame => frame.is_given(lookup.name) and @place(frame.site) == lookup.place)
+    and not @job.frames.any(
+      frame => frame.is_given(lookup.name) and @place(frame.site) == lookup.place
+    )
 }
 
 // Whether `other` could be the default for a portion.
@@ -197,7 +199,7 @@ fn Walker.is_rival(edit self, other: Case, portion: Portion, rescues: [Variable]
 // blank.
 fn Walker.is_made_up(edit self, other: Case, portion: Portion) -> Bool {
   name = copy @seen.lookups[portion.lookup].name
-  unreal = @either(@halted.get(name) else no, other.sources.get(:earlier_turn) else no)
+  unreal = @either(@job.halted.get(name) else no, other.sources.get(:earlier_turn) else no)
   real = @without(other.when, unreal)
   if @both(real, @seen.has_value(name, none)) != no { return false }
 
@@ -238,7 +240,7 @@ fn Walker.settings_in(edit self, case: Case) -> List<LookupId> {
 fn Walker.belongs_to(edit self, others: [Text], case: Case) -> Bool {
   case.origin is not none
     or not @settings_in(case).is_empty()
-    or others.any(other => @without(case.when, @halted.get(other) else no) == no)
+    or others.any(other => @without(case.when, @job.halted.get(other) else no) == no)
 }
 
 fn Walker.fallback_of(edit self, case: Case) -> Fallback? {

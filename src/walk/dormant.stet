@@ -63,5 +63,5 @@ fn Mentions.may_call_by_name(self, forest: Forest, function: NodeId) -> Bool {
 
 // A library that's given a module may call any of its functions.
 fn Walker.may_wake_dormant(self) -> Bool {
-  not @dormant.is_empty() and @exposed.any(((id, _)) => @objects[id].kind is :module)
+  not @dormant.is_empty() and @functions.exposed.any(((id, _)) => @objects[id].kind is :module)
 }

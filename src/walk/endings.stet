@@ -14,9 +14,7 @@ type ValueUse { program: Int?, printed_at: Condition? }
 type Endings {
   found: List<Ending> = [],
   work: List<Condition> = [],  // where a library was called for more than a message, in order
-  work_before_job: Int = 0,
   uses: Map<Text, Set<ValueUse>> = Map(),
-  is_printing: Bool = false,  // whether a message is being made or written
 }
 
 fn prints(function: Str) -> Bool {
@@ -46,7 +44,7 @@ fn does_no_work(function: Str) -> Bool {
 }
 
 fn Walker.note_library_call(edit self) {
-  if @endings.is_printing or does_no_work(called_name(@forest, @at)) { return }
+  if @body.is_printing or does_no_work(called_name(@forest, @at)) { return }
   @endings.work.push(@path)
 }
 
@@ -60,7 +58,7 @@ fn values_in(case: Case) -> List<LookupId> {
 }
 
 fn Walker.note_value_used(edit self, value: Value) {
-  printed_at: Condition? = if @endings.is_printing { @path } else { none }
+  printed_at: Condition? = if @body.is_printing { @path } else { none }
   for lookup in value.flat_map(values_in) {
     Lookup { name, program, is_option, .. } = copy @seen.lookups[lookup]
     if is_option { @seen.lookups[lookup].is_used = true }
@@ -81,8 +79,8 @@ fn Walker.add_ending(edit self) {
   if @path == no or @path == @base { return }
   @endings.found.push(Ending {
     stop: @stop_here(@base),
-    program: @program,
-    work: (@endings.work_before_job, @endings.work.size),
+    program: @process.program,
+    work: (@job.work_before, @endings.work.size),
     defaults: @seen.defaults.size,
   })
 }

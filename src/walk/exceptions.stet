@@ -54,17 +54,17 @@ fn only_gets_value(function: Str) -> Bool {
 fn Walker.is_caught(edit self, exception: Str, origin: LookupId?) -> Bool {
   forest = @forest
   (at, first) = @reach_handler(exception, origin) else return false
-  attempt = attempt_at(forest, @catchers[at].attempt)
+  attempt = attempt_at(forest, @around.catchers[at].attempt)
   is_for_path = origin is none and @rests_on_query(@path)
   if not is_for_path
       and not copes(
         attempt,
         attempt.handlers[first],
         exception,
-        @catchers[at].depth == @frames.size,
+        @around.catchers[at].depth == @job.frames.size,
       ) {
-    at_risk = @either(@catchers[at].at_risk, @project(@path))
-    @catchers[at].at_risk = at_risk
+    at_risk = @either(@around.catchers[at].at_risk, @project(@path))
+    @around.catchers[at].at_risk = at_risk
     return false
   }
 
@@ -73,8 +73,8 @@ fn Walker.is_caught(edit self, exception: Str, origin: LookupId?) -> Bool {
 }
 
 fn Walker.go_to_handler(edit self, catcher: Int, handler: Int) {
-  caught = @either(@catchers[catcher].caught[handler], @path)
-  @catchers[catcher].caught[handler] = caught
+  caught = @either(@around.catchers[catcher].caught[handler], @path)
+  @around.catchers[catcher].caught[handler] = caught
   @path = no
 }
 
@@ -82,13 +82,13 @@ fn Walker.go_to_handler(edit self, catcher: Int, handler: Int) {
 // its catcher, and of the handler in that.
 fn Walker.reach_handler(edit self, exception: Str, origin: LookupId?) -> (Int, Int)? {
   forest = @forest
-  for at in reverse 0..@catchers.size {
-    first = attempt_at(forest, @catchers[at].attempt).handlers
+  for at in reverse 0..@around.catchers.size {
+    first = attempt_at(forest, @around.catchers[at].attempt).handlers
         .find_where(handler => names(handler, exception) or catches_all(handler))
       else continue
     for name in @missing_names(origin) {
-      missed = @either(@catchers[at].missed[first].get(name) else no, @path)
-      @catchers[at].missed[first][name] = missed
+      missed = @either(@around.catchers[at].missed[first].get(name) else no, @path)
+      @around.catchers[at].missed[first][name] = missed
     }
 
     return (at, first)
@@ -105,31 +105,31 @@ fn Walker.missing_names(edit self, origin: LookupId?) -> List<Text> {
 
 // The walk carries on through a body that has failed, but its handler sees what was there before.
 fn Walker.note_overwritten(edit self, object: ObjectId, name: Str) {
-  for at in 0..@catchers.size {
-    if @catchers[at].missed.all(missed => missed.is_empty()) { continue }
+  for at in 0..@around.catchers.size {
+    if @around.catchers[at].missed.all(missed => missed.is_empty()) { continue }
     previous = @slot(object, name)
-    _ = @catchers[at].overwritten.get_or_insert((object, name), previous)
+    _ = @around.catchers[at].overwritten.get_or_insert((object, name), previous)
   }
 }
 
 // Notes a setting's value that's about to be replaced, if a `try` may have failed by now.
 fn Walker.note_replaced(edit self, object: ObjectId, name: Str) {
   var unsure = no
-  for at in reverse 0..@catchers.size {
-    unsure = @either(unsure, @catchers[at].unsure)
-    if unsure == no or object >= @catchers[at].objects { continue }
-    var replaced = @catchers[at].replaced.get((object, Text(name))) else Replaced {}
+  for at in reverse 0..@around.catchers.size {
+    unsure = @either(unsure, @around.catchers[at].unsure)
+    if unsure == no or object >= @around.catchers[at].objects { continue }
+    var replaced = @around.catchers[at].replaced.get((object, Text(name))) else Replaced {}
     when = @without(unsure, replaced.when)
     previous = @within(@member(object, name), when)
 
     // Where the script hasn't set a variable of its environment, that's the setting's own.
-    is_supplied = object == @supplied
+    is_supplied = object == @process.supplied
     is_setting = not @settings_held(previous).is_empty()
       or (previous.size > 1 and @involves_settings(previous))
     if not is_supplied and not is_setting { continue }
     replaced.when = @either(replaced.when, if is_supplied { when } else { @coverage(previous) })
     @merge(edit replaced.value, previous)
-    @catchers[at].replaced[(object, Text(name))] = replaced
+    @around.catchers[at].replaced[(object, Text(name))] = replaced
   }
 }
 
@@ -159,7 +159,7 @@ fn Walker.settings_held(self, value: Value) -> List<Text> {
 fn Walker.settings_replaced(self, catcher: Catcher) -> List<Text> {
   var settings = List<Text>()
   for (object, name), replaced in catcher.replaced {
-    if object == @supplied { settings.push(name) }
+    if object == @process.supplied { settings.push(name) }
     settings.append(@settings_held(replaced.value))
   }
 
@@ -216,26 +216,26 @@ fn Walker.names_behind(self, condition: Condition) -> Set<Text> {
 fn Walker.note_risk(edit self, condition: Condition) { @add_risks(condition, unsure: condition) }
 
 fn Walker.add_risks(edit self, at_risk: Condition, unsure: Condition) {
-  var catcher = @catchers.pop() else return
+  var catcher = @around.catchers.pop() else return
   catcher.at_risk = @either(catcher.at_risk, @project(at_risk))
   catcher.unsure = @either(catcher.unsure, @project(unsure))
-  @catchers.push(catcher)
+  @around.catchers.push(catcher)
 }
 
 fn Walker.run_attempt(edit self, id: NodeId) -> Value {
   forest = @forest
   attempt = attempt_at(forest, id)
   (entry, outer_base) = (@path, @base)
-  @catchers.push(Catcher {
+  @around.catchers.push(Catcher {
     attempt: id,
-    depth: @frames.size,
+    depth: @job.frames.size,
     objects: @objects.size,
     caught: attempt.handlers.map(_ => no),
     missed: attempt.handlers.map(_ => Map<Text, Condition>()),
   })
 
   _ = @evaluate(attempt.body)
-  catcher = @catchers.pop() else panic("the catcher was pushed above")
+  catcher = @around.catchers.pop() else panic("the catcher was pushed above")
   @add_risks(catcher.at_risk, catcher.unsure)
 
   var finished = @path, handled = no, unclaimed = entry

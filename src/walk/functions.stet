@@ -9,6 +9,16 @@ type Callable {
   receiver: ObjectId? = none,
 }
 
+// What the walk has learned about the scripts' functions.
+type Functions {
+  called: Set<NodeId> = Set(),
+  uncalled: Map<NodeId, List<Definition>> = Map(),
+  helpers: Set<NodeId> = Set(),  // those that have led to a lookup
+  handed_over: Set<Definition> = Set(),  // those that a library has, and that are yet to be run
+  exposed: Set<(ObjectId, Condition)> = Set(),  // the objects with methods that a library has had
+  idle_work: Map<NodeId, Int?> = Map(),  // spent in each, until it involves a setting
+}
+
 // `texts` are the text arguments, in capitals, any of which may be a setting's name.
 type Frame {
   function: Callable,
@@ -33,8 +43,8 @@ fn Walker.define_function(edit self, id: NodeId) -> Value {
 
   // Defaults are evaluated now, and kept in a scope between the function and its surroundings.
   // A method doesn't see its class's variables.
-  owner: ObjectId? = if @objects[@scope].kind is :class { @scope } else { none }
-  parent = if owner is none { some(@scope) } else { @objects[@scope].parent }
+  owner: ObjectId? = if @objects[@body.scope].kind is :class { @body.scope } else { none }
+  parent = if owner is none { some(@body.scope) } else { @objects[@body.scope].parent }
   closure = @add_object(Object { kind: :scope, parent })
   for parameter in function_at(forest, id).parameters {
     if parameter.fallback is some(fallback) {
@@ -43,15 +53,15 @@ fn Walker.define_function(edit self, id: NodeId) -> Value {
   }
 
   function = Callable { node: id, closure, owner }
-  if not @called.has(id) and not @dormant.has(id) {
+  if not @functions.called.has(id) and not @dormant.has(id) {
     // Another program may have defined it under other settings.
     when = @project(@path)
     var definitions = List<Definition>()
-    for earlier in @uncalled.swap_remove(id) else [] {
+    for earlier in @functions.uncalled.swap_remove(id) else [] {
       if @without(earlier.when, when) != no { definitions.push(earlier) }
     }
 
-    @uncalled[id] = definitions + [Definition { function, when }]
+    @functions.uncalled[id] = definitions + [Definition { function, when }]
   }
 
   @certain(:function(function))
@@ -82,7 +92,7 @@ fn Walker.decorate(edit self, written: NodeId, defined: NodeId) -> Value {
 fn Walker.rebind(edit self, definition: Value, binding: Binding) -> Value {
   [Case { shape: :function(plain), .. }] = definition else return definition
   function = Callable { ..plain, binding }
-  if edit @uncalled.get(function.node) is some(waiting) {
+  if edit @functions.uncalled.get(function.node) is some(waiting) {
     for edit one in waiting { one.function.binding = binding }
   }
 
@@ -98,10 +108,10 @@ fn Walker.call_function(edit self, function: Callable, arguments: Arguments) -> 
   if @is_running(function) { return @call_again(function, arguments) }
   if @is_idle(function, arguments) { return @call_unknown(arguments) }
 
-  (work, sightings) = (@work(), @sightings)
+  (work, sightings) = (@work(), @counts.sightings)
   value = @run_function(function, arguments)
-  idle = @idle_work.get(function.node) else some(0)
-  @idle_work[function.node] = if @sightings == sightings {
+  idle = @functions.idle_work.get(function.node) else some(0)
+  @functions.idle_work[function.node] = if @counts.sightings == sightings {
     idle.map(sum => sum + @work() - work)
   } else {
     none
@@ -110,7 +120,7 @@ fn Walker.call_function(edit self, function: Callable, arguments: Arguments) -> 
   value
 }
 
-fn Walker.work(self) -> Int { @visits + @seen.logic.work() }
+fn Walker.work(self) -> Int { @counts.visits + @seen.logic.work() }
 
 // A helper that's given a name, and returns None where that's absent, returns it for that reason.
 fn Walker.result_of(edit self, frame: Frame) -> Value {
@@ -131,7 +141,7 @@ fn Walker.result_of(edit self, frame: Frame) -> Value {
 }
 
 fn Walker.is_idle(edit self, function: Callable, arguments: Arguments) -> Bool {
-  some(some(idle)) = @idle_work.get(function.node) else return false
+  some(some(idle)) = @functions.idle_work.get(function.node) else return false
   if idle <= max_idle_work { return false }
 
   // After a test of a setting, the function may be the one that stops the script.
@@ -142,21 +152,22 @@ fn Walker.is_idle(edit self, function: Callable, arguments: Arguments) -> Bool {
 fn Walker.run_function(edit self, function: Callable, arguments: Arguments) -> Value {
   forest = @forest
   definition = function_at(forest, function.node)
-  @called.add(function.node)
-  _ = @uncalled.swap_remove(function.node)
+  @functions.called.add(function.node)
+  _ = @functions.uncalled.swap_remove(function.node)
 
-  (locals, mark) = (@add_object(Object { kind: :scope, parent: function.closure }), @written.size)
-  outer_scope = replace(edit @scope, locals)
-  outer_nesting = replace(edit @nesting, :outside)
-  was_printing = replace(edit @endings.is_printing, prints(definition.title))
-  @frames.push(Frame { function, site: @at, texts: texts_in(arguments) })
+  (locals, mark) =
+    (@add_object(Object { kind: :scope, parent: function.closure }), @job.written.size)
+  outer = replace(edit @body, Body { scope: locals, is_printing: prints(definition.title) })
+  @job.frames.push(Frame { function, site: @at, texts: texts_in(arguments) })
   var given = copy arguments
   if function.receiver is some(receiver) { given.positional.insert(0, @certain(:object(receiver))) }
   @bind(definition.parameters, function.closure, given)
   _ = @evaluate(definition.body)
-  _ = @leave_function(@within(@constant(:null), @without(yes, @frames[@frames.size - 1].raised)))
+  _ = @leave_function(
+    @within(@constant(:null), @without(yes, @job.frames[@job.frames.size - 1].raised))
+  )
 
-  frame = copy @frames[@frames.size - 1]
+  frame = copy @job.frames[@job.frames.size - 1]
   returned = @mark_switches(frame.deliberation, @result_of(frame))
   @path = @coverage(returned)
   value = if definition.is_generator {
@@ -166,19 +177,17 @@ fn Walker.run_function(edit self, function: Callable, arguments: Arguments) -> V
   }
 
   if not definition.is_generator { @inputs.clear() }  // What it returns has its own sources.
-  _ = @frames.pop()
+  _ = @job.frames.pop()
   @note_answers(value)
-  @written.append(@written.split_off(mark).filter(((object, _)) => object != locals))
-  @scope = outer_scope
-  @nesting = outer_nesting
-  @endings.is_printing = was_printing
+  @job.written.append(@job.written.split_off(mark).filter(((object, _)) => object != locals))
+  @body = outer
   value
 }
 
 // Two functions that one decorator made share a node, and may well call each other. But a function
 // can also make and call new copies of itself without end.
 fn Walker.is_running(self, function: Callable) -> Bool {
-  same_node = @frames.filter_map(frame => {
+  same_node = @job.frames.filter_map(frame => {
     if frame.function.node == function.node { some(frame.function.closure) } else { none }
   })
 
@@ -187,7 +196,9 @@ fn Walker.is_running(self, function: Callable) -> Bool {
 
 // A recursive call isn't followed. It could read other settings, if it's given other names.
 fn Walker.call_again(edit self, function: Callable, arguments: Arguments) -> Value {
-  if not texts_in(arguments).is_empty() and @helpers.has(function.node) { @add_gap(:computed_name) }
+  if not texts_in(arguments).is_empty() and @functions.helpers.has(function.node) {
+    @add_gap(:computed_name)
+  }
 
   @call_unknown(arguments)
 }
@@ -215,7 +226,7 @@ fn Walker.bind(edit self, parameters: [Parameter], defaults: ObjectId, arguments
       }
     }
 
-    @store(@scope, label, value)
+    @store(@body.scope, label, value)
   }
 }
 
@@ -225,7 +236,8 @@ fn Walker.default_argument(edit self, fallback: Value, may_be_given: Bool) -> Va
 }
 
 fn Walker.run_return(edit self, value: Value) -> Value {
-  if @frames.last() is some(frame) and function_at(@forest, frame.function.node).title == "main" {
+  if @job.frames.last() is some(frame)
+      and function_at(@forest, frame.function.node).title == "main" {
     @add_ending()
   }
 
@@ -238,15 +250,15 @@ fn Walker.run_yield(edit self, value: Value) -> Value {
     lineage.allow_for(computed_from(@what_leads_to(@path, @base)))
   }
 
-  if edit @frames.last() is some(frame) { frame.yielded.allow_for(lineage) }
+  if edit @job.frames.last() is some(frame) { frame.yielded.allow_for(lineage) }
   @consume([value])
 }
 
 fn Walker.leave_function(edit self, value: Value) -> Value {
   // Python's parser lets this by, but not its compiler.
-  if @frames.is_empty() { return @unknown() }
-  returned = @overwrite(copy @frames[@frames.size - 1].returned, @or_unknown(value))
-  @frames[@frames.size - 1].returned = returned
+  if @job.frames.is_empty() { return @unknown() }
+  returned = @overwrite(copy @job.frames[@job.frames.size - 1].returned, @or_unknown(value))
+  @job.frames[@job.frames.size - 1].returned = returned
   @path = no
   []
 }
@@ -254,7 +266,7 @@ fn Walker.leave_function(edit self, value: Value) -> Value {
 // Returns the line that names a setting: the call of a helper, and not the lookup inside it.
 fn Walker.place_naming(self, name: Str) -> Place {
   var written = name.upper_ascii(), node = @at
-  for frame in reverse @frames {
+  for frame in reverse @job.frames {
     own_texts = function_at(@forest, frame.function.node).texts
     if own_texts.any(text => text.equals_no_case_ascii(written)) { break }
     written =
@@ -266,7 +278,7 @@ fn Walker.place_naming(self, name: Str) -> Place {
 }
 
 fn Walker.read_variable(edit self, name: Str) -> Value {
-  var next: ObjectId? = @scope
+  var next: ObjectId? = @body.scope
   while next is some(scope) {
     if @objects[scope].slots.has(name) {
       var whole = @or_throw(@slot(scope, name), "NameError")
@@ -281,19 +293,19 @@ fn Walker.read_variable(edit self, name: Str) -> Value {
 }
 
 fn Walker.write_variable(edit self, name: Str, value: Value) {
-  @store(@objects[@scope].outer_names.get(name) else @scope, name, value)
+  @store(@objects[@body.scope].outer_names.get(name) else @body.scope, name, value)
 }
 
 // Stands for `global` and `nonlocal`.
 fn Walker.declare_outer(edit self, names: [Text], is_global: Bool) -> Value {
   for name in names {
-    var scope = @scope
+    var scope = @body.scope
     while @objects[scope].parent is some(parent) {
       scope = parent
       if not is_global and @objects[scope].slots.has(name) { break }
     }
 
-    @objects[@scope].outer_names[name] = scope
+    @objects[@body.scope].outer_names[name] = scope
   }
 
   @unknown()

@@ -55,11 +55,12 @@ fn Walker.one_where(edit self, condition: Condition) -> Value {
 
 // A term adds nothing where it has no case.
 fn Walker.add_up(edit self, terms: [Value]) -> Value {
-  outer = replace(edit @objects_before_loop, 0)  // The total starts afresh at each turn of a loop.
+  // The total starts afresh at each turn of a loop.
+  outer = replace(edit @around.objects_before_loop, 0)
   zero = @constant(:integer(0))
   var total = copy zero
   for term in terms { total = @blur(@join(total, @or_else(term, zero))) }
-  @objects_before_loop = outer
+  @around.objects_before_loop = outer
   total
 }
 

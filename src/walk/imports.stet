@@ -65,23 +65,17 @@ fn Walker.run_program(edit self, script: Int) {
 }
 
 fn Walker.start_process(edit self, program: Int?) {
-  @program = program
   @path = yes
-  @base = yes
-  @modules.clear()
-  @blind_calls.clear()
-  @suppliers.clear()
-  @mended.clear()
-  @changed.clear()
-  @folder = []
-  @moves = 0
-  @options = Options { values: @add_object(Object { kind: :scope }) }
-  @supplied = @new_environment()
+  @process = Process {
+    program,
+    options: Options { values: @add_object(Object { kind: :scope }) },
+    supplied: @new_environment(),
+  }
 }
 
 // Whether the running code is in a script that was started, and not in one that was imported.
 fn Walker.is_in_program(self) -> Bool {
-  var scope = @scope
+  var scope = @body.scope
   while @objects[scope].parent is some(parent) { scope = parent }
   @objects[scope].module_path is none
 }
@@ -98,18 +92,14 @@ fn Walker.run_module(edit self, script: Int, object: ObjectId, name: Str) {
   }
 
   @module_scopes[script] = object
-  outer_scope = replace(edit @scope, object)
-  outer_frames = replace(edit @frames, [])
-  outer_nesting = replace(edit @nesting, :outside)
-  outer_catchers = replace(edit @catchers, [])
-  outer_objects = replace(edit @objects_before_loop, 0)
+  outer_frames = replace(edit @job.frames, [])
+  outer_around = replace(edit @around, Surroundings {})
+  outer_body = replace(edit @body, Body { scope: object, is_printing: @body.is_printing })
   @store(object, "__name__", @constant(:text(name)))
   _ = @evaluate(root)
-  @scope = outer_scope
-  @frames = outer_frames
-  @nesting = outer_nesting
-  @catchers = outer_catchers
-  @objects_before_loop = outer_objects
+  @body = outer_body
+  @around = outer_around
+  @job.frames = outer_frames
 }
 
 fn Walker.import_module(edit self, name: Str, level: Int) -> Value {
@@ -245,15 +235,15 @@ pub fn module_paths(script_names: [Text]) -> Map<Text, Int?> {
 
 // Runs a module for the settings that reach here, unless it has already been run for them.
 fn Walker.load(edit self, path: Str) -> Value fails TooComplex {
-  if not @modules.has(path) {
+  if not @process.modules.has(path) {
     object = @add_object(Object { kind: :module, module_path: Text(path) })
-    @modules[path] = Loaded { object }
+    @process.modules[path] = Loaded { object }
   }
 
-  Loaded { object, ran } = @modules[path]
+  Loaded { object, ran } = @process.modules[path]
   (entry, new) = (@path, @without(@project(@path), ran))
   if new != no and @module_paths[path] is some(script) {
-    @modules[path] = Loaded { object, ran: @either(ran, new) }
+    @process.modules[path] = Loaded { object, ran: @either(ran, new) }
     @imported_scripts.add(script)
     outer_base = replace(edit @base, new)
     @path = new
@@ -281,7 +271,7 @@ fn Walker.import_all(edit self, module: Value) -> Value {
       :object(id) => for name, value in copy walker.objects[id].slots {
         is_public = not name.starts_with("_")
         if is_public or (not name.starts_with("__") and walker.objects[id].slots.has("__all__")) {
-          walker.write_variable(name, walker.or_else(value, walker.slot(walker.scope, name)))
+          walker.write_variable(name, walker.or_else(value, walker.slot(walker.body.scope, name)))
         }
       }
       :external("os") => for name in ["environ", "getenv"] {

@@ -63,23 +63,23 @@ fn Walker.run_uncalled(edit self) {
 
   named = mentions(forest, ignored)
   var done = Set<NodeId>()
-  while not @uncalled.is_empty() {
-    order = @uncalled.keys().sorted_by(id => {
+  while not @functions.uncalled.is_empty() {
+    order = @functions.uncalled.keys().sorted_by(id => {
       (
         function_at(forest, id).parameters.size,
-        named.may_call(forest, @uncalled[id][0].function),
+        named.may_call(forest, @functions.uncalled[id][0].function),
         id,
       )
     })
 
     for id in order {
-      for next in @uncalled.swap_remove(id) else [] {
+      for next in @functions.uncalled.swap_remove(id) else [] {
         @run_definition(next, is_unused: not named.may_call(forest, next.function))
         @run_handed_over()
       }
     }
 
-    if @uncalled.is_empty() { @run_exposed(first_object: 0, edit done) }
+    if @functions.uncalled.is_empty() { @run_exposed(first_object: 0, edit done) }
   }
 }
 
@@ -90,7 +90,7 @@ fn Walker.run_unreached(edit self) {
   for id, node in forest.nodes {
     if @is_reached[id] or written.has(id) or @dormant.has(id) { continue }
     reader = literal_lookup(forest, id) else continue
-    @scope = @module_scopes.get(node.script) else continue  // That script is already a gap.
+    @body.scope = @module_scopes.get(node.script) else continue  // That script is already a gap.
     @at = id
     @path = yes
     if @peek(reader) is some(shape) and @reads_settings(shape) {
@@ -102,7 +102,7 @@ fn Walker.run_unreached(edit self) {
 fn Walker.reads_settings(self, shape: Shape) -> Bool {
   match shape {
     :external(name) => reads_environment(name)
-    :function(function) => @helpers.has(function.node)
+    :function(function) => @functions.helpers.has(function.node)
     else => false
   }
 }
@@ -111,8 +111,8 @@ fn Walker.reads_settings(self, shape: Shape) -> Bool {
 fn Walker.peek(edit self, id: NodeId) -> Shape? fails TooComplex {
   forest = @forest
   value = match forest.nodes[id].form {
-    :variable(name) if not @objects[@scope].slots.has(name) => return :external(name)
-    :variable(name) => @slot(@scope, name)
+    :variable(name) if not @objects[@body.scope].slots.has(name) => return :external(name)
+    :variable(name) => @slot(@body.scope, name)
     :attribute(owner, name) => match try @peek(owner) {
       :external(prefix) => return :external(external_name(prefix, name))
       :object(object) => @member(object, name)

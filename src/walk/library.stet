@@ -110,7 +110,7 @@ fn Walker.call_library(edit self, name: Str, arguments: Arguments) -> Value {
       @new_list(Contents { ..all, items: all.items.map(item => @within(item, @truth(item))) })
     }
     "isinstance" if arguments.positional is [value, class] => @is_instance(value, class)
-    "object" => [Case { when: @path, shape: :unknown, identity: :new_object(@visits) }]
+    "object" => [Case { when: @path, shape: :unknown, identity: :new_object(@counts.visits) }]
     "typing.cast" if arguments.positional is [_, [case]] and @is_marker(case) => [case]
     "exit" | "quit" | "sys.exit" | "os._exit" => @exit(arguments.get(0) else @constant(:null))
     "argparse.ArgumentParser" => @certain(:external("argparse.ArgumentParser()"))

@@ -45,7 +45,7 @@ fn Walker.note_change(edit self, id: ObjectId) {
   @objects[id].escaped = no
 
   // The walk makes one turn of a loop over unknown items, and that may stand for many.
-  if id < @objects_before_loop { @open_up(id, @path) }
+  if id < @around.objects_before_loop { @open_up(id, @path) }
 }
 
 fn Walker.contents(edit self, value: Value) -> Contents {
@@ -216,7 +216,7 @@ fn Walker.escape_object(edit self, id: ObjectId) {
   if @without(reach, @objects[id].escaped) == no { return }
   escaped = @either(reach, @objects[id].escaped)
   @objects[id].escaped = escaped
-  if @objects[id].kind is :instance | :class | :module { @exposed.add((id, reach)) }
+  if @objects[id].kind is :instance | :class | :module { @functions.exposed.add((id, reach)) }
   for base in copy @objects[id].bases { @escape_object(base) }
 
   // A library may call a function that's in a list, but seldom every method of an object.
@@ -330,39 +330,40 @@ fn Walker.run_loop(edit self, repeat: Loop) -> Value {
 // take exponential time in nested loops.
 fn Walker.repeatedly(edit self, turn: fn(edit Walker) fails TooComplex) {
   visit = (@at, @project(@path))
-  foregone = @foregone_tests
-  outer = replace(edit @objects_before_loop, @objects.size)
+  foregone = @counts.foregone_tests
+  outer = replace(edit @around.objects_before_loop, @objects.size)
   turn(edit self)
-  if @foregone_tests != foregone and not @repeated.has(visit) {
-    @repeated.add(visit)
+  if @counts.foregone_tests != foregone and not @job.repeated.has(visit) {
+    @job.repeated.add(visit)
     turn(edit self)
   }
 
-  @objects_before_loop = outer
+  @around.objects_before_loop = outer
 }
 
 // Runs the body where `item` is there, and returns where it left the loop.
 fn Walker.run_turn(edit self, repeat: Loop, item: Value) -> Condition {
-  @turns.push(Turn {})
+  @job.turns.push(Turn {})
   _ = @only_where(@coverage(item), walker => {
     if repeat.target is some(target) { walker.assign(target, item) }
     walker.evaluate(repeat.body)
   })
 
-  turn = @turns.pop() else panic("the turn was pushed above")
+  turn = @job.turns.pop() else panic("the turn was pushed above")
   @path = @either(@path, turn.skipped)
   turn.left
 }
 
 fn Walker.end_turn(edit self, leaves_loop: Bool) -> Value {
-  var turn = @turns.pop() else return @unknown()  // Only Python's compiler refuses a stray `break`.
+  // Only Python's compiler refuses a stray `break`.
+  var turn = @job.turns.pop() else return @unknown()
   if leaves_loop {
     turn.left = @either(turn.left, @path)
   } else {
     turn.skipped = @either(turn.skipped, @path)
   }
 
-  @turns.push(turn)
+  @job.turns.push(turn)
   @path = no
   []
 }

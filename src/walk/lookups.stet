@@ -75,10 +75,10 @@ fn Walker.each_name(
   action: fn(edit Walker, Str) -> Value fails TooComplex,
 ) -> Value {
   @each_case(key, (walker, case) => {
-    for frame in walker.frames { walker.helpers.add(frame.function.node) }
+    for frame in walker.job.frames { walker.functions.helpers.add(frame.function.node) }
     if case.shape is :constant(:text(name)) { return action(edit walker, name) }
     walker.escape_case(case)
-    if not (case.shape is :argument and walker.is_in_unused_helper) {
+    if not (case.shape is :argument and walker.job.is_unused_helper) {
       walker.add_gap(:computed_name)
     }
 
@@ -87,13 +87,13 @@ fn Walker.each_name(
 }
 
 fn Walker.add_lookup(edit self, name: Str) -> LookupId {
-  @sightings += 1
+  @counts.sightings += 1
   @resume(name, @path)
-  for frame in @frames {
+  for frame in @job.frames {
     if frame.is_given(name) { @evidence.readers.add(frame.function.node) }
   }
 
-  @seen.lookups.push(Lookup { name, place: @place_naming(name), program: @program })
+  @seen.lookups.push(Lookup { name, place: @place_naming(name), program: @process.program })
   @seen.lookups.size - 1
 }
 
@@ -135,11 +135,11 @@ fn Walker.supply(edit self, owner: Str, key: Value, value: Value) {
 
   text = @refuse_none(value)
   name = only_text(key) else return @escape(text)
-  @store(@supplied, name, text)
+  @store(@process.supplied, name, text)
   if @is_in_program() {
-    @suppliers[name] = @place(@at).script
+    @process.suppliers[name] = @place(@at).script
   } else {
-    _ = @suppliers.swap_remove(name)
+    _ = @process.suppliers.swap_remove(name)
   }
 }
 
@@ -162,8 +162,9 @@ fn Walker.supply_all(edit self, owner: Str, arguments: Arguments) -> Value {
 // A program that sets a variable for another script may only be a test or a demo of it, so that
 // script may also run without.
 fn Walker.supplied_value(edit self, owner: Str, name: Str) -> Value {
-  is_for_another = @suppliers.get(name) is some(script) and script != @place_naming(name).script
-  value = @within(@slot(@supplied, name), if is_for_another { @maybe() } else { @path })
+  is_for_another =
+    @process.suppliers.get(name) is some(script) and script != @place_naming(name).script
+  value = @within(@slot(@process.supplied, name), if is_for_another { @maybe() } else { @path })
   if own_entries_of(owner) is some(id) { @or_else(@slot(id, name), value) } else { value }
 }
 
@@ -171,7 +172,7 @@ fn Walker.look_up_name(edit self, name: Str, fallback: Value?) -> Value {
   lookup = @add_lookup(name)
   is_set = @seen.is_set(name)
   var value = @within(@certain(:reading(lookup, [])), is_set)
-  if edit @frames.last() is some(frame) {
+  if edit @job.frames.last() is some(frame) {
     if frame.is_given(name) { frame.lookup = lookup }
   }
 
@@ -234,7 +235,7 @@ const name_characters = ascii_set_where(c => c is 'A'..='Z' | 'a'..='z' | '0'..=
 // Whether this text is neither written out in the scripts nor a setting's own value.
 fn Walker.is_unseen_text(self, case: Case) -> Bool {
   if case.shape is :constant(_) | :reading(_, _) { return false }
-  if case.shape is :argument { return not @is_in_unused_helper }
+  if case.shape is :argument { return not @job.is_unused_helper }
   lookups = @sources_of([case]).keys().filter_map(source => {
     if source is :setting(lookup) { some(lookup) } else { none }
   })

@@ -22,7 +22,6 @@ type Occasions = Map<Identity, Map<Text, Set<Condition>>>
 
 type Evidence {
   probes: Set<Probe> = Set(),
-  found: Set<Identity> = Set(),  // by a test in the current job
   offered: Occasions = Map(),    // it stood in for the setting
   used: Occasions = Map(),       // and was then put to use
   refused: Occasions = Map(),    // the script stopped, after it was found
@@ -45,7 +44,7 @@ fn Walker.is_marker(self, case: Case) -> Bool {
 
 // Gives an identity to a value that's being assigned at the top of a script or a class.
 fn Walker.name_value(edit self, take value: Value) -> Value {
-  is_at_top = @objects[@scope].kind is :module | :class and @turns.is_empty()
+  is_at_top = @objects[@body.scope].kind is :module | :class and @job.turns.is_empty()
   [case] = value else return value
   if not is_at_top or case.origin is not none or case.identity is not none { return value }
   match case.shape {
@@ -169,7 +168,7 @@ fn Walker.is_instance(edit self, value: Value, class: Value) -> Value {
 
 // Returns the running function, if one of its parameters has this default.
 fn Walker.defaulted_in(self, identity: Identity?) -> NodeId? {
-  function = try @frames.last()?.function
+  function = try @job.frames.last()?.function
   defaults = @objects[function.closure].slots
   has_it = defaults.any((_, value) => value.any(case => identity_of(case) == identity))
   if has_it { function.node } else { none }
@@ -183,7 +182,7 @@ fn Walker.note_probe(edit self, sought: Case, relation: Relation, is_found: Bool
     return
   }
 
-  if is_found { @evidence.found.add(identity) }
+  if is_found { @job.identities_found.add(identity) }
   if @is_marker(sought) { return }
   hint: Hint = match (sought.shape, relation) {
     (:constant(_), :same) => :weak
@@ -199,7 +198,7 @@ fn Walker.note_probe(edit self, sought: Case, relation: Relation, is_found: Bool
 // In `text == word`, it's the caller who says what's sought, whatever the default of `word` is.
 fn Walker.seeks_parameter(self) -> Bool {
   :comparison(_, :equal, right) = @forest.nodes[@at].form else return false
-  @forest.nodes[right].form is :variable(name) and @objects[@scope].slots.has(name)
+  @forest.nodes[right].form is :variable(name) and @objects[@body.scope].slots.has(name)
 }
 
 fn Walker.holds_nothing(self, id: ObjectId) -> Bool {
@@ -226,7 +225,7 @@ fn leaves_unused(form: Form) -> Bool {
 fn Walker.note_used(edit self, case: Case) {
   lookup = case.origin else return
   identity = identity_of(case) else return
-  if @catchers.any(catcher => attempt_at(@forest, catcher.attempt).only_assigns) { return }
+  if @around.catchers.any(catcher => attempt_at(@forest, catcher.attempt).only_assigns) { return }
   when = @both(case.when, @path)
   note(edit @evidence.used, identity, @seen.lookups[lookup].name, when)
 }

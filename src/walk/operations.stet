@@ -48,8 +48,8 @@ fn Walker.evaluate_arguments(edit self, written: [Argument]) -> Arguments {
 
 fn Walker.evaluate_call(edit self, callee: NodeId, written: [Argument]) -> Value {
   forest = @forest
-  was_printing = @endings.is_printing
-  if prints(called_name(forest, @at)) { @endings.is_printing = true }
+  was_printing = @body.is_printing
+  if prints(called_name(forest, @at)) { @body.is_printing = true }
   value = if forest.nodes[callee].form is :attribute(owner, name) {
     (receiver, arguments) = (@evaluate(owner), @evaluate_arguments(written))
     if adds_to(name) { @note_changed(receiver, owner, value: []) }
@@ -58,7 +58,7 @@ fn Walker.evaluate_call(edit self, callee: NodeId, written: [Argument]) -> Value
     @call(@evaluate(callee), @evaluate_arguments(written))
   }
 
-  @endings.is_printing = was_printing
+  @body.is_printing = was_printing
   if not only_reads_words(called_name(forest, @at)) {
     @inputs.retain(source => source is not :words(_))
   }

@@ -45,11 +45,14 @@ fn Walker.is_from_settings(edit self, default: Value) -> Bool {
 }
 
 fn Walker.add_option(edit self, name: Str, arguments: Arguments) -> Value {
-  if arguments.keywords.get("type") is some(convert) { @options.types[name] = (convert, @at) }
+  if arguments.keywords.get("type") is some(convert) {
+    @process.options.types[name] = (convert, @at)
+  }
+
   action = only_text(arguments.keywords.get("action") else @constant(:text("store")))
-  if action is not some("store" | "append") { @options.switches.add(name) }
+  if action is not some("store" | "append") { @process.options.switches.add(name) }
   var rest = copy arguments
-  earlier = @within(@slot(@options.values, name), @path)
+  earlier = @within(@slot(@process.options.values, name), @path)
   default = arguments.keywords.get("default") else []
   if @is_from_settings(default) {
     rest.keywords["default"] = @set_option(name, default)
@@ -57,7 +60,7 @@ fn Walker.add_option(edit self, name: Str, arguments: Arguments) -> Value {
     // It isn't known which parser's option of that name will be parsed.
     if @involves_settings(earlier) {
       _ = @only_where(@both(@maybe(), @coverage(earlier)), walker => {
-        walker.store(walker.options.values, name, earlier)
+        walker.store(walker.process.options.values, name, earlier)
         []
       })
     }
@@ -79,16 +82,16 @@ fn Walker.add_option(edit self, name: Str, arguments: Arguments) -> Value {
 // Returns the part of the default that's still left to the library, which includes any None.
 fn Walker.set_option(edit self, name: Str, default: Value) -> Value {
   if not @is_from_settings(default) {
-    @store(@options.values, name, @unknown())
+    @store(@process.options.values, name, @unknown())
     return default
   }
 
   for lookup in default.flat_map(values_in) {
-    if not @options.switches.has(name) { @seen.lookups[lookup].is_option = true }
+    if not @process.options.switches.has(name) { @seen.lookups[lookup].is_option = true }
   }
 
   value = @each_case(default, (walker, case) => walker.convert_option(name, case))
-  @store(@options.values, name, @or_unknown(value))
+  @store(@process.options.values, name, @or_unknown(value))
   default.filter(
     case => case.shape is :constant(:null) or case.shape is not :constant(_) | :reading(_, _)
   )
@@ -96,7 +99,7 @@ fn Walker.set_option(edit self, name: Str, default: Value) -> Value {
 
 // An option's type is only applied to a default that's text.
 fn Walker.convert_option(edit self, name: Str, default: Case) -> Value {
-  (convert, node) = copy @options.types.get(name) else return [default]
+  (convert, node) = copy @process.options.types.get(name) else return [default]
   if not @is_text(default) and not may_be_none(default) { return [default] }
   outer = replace(edit @at, node)
   value = if convert is [Case { shape: :external(function), .. }]
@@ -112,19 +115,19 @@ fn Walker.convert_option(edit self, name: Str, default: Case) -> Value {
 
 // Whether there's an option of this name whose value may be a setting's.
 fn Walker.has_option(edit self, name: Str) -> Bool {
-  @involves_settings(@within(@slot(@options.values, name), @path))
+  @involves_settings(@within(@slot(@process.options.values, name), @path))
 }
 
 // A caller who can't be seen may hand a function the options, as in `args.command(args)`.
 fn Walker.option_or_unknown(edit self, name: Str) -> Value {
   @note_risk(@path)
-  @or_unknown(@within(@slot(@options.values, name), @maybe()))
+  @or_unknown(@within(@slot(@process.options.values, name), @maybe()))
 }
 
 fn Walker.parse_options(edit self, arguments: Arguments) -> Value? {
-  if @objects[@options.values].slots.is_empty() { return none }
+  if @objects[@process.options.values].slots.is_empty() { return none }
   _ = @call_unknown(arguments)
-  @certain(:object(@options.values))
+  @certain(:object(@process.options.values))
 }
 
 // Stands for `vars(value)`. Returns none unless that's a namespace, such as a parser returns.

@@ -21,8 +21,12 @@ fn Walker.variable_for_query(edit self) -> Variable {
   reach = @project(@path)
   when = @seen.logic.forget(reach, @queries_in(reach))
   var asked = match copy @asked {
-    some(last) if last.visit == @visits and @both(last.when, when) == no => last
-    else => Asked { visit: @visits, variable: @seen.logic.add_variable(is_opaque: false), when: no }
+    some(last) if last.visit == @counts.visits and @both(last.when, when) == no => last
+    else => Asked {
+      visit: @counts.visits,
+      variable: @seen.logic.add_variable(is_opaque: false),
+      when: no,
+    }
   }
 
   asked.when = @either(asked.when, when)
@@ -50,7 +54,7 @@ fn Walker.rests_on_query(self, condition: Condition) -> Bool {
 
 // Returns the positions of the catcher that would get any of these errors, and of its handler.
 fn Walker.handler_for(self, errors: [Str]) -> (Int, Int)? {
-  for at, catcher in reverse @catchers {
+  for at, catcher in reverse @around.catchers {
     first = attempt_at(@forest, catcher.attempt).handlers.find_where(handler => {
       catches_all(handler) or handler.exceptions.any(name => errors.has(name))
     })
@@ -73,8 +77,8 @@ fn Walker.note_mended(edit self, value: Value) {
         continue
       }
 
-      mended = @either(@mended.get(shown) else no, when)
-      @mended[shown] = mended
+      mended = @either(@process.mended.get(shown) else no, when)
+      @process.mended[shown] = mended
     }
   }
 }

@@ -63,8 +63,8 @@ fn Walker.change_path(edit self, path: Value, change: Change) -> Value {
 
 // Starts a path in whichever folder the script has changed into.
 fn Walker.rooted(edit self, path: Value) -> Value {
-  if @folder.is_empty() { return path }
-  moved = @each_case(copy @folder, (walker, folder) => {
+  if @process.folder.is_empty() { return path }
+  moved = @each_case(copy @process.folder, (walker, folder) => {
     walker.each_case(walker.within(path, walker.path), (inner, case) => {
       inner.respelled([case], inner.spelling_of(case).after(:started_in(inner.spelling_of(folder))))
     })

@@ -13,20 +13,22 @@ fn Walker.add_stop(edit self, base: Condition) {
   @seen.stops.add(stop)
   for name in @names_behind(@path) {
     @note_halt(name)
-    for identity in @evidence.found.keys() { note(edit @evidence.refused, identity, name, @path) }
+    for identity in @job.identities_found.keys() {
+      note(edit @evidence.refused, identity, name, @path)
+    }
   }
 }
 
 // The script ends on this path, which depends on the setting, though the walk carries on.
 fn Walker.note_halt(edit self, name: Str) {
-  halted = @either(@halted.get(name) else no, @path)
-  @halted[name] = halted
+  halted = @either(@job.halted.get(name) else no, @path)
+  @job.halted[name] = halted
 }
 
 // The script is running again under this condition, whatever the setting had stopped.
 fn Walker.resume(edit self, name: Str, condition: Condition) {
-  elsewhere = @without(@halted.get(name) else return, condition)
-  @halted[name] = elsewhere
+  elsewhere = @without(@job.halted.get(name) else return, condition)
+  @job.halted[name] = elsewhere
 }
 
 fn Walker.throw(edit self, exception: Str, base: Condition) -> Value {
@@ -44,9 +46,9 @@ fn Walker.or_throw(edit self, value: Value, exception: Str) -> Value {
 // A function that ends by raising doesn't really return None, so nothing is to be blamed for that.
 fn Walker.run_raise(edit self, exception: Str) -> Value {
   value = @throw(exception, @base)
-  var frame = @frames.pop() else return value
+  var frame = @job.frames.pop() else return value
   frame.raised = @either(frame.raised, @path)
-  @frames.push(frame)
+  @job.frames.push(frame)
   value
 }
 
@@ -62,13 +64,13 @@ fn Walker.exit(edit self, code: Value) -> Value {
 
   // As in `if count: sys.exit(count)`, where it makes no difference which code is picked.
   always_fails = code.all(case => not is_success(case) and case.shape is not :unknown | :argument)
-  if always_fails and @nesting is :in_test_of_settings {
+  if always_fails and @body.nesting is :in_test_of_settings {
     @add_stop(@base)
     return @unknown()
   }
 
   // The same goes for a code that's worked out from what's absent, as in `sys.exit(missing[0])`.
-  if code.all(has_absences) and @nesting is :in_test_of_settings {
+  if code.all(has_absences) and @body.nesting is :in_test_of_settings {
     absences = @what_leads_to(@path, @base).union(recorded_lineage(code).absences())
     @add_stop_perhaps(@base, computed_from(absences))
     return @unknown()
@@ -102,10 +104,13 @@ fn Walker.enter_branch(edit self, is_true: Condition) {
   if is_true == no or is_false == no { return }
 
   is_about_settings = @project(is_true) != @project(is_false)
-  if @nesting is :outside or (is_about_settings and @nesting is :in_other_test) { @base = @path }
-  @nesting = if is_about_settings {
+  if @body.nesting is :outside or (is_about_settings and @body.nesting is :in_other_test) {
+    @base = @path
+  }
+
+  @body.nesting = if is_about_settings {
     :in_test_of_settings
-  } else if @nesting is :outside {
+  } else if @body.nesting is :outside {
     :outside
   } else {
     :in_other_test

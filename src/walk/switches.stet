@@ -15,7 +15,7 @@ fn Walker.note_test(edit self, value: Value, first: Variable) {
   opaque_tests = List
     .filled_by(@seen.logic.next_variable() - first, at => first + at)
     .filter(variable => not @seen.tests.has(variable))
-  edit frame = @frames.last() else return
+  edit frame = @job.frames.last() else return
   var sources = Set<Source>()
   for case in value { add_sources(edit sources, case) }
   for source in sources {
@@ -25,17 +25,17 @@ fn Walker.note_test(edit self, value: Value, first: Variable) {
 }
 
 fn Walker.note_answers(edit self, value: Value) {
-  if @frames.is_empty() { return }
+  if @job.frames.is_empty() { return }
   for answer in [true, false] {
     when = @coverage(value.filter(case => case.shape == :constant(:boolean(answer))))
     if when != no {
-      @frames[@frames.size - 1].deliberation.answers.add((answer, when))
+      @job.frames[@job.frames.size - 1].deliberation.answers.add((answer, when))
     }
   }
 }
 
 fn Walker.note_work(edit self) {
-  for edit frame in @frames {
+  for edit frame in @job.frames {
     if not frame.deliberation.tested.is_empty() { frame.deliberation.work.add(@path) }
   }
 }
@@ -118,7 +118,7 @@ fn Walker.switches_in(edit self, case: Case) -> List<LookupId> {
 
 // Whether a helper is looking up words in something like `{"yes": True, "no": False}`.
 fn Walker.is_table_of_answers(self, id: ObjectId) -> Bool {
-  not @frames.is_empty() and @holds_only_answers(id)
+  not @job.frames.is_empty() and @holds_only_answers(id)
 }
 
 fn Walker.holds_only_answers(self, id: ObjectId) -> Bool {

@@ -60,7 +60,10 @@ fn Walker.join_cases(edit self, a: Case, b: Case) -> Value {
     (:constant(:integer(x)), :constant(:integer(y))) if x.checked_add(y) is some(sum) => {
       // In a loop over unknown items, this one addition stands for any number of them.
       @or_unknown(
-        @within(@constant(:integer(sum)), if @objects_before_loop > 0 { @maybe() } else { yes })
+        @within(
+          @constant(:integer(sum)),
+          if @around.objects_before_loop > 0 { @maybe() } else { yes },
+        )
       )
     }
     (:object(_), _) | (_, :object(_)) => {

@@ -148,7 +148,7 @@ fn Walker.store(edit self, object: ObjectId, name: Str, value: Value) {
   stored = @overwrite(@slot(object, name), value)
   @objects[object].slots[name] = stored
   @objects[object].escaped = no
-  @written.push((object, name))
+  @job.written.push((object, name))
 }
 
 // Runs `action` on the part of the path where `condition` holds, and then rejoins the rest.

@@ -26,65 +26,102 @@ import ../trace { Fault, Lookup, LookupId, Stop, Trace, Use, may_be_same_program
 // A helper is followed once for each call, which can take exponential time.
 const max_visits = 5_000_000
 
+// The fields are in order of how long they last. Those that start afresh together, or are put back
+// together, share a record.
 type Walker {
+  // These are given, and never change.
   forest: read Forest,
   script_names: [Text],
   is_alone: [Bool],  // of each script, whether it was only named as a file
   dormant: Set<NodeId>,
-  follows_paths: Bool,
+  follows_paths: Bool,  // whether this is the walk for paths, and not the one for settings
   module_paths: Map<Text, Int?>,
   unpacked: Map<NodeId, Int>,
-  is_reached: List<Bool>,
   markers: Set<Identity>,  // those that an earlier walk found
+
+  // These build up over the whole walk.
+  seen: Trace,
+  is_reached: List<Bool>,
+  objects: List<Object> = [],
+  environments: Set<ObjectId> = Set(),  // what scripts have put in their environments, or in copies
+  module_scopes: Map<Int, ObjectId> = Map(),  // each script's latest
+  imported_scripts: Set<Int> = Set(),
+  functions: Functions = Functions {},
   evidence: Evidence = Evidence {},
   endings: Endings = Endings {},
   purposes: Purposes = Purposes {},
-  seen: Trace,
-  program: Int? = none,  // the script that was started, as in a Lookup
-  objects: List<Object> = [],
-  scope: ObjectId = 0,
-  supplied: ObjectId = 0,               // what the running script has put in its own environment
-  environments: Set<ObjectId> = Set(),  // that, and what it has put in each copy
-  suppliers: Map<Text, Text> = Map(),   // the program that set each of those, unless a module did
-  at: NodeId = 0,
-  inputs: Set<Source> = Set(),  // what has gone into the current operation
-  operation: Operation = Operation {},
-  changed: Map<Text, Absences> = Map(),  // those of what has been changed in place, as it's written
   guesses: Map<Variable, Absences> = Map(),
+  rescues: Map<Variable, Set<Text>> = Map(),  // the absent settings that also lead to each handler
+  worked_with: Set<LookupId> = Set(),  // what a library was given, and may not just have converted
+  asked: Asked? = none,
+  counts: Counts = Counts {},
+
+  // Each of these lasts for a part of the walk, as its type describes.
+  process: Process = Process {},
+  job: Job = Job {},
+  around: Surroundings = Surroundings {},
+  body: Body = Body {},
+
+  // These move with the current line.
   path: Condition = yes,
   base: Condition = yes,  // the path before the tests that would be to blame for a stop here
   first_chance: Variable = 0,  // as in a Stop
-  worked_with: Set<LookupId> = Set(),  // what a library was given, and may not just have converted
-  halted: Map<Text, Condition> = Map(),  // where the script has ended since each setting was read
   before_cases: Condition = yes,  // the path before it was split by the cases of a value
-  nesting: Nesting = :outside,
-  frames: List<Frame> = [],
-  called: Set<NodeId> = Set(),
-  helpers: Set<NodeId> = Set(),  // the functions that have led to a lookup
-  uncalled: Map<NodeId, List<Definition>> = Map(),
-  handed_over: Set<Definition> = Set(),
-  exposed: Set<(ObjectId, Condition)> = Set(),  // the objects with methods that a library has had
-  blind_calls: Set<Text> = Set(),  // the methods that have been called on something unknown
-  is_in_unused_helper: Bool = false,
-  modules: Map<Text, Loaded> = Map(),
-  module_scopes: Map<Int, ObjectId> = Map(),  // each script's latest
-  imported_scripts: Set<Int> = Set(),
-  written: List<(ObjectId, Text)> = [],  // the slots that have been stored to
-  catchers: List<Catcher> = [],
-  rescues: Map<Variable, Set<Text>> = Map(),  // the absent settings that also lead to each handler
-  turns: List<Turn> = [],
-  objects_before_loop: Int = 0,  // how many there were when code that may repeat began
-  foregone_tests: Int = 0,  // how many could only go one way, and left code out
-  repeated: Set<(NodeId, Condition)> = Set(),  // what has had a second turn in this job
-  sightings: Int = 0,  // of values that involve settings
-  idle_work: Map<NodeId, Int?> = Map(),  // spent in each function, until it involves a setting
-  mended: Map<Text, Condition> = Map(),  // where a library may have made each path, as it's shown
-  folder: Value = [],  // what the script has changed into, with no case where it hasn't
-  moves: Int = 0,  // how many times it has done that
-  options: Options = Options {},
-  asked: Asked? = none,
+
+  // These last while one node is evaluated.
+  at: NodeId = 0,
+  inputs: Set<Source> = Set(),  // what has gone into its operation
+  operation: Operation = Operation {},
+}
+
+// These only go up, so comparing two readings shows what has happened between them.
+type Counts {
   visits: Int = 0,
-  visits_before_job: Int = 0,
+  sightings: Int = 0,       // of values that involve settings
+  foregone_tests: Int = 0,  // those that could only go one way, and left code out
+}
+
+// What lasts for one program, with the scripts that it imports and the functions that it hands to
+// libraries. The code that no program reaches shares one more.
+type Process {
+  program: Int? = none,  // the script that was started, as in a Lookup
+  modules: Map<Text, Loaded> = Map(),
+  supplied: ObjectId = 0,              // what it has put in its own environment
+  suppliers: Map<Text, Text> = Map(),  // the program that set each of those, unless a module did
+  options: Options = Options {},
+  blind_calls: Set<Text> = Set(),        // the methods that have been called on something unknown
+  changed: Map<Text, Absences> = Map(),  // those of what has been changed in place, as it's written
+  mended: Map<Text, Condition> = Map(),  // where a library may have made each path, as it's shown
+  folder: Value = [],                    // what it has changed into, with no case where it hasn't
+  moves: Int = 0,                        // how many times it has done that
+}
+
+// What lasts for one piece of the walk that may turn out to be too complex, such as a program's own
+// code or a function that nothing called.
+type Job {
+  visits_before: Int = 0,
+  work_before: Int = 0,            // as a position in `Endings.work`
+  is_unused_helper: Bool = false,  // whether it's a function that nothing names
+  frames: List<Frame> = [],
+  turns: List<Turn> = [],
+  written: List<(ObjectId, Text)> = [],  // the slots that have been stored to
+  halted: Map<Text, Condition> = Map(),  // where the script has ended since each setting was read
+  repeated: Set<(NodeId, Condition)> = Set(),  // what has had a second turn
+  identities_found: Set<Identity> = Set(),  // by a test for what may be a marker
+}
+
+// The `try` statements and loops around the running code. A function that the script calls is
+// inside its caller's, but a module, or a function that a library calls, starts with its own.
+type Surroundings {
+  catchers: List<Catcher> = [],
+  objects_before_loop: Int = 0,  // how many there were when code that may repeat began
+}
+
+// What lasts for one run of a module's code, or one call of a function.
+type Body {
+  scope: ObjectId = 0,
+  nesting: Nesting = :outside,
+  is_printing: Bool = false,  // whether a message is being made or written
 }
 
 pub fn walk(
@@ -144,13 +181,10 @@ fn walk_with(
 // the rest of the scripts are still walked.
 fn Walker.run_job(edit self, place: Place, job: fn(edit Walker) fails TooComplex) {
   @seen.logic.start_job()
-  @visits_before_job = @visits
-  @written.clear()
-  @halted.clear()
-  @repeated.clear()
-  @evidence.found.clear()
-  @endings.work_before_job = @endings.work.size
-  @endings.is_printing = false
+  @job = Job { visits_before: @counts.visits, work_before: @endings.work.size }
+  @around = Surroundings {}
+  @body = Body { scope: @body.scope }
+  @base = yes
   {
     if @seen.logic.is_full() { fail TooComplex {} }
     job(edit self)
@@ -158,12 +192,6 @@ fn Walker.run_job(edit self, place: Place, job: fn(edit Walker) fails TooComplex
     @settle(0)
   } catch _ {
     @seen.gaps.add(Gap { place, kind: :too_complex })
-    @frames.clear()
-    @turns.clear()
-    @catchers.clear()
-    @nesting = :outside
-    @objects_before_loop = 0
-    @base = yes
     @seen.logic.start_job()
   }
 }
@@ -176,12 +204,12 @@ fn Walker.add_gap(edit self, kind: GapKind) { @seen.gaps.add(Gap { place: @place
 
 fn Walker.evaluate(edit self, id: NodeId) -> Value fails TooComplex {
   if @path == no { return [] }
-  @visits += 1
-  if @visits > @visits_before_job + max_visits { fail TooComplex {} }
+  @counts.visits += 1
+  if @counts.visits > @job.visits_before + max_visits { fail TooComplex {} }
 
   @is_reached[id] = true
   outer = replace(edit @at, id)
-  mark = @written.size
+  mark = @job.written.size
   outer_inputs = replace(edit @inputs, Set())
   outer_operation = replace(edit @operation, Operation {})
   var value = @evaluate_form(id)
@@ -192,7 +220,7 @@ fn Walker.evaluate(edit self, id: NodeId) -> Value fails TooComplex {
     if not operation.is_followed { value = @mark_result(value, id, operation) }
   }
 
-  if not @changed.is_empty() { @recall_changes(edit value, id) }
+  if not @process.changed.is_empty() { @recall_changes(edit value, id) }
   is_at_top = @forest.scripts[@forest.nodes[id].script] == :tree(outer)
   if is_at_top
       or @forest.nodes[id].form is :branch(_, _, _) | :repeat(_) | :attempt(_) | :call(_, _) {
@@ -216,7 +244,7 @@ fn Walker.evaluate(edit self, id: NodeId) -> Value fails TooComplex {
     @operation.operands.push(blurred)
   }
 
-  if @involves_settings(blurred) { @sightings += 1 }
+  if @involves_settings(blurred) { @counts.sightings += 1 }
   blurred
 }
 
@@ -251,9 +279,9 @@ fn Walker.evaluate_form(edit self, id: NodeId) -> Value {
     :leave_loop => @end_turn(leaves_loop: true)
     :next_turn => @end_turn(leaves_loop: false)
     :scoped(body) => {
-      outer = replace(edit @scope, @add_object(Object { kind: :scope, parent: @scope }))
+      outer = replace(edit @body.scope, @add_object(Object { kind: :scope, parent: @body.scope }))
       value = @evaluate(body)
-      @scope = outer
+      @body.scope = outer
       value
     }
     :attempt(_) => @run_attempt(id)
@@ -281,7 +309,7 @@ fn Walker.run_block(edit self, statements: [NodeId]) -> Value {
     _ = @evaluate(statement)
 
     // After `if token: return token`, it's that test that leads to the next statement.
-    if @path != entry and @nesting is :outside { @base = entry }
+    if @path != entry and @body.nesting is :outside { @base = entry }
   }
 
   @base = outer_base
