@@ -32,6 +32,7 @@ fn Walker.note_changed(edit self, owner: Value, target: NodeId, value: Value) fa
 
 // Gives a node's value the absences that led to changes in it.
 fn Walker.recall_changes(self, edit value: Value, id: NodeId) {
+  if @process.changed.is_empty() { return }
   lineage = computed_from(@process.changed.get(written_as(@forest, id) else return) else return)
   for edit case in value {
     if case.shape is :unknown { case.lineage.allow_for(lineage) }

@@ -23,9 +23,7 @@ fn Walker.define_class(edit self, definition: Class) -> Value {
 
   for field in definition.fields { class.fields.push_unique(field) }
   id = @add_object(class)
-  outer = replace(edit @body.scope, id)
-  _ = @evaluate(definition.body)
-  @body.scope = outer
+  _ = @evaluate_in(id, definition.body)
   @certain(:object(id))
 }
 

@@ -63,7 +63,7 @@ fn Walker.contents(edit self, value: Value) -> Contents {
 
   @take_in(value)
   found.others = made_from(found.others, @sources_of(value))
-  if @follows_paths { @forget_work(edit found.others) }
+  @forget_work(edit found.others)
   found
 }
 

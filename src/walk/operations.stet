@@ -172,7 +172,7 @@ fn Walker.apply_case(edit self, case: Case, step: Step) -> Value {
       :gives(next) => [Case { ..case, when: @path, shape: :constant(next), identity: none, class }]
       :raises => @crash(case.origin, if literal is :text(_) { "ValueError" } else { "TypeError" })
       :unknown if (step, literal) is (:split(separator), :text(text)) => {
-        origin = if @follows_paths { case.origin } else { none }
+        origin = @origin_of_part(case)
         parts = steps.parts(text, separator).map(part => @certain(:constant(:text(part)), origin))
         @new_list(Contents { items: parts }).map(list => Case { ..list, origin: case.origin })
       }

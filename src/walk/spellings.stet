@@ -121,13 +121,22 @@ fn Walker.make_path(edit self, function: Str, arguments: Arguments) -> Value? {
   }
 }
 
-// A row that a library fetched with a setting's help isn't a path from that setting.
+// A row that a library fetched with a setting's help isn't a path from that setting. The walk for
+// settings still takes it to be made from the setting, since what stands in for it is a default.
 fn Walker.forget_work(self, edit items: Value) {
+  if not @follows_paths { return }
   for edit item in items {
     item.sources.retain(
       (source, _) => not (source is :setting(lookup) and @worked_with.has(lookup))
     )
   }
+}
+
+// Returns the origin for a part that's split from a default. A path that's such a part is the
+// default's, and is reported for its setting. The walk for settings gives it no origin, since it
+// would take any empty part for an empty default, and ask for the setting if that's refused.
+fn Walker.origin_of_part(self, whole: Case) -> LookupId? {
+  if @follows_paths { whole.origin } else { none }
 }
 
 // Returns the settings that went into a value in any way.

@@ -7,6 +7,8 @@ const max_combinations = 256
 // A lookup that went into some text. `when_none` is where it went in as "None".
 type Ingredient { lookup: LookupId, when_none: Condition }
 
+fn joins_text(form: Form) -> Bool { form is :plus(_, _) | :formatted(_) }
+
 fn Walker.plus(edit self, left: Value, right: Value) -> Value {
   @join(@refuse_none(left), @refuse_none(right))
 }

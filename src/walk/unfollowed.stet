@@ -7,6 +7,11 @@ part of walk
 // The operation that's being evaluated. A call's first operand is its function, or its receiver.
 type Operation { operands: List<Value> = [], is_followed: Bool = true, has_done_work: Bool = false }
 
+fn Walker.add_operand(edit self, value: Value) {
+  for case in value { add_sources(edit @inputs, case) }
+  @operation.operands.push(value)
+}
+
 // Returns the result of an operation that isn't followed.
 fn Walker.unfollowed(edit self) -> Value {
   @operation.is_followed = false
@@ -61,8 +66,7 @@ fn Walker.mark_result(edit self, value: Value, id: NodeId, operation: Operation)
     return @mark_result_of_call(value, method, operation)
   }
 
-  joins_text = form is :plus(_, _) | :formatted(_)
-  @with_lineage(value, @lineage_from(operation.operands, joins_text))
+  @with_lineage(value, @lineage_from(operation.operands, is_joined: joins_text(form)))
 }
 
 fn Walker.mark_result_of_call(
@@ -102,12 +106,12 @@ fn Walker.with_lineage(edit self, value: Value, lineage: Lineage) -> Value {
 
 // Returns the lineage of a value that Python works out from all of these. It's the outcome of work
 // if any of them is.
-fn Walker.lineage_from(edit self, operands: [Value], joins_text: Bool = false) -> Lineage {
+fn Walker.lineage_from(edit self, operands: [Value], is_joined: Bool = false) -> Lineage {
   if not @follows_absences() { return :work }
   var all = Lineage.computed
   for operand in operands {
     var opened = Set<ObjectId>()
-    own = @examine_value(@within(operand, @path), edit opened, joins_text)
+    own = @examine_value(@within(operand, @path), edit opened, is_joined)
     if own is :work { return :work }
     all.allow_for(own)
   }
@@ -120,7 +124,7 @@ fn Walker.examine_value(
   edit self,
   value: Value,
   edit opened: Set<ObjectId>,
-  joins_text: Bool = false,
+  is_joined: Bool = false,
 ) -> Lineage fails TooComplex {
   var found = Lineage.computed
   for case in value {
@@ -129,7 +133,7 @@ fn Walker.examine_value(
       :external(name) => if only_computes(name) { :computed } else { :work }
 
       // An empty text leaves no mark on the text that it's joined to.
-      :constant(_) if joins_text and is_empty_default(case) => :computed
+      :constant(_) if is_joined and is_empty_default(case) => :computed
       :constant(literal) if @may_show_absence(case, literal) =>
         computed_from(@what_decides(case.when, @path))
       :object(id) if not opened.has(id) => @examine_object(case, id, edit opened)

@@ -6,6 +6,9 @@
 //
 // After a fault, the walk carries on as though nothing had happened. Otherwise each setting would
 // seem to be needed only when all those before it are set.
+//
+// With `--run-in` there's a second walk, which `follows_paths`. All that's kept of it is what it
+// finds about paths, so it can differ from the walk for settings without changing any other answer.
 part values, lookups, operations, library, branches, stops, text, functions
 part lists, dictionaries, classes, exceptions, imports, leftovers, blur, defaults, markers
 part builtins, sources, switches, callbacks, empty, endings, unpacking, exit_codes
@@ -208,8 +211,15 @@ fn Walker.evaluate(edit self, id: NodeId) -> Value fails TooComplex {
   if @counts.visits > @job.visits_before + max_visits { fail TooComplex {} }
 
   @is_reached[id] = true
-  outer = replace(edit @at, id)
-  mark = @job.written.size
+  (parent, mark) = (replace(edit @at, id), @job.written.size)
+  value = @evaluate_operation(id)
+  if @rejoins_after(id, parent) { @settle(mark) }
+  @at = parent
+  @give_to_parent(value)
+}
+
+// Evaluates a node as an operation of its own, and marks its value with what went into that.
+fn Walker.evaluate_operation(edit self, id: NodeId) -> Value {
   outer_inputs = replace(edit @inputs, Set())
   outer_operation = replace(edit @operation, Operation {})
   var value = @evaluate_form(id)
@@ -220,30 +230,32 @@ fn Walker.evaluate(edit self, id: NodeId) -> Value fails TooComplex {
     if not operation.is_followed { value = @mark_result(value, id, operation) }
   }
 
-  if not @process.changed.is_empty() { @recall_changes(edit value, id) }
-  is_at_top = @forest.scripts[@forest.nodes[id].script] == :tree(outer)
-  if is_at_top
-      or @forest.nodes[id].form is :branch(_, _, _) | :repeat(_) | :attempt(_) | :call(_, _) {
-    @settle(mark)
-  }
+  @recall_changes(edit value, id)
+  value
+}
 
-  if @forest.nodes[id].form is :literal(:boolean(_)) { @note_answers(value) }
-  @at = outer
-  if not leaves_unused(@forest.nodes[outer].form) {
+// Whether paths that have stored different things may meet once this node is done. Each statement
+// at the top of a script counts, so that a default is shown at its own line.
+fn Walker.rejoins_after(self, id: NodeId, parent: NodeId) -> Bool {
+  @forest.nodes[id].form is :branch(_, _, _) | :repeat(_) | :attempt(_) | :call(_, _)
+    or @forest.scripts[@forest.nodes[id].script] == :tree(parent)
+}
+
+// Returns a child's value as the current node gets it, and notes what that node does with it.
+fn Walker.give_to_parent(edit self, value: Value) -> Value {
+  forest = @forest
+  form = forest.nodes[@at].form
+  if not leaves_unused(form) {
     for case in value { @note_used(case) }
   }
 
-  if @forest.nodes[outer].form is :plus(_, _) | :formatted(_) {
+  if joins_text(form) {
     for case in value { @keep_if_empty(case) }
     @note_other_purpose(value)
   }
 
   blurred = @blur(value)
-  if is_operation(@forest.nodes[outer].form) {
-    for case in blurred { add_sources(edit @inputs, case) }
-    @operation.operands.push(blurred)
-  }
-
+  if is_operation(form) { @add_operand(blurred) }
   if @involves_settings(blurred) { @counts.sightings += 1 }
   blurred
 }
@@ -251,7 +263,7 @@ fn Walker.evaluate(edit self, id: NodeId) -> Value fails TooComplex {
 fn Walker.evaluate_form(edit self, id: NodeId) -> Value {
   forest = @forest
   match forest.nodes[id].form {
-    :literal(literal) => @constant(literal)
+    :literal(literal) => @evaluate_literal(literal)
     :bytes(text) => of_class(@constant(:text(text)), :other)
     :variable(name) => @read_variable(name)
     :attribute(owner, name) => @attribute(@evaluate(owner), name)
@@ -278,12 +290,7 @@ fn Walker.evaluate_form(edit self, id: NodeId) -> Value {
     :repeat(repeat) => @run_loop(repeat)
     :leave_loop => @end_turn(leaves_loop: true)
     :next_turn => @end_turn(leaves_loop: false)
-    :scoped(body) => {
-      outer = replace(edit @body.scope, @add_object(Object { kind: :scope, parent: @body.scope }))
-      value = @evaluate(body)
-      @body.scope = outer
-      value
-    }
+    :scoped(body) => @evaluate_in(@add_object(Object { kind: :scope, parent: @body.scope }), body)
     :attempt(_) => @run_attempt(id)
     :throw(exception) => @run_raise(exception)
     :imported(name, level) => @import_module(name, level)
@@ -300,6 +307,19 @@ fn Walker.evaluate_form(edit self, id: NodeId) -> Value {
       value
     }
   }
+}
+
+fn Walker.evaluate_in(edit self, scope: ObjectId, id: NodeId) -> Value {
+  outer = replace(edit @body.scope, scope)
+  value = @evaluate(id)
+  @body.scope = outer
+  value
+}
+
+fn Walker.evaluate_literal(edit self, literal: Literal) -> Value {
+  value = @constant(literal)
+  if literal is :boolean(_) { @note_answers(value) }
+  value
 }
 
 fn Walker.run_block(edit self, statements: [NodeId]) -> Value {
