@@ -258,21 +258,6 @@ fn Walker.keep_if_empty(edit self, case: Case) {
   if @fallback_of(case) == :literal(:text("")) { @seen.lookups[lookup].keeps_empty = true }
 }
 
-// Whether a library's function or method is known to do nothing but make one value from another.
-fn only_converts(function: Str) -> Bool {
-  only_reads_words(function)
-    or function is "Path" | "expanduser" | "abspath" | "resolve" | "join" | "split" | "splitlines"
-      | "max" | "min" | "abs" | "round" | "timedelta" | "ZoneInfo" | "fromisoformat" | "strptime"
-}
-
-// Notes the settings that have gone into the current call of a library.
-fn Walker.note_worked_with(edit self) {
-  if only_converts(called_name(@forest, @at)) { return }
-  for source in @inputs {
-    if source is :setting(lookup) { @worked_with.add(lookup) }
-  }
-}
-
 fn may_be_none(case: Case) -> Bool { case.shape is :unknown | :external(_) | :argument }
 
 fn Walker.is_unknown_default(self, case: Case) -> Bool {

@@ -17,37 +17,6 @@ type Endings {
   uses: Map<Text, Set<ValueUse>> = Map(),
 }
 
-fn prints(function: Str) -> Bool {
-  is_logging(function)
-    or function is "print" | "pprint" | "echo" | "secho" | "log" | "fatal" | "syslog" | "print_help"
-      | "print_usage" | "print_exc"
-}
-
-// Returns the name of the function or the method that a node calls, or "" if it has none.
-fn called_name(forest: Forest, id: NodeId) -> Str {
-  :call(callee, _) = forest.nodes[id].form else return ""
-  match forest.nodes[callee].form {
-    :attribute(owner, "write" | "writelines")
-      if forest.nodes[owner].form is :attribute(_, stream) | :variable(stream)
-        and stream is "stdout" | "stderr" => "print"
-    :attribute(_, name) | :variable(name) => name
-    else => ""
-  }
-}
-
-// Whether a library's function does nothing for the script but answer, or help with a message.
-fn does_no_work(function: Str) -> Bool {
-  only_converts(function)
-    or function is "exists" | "isfile" | "is_file" | "isatty" | "basename" | "dedent" | "format"
-      | "repr" | "now" | "utcnow" | "today" | "time" | "ctime" | "strftime" | "isoformat"
-      | "getLogger" | "basicConfig" | "flush"
-}
-
-fn Walker.note_library_call(edit self) {
-  if @body.is_printing or does_no_work(called_name(@forest, @at)) { return }
-  @endings.work.push(@path)
-}
-
 // The answer to a test of a setting isn't its value.
 fn values_in(case: Case) -> List<LookupId> {
   match case.shape {

@@ -42,12 +42,8 @@ fn copes(attempt: Attempt, handler: Handler, exception: Str, is_in_same_function
   if names(handler, exception) { return is_in_same_function or handler.gives_value }
 
   // A handler for any error is there for the work's sake, if the body does any.
-  is_in_same_function and (handler.gives_fallback or attempt.calls.all(only_gets_value))
-}
-
-fn only_gets_value(function: Str) -> Bool {
-  only_converts(function)
-    or function is "getenv" | "int" | "float" | "Decimal" | "strtobool" | "loads" | "replace"
+  is_in_same_function
+    and (handler.gives_fallback or attempt.calls.all(call => role_of(call).gets_value))
 }
 
 // Raises an exception. If a handler copes with it, this ends the path and returns true.

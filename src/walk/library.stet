@@ -21,10 +21,6 @@ fn expected_kind(owner: Str, function: Str) -> Kind? {
   }
 }
 
-fn is_logging(method: Str) -> Bool {
-  method is "debug" | "info" | "warning" | "warn" | "error" | "exception" | "critical"
-}
-
 fn Walker.call_library(edit self, name: Str, arguments: Arguments) -> Value {
   if @call_with_paths(name, arguments) is some(value) { return value }
   (owner, method) = match name.cut_last('.') {

@@ -59,7 +59,7 @@ fn Walker.evaluate_call(edit self, callee: NodeId, written: [Argument]) -> Value
   }
 
   @body.is_printing = was_printing
-  if not only_reads_words(called_name(forest, @at)) {
+  if not role_of(called_name(forest, @at)).keeps_words {
     @inputs.retain(source => source is not :words(_))
   }
 
@@ -97,9 +97,11 @@ fn Walker.call_method(edit self, receiver: Case, name: Str, arguments: Arguments
 }
 
 fn Walker.call_unknown(edit self, arguments: Arguments) -> Value {
-  @note_risk(@path)
-  @note_work()
-  @note_library_call()
+  @record_library_call(walker => walker.give_to_library(arguments))
+  @or_marker(@unfollowed(), arguments.get(1, "default") else arguments.get(2, "fallback"))
+}
+
+fn Walker.give_to_library(edit self, arguments: Arguments) {
   if @follows_paths { @hand_paths_over(arguments) }
   for value in arguments.positional { @escape(value) }
   for label, value in arguments.keywords {
@@ -113,8 +115,6 @@ fn Walker.call_unknown(edit self, arguments: Arguments) -> Value {
   }
 
   @hand_back(arguments)
-  @note_worked_with()
-  @or_marker(@unfollowed(), arguments.get(1, "default") else arguments.get(2, "fallback"))
 }
 
 fn Walker.attribute(edit self, owner: Value, name: Str) -> Value {

@@ -34,19 +34,6 @@ fn Walker.note_answers(edit self, value: Value) {
   }
 }
 
-fn Walker.note_work(edit self) {
-  for edit frame in @job.frames {
-    if not frame.deliberation.tested.is_empty() { frame.deliberation.work.add(@path) }
-  }
-}
-
-// Whether a function or a method only looks at the words that it's given.
-fn only_reads_words(function: Str) -> Bool {
-  function is "lower" | "upper" | "casefold" | "title" | "capitalize" | "strip" | "lstrip"
-    | "rstrip" | "startswith" | "endswith" | "match" | "fullmatch" | "search" | "bool" | "str"
-    | "any" | "all"
-}
-
 fn is_answer(case: Case, answer: Bool) -> Bool {
   case.origin is none and case.shape == :constant(:boolean(answer))
 }

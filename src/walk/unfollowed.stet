@@ -18,45 +18,6 @@ fn Walker.unfollowed(edit self) -> Value {
   @unknown()
 }
 
-// Whether a library's function only works out a value from those that it's given.
-fn only_computes(function: Str) -> Bool {
-  match function.cut('.') {
-    ("os", some(rest)) => rest is "path.basename" | "path.dirname" | "path.expanduser"
-      | "path.expandvars" | "path.join" | "path.split" | "path.splitext" | "fspath"
-    ("urllib", some(rest)) => rest.starts_with("parse.")
-    ("email", some(rest)) => rest.starts_with("utils.")
-    (first, _) => first is "abs" | "all" | "any" | "bool" | "bytes" | "dict" | "dir" | "divmod"
-      | "enumerate" | "filter" | "float" | "format" | "frozenset" | "getattr" | "hasattr" | "int"
-      | "iter" | "len" | "list" | "map" | "max" | "min" | "next" | "range" | "repr" | "reversed"
-      | "round" | "set" | "sorted" | "str" | "sum" | "tuple" | "vars" | "zip" | "ast" | "base64"
-      | "collections" | "copy" | "dataclasses" | "functools" | "heapq" | "itertools" | "json"
-      | "math" | "operator" | "pprint" | "re" | "shlex" | "statistics" | "string" | "textwrap"
-      | "types"
-  }
-}
-
-// Whether this is a method of Python's own text or collections, that only answers about them.
-fn only_answers(method: Str) -> Bool {
-  only_converts(method)
-    or method.starts_with("is")
-    or method is "copy" | "count" | "decode" | "difference" | "elements" | "empty" | "encode"
-      | "find" | "format" | "get" | "getvalue" | "group" | "groups" | "index" | "intersection"
-      | "items" | "keys" | "most_common" | "partition" | "pop" | "qsize" | "removeprefix"
-      | "removesuffix" | "replace" | "rpartition" | "rsplit" | "swapcase" | "total" | "union"
-      | "values" | "_asdict"
-}
-
-// Whether it's work to call a case, or else this method of it.
-fn Walker.is_work(self, callee: Case, method: Str?) -> Bool {
-  match callee.shape {
-    :external(name) => not only_computes(if method is some(own) { "{name}.{own}" } else { name })
-    :object(id) => @objects[id].kind is not :list | :dictionary
-    :function(_) => true
-    :unknown | :argument => has_absences(callee) and not only_answers(method else "")
-    :constant(_) | :reading(_, _) | :built(_) => false
-  }
-}
-
 // Marks the result of a node's operation with what went into it.
 fn Walker.mark_result(edit self, value: Value, id: NodeId, operation: Operation) -> Value {
   forest = @forest

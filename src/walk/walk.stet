@@ -13,7 +13,7 @@ part values, lookups, operations, library, branches, stops, text, functions
 part lists, dictionaries, classes, exceptions, imports, leftovers, blur, defaults, markers
 part builtins, sources, switches, callbacks, empty, endings, unpacking, exit_codes
 part spellings, accesses, queries, options, dormant, gathering
-part unfollowed, absences, changes, guesses
+part unfollowed, absences, changes, guesses, work
 
 import ../logic { Condition, Logic, TooComplex, Variable, no, yes }
 import ../needs { Cause }
