@@ -109,16 +109,3 @@ fn Walker.enumerate(edit self, items: Value, start: Value) -> Value? {
 
   @zip([@new_list(Contents { items: numbers }), items])
 }
-
-// Stands for a call of one of Python's own functions. Returns none if that isn't followed.
-fn Walker.gather(edit self, function: Str, arguments: Arguments) -> Value? {
-  if arguments.has_more { return none }
-  start = arguments.get(1, "start") else @constant(:integer(0))
-  match function {
-    "sum" => @sum(try arguments.get(0), start)
-    "vars" => @namespace_as_dictionary(try arguments.get(0))
-    "zip" => @zip(arguments.positional)
-    "enumerate" => @enumerate(try arguments.get(0), start)
-    else => none
-  }
-}

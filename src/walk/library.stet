@@ -21,42 +21,50 @@ fn expected_kind(owner: Str, function: Str) -> Kind? {
   }
 }
 
+// Each of the functions that are tried here returns none unless it follows the call.
 fn Walker.call_library(edit self, name: Str, arguments: Arguments) -> Value {
   if @call_with_paths(name, arguments) is some(value) { return value }
-  (owner, method) = match name.cut_last('.') {
+  (owner, function) = match name.cut_last('.') {
     (before, some(after)) => (before, after)
     (whole, none) => ("", whole)
   }
 
   if is_environment(owner) {
-    return read_from(owner, @call_environment(owner, method, arguments))
+    return read_from(owner, @call_environment(owner, function, arguments))
   }
 
-  if owner == "logging" and is_logging(method) { return @note_printed(arguments) }
-  if @gather(name, arguments) is some(value) { return value }
-  is_decimal = name != "int"
-    or arguments.get(1, "base").map(base => only_literal(base) == :integer(10)) != false
-  if conversion(name) is some(step) and is_decimal and arguments.get(0) is some(value) {
-    converted = @apply(value, step)
-    if step is not :to_number { return converted }
-    return of_class(converted, if name == "float" { :float } else { :other })
+  if owner == "logging" and is_logging(function) { return @note_printed(arguments) }
+  @note_expected_kind(owner, function, arguments.get(0) else [])
+  followed = @call_to_read(name, arguments)
+    else @call_to_convert(name, arguments)
+    else @call_on_items(name, arguments)
+    else @call_on_objects(name, arguments)
+    else @call_on_functions(name, arguments)
+    else @call_to_print_or_exit(name, arguments)
+  if followed is some(value) { return value }
+
+  @hand_first_path_over(function, arguments)
+  @call_with_text(owner, function, arguments)
+}
+
+fn Walker.note_expected_kind(edit self, owner: Str, function: Str, first_argument: Value) {
+  kind = expected_kind(owner, function) else return
+  for case in first_argument {
+    if whole_reading(case) is some(lookup) { @seen.lookups[lookup].hint = kind }
   }
 
-  for case in arguments.get(0) else [] {
-    if whole_reading(case) is some(lookup) and expected_kind(owner, method) is some(kind) {
-      @seen.lookups[lookup].hint = kind
-    }
-  }
+  if kind is :path and function is not "listdir" | "scandir" { @refuse_no_path(first_argument) }
+}
 
-  if expected_kind(owner, method) is some(:path) and method is not "listdir" | "scandir" {
-    @refuse_no_path(arguments.get(0) else [])
-  }
-
+// Follows the functions that read settings, or may do.
+fn Walker.call_to_read(edit self, name: Str, arguments: Arguments) -> Value? {
   match name {
     "os.getenv" => @call_environment(environment, "get", arguments)
     "os.getenvb" => @call_library("os.environb.get", arguments)
     "dotenv.get_key" =>
       @look_up(environment, arguments.get(1, "key_to_get") else @unknown(), @constant(:null))
+    "dotenv.dotenv_values" => @copy_environment([])
+    "os.path.expandvars" if arguments.positional is [text] => @expand_variables(@refuse_none(text))
     "exec" | "eval" | "runpy.run_path" => {
       is_hidden = name == "runpy.run_path" or (arguments.get(0) else []).any(case => {
         @is_unseen_text(case)
@@ -67,8 +75,32 @@ fn Walker.call_library(edit self, name: Str, arguments: Arguments) -> Value {
       if is_hidden { @add_gap(:other_code) }
       @call_unknown(arguments)
     }
+    else => none
+  }
+}
+
+// Follows the functions that make one value from another.
+fn Walker.call_to_convert(edit self, name: Str, arguments: Arguments) -> Value? {
+  match name {
     "bool" if arguments.positional is [value] => @apply_truth(value, :to_boolean)
     "str" if arguments.positional is [value] => @to_text(value)
+    "int" if arguments.get(1, "base") is some(base) and only_literal(base) != :integer(10) => none
+    "re.compile" => {
+      _ = @call_unknown(arguments)
+      @certain(:external("re.compile()"))
+    }
+    else => {
+      step = try conversion(name)
+      converted = @apply(try arguments.get(0), step)
+      if step is not :to_number { return converted }
+      of_class(converted, if name == "float" { :float } else { :other })
+    }
+  }
+}
+
+// Follows the functions that make collections, or go through them.
+fn Walker.call_on_items(edit self, name: Str, arguments: Arguments) -> Value? {
+  match name {
     "sorted" if arguments.keywords.is_empty() => {
       contents = @contents(arguments.get(0) else [])
       for item in contents.items { _ = @refuse_none(item) }
@@ -76,24 +108,7 @@ fn Walker.call_library(edit self, name: Str, arguments: Arguments) -> Value {
     }
     "list" | "tuple" | "set" | "frozenset" if arguments.keywords.is_empty() =>
       @new_list(@contents(arguments.get(0) else []))
-    "types.SimpleNamespace" | "argparse.Namespace" => @new_namespace(arguments)
-    "globals" | "locals" => @certain(:external("globals()"))
-    "globals().get" if only_text(arguments.get(0) else []) is some(variable) =>
-      @read_variable(variable)
     "dict" => @new_dictionary(entries_in(arguments))
-    "os.path.expandvars" if arguments.positional is [text] => @expand_variables(@refuse_none(text))
-    "functools.wraps" => @certain(:external("functools.wraps()"))
-    "functools.wraps()" | "functools.update_wrapper" if arguments.get(0) is some(wrapper) => wrapper
-    "super" => @certain(:external("super()"))
-    "dataclasses.field" => @field_default(arguments)
-    "getattr" if arguments.positional is [object, key, ..] =>
-      @or_marker(@named_attribute(object, key, arguments.get(2)), arguments.get(2))
-    "hasattr" if arguments.positional is [object, key] => @has_attribute(object, key)
-    "setattr"
-        if arguments.positional is [object, key, value] and only_text(key) is some(attribute) => {
-      @assign_attribute(object, attribute, value)
-      @unknown()
-    }
     "any" if arguments.positional is [items] =>
       @boolean(@any_item(@contents(items), (_, item) => item))
     "all" if arguments.positional is [items] => {
@@ -105,32 +120,65 @@ fn Walker.call_library(edit self, name: Str, arguments: Arguments) -> Value {
       all = @contents(items)
       @new_list(Contents { ..all, items: all.items.map(item => @within(item, @truth(item))) })
     }
-    "isinstance" if arguments.positional is [value, class] => @is_instance(value, class)
+    "sum" if not arguments.has_more =>
+      @sum(try arguments.get(0), arguments.get(1, "start") else @constant(:integer(0)))
+    "enumerate" if not arguments.has_more =>
+      @enumerate(try arguments.get(0), arguments.get(1, "start") else @constant(:integer(0)))
+    "zip" if not arguments.has_more => @zip(arguments.positional)
+    else => none
+  }
+}
+
+// Follows the functions that make objects, or get at their classes and attributes.
+fn Walker.call_on_objects(edit self, name: Str, arguments: Arguments) -> Value? {
+  match name {
     "object" => [Case { when: @path, shape: :unknown, identity: :new_object(@counts.visits) }]
-    "typing.cast" if arguments.positional is [_, [case]] and @is_marker(case) => [case]
-    "exit" | "quit" | "sys.exit" | "os._exit" => @exit(arguments.get(0) else @constant(:null))
+    "types.SimpleNamespace" | "argparse.Namespace" => @new_namespace(arguments)
     "argparse.ArgumentParser" => @certain(:external("argparse.ArgumentParser()"))
-    "argparse.ArgumentParser().error" | "os.abort" => @exit(@constant(:integer(2)))
-    "argparse.ArgumentParser().exit" => @exit(arguments.get(0, "status") else @constant(:null))
+    "dataclasses.field" => @field_default(arguments)
+    "super" => @certain(:external("super()"))
+    "isinstance" if arguments.positional is [value, class] => @is_instance(value, class)
+    "typing.cast" if arguments.positional is [_, [case]] and @is_marker(case) => [case]
+    "getattr" if arguments.positional is [object, key, ..] =>
+      @or_marker(@named_attribute(object, key, arguments.get(2)), arguments.get(2))
+    "hasattr" if arguments.positional is [object, key] => @has_attribute(object, key)
+    "setattr"
+        if arguments.positional is [object, key, value] and only_text(key) is some(attribute) => {
+      @assign_attribute(object, attribute, value)
+      @unknown()
+    }
+    "vars" if not arguments.has_more => @namespace_as_dictionary(try arguments.get(0))
+    "globals" | "locals" => @certain(:external("globals()"))
+    "globals().get" if only_text(arguments.get(0) else []) is some(variable) =>
+      @read_variable(variable)
+    else => none
+  }
+}
+
+// Follows the functions that wrap or run the script's own.
+fn Walker.call_on_functions(self, name: Str, arguments: Arguments) -> Value? {
+  match name {
+    "functools.wraps" => @certain(:external("functools.wraps()"))
+    "functools.wraps()" | "functools.update_wrapper" => arguments.get(0)
     "asyncio.get_event_loop" | "asyncio.new_event_loop" => @certain(:external("asyncio.loop()"))
 
     // The walk has already run the coroutine, where it was called.
-    "asyncio.run" | "asyncio.loop().run_until_complete" if arguments.get(0) is some(outcome) =>
-      outcome
-    "dotenv.dotenv_values" => @copy_environment([])
+    "asyncio.run" | "asyncio.loop().run_until_complete" => arguments.get(0)
+    else => none
+  }
+}
+
+fn Walker.call_to_print_or_exit(edit self, name: Str, arguments: Arguments) -> Value? {
+  match name {
     "print" => @note_printed(arguments)
     "sys.stderr.write" | "sys.stdout.write" => {
       _ = @refuse_none(arguments.get(0) else [])
       @note_printed(arguments)
     }
-    "re.compile" => {
-      _ = @call_unknown(arguments)
-      @certain(:external("re.compile()"))
-    }
-    else => {
-      @hand_first_path_over(method, arguments)
-      @call_with_text(owner, method, arguments)
-    }
+    "exit" | "quit" | "sys.exit" | "os._exit" => @exit(arguments.get(0) else @constant(:null))
+    "argparse.ArgumentParser().error" | "os.abort" => @exit(@constant(:integer(2)))
+    "argparse.ArgumentParser().exit" => @exit(arguments.get(0, "status") else @constant(:null))
+    else => none
   }
 }
 
