@@ -60,7 +60,7 @@ fn fact_words(fact: Fact) -> Text {
       | :each_part
       | :cut(_)
       | :one_part(_, _, _)
-      | :unpack(_, _, _) => "filled in"
+      | :unpack(_, _) => "filled in"
   }
 
   "{subject} {if fact.holds { "is" } else { "isn't" }} {state}"

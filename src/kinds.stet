@@ -9,13 +9,13 @@ fn clue(taken: [Step]) -> Kind? {
   if steps.takes_apart(taken) { return none }
   conversion = try taken.first_where(step => step.is_conversion() or step is :split(_))
   match conversion {
-    :split(separator) if taken.has(:to_integer) => :list(separator, :whole_numbers)
-    :split(separator) if taken.has(:to_number) => :list(separator, :numbers)
-    :split(separator) => :list(separator, :texts)
+    :split(cut) if taken.has(:to_integer) => :list(cut.separator, :whole_numbers)
+    :split(cut) if taken.has(:to_number) => :list(cut.separator, :numbers)
+    :split(cut) => :list(cut.separator, :texts)
     :to_integer => :whole_number
     :to_number => :number
     :parse_json => :json
-    :unpack(_, _, _) => none
+    :unpack(_, _) => none
     else => :switch
   }
 }

@@ -17,7 +17,7 @@ fn expectation(taken: [Step]) -> Text {
     some(:to_integer) => if is_list { "be a list of whole numbers" } else { "be a whole number" }
     some(:to_number) => if is_list { "be a list of numbers" } else { "be a number" }
     some(:parse_json) => "be JSON"
-    some(:unpack(_, _, count)) => "have {count.with_noun("part", "parts")}"
+    some(:unpack(_, count)) => "have {count.with_noun("part", "parts")}"
     else => "be yes or no"
   }
 }

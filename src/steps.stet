@@ -6,8 +6,8 @@ import ./syntax { Literal }
 
 pub type Order = less | at_most | greater | at_least
 
-// A call of `split`, `rsplit`, `partition` or `rpartition`. The separator is as in `Step.split`,
-// and a negative `max_splits` is no limit.
+// A call of `split`, `rsplit`, `partition` or `rpartition`. An empty separator stands for any
+// whitespace, and a negative `max_splits` is no limit.
 pub data Cut {
   separator: Text,
   max_splits: Int = -1,
@@ -35,10 +35,10 @@ pub type Step =
   | starts_with(Text)
   | ends_with(Text)
   | contains(Text)
-  | split(Text)  // at whitespace, if the separator is empty
-  | each_part  // the steps after this apply to each part of a split
-  | unpack(separator: Text, max_splits: Int, count: Int)  // a negative `max_splits` is no limit
-  | cut(Cut)  // any other split, which doesn't make the setting a list
+  | split(Cut)               // one that makes the setting a list
+  | each_part                // the steps after this apply to each part of a split
+  | cut(Cut)                 // any other split
+  | unpack(Cut, count: Int)  // raises unless there are that many parts
   | count_parts(Cut)
   | one_part(Cut, index: Int, count: Int?)  // unknown if there isn't one, or there aren't `count`
 
@@ -53,7 +53,7 @@ pub fn Step.is_tidying(self) -> Bool {
 
 // These raise an exception if they're given the wrong text.
 pub fn Step.is_conversion(self) -> Bool {
-  self is :to_integer | :to_number | :parse_boolean | :parse_json | :unpack(_, _, _)
+  self is :to_integer | :to_number | :parse_boolean | :parse_json | :unpack(_, _)
 }
 
 // Whether these steps take a value apart, so that they say nothing about the whole of it.
@@ -143,7 +143,7 @@ fn reversed(text: Str) -> Text {
   backward
 }
 
-fn Cut.parts_of(self, text: Str) -> List<Text> {
+pub fn Cut.parts_of(self, text: Str) -> List<Text> {
   if @is_from_end {
     forward = Cut { ..self, separator: reversed(@separator), is_from_end: false }
     return forward.parts_of(reversed(text)).map(part => reversed(part)).reversed()
@@ -161,9 +161,9 @@ fn Cut.parts_of(self, text: Str) -> List<Text> {
 
 pub fn run(steps: [Step], value: Literal) -> Outcome {
   [first, ..] = steps else return :gives(value)
-  if steps is [:split(separator), :each_part, ..] and value is :text(text) {
+  if steps is [:split(cut), :each_part, ..] and value is :text(text) {
     // Scripts usually skip blank parts, so those get the benefit of the doubt.
-    is_bad = parts(text, separator)
+    is_bad = cut.parts_of(text)
       .any(part => not part.is_blank() and run(steps[2..], :text(part)) is :raises)
     return if is_bad { :raises } else { :unknown }
   }
@@ -210,11 +210,7 @@ fn apply_to_text(step: Step, text: Str) -> Outcome {
       if text.size > "false".size { :raises } else { apply(:to_integer, :boolean(is_on)) }
     }
     :parse_json => parse_json(text)
-    :unpack(separator, max_splits, count) if not separator.is_empty() => {
-      found = text.count(separator)
-      splits = if max_splits < 0 { found } else { min(found, max_splits) }
-      if splits + 1 == count { :unknown } else { :raises }
-    }
+    :unpack(cut, count) => if cut.parts_of(text).size == count { :unknown } else { :raises }
     :count_parts(cut) => :gives(:integer(cut.parts_of(text).size))
     :one_part(cut, index, count) => {
       all = cut.parts_of(text)

@@ -36,8 +36,8 @@ test "steps run in order" {
 }
 
 test "each part of a list is converted" {
-  expect on("7, 3,1,", [:split(","), :each_part, :to_integer]) == :unknown
-  expect on("7,three", [:split(","), :each_part, :to_integer]) == :raises
+  expect on("7, 3,1,", [:split(Cut { separator: "," }), :each_part, :to_integer]) == :unknown
+  expect on("7,three", [:split(Cut { separator: "," }), :each_part, :to_integer]) == :raises
 }
 
 test "JSON and strtobool" {

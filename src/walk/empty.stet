@@ -46,15 +46,14 @@ fn Walker.call_with_text(edit self, owner: Str, function: Str, arguments: Argume
 }
 
 // It matters that an empty default stays empty, since a script may go on to stop at that.
-fn Walker.method_of_empty(edit self, text: Case, method: Str, arguments: Arguments) -> Value? {
+fn Walker.method_of_empty(edit self, text: Case, method: Str, splitting: Splitting) -> Value? {
+  if splitting.of_empty is some(cut) { return @apply_case(text, :split(cut)) }
   match method {
     "title" | "capitalize" | "removeprefix" | "removesuffix" => [text]
     "encode" | "splitlines" => of_class([text], :other)
     "decode" => of_class([text], none)
     "isalnum" | "isalpha" | "isidentifier" | "islower" | "isspace" | "isupper" =>
       @answer_about(text, no)
-    "split" | "rsplit" if only_text(arguments.get(0, "sep") else []) is some(separator) =>
-      @apply_case(text, :split(separator))
     else => none
   }
 }

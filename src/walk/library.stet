@@ -201,8 +201,6 @@ fn text_step(method: Str, arguments: [Value]) -> Step? {
     ("isdigit" | "isdecimal" | "isnumeric", []) => :is_digits
     ("startswith", [start]) => :starts_with(try only_text(start))
     ("endswith", [end]) => :ends_with(try only_text(end))
-    ("split", []) => :split("")
-    ("split", [separator]) => :split(try only_text(separator))
     else => none
   }
 }
@@ -212,11 +210,12 @@ fn is_tidying(method: Str, arguments: Arguments) -> Bool {
 }
 
 fn Walker.call_text_method(edit self, text: Case, method: Str, arguments: Arguments) -> Value {
-  cut = cut_by(method, arguments)
-  if cut is some(known) { @note_unpacking(text, known) }
+  splitting = splitting_of(method, arguments)
+  if splitting.exact is some(cut) { @note_unpacking(text, cut) }
+  if splitting.as_list is some(cut) { return @apply_case(text, :split(cut)) }
   if text_step(method, arguments.positional) is some(step) { return @apply_case(text, step) }
   if method == "format" { return @format_method(text, arguments) }
-  if only_text([text]) == "" and @method_of_empty(text, method, arguments) is some(value) {
+  if only_text([text]) == "" and @method_of_empty(text, method, splitting) is some(value) {
     return value
   }
 
@@ -228,7 +227,10 @@ fn Walker.call_text_method(edit self, text: Case, method: Str, arguments: Argume
 
   @escape_case(text)
   unknown = @call_unknown(arguments)
-  if cut is some(known) and text.shape is :reading(_, _) { return @apply_case(text, :cut(known)) }
+  if splitting.exact is some(cut) and text.shape is :reading(_, _) {
+    return @apply_case(text, :cut(cut))
+  }
+
   if method == "join" { @join_items(arguments.get(0) else []) } else { unknown }
 }
 

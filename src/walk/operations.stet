@@ -89,6 +89,7 @@ fn Walker.call_method(edit self, receiver: Case, name: Str, arguments: Arguments
     _ if @is_unknown_default(receiver) and is_tidying(name, arguments) =>
       @call_unknown(arguments).map(tidied => Case { ..tidied, origin: receiver.origin })
     :argument if text_step(name, arguments.positional) is not none => [receiver]
+    :argument if splitting_of(name, arguments).as_list is not none => [receiver]
     :unknown | :argument if is_logging(name) => @note_printed(arguments)
     :object(id) if @objects[id].kind is :list => @call_list_method(id, name, arguments)
     :object(id) if @objects[id].kind is :dictionary => @call_dictionary_method(id, name, arguments)
@@ -171,9 +172,9 @@ fn Walker.apply_case(edit self, case: Case, step: Step) -> Value {
     :constant(literal) => match steps.apply(step, literal) {
       :gives(next) => [Case { ..case, when: @path, shape: :constant(next), identity: none, class }]
       :raises => @crash(case.origin, if literal is :text(_) { "ValueError" } else { "TypeError" })
-      :unknown if (step, literal) is (:split(separator), :text(text)) => {
+      :unknown if (step, literal) is (:split(cut), :text(text)) => {
         origin = @origin_of_part(case)
-        parts = steps.parts(text, separator).map(part => @certain(:constant(:text(part)), origin))
+        parts = cut.parts_of(text).map(part => @certain(:constant(:text(part)), origin))
         @new_list(Contents { items: parts }).map(list => Case { ..list, origin: case.origin })
       }
       :unknown if (step, literal) is (:parse_json, :text("[]" | "\{}")) => {

@@ -22,20 +22,41 @@ fn unpacked_nodes(forest: Forest) -> Map<NodeId, Int> {
   counts
 }
 
-// Returns how a call of a text's method splits it, if that's written out.
-fn cut_by(method: Str, arguments: Arguments) -> Cut? {
-  if arguments.has_more { return none }
-  separator = try only_text(try arguments.get(0, "sep"))
+// What's known of how a call of a text's method splits it. All are none if it's no split.
+type Splitting {
+  exact: Cut? = none,     // if it's at a separator, and all of its arguments are written out
+  as_list: Cut? = none,   // if it's a `split` with no limit by position. Its keywords are ignored.
+  of_empty: Cut? = none,  // if enough is known to split the empty text, whatever the limit is
+}
+
+fn splitting_of(method: Str, arguments: Arguments) -> Splitting {
+  keeps_separator = method is "partition" | "rpartition"
+  if not keeps_separator and method is not "split" | "rsplit" { return Splitting {} }
   is_from_end = method is "rsplit" | "rpartition"
-  if separator.is_empty() { return none }
-  if method is "partition" | "rpartition" {
-    return Cut { separator, is_from_end, keeps_separator: true }
+  unlimited = only_text(arguments.get(0, "sep") else []).map(separator => Cut { separator })
+  limit: Literal? = match arguments.get(1, "maxsplit") {
+    some(given) if not keeps_separator => only_literal(given)
+    else => :integer(-1)
   }
 
-  if method is not "split" | "rsplit" { return none }
-  given = arguments.get(1, "maxsplit") else return Cut { separator, is_from_end }
-  :integer(max_splits) = try only_literal(given) else return none
-  Cut { separator, max_splits, is_from_end }
+  Splitting {
+    exact: match (unlimited, limit) {
+      (some(cut), some(:integer(max_splits)))
+        if cut.separator != "" and not arguments.has_more => Cut {
+          ..cut,
+          max_splits,
+          is_from_end,
+          keeps_separator,
+        }
+      else => none
+    },
+    as_list: match (method, arguments.positional.size) {
+      ("split", 0) => Cut { separator: "" }
+      ("split", 1) => unlimited
+      else => none
+    },
+    of_empty: if keeps_separator { none } else { unlimited },
+  }
 }
 
 // Only a whole value is checked, since the tests of a list's items aren't worked out.
@@ -43,19 +64,14 @@ fn Walker.note_unpacking(edit self, text: Case, cut: Cut) {
   :reading(lookup, taken) = text.shape else return
   count = copy @unpacked.get(@at) else return
   if not cut.keeps_separator and taken.all(earlier => earlier.is_tidying()) {
-    @add_use_at(@place(@at), lookup, taken + [:unpack(cut.separator, cut.max_splits, count)])
+    @add_use_at(@place(@at), lookup, taken + [:unpack(cut, count)])
   }
 }
 
 // If a case is a setting that has been split, returns what a step on those parts gives.
 fn Walker.of_parts(self, list: Case, step_for: fn(Cut) -> Step) -> Value? {
   :reading(lookup, taken) = list.shape else return none
-  cut = match try taken.last() {
-    :split(separator) => Cut { separator }
-    :cut(given) => copy given
-    else => return none
-  }
-
+  (:split(cut) | :cut(cut)) = try taken.last() else return none
   @certain(:reading(lookup, taken[..taken.size - 1] + [step_for(cut)]), list.origin)
 }
 
