@@ -209,7 +209,8 @@ fn Walker.add_unknown_access(edit self, name: Str, route: Route) {
 
 fn Walker.add_access(edit self, spelling: Spelling, want: Want, may_fail: Bool, route: Route) {
   (missing, other_kind) = errors_of(want, is_database: called_name(@forest, @at) == "connect")
-  (for_missing, for_other_kind) = (@handler_for(missing), @handler_for(other_kind))
+  for_missing = @handler_for(name => missing.has(name))
+  for_other_kind = @handler_for(name => other_kind.has(name))
   shown = paths.tidy(spelling.shown())
   failing = if may_fail { @without(@path, @process.mended.get(shown) else no) } else { no }
   @seen.paths.accesses.push(Access {

@@ -30,7 +30,8 @@ fn dormant_nodes(forest: Forest, is_skipped: [Bool]) -> Set<NodeId> {
     }
 
     named = mentions(forest, ignored: dormant.union(assignment_targets(forest)))
-    unnamed = functions.filter(function => not named.may_call_by_name(forest, function))
+    unnamed =
+      functions.filter(function => not named.may_call(forest, function, may_be_attribute: true))
     if unnamed.size == functions.size { return dormant }
     functions = unnamed
   }
@@ -51,14 +52,6 @@ fn finds_functions_blindly(forest: Forest) -> Bool {
     :import_all(_) => true
     else => false
   })
-}
-
-fn Mentions.may_call_by_name(self, forest: Forest, function: NodeId) -> Bool {
-  title = function_at(forest, function).title
-  title.is_empty()
-    or title.starts_with("__")
-    or @variables.has((forest.nodes[function].script, title))
-    or @attributes.has(title)
 }
 
 // A library that's given a module may call any of its functions.

@@ -22,12 +22,11 @@ fn attempt_at(forest: Forest, id: NodeId) -> read Attempt {
   attempt
 }
 
-fn names(handler: Handler, exception: Str) -> Bool {
-  handler.exceptions.any(name => {
-    name == exception
-      or (name == "LookupError" and exception is "KeyError" | "IndexError")
-      or (name is "OSError" | "IOError" and exception == "FileNotFoundError")
-  })
+// Whether `except name` catches an exception, other than by catching them all.
+fn covers(name: Str, exception: Str) -> Bool {
+  name == exception
+    or (name == "LookupError" and exception is "KeyError" | "IndexError")
+    or (name is "OSError" | "IOError" and exception == "FileNotFoundError")
 }
 
 fn catches_all(handler: Handler) -> Bool {
@@ -39,7 +38,9 @@ fn catches_all(handler: Handler) -> Bool {
 // So a `try` only counts if it's there to get a value.
 fn copes(attempt: Attempt, handler: Handler, exception: Str, is_in_same_function: Bool) -> Bool {
   if not attempt.only_assigns { return false }
-  if names(handler, exception) { return is_in_same_function or handler.gives_value }
+  if handler.exceptions.any(name => covers(name, exception)) {
+    return is_in_same_function or handler.gives_value
+  }
 
   // A handler for any error is there for the work's sake, if the body does any.
   is_in_same_function
@@ -74,23 +75,29 @@ fn Walker.go_to_handler(edit self, catcher: Int, handler: Int) {
   @path = no
 }
 
-// Notes what's missing for the handler that would get an exception here. Returns the positions of
-// its catcher, and of the handler in that.
-fn Walker.reach_handler(edit self, exception: Str, origin: LookupId?) -> (Int, Int)? {
-  forest = @forest
-  for at in reverse 0..@around.catchers.size {
-    first = attempt_at(forest, @around.catchers[at].attempt).handlers
-        .find_where(handler => names(handler, exception) or catches_all(handler))
-      else continue
-    for name in @missing_names(origin) {
-      missed = @either(@around.catchers[at].missed[first].get(name) else no, @path)
-      @around.catchers[at].missed[first][name] = missed
-    }
+// Returns the positions of the catcher that would get an error here, and of its handler. `catches`
+// says whether a name after `except` is one for that error.
+fn Walker.handler_for(self, catches: fn(Str) -> Bool) -> (Int, Int)? {
+  for at, catcher in reverse @around.catchers {
+    first = attempt_at(@forest, catcher.attempt).handlers.find_where(handler => {
+      catches_all(handler) or handler.exceptions.any(name => catches(name))
+    })
 
-    return (at, first)
+    if first is some(handler) { return (at, handler) }
   }
 
   none
+}
+
+// Notes what's missing for the handler that would get an exception here, and returns its positions.
+fn Walker.reach_handler(edit self, exception: Str, origin: LookupId?) -> (Int, Int)? {
+  (at, first) = try @handler_for(name => covers(name, exception))
+  for name in @missing_names(origin) {
+    missed = @either(@around.catchers[at].missed[first].get(name) else no, @path)
+    @around.catchers[at].missed[first][name] = missed
+  }
+
+  (at, first)
 }
 
 // Returns the settings whose absence may be why an exception is raised here.

@@ -9,6 +9,8 @@ type Callable {
   receiver: ObjectId? = none,
 }
 
+fn Callable.is_method(self) -> Bool { @owner is not none }
+
 // What the walk has learned about the scripts' functions.
 type Functions {
   called: Set<NodeId> = Set(),

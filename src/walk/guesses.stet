@@ -21,13 +21,7 @@ fn Walker.is_past_no_work(self) -> Bool { @seen.logic.opaque_depth(@path) == 0 }
 // These faults come last, so that a fault that was followed is the one that's shown.
 fn Walker.judge_guesses(edit self) {
   if @guesses.is_empty() { return }
-  for stop in @seen.stops.keys() {
-    @run_job(stop.place, walker => walker.blame_absences(stop, ending: none))
-  }
-
-  for ending in copy @endings.found {
-    @run_job(ending.stop.place, walker => walker.blame_absences(ending.stop, ending))
-  }
+  @judge_each_stop((walker, stop, ending) => walker.blame_absences(stop, ending))
 }
 
 fn Walker.blame_absences(edit self, stop: Stop, ending: Ending?) {

@@ -39,13 +39,14 @@ fn mentions(forest: Forest, ignored: Set<NodeId>) -> Mentions {
   found
 }
 
-// Python itself calls functions such as __getattr__.
-fn Mentions.may_call(self, forest: Forest, function: Callable) -> Bool {
-  title = function_at(forest, function.node).title
+// Python itself calls functions such as __getattr__. A function `may_be_attribute` if it's a
+// method, or if its module's attributes may be read in a way that the walk doesn't see.
+fn Mentions.may_call(self, forest: Forest, function: NodeId, may_be_attribute: Bool) -> Bool {
+  title = function_at(forest, function).title
   title.is_empty()
     or title.starts_with("__")
-    or @variables.has((forest.nodes[function.node].script, title))
-    or (function.owner is not none and @attributes.has(title))
+    or @variables.has((forest.nodes[function].script, title))
+    or (may_be_attribute and @attributes.has(title))
 }
 
 // Any function may be called in a way that the walk can't see, so those that weren't are run last.
@@ -67,14 +68,19 @@ fn Walker.run_uncalled(edit self) {
     order = @functions.uncalled.keys().sorted_by(id => {
       (
         function_at(forest, id).parameters.size,
-        named.may_call(forest, @functions.uncalled[id][0].function),
+        named.may_call(
+          forest,
+          id,
+          may_be_attribute: @functions.uncalled[id][0].function.is_method(),
+        ),
         id,
       )
     })
 
     for id in order {
       for next in @functions.uncalled.swap_remove(id) else [] {
-        @run_definition(next, is_unused: not named.may_call(forest, next.function))
+        is_named = named.may_call(forest, id, may_be_attribute: next.function.is_method())
+        @run_definition(next, is_unused: not is_named)
         @run_handed_over()
       }
     }

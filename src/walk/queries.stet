@@ -52,19 +52,6 @@ fn Walker.rests_on_query(self, condition: Condition) -> Bool {
   not @queries_in(condition).is_empty()
 }
 
-// Returns the positions of the catcher that would get any of these errors, and of its handler.
-fn Walker.handler_for(self, errors: [Str]) -> (Int, Int)? {
-  for at, catcher in reverse @around.catchers {
-    first = attempt_at(@forest, catcher.attempt).handlers.find_where(handler => {
-      catches_all(handler) or handler.exceptions.any(name => errors.has(name))
-    })
-
-    if first is some(handler) { return (at, handler) }
-  }
-
-  none
-}
-
 // In `if not exists(path): download(url, path)`, the library may well make what's missing.
 fn Walker.note_mended(edit self, value: Value) {
   for case in value {
@@ -84,13 +71,7 @@ fn Walker.note_mended(edit self, value: Value) {
 }
 
 fn Walker.find_dead_ends(edit self) {
-  for stop in @seen.stops.keys() {
-    @run_job(stop.place, walker => walker.note_dead_ends(stop, ending: none))
-  }
-
-  for ending in copy @endings.found {
-    @run_job(ending.stop.place, walker => walker.note_dead_ends(ending.stop, ending))
-  }
+  @judge_each_stop((walker, stop, ending) => walker.note_dead_ends(stop, ending))
 }
 
 // A stop is a dead end where a no makes it certain, and a yes wouldn't. A script that only stops

@@ -94,6 +94,17 @@ fn Walker.add_stop_perhaps(edit self, base: Condition, lineage: Lineage) {
   @path = whole
 }
 
+// Runs a job for each stop with an error, and then for each ending, with its stop.
+fn Walker.judge_each_stop(edit self, judge: fn(edit Walker, Stop, Ending?) fails TooComplex) {
+  for stop in @seen.stops.keys() {
+    @run_job(stop.place, walker => judge(edit walker, stop, none))
+  }
+
+  for ending in copy @endings.found {
+    @run_job(ending.stop.place, walker => judge(edit walker, ending.stop, ending))
+  }
+}
+
 // Where the current line is, among the `if` statements of its function.
 type Nesting = outside | in_test_of_settings | in_other_test
 
