@@ -39,7 +39,7 @@ fn Computer.note_made(edit self, at: Int, text: Str, product: Product) {
     @made.get_or_insert(normalize(path), [])
       .push((at, if product is :file { :file } else { :folder }))
     if product is not :folders { break }
-    path = folder_of(path)
+    path = dirname(path)
   }
 }
 
@@ -62,7 +62,7 @@ pub fn Computer.look_for(
   match (@thing_at(path, is_made), want) {
     (:file, :folder) | (:folder, :file | :output | :store) => :other_kind
     (:file | :folder, _) => :there
-    (:nothing, :output | :store | :destination) if @thing_at(folder_of(path), is_made) is :folder =>
+    (:nothing, :output | :store | :destination) if @thing_at(dirname(path), is_made) is :folder =>
       :there
     else => :missing
   }
@@ -80,7 +80,7 @@ fn Computer.without_detours(self, path: Str, is_made: fn(Int) -> Bool) -> Text {
   for name in steps.parts(path, "/")[1..] {
     is_detour =
       name == ".." and thing_on_disk(direct) is :nothing and @thing_at(direct, is_made) is :folder
-    direct = if is_detour { folder_of(tidy(direct)) } else { "{direct}/{name}" }
+    direct = if is_detour { dirname(tidy(direct)) } else { "{direct}/{name}" }
   }
 
   direct
@@ -91,7 +91,7 @@ fn Computer.thing_at(self, path: Str, is_made: fn(Int) -> Bool) -> Thing {
   found = thing_on_disk(path)
   if found is not :nothing or path.size >= max_path_size { return found }
   (_, made) = @made.get(normalize(path))?.first_where(((at, _)) => is_made(at)) else return :nothing
-  if @thing_at(folder_of(tidy(path)), is_made) is :folder { made } else { :nothing }
+  if @thing_at(dirname(tidy(path)), is_made) is :folder { made } else { :nothing }
 }
 
 // Returns the path that a script would make, if that can be worked out.
@@ -131,7 +131,7 @@ fn Computer.change(self, file: Filled, path: Str, change: Change) -> Text? {
       if is_there { join(full, path) } else { path }
     }
     :absolute => join(@start, path)
-    :parent => folder_of(path)
+    :parent => dirname(path)
     :reworked => none
   }
 }
@@ -152,7 +152,7 @@ fn normalize(path: Str) -> Text {
 }
 
 // Python's `os.path.dirname`.
-fn folder_of(path: Str) -> Text {
+fn dirname(path: Str) -> Text {
   last_slash = path.find_last('/') else return ""
   last_letter = path.bytes[..last_slash].find_last_where(byte => byte != '/') else return "/"
   path[..last_letter + 1]
@@ -164,7 +164,7 @@ fn past_broken_links(path: Str) -> Text {
   for _ in 0..paths.max_links {
     if thing_on_disk(at) is not :broken_link { break }
     target = file_details.link_target(system.any_path(at)) catch _ { break }
-    at = join(folder_of(at), system.decode_file_name(target))
+    at = join(dirname(at), system.decode_file_name(target))
   }
 
   at

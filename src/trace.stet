@@ -7,7 +7,8 @@ import ./steps { Step, Test }
 // A position in `Trace.lookups`.
 pub type LookupId = Int
 
-// One visit to a lookup. `is_used` is true if its value goes anywhere but into tests and logs.
+// One visit to a lookup. `is_used` is true if its value goes anywhere but into tests and logs, or
+// if it `is_option` and its value is so much as printed.
 // `is_option` is true if it's the default of an option that takes a value, and so is no mere
 // switch. `has_default` is true if it was passed one that isn't None or empty.
 // `has_unknown_default` is true if only the running script knows its default. Once the script has

@@ -9,7 +9,8 @@ fn reads_settings_itself(library: Str) -> Bool {
     | "configargparse"
 }
 
-fn folder_of(path: Str) -> Str {
+// Going up from any folder, even "/", ends at "".
+fn folder_above(path: Str) -> Str {
   (folder, name) = path.cut_last('/')
   if name is none or path == "/" { "" } else if folder.is_empty() { "/" } else { folder }
 }
@@ -80,15 +81,15 @@ fn Walker.is_in_program(self) -> Bool {
   @objects[scope].module_path is none
 }
 
-fn Walker.skip_script(edit self, script: Int, line: Int, kind: GapKind) {
+fn Walker.report_unparsed(edit self, script: Int, line: Int, kind: GapKind) {
   @seen.gaps.add(Gap { place: Place { script: @script_names[script], line }, kind })
 }
 
 fn Walker.run_module(edit self, script: Int, object: ObjectId, name: Str) {
   root = match @forest.scripts[script] {
     :tree(root) => root
-    :invalid(line) => return @skip_script(script, line, :not_python)
-    :too_deep => return @skip_script(script, 1, :too_deep)
+    :invalid(line) => return @report_unparsed(script, line, :not_python)
+    :too_deep => return @report_unparsed(script, 1, :too_deep)
   }
 
   @module_scopes[script] = object
@@ -136,8 +137,8 @@ fn Walker.import_from(edit self, folder: Str, name: Str) -> Value {
 // sys.path, so if there's none around the importing script, it may be any other.
 fn import_roots(modules: Map<Text, Int?>, importer: Str, name: Str, level: Int) -> List<Text> {
   relative = name.replace(".", "/")
-  var folder = folder_of(importer)
-  for _ in 1..level { folder = folder_of(folder) }
+  var folder = folder_above(importer)
+  for _ in 1..level { folder = folder_above(folder) }
   if level > 0 {
     return if modules.has(inside(folder, relative)) { [Text(folder)] } else { [] }
   }
@@ -148,7 +149,7 @@ fn import_roots(modules: Map<Text, Int?>, importer: Str, name: Str, level: Int) 
     path = inside(folder, relative)
     if modules.has(path) and path != module_path(importer) { return [Text(folder)] }
     if folder.is_empty() { break }
-    folder = folder_of(folder)
+    folder = folder_above(folder)
   }
 
   var roots = List<Text>()
@@ -181,7 +182,7 @@ pub fn imported_modules(forest: Forest, importers: [Text], modules: Map<Text, In
           found.add(path)
         } else if modules[path] is not none {
           // A package's `__all__` may name any of its scripts.
-          found.extend(modules.keys().filter(other => folder_of(other) == path))
+          found.extend(modules.keys().filter(other => folder_above(other) == path))
         }
       }
     }
@@ -225,7 +226,7 @@ pub fn module_paths(script_names: [Text]) -> Map<Text, Int?> {
     paths[module_path(name)] = script
     var folder = name[..]
     while not folder.is_empty() {
-      folder = folder_of(folder)
+      folder = folder_above(folder)
       _ = paths.get_or_insert(folder, none)
     }
   }
