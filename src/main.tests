@@ -1,9 +1,6 @@
 // These tests run the real main, and the real Python parser, on a simulated machine.
 import server/scenarios { CommandResult, read_file, run_command }
-
-fn with_files(files: [(Str, [u8])], scene: fn()) {
-  scenarios.run(main, autostart: false, files: files, scene)
-}
+import ./commands { expect_output, failure, with_files }
 
 test "a folder is searched for scripts, but not for other people's code" with scenarios {
   files: List<(Str, [u8])> = [
@@ -43,10 +40,6 @@ test "a gap is reported, with its own exit code" with scenarios {
   with_files([("old.py", "print 'hi'")], () => {
     expect run_command("list old.py") == CommandResult { exit_code: 3, stdout: expected }
   })
-}
-
-fn failure(message: Str) -> CommandResult {
-  CommandResult { exit_code: 2, stderr: "settings-sheet: {message}\n" }
 }
 
 test "scripts that aren't there are an error" with scenarios {
@@ -283,13 +276,6 @@ test "nothing that's printed changes with a secret, however it's spelled" (
   })
 }
 
-// Runs a command beside the script jobs/a.py and the settings file f.env.
-fn expect_output(arguments: Str, script: Str, settings: Str = "", code: u8 = 0, output: Str) {
-  with_files([("jobs/a.py", script), ("f.env", settings)], () => {
-    expect run_command(arguments) == CommandResult { exit_code: code, stdout: output }
-  })
-}
-
 test "a file isn't called good if a script gives up for want of a setting" with scenarios {
   script = """
     import os, sys, requests
@@ -299,7 +285,7 @@ test "a file isn't called good if a script gives up for want of a setting" with 
         sys.exit()
     requests.post("https://example.org", headers=\{"Authorization": token})
     """
-  expect_output("check f.env jobs", script, code: 1, output: """
+  expect_output([("jobs/a.py", script), ("f.env", "")], "check f.env jobs", 1, """
     Problem: TOKEN needs a value. Without it, jobs/a.py:5 ends the script early.
     Checked 1 setting, and found 1 problem.
 
@@ -324,7 +310,7 @@ test "returning from main is giving up, but returning from another function isn'
     if __name__ == "__main__":
         main()
     """
-  expect_output("list jobs", script, output: """
+  expect_output([("jobs/a.py", script)], "list jobs", 0, """
     SLACK_HOOK
       Type: a web address.
       Optional.
@@ -351,7 +337,7 @@ test "a switch may end a script, which then needs nothing more" with scenarios {
         exit(0)
     smtplib.SMTP(host)
     """
-  expect_output("list jobs", script, output: """
+  expect_output([("jobs/a.py", script)], "list jobs", 0, """
     SEND
       Type: yes or no; for yes, write "1".
       Optional.
@@ -366,12 +352,10 @@ test "a switch may end a script, which then needs nothing more" with scenarios {
     Found 2 settings.
 
     """)
-  expect_output(
-    "check f.env jobs",
-    script,
-    "SEND=0\n",
-    output: "Checked 2 settings, and found no problems.\n",
-  )
+  expect_output([("jobs/a.py", script), ("f.env", "SEND=0\n")], "check f.env jobs", 0, """
+    Checked 2 settings, and found no problems.
+
+    """)
 }
 
 test "a value has to have as many parts as the script unpacks" with scenarios {
@@ -383,7 +367,7 @@ test "a value has to have as many parts as the script unpacks" with scenarios {
     print(host, port, user, password, start, end)
     """
   settings = "SERVER=mail\nLOGIN=ann:pass:word\nHOURS=9-12-17\n"
-  expect_output("check f.env jobs", script, settings, code: 1, output: """
+  expect_output([("jobs/a.py", script), ("f.env", settings)], "check f.env jobs", 1, """
     Problem: line 3: HOURS has to have 2 parts, for jobs/a.py:4.
     Problem: line 1: SERVER has to have 2 parts, for jobs/a.py:2.
     Checked 3 settings, and found 2 problems.
@@ -401,7 +385,7 @@ test "a number that's None when it's absent may be given to a library by keyword
     pause = int(p) if p else None
     time.sleep(pause)
     """
-  expect_output("list jobs", script, output: """
+  expect_output([("jobs/a.py", script)], "list jobs", 0, """
     PAUSE
       Type: a whole number.
       Required. Without it, jobs/a.py:7 passes on None.
@@ -428,7 +412,7 @@ test "an exit code isn't shown as a default" with scenarios {
         return mailer.run(host, tries)
     sys.exit(main())
     """
-  expect_output("list jobs", script, output: """
+  expect_output([("jobs/a.py", script)], "list jobs", 0, """
     SMTP_HOST
       Type: text.
       Required. Without it, jobs/a.py:8 stops with an error.
@@ -448,17 +432,20 @@ test "an exit code isn't shown as a default" with scenarios {
 test "a tab may follow export" with scenarios {
   script = "import os\nprint(os.environ['A'], os.environ['B'], os.environ['exported'])\n"
   expect_output(
+    [("jobs/a.py", script), ("f.env", "export\tA=1\nexport \t B=2\nexported=3\n")],
     "check f.env jobs",
-    script,
-    "export\tA=1\nexport \t B=2\nexported=3\n",
-    output: "Checked 3 settings, and found no problems.\n",
+    0,
+    """
+      Checked 3 settings, and found no problems.
+
+      """,
   )
 }
 
-// Runs a check that looks for paths. Without the option, it mustn't mention any.
-fn expect_report(files: [(Str, [u8])], arguments: Str, code: u8, output: Str) {
+// Expects this report from a check with `--run-in`. Without that option, no path may be mentioned.
+fn expect_path_report(files: [(Str, [u8])], arguments: Str, code: u8, output: Str) {
+  expect_output(files, arguments, code, output)
   with_files(files, () => {
-    expect run_command(arguments) == CommandResult { exit_code: code, stdout: output }
     plain = run_command(arguments.cut_text(" --run-in").0).stdout
     expect not plain.contains("should be") and not plain.contains("looked for")
   })
@@ -486,7 +473,7 @@ test "a moved computer's missing files are each reported once" with scenarios {
     ("jobs/letter.txt", "Dear foster\n"),
     ("jobs/forms/intake.txt", "Name:\n"),
   ]
-  expect_report(files, "check f.env jobs --run-in jobs", 1, """
+  expect_path_report(files, "check f.env jobs --run-in jobs", 1, """
     Problem: line 4: FORM should be an existing file, for jobs/a.py:9.
     Problem: line 2: PHOTOS should be an existing folder, for jobs/a.py:8.
     Problem: line 1: SHEET should be an existing file, for jobs/a.py:4.
@@ -511,7 +498,7 @@ test "joined paths and defaults start in the folder that's given" with scenarios
     ("data/letter.txt", "Dear foster\n"),
     ("jobs/data/fosters.csv", "Rex\n"),
   ]
-  expect_report(files, "check f.env jobs --run-in .", 1, """
+  expect_path_report(files, "check f.env jobs --run-in .", 1, """
     Problem: DATA_DIR/fosters.csv should be an existing file, for jobs/a.py:5. The default is in use.
     Problem: DATA_DIR/vets/all.csv should be an existing file, for jobs/a.py:6. The default is in use.
     Problem: line 1: PHOTOS should be an existing folder, for jobs/a.py:7.
@@ -537,7 +524,7 @@ test "what's written needs a folder, which the script may make" with scenarios {
     ("f.env", "LOG_FILE=logs/remind.log\nDB=sent.db\nOUT_DIR=out/weekly\nREPORT=forms\n"),
     ("jobs/forms/intake.txt", "Name:\n"),
   ]
-  expect_report(files, "check f.env jobs --run-in jobs", 1, """
+  expect_path_report(files, "check f.env jobs --run-in jobs", 1, """
     Problem: line 1: LOG_FILE should be a file in an existing folder, for jobs/a.py:2.
     Problem: line 4: REPORT should be a file in an existing folder, for jobs/a.py:9.
     Checked 4 settings, and found 2 problems.
@@ -558,11 +545,11 @@ test "a path is only needed if my other settings lead to it" with scenarios {
     ("off.env", "SMS=0\nPHONES=phones.csv\n"),
     ("on.env", "SMS=1\nPHONES=phones.csv\n"),
   ]
-  expect_report(files, "check off.env jobs --run-in jobs", 0, """
+  expect_path_report(files, "check off.env jobs --run-in jobs", 0, """
     Checked 3 settings, and found no problems.
 
     """)
-  expect_report(files, "check on.env jobs --run-in jobs", 1, """
+  expect_path_report(files, "check on.env jobs --run-in jobs", 1, """
     Problem: line 2: PHONES should be an existing file, for jobs/a.py:4.
     Problem: SMS_KEY needs a value, given what you chose for SMS. Without it, jobs/a.py:5 has nothing to fall back on.
     Checked 3 settings, and found 2 problems.
@@ -586,7 +573,7 @@ test "a path that a script can do without is only a warning" with scenarios {
     ("jobs/a.py", script),
     ("f.env", "SHEET=fosters.csv\nCREDS=keys/google.json\n"),
   ]
-  expect_report(files, "check f.env jobs --run-in jobs", 1, """
+  expect_path_report(files, "check f.env jobs --run-in jobs", 1, """
     Problem: line 1: SHEET should be an existing file, for jobs/a.py:9.
     Warning: line 2: CREDS should be an existing file, for jobs/a.py:5.
     Warning: STATE should be an existing file, for jobs/a.py:4. The default is in use.
@@ -606,7 +593,7 @@ test "a path that can't be judged says so" with scenarios {
     ("jobs/a.py", script),
     ("f.env", "SHEET=$\{HOME}/fosters.csv\nPHOTOS=~\n"),
   ]
-  expect_report(files, "check f.env jobs --run-in jobs", 1, """
+  expect_path_report(files, "check f.env jobs --run-in jobs", 1, """
     Problem: line 2: PHOTOS should be an existing folder, for jobs/a.py:4.
     Warning: LETTER wasn't looked for, since jobs/a.py:2 works out its path.
     Warning: line 1: SHEET uses another variable, so its value wasn't checked.
@@ -635,7 +622,7 @@ test "a missing file that goes to another library by position gets a warning" wi
     NOTE=hello
     """
   files: List<(Str, [u8])> = [("jobs/a.py", script), ("f.env", settings), ("jobs/here.xlsx", "x")]
-  expect_report(files, "check f.env jobs --run-in jobs", 0, """
+  expect_path_report(files, "check f.env jobs --run-in jobs", 0, """
     Warning: line 2: CREDS should be an existing file, for jobs/a.py:4.
     Warning: line 1: SHEET should be an existing file, for jobs/a.py:3.
     Checked 6 settings, and found no problems.
@@ -686,7 +673,7 @@ test "settings that a script collects before it stops are each asked for" with s
     ("jobs/d.py", d),
     ("jobs/e.py", e),
   ]
-  expect_report(files, "check f.env jobs", 1, """
+  expect_output(files, "check f.env jobs", 1, """
     Problem: HOST needs a value. Without it, jobs/c.py:6 stops with an error.
     Problem: KEY needs a value. Without it, jobs/d.py:5 stops with an error.
     Problem: PHONE needs a value. Without it, jobs/e.py:4 stops with an error.
@@ -723,7 +710,7 @@ test "a setting stays optional if it's only reported, or it's the work that fail
         print(args.note)
     """
   files: List<(Str, [u8])> = [("f.env", ""), ("jobs/a.py", a), ("jobs/b.py", b), ("jobs/c.py", c)]
-  expect_report(files, "check f.env jobs", 0, """
+  expect_output(files, "check f.env jobs", 0, """
     Checked 5 settings, and found no problems.
 
     """)
@@ -743,7 +730,7 @@ test "a setting that's an option's default is checked further" with scenarios {
     print(args.token, args.port, days)
     """
   files: List<(Str, [u8])> = [("f.env", "PORT=abc\nDAYS=three\n"), ("jobs/a.py", a)]
-  expect_report(files, "check f.env jobs", 1, """
+  expect_output(files, "check f.env jobs", 1, """
     Problem: line 2: DAYS has to be a whole number, for jobs/a.py:7.
     Problem: line 1: PORT has to be a whole number, for jobs/a.py:4.
     Problem: TOKEN needs a value. Without it, jobs/a.py:9 stops with an error.
@@ -776,7 +763,7 @@ test "a setting that a try may fail to replace is asked for" with scenarios {
     print(KEY)
     """
   files: List<(Str, [u8])> = [("f.env", ""), ("jobs/a.py", a), ("jobs/b.py", b)]
-  expect_report(files, "check f.env jobs", 1, """
+  expect_output(files, "check f.env jobs", 1, """
     Problem: KEY needs a value. Without it, jobs/b.py:8 stops with an error.
     Problem: TOKEN needs a value. Without it, jobs/a.py:8 stops with an error.
     Checked 2 settings, and found 2 problems.
@@ -800,7 +787,7 @@ test "a default that a script puts in its own environment is shown" with scenari
     print(int(os.environ["PORT"]))
     """
   files: List<(Str, [u8])> = [("jobs/a.py", a), ("jobs/b.py", b), ("jobs/c.py", c)]
-  expect_report(files, "list jobs", 0, """
+  expect_output(files, "list jobs", 0, """
     PORT
       Type: a whole number.
       Optional.
@@ -829,7 +816,7 @@ test "a part that a script can't convert is a problem" with scenarios {
     ("f.env", "SEND_AT=9:30am\nSERVER=mail.example.org:587\nSTART=9am\nWINDOW=late\n"),
     ("jobs/a.py", a),
   ]
-  expect_report(files, "check f.env jobs", 1, """
+  expect_output(files, "check f.env jobs", 1, """
     Problem: line 1: SEND_AT has a part that has to be a whole number, for jobs/a.py:3.
     Problem: line 3: START has a part that has to be a whole number, for jobs/a.py:6.
     Problem: line 4: WINDOW has to have 2 parts, for jobs/a.py:7.
@@ -849,7 +836,7 @@ test "a missing path that goes by position is a problem if the script stops with
     print(pandas.read_csv(os.environ["ROTA"]))
     """
   files: List<(Str, [u8])> = [("f.env", "SHEET=gone.csv\nROTA=gone.csv\n"), ("jobs/a.py", a)]
-  expect_report(files, "check f.env jobs --run-in jobs", 1, """
+  expect_path_report(files, "check f.env jobs --run-in jobs", 1, """
     Problem: line 1: SHEET should be an existing file, for jobs/a.py:5.
     Warning: line 2: ROTA should be an existing file, for jobs/a.py:6.
     Checked 2 settings, and found 1 problem.

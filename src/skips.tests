@@ -2,11 +2,7 @@
 import file_details
 import system
 import server/scenarios { CommandResult, read_file, run_command }
-import ./main
-
-fn with_files(files: [(Str, [u8])], scene: fn()) {
-  scenarios.run(main.main, autostart: false, files: files, scene)
-}
+import ./commands { failure, with_files }
 
 fn with_experiments(scene: fn()) {
   files: List<(Str, [u8])> = [
@@ -103,10 +99,6 @@ test "a folder doesn't cover the names that only start like it" with scenarios {
     expect run_command("check f.env jobs --skip jobs/old --run-in jobs")
       == CommandResult { exit_code: 1, stdout: expected }
   })
-}
-
-fn failure(message: Str) -> CommandResult {
-  CommandResult { exit_code: 2, stderr: "settings-sheet: {message}\n" }
 }
 
 test "a path that covers no script is named" with scenarios {

@@ -1,6 +1,6 @@
 // These tests run `check --run-in` on a simulated machine.
 import server/scenarios { CommandResult, run_command }
-import ./main
+import ./commands { with_files }
 
 // Checks a script that starts in jobs, and expects these findings.
 fn expect_found(script: Str, settings: Str, expected: [Str]) {
@@ -11,7 +11,7 @@ fn expect_found(script: Str, settings: Str, expected: [Str]) {
     ("jobs/forms/intake.txt", ""),
     ("/home/me/notes/todo.txt", ""),
   ]
-  scenarios.run(main.main, autostart: false, settings: ["HOME=/home/me"], files: files, () => {
+  with_files(files, () => {
     ran = run_command("check f.env a.py --run-in jobs")
     lines = ran.stdout.lines()
     expect ran.stderr == "" and lines[..lines.size - 1].join("\n") == expected.join("\n")
@@ -98,7 +98,7 @@ test "a path is reported once, at its first problem by place" with scenarios {
 }
 
 test "the folder to run in has to be one" with scenarios {
-  scenarios.run(main.main, autostart: false, files: [("a.py", ""), ("f.env", "")], () => {
+  with_files([("a.py", ""), ("f.env", "")], () => {
     folder = each("nowhere", "a.py")
     ran = run_command("check f.env a.py --run-in {folder}")
     expect ran.exit_code == 2 and ran.stdout == "" and ran.stderr.contains("\"{folder}\"")
