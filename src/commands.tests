@@ -16,3 +16,10 @@ pub fn expect_output(files: [(Str, [u8])], arguments: Str, code: u8, output: Str
     expect run_command(arguments) == CommandResult { exit_code: code, stdout: output }
   })
 }
+
+// A script with a setting that's required, one that's required in some cases, and two that aren't.
+pub const reminders = """
+  host = os.environ['HOST']
+  connect(host, int(os.getenv('PORT', '587')), int(os.getenv('PORT', 25)))
+  if os.getenv('SMS', '').lower() == 'yes': text(os.getenv('TOKEN'))
+  """

@@ -1,6 +1,6 @@
 // These tests run `check --run-in` on a simulated machine.
 import server/scenarios { CommandResult, run_command }
-import ./commands { with_files }
+import ./commands { expect_output, with_files }
 
 // Checks a script that starts in jobs, and expects these findings.
 fn expect_found(script: Str, settings: Str, expected: [Str]) {
@@ -420,4 +420,213 @@ test "a handler that stops is seen to, however many branches come before it" wit
     "Problem",
     "def main():\n try:\n{branches}  if f(): open(a)\n except Exception: {handler}\nmain()",
   )
+}
+
+// Whole reports, on scripts with several paths.
+
+// Expects this report from a check with `--run-in`. Without that option, no path may be mentioned.
+fn expect_path_report(files: [(Str, [u8])], arguments: Str, code: u8, output: Str) {
+  expect_output(files, arguments, code, output)
+  with_files(files, () => {
+    plain = run_command(arguments.cut_text(" --run-in").0).stdout
+    expect not plain.contains("should be") and not plain.contains("looked for")
+  })
+}
+
+test "a moved computer's missing files are each reported once" with scenarios {
+  script = """
+    import os
+    from pathlib import Path
+    def load(path):
+        with open(path) as f:
+            return f.read()
+    print(load(os.environ["SHEET"]))
+    print(Path(os.environ["LETTER"]).read_text())
+    print(os.listdir(os.environ["PHOTOS"]))
+    print(open(os.environ["FORM"], "rb").read())
+    print(open(os.environ["SHEET"]).readline())
+    """
+  files: List<(Str, [u8])> = [
+    ("jobs/a.py", script),
+    (
+      "f.env",
+      "SHEET=/no-such-home/jo/fosters.csv\nPHOTOS=letter.txt\nLETTER=letter.txt\nFORM=forms\n",
+    ),
+    ("jobs/letter.txt", "Dear foster\n"),
+    ("jobs/forms/intake.txt", "Name:\n"),
+  ]
+  expect_path_report(files, "check f.env jobs --run-in jobs", 1, """
+    Problem: line 4: FORM should be an existing file, for jobs/a.py:9.
+    Problem: line 2: PHOTOS should be an existing folder, for jobs/a.py:8.
+    Problem: line 1: SHEET should be an existing file, for jobs/a.py:4.
+    Checked 4 settings, and found 3 problems.
+
+    """)
+}
+
+test "joined paths and defaults start in the folder that's given" with scenarios {
+  script = """
+    import os, sys
+    from pathlib import Path
+    data = Path(os.getenv("DATA_DIR", "data"))
+    print((data / "letter.txt").read_text())
+    print((data / "fosters.csv").read_text())
+    print(open(os.path.join(data, "vets", "all.csv")).read())
+    print(open(os.path.join(os.environ["PHOTOS"], sys.argv[1]), "rb").read())
+    """
+  files: List<(Str, [u8])> = [
+    ("jobs/a.py", script),
+    ("f.env", "PHOTOS=pictures\n"),
+    ("data/letter.txt", "Dear foster\n"),
+    ("jobs/data/fosters.csv", "Rex\n"),
+  ]
+  expect_path_report(files, "check f.env jobs --run-in .", 1, """
+    Problem: DATA_DIR/fosters.csv should be an existing file, for jobs/a.py:5. The default is in use.
+    Problem: DATA_DIR/vets/all.csv should be an existing file, for jobs/a.py:6. The default is in use.
+    Problem: line 1: PHOTOS should be an existing folder, for jobs/a.py:7.
+    Checked 2 settings, and found 3 problems.
+
+    """)
+}
+
+test "what's written needs a folder, which the script may make" with scenarios {
+  script = """
+    import logging, os, sqlite3
+    logging.basicConfig(filename=os.environ["LOG_FILE"])
+    db = sqlite3.connect(os.environ["DB"])
+    out = os.environ["OUT_DIR"]
+    os.makedirs(out, exist_ok=True)
+    with open(os.path.join(out, "count.txt"), "w") as f:
+        f.write("3")
+    print(open(os.path.join(out, "count.txt")).read())
+    open(os.environ["REPORT"], "a").write("done")
+    """
+  files: List<(Str, [u8])> = [
+    ("jobs/a.py", script),
+    ("f.env", "LOG_FILE=logs/remind.log\nDB=sent.db\nOUT_DIR=out/weekly\nREPORT=forms\n"),
+    ("jobs/forms/intake.txt", "Name:\n"),
+  ]
+  expect_path_report(files, "check f.env jobs --run-in jobs", 1, """
+    Problem: line 1: LOG_FILE should be a file in an existing folder, for jobs/a.py:2.
+    Problem: line 4: REPORT should be a file in an existing folder, for jobs/a.py:9.
+    Checked 4 settings, and found 2 problems.
+
+    """)
+}
+
+test "a path is only needed if my other settings lead to it" with scenarios {
+  script = """
+    import os
+    phones = os.getenv("PHONES", "numbers.csv")
+    if os.getenv("SMS") == "1":
+        print(open(phones).read())
+        print(open(os.environ["SMS_KEY"]).read())
+    """
+  files: List<(Str, [u8])> = [
+    ("jobs/a.py", script),
+    ("off.env", "SMS=0\nPHONES=phones.csv\n"),
+    ("on.env", "SMS=1\nPHONES=phones.csv\n"),
+  ]
+  expect_path_report(files, "check off.env jobs --run-in jobs", 0, """
+    Checked 3 settings, and found no problems.
+
+    """)
+  expect_path_report(files, "check on.env jobs --run-in jobs", 1, """
+    Problem: line 2: PHONES should be an existing file, for jobs/a.py:4.
+    Problem: SMS_KEY needs a value, given what you chose for SMS. Without it, jobs/a.py:5 has nothing to fall back on.
+    Checked 3 settings, and found 2 problems.
+
+    """)
+}
+
+test "a path that a script can do without is only a warning" with scenarios {
+  script = """
+    import json, os, sys, gspread
+    state = os.getenv("STATE", "sent.json")
+    if os.path.exists(state):
+        print(json.load(open(state)))
+    book = gspread.service_account(filename=os.environ["CREDS"])
+    sheet = os.environ["SHEET"]
+    if not os.path.exists(sheet):
+        sys.exit("There's no sheet")
+    print(open(sheet).read())
+    """
+  files: List<(Str, [u8])> = [
+    ("jobs/a.py", script),
+    ("f.env", "SHEET=fosters.csv\nCREDS=keys/google.json\n"),
+  ]
+  expect_path_report(files, "check f.env jobs --run-in jobs", 1, """
+    Problem: line 1: SHEET should be an existing file, for jobs/a.py:9.
+    Warning: line 2: CREDS should be an existing file, for jobs/a.py:5.
+    Warning: STATE should be an existing file, for jobs/a.py:4. The default is in use.
+    Checked 3 settings, and found 1 problem.
+
+    """)
+}
+
+test "a path that can't be judged says so" with scenarios {
+  script = """
+    import os, platformdirs
+    print(open(os.getenv("LETTER", platformdirs.user_data_dir("rescue"))).read())
+    print(open(os.environ["SHEET"]).read())
+    print(os.listdir(os.environ["PHOTOS"]))
+    """
+  files: List<(Str, [u8])> = [
+    ("jobs/a.py", script),
+    ("f.env", "SHEET=$\{HOME}/fosters.csv\nPHOTOS=~\n"),
+  ]
+  expect_path_report(files, "check f.env jobs --run-in jobs", 1, """
+    Problem: line 2: PHOTOS should be an existing folder, for jobs/a.py:4.
+    Warning: LETTER wasn't looked for, since jobs/a.py:2 works out its path.
+    Warning: line 1: SHEET uses another variable, so its value wasn't checked.
+    Checked 3 settings, and found 1 problem.
+
+    """)
+}
+
+test "a missing file that goes to another library by position gets a warning" with scenarios {
+  script = """
+    import os, openpyxl, pandas, slack
+    from google.oauth2.service_account import Credentials
+    print(pandas.read_csv(os.environ["SHEET"]))
+    print(Credentials.from_service_account_file(os.environ["CREDS"]))
+    print(openpyxl.load_workbook(os.environ["BOOK"]))
+    print(pandas.read_csv(os.environ["FEED"]))
+    print(pandas.read_csv(filepath_or_buffer=os.environ["ROTA"]))
+    slack.post(os.environ["NOTE"])
+    """
+  settings = """
+    SHEET=gone.csv
+    CREDS=gone.json
+    BOOK=here.xlsx
+    FEED=https://example.org/a.csv
+    ROTA=https://example.org/b.csv
+    NOTE=hello
+    """
+  files: List<(Str, [u8])> = [("jobs/a.py", script), ("f.env", settings), ("jobs/here.xlsx", "x")]
+  expect_path_report(files, "check f.env jobs --run-in jobs", 0, """
+    Warning: line 2: CREDS should be an existing file, for jobs/a.py:4.
+    Warning: line 1: SHEET should be an existing file, for jobs/a.py:3.
+    Checked 6 settings, and found no problems.
+
+    """)
+}
+
+test "a missing path that goes by position is a problem if the script stops without it"
+    with scenarios {
+  a = """
+    import os, sys, pandas
+    sheet = os.environ["SHEET"]
+    if not os.path.exists(sheet):
+        sys.exit("no sheet")
+    print(pandas.read_csv(sheet))
+    print(pandas.read_csv(os.environ["ROTA"]))
+    """
+  files: List<(Str, [u8])> = [("f.env", "SHEET=gone.csv\nROTA=gone.csv\n"), ("jobs/a.py", a)]
+  expect_path_report(files, "check f.env jobs --run-in jobs", 1, """
+    Problem: line 1: SHEET should be an existing file, for jobs/a.py:5.
+    Warning: line 2: ROTA should be an existing file, for jobs/a.py:6.
+    Checked 2 settings, and found 1 problem.
+
+    """)
 }
