@@ -101,7 +101,7 @@ test "a folder doesn't cover the names that only start like it" with scenarios {
   })
 }
 
-test "a path that covers no script is named" with scenarios {
+test "a skipped path that covers no script is named" with scenarios {
   typo = each("jobs/olf", "old", "jobs/ol", "f.env", "jobs/remind.py/x", "jobs/gone/../old")
   command = each("list", "check f.env", "template --out new.env")
   with_experiments(() => {
@@ -111,7 +111,7 @@ test "a path that covers no script is named" with scenarios {
   })
 }
 
-test "a path has to cover a script that was found" with scenarios {
+test "a skipped path has to cover a script that was found" with scenarios {
   with_experiments(() => {
     expect run_command("list jobs/remind.py --skip jobs/old --skip x")
       == failure("none of the scripts is at \"jobs/old\" or \"x\", so there's nothing to skip")
@@ -119,7 +119,7 @@ test "a path has to cover a script that was found" with scenarios {
   })
 }
 
-test "some script has to be left" with scenarios {
+test "skipping every script is an error" with scenarios {
   with_experiments(() => {
     skip = each("jobs/old --skip jobs/remind.py", "jobs", ".", "/")
     expect run_command("list jobs --skip {skip}") == failure("there are no Python scripts there")
@@ -159,7 +159,7 @@ test "a skipped script still counts if it's imported" with scenarios {
   expect_settings("from old import *", "CONFIG PACKAGE SECRETS TWEET")
 }
 
-test "so does one that an import may mean, but not a namesake of the one that's meant"
+test "a skipped script counts if an import may mean it, but not if a namesake is meant"
     with scenarios {
   expect_settings("sys.path.insert(0, 'old'); import secrets", "SECRETS")
   expect_settings("sys.path.append('old'); from plain import dates", "DATES")

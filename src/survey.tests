@@ -269,7 +269,7 @@ test "a path that goes to another library by a keyword only gets a warning" with
   expect_of_a("load(a, key=a, filename=os.path.basename(a))", "gone", [])
 }
 
-test "so does one that goes first to a function that's named for reading or for files"
+test "a path that goes first to a function that's named for reading or for files gets a warning"
     with scenarios {
   code = each(
     "pandas.read_csv(a, os.getenv('B', 'gone'))",
@@ -285,7 +285,7 @@ test "so does one that goes first to a function that's named for reading or for 
   expect_of_a("read_csv(f'\{f()}/\{a}')", "letter.txt", [worked_out])
 }
 
-test "other functions, other arguments and the script's own functions get no warning"
+test "a path gets no warning by position unless it's first, and for a library's reading function"
     with scenarios {
   code = each(
     "read(a); load(a); reader(a); thread_for(a); upload_to(a); find_path(a)",

@@ -28,7 +28,7 @@ test "a switch whose helper tests its default with isinstance is optional" {
     """
 }
 
-test "so is a number" {
+test "a number whose helper tests its default with isinstance is optional" {
   body = each(
     "if isinstance(v, (int, float)): return v\n  return int(v.strip())",
     "if isinstance(v, str): return int(v.strip())\n  return v",

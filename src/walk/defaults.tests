@@ -74,7 +74,7 @@ test "a helper that returns None for an absent setting hasn't coped" {
     == "A required"
 }
 
-test "nor has one that's called where the setting is known to be absent" {
+test "a helper's None doesn't cope where the setting is already known to be absent" {
   helper = "def get(n):\n  try: return os.environ[n]\n  except KeyError: return None\n"
   expect needs(helper + "if 'A' not in os.environ: send(get('A'))") == "A required"
 }
@@ -305,7 +305,7 @@ test "a script's own None for a number copes with being a library's keyword" {
   expect needs(number_or_own_none() + handing_over_by_keyword()) == "A optional"
 }
 
-test "but not with any other use, even beside that one" {
+test "a script's own None for a number copes with no use but being a library's keyword" {
   use = each(
     "time.sleep(a)",
     "a + 1",
@@ -318,7 +318,7 @@ test "but not with any other use, even beside that one" {
   expect needs(number_or_own_none() + "lib.get(timeout=a)\n" + use) == "A required"
 }
 
-test "nor does any other None that's there for lack of a setting" {
+test "a None that isn't the script's own for a number doesn't cope with being a library's keyword" {
   code = each(
     "a = v",
     "a = v and int(v)",

@@ -1,6 +1,6 @@
 import ../helpers { defaults, needs, sheet_of_all, summary }
 
-test "each entry is followed by itself" {
+test "each entry of a dictionary is followed by itself" {
   build = each(
     "c = \{'A': os.getenv('A'), 'B': os.getenv('B')}",
     "c = dict(A=os.getenv('A'))\nc['B'] = os.getenv('B')",
@@ -27,7 +27,7 @@ test "a script may fill in its own environment" {
   expect needs("os.environ['A']\nos.environ.setdefault('A', 'x')") == "A required"
 }
 
-test "that doesn't help another script" {
+test "what a script puts in its own environment doesn't help another script" {
   found = sheet_of_all([("a.py", "os.environ.setdefault('A', 'x')"), ("b.py", "os.environ['A']")])
   expect summary(found) == "A required"
 }
@@ -41,7 +41,7 @@ test "a value that a test or a demo makes up doesn't hide a setting" {
   expect summary(sheet_of_all([("a.py", script), ("test_a.py", other)])) == "A required"
 }
 
-test "nor does a function that a library may never call" {
+test "a value that's set by a function that a library may never call doesn't hide a setting" {
   expect needs("def f(): os.environ['A'] = 'x'\natexit.register(f)\nos.environ['A']")
     == "A required"
   expect needs("a = os.getenv('A')\ndef f():\n  global a\n  a = 'x'\non_signal(f)\nsend(a)")
@@ -68,7 +68,7 @@ test "what a script fills in for an absent setting is a default" {
     == "the value of B at 1"
 }
 
-test "what it sets regardless of the setting isn't" {
+test "what a script puts in its environment regardless of the setting isn't a default" {
   change = each(
     "os.environ['A'] = 'x'",
     "if late(): os.environ['A'] = 'x'",

@@ -32,7 +32,7 @@ test "a script that isn't skipped keeps its own start" {
   expect needs_with("import tweet\nif __name__ == '__main__': os.environ['A']") == "A required"
 }
 
-test "what importing it runs still counts" {
+test "what importing a skipped script runs still counts" {
   skipped = each(
     "os.environ['A']\nif __name__ == '__main__': pass",
     "if __name__ == '__main__': pass\nelse: os.environ['A']",
@@ -46,7 +46,7 @@ test "what importing it runs still counts" {
   expect needs_with("import tweet", skipped) == "A required"
 }
 
-test "so does a function that may be called in a way that isn't seen" {
+test "a skipped script's function still counts if it may be called in a way that isn't seen" {
   importer = each(
     "import tweet\ngetattr(tweet, input())()",
     "import tweet\ntweet.__dict__[input()]()",

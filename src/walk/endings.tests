@@ -52,7 +52,7 @@ test "a setting stays optional if its absence isn't why the script gives up" {
   expect needs("def main():\n  a = os.getenv('A')\n  {code}\nmain()") == "A optional"
 }
 
-test "so does one whose default ends the script, unless that's empty" {
+test "a setting stays optional if its default ends the script, unless that's empty" {
   read =
     each("os.getenv('A', D)", "os.getenv('A') or D", "os.environ['A'] if 'A' in os.environ else D")
   source = "a = {read}\nif {each("a == D", "a != 'live'")}: exit()\nrun(a)"

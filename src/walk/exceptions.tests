@@ -12,7 +12,7 @@ test "a try that supplies a fallback copes" {
   expect needs(source) == "A optional"
 }
 
-test "any other try doesn't" {
+test "a try that supplies no fallback doesn't cope" {
   source = each(
     "try: a = int(os.getenv('A'))\nexcept ValueError: a = 5",
     "try: a = os.environ['A']\nexcept KeyError: sys.exit('set A')",

@@ -99,7 +99,7 @@ test "a function that a library has is needed whenever that may call it" {
   expect needs("def job(): send(a)\nschedule(job)\na = os.getenv('A')") == "A required"
 }
 
-test "and wherever it's defined" {
+test "a function that's never seen to be called is needed wherever it's defined" {
   found = sheet_of_all([
     ("a.py", "import jobs"),
     ("b.py", "if os.getenv('B'): import jobs"),

@@ -47,7 +47,7 @@ test "a list that's split from an empty default is empty" {
     == "A required"
 }
 
-test "so may a later turn that finds what an earlier one kept" {
+test "a later turn may go another way once it finds what an earlier one kept" {
   source = each(
     "seen = set()\nfor x in rows():\n  if x in seen: send(a)\n  seen.add(x)",
     "class M: n = 0\nfor x in rows():\n  if M.n > 0: send(a)\n  M.n += 1",

@@ -148,7 +148,7 @@ test "a call that gives a real default is judged on that default" {
   expect found.settings.map(setting => setting.defaults.size) == [0, 1, 1, 0]
 }
 
-test "a marker isn't a default where the script copes, either" {
+test "a marker isn't a default, even where the script copes" {
   (code, defaults) = each(
     ("a = os.getenv('A', M)\nif a is not M: send(a)", 0),
     ("a = os.getenv('A', M)\nif a is M: a = 'x'\nsend(a)", 1),
@@ -185,7 +185,7 @@ test "a marker that gets past its test doesn't cope" {
   expect summary(found) == "A required" and found.settings[0].defaults.is_empty()
 }
 
-test "nor does one that's only refused for other settings" {
+test "a marker that's only refused for other settings doesn't cope" {
   body = "v = os.getenv(n, d)\n  if n == 'A' and v is M: raise E\n  return v"
   calls = "send(env('A'), env('B'))"
   expect listing(with_helper(marker(), body, calls))
@@ -205,7 +205,7 @@ test "a real default isn't taken for a marker because it's tested for" {
   expect summary(found) == expected and found.settings[0].defaults.size == 1
 }
 
-test "nor because something else stops without the setting" {
+test "a real default isn't taken for a marker because something else stops without the setting" {
   need = "def need(n, d=...):\n  if n in os.environ: return os.environ[n]\n  if d is ...: raise E\n"
   (code, expected) = each(
     ("need('A')\na = os.getenv('A', lib.SMS)", "A required; T required"),

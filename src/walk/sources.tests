@@ -24,7 +24,7 @@ test "a default is shown, with its conflict, though the helper makes a Path of t
     """
 }
 
-test "so is one whose helper, in another script, makes a number or a list" {
+test "a default is shown, though a helper in another script makes a number or a list of the value" {
   conf = """
     def count(name, default):
       value = os.getenv(name)
@@ -229,7 +229,7 @@ test "a setting is required if a file is opened with the None that's left in its
   expect needs("{code}\n{use}") == "A required"
 }
 
-test "but that None may be tested, or be one that a library wants" {
+test "the None that's left in a setting's place may be tested, or be one that a library wants" {
   use = each("if a: open(a)", "requests.get('/', auth=a)")
   expect needs("v = os.getenv('A')\na = Login(v) if v else None\n{use}") == "A optional"
 }
@@ -268,7 +268,7 @@ test "a result that only serves as the exit code is never a default" {
   expect default_counts(job + exit) == [0, 0]
 }
 
-test "one that serves for more is still a default" {
+test "a result that serves for more than the exit code is still a default" {
   job = job_with_outcome().replace("SKIPPED", "25")
   use = each("save(code)", "print(code)", "print(f'\{code} sent')", "save([code])", "save(job())")
   expect not default_counts("{job}code = job()\n{use}\nsys.exit(code)").has(0)

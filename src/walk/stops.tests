@@ -133,19 +133,19 @@ test "a setting is required if the script stops when its fallback is None" {
   expect found.settings[0].defaults.any(default => default.fallback is :computed)
 }
 
-test "that holds for many settings that are checked together" {
+test "many settings that are checked together are required if their fallbacks may be None" {
   names = List.filled_by(12, n => "'A{n}'").join(", ")
   source = "c = \{n: os.getenv(n, saved(n)) for n in [{names}]}\n"
     + "if [n for n in c if not c[n]]: exit(1)\nsend(c)"
   expect sheet_of(source).settings.all(setting => setting.requirement() is :required)
 }
 
-test "and where the setting is already known to be absent" {
+test "a stop at a fallback of None counts where the setting is already known to be absent" {
   expect needs("if 'A' not in os.environ:\n  if os.getenv('A', saved()) is None: raise E")
     == "A required"
 }
 
-test "and where the fallback may be a marker" {
+test "a setting is required if the script stops when its fallback is a marker" {
   definition = each("M = object()", "class M: pass", "from lib import M", "M = create()")
   expect needs(definition + "\na = os.getenv('A', saved.get('a', M))\nif a is M: raise E\nsend(a)")
     == "A required"

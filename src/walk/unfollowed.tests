@@ -9,7 +9,7 @@ test "a setting is required if its absence is lost on the way to a test that sto
   expect needs(source) == "A required; B required"
 }
 
-test "it's only required where it would have been missing" {
+test "a setting whose absence is lost is only required where it would have been missing" {
   source = """
     missing = []
     if os.getenv('SMS') and not os.getenv('T'): missing.append('T')
@@ -27,7 +27,7 @@ test "a guess is no part of what's required, and refuses no value" {
   expect found.rejections.is_empty()
 }
 
-test "a real default isn't doubted" {
+test "a setting with a real default isn't required by an operation that isn't followed" {
   read = each("os.getenv('A', 'x')", "(os.getenv('A') or 'x')", "os.getenv('A', 0)")
   expect needs("if not max({read}, 1): exit(1)") == "A optional"
 }
