@@ -231,6 +231,41 @@ test "a setting that a try may fail to replace is asked for" with scenarios {
     """)
 }
 
+test "a setting is asked for if a slice or a thread leads to a stop, but not if work does"
+    with scenarios {
+  a = """
+    import os, sys
+    missing = [n for n in ("USER", "TOKEN") if not os.getenv(n)]
+    if missing[:3]:
+        sys.exit("some settings are missing")
+    """
+  b = """
+    import os, threading, mailer
+    def job(key):
+        if not key:
+            raise ValueError("no key")
+        mailer.text(key)
+    threading.Thread(target=job, args=(os.getenv("KEY", ""),)).start()
+    """
+  c = """
+    import os, sys, mailer
+    if not mailer.send(os.getenv("FOOTER", "")[:80]):
+        sys.exit("the mail failed")
+    """
+  files: List<(Str, [u8])> = [
+    ("jobs/a.py", a),
+    ("jobs/b.py", b),
+    ("jobs/c.py", c),
+    ("f.env", "USER=ann\n"),
+  ]
+  expect_output(files, "check f.env jobs", 1, """
+    Problem: KEY needs a value. Without it, jobs/b.py:4 stops with an error.
+    Problem: TOKEN needs a value. Without it, jobs/a.py:4 stops with an error.
+    Checked 4 settings, and found 2 problems.
+
+    """)
+}
+
 // Defaults.
 
 test "an exit code isn't shown as a default" with scenarios {
@@ -365,6 +400,94 @@ test "a setting that's an option's default is checked further" with scenarios {
     Problem: line 2: DAYS has to be a whole number, for jobs/a.py:7.
     Problem: line 1: PORT has to be a whole number, for jobs/a.py:4.
     Problem: TOKEN needs a value. Without it, jobs/a.py:9 stops with an error.
+    Checked 3 settings, and found 3 problems.
+
+    """)
+}
+
+test "parts are counted, converted and tested, however the value is split" with scenarios {
+  a = """
+    import os, mailer
+    scheme, _, host = os.environ["RELAY"].partition(":")
+    if scheme == "tls":
+        mailer.secure(host, os.environ["CERT"])
+    name, share = os.environ["SHARE"].rsplit("=", 1)
+    print(name, float(share))
+    first, second, third = os.environ["ROTA"].split(",", 2)
+    print(first, second, third)
+    place, port = os.environ["SERVER"].rsplit(":", 1)
+    print(place, int(port))
+    """
+  settings = """
+    RELAY=tls:mail.example.org
+    SHARE=dogs=half
+    ROTA=ann,bo
+    SERVER=[::1]:587
+    """
+  files: List<(Str, [u8])> = [("jobs/a.py", a), ("f.env", settings)]
+  expect_output(files, "check f.env jobs", 1, """
+    Problem: CERT needs a value, given what you chose for RELAY. Without it, jobs/a.py:4 has nothing to fall back on.
+    Problem: line 3: ROTA has to have 3 parts, for jobs/a.py:7.
+    Problem: line 2: SHARE has a part that has to be a number, for jobs/a.py:6.
+    Checked 5 settings, and found 3 problems.
+
+    """)
+}
+
+test "a file's problems come before its warnings, and a stray line is given by its number"
+    with scenarios {
+  a = """
+    import os, mailer
+    mailer.login(os.environ["SMTP_HOST"], os.environ["SMTP_PASSWORD"])
+    mailer.greet(os.getenv("GREETING", "Hello"))
+    style = os.getenv("STYLE", "long")
+    if style == "short":
+        mailer.brief()
+    elif style == "long":
+        mailer.full()
+    """
+  settings = """
+    SMTP_HOST=old.example.org
+    SMTP_PASWORD=hunter2
+    GREETING=
+    STYLE=medium
+    hunter2
+    SMTP_HOST=mail.example.org
+    """
+  files: List<(Str, [u8])> = [("jobs/a.py", a), ("f.env", settings)]
+  expect_output(files, "check f.env jobs", 1, """
+    Problem: SMTP_PASSWORD needs a value. Without it, jobs/a.py:2 has nothing to fall back on.
+    Problem: line 5 isn't of the form NAME=value, or its quotes don't match.
+    Warning: line 3: GREETING is blank, which may replace its default. To keep the default, remove the line.
+    Warning: line 4: STYLE isn't one of the choices that the scripts look for. See the template.
+    Warning: line 1 is replaced by a later line with the same name.
+    Warning: line 2 sets a name that the scripts don't read. Did you mean SMTP_PASSWORD?
+    Checked 4 settings, and found 2 problems.
+
+    """)
+}
+
+test "a switch that would be misread is a problem, as is a number that's out of range"
+    with scenarios {
+  a = """
+    import os, sys, mailer
+    if os.getenv("SMS", "false") == "true":
+        mailer.text()
+    if not os.getenv("DRY_RUN"):
+        mailer.send()
+    if not 1 <= int(os.getenv("PORT", "25")) <= 65535:
+        sys.exit("bad port")
+    """
+  settings = """
+    SMS=True
+    DRY_RUN=false
+    PORT=70000
+    """
+  files: List<(Str, [u8])> = [("jobs/a.py", a), ("f.env", settings)]
+  expect_output(files, "check f.env jobs", 1, """
+    Problem: line 2: DRY_RUN is turned on by any value at all. To turn it off, remove the line.
+    Problem: line 1: SMS isn't spelled in a way that jobs/a.py:2 understands. See the template.
+    Problem: jobs/a.py:7 stops with an error, given what you chose for PORT.
     Checked 3 settings, and found 3 problems.
 
     """)

@@ -1,6 +1,6 @@
 // Which scripts the commands find, and what they say of those that are missing.
 import server/scenarios { CommandResult, run_command }
-import ./commands { failure, with_files }
+import ./commands { expect_output, failure, with_files }
 
 test "a folder is searched for scripts, but not for other people's code" with scenarios {
   files: List<(Str, [u8])> = [
@@ -124,4 +124,37 @@ test "a named script that the search of its folder skips still stands alone" wit
   with_files([("s/.a.py", "import one"), ("s/b.py", "import one")], () => {
     expect run_command("list s s/.a.py").stdout.ends_with("found:\n  s/.a.py:1 {left_out}\n")
   })
+}
+
+test "each kind of place where the scripts may read more keeps a file from being called good"
+    with scenarios {
+  a = """
+    import os, sys, letters
+    print(os.getenv(sys.argv[1]))
+    letters.render(os.environ)
+    print(os.environ["TOKEN"])
+    """
+  b = """
+    from decouple import config
+    print(config("KEY"))
+    """
+  c = """
+    import os
+    print "hello"
+    """
+  files: List<(Str, [u8])> = [
+    ("jobs/a.py", a),
+    ("jobs/b.py", b),
+    ("jobs/c.py", c),
+    ("f.env", "TOKEN=x\n"),
+  ]
+  expect_output(files, "check f.env jobs", 3, """
+    The scripts may read more settings than were found:
+      jobs/a.py:2 reads a setting whose name is only known when the script runs.
+      jobs/a.py:3 uses the whole environment.
+      jobs/b.py:1 uses code that may read settings, and that isn't among the scripts.
+      jobs/c.py:2 isn't valid Python 3, so the script was skipped.
+    Checked 1 setting. Look at the places above before you rely on this file.
+
+    """)
 }

@@ -630,3 +630,39 @@ test "a missing path that goes by position is a problem if the script stops with
 
     """)
 }
+
+test "paths start in a setting's folder after a move, and only a caught one is a warning"
+    with scenarios {
+  a = """
+    import contextlib, os
+    os.chdir(os.environ["WORK"])
+    print(open(os.environ["SHEET"]).read())
+    print(open(os.environ["LETTER"]).read())
+    with contextlib.suppress(OSError):
+        print(open(os.environ["STATE"]).read())
+    try:
+        print(open(os.environ["FORM"]).read())
+    except KeyError:
+        print("no form")
+    """
+  settings = """
+    WORK=data
+    SHEET=fosters.csv
+    LETTER=letter.txt
+    STATE=sent.json
+    FORM=intake.txt
+    """
+  files: List<(Str, [u8])> = [
+    ("jobs/a.py", a),
+    ("jobs/data/fosters.csv", "Rex\n"),
+    ("jobs/letter.txt", "Dear foster\n"),
+    ("f.env", settings),
+  ]
+  expect_path_report(files, "check f.env jobs --run-in jobs", 1, """
+    Problem: line 5: FORM should be an existing file, for jobs/a.py:8.
+    Problem: line 3: LETTER should be an existing file, for jobs/a.py:4.
+    Warning: line 4: STATE should be an existing file, for jobs/a.py:6.
+    Checked 5 settings, and found 2 problems.
+
+    """)
+}
