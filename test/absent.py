@@ -7,11 +7,12 @@ coping has to leave it optional, or calling everything required would pass.
 import contextlib
 import io
 import itertools
-import os
 import pathlib
 import re
-import subprocess
 import sys
+
+sys.dont_write_bytecode = True
+import tool
 
 # Each puts the setting in `a`.
 READS = [
@@ -68,7 +69,7 @@ def main():
         assert raises(sources[name]) == (use in RAISES), sources[name]
         pathlib.Path(f"scripts/s{number}.py").write_text(sources[name])
 
-    listing = subprocess.run([os.environ["PROGRAM"], "list", "scripts"], capture_output=True, text=True)
+    listing = tool.run("list", "scripts")
     shown = dict(re.findall(r"^(\w+)\n  Type: .*\n  (Optional|Required)\.", listing.stdout, re.MULTILINE))
     wrong = [f"{shown.get(name)}:\n{source}" for name, source in sources.items()
              if shown.get(name) != ("Required" if raises(source) else "Optional")]

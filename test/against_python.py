@@ -3,20 +3,19 @@
 
 A script that fails has to be reported. One that doesn't depend on chance has to be reported only
 if it fails, unless it has a lookup that's never reached, which the tool assumes to matter.
-
-Usage: against_python.py [SEED]
 """
 import functools
 import importlib.abc
 import importlib.machinery
 import itertools
-import os
 import pathlib
 import random
 import re
-import subprocess
 import sys
 import types
+
+sys.dont_write_bytecode = True
+import tool
 
 SCRIPTS, FILES, NAMES = 300, 12, 4
 VALUES = [None, None, "1", "0", "7", "yes"]
@@ -198,7 +197,7 @@ def reaches_every_lookup(files, names):
 
 
 def compare(kind_of_writer, count):
-    rng = random.Random(int(sys.argv[1]) if len(sys.argv) > 1 else 1)
+    rng = random.Random(tool.SEED)
     writers = [kind_of_writer(rng, number) for number in range(count)]
     programs = [writer.files() for writer in writers]
     for number, files in enumerate(programs):
@@ -213,10 +212,7 @@ def compare(kind_of_writer, count):
     for _ in range(FILES):
         drawn = {name: rng.choice(VALUES) for writer in writers for name in writer.names}
         settings = {name: value for name, value in drawn.items() if value is not None}
-        with open("filled.env", "w") as file:
-            file.writelines(f"{name}={value}\n" for name, value in settings.items())
-        run = subprocess.run(
-            [os.environ["PROGRAM"], "check", "filled.env", "scripts"], capture_output=True, text=True)
+        run = tool.check(settings, "scripts", quote="")
         assert run.returncode == 1 and "may read more" not in run.stdout, run.stderr + run.stdout[-500:]
 
         # The other problems are about values that a script runs with, but misunderstands.

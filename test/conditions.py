@@ -5,11 +5,12 @@ The tool works such tests out by itself, since Python never sees the settings fi
 tried on many texts, and the second setting has to be asked for just when Python would read it.
 """
 import itertools
-import os
 import pathlib
 import re
-import subprocess
 import sys
+
+sys.dont_write_bytecode = True
+import tool
 
 TESTS = [
     "v", "not v", "v.strip()", "v == ''", "v == 'yes'", "v != 'no'", "'yes' == v", "v in ('1', 'yes')",
@@ -49,9 +50,7 @@ def main():
     wrong = []
     for text in TEXTS:
         settings = {} if text is None else {f"V{number}": text for number in range(len(sources))}
-        pathlib.Path("filled.env").write_text("".join(f"{name}='{text}'\n" for name in settings), "utf-8")
-        report = subprocess.run([os.environ["PROGRAM"], "check", "filled.env", "scripts"],
-                                capture_output=True, text=True).stdout
+        report = tool.check(settings, "scripts").stdout
         for number, source in enumerate(sources):
             in_python = outcome(source, settings)
             if "isdigit" in source and not (text or "").isascii():

@@ -10,6 +10,9 @@ import pathlib
 import subprocess
 import sys
 
+sys.dont_write_bytecode = True
+import tool
+
 NEIGHBORS = {
     "config.py": "X = 1", "pkg/__init__.py": "Y = 1", "pkg/a.py": "X = 1", "plain/b.py": "X = 1",
 }
@@ -33,13 +36,13 @@ def loaded_by_python():
 
 
 def check(*named):
-    command = [os.environ["PROGRAM"], "check", "empty.env", *named]
-    run = subprocess.run(command, capture_output=True, text=True)
+    run = tool.check({}, *named)
     return run.returncode, run.stdout.count("jobs/main.py:1 ")
 
 
 def listed(*arguments):
-    run = subprocess.run([os.environ["PROGRAM"], "list", *arguments], capture_output=True, text=True, check=True)
+    run = tool.run("list", *arguments)
+    run.check_returncode()
     return {name for name in NEIGHBORS if f"Read at jobs/{name}:" in run.stdout}
 
 
@@ -48,7 +51,6 @@ def main():
         file = pathlib.Path("jobs", name)
         file.parent.mkdir(parents=True, exist_ok=True)
         file.write_text(f"{source}\nimport os; os.getenv({name!r})")
-    pathlib.Path("empty.env").write_text("")
 
     for line in IMPORTS:
         pathlib.Path("jobs/main.py").write_text(line)

@@ -7,8 +7,10 @@ import itertools
 import os
 import pathlib
 import re
-import subprocess
 import sys
+
+sys.dont_write_bytecode = True
+import tool
 
 FOLDERS = ["jobs", "jobs/sub", "jobs/venv", "jobs/venv/bin", "shared", "shared/sub", "shared/.old", "far"]
 TARGETS = [*FOLDERS, "jobs/notes", "jobs/venv/bin/python", "shared/notes", "far/notes", "jobs/gone", "far/gone"]
@@ -47,7 +49,7 @@ wrong = []
 to_shared = next(link for link in links if link.name == "lib" and link.exists() and link.samefile("shared"))
 for named in [["jobs"], ["./jobs/"], ["jobs", "shared"], ["shared/sub", "jobs"], ["jobs", "far/notes"],
               ["jobs", "jobs/venv"], ["jobs", f"{to_shared}/"], [os.path.abspath(to_shared), "jobs"]]:
-    run = subprocess.run([os.environ["PROGRAM"], "list", *named], capture_output=True, text=True)
+    run = tool.run("list", *named)
     searched = {pathlib.Path(FOLDERS[int(n)]).resolve() for n in re.findall(r"^S(\d+)$", run.stdout, re.MULTILINE)}
     assert searched and not run.stderr, run.stderr
     listed = re.findall(r"^  (\S+) is a link that wasn't followed", run.stdout, re.MULTILINE)
@@ -58,7 +60,7 @@ for named in [["jobs"], ["./jobs/"], ["jobs", "shared"], ["shared/sub", "jobs"],
 
     # Doing as I'm told clears each link to a folder.
     folders = [link for link in expected if os.path.isdir(link)]
-    again = subprocess.run([os.environ["PROGRAM"], "list", *named, *folders], capture_output=True, text=True)
+    again = tool.run("list", *named, *folders)
     assert "\nFound " in again.stdout, again.stderr
     wrong += [f"{link} is listed, though it's named" for link in folders if f"  {link} is a link" in again.stdout]
 

@@ -1,12 +1,13 @@
 #!/usr/bin/env python3
 """Scripts write to their own environment. What they then use is a default just if it gives way to my value."""
 import itertools
-import os
 import pathlib
 import re
-import subprocess
 import sys
 import types
+
+sys.dont_write_bytecode = True
+import tool
 
 TESTS = ["<KEY> not in os.environ", "not os.getenv(<KEY>)", "os.environ.get(<KEY>) is None",
          "not os.getenv(<KEY>, '').strip()", "os.getenv(<KEY>) in (None, '')",
@@ -37,8 +38,7 @@ for number, (layout, test, write) in enumerate(itertools.product(LAYOUTS, TESTS,
     scripts[f"S{number}"] = source = source.replace("<KEY>", "key").replace("<VALUE>", "value")
     pathlib.Path(f"scripts/S{number}.py").write_text(f"{source}\nport = os.getenv('S{number}')\nprint(port)\n")
 
-listing = subprocess.run([os.environ["PROGRAM"], "list", "scripts"], capture_output=True, text=True).stdout
-entries = {entry.split("\n")[0]: entry for entry in listing.split("\n\n")}
+entries = tool.entries("scripts")
 wrong = []
 for name, source in scripts.items():
     is_default = any(used(source, name, {**other}) == "25" and used(source, name, {**other, name: "7"}) == "7"

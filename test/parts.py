@@ -1,12 +1,13 @@
 #!/usr/bin/env python3
 """Splits and unpacks many values in Python. The check has to refuse just those for which that fails."""
 import itertools
-import os
 import pathlib
 import re
-import subprocess
 import sys
 import types
+
+sys.dont_write_bytecode = True
+import tool
 
 SPLITS = ["split(':')", "split('::')", "split(SEPARATOR)", "split(sep=':')", "split(':', 0)", "split(':', 1)",
           "split(':', 2)", "split(':', -1)", "split(':', maxsplit=1)", "split(maxsplit=1, sep=':')", "rsplit(':')",
@@ -41,8 +42,7 @@ def crashes(source, settings):
 
 wrong = []
 for text in TEXTS:
-    pathlib.Path("filled.env").write_text("".join(f"{name}='{text}'\n" for name in scripts), "utf-8")
-    run = subprocess.run([os.environ["PROGRAM"], "check", "filled.env", "scripts"], capture_output=True, text=True)
+    run = tool.check(dict.fromkeys(scripts, text), "scripts")
     problems = dict(re.findall(r"^Problem: line \d+: (\w+) (.*)", run.stdout, re.MULTILINE))
     for name, (source, words) in scripts.items():
         if problems.get(name) != (f"has to have {words}" if crashes(source, {name: text}) else None):

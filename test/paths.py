@@ -11,10 +11,12 @@ import pathlib
 import random
 import re
 import shutil
-import subprocess
 import sys
 import textwrap
 import warnings
+
+sys.dont_write_bytecode = True
+import tool
 
 VALUES = ["letter.txt", "forms", "forms/", "forms/letter.txt", "forms/new", "new", "gone/new", "letter.txt/new",
           "./forms/../letter.txt", "gone/../letter.txt", "to_file", "to_folder", "to_folder/../letter.txt", "broken",
@@ -71,7 +73,7 @@ def in_python(source, name, value):
     return outcome[-1]
 
 
-random.seed(int(os.environ.get("SEED", 1)))
+random.seed(tool.SEED)
 scripts = {}
 os.mkdir("scripts")
 for number in range(3000):
@@ -84,11 +86,9 @@ for number in range(3000):
     scripts[name] = source, value, use in WRITES, in_python(source, name, value)
 
 plant()
-pathlib.Path("filled.env").write_text("".join(
-    f"{name}='{value}'\n" for name, (source, value, *_) in scripts.items() if "_OFF" not in source))
+settings = {name: value for name, (source, value, *_) in scripts.items() if "_OFF" not in source}
 before = snapshot()
-run = subprocess.run([os.environ["PROGRAM"], "check", "filled.env", "scripts", "--run-in", "top/start"],
-                     capture_output=True, text=True)
+run = tool.check(settings, "scripts", "--run-in", "top/start")
 assert run.returncode == 1 and not run.stderr and snapshot() == before, run.stderr
 assert not re.search("gone|to_|broken|loop|home|~", run.stdout), "a part of a value is shown"
 

@@ -4,11 +4,12 @@
 Wherever it's written, the setting has to be found.
 """
 import ast
-import os
 import pathlib
 import re
-import subprocess
 import sys
+
+sys.dont_write_bytecode = True
+import tool
 
 SAMPLE = """\
 import a
@@ -78,7 +79,7 @@ def main():
         lines[node.lineno - 1] = changed[name]
         pathlib.Path(f"scripts/{name}.py").write_text("\n".join(["import os", *lines]))
 
-    listing = subprocess.run([os.environ["PROGRAM"], "list", "scripts"], capture_output=True, text=True)
+    listing = tool.run("list", "scripts")
     found = set(re.findall(r"^S\d+$", listing.stdout, re.MULTILINE))
     if found != set(changed):
         sys.exit("\n".join(f"not found: {line}" for name, line in changed.items() if name not in found))

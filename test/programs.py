@@ -10,6 +10,8 @@ import re
 import subprocess
 import sys
 
+import tool
+
 # The tool can't see this, so it has to allow for whatever a library might do.
 LIBRARY = """\
 jobs, posted = [], []
@@ -62,8 +64,7 @@ def compare(title, failing, coping=(), value="7", may_be_gap=False):
     with concurrent.futures.ThreadPoolExecutor(4) as pool:
         in_python = dict(zip(programs, pool.map(outcome, programs)))
 
-    pathlib.Path("empty.env").write_text("")
-    run = subprocess.run([os.environ["PROGRAM"], "check", "empty.env", title], capture_output=True, text=True)
+    run = tool.check({}, title)
     assert run.stdout and not run.stderr, run.stderr
     asked = set(re.findall(r"^Problem: (\w+) needs a value", run.stdout, re.MULTILINE))
     gaps = set(re.findall(rf"^  {title}/(\w+)/", run.stdout, re.MULTILINE))

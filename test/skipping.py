@@ -3,8 +3,10 @@
 import os
 import pathlib
 import random
-import subprocess
 import sys
+
+sys.dont_write_bytecode = True
+import tool
 
 SCRIPTS = ["jobs/a.py", "jobs/old.py", "jobs/old/b.py", "jobs/old/2016/c.py", "jobs/older/d.py", "jobs/old x/e.py",
            "far/f.py", "far/jobs/old/g.py"]
@@ -29,8 +31,8 @@ def spell(path):
     return random.choice(ways) + random.choice(["", "/", "/."] if os.path.isdir(path) else [""])
 
 
-def run(*arguments):
-    done = subprocess.run([os.environ["PROGRAM"], *arguments], capture_output=True, text=True)
+def outcome(*arguments):
+    done = tool.run(*arguments)
     return done.returncode, done.stdout, done.stderr
 
 
@@ -38,16 +40,16 @@ plant(SCRIPTS)
 os.symlink(".", "here")
 os.symlink("jobs/old", "deep")
 pathlib.Path("f.env").write_text("S0=gone\nS2=gone\nS6=f.env\n")
-random.seed(int(os.environ.get("SEED", 1)))
+random.seed(tool.SEED)
 for _ in range(100):
     command = random.choice([["list"], ["template"], ["check", "f.env"], ["check", "f.env", "--run-in", "."]])
     command += [spell("jobs"), spell("far")]
     skipped = random.choices(PATHS, k=random.randint(1, 4))
     plant([name for name in SCRIPTS if not any(pathlib.Path(name).is_relative_to(path) for path in skipped)])
-    expected = run(*command)
+    expected = outcome(*command)
     plant(SCRIPTS)
     for _ in range(2):
         random.shuffle(skipped)
         arguments = command + [word for path in skipped for word in ["--skip", spell(path)]]
-        if run(*arguments) != expected:
-            sys.exit(f"{arguments} gave {run(*arguments)}, and not {expected}")
+        if outcome(*arguments) != expected:
+            sys.exit(f"{arguments} gave {outcome(*arguments)}, and not {expected}")

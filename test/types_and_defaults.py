@@ -3,20 +3,19 @@
 
 Each script reads one setting on a few lines, and each line hands its result to `use`. Nothing here
 says what a way of reading or converting should show. That's all taken from running it.
-
-Usage: types_and_defaults.py [SEED]
 """
 import collections
 import datetime
 import functools
 import json
-import os
 import pathlib
 import random
 import re
-import subprocess
 import sys
 import types
+
+sys.dont_write_bytecode = True
+import tool
 
 SCRIPTS = 400
 
@@ -133,17 +132,13 @@ def type_in_python(line, name):
             return words
 
 
-def run(*arguments):
-    return subprocess.run([os.environ["PROGRAM"], *arguments], capture_output=True, text=True).stdout
-
-
 def expect(name, lines, what, shown, in_python):
     if shown != in_python:
         sys.exit("\n".join([f"{what} of {name}: shown {shown}, but in Python {in_python}", *lines]))
 
 
 def compare_listing(scripts):
-    entries = {entry.split("\n")[0]: entry for entry in run("list", "scripts").split("\n\n")}
+    entries = tool.entries("scripts")
     for name, lines in scripts.items():
         entry = entries[name].replace("the value of OTHER", json.dumps(OTHER))
         expect(name, lines, "type", re.search(r"Type: ([^,.]*)", entry)[1],
@@ -156,15 +151,14 @@ def compare_listing(scripts):
 
 
 def compare_check(scripts, text):
-    pathlib.Path("filled.env").write_text("".join(f"{name}='{text}'\n" for name in scripts), "utf-8")
-    refused = set(re.findall(r"(S\d+) has to be", run("check", "filled.env", "scripts")))
+    refused = set(re.findall(r"(S\d+) has to be", tool.check(dict.fromkeys(scripts, text), "scripts").stdout))
     for name, lines in scripts.items():
         expect(name, lines, f"refusing {text!r} as the value", name in refused,
                any(results(line, name, text) is None for line in lines))
 
 
 def main():
-    rng = random.Random(int(sys.argv[1]) if len(sys.argv) > 1 else 1)
+    rng = random.Random(tool.SEED)
     scripts = {f"S{number}": write(rng, f"S{number}") for number in range(SCRIPTS)}
     pathlib.Path("scripts").mkdir()
     pathlib.Path("scripts/helpers.py").write_text(HELPERS)

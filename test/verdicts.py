@@ -7,8 +7,9 @@ import io
 import os
 import pathlib
 import re
-import subprocess
 import sys
+
+import tool
 
 
 def stops(code):
@@ -34,8 +35,7 @@ def compare(title, sources, files):
     for file in files:
         given = {name: value for name, value in file.items() if value is not None}
         settings = {start + name: value for start in scripts for name, value in given.items()}
-        pathlib.Path("filled.env").write_text("".join(f"{name}='{value}'\n" for name, value in settings.items()))
-        run = subprocess.run([os.environ["PROGRAM"], "check", "filled.env", title], capture_output=True, text=True)
+        run = tool.check(settings, title)
         assert "Checked" in run.stdout and "may read more" not in run.stdout, run.stderr + run.stdout[-500:]
         refused = set(re.findall(r"^Problem: .*?(S\d+_)", run.stdout, re.MULTILINE))
         count += len(refused)

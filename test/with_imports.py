@@ -3,8 +3,6 @@
 
 Each program has its helpers in one script and some of its lookups at the top of others, which may
 only be imported under a condition. All the programs use the same names for their scripts.
-
-Usage: with_imports.py [SEED]
 """
 import re
 import sys
