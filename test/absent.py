@@ -4,23 +4,21 @@
 Whatever raises has to make the setting required, however the None got there. What's listed as
 coping has to leave it optional, or calling everything required would pass.
 """
-import contextlib
-import io
 import itertools
-import pathlib
 import re
 import sys
 
 sys.dont_write_bytecode = True
 import tool
+from comparison import compare
 
 # Each puts the setting in `a`.
 READS = [
-    "a = os.getenv(NAME)",
-    "a = os.environ.get(NAME) or None",
-    "def get(name):\n  if name in os.environ: return os.environ[name]\na = get(NAME)",
-    "class Config: value = os.getenv(NAME)\na = Config().value",
-    "a, b = [os.getenv(n) for n in (NAME, NAME)]",
+    "a = os.getenv('NAME')",
+    "a = os.environ.get('NAME') or None",
+    "def get(name):\n  if name in os.environ: return os.environ[name]\na = get('NAME')",
+    "class Config: value = os.getenv('NAME')\na = Config().value",
+    "a, b = [os.getenv(n) for n in ('NAME', 'NAME')]",
 ]
 
 RAISES = [
@@ -35,7 +33,7 @@ RAISES = [
     "sys.stdout.write(a)", "sys.stderr.write(a)", "os.environ['X'] = a", "os.getenv(a)",
     "os.environ.update(X=a)", "{'x': 1}[a]", "[1][a]",
     "getattr(os, a)", "getattr(a, 'size')", "setattr(a, 'size', 1)", "json.loads(a)", "open(a)",
-    "os.path.expandvars(a)", "[].extend(a)", "{}.update(a)", "del os.environ[NAME]; print(a)",
+    "os.path.expandvars(a)", "[].extend(a)", "{}.update(a)", "del os.environ['NAME']; print(a)",
     "try: a.strip()\nexcept KeyError: pass", "try: print(1)\nfinally: a.strip()",
     "match a:\n  case 'x': pass\n  case _: raise ValueError",
 ]
@@ -48,33 +46,19 @@ COPES = [
     "if a is None: sys.exit(0)\na.strip()", "print(sorted(x for x in [a, 'x'] if x))",
 ]
 
-
-def raises(source):
-    try:
-        with contextlib.redirect_stdout(io.StringIO()):
-            exec(source, {})
-    except SystemExit as stop:
-        return bool(stop.code)
-    except Exception:
-        return True
-    return False
+CASES = list(itertools.product(READS, RAISES + COPES))
 
 
-def main():
-    sources = {}
-    pathlib.Path("scripts").mkdir()
-    for number, (read, use) in enumerate(itertools.product(READS, RAISES + COPES)):
-        name = f"ABSENT_{number}"
-        sources[name] = f"import json, os, sys\n{read}\n{use}\n".replace("NAME", repr(name))
-        assert raises(sources[name]) == (use in RAISES), sources[name]
-        pathlib.Path(f"scripts/s{number}.py").write_text(sources[name])
-
-    listing = tool.run("list", "scripts")
-    shown = dict(re.findall(r"^(\w+)\n  Type: .*\n  (Optional|Required)\.", listing.stdout, re.MULTILINE))
-    wrong = [f"{shown.get(name)}:\n{source}" for name, source in sources.items()
-             if shown.get(name) != ("Required" if raises(source) else "Optional")]
-    if wrong:
-        sys.exit("\n".join(wrong))
+def in_python(program, file):
+    error = program.exception(file)
+    raises = bool(error.code) if isinstance(error, SystemExit) else error is not None
+    assert raises == (CASES[program.number][1] in RAISES), f"in the wrong list: {program.source}"
+    return "Required" if raises else "Optional"
 
 
-main()
+def by_tool(settings):
+    listing = tool.run("list", "absent").stdout
+    return dict(re.findall(r"^(S\d+_)NAME\n  Type: .*\n  (Optional|Required)\.", listing, re.MULTILINE))
+
+
+compare("absent", [f"{read}\n{use}" for read, use in CASES], [{}], in_python, by_tool, first_line="import json, os, sys")

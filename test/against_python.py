@@ -196,7 +196,7 @@ def reaches_every_lookup(files, names):
     return len(reached) == count
 
 
-def compare(kind_of_writer, count):
+def compare_generated(kind_of_writer, count):
     rng = random.Random(tool.SEED)
     writers = [kind_of_writer(rng, number) for number in range(count)]
     programs = [writer.files() for writer in writers]
@@ -230,4 +230,4 @@ def compare(kind_of_writer, count):
 
 
 if __name__ == "__main__":
-    compare(Writer, SCRIPTS)
+    compare_generated(Writer, SCRIPTS)

@@ -4,7 +4,7 @@ import itertools
 import sys
 
 sys.dont_write_bytecode = True
-from programs import compare
+from comparison import compare_needs
 
 # Each reads the setting when `job` is called, or `value` holds it.
 USES = [
@@ -41,4 +41,4 @@ for use, fill in itertools.product(USES, FILLS):
     coping += [f"{fill}\n{use}\njob()", f"def set_up(): {fill}\nset_up()\n{use}\njob()",
                {"main.py": f"import config\n{use}\njob()", "config.py": fill}]
 
-compare("bystanders", failing, coping)
+compare_needs("bystanders", failing, coping)

@@ -4,7 +4,7 @@ import itertools
 import sys
 
 sys.dont_write_bytecode = True
-from programs import compare
+from comparison import compare_needs
 
 # What's defined before the job, its body, and what's defined after it has been handed over.
 USES = [
@@ -56,4 +56,4 @@ for (before, body, after), job in itertools.product(USES, JOBS):
     indented = job.replace("BODY", body).replace("\n", "\n  ")
     coping.append("\n".join([before, f"if os.getenv('OTHER'):\n  {indented}", after, "serve()"]))
 
-compare("callbacks", failing, coping)
+compare_needs("callbacks", failing, coping)

@@ -4,7 +4,7 @@ import itertools
 import sys
 
 sys.dont_write_bytecode = True
-from verdicts import compare
+from comparison import compare_refusals
 
 # Each leaves a part of `v` in `a`. All of the values have two parts or more.
 PARTS = [
@@ -20,5 +20,6 @@ USES = ["int(a)", "float(a)", "import json; json.loads(a)", "int(a.lower().rstri
         "if a.isdigit(): int(a)", "print(int(a) if a else 0)", "if int(a) > 23: sys.exit(1)"]
 VALUES = ["9:30", "9:30am", "x:5", "9:", ":9", " 9 : 3 ", "9.5:1.5", "9:10:x", "x:10:11", "25:1"]
 
-compare("converted_parts", [f"v = os.environ['NAME']\n{part}\n{use}" for part, use in itertools.product(PARTS, USES)],
-        [{"NAME": value} for value in VALUES])
+compare_refusals("converted_parts",
+                 [f"v = os.environ['NAME']\n{part}\n{use}" for part, use in itertools.product(PARTS, USES)],
+                 [{"NAME": value} for value in VALUES])

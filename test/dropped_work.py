@@ -7,7 +7,7 @@ import itertools
 import sys
 
 sys.dont_write_bytecode = True
-from programs import compare
+from comparison import compare_needs
 
 READS = ["os.environ['NAME']", "os.environ.get('NAME').strip()", "int(os.getenv('NAME'))"]
 CATCHES = ["except", "except Exception", "except BaseException as error", "except (OSError, Exception)"]
@@ -27,6 +27,6 @@ def program(read, body, catch, handler, last=""):
     return job.replace("READ", read) + "\njob()\nexpect_post()"
 
 
-compare("dropped_work", [program(*parts) for parts in itertools.product(READS, WORK, CATCHES, GIVING_UP)],
-        [program(read, body, catch, handler, "post(token)")
-         for read, catch, (body, handler) in itertools.product(READS, CATCHES, FALLBACKS)])
+compare_needs("dropped_work", [program(*parts) for parts in itertools.product(READS, WORK, CATCHES, GIVING_UP)],
+              [program(read, body, catch, handler, "post(token)")
+               for read, catch, (body, handler) in itertools.product(READS, CATCHES, FALLBACKS)])

@@ -4,7 +4,7 @@ import itertools
 import sys
 
 sys.dont_write_bytecode = True
-from programs import compare
+from comparison import compare_needs
 
 # Each puts the setting in `a`.
 READS = ["a = os.getenv('NAME', '')", "a = (os.getenv('NAME') or '').strip()",
@@ -41,4 +41,4 @@ def programs(uses):
 
 
 for number, (value, uses) in enumerate(FAILS.items()):
-    compare(f"empty{number}", programs(uses), programs(COPES if value == "7" else []), value)
+    compare_needs(f"empty{number}", programs(uses), programs(COPES if value == "7" else []), value)

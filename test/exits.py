@@ -3,7 +3,7 @@
 import sys
 
 sys.dont_write_bytecode = True
-from programs import compare
+from comparison import compare_needs
 
 EXITS = [
     "sys.exit(CODE)", "raise SystemExit(CODE)", "os._exit(CODE)", "from sys import exit as stop; stop(CODE)",
@@ -21,4 +21,4 @@ def programs(code):
             + way.replace("CODE", f"0 if os.getenv('NAME') else {code}") for way in EXITS]
 
 
-compare("exits", programs(1), programs(0))
+compare_needs("exits", programs(1), programs(0))

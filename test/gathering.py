@@ -7,7 +7,7 @@ import itertools
 import sys
 
 sys.dont_write_bytecode = True
-from verdicts import compare
+from comparison import compare_refusals
 
 # Each defines `get`, for the names in NAMES.
 READS = ["get = os.getenv", "def get(name): return os.environ.get(name, '').strip()"]
@@ -47,6 +47,7 @@ GATHERINGS = [
 ENDINGS = ["if bad: sys.exit(1)", "if bad: sys.exit(bad)", "if bad: print('not set:', bad)",
            "print(bad)\nif not send('x'): sys.exit(1)"]
 
-compare("gathering",
-        ["\n".join(["NAMES = ['NAME', 'OTHER']", *parts]) for parts in itertools.product(READS, GATHERINGS, ENDINGS)],
-        [{"NAME": first, "OTHER": second} for first, second in itertools.product([None, "", "x"], repeat=2)])
+compare_refusals("gathering",
+                 ["\n".join(["NAMES = ['NAME', 'OTHER']", *parts])
+                  for parts in itertools.product(READS, GATHERINGS, ENDINGS)],
+                 [{"NAME": first, "OTHER": second} for first, second in itertools.product([None, "", "x"], repeat=2)])

@@ -8,7 +8,7 @@ import sys
 import textwrap
 
 sys.dont_write_bytecode = True
-from programs import compare
+from comparison import compare_needs
 
 # Each reads the setting into `a`, and runs <OTHERWISE> in place of <WORK> if it's absent.
 GUARDS = [
@@ -62,4 +62,4 @@ coping = [program(guard, f"{work}\n{ending}")
 coping += [program(guard, "return", function="job", before="post('x')") for guard in GUARDS]
 coping += [program(guard, "sys.exit()", "post('y')", before="post('x')") for guard in GUARDS[:-1]]
 
-compare("giving_up", failing, coping)
+compare_needs("giving_up", failing, coping)

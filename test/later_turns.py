@@ -4,7 +4,7 @@ import itertools
 import sys
 
 sys.dont_write_bytecode = True
-from programs import compare
+from comparison import compare_needs
 
 # How the state starts, a test that's false at first, and a change that comes to make it true.
 STATES = [
@@ -38,5 +38,5 @@ def program(state, repeat, use):
 
 
 cases = list(itertools.product(STATES, REPEATS))
-compare("later_turns", [program(*case, "send(value)") for case in cases],
-        [program(*case, use) for case in cases for use in ["send(value or 'x')", "value and send(value)"]])
+compare_needs("later_turns", [program(*case, "send(value)") for case in cases],
+              [program(*case, use) for case in cases for use in ["send(value or 'x')", "value and send(value)"]])

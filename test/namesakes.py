@@ -4,7 +4,7 @@ import itertools
 import sys
 
 sys.dont_write_bytecode = True
-from programs import compare
+from comparison import compare_needs
 
 # The module, its namesake, and what main.py does with it.
 MODULES = [
@@ -23,4 +23,4 @@ for (real, namesake, use), folder in itertools.product(MODULES, ["a_backup", "z_
     coping.append({"main.py": main, "NAMEm.py": MODULES[0][1] + "\ndef use(value): pass\nget = str",
                    f"{folder}/NAMEm.py": "def use(value): send(value)"})
 
-compare("namesakes", failing, coping)
+compare_needs("namesakes", failing, coping)

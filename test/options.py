@@ -4,7 +4,7 @@ import itertools
 import sys
 
 sys.dont_write_bytecode = True
-from verdicts import compare
+from comparison import compare_refusals
 
 # Each gives the option a <DEFAULT> and a <TYPE>, and leaves its value in `a`.
 WAYS = [
@@ -37,5 +37,5 @@ sources += [
     "args = p.parse_args()\nargs.job(args)",
 ]
 
-compare("options", [f"import argparse\np = argparse.ArgumentParser()\n{source}" for source in sources],
-        [{"NAME": value} for value in [None, "3", "0", "2.5", "x"]])
+compare_refusals("options", [f"import argparse\np = argparse.ArgumentParser()\n{source}" for source in sources],
+                 [{"NAME": value} for value in [None, "3", "0", "2.5", "x"]])

@@ -1,13 +1,12 @@
 #!/usr/bin/env python3
 """Splits and unpacks many values in Python. The check has to refuse just those for which that fails."""
 import itertools
-import pathlib
 import re
 import sys
-import types
 
 sys.dont_write_bytecode = True
 import tool
+from comparison import compare
 
 SPLITS = ["split(':')", "split('::')", "split(SEPARATOR)", "split(sep=':')", "split(':', 0)", "split(':', 1)",
           "split(':', 2)", "split(':', -1)", "split(':', maxsplit=1)", "split(maxsplit=1, sep=':')", "rsplit(':')",
@@ -22,31 +21,26 @@ UNPACKINGS = [
 ]
 TEXTS = ["", "a", ":", "a:b", "a:b:", ":a:b", "a:b:c", "a:b:c:d", "a::b", "a:::b", "a::b::c", "a/b", "a b", "aéb"]
 
-scripts = {}
-pathlib.Path("scripts").mkdir()
-for number, (split, (unpacking, count)) in enumerate(itertools.product(SPLITS, UNPACKINGS)):
-    name, code = f"S{number}", unpacking.replace("SPLIT", split)
-    source = f"SEPARATOR = ':'\nv = os.environ['{name}']\n{code}\n" + f"pair('{name}')\n" * ("def" in code)
-    pathlib.Path(f"scripts/{name}.py").write_text(source, "utf-8")
+CASES = list(itertools.product(SPLITS, UNPACKINGS))
+
+
+def source(split, unpacking):
+    return f"v = os.environ['NAME']\n{unpacking.replace('SPLIT', split)}" + "\npair('NAME')" * ("def" in unpacking)
+
+
+def in_python(program, file):
+    error = program.exception(file)
+    if error is None:
+        return None
+    assert isinstance(error, ValueError), f"{error!r}: {program.source}"
+    _, (unpacking, count) = CASES[program.number]
     line = 3 + unpacking.count("\n")
-    scripts[name] = source, f"{count} part{'s' * (count != 1)}, for scripts/{name}.py:{line}."
+    return f"has to have {count} part{'s' * (count != 1)}, for {program.folder}/main.py:{line}."
 
 
-def crashes(source, settings):
-    try:
-        exec(source, {"os": types.SimpleNamespace(environ=settings)})
-    except ValueError:
-        return True
-    return False
+def by_tool(settings):
+    return dict(re.findall(r"^Problem: line \d+: (S\d+_)NAME (.*)", tool.check(settings, "parts").stdout, re.MULTILINE))
 
 
-wrong = []
-for text in TEXTS:
-    run = tool.check(dict.fromkeys(scripts, text), "scripts")
-    problems = dict(re.findall(r"^Problem: line \d+: (\w+) (.*)", run.stdout, re.MULTILINE))
-    for name, (source, words) in scripts.items():
-        if problems.get(name) != (f"has to have {words}" if crashes(source, {name: text}) else None):
-            wrong.append(f"{text!r} gets {problems.get(name)}: {source!r}")
-
-if wrong:
-    sys.exit("\n".join([*wrong, f"parts: {len(wrong)} of {len(TEXTS) * len(scripts)} values were misjudged"]))
+compare("parts", [source(split, unpacking) for split, (unpacking, _) in CASES], [{"NAME": text} for text in TEXTS],
+        in_python, by_tool, first_line="import os; SEPARATOR = ':'")

@@ -3,7 +3,7 @@
 import sys
 
 sys.dont_write_bytecode = True
-from programs import compare
+from comparison import compare_needs
 
 CODE, TEXT = "import os; os.environ['NAME']", "$NAME"
 
@@ -26,4 +26,4 @@ COPES = ["eval('1 + 1')", "eval(os.getenv('NAME', 'False'))", "os.path.expandvar
          "os.path.expandvars(os.path.expanduser(os.getenv('NAME', '~')))", "os.path.expandvars('x')",
          "def unused(path): return os.path.expandvars(path)"]
 
-compare("readers", [{"main.py": read, "code.cfg": CODE, "text.cfg": TEXT} for read in READS], COPES, may_be_gap=True)
+compare_needs("readers", [{"main.py": read, "code.cfg": CODE, "text.cfg": TEXT} for read in READS], COPES, may_be_gap=True)

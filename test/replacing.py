@@ -4,7 +4,7 @@ import itertools
 import sys
 
 sys.dont_write_bytecode = True
-from programs import compare
+from comparison import compare_needs
 
 # Each is how the setting gets into a place, how that's assigned, and how it's read.
 PLACES = [
@@ -46,9 +46,9 @@ def importing(line, module=None):
 
 IMPORTS = ["from NAME_local import a", "from NAME_local import b, a", "import NAME_local; a = NAME_local.a"]
 
-compare("replacing",
-        programs(NEEDS) + [importing(line, module) for line in IMPORTS for module in (None, "b = 1")],
-        programs(COPES) + [importing(line, "a = b = 'x'") for line in IMPORTS] + [
-            "a = os.getenv('NAME')\ntry: a = open('token.txt').read()\nexcept OSError: a = 'x'\nassert a",
-            "a = os.getenv('NAME')\ntry:\n  a = a or 'x'\n  open('token.txt')\nexcept OSError: pass\nassert a",
-        ])
+compare_needs("replacing",
+              programs(NEEDS) + [importing(line, module) for line in IMPORTS for module in (None, "b = 1")],
+              programs(COPES) + [importing(line, "a = b = 'x'") for line in IMPORTS] + [
+                  "a = os.getenv('NAME')\ntry: a = open('token.txt').read()\nexcept OSError: a = 'x'\nassert a",
+                  "a = os.getenv('NAME')\ntry:\n  a = a or 'x'\n  open('token.txt')\nexcept OSError: pass\nassert a",
+              ])

@@ -5,7 +5,7 @@ import itertools
 import sys
 
 sys.dont_write_bytecode = True
-from programs import compare
+from comparison import compare_needs
 
 # Each is config.py, how main.py gets `thing` from it, and a call that needs the setting.
 THINGS = [
@@ -49,4 +49,4 @@ for thing in THINGS:
     if "self.token" not in thing[0]:  # That None would be passed on with its object.
         coping.append(program(*thing, ALSO[1], "send(thing)", "dict(enumerate(rows())).get('email')"))
 
-compare("round_trips", failing, coping, may_be_gap=True)
+compare_needs("round_trips", failing, coping, may_be_gap=True)

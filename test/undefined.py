@@ -4,7 +4,7 @@ import itertools
 import sys
 
 sys.dont_write_bytecode = True
-from programs import compare
+from comparison import compare_needs
 
 DEFINITIONS = ["if 'NAME' in os.environ: SLOT = os.environ['NAME']", "if os.getenv('NAME'): SLOT = rows()",
                "try: SLOT = os.environ['NAME']\nexcept KeyError: print('not set')", "SLOT = os.getenv('NAME')"]
@@ -41,4 +41,4 @@ for definition, (config, slot, start, use) in itertools.product(DEFINITIONS[:-1]
                    f"if os.getenv('NAME'): send({use})", f"try: a = {use}\nexcept AttributeError: a = 'x'\nsend(a)"]
         coping += [program(definition, config, slot, f"{start}\n{main}") for main in guarded]
 
-compare("undefined", failing, coping)
+compare_needs("undefined", failing, coping)

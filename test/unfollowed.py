@@ -8,7 +8,7 @@ import itertools
 import sys
 
 sys.dont_write_bytecode = True
-from programs import compare
+from comparison import compare_needs
 
 START = """\
 import atexit, collections, copy, dataclasses, functools, io, itertools, json, operator, re, shlex, textwrap
@@ -87,11 +87,11 @@ WORK = [
 ]
 
 ways = [f"{start}\nbad = {result}" for start, result in zip(itertools.cycle(LISTS), OF_LISTS)] + OTHERS
-compare("unfollowed",
-        [f"{START}{way}\n{ending}" for way, ending in itertools.product(ways, STOPS)]
-        + [START + CHECK + call for call in HANDED_BACK]
-        + [f"{START}{FALLBACK}\n{ending}" for ending in STOPS if "errors" not in ending]
-        + [f"{START}sys.exit(min(1, not a))"]
-        + [f"{START}bad = not json.loads(os.getenv('NAME', '[]'))\n{ending}" for ending in STOPS[:-1]],
-        [f"{START}{way}\n{ending}" for way, ending in itertools.product([*ways, FALLBACK], GOES_ON)]
-        + [START + work for work in WORK])
+compare_needs("unfollowed",
+              [f"{START}{way}\n{ending}" for way, ending in itertools.product(ways, STOPS)]
+              + [START + CHECK + call for call in HANDED_BACK]
+              + [f"{START}{FALLBACK}\n{ending}" for ending in STOPS if "errors" not in ending]
+              + [f"{START}sys.exit(min(1, not a))"]
+              + [f"{START}bad = not json.loads(os.getenv('NAME', '[]'))\n{ending}" for ending in STOPS[:-1]],
+              [f"{START}{way}\n{ending}" for way, ending in itertools.product([*ways, FALLBACK], GOES_ON)]
+              + [START + work for work in WORK])

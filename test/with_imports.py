@@ -8,7 +8,7 @@ import re
 import sys
 
 sys.dont_write_bytecode = True
-from against_python import HELPERS, MARKERS, Writer, compare
+from against_python import HELPERS, MARKERS, Writer, compare_generated
 
 PROGRAMS = 120
 HELPER_NAMES = re.findall(r"^(?:def|class) (\w+)", HELPERS, re.MULTILINE)
@@ -61,4 +61,4 @@ class ImportingWriter(Writer):
         return files
 
 
-compare(ImportingWriter, PROGRAMS)
+compare_generated(ImportingWriter, PROGRAMS)
