@@ -18,7 +18,7 @@ expect_text() {
   grep -qF -- "$1" out || { echo "expected '$1', but got: $(tail out)"; exit 1; }
 }
 
-# The README's example, from the template to a file that passes.
+# The example's scripts, from the template to a file that passes.
 cp -R "$(dirname "$0")/../example/rescue" .
 expect_exit 0 template rescue --out foster.env
 test "$(ls -l foster.env | cut -c1-10)" = "-rw-------"

@@ -3,12 +3,14 @@ import os
 import pathlib
 import subprocess
 
+PROGRAM = os.environ["PROGRAM"]
+
 # Set SEED to have the scripts that draw random cases draw others.
 SEED = int(os.environ.get("SEED", 1))
 
 
 def run(*arguments):
-    return subprocess.run([os.environ["PROGRAM"], *arguments], capture_output=True, text=True)
+    return subprocess.run([PROGRAM, *arguments], capture_output=True, text=True)
 
 
 def check(settings, *arguments, quote="'"):
