@@ -66,15 +66,8 @@ fn Walker.run_uncalled(edit self) {
   var done = Set<NodeId>()
   while not @functions.uncalled.is_empty() {
     order = @functions.uncalled.keys().sorted_by(id => {
-      (
-        function_at(forest, id).parameters.size,
-        named.may_call(
-          forest,
-          id,
-          may_be_attribute: @functions.uncalled[id][0].function.is_method(),
-        ),
-        id,
-      )
+      may_be_attribute = @functions.uncalled[id][0].function.is_method()
+      (function_at(forest, id).parameters.size, named.may_call(forest, id, may_be_attribute), id)
     })
 
     for id in order {

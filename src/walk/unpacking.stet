@@ -39,16 +39,12 @@ fn splitting_of(method: Str, arguments: Arguments) -> Splitting {
     else => :integer(-1)
   }
 
+  is_exact = not arguments.has_more and unlimited?.separator != ""
   Splitting {
-    exact: match (unlimited, limit) {
-      (some(cut), some(:integer(max_splits)))
-        if cut.separator != "" and not arguments.has_more => Cut {
-          ..cut,
-          max_splits,
-          is_from_end,
-          keeps_separator,
-        }
-      else => none
+    exact: if is_exact and limit is some(:integer(max_splits)) {
+      unlimited.map(cut => Cut { ..cut, max_splits, is_from_end, keeps_separator })
+    } else {
+      none
     },
     as_list: match (method, arguments.positional.size) {
       ("split", 0) => Cut { separator: "" }
