@@ -44,8 +44,8 @@ What's required
   `auth = Login(user) if user else None`, and by keyword in place of a number, as in
   `timeout=int(t) if t else None`. Neither is so if it comes from a helper that's given the setting's name.
 - No `None` that's there for lack of a setting may be opened, or otherwise used as a path.
-- An empty default doesn't excuse a setting if the script stops when it's empty, converts it to a number or
-  a date, opens it, or takes a part that it lacks. A regular expression is taken not to match it. A `"[]"`
+- An empty default makes a setting optional, unless the script stops when it's empty, converts it to a number
+  or a date, opens it, or takes a part that it lacks. A regular expression is taken not to match it. A `"[]"`
   or `"{}"` that's read as JSON is empty too, if the script stops with an error at that.
 - A fallback that the script works out may be `None`. If the script tests it, and would then stop or
   give up, the setting is required. If it only uses it, the setting is optional.
